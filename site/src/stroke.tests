@@ -1,0 +1,85 @@
+import ./hands { Hand, flicked }
+import ./temper { Temper }
+
+fn loop_in(stroke: [Sample]) -> Loop {
+  :ring(found) = interpret(stroke) else panic("not read as a loop")
+  found
+}
+
+fn temper_in(hand: Hand) -> Temper { loop_in(hand.stroke()).handling.temper() }
+
+fn line(points: [(F64, F64)]) -> List<Sample> {
+  points.map(((x, y)) => Sample { at: Vector { x, y }, time_ms: 0.0 })
+}
+
+type Radius = Int where 600 <= it <= 1500
+type Percent = Int where 0 <= it < 100
+
+test "speed and jaggedness choose the temper, at any size, from any start and either way round" (
+  across: Radius,
+  down: Radius,
+  start: Percent,
+  is_clockwise: Bool,
+) {
+  laps = if is_clockwise { 1.0 } else { -1.0 }
+  hand = Hand { across: F64(across), down: F64(down), start: F64(start) / 100.0, laps }
+  expect temper_in(Hand { ..hand, seconds: 3.0 }) == :whisper
+  expect temper_in(Hand { ..hand, seconds: 1.0 }) == :speech
+  expect temper_in(Hand { ..hand, seconds: 4.0, edge: :bumpy }) == :thought
+  expect temper_in(Hand { ..hand, seconds: 2.0, edge: :spiky }) == :shout
+  expect loop_in(Hand { ..hand, edge: :spiky }.stroke()).flick is none
+}
+
+test "a circle drawn in two seconds goes at half a lap a second, and isn't jagged" {
+  handling = loop_in(Hand { across: 1000.0, down: 1000.0, seconds: 2.0 }.stroke()).handling
+  expect handling.speed.is_near(0.5, 0.02) and handling.jaggedness < 0.05
+}
+
+test "a trembling hand isn't jagged, and nor is going round again" {
+  expect temper_in(Hand { edge: :shaky, seconds: 3.0, samples: 300 }) == :whisper
+  expect temper_in(Hand { laps: 3.0, seconds: 3.0 }) == :speech
+}
+
+test "resting the pen before the loop doesn't slow it" {
+  var stroke = Hand {}.stroke()
+  stroke[0].time_ms = -5000.0
+  expect loop_in(stroke).handling.temper() == :speech
+}
+
+test "a loop may be left open or overshoot, and neither is a tail" {
+  laps = each(0.8, 1.3, 2.2)
+  expect loop_in(Hand { laps }.stroke()).flick is none
+}
+
+test "a loop that runs off in a flick has a tail" {
+  laps = each(0.9, 1.0, 1.25)
+  to = Vector { x: 9500.0, y: 4500.0 }
+  found = loop_in(flicked(Hand { laps, seconds: 3.0 }.stroke(), to))
+  expect found.flick?.to == to and found.handling.temper() == :whisper
+  expect Oval.around(found.path).center.x.is_near(6000.0, 200.0)
+}
+
+test "taps, flicks and scribbles aren't loops" {
+  expect interpret(line([(5.0, 5.0)])) is :tap(_)
+  expect interpret(line([(0.0, 0.0), (40.0, 30.0)])) is :tap(_)
+  expect interpret(line([(0.0, 0.0), (300.0, 200.0), (700.0, 300.0)])) is :flick(_)
+  expect interpret(line([(0.0, 0.0), (900.0, 0.0), (0.0, 20.0), (900.0, 40.0), (0.0, 60.0)]))
+    is :scribble
+  expect interpret(Hand { laps: 0.4 }.stroke()) is :flick(_)
+}
+
+test "a stroke is read before it's finished, but not at its very start" {
+  stroke = Hand { edge: :spiky, seconds: 2.0 }.stroke()
+  expect handling_so_far(stroke[..4]) is none
+  expect handling_so_far(stroke[..80]).map(handling => handling.temper()) == :shout
+}
+
+test "any stroke at all gets a reading in finite numbers" (points: List<(i16, i16, u8)>) {
+  if points.is_empty() { return }
+
+  stroke =
+    points.map(((x, y, time)) => Sample { at: Vector { x: F64(x), y: F64(y) }, time_ms: F64(time) })
+  if interpret(stroke) is :ring(found) {
+    expect found.handling.speed.is_finite() and found.handling.jaggedness.is_finite()
+  }
+}
