@@ -1,0 +1,34 @@
+fn texts_in(text: Str) -> List<Text> { words_in(text).map(word => word.text) }
+
+expect texts_in("  Good fences,\n\tgood\u{a0}riddance! ")
+  == ["Good", "fences,", "good", "riddance!"]
+
+expect texts_in(" \n ").is_empty()
+expect texts_in("bell\u{7}ringer") == ["bell", "ringer"]
+expect texts_in("猫に小判。 ok") == ["猫", "に", "小", "判。", "ok"]
+
+test "splitting loses nothing but spaces and control characters, and keeps the order" (text: Text) {
+  var kept = ""
+  for c in text.chars {
+    if not is_separator(c) { kept.push_char(c) }
+  }
+
+  expect texts_in(text).join("") == kept
+  expect words_in(text).all(word => not word.text.is_empty() and word.width > 0)
+}
+
+test "a word is as wide as its letters, the gaps between them and a margin on each side" {
+  expect words_in("Hat") == [Word { text: "Hat", width: 2 + 6 + 3 + 7 + 3 + 7 + 2 }]
+  expect hand_lettered("Hat").map(((letters, _)) => letters.map(letter => letter.x))
+    == [2.0, 11.0, 21.0]
+}
+
+test "an accent sits over the middle of its letter, and takes no room" {
+  (letters, width) = hand_lettered("é") else panic("é has no strokes")
+  expect letters.map(letter => letter.x) == [2.0, 5.0] and width == 10
+}
+
+test "a word with a character that the alphabet lacks isn't lettered in part" {
+  expect hand_lettered("naïve?!") is not none
+  expect hand_lettered("no😠") is none and hand_lettered("нет") is none
+}
