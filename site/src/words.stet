@@ -25,7 +25,9 @@ pub fn words_in(text: Str) -> List<Word> {
   runs.flat_map(run => pieces_of(run)).map(piece => Word { text: piece, width: width_of(piece) })
 }
 
-fn is_separator(c: Char) -> Bool { unicode.category(c).label is "Cc" | "Zs" | "Zl" | "Zp" }
+fn is_separator(c: Char) -> Bool {
+  unicode.category(c) is :space_separator | :line_separator | :paragraph_separator | :control
+}
 
 // Chinese and Japanese have no spaces, and a line may break before any of their characters.
 fn pieces_of(run: Str) -> List<Text> {

@@ -1,0 +1,70 @@
+import ./geometry { Point, encloses }
+import ./outline { outline_of }
+import ./room { sides_of }
+import ./shape { Radii, Ripple, Shape }
+import ./temper { Temper }
+import ./words { words_in }
+
+const proverb = "People who live in glass houses should not throw stones at my tomatoes"
+
+fn polygon(points: [(Int, Int)]) -> List<Rect> { sides_of(points.map(((x, y)) => Point { x, y })) }
+
+fn oval(across: Int, down: Int) -> List<Rect> {
+  sides_of(outline_of(Shape {}, Radii { across, down }, :speech))
+}
+
+fn lines_of(text: Str, sides: [Rect]) -> List<Text> {
+  words = words_in(text)
+  var lines = Map<Int, List<Text>>()
+  for i, box in arrange(words, 15, sides) else [] {
+    lines.get_or_insert(box.top, []).push(words[i].text)
+  }
+
+  lines.values().map(line => line.join(" "))
+}
+
+test "one word is centered in a box" {
+  square = polygon([(-1000, -1000), (1000, -1000), (1000, 1000), (-1000, 1000)])
+  expect arrange(words_in("Hat"), 20, square)
+    == [Rect { left: -300, top: -170, right: 300, bottom: 170 }]
+
+  // The margins leave 1,740 dots, and these words are 1,580 and 1,760 wide.
+  expect arrange(words_in("Hatstand"), 20, square) is not none
+  expect arrange(words_in("Hatstands"), 20, square) is none
+}
+
+test "the same words take few lines in a wide balloon, and many in a tall one" {
+  expect lines_of(proverb, oval(3500, 600)).size <= 3
+  expect lines_of(proverb, oval(1100, 1900)).size >= 7
+}
+
+test "lines in an oval are longest in the middle" {
+  expect lines_of("o o o o o o o o o o o o o o o o o o o o o o o o o o o o o o", oval(1050, 850))
+      .map(line => line.words().list().size)
+    == [4, 7, 8, 7, 4]
+}
+
+test "lines lengthen down a pear" {
+  pear = Shape { ripples: [Ripple {}, Ripple {}, Ripple { sine: 100 }] }
+  lines = lines_of(
+    "o ".repeat(40),
+    sides_of(outline_of(pear, Radii { across: 1400, down: 1300 }, :speech)),
+  )
+  expect lines[0].size < lines[lines.size - 2].size
+}
+
+type Letters = Int where 1 <= it <= 9
+
+// This checks the proof's idea of "inside" against the usual one.
+test "the corners of every word are inside the outline" (
+  form: Shape,
+  radii: Radii,
+  temper: Temper,
+  lengths: List<Letters>,
+) {
+  outline = outline_of(form, radii, temper)
+  words = words_in(lengths.map(length => "m".repeat(length)).join(" "))
+  for box in arrange(words, 15, sides_of(outline)) else [] {
+    expect box.corners().all(corner => encloses(outline, corner))
+  }
+}
