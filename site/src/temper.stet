@@ -1,11 +1,12 @@
 // How a balloon is said, and how a pen's handling of the loop decides that.
 
-// `letter_size` is the tallest that its capitals get, in pixels, when there's room to spare.
-pub table Temper | label: Str | verb: Str  | letter_size: Int {
-  whisper        | "Whisper"  | "whispers" | 17
-  speech         | "Speak"    | "says"     | 21
-  thought        | "Think"    | "thinks"   | 19
-  shout          | "Shout"    | "shouts"   | 30
+// Capitals are `best_size` pixels tall if there's room. They give way as far as `least_size`, and
+// then the balloon grows.
+pub table Temper | label: Str | verb: Str  | best_size: Int | least_size: Int {
+  whisper        | "Whisper"  | "whispers" | 17             | 15
+  speech         | "Speak"    | "says"     | 21             | 16
+  thought        | "Think"    | "thinks"   | 19             | 15
+  shout          | "Shout"    | "shouts"   | 32             | 21
 }
 
 // Both measures are relative to the loop, so a phone and a wall screen read the same hand alike.

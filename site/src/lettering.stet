@@ -1,0 +1,86 @@
+// Fits words to a balloon. The letters give way a little, then the balloon grows, and only when it
+// can grow no more do the letters go below the readable size.
+import ./geometry { Point, Rect }
+import ./lines { LetterSize, arrange, is_well_set }
+import ./outline { outline_of }
+import ./room { sides_of }
+import ./shape { Radii, Shape, largest }
+import ./temper { Temper }
+import ./words { Word, words_in }
+
+// The height of the smallest capital that's easy to read, in pixels of a 1200-pixel panel.
+pub const readable_size = 15
+
+const growth_steps = 60
+type Growth = Int where 0 <= it <= growth_steps
+
+// An outline with words in it. Both are placed relative to the balloon's middle.
+pub type Lettering {
+  pub readonly radii: Radii,
+  pub readonly outline: List<Point>,
+  pub readonly size: LetterSize,
+  pub readonly words: List<Word>,
+  pub readonly boxes: List<Rect>,
+}
+  claim is_well_set(@boxes, @words, @size, sides_of(@outline))
+  claim @size >= readable_size or @radii == largest
+
+// It's none if the words won't go in the largest balloon at any size.
+pub fn fit(text: Str, shape: Shape, drawn: Radii, temper: Temper) -> Lettering? {
+  claim if result is some(fitted) {
+    fitted.words == words_in(text) and fitted.outline == outline_of(shape, fitted.radii, temper)
+  }
+
+  // A balloon is never smaller than it was drawn.
+  claim if result is some(fitted) {
+    fitted.radii.across >= drawn.across and fitted.radii.down >= drawn.down
+  }
+
+  // Words are never too small to read if the largest balloon would hold them at the readable size.
+  claim if result is some(fitted) and fitted.size < readable_size {
+    arrange(words_in(text), readable_size, sides_of(outline_of(shape, largest, temper))) is none
+  }
+
+  words = words_in(text)
+  for size in reverse temper.least_size..=temper.best_size {
+    if attempt(words, size, shape, drawn, temper) is some(fitted) { return fitted }
+  }
+
+  for step in 1..=growth_steps {
+    if attempt(words, temper.least_size, shape, grown(drawn, step), temper) is some(fitted) {
+      return fitted
+    }
+  }
+
+  for size in reverse 1..=temper.least_size {
+    if attempt(words, size, shape, largest, temper) is some(fitted) { return fitted }
+  }
+
+  none
+}
+
+// The steps start small, so that a balloon creeps outward as its words are typed.
+fn grown(drawn: Radii, step: Growth) -> Radii {
+  claim result.across >= drawn.across and result.down >= drawn.down
+
+  share = step * (step + growth_steps)
+  whole = 2 * growth_steps * growth_steps
+  Radii {
+    across: drawn.across + (largest.across - drawn.across) * share / whole,
+    down: drawn.down + (largest.down - drawn.down) * share / whole,
+  }
+}
+
+fn attempt(
+  words: [Word],
+  size: LetterSize,
+  shape: Shape,
+  radii: Radii,
+  temper: Temper,
+) -> Lettering? {
+  proved require size >= readable_size or radii == largest
+
+  outline = outline_of(shape, radii, temper)
+  boxes = try arrange(words, size, sides_of(outline))
+  Lettering { radii, outline, size, words, boxes }
+}
