@@ -1,0 +1,93 @@
+// A line of the script, and the balloon that's made from it.
+import ./cast { Speaker }
+import ./geometry { Point, encloses }
+import ./hull { Hull }
+import ./lettering { Lettering, fit }
+import ./shape { Radii, Shape }
+import ./temper { Temper }
+import ./words { words_in }
+
+// All that the cartoonist has decided about one balloon.
+pub data Line {
+  key id: Int,
+  text: Text = "",
+  // Whoever its tail points to. It's none until it has a tail.
+  speaker: Speaker? = none,
+  temper: Temper = :speech,
+  shape: Shape = Shape {},
+  drawn: Radii,
+  // Where she put it. If something's in the way there, the balloon sits nearby.
+  spot: Point,
+}
+
+// A thought isn't heard, so it doesn't run together with words that are.
+pub fn Line.may_merge_with(self, other: Line) -> Bool {
+  claim if result { @speaker is not none and @speaker == other.speaker }
+
+  @speaker is not none
+    and @speaker == other.speaker
+    and (@temper == :thought) == (other.temper == :thought)
+}
+
+// Each hull keeps this much clear round it, so twice as much is left between two balloons.
+const elbow_room = 60
+
+pub type Balloon {
+  pub readonly line: Line,
+  pub readonly lettering: Lettering,
+  pub readonly center: Point,
+  // These cover the whole balloon and its heart, where the words are, relative to `center`.
+  rim: Hull,
+  core: Hull,
+}
+  claim @lettering.words == words_in(@line.text)
+  claim every point in @lettering.outline { @rim.holds(point) }
+  claim every box in @lettering.boxes {
+    every corner in box.corners() { @core.holds(corner) }
+  }
+
+pub fn Balloon.of(line: Line) -> Balloon? {
+  claim if result is some(balloon) {
+    identical(balloon.line, line) and balloon.center == line.spot
+  }
+
+  lettering = try fit(line.text, line.shape, line.drawn, line.temper)
+  rim = Hull.around(lettering.outline, margin: elbow_room)
+
+  // The middle counts even if it has no words, so that no balloon is swallowed by another.
+  middle = lettering.outline.map(point => Point { x: point.x / 2, y: point.y / 2 })
+  corners = lettering.boxes.flat_map(box => box.corners())
+  core = Hull.around(corners + middle, margin: elbow_room)
+  Balloon { line, lettering, center: line.spot, rim, core }
+}
+
+// The same balloon, put down somewhere else.
+pub fn Balloon.carried_to(self, spot: Point) -> Balloon {
+  Balloon { ..self, line: Line { ..@line, spot }, center: spot }
+}
+
+// The same balloon, standing aside from its spot.
+pub fn Balloon.shifted_to(self, center: Point) -> Balloon { Balloon { ..self, center } }
+
+// What a balloon takes up in the panel.
+pub data Footprint { rim: Hull, core: Hull }
+
+pub fn Balloon.footprint_at(self, center: Point) -> Footprint {
+  Footprint { rim: @rim.moved(center), core: @core.moved(center) }
+}
+
+pub fn Balloon.footprint(self) -> Footprint { @footprint_at(@center) }
+
+pub fn Balloon.covers(self, point: Point) -> Bool {
+  relative = point.minus(@center)
+  @rim.holds(relative) and encloses(@lettering.outline, relative)
+}
+
+pub fn Balloon.overlaps(self, other: Balloon) -> Bool {
+  not @footprint().rim.is_apart_from(other.footprint().rim)
+    and (@reaches_into(other) or other.reaches_into(self))
+}
+
+fn Balloon.reaches_into(self, other: Balloon) -> Bool {
+  @lettering.outline.any(point => other.covers(point.plus(@center)))
+}

@@ -1,0 +1,141 @@
+// The balloons of one panel, in the order that they're spoken.
+import math { tau }
+import ./balloon { Balloon, Footprint, Line }
+import ./cast { faces, frame }
+import ./geometry { Point }
+import ./vector { Vector }
+
+pub const most_characters = 300
+
+pub type Refusal = too_long | no_room
+
+pub type Panel { pub readonly balloons: List<Balloon> }
+  claim every balloon in @balloons { is_in_view(balloon.footprint()) }
+  claim every i in 0..@balloons.size {
+    every j in 0..@balloons.size { i == j or get_along(@balloons[i], @balloons[j]) }
+  }
+
+// Two balloons touch only if their tails point to the same speaker, and even then their words
+// don't.
+spec fn get_along(a: Balloon, b: Balloon) -> Bool {
+  a.footprint().rim.is_apart_from(b.footprint().rim)
+    or (a.line.speaker is not none
+      and a.line.speaker == b.line.speaker
+      and a.footprint().core.is_apart_from(b.footprint().core))
+}
+
+fn is_in_view(footprint: Footprint) -> Bool {
+  frame.contains(footprint.rim.bounds()) and faces.all(face => face.is_apart_from(footprint.rim))
+}
+
+pub fn Panel.new() -> Panel { Panel { balloons: [] } }
+
+pub fn Panel.lines(self) -> List<Line> { @balloons.map(balloon => balloon.line) }
+
+pub fn Panel.index_of(self, id: Int) -> Int? {
+  @balloons.find_where(balloon => balloon.line.id == id)
+}
+
+pub fn Panel.get(self, id: Int) -> read Balloon? {
+  @balloons.first_where(balloon => balloon.line.id == id)
+}
+
+pub fn Panel.unused_id(self) -> Int { (@balloons.map(balloon => balloon.line.id).max() else 0) + 1 }
+
+// Adds a line to the end of the script, or replaces the one that has its id.
+pub fn Panel.put(edit self, line: Line) {
+  claim if fails { identical(self, old self) }
+  claim if succeeds {
+    any balloon in @balloons { identical(balloon.line, line) }
+  }
+
+  claim every other in old @balloons { other.line.id == line.id or @balloons.has(other) }
+
+  if line.text.char_count() > most_characters { fail Refusal.too_long }
+  @settle(Balloon.of(line) else fail Refusal.no_room)
+}
+
+pub fn Panel.carry(edit self, id: Int, spot: Point) {
+  claim if fails { identical(self, old self) }
+
+  index = @index_of(id) else return
+  @settle(@balloons[index].carried_to(spot))
+}
+
+// Gives a balloon the nearest place to its spot where it gets along with the rest, which stay put.
+fn Panel.settle(edit self, balloon: Balloon) {
+  index = @index_of(balloon.line.id) else @balloons.size
+  var others = @balloons
+  if index < others.size { _ = others.remove(index) }
+  center = clear_place(balloon, others) else fail Refusal.no_room
+  others.insert(index, balloon.shifted_to(center))
+  @balloons = others
+}
+
+pub fn Panel.remove(edit self, id: Int) {
+  index = @index_of(id) else return
+  _ = @balloons.remove(index)
+}
+
+// Changes when a line is spoken, and leaves its balloon where it is.
+pub fn Panel.reorder(edit self, from: Int, to: Int) {
+  require 0 <= from < @balloons.size and 0 <= to < @balloons.size
+  claim is_permutation(@balloons, old @balloons) and identical(@balloons[to], old @balloons[from])
+
+  moved = @balloons.remove(from)
+  @balloons.insert(to, moved)
+}
+
+data Neighbor { footprint: Footprint, may_merge: Bool }
+
+fn clear_place(balloon: Balloon, others: [Balloon]) -> Point? {
+  claim if result is some(center) {
+    is_in_view(balloon.footprint_at(center))
+      and every other in others { get_along(balloon.shifted_to(center), other) }
+  }
+
+  neighbors = others.map(other => Neighbor {
+    footprint: other.footprint(),
+    may_merge: balloon.line.may_merge_with(other.line),
+  })
+
+  start = inside_frame(balloon)
+  for detour in detours {
+    center = start.plus(detour)
+    footprint = balloon.footprint_at(center)
+    if is_in_view(footprint) and neighbors.all(neighbor => neighbor.allows(footprint)) {
+      return center
+    }
+  }
+
+  none
+}
+
+fn Neighbor.allows(self, footprint: Footprint) -> Bool {
+  footprint.rim.is_apart_from(@footprint.rim)
+    or (@may_merge and footprint.core.is_apart_from(@footprint.core))
+}
+
+fn inside_frame(balloon: Balloon) -> Point {
+  reach = balloon.footprint_at(Point { x: 0, y: 0 }).rim.bounds()
+  Point {
+    x: max(min(balloon.line.spot.x, frame.right - reach.right), frame.left - reach.left),
+    y: max(min(balloon.line.spot.y, frame.bottom - reach.bottom), frame.top - reach.top),
+  }
+}
+
+// Ever wider rings of places to try, out to the far corner of the panel.
+const detours = rings()
+
+fn rings() -> List<Point> {
+  var points: List<Point> = [Point { x: 0, y: 0 }], radius = 30.0
+  while radius < 14_000.0 {
+    for i in 0..40 {
+      points.push(Point.near(Vector.at_angle(tau * F64(i) / 40.0) * radius))
+    }
+
+    radius = radius * 1.06 + 30.0
+  }
+
+  points
+}
