@@ -1,0 +1,77 @@
+// Finds a way for a tail from its balloon to its speaker, round whatever is in between.
+import ./cast { frame }
+import ./geometry { Point }
+import ./hull { Hull }
+import ./vector { Vector }
+
+// A tail stays within this distance of its route.
+pub const half_width = 150
+
+const stretches = 32
+
+// `is_clear` is false if there was no way round, and the route goes behind something.
+pub data Route { points: List<Point>, is_clear: Bool }
+
+// It starts in the middle of the balloon, whose hull is `home`.
+pub fn find_route(from: Point, to: Point, home: Hull, obstacles: [Hull]) -> Route {
+  claim result.is_clear == keeps_clear(result.points, home, obstacles)
+
+  for bend in bends {
+    points = curve(from, to, bend)
+    if keeps_clear(points, home, obstacles) { return Route { points, is_clear: true } }
+  }
+
+  points = curve(from, to, bends[0])
+  Route { points, is_clear: keeps_clear(points, home, obstacles) }
+}
+
+fn keeps_clear(points: [Point], home: Hull, obstacles: [Hull]) -> Bool {
+  claim if result {
+    every i in 1..points.size {
+      home.holds(points[i]) or every obstacle in obstacles {
+        obstacle.is_apart_from(Hull.around([points[i - 1], points[i]], margin: half_width))
+      }
+    }
+  }
+
+  for i in 1..points.size {
+    if home.holds(points[i]) { continue }
+    stretch = Hull.around([points[i - 1], points[i]], margin: half_width)
+    if not frame.contains(stretch.bounds()) { return false }
+    if not obstacles.all(obstacle => obstacle.is_apart_from(stretch)) { return false }
+  }
+
+  true
+}
+
+// How far a curve is pulled to one side near its start, and near its end, in dots.
+data Bend { early: F64, late: F64 }
+
+// The gentlest come first, and one bow is gentler than an S.
+const bends = all_bends()
+  .sorted_by(bend => bend.early.abs() + bend.late.abs() + (bend.early - bend.late).abs() * 0.4)
+
+fn all_bends() -> List<Bend> {
+  pulls = [0.0, 400.0, 900.0, 1500.0, 2200.0, 3000.0, 4000.0, 5200.0, 6800.0, 9000.0]
+  both_ways = pulls + pulls[1..].map(pull => -pull)
+  both_ways.flat_map(early => both_ways.map(late => Bend { early, late }))
+}
+
+// A cubic Bézier curve. Even with no bend it sags a little, as a letterer's tail does.
+fn curve(from: Point, to: Point, bend: Bend) -> List<Point> {
+  (start, end) = (from.vector(), to.vector())
+  chord = end - start
+  sag = Vector { x: -chord.x * 0.12, y: chord.x.abs() * 0.07 }
+  first = start + chord * 0.25 + sag + chord.normal() * bend.early
+  second = start + chord * 0.7 + sag + chord.normal() * bend.late
+  List.filled_by(stretches + 1, i => {
+    t = F64(i) / F64(stretches)
+    u = 1.0 - t
+    Point.near(
+      start * (u * u * u)
+        + first * (3.0 * u * u * t)
+        + second * (3.0 * u * t * t)
+        + end * (t * t * t)
+    )
+  })
+}

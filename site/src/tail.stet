@@ -1,0 +1,65 @@
+// The tail that's inked along a route: a pointer, a lightning bolt or a trail of bubbles.
+import math { tau }
+import ./balloon { Balloon }
+import ./cast { Speaker }
+import ./geometry { Point }
+import ./route { find_route, half_width }
+import ./vector { Vector, path_length, spread_along }
+
+// `pieces` are closed polygons, placed in the panel.
+pub data Tail { pieces: List<List<Point>>, is_clear: Bool }
+
+// `strangers` are the balloons that `host` hasn't merged with.
+pub fn tail_for(host: Balloon, speaker: Speaker, strangers: [Balloon]) -> Tail {
+  obstacles = strangers.map(stranger => stranger.footprint().rim) + [speaker.other().face()]
+  route = find_route(host.center, speaker.head(), host.footprint().rim, obstacles)
+  spine = visible_part(route.points, host)
+  pieces = match host.line.temper {
+    :whisper => [pointer(spine, 0.7, 0.0)]
+    :speech => [pointer(spine, 1.0, 0.0)]
+    :shout => [pointer(spine, 1.0, 0.6)]
+    :thought => bubbles(spine)
+  }
+
+  Tail { pieces, is_clear: route.is_clear }
+}
+
+// From just inside the balloon to a little short of the speaker's head.
+fn visible_part(route: [Point], host: Balloon) -> List<Vector> {
+  path = route.map(point => point.vector())
+  head = path[path.size - 1]
+  points = spread_along(path, (path_length(path) / 40.0).to_int_clamped(16, 600))
+  exit = points.find_where(point => not host.covers(Point.near(point))) else points.size - 1
+  distance = (points[exit] - head).length()
+  stand_off = min(800.0 + distance * 0.1, distance - 280.0)
+  tip = points.find_last_where(point => (point - head).length() >= stand_off) else exit
+  points[max(exit - 5, 0)..max(tip, exit) + 1]
+}
+
+// `girth` and `jolt` are shares of the route's half width. A jolt makes the kink of a bolt.
+fn pointer(spine: [Vector], girth: F64, jolt: F64) -> List<Point> {
+  points = spread_along(spine, 40) + [spine[spine.size - 1]]
+  var left = List<Point>(), right = List<Point>()
+  for i, point in points {
+    share = F64(i) / 40.0
+    side = (points[min(i + 1, 40)] - points[max(i - 1, 0)]).normal() * F64(half_width)
+    kink = if share <= 0.55 { share / 0.55 } else { (share - 1.0) / 0.45 }
+    middle = point + side * (kink * jolt)
+    taper = girth * (1.0 - share).pow(1.15)
+    left.push(Point.near(middle + side * taper))
+    right.push(Point.near(middle - side * taper))
+  }
+
+  left + right.reversed()
+}
+
+fn bubbles(spine: [Vector]) -> List<List<Point>> {
+  count = (path_length(spine) / 430.0).to_int_clamped(2, 30)
+  centers = spread_along(spine, count)[1..] + [spine[spine.size - 1]]
+  biggest = min(path_length(spine) / F64(count) * 0.33, 135.0)
+  List.filled_by(count, i => circle(centers[i], biggest * (1.0 - 0.65 * F64(i) / F64(count - 1))))
+}
+
+fn circle(center: Vector, radius: F64) -> List<Point> {
+  List.filled_by(24, i => Point.near(center + Vector.at_angle(tau * F64(i) / 24.0) * radius))
+}

@@ -1,0 +1,72 @@
+import ./balloon { Line }
+import ./chains { chains_of }
+import ./panel { Panel }
+import ./panels { line_at, panel_of }
+import ./shape { Radii }
+import ./temper { Temper }
+
+fn tail_of(id: Int, panel: Panel) -> Tail {
+  chains_of(panel.balloons).first_where(chain => chain.id == id)?.tail else panic("it has no tail")
+}
+
+fn ink(tail: Tail) -> List<Point> { tail.pieces.flat_map(piece => piece) }
+
+fn distance(tail: Tail, speaker: Speaker) -> F64 {
+  ink(tail).map(point => point.minus(speaker.head()).vector().length()).min() else F64.infinity()
+}
+
+test "a tail starts in its balloon, and ends near its own speaker" (speaker: Speaker) {
+  panel = panel_of([(6000, 1500, speaker)])
+  tail = tail_of(1, panel)
+  expect panel.balloons[0].covers(ink(tail)[0])
+  expect 800.0 < distance(tail, speaker) < 1500.0 and distance(tail, speaker.other()) > 4000.0
+}
+
+test "a tail goes round a balloon that's in its way" (temper: Temper) {
+  var panel = panel_of([(4500, 900, :quince)])
+  panel.put(Line { ..panel.balloons[0].line, temper })
+  direct = tail_of(1, panel)
+  panel.put(line_at(2, 3200, 3400, :bramble))
+  detour = tail_of(1, panel)
+  expect ink(direct).any(point => panel.balloons[1].covers(point))
+  expect detour.is_clear and not ink(detour).any(point => panel.balloons[1].covers(point))
+}
+
+test "a tail that's walled in says so, and its chain is drawn first" {
+  var panel = Panel()
+  panel.put(Line {
+    ..line_at(1, 6000, 3000, :bramble),
+    drawn: Radii { across: 5300, down: 700 },
+    temper: :shout,
+  })
+
+  panel.put(line_at(2, 6000, 900, :quince))
+  expect not tail_of(2, panel).is_clear
+    and chains_of(panel.balloons).map(chain => chain.id) == [2, 1]
+}
+
+test "merged balloons have one tail, on the one that's nearest to the speaker" {
+  chains =
+    chains_of(panel_of([(6000, 1500, :quince), (4500, 2000, :quince), (9000, 900, none)]).balloons)
+  expect chains.map(chain => (chain.id, chain.balloons.size, chain.tail is none))
+    == [(2, 2, false), (3, 1, true)]
+}
+
+type Across = Int where 0 <= it <= 120
+type Down = Int where 0 <= it <= 80
+type Crowd = List<(Across, Down, Speaker, Temper)> where it.size <= 6
+
+test "the ink of a clear tail is never on another chain's balloon" (lines: Crowd) {
+  var panel = Panel()
+  for i, (x, y, speaker, temper) in lines {
+    panel.put(Line { ..line_at(i, x * 100, y * 100, speaker), temper })
+  }
+
+  chains = chains_of(panel.balloons)
+  for chain in chains {
+    tail = chain.tail else panic("it has no tail")
+    strangers = chains.filter(other => other.id != chain.id).flat_map(other => other.balloons)
+    expect not tail.is_clear
+      or not ink(tail).any(point => strangers.any(other => other.covers(point)))
+  }
+}
