@@ -1,0 +1,119 @@
+// Draws balloons, their tails and their words, in dots.
+import ./balloon { Balloon }
+import ./chains { Chain }
+import ./colors { ink, paper }
+import ./geometry { Point }
+import ./outline { unevenness }
+import ./temper { Temper }
+import ./words { Word, hand_lettered, headroom, line_height }
+
+// `line` is the outline's weight in dots. `letters` is in tenths of a capital, and `slant` in degrees.
+data Nib { line: Int, letters: F64, slant: Int, color: Literal }
+
+table nib_for(temper: Temper) -> Nib {
+  :whisper => Nib { line: 26, letters: 1.05, slant: 0, color: "#5d5468" }
+  :speech => Nib { line: 32, letters: 1.45, slant: 0, color: ink }
+  :thought => Nib { line: 28, letters: 1.25, slant: 9, color: "#34407a" }
+  :shout => Nib { line: 46, letters: 2.15, slant: 6, color: "#b8231f" }
+}
+
+pub fn path_round(polygon: [Point]) -> Text {
+  "M" + polygon.map(point => "{point.x} {point.y}").join(" ") + "Z"
+}
+
+pub fn translation(to: Point) -> Text { "translate({to.x} {to.y})" }
+
+// A closed shape of a chain, and where its origin is in the panel.
+data Cutout { kind: Literal, path: Text, at: Point = Point { x: 0, y: 0 }, temper: Temper }
+
+fn cutouts_of(chain: Chain) -> List<Cutout> {
+  var cutouts = List<Cutout>()
+  for balloon in chain.balloons {
+    (outline, temper) = (balloon.lettering.outline, balloon.line.temper)
+    cutouts.push(Cutout { kind: "body", path: path_round(outline), at: balloon.center, temper })
+    if balloon.line.id == chain.id and chain.tail is some(tail) {
+      path = tail.pieces.map(piece => path_round(piece)).join("")
+      cutouts.push(Cutout { kind: "tail", path, temper })
+    }
+  }
+
+  cutouts
+}
+
+// Every outline is inked at twice its weight before any is filled. The fills then wipe out the inner
+// halves, and all the ink where shapes overlap, which leaves one line round the whole chain.
+pub view ChainShape(chain: Chain) {
+  live cutouts = cutouts_of(chain)
+
+  <g class="chain" data-line={chain.id}>
+    for i, cutout in @cutouts key i {
+      <g transform={translation(cutout.at)}>
+        if cutout.temper == :whisper { <path d={cutout.path} stroke={paper} stroke-width="110"/> }
+        <path
+          d={cutout.path}
+          stroke={ink}
+          stroke-width={nib_for(cutout.temper).line * 2}
+          stroke-linecap="butt"
+          stroke-linejoin={if cutout.temper == :shout { "miter" } else { "round" }}
+          stroke-dasharray={if cutout.temper == :whisper { "130 95" } else { "none" }}
+        />
+      </g>
+    }
+    for i, cutout in @cutouts key i {
+      <path class={cutout.kind} d={cutout.path} transform={translation(cutout.at)} fill={paper}/>
+    }
+  </g>
+}
+
+pub view Words(balloon: Balloon) {
+  live lettering = balloon.lettering
+  live nib = nib_for(balloon.line.temper)
+
+  <g
+    class="words"
+    data-line={balloon.line.id}
+    transform={translation(balloon.center)}
+    stroke={@nib.color}
+    stroke-width={@nib.letters}
+  >
+    for i, box in @lettering.boxes key i {
+      <g
+        class="word"
+        role="img"
+        aria-label={@lettering.words[i].text}
+        transform="translate({box.left} {box.top}) scale({@lettering.size})"
+      >
+        <Letters word={@lettering.words[i]} nib={@nib}/>
+      </g>
+    }
+  </g>
+}
+
+view Letters(word: Word, nib: Nib) {
+  if hand_lettered(word.text) is some((letters, _)) {
+    // The slant is about the capitals' waist, so that it takes as little room as it can.
+    <g transform="translate(0 {headroom + 5}) skewX({-nib.slant}) translate(0 -5)">
+      for i, letter in letters key i {
+        bounce = unevenness(i + word.width) * 0.6 - 0.3
+        <path d={letter.strokes} transform="translate({letter.x} {bounce.to_fixed(2)})"/>
+      }
+    </g>
+  } else {
+    // The device's type is stretched to the width that was allowed for it, and clipped to its box.
+    <svg width={word.width} height={line_height}>
+      <text
+        x="1"
+        y={headroom + 9}
+        textLength={max(word.width - 2, 1)}
+        lengthAdjust="spacingAndGlyphs"
+        font-family="'Comic Sans MS', 'Chalkboard SE', sans-serif"
+        font-size="13"
+        font-weight="bold"
+        fill={nib.color}
+        stroke="none"
+      >
+        {word.text}
+      </text>
+    </svg>
+  }
+}
