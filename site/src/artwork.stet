@@ -17,7 +17,9 @@ pub view Artwork(panel: Panel) {
       <Sky/>
       <Lane/>
       for speaker in Speaker.all {
-        <Cottage owner={speaker}><Neighbor speaker={speaker} temper={last_temper(panel, speaker)}/></Cottage>
+        <Cottage owner={speaker}>
+          <Neighbor speaker={speaker} temper={last_temper(panel, speaker)}/>
+        </Cottage>
       }
     </g>
     for chain in @chains { <ChainShape chain={chain}/> }

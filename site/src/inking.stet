@@ -7,14 +7,15 @@ import ./outline { unevenness }
 import ./temper { Temper }
 import ./words { Word, hand_lettered, headroom, line_height }
 
-// `line` is the outline's weight in dots. `letters` is in tenths of a capital, and `slant` in degrees.
+// `line` is the outline's weight in dots. `letters` is in tenths of a capital, and `slant` in
+// degrees.
 data Nib { line: Int, letters: F64, slant: Int, color: Literal }
 
 table nib_for(temper: Temper) -> Nib {
   :whisper => Nib { line: 26, letters: 1.05, slant: 0, color: "#5d5468" }
-  :speech => Nib { line: 32, letters: 1.45, slant: 0, color: ink }
+  :speech  => Nib { line: 32, letters: 1.45, slant: 0, color: ink }
   :thought => Nib { line: 28, letters: 1.25, slant: 9, color: "#34407a" }
-  :shout => Nib { line: 46, letters: 2.15, slant: 6, color: "#b8231f" }
+  :shout   => Nib { line: 46, letters: 2.15, slant: 6, color: "#b8231f" }
 }
 
 pub fn path_round(polygon: [Point]) -> Text {
@@ -40,15 +41,17 @@ fn cutouts_of(chain: Chain) -> List<Cutout> {
   cutouts
 }
 
-// Every outline is inked at twice its weight before any is filled. The fills then wipe out the inner
-// halves, and all the ink where shapes overlap, which leaves one line round the whole chain.
+// Every outline is inked at twice its weight before any is filled. The fills then wipe out the
+// inner halves, and all the ink where shapes overlap, which leaves one line round the whole chain.
 pub view ChainShape(chain: Chain) {
   live cutouts = cutouts_of(chain)
 
   <g class="chain" data-line={chain.id}>
     for i, cutout in @cutouts key i {
       <g transform={translation(cutout.at)}>
-        if cutout.temper == :whisper { <path d={cutout.path} stroke={paper} stroke-width="110"/> }
+        if cutout.temper == :whisper {
+          <path d={cutout.path} stroke={paper} stroke-width="110"/>
+        }
         <path
           d={cutout.path}
           stroke={ink}

@@ -41,7 +41,7 @@ pub fn arrange(words: [Word], size: LetterSize, sides: [Rect]) -> List<Rect>? {
     slots = slots_for(count, size, sides) else break
     (boxes, width_used) = set_evenly(words, size, slots, sides) else continue
     height_used = count * line_height * size * 50 / max(depth, 1)
-    crowding = max(width_used, height_used + 10)
+    crowding = max(width_used, height_used + 20)
     if crowding < least_crowding { (best, least_crowding) = (boxes, crowding) }
   }
 
@@ -151,6 +151,8 @@ fn set_line(words: [Word], size: LetterSize, slot: Rect, share: Percent) -> List
     boxes.push(Rect { ..slot, left, right: end })
   }
 
-  indent = (slot.right - end) / 2
+  // Lines look best on a common axis, so each goes only part of the way to its slot's middle.
+  middle = (slot.left + slot.right) / 2 / 3
+  indent = (middle - (slot.left + end) / 2).clamp(0, slot.right - end)
   boxes.map(box => Rect { ..box, left: box.left + indent, right: box.right + indent })
 }

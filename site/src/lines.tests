@@ -39,7 +39,7 @@ test "the same words take few lines in a wide balloon, and many in a tall one" {
 }
 
 test "lines in an oval are longest in the middle" {
-  expect lines_of("o o o o o o o o o o o o o o o o o o o o o o o o o o o o o o", oval(1050, 850))
+  expect lines_of("o o o o o o o o o o o o o o o o o o o o o o o o o o o o o o", oval(1110, 850))
       .map(line => line.words().list().size)
     == [4, 7, 8, 7, 4]
 }

@@ -1,44 +1,45 @@
-// The two neighbors, who act out a temper. Each is drawn about the middle of the head, facing right.
+// The two neighbors, who act out a temper. Each is drawn about the middle of the head, facing
+// right.
 import ./cast { Speaker }
 import ./colors { ink, paper, trim }
 import ./temper { Temper }
 
 // `hand` and `gaze` are positions, and `tilt` is the head's, in degrees.
-table Pose | arm: Str | hand: Str | gaze: Str | tilt: Int {
-  listening | "M48 84 Q78 124 18 116" | "10 114" | "3 0" | -3
-  whispering | "M48 86 Q86 112 70 52" | "68 42" | "-3 1" | 8
-  speaking | "M48 84 Q96 116 110 62" | "113 50" | "3 0" | -6
-  thinking | "M48 86 Q74 128 36 72" | "30 62" | "1 -4" | -11
-  shouting | "M48 80 Q112 70 106 2" | "105 -12" | "2 0" | 5
+table Pose   | arm: Str                | hand: Str | gaze: Str | tilt: Int {
+  listening  | "M48 84 Q78 124 18 116" | "10 114"  | "3 0"     | -3
+  whispering | "M48 86 Q86 112 70 52"  | "68 42"   | "-3 1"    | 8
+  speaking   | "M48 84 Q96 116 110 62" | "113 50"  | "3 0"     | -6
+  thinking   | "M48 86 Q74 128 36 72"  | "30 62"   | "1 -4"    | -11
+  shouting   | "M48 80 Q112 70 106 2"  | "105 -12" | "2 0"     | 5
 }
 
 table pose_for(temper: Temper?) -> Pose {
-  none => :listening
+  none           => :listening
   some(:whisper) => :whispering
-  some(:speech) => :speaking
+  some(:speech)  => :speaking
   some(:thought) => :thinking
-  some(:shout) => :shouting
+  some(:shout)   => :shouting
 }
 
 table brows(pose: Pose) -> Str {
-  :listening => "M-12 -28 L10 -23 M26 -23 L44 -27"
+  :listening  => "M-12 -28 L10 -23 M26 -23 L44 -27"
   :whispering => "M-12 -24 L10 -24 M26 -28 Q36 -35 45 -27"
-  :speaking => "M-12 -27 Q0 -34 10 -27 M26 -27 Q36 -33 44 -26"
-  :thinking => "M-12 -28 Q0 -35 10 -29 M26 -23 L44 -25"
-  :shouting => "M-13 -31 L12 -17 M25 -17 L45 -31"
+  :speaking   => "M-12 -27 Q0 -34 10 -27 M26 -27 Q36 -33 44 -26"
+  :thinking   => "M-12 -28 Q0 -35 10 -29 M26 -23 L44 -25"
+  :shouting   => "M-13 -31 L12 -17 M25 -17 L45 -31"
 }
 
 table mouth(pose: Pose) -> Str {
-  :listening => "M4 43 Q18 36 32 42 Q18 37 4 43"
+  :listening  => "M4 43 Q18 36 32 42 Q18 37 4 43"
   :whispering => "M20 40 a5 4 0 1 0 10 0 a5 4 0 1 0 -10 0"
-  :speaking => "M2 32 Q18 36 36 30 Q30 52 16 50 Q6 48 2 32"
-  :thinking => "M6 40 Q22 45 33 36 Q22 44 6 40"
-  :shouting => "M-2 27 Q18 20 40 25 Q40 58 18 58 Q0 56 -2 27"
+  :speaking   => "M2 32 Q18 36 36 30 Q30 52 16 50 Q6 48 2 32"
+  :thinking   => "M6 40 Q22 45 33 36 Q22 44 6 40"
+  :shouting   => "M-2 27 Q18 20 40 25 Q40 58 18 58 Q0 56 -2 27"
 }
 
 table Outfit | coat: Literal | skin: Literal | flushed: Literal {
-  cardigan | "#a05c9b" | "#f7d2b4" | "#f4a08b"
-  jersey | "#5f9468" | "#d9a276" | "#dd7a5c"
+  cardigan   | "#a05c9b"     | "#f7d2b4"     | "#f4a08b"
+  jersey     | "#5f9468"     | "#d9a276"     | "#dd7a5c"
 }
 
 pub view Neighbor(speaker: Speaker, temper: Temper?) {
@@ -59,7 +60,11 @@ pub view Neighbor(speaker: Speaker, temper: Temper?) {
         <ellipse cx={x} cy="-8" rx="8" ry="9" fill={paper} stroke-width="2"/>
         <circle cx={x} cy="-8" r="2" fill={ink} transform="translate({@pose.gaze})"/>
       }
-      if speaker == :quince { <BunAndGlasses skin={@skin}/> } else { <CapAndMustache skin={@skin}/> }
+      if speaker == :quince {
+        <BunAndGlasses skin={@skin}/>
+      } else {
+        <CapAndMustache skin={@skin}/>
+      }
       <path d={brows(@pose)} stroke-width="4.5"/>
     </g>
     <Arm path={@pose.arm} hand={@pose.hand} outfit={@outfit}/>
@@ -92,7 +97,10 @@ view BunAndGlasses(skin: Literal) {
 view CapAndMustache(skin: Literal) {
   <path d="M-45 -30 L-26 -30 L-28 12 L-42 14 Z" fill="#cfc9c4"/>
   <circle cx="-41" cy="5" r="10" fill={skin}/>
-  <path d="M-50 -26 Q-60 -72 -4 -72 Q40 -72 54 -48 Q74 -42 72 -34 Q20 -44 -50 -26 Z" fill="#8a6f55"/>
+  <path
+    d="M-50 -26 Q-60 -72 -4 -72 Q40 -72 54 -48 Q74 -42 72 -34 Q20 -44 -50 -26 Z"
+    fill="#8a6f55"
+  />
   <path d="M-6 -42 Q24 -54 54 -48 M-30 -58 l8 10 M-10 -64 l8 10 M12 -64 l6 8" stroke-width="2"/>
   <path d="M22 14 Q-4 8 -16 34 Q8 36 22 25 Q38 36 60 30 Q48 8 22 14 Z" fill="#cfc9c4"/>
   <ellipse cx="25" cy="8" rx="15" ry="12" fill="#d98468"/>

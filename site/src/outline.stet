@@ -11,7 +11,7 @@ pub fn outline_of(shape: Shape, radii: Radii, temper: Temper) -> List<Point> {
   points = match temper {
     :whisper | :speech => body
     :thought => along_rim(body, 620.0, billow)
-    :shout => along_rim(body, 480.0, spike)
+    :shout => along_rim(body, 450.0, spike)
   }
 
   points.map(Point.near)
@@ -31,7 +31,7 @@ fn along_rim(
   knots = List.filled_by(count, i => marks[i * 8 + (unevenness(i) * 4.0).to_int_clamped(0, 3)])
   var points = List<Vector>()
   for i, knot in knots {
-    points.append(decorate(knot, knots[(i + 1) % count], unevenness(i * i)))
+    points.append(decorate(knot, knots[(i + 1) % count], unevenness(i * 3 + 1)))
   }
 
   points
@@ -55,7 +55,7 @@ fn spike(from: Vector, to: Vector, boldness: F64) -> List<Vector> {
 
   // A spike leans away from the middle of the balloon, as if it had been blown there.
   outward = ((to - from).normal() * 2.0 + middle.unit()).unit()
-  tip = middle + outward * (190.0 + 190.0 * boldness)
+  tip = middle + outward * (220.0 + 160.0 * boldness)
   hollowed(from, tip, middle) + hollowed(tip, to, middle)
 }
 

@@ -1,5 +1,5 @@
 // Finds a way for a tail from its balloon to its speaker, round whatever is in between.
-import ./cast { frame }
+import ./cast { frame, panel_width }
 import ./geometry { Point }
 import ./hull { Hull }
 import ./vector { Vector }
@@ -57,11 +57,16 @@ fn all_bends() -> List<Bend> {
   both_ways.flat_map(early => both_ways.map(late => Bend { early, late }))
 }
 
-// A cubic Bézier curve. Even with no bend it sags a little, as a letterer's tail does.
+// A cubic Bézier curve. Even with no bend it sags a little toward the lane, as a letterer's tail
+// does.
 fn curve(from: Point, to: Point, bend: Bend) -> List<Point> {
   (start, end) = (from.vector(), to.vector())
   chord = end - start
-  sag = Vector { x: -chord.x * 0.12, y: chord.x.abs() * 0.07 }
+  sag = Vector {
+    x: -chord.x * 0.12 + (F64(panel_width) / 2.0 - end.x) * 0.1,
+    y: chord.x.abs() * 0.07,
+  }
+
   first = start + chord * 0.25 + sag + chord.normal() * bend.early
   second = start + chord * 0.7 + sag + chord.normal() * bend.late
   List.filled_by(stretches + 1, i => {

@@ -9,7 +9,13 @@ pub view Sky() {
       <stop offset="0.55" stop-color="#c4e0d6"/>
       <stop offset="0.78" stop-color="#fbe3b4"/>
     </linearGradient>
-    <pattern id="halftone" width="9" height="9" patternUnits="userSpaceOnUse" patternTransform="rotate(45)">
+    <pattern
+      id="halftone"
+      width="9"
+      height="9"
+      patternUnits="userSpaceOnUse"
+      patternTransform="rotate(45)"
+    >
       <circle cx="4.5" cy="4.5" r="1.5" fill="#fff" stroke="none" opacity="0.3"/>
     </pattern>
   </defs>
@@ -23,7 +29,11 @@ pub view Sky() {
 pub view Lane() {
   <g stroke-width="2">
     <path d="M690 590 V548 L701 512 L712 548 V566 H738 L746 590 Z" fill="#c9c2cf" stroke="#8f8aa0"/>
-    <path d="M340 610 Q470 560 600 606 Q730 548 860 590 V700 H340 Z" fill="#a9c79a" stroke="#7fa583"/>
+    <path
+      d="M340 610 Q470 560 600 606 Q730 548 860 590 V700 H340 Z"
+      fill="#a9c79a"
+      stroke="#7fa583"
+    />
     <path d="M340 650 Q520 604 660 626 T860 622 V800 H340 Z" fill="#8fb878" stroke={dark_leaf}/>
   </g>
   <path d="M612 622 C560 660 480 700 380 800 H820 C740 720 630 670 634 623 Z" fill="#ead3a6"/>
@@ -31,8 +41,14 @@ pub view Lane() {
     <path d="M480 770 q14 -10 30 0 M700 776 q16 -10 32 0 M590 784 q14 -9 30 0 M660 742 q11 -8 24 0"/>
     <path d="M540 735 q10 -7 22 0 M560 700 q8 -6 17 0 M596 668 q6 -4 12 0"/>
   </g>
-  <path d="M360 800 V670 q22 -34 52 -8 q36 -10 38 26 q30 14 8 44 q2 34 -36 34 q-14 34 -62 34 Z" fill={leaf}/>
-  <path d="M840 800 V660 q-26 -28 -52 0 q-38 -4 -34 34 q-26 22 2 44 q0 36 36 32 q12 30 48 30 Z" fill={dark_leaf}/>
+  <path
+    d="M360 800 V670 q22 -34 52 -8 q36 -10 38 26 q30 14 8 44 q2 34 -36 34 q-14 34 -62 34 Z"
+    fill={leaf}
+  />
+  <path
+    d="M840 800 V660 q-26 -28 -52 0 q-38 -4 -34 34 q-26 22 2 44 q0 36 36 32 q12 30 48 30 Z"
+    fill={dark_leaf}
+  />
   <Cat/>
 }
 
@@ -52,8 +68,8 @@ fn facing_the_lane(speaker: Speaker) -> Text {
 }
 
 table Paint | wall: Literal | roof: Literal | shutters: Literal | flowers: Literal {
-  rose | "#e9a598" | "#7b6a8d" | "#4f8f92" | "#fff3cf"
-  ochre | "#ecc16f" | "#b35a45" | "#5d74a6" | "#d9482f"
+  rose      | "#e9a598"     | "#7b6a8d"     | "#4f8f92"         | "#fff3cf"
+  ochre     | "#ecc16f"     | "#b35a45"     | "#5d74a6"         | "#d9482f"
 }
 
 // `children` are whoever is at the window.
@@ -96,7 +112,10 @@ view OpenWindow(paint: Paint) {
 }
 
 view WindowBox(paint: Paint) {
-  <path d="M-104 158 q6 -26 30 -16 q16 -20 36 -4 q20 -16 38 0 q22 -16 38 2 q24 -12 36 4 q24 -8 30 14 Z" fill={leaf}/>
+  <path
+    d="M-104 158 q6 -26 30 -16 q16 -20 36 -4 q20 -16 38 0 q22 -16 38 2 q24 -12 36 4 q24 -8 30 14 Z"
+    fill={leaf}
+  />
   for x in [-76, -38, 2, 40, 78] {
     <circle cx={x} cy={148 - x.abs() % 7} r="7" fill={paint.flowers} stroke-width="2"/>
   }

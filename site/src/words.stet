@@ -4,7 +4,7 @@ import unicode
 import ./alphabet
 import ./geometry { far }
 
-pub const word_gap = 3
+pub const word_gap = 4
 pub const line_height = 17
 
 // How far below the top of a line its capitals start, which leaves room for accents.
