@@ -1,21 +1,29 @@
-import ./artwork { Artwork }
-import ./cast { panel_height, panel_width }
-import ./panel { Panel }
-import ./sample { sample_lines }
-
-var panel = sample_panel()
-
-fn sample_panel() -> Panel {
-  var sample = Panel()
-  for line in sample_lines {
-    sample.put(line) catch _ { panic("the sample doesn't fit") }
-  }
-
-  sample
-}
+import icons { Icon }
+import widgets/toasts
+import ./inking { Title }
+import ./pen
+import ./stage { Stage }
+import ./studio
 
 view Page() {
-  <main>
-    <svg viewBox="0 0 {panel_width} {panel_height}" width="1200"><Artwork panel={@panel}/></svg>
-  </main>
+  <div class="studio light" on.keydown.escape={pen.cancel()}>
+    <header>
+      <h1><Title text="Balloons With a Temper"/></h1>
+      <Toolbar/>
+    </header>
+    <main>
+      <div class="desk">
+        <Stage/>
+      </div>
+    </main>
+    <toasts.ToastList/>
+  </div>
+}
+
+view Toolbar() {
+  <div class="toolbar">
+    <button disabled={studio.panel.balloons.is_empty()} on.click={studio.clear()}>
+      <Icon name={icons.file}/>"New panel"
+    </button>
+  </div>
 }

@@ -5,6 +5,7 @@ import ./hull { Hull }
 import ./lettering { Lettering, fit }
 import ./shape { Radii, Shape }
 import ./temper { Temper }
+import ./vector { Vector }
 import ./words { words_in }
 
 // All that the cartoonist has decided about one balloon.
@@ -90,4 +91,12 @@ pub fn Balloon.overlaps(self, other: Balloon) -> Bool {
 
 fn Balloon.reaches_into(self, other: Balloon) -> Bool {
   @lettering.outline.any(point => other.covers(point.plus(@center)))
+}
+
+// It's 0 for a point inside.
+pub fn Balloon.distance_to(self, point: Vector) -> F64 {
+  if @covers(Point.near(point)) { return 0.0 }
+
+  relative = point - @center.vector()
+  @lettering.outline.map(corner => (corner.vector() - relative).length()).min() else F64.infinity()
 }

@@ -5,7 +5,7 @@ import ./colors { ink, paper }
 import ./geometry { Point }
 import ./outline { unevenness }
 import ./temper { Temper }
-import ./words { Word, hand_lettered, headroom, line_height }
+import ./words { Word, hand_lettered, headroom, line_height, words_in }
 
 // `line` is the outline's weight in dots. `letters` is in tenths of a capital, and `slant` in
 // degrees.
@@ -119,4 +119,17 @@ view Letters(word: Word, nib: Nib) {
       </text>
     </svg>
   }
+}
+
+// The page's name, in its own lettering. The last word loses its temper.
+pub view Title(text: Str) {
+  live words = words_in(text)
+
+  for i, word in @words key i {
+    nib = nib_for(if i == @words.size - 1 { :shout } else { :speech })
+    <svg viewBox="0 2 {word.width} 14" aria-hidden="true" stroke={nib.color}>
+      <Letters word={word} nib={nib}/>
+    </svg>
+  }
+  <span class="sr-only">{text}</span>
 }

@@ -42,6 +42,13 @@ pub fn Panel.get(self, id: Int) -> read Balloon? {
 
 pub fn Panel.unused_id(self) -> Int { (@balloons.map(balloon => balloon.line.id).max() else 0) + 1 }
 
+// Where merged balloons both cover the point, it's the one whose middle is nearer.
+pub fn Panel.balloon_near(self, point: Vector, reach: F64) -> Balloon? {
+  @balloons
+    .filter(balloon => balloon.distance_to(point) <= reach)
+    .min_by(balloon => (balloon.distance_to(point), (balloon.center.vector() - point).length()))
+}
+
 // Adds a line to the end of the script, or replaces the one that has its id.
 pub fn Panel.put(edit self, line: Line) {
   claim if fails { identical(self, old self) }

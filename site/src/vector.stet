@@ -78,3 +78,11 @@ pub fn Oval.relative(self, point: Vector) -> Vector {
 }
 
 pub fn Oval.perimeter(self) -> F64 { tau * (@radii.dot(@radii) / 2.0).sqrt() }
+
+// How far a loop reaches across and down from the center, leaving out its most extreme points.
+pub fn Oval.reach_of(self, path: [Vector]) -> Vector {
+  offsets = spread_along(path, 100).map(point => point - @center)
+  across = offsets.map(offset => offset.x.abs()).sorted()
+  down = offsets.map(offset => offset.y.abs()).sorted()
+  Vector { x: across[92], y: down[92] }
+}

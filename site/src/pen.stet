@@ -1,0 +1,98 @@
+// Follows the pointer over the panel, and turns each stroke into a balloon or a tail.
+import widgets/toasts
+import ./balloon { Line }
+import ./cast { panel_height, panel_width, speaker_aimed_at }
+import ./geometry { Point }
+import ./shape { Radii, Shape }
+import ./stroke { Flick, Loop, Sample, handling_so_far, interpret }
+import ./studio
+import ./temper { Handling }
+import ./vector { Oval, Vector }
+
+// A flick may start this far outside its balloon, in dots.
+const flick_reach = 600.0
+
+// Only the pointer that went down first is followed, so a resting palm does nothing.
+var pointer_id: Int? = none
+pub var samples = List<Sample>()
+var last_handling: Handling? = none
+
+// How the stroke in hand is being read, or else how the last loop was.
+pub live handling = if @samples.is_empty() { @last_handling } else { handling_so_far(@samples) }
+
+fn sample_of(event: PointerEvent) -> Sample {
+  at = Vector { x: event.x, y: event.y } * (F64(panel_width) / max(event.width, 1.0))
+
+  // A stroke may stray from the panel, but not so far that its numbers get out of hand.
+  x = at.x.clamp(-3000.0, F64(panel_width) + 3000.0)
+  y = at.y.clamp(-3000.0, F64(panel_height) + 3000.0)
+  Sample { at: Vector { x, y }, time_ms: event.time_stamp }
+}
+
+pub fn press(event: PointerEvent) {
+  if event.button != 0 or (@pointer_id is some(id) and id != event.id) { return }
+
+  @pointer_id = event.id
+  @samples = [sample_of(event)]
+}
+
+pub fn move(event: PointerEvent) {
+  if @pointer_id == event.id { @samples.push(sample_of(event)) }
+}
+
+pub fn lift(event: PointerEvent) {
+  if @pointer_id != event.id { return }
+
+  gesture = interpret(@samples)
+  cancel()
+  match gesture {
+    :tap(at) => studio.select(studio.panel.balloon_near(at, 0.0)?.line.id)
+    :flick(flick) => add_tail(flick)
+    :ring(ring) => add_balloon(ring)
+    :scribble => toasts.show("That wasn't quite a loop. Go all the way round to make a balloon.")
+  }
+}
+
+pub fn lose(event: PointerEvent) {
+  if @pointer_id == event.id { cancel() }
+}
+
+pub fn cancel() {
+  @pointer_id = none
+  @samples = []
+}
+
+// A pointer that's lifted over another window is never reported.
+task let_go_on_leaving {
+  loop {
+    await Window.wait_for(["blur"])
+    cancel()
+  }
+}
+
+fn add_balloon(ring: Loop) {
+  oval = Oval.around(ring.path)
+  @last_handling = ring.handling
+  studio.put(Line {
+    id: studio.panel.unused_id(),
+    speaker: if ring.flick is some(flick) { speaker_aimed_at(flick) } else { none },
+    temper: ring.handling.temper(),
+    shape: Shape.of_loop(ring.path),
+    drawn: Radii.near(oval.reach_of(ring.path)),
+    spot: Point.near(oval.center),
+  })
+}
+
+fn add_tail(flick: Flick) {
+  id = studio.panel.balloon_near(flick.from, flick_reach)?.line.id else {
+    toasts.show("A tail starts at a balloon. Draw a loop first, and flick from its edge.")
+    return
+  }
+
+  speaker = speaker_aimed_at(flick) else {
+    toasts.show("That tail points at nobody. Flick toward one of the neighbors.")
+    return
+  }
+
+  studio.revise(id, line => line.speaker = speaker)
+}

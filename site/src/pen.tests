@@ -1,0 +1,73 @@
+import test_tabs { css, role }
+import ./hands { Edge, Hand, flicked }
+import ./tabs { balloon_count, blank_panel, draw, swipe, trace_stroke }
+
+with test_tabs
+
+test "the way that a loop is drawn decides how its neighbor says it" {
+  set_time_limit(3m)
+  (edge, seconds, pose) = each(
+    (Edge.smooth, 3.0, "whispering"),
+    (Edge.smooth, 1.0, "speaking"),
+    (Edge.bumpy, 4.0, "thinking"),
+    (Edge.spiky, 1.6, "shouting"),
+  )
+  tab = blank_panel()
+  draw(tab, Hand { edge, seconds })
+  expect balloon_count(tab) == 1 and tab.count(css(".tail")) == 0
+  swipe(tab, (5000.0, 2500.0), (4200.0, 3300.0))
+  expect tab.count(css(".tail")) == 1
+  expect tab.is_visible(role(:img, "Mrs. Quince, {pose}"))
+    and tab.is_visible(role(:img, "Mr. Bramble, listening"))
+}
+
+test "a balloon is as big as its loop, and in the same place" {
+  tab = blank_panel()
+  draw(tab, Hand { x: 4000.0, y: 2000.0, across: 2000.0, down: 800.0 })
+  (paper, body) = (tab.bounding_box(css("#paper")), tab.bounding_box(css(".body")))
+  scale = 12_000.0 / paper.width
+  expect ((body.x - paper.x) * scale).is_near(2000.0, 120.0)
+    and (body.width * scale).is_near(4000.0, 240.0)
+  expect ((body.y - paper.y) * scale).is_near(1200.0, 80.0)
+    and (body.height * scale).is_near(1600.0, 160.0)
+}
+
+test "a loop and its tail can be one stroke, which is named while it's drawn" {
+  tab = blank_panel()
+  trace_stroke(tab, flicked(Hand { samples: 30 }.stroke(), Vector { x: 8500.0, y: 3600.0 }))
+  expect tab.texts(css(".wet-ink text")) == ["Speak"]
+  tab.pointer_up()
+  expect tab.is_visible(role(:img, "Mr. Bramble, speaking")) and tab.count(css(".wet-ink")) == 0
+}
+
+test "Escape drops a stroke" {
+  tab = blank_panel()
+  trace_stroke(tab, Hand { samples: 20 }.stroke())
+  tab.press("escape")
+  tab.pointer_up()
+  expect balloon_count(tab) == 0 and tab.count(css(".wet-ink")) == 0
+}
+
+test "a second finger doesn't join a stroke, and an interrupted touch leaves nothing" {
+  tab = blank_panel()
+  tab.finger_down(css("#paper"), 3000.0, 1000.0)
+  tab.finger_down(css("#paper"), 9000.0, 7000.0, finger: 2)
+  tab.finger_move(css("#paper"), 9500.0, 7000.0, finger: 2)
+  tab.finger_up(finger: 2)
+  for (x, y) in [(5000.0, 1000.0), (5000.0, 2500.0), (3000.0, 2500.0), (3000.0, 1100.0)] {
+    tab.finger_move(css("#paper"), x, y)
+  }
+
+  expect tab.bounding_box(css(".casing")).width < tab.bounding_box(css("#paper")).width / 5.0
+  tab.cancel_touch()
+  expect balloon_count(tab) == 0 and tab.count(css(".wet-ink")) == 0
+}
+
+test "a stroke that does nothing says why" {
+  tab = blank_panel()
+  swipe(tab, (5000.0, 2500.0), (4200.0, 3300.0))
+  expect tab.has_text(css(".toast"), "A tail starts at a balloon.")
+  draw(tab, Hand {})
+  swipe(tab, (6000.0, 1200.0), (6000.0, 300.0))
+  expect tab.has_text(css(".toast"), "That tail points at nobody.") and tab.count(css(".tail")) == 0
+}

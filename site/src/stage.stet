@@ -1,0 +1,57 @@
+// The panel as a place to draw, with the editor's marks over the artwork.
+import ./artwork { Artwork }
+import ./cast { panel_height, panel_width }
+import ./geometry { Point }
+import ./inking { path_round, translation }
+import ./pen
+import ./studio
+
+pub view Stage() {
+  <div id="stage" class="stage" tabindex="0" role="group" aria-label="The panel">
+    <svg
+      id="paper"
+      viewBox="0 0 {panel_width} {panel_height}"
+      on.pointerdown={pen.press(event)}
+      on.pointermove={pen.move(event)}
+      on.pointerup={pen.lift(event)}
+      on.pointercancel={pen.lose(event)}
+    >
+      <Artwork panel={studio.panel}/>
+      <Marks/>
+      <WetInk/>
+    </svg>
+    if studio.panel.balloons.is_empty() and pen.samples.is_empty() {
+      <p class="invitation">"Loop a balloon up here, and flick its tail toward a neighbor."</p>
+    }
+  </div>
+}
+
+view Marks() {
+  for balloon in studio.panel.balloons key balloon.line.id {
+    <g transform={translation(balloon.center)} aria-hidden="true">
+      if studio.selected == balloon.line.id {
+        <path class="halo" d={path_round(balloon.lettering.outline)}/>
+      }
+      if balloon.lettering.words.is_empty() {
+        <path class="ellipsis" d="M-160 0 h1 M0 0 h1 M160 0 h1"/>
+      }
+    </g>
+  }
+}
+
+view WetInk() {
+  last = pen.samples.last() else return
+  points =
+    pen.samples.map(sample => Point.near(sample.at)).map(point => "{point.x},{point.y}").join(" ")
+  temper = pen.handling.map(handling => handling.temper())
+
+  <g class="wet-ink" data-temper={temper?.name}>
+    <polyline class="casing" points={points}/>
+    <polyline points={points}/>
+    if temper is some(reading) {
+      <text x={last.at.x.clamp(800.0, F64(panel_width) - 800.0)} y={max(last.at.y - 350.0, 500.0)}>
+        {reading.label}
+      </text>
+    }
+  </g>
+}

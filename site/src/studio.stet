@@ -1,0 +1,52 @@
+// The panel that's being worked on, and each change that can be made to it.
+import widgets/toasts
+import ./balloon { Line }
+import ./panel { Panel, Refusal, most_characters }
+import ./sample { sample_lines }
+
+pub var panel = sample_panel()
+
+// The id of the line that's being worked on.
+pub var selected: Int? = none
+
+fn sample_panel() -> Panel {
+  var sample = Panel()
+  for line in sample_lines {
+    sample.put(line) catch _ { panic("the sample doesn't fit") }
+  }
+
+  sample
+}
+
+pub fn select(id: Int?) { @selected = id }
+
+// Adds or replaces a line. If it's refused, this says why and returns false.
+pub fn put(line: Line) -> ignorable Bool {
+  var next = @panel
+  next.put(line) catch refusal {
+    toasts.show(explain(refusal), kind: :warning)
+    return false
+  }
+
+  @panel = next
+  @selected = line.id
+  true
+}
+
+pub fn revise(id: Int, change: fn(edit Line)) {
+  var line = copy @panel.get(id)?.line else return
+  change(edit line)
+  put(line)
+}
+
+pub fn clear() {
+  @panel = Panel()
+  @selected = none
+}
+
+fn explain(refusal: Refusal) -> Text {
+  match refusal {
+    :too_long => "A balloon holds {most_characters} characters at most. Draw another for the rest."
+    :no_room => "There's no room for that. Move or delete another balloon first."
+  }
+}

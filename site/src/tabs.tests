@@ -1,0 +1,42 @@
+// What a person does at the page, for the page tests.
+import test_tabs { BrowserTab, css, open_tab, wait }
+import ./hands { Hand, flicked }
+import ./stroke { Sample }
+import ./vector { Vector }
+
+pub fn blank_panel() -> BrowserTab {
+  tab = open_tab("/")
+  tab.click("New panel")
+  tab
+}
+
+// Follows a stroke at its own pace, and leaves the pointer down.
+pub fn trace_stroke(tab: BrowserTab, stroke: [Sample]) {
+  for i, sample in stroke {
+    if i > 0 {
+      wait(Duration.from_ms((sample.time_ms - stroke[i - 1].time_ms).to_int_clamped(0, 1000)))
+    }
+
+    tab.point_at(css("#paper"), sample.at.x, sample.at.y)
+    if i == 0 { tab.pointer_down() }
+  }
+}
+
+pub fn draw(tab: BrowserTab, hand: Hand) {
+  trace_stroke(tab, Hand { ..hand, samples: 40 }.stroke())
+  tab.pointer_up()
+}
+
+pub fn straight(from: (F64, F64), to: (F64, F64)) -> List<Sample> {
+  flicked([Sample { at: Vector { x: from.0, y: from.1 }, time_ms: 0.0 }], Vector {
+    x: to.0,
+    y: to.1,
+  })
+}
+
+pub fn swipe(tab: BrowserTab, from: (F64, F64), to: (F64, F64)) {
+  trace_stroke(tab, straight(from, to))
+  tab.pointer_up()
+}
+
+pub fn balloon_count(tab: BrowserTab) -> Int { tab.count(css(".body")) }
