@@ -18,7 +18,7 @@ body { background: var(--board); color: var(--ink) }
 [data-temper="thought"] { --temper: #4b4fb5 }
 [data-temper="shout"] { --temper: #c2261f }
 
-.studio { max-width: 105rem; margin: 0 auto; padding: 0 1.25rem 1rem }
+.studio { max-width: 105rem; margin: 0 auto; padding: 0 1.25rem 1rem; background: none; --ring: var(--pencil) }
 
 .studio > header {
   display: flex;

@@ -2,6 +2,7 @@ import icons { Icon }
 import widgets/toasts
 import ./inking { Title }
 import ./pen
+import ./script { Script }
 import ./stage { Stage }
 import ./studio
 
@@ -15,6 +16,7 @@ view Page() {
       <div class="desk">
         <Stage/>
       </div>
+      <aside><Script/></aside>
     </main>
     <toasts.ToastList/>
   </div>

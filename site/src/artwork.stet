@@ -9,7 +9,8 @@ import ./panel { Panel }
 import ./scenery { Cottage, Lane, Sky }
 import ./temper { Temper }
 
-pub view Artwork(panel: Panel) {
+// A neighbor acts out the `featured` line if it's theirs, and otherwise their last.
+pub view Artwork(panel: Panel, featured: Int?) {
   live chains = chains_of(panel.balloons)
 
   <g id="artwork" fill="none" stroke-linecap="round" stroke-linejoin="round">
@@ -18,7 +19,7 @@ pub view Artwork(panel: Panel) {
       <Lane/>
       for speaker in Speaker.all {
         <Cottage owner={speaker}>
-          <Neighbor speaker={speaker} temper={last_temper(panel, speaker)}/>
+          <Neighbor speaker={speaker} temper={mood_of(speaker, panel, featured)}/>
         </Cottage>
       }
     </g>
@@ -30,6 +31,7 @@ pub view Artwork(panel: Panel) {
   </g>
 }
 
-fn last_temper(panel: Panel, speaker: Speaker) -> Temper? {
-  panel.balloons.last_where(balloon => balloon.line.speaker == speaker)?.line.temper
+fn mood_of(speaker: Speaker, panel: Panel, featured: Int?) -> Temper? {
+  lines = panel.lines().filter(line => line.speaker == speaker)
+  (lines.first_where(line => line.id == featured) else try lines.last()).temper
 }

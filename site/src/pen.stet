@@ -46,9 +46,9 @@ pub fn lift(event: PointerEvent) {
   gesture = interpret(@samples)
   cancel()
   match gesture {
-    :tap(at) => studio.select(studio.panel.balloon_near(at, 0.0)?.line.id)
+    :tap(at) => choose(at)
     :flick(flick) => add_tail(flick)
-    :ring(ring) => add_balloon(ring)
+    :ring(ring) => add_balloon(ring, event.touch)
     :scribble => toasts.show("That wasn't quite a loop. Go all the way round to make a balloon.")
   }
 }
@@ -70,17 +70,30 @@ task let_go_on_leaving {
   }
 }
 
-fn add_balloon(ring: Loop) {
+fn choose(at: Vector) {
+  if studio.panel.balloon_near(at, 0.0) is some(balloon) {
+    studio.start_typing(balloon.line.id)
+  } else {
+    studio.select(none)
+  }
+}
+
+fn add_balloon(ring: Loop, is_by_finger: Bool) {
   oval = Oval.around(ring.path)
   @last_handling = ring.handling
-  studio.put(Line {
+  line = Line {
     id: studio.panel.unused_id(),
     speaker: if ring.flick is some(flick) { speaker_aimed_at(flick) } else { none },
     temper: ring.handling.temper(),
     shape: Shape.of_loop(ring.path),
     drawn: Radii.near(oval.reach_of(ring.path)),
     spot: Point.near(oval.center),
-  })
+  }
+
+  if not studio.put(line) { return }
+
+  // A phone's keyboard would hide the panel while there's still a tail to flick.
+  if line.speaker is not none or not is_by_finger { studio.start_typing(line.id) }
 }
 
 fn add_tail(flick: Flick) {
@@ -95,4 +108,5 @@ fn add_tail(flick: Flick) {
   }
 
   studio.revise(id, line => line.speaker = speaker)
+  if studio.panel.get(id)?.line.text == "" { studio.start_typing(id) }
 }

@@ -19,7 +19,7 @@ svg { display: block; width: 100%; cursor: crosshair; touch-action: none; user-s
   pointer-events: none;
 }
 
-.halo { fill: none; stroke: #ffc933; stroke-width: 90; stroke-linejoin: round; opacity: 0.55 }
+.crop-marks { fill: none; stroke: var(--pencil); stroke-width: 45; stroke-linecap: round }
 .ellipsis { stroke: #b5adb8; stroke-width: 80; stroke-linecap: round }
 
 .wet-ink { fill: none; stroke-linecap: round; stroke-linejoin: round }

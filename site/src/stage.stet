@@ -1,8 +1,9 @@
 // The panel as a place to draw, with the editor's marks over the artwork.
 import ./artwork { Artwork }
+import ./balloon { Balloon }
 import ./cast { panel_height, panel_width }
 import ./geometry { Point }
-import ./inking { path_round, translation }
+import ./inking { translation }
 import ./pen
 import ./studio
 
@@ -16,7 +17,7 @@ pub view Stage() {
       on.pointerup={pen.lift(event)}
       on.pointercancel={pen.lose(event)}
     >
-      <Artwork panel={studio.panel}/>
+      <Artwork panel={studio.panel} featured={studio.selected}/>
       <Marks/>
       <WetInk/>
     </svg>
@@ -30,13 +31,19 @@ view Marks() {
   for balloon in studio.panel.balloons key balloon.line.id {
     <g transform={translation(balloon.center)} aria-hidden="true">
       if studio.selected == balloon.line.id {
-        <path class="halo" d={path_round(balloon.lettering.outline)}/>
+        <path class="crop-marks" d={crop_marks(balloon)}/>
       }
       if balloon.lettering.words.is_empty() {
         <path class="ellipsis" d="M-160 0 h1 M0 0 h1 M160 0 h1"/>
       }
     </g>
   }
+}
+
+fn crop_marks(balloon: Balloon) -> Text {
+  box = balloon.footprint_at(Point { x: 0, y: 0 }).rim.bounds()
+  "M{box.left} {box.top + 250} v-250 h250 M{box.right} {box.top + 250} v-250 h-250"
+    + " M{box.left} {box.bottom - 250} v250 h250 M{box.right} {box.bottom - 250} v250 h-250"
 }
 
 view WetInk() {

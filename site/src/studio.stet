@@ -39,6 +39,20 @@ pub fn revise(id: Int, change: fn(edit Line)) {
   put(line)
 }
 
+pub fn set_text(id: Int, text: Str) { revise(id, line => line.text = text) }
+
+pub fn start_typing(id: Int) {
+  select(id)
+  Window.focus("words-{id}")
+}
+
+pub fn remove(id: Int) {
+  @panel.remove(id)
+  if @selected == id { @selected = none }
+}
+
+pub fn reorder(from: Int, to: Int) { @panel.reorder(from, to) }
+
 pub fn clear() {
   @panel = Panel()
   @selected = none

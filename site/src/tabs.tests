@@ -39,4 +39,10 @@ pub fn swipe(tab: BrowserTab, from: (F64, F64), to: (F64, F64)) {
   tab.pointer_up()
 }
 
+// The words that are inked in the balloon with this id, in the order that they're drawn.
+pub fn inked_words(tab: BrowserTab, id: Int) -> List<Text> {
+  word = ".words[data-line='{id}'] > .word"
+  List.filled_by(tab.count(css(word)), i => tab.name_of(css("{word}:nth-of-type({i + 1})")))
+}
+
 pub fn balloon_count(tab: BrowserTab) -> Int { tab.count(css(".body")) }

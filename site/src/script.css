@@ -1,0 +1,36 @@
+.script { display: grid; gap: 0.15rem }
+h2 { margin: 0; font-size: 1.1rem }
+p { margin: 0 0 0.45rem; font-size: 0.875rem }
+
+.script :global(ul) { display: grid; gap: 0.5rem }
+
+.script :global(li) {
+  gap: 0;
+  padding: 0.3rem 0.4rem 0.4rem 0;
+  border: 2px solid var(--ink);
+  border-radius: var(--radius);
+  background: var(--paper);
+}
+
+.script :global(li:has(.selected)) { box-shadow: 0 0 0 2px var(--pencil); border-color: var(--pencil) }
+
+.line { display: grid; flex: 1; gap: 0.2rem; min-width: 0 }
+.cue { display: flex; align-items: center; gap: 0.1rem }
+.end { margin-inline-start: auto }
+
+select {
+  field-sizing: content;
+  width: auto;
+  min-height: 1.9rem;
+  padding-block: 0;
+  padding-inline-start: 0.4rem;
+  border-color: transparent;
+  background-color: transparent;
+  box-shadow: none;
+  font-weight: 650;
+}
+
+select:hover { background-color: var(--board) }
+.temper { color: var(--temper) }
+
+textarea { min-height: 0; padding: 0.3rem 0.5rem; resize: none; border-color: #d9cfbd; background: #fff }

@@ -1,0 +1,89 @@
+// The script: each balloon's words, speaker and temper, in the order that they're spoken.
+import icons { Icon }
+import extra/sortable { Sortable }
+import ./balloon { Line }
+import ./cast { Speaker }
+import ./studio
+import ./temper { Temper }
+
+pub view Script() {
+  live lines = studio.panel.lines()
+
+  <section class="script" aria-labelledby="script-title">
+    <h2 id="script-title">"The script"</h2>
+    if @lines.is_empty() {
+      <p class="muted">
+        "Nobody has said a word yet. Each balloon that you draw gets a line here."
+      </p>
+    } else {
+      <p class="muted">"In the order that it's spoken. Drag a line to change that."</p>
+      <Sortable
+        items={@lines}
+        id={line => line.id}
+        name={line => name_of(line)}
+        label="Lines"
+        by_handle_only
+        on.move={studio.reorder(value.from.index, value.to.index)}
+      >
+        view row(line) { <LineEditor line={line}/> }
+      </Sortable>
+    }
+  </section>
+}
+
+fn name_of(line: Line) -> Text {
+  if line.text.is_blank() { "Empty balloon" } else { line.text }
+}
+
+view LineEditor(line: Line) {
+  live place = (studio.panel.index_of(line.id) else 0) + 1
+
+  <div
+    class="line"
+    class.selected={studio.selected == line.id}
+    data-temper={line.temper.name}
+    on.focusin={studio.select(line.id)}
+  >
+    <div class="cue">
+      <SpeakerChoice line={line} label="Speaker of line {@place}"/>
+      <select
+        class="temper"
+        aria-label="Temper of line {@place}"
+        value={line.temper}
+        on.change={studio.revise(line.id, it => it.temper = value)}
+      >
+        for temper in Temper.all { <option value={temper.name}>{temper.verb}</option> }
+      </select>
+      <button
+        class="ghost icon small end"
+        aria-label="Delete line {@place}"
+        on.click={studio.remove(line.id)}
+      >
+        <Icon name={icons.trash_2}/>
+      </button>
+    </div>
+    <textarea
+      id="words-{line.id}"
+      rows="1"
+      aria-label="Words of line {@place}"
+      placeholder="Type the words…"
+      value={line.text}
+      on.input={studio.set_text(line.id, value)}
+      on.keydown.enter.prevent={Window.focus("stage")}
+      on.keydown.escape={Window.focus("stage")}
+    ></textarea>
+  </div>
+}
+
+view SpeakerChoice(line: Line, label: Str) {
+  live name: Text = line.speaker?.name else ""
+
+  <select
+    aria-label={label}
+    value={@name}
+    on.change={studio.revise(line.id, it => it.speaker = Speaker.from_name(value))}
+  >
+    <option value="">"Nobody"</option>
+    for speaker in Speaker.all { <option value={speaker.name}>{speaker.label}</option> }
+  </select>
+}

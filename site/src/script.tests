@@ -1,0 +1,82 @@
+import test_tabs { BoundingBox, css, open_tab, role }
+import ./hands { Hand }
+import ./tabs { balloon_count, blank_panel, draw, inked_words, swipe }
+
+with test_tabs
+
+fn is_within(inner: BoundingBox, outer: BoundingBox) -> Bool {
+  outer.x < inner.x
+    and inner.x + inner.width < outer.x + outer.width
+    and outer.y < inner.y
+    and inner.y + inner.height < outer.y + outer.height
+}
+
+test "after a loop and after its flick, what's typed goes into that balloon" {
+  tab = blank_panel()
+  draw(tab, Hand {})
+  expect tab.is_focused("Words of line 1") and tab.value("Speaker of line 1") == ""
+  swipe(tab, (7000.0, 2500.0), (7800.0, 3300.0))
+  expect tab.is_focused("Words of line 1") and tab.value("Speaker of line 1") == "bramble"
+  tab.press("h")
+  tab.press("a")
+  tab.press("enter")
+  expect inked_words(tab, 1) == ["ha"] and tab.is_focused(css("#stage"))
+}
+
+test "every word is inked once and in order, whatever it's written in" {
+  tab = open_tab("/")
+  tab.type("Words of line 1", "  No, no,  NO <b>& нет 😠 café ")
+  expect inked_words(tab, 1) == ["No,", "no,", "NO", "<b>&", "нет", "😠", "café"]
+  expect tab.texts(css(".words text")) == ["<b>&", "нет", "😠"]
+  expect inked_words(tab, 4) == ["Least", "said,", "soonest", "mended."]
+}
+
+test "as the browser lays them out, words are inside a balloon that has grown, and in reading order" {
+  tab = open_tab("/")
+  body = css(".chain[data-line='3'] .body")
+  before = tab.bounding_box(body)
+  tab.type(
+    "Words of line 3",
+    "A rolling stone gathers no moss, which is more than I can say for your doorstep",
+  )
+  expect tab.bounding_box(body).width > before.width + 10.0
+  words = tab.bounding_boxes(css(".words[data-line='3'] > .word"))
+  expect words.size == 16 and words.all(word => is_within(word, tab.bounding_box(body)))
+  for i in 1..words.size {
+    (previous, word) = (words[i - 1], words[i])
+    is_level = (word.y - previous.y).abs() < 3.0
+    expect if is_level {
+      word.x > previous.x + previous.width
+    } else {
+      word.y > previous.y + previous.height
+    }
+  }
+}
+
+test "words that are refused don't stay in the field" {
+  tab = open_tab("/")
+  tab.type("Words of line 4", "")
+  tab.paste("Words of line 4", "nag ".repeat(76))
+  expect tab.has_text(css(".toast"), "300 characters at most")
+  expect tab.value("Words of line 4") == "" and inked_words(tab, 4).is_empty()
+}
+
+test "a line's temper and speaker can be chosen, and it can be deleted" {
+  tab = open_tab("/")
+  tab.type("Temper of line 3", "shouts")
+  expect tab.is_visible(role(:img, "Mrs. Quince, shouting"))
+  tab.type("Speaker of line 4", "Nobody")
+  expect tab.count(css(".tail")) == 3
+  tab.click("Delete line 2")
+  expect balloon_count(tab) == 3 and inked_words(tab, 2).is_empty()
+  expect tab.value("Words of line 2") == "So I hear, dear. So does the whole lane."
+}
+
+test "clicking a balloon goes to its words, and clicking the sky leaves it" {
+  tab = open_tab("/")
+  swipe(tab, (8900.0, 1600.0), (8900.0, 1600.0))
+  expect tab.is_focused("Words of line 2") and tab.count(css(".crop-marks")) == 1
+  expect tab.is_visible(role(:img, "Mr. Bramble, shouting"))
+  swipe(tab, (5500.0, 800.0), (5500.0, 800.0))
+  expect tab.count(css(".crop-marks")) == 0
+}
