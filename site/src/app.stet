@@ -1,5 +1,7 @@
 import icons { Icon }
 import widgets/toasts
+import widgets/tooltips
+import ./guide { Guide }
 import ./inking { Title }
 import ./pen
 import ./script { Script }
@@ -15,10 +17,12 @@ view Page() {
     <main>
       <div class="desk">
         <Stage/>
+        <Guide/>
       </div>
       <aside><Script/></aside>
     </main>
     <toasts.ToastList/>
+    <tooltips.Tooltips/>
   </div>
 }
 

@@ -56,6 +56,14 @@ view LineEditor(line: Line) {
       </select>
       <button
         class="ghost icon small end"
+        aria-label="Suggest a proverb for line {@place}"
+        data-tip="Suggest a proverb"
+        on.click={studio.lend_proverb(line.id)}
+      >
+        <Icon name={icons.dices}/>
+      </button>
+      <button
+        class="ghost icon small"
         aria-label="Delete line {@place}"
         on.click={studio.remove(line.id)}
       >

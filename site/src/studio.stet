@@ -1,8 +1,13 @@
 // The panel that's being worked on, and each change that can be made to it.
 import widgets/toasts
 import ./balloon { Line }
+import ./cast { Speaker }
+import ./geometry { Point }
 import ./panel { Panel, Refusal, most_characters }
+import ./proverbs { next_proverb }
 import ./sample { sample_lines }
+import ./shape { Radii }
+import ./temper { Temper }
 
 pub var panel = sample_panel()
 
@@ -40,6 +45,25 @@ pub fn revise(id: Int, change: fn(edit Line)) {
 }
 
 pub fn set_text(id: Int, text: Str) { revise(id, line => line.text = text) }
+
+pub fn lend_proverb(id: Int) {
+  in_use = @panel.lines().map(line => line.text)
+  revise(id, line => line.text = next_proverb(line.temper, line.text, in_use))
+}
+
+// It answers the last line, from a little further down the page.
+pub fn add_ready_made(temper: Temper) {
+  last = @panel.balloons.last()
+  speaker = last?.line.speaker?.other() else Speaker.quince
+  spot = Point {
+    x: if speaker == :quince { 2900 } else { 9100 },
+    y: (last?.center.y else 0) + if speaker == :quince { 1400 } else { 200 },
+  }
+
+  id = @panel.unused_id()
+  drawn = Radii { across: 1400, down: 700 }
+  if put(Line { id, speaker, temper, drawn, spot }) { start_typing(id) }
+}
 
 pub fn start_typing(id: Int) {
   select(id)
