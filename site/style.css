@@ -52,7 +52,11 @@ main {
 
 .desk { display: grid; gap: 0.8rem }
 
+/* A long script scrolls by itself, so that the panel and the notes stay in sight. */
+aside { display: flex; flex-direction: column; gap: 0.7rem; max-height: calc(100dvh - 5rem) }
+
 @media (max-width: 56rem) {
   .studio { padding-inline: 0.6rem }
   main { grid-template-columns: minmax(0, 1fr) }
+  aside { max-height: none }
 }

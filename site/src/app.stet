@@ -3,6 +3,7 @@ import widgets/toasts
 import widgets/tooltips
 import ./guide { Guide }
 import ./inking { Title }
+import ./notes { Notes }
 import ./pen
 import ./script { Script }
 import ./stage { Stage }
@@ -19,7 +20,7 @@ view Page() {
         <Stage/>
         <Guide/>
       </div>
-      <aside><Script/></aside>
+      <aside><Script/><Notes/></aside>
     </main>
     <toasts.ToastList/>
     <tooltips.Tooltips/>

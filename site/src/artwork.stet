@@ -1,6 +1,6 @@
 // The finished panel, with none of the editor's marks on it.
 import ./cast { Speaker, panel_height, panel_width }
-import ./chains { chains_of }
+import ./chains { Chain }
 import ./colors { ink }
 import ./geometry { dots_per_pixel }
 import ./inking { ChainShape, Words }
@@ -10,9 +10,7 @@ import ./scenery { Cottage, Lane, Sky }
 import ./temper { Temper }
 
 // A neighbor acts out the `featured` line if it's theirs, and otherwise their last.
-pub view Artwork(panel: Panel, featured: Int?) {
-  live chains = chains_of(panel.balloons)
-
+pub view Artwork(panel: Panel, chains: [Chain], featured: Int?) {
   <g id="artwork" fill="none" stroke-linecap="round" stroke-linejoin="round">
     <g transform="scale({dots_per_pixel})" stroke={ink} stroke-width="3">
       <Sky/>
@@ -23,7 +21,7 @@ pub view Artwork(panel: Panel, featured: Int?) {
         </Cottage>
       }
     </g>
-    for chain in @chains { <ChainShape chain={chain}/> }
+    for chain in chains { <ChainShape chain={chain}/> }
 
     // The words go on last, so that nothing can cover them.
     for balloon in panel.balloons key balloon.line.id { <Words balloon={balloon}/> }

@@ -1,4 +1,5 @@
-.script { display: grid; gap: 0.15rem }
+/* The padding leaves room for the outline of the line that's selected. */
+.script { display: grid; gap: 0.15rem; margin: -3px; padding: 3px; overflow-y: auto }
 h2 { margin: 0; font-size: 1.1rem }
 p { margin: 0 0 0.45rem; font-size: 0.875rem }
 
@@ -17,6 +18,20 @@ p { margin: 0 0 0.45rem; font-size: 0.875rem }
 .line { display: grid; flex: 1; gap: 0.2rem; min-width: 0 }
 .cue { display: flex; align-items: center; gap: 0.1rem }
 .end { margin-inline-start: auto }
+
+.read-at {
+  flex: none;
+  width: 1.4rem;
+  border-radius: 1rem;
+  background: var(--pencil);
+  color: #fff;
+  font-size: 0.8rem;
+  font-weight: 800;
+  line-height: 1.4rem;
+  text-align: center;
+}
+
+.too-soon { background: #d3261f }
 
 select {
   field-sizing: content;

@@ -36,7 +36,8 @@ fn name_of(line: Line) -> Text {
 }
 
 view LineEditor(line: Line) {
-  live place = (studio.panel.index_of(line.id) else 0) + 1
+  live index = studio.panel.index_of(line.id) else 0
+  live place = @index + 1
 
   <div
     class="line"
@@ -45,6 +46,15 @@ view LineEditor(line: Line) {
     on.focusin={studio.select(line.id)}
   >
     <div class="cue">
+      if studio.numbers.get(@index) is some(number) {
+        <span
+          class="read-at"
+          class.too-soon={studio.mixups.any(mixup => mixup.retort == @index)}
+          data-tip="Where it comes for a reader"
+        >
+          "{number}"
+        </span>
+      }
       <SpeakerChoice line={line} label="Speaker of line {@place}"/>
       <select
         class="temper"

@@ -1,5 +1,6 @@
 // The panel as a place to draw, with the editor's marks over the artwork.
 import ./artwork { Artwork }
+import ./badges { Badge, badge_place }
 import ./balloon { Balloon }
 import ./cast { panel_height, panel_width }
 import ./geometry { Point }
@@ -17,8 +18,9 @@ pub view Stage() {
       on.pointerup={pen.lift(event)}
       on.pointercancel={pen.lose(event)}
     >
-      <Artwork panel={studio.panel} featured={studio.selected}/>
+      <Artwork panel={studio.panel} chains={studio.chains} featured={studio.selected}/>
       <Marks/>
+      <Numbers/>
       <WetInk/>
     </svg>
     if studio.panel.balloons.is_empty() and pen.samples.is_empty() {
@@ -37,6 +39,16 @@ view Marks() {
         <path class="ellipsis" d="M-160 0 h1 M0 0 h1 M160 0 h1"/>
       }
     </g>
+  }
+}
+
+view Numbers() {
+  for i, balloon in studio.panel.balloons key balloon.line.id {
+    <Badge
+      number={studio.numbers[i]}
+      is_too_soon={studio.mixups.any(mixup => mixup.retort == i)}
+      transform={translation(Point.near(badge_place(balloon, studio.panel.balloons)))}
+    />
   }
 }
 

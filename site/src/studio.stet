@@ -2,17 +2,24 @@
 import widgets/toasts
 import ./balloon { Line }
 import ./cast { Speaker }
+import ./chains { chains_of }
 import ./geometry { Point }
 import ./panel { Panel, Refusal, most_characters }
 import ./proverbs { next_proverb }
+import ./reading { Mixup, reading_numbers }
 import ./sample { sample_lines }
 import ./shape { Radii }
 import ./temper { Temper }
+import ./untangle { untangled }
 
 pub var panel = sample_panel()
 
 // The id of the line that's being worked on.
 pub var selected: Int? = none
+
+pub live chains = chains_of(@panel.balloons)
+pub live numbers = reading_numbers(@panel.balloons)
+pub live mixups = reading.mixups(@panel.lines(), @numbers)
 
 fn sample_panel() -> Panel {
   var sample = Panel()
@@ -76,6 +83,14 @@ pub fn remove(id: Int) {
 }
 
 pub fn reorder(from: Int, to: Int) { @panel.reorder(from, to) }
+
+pub fn fix_order(mixup: Mixup) {
+  if untangled(@panel, mixup) is some(mended) {
+    @panel = mended
+  } else {
+    toasts.show("No single move would mend that. Try dragging the balloons, or reorder the script.")
+  }
+}
 
 pub fn clear() {
   @panel = Panel()

@@ -1,0 +1,36 @@
+// The numbers that show the reading order, and where each one is pinned.
+import ./balloon { Balloon }
+import ./cast { frame }
+import ./geometry { Point }
+import ./hull { Hull }
+import ./vector { Vector }
+
+pub const badge_radius = 185.0
+
+// It's on the first of the balloon's shoulders where it's in the frame and clear of all words.
+pub fn badge_place(balloon: Balloon, balloons: [Balloon]) -> Vector {
+  shoulders = [(-1, -1), (1, -1), (-1, 1), (1, 1)].map(((x, y)) => shoulder(balloon, x, y))
+  shoulders.first_where(place => is_free(place, balloons)) else shoulders[0]
+}
+
+fn shoulder(balloon: Balloon, right: Int, down: Int) -> Vector {
+  radii = balloon.lettering.radii
+  outermost = balloon.lettering.outline.max_by(
+    point => right * point.x * radii.down + down * point.y * radii.across
+  )
+  corner = outermost?.vector() else Vector {}
+  balloon.center.vector() + corner + corner.unit() * 60.0
+}
+
+fn is_free(place: Vector, balloons: [Balloon]) -> Bool {
+  area = Hull.around([Point.near(place)], margin: 90)
+  frame.contains(area.bounds())
+    and balloons.all(balloon => area.is_apart_from(balloon.footprint().core))
+}
+
+pub view Badge(number: Int, is_too_soon: Bool, ...g) {
+  <g class="badge-pin" class.too-soon={is_too_soon} ...>
+    <circle r={badge_radius}/>
+    <text y="85">"{number}"</text>
+  </g>
+}

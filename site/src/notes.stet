@@ -1,0 +1,70 @@
+// An editor's notes on the panel: what a reader would trip over.
+import icons { Icon }
+import unicode
+import ./balloon { Line }
+import ./lettering { readable_size }
+import ./reading { Mixup }
+import ./studio
+
+pub view Notes() {
+  live remarks = remarks_on_balloons()
+
+  <div class="notes" role="status">
+    for mixup in studio.mixups { <MixupNote mixup={mixup}/> }
+    for i, remark in @remarks key i {
+      <p class="note"><Icon name={icons.pencil}/><span>{remark}</span></p>
+    }
+    if studio.mixups.is_empty() and @remarks.is_empty() and studio.panel.balloons.size >= 2 {
+      <p class="note all-clear">
+        <Icon name={icons.check}/><span>"No retort is read too soon."</span>
+      </p>
+    }
+  </div>
+}
+
+view MixupNote(mixup: Mixup) {
+  retort = studio.panel.balloons.get(mixup.retort)?.line else return
+  prompt = studio.panel.balloons.get(mixup.prompt)?.line else return
+  number = studio.numbers[mixup.retort]
+
+  <div class="note mixup">
+    <Icon name={icons.triangle_alert}/>
+    <span>
+      <b>"The retort would be read first. "</b>
+      "{described(retort, number)} comes before {described(prompt, studio.numbers[mixup.prompt])}."
+    </span>
+    <button
+      class="small"
+      aria-label="Fix the order of balloon {number}"
+      on.click={studio.fix_order(mixup)}
+    >
+      "Fix it"
+    </button>
+  </div>
+}
+
+fn described(line: Line, number: Int) -> Text {
+  owner = line.speaker?.label else "Nobody"
+  if line.text.is_blank() { return "{owner}’s balloon {number}" }
+  "{owner}’s “{unicode.truncate(unicode.trim(line.text), 22)}” ({number})"
+}
+
+fn remarks_on_balloons() -> List<Text> {
+  var remarks = List<Text>()
+  for i, balloon in studio.panel.balloons {
+    name = "Balloon {studio.numbers[i]}"
+    if balloon.line.speaker is none {
+      remarks.push("{name} has no tail. Flick from it toward a neighbor.")
+    }
+
+    if studio.chains.any(chain => chain.id == balloon.line.id and chain.tail?.is_clear == false) {
+      remarks.push("{name} is hemmed in, so its tail can't go round the others.")
+    }
+
+    if balloon.lettering.size < readable_size {
+      remarks.push("{name} can't grow any more, so its letters are hard to read.")
+    }
+  }
+
+  remarks
+}

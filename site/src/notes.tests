@@ -1,0 +1,57 @@
+import test_tabs { BrowserTab, css, open_tab }
+import ./hands { Hand }
+import ./tabs { blank_panel, draw }
+
+with test_tabs
+
+// The numbers on the balloons, in the script's order. The script has to show the same.
+fn numbers(tab: BrowserTab) -> List<Text> {
+  expect tab.texts(css(".badge-pin")) == tab.texts(css(".read-at"))
+  tab.texts(css(".badge-pin"))
+}
+
+test "the sample reads in order, and an empty panel has no notes" {
+  tab = open_tab("/")
+  expect numbers(tab) == ["1", "2", "3", "4"]
+    and tab.texts(css(".note")) == ["No retort is read too soon."]
+  tab.click("New panel")
+  expect numbers(tab).is_empty() and tab.count(css(".note")) == 0
+}
+
+test "a retort that's drawn ahead of its line is warned of, until it's fixed" {
+  tab = blank_panel()
+  draw(tab, Hand { x: 9000.0 })
+  expect tab.texts(css(".note")) == ["Balloon 1 has no tail. Flick from it toward a neighbor."]
+  tab.type("Speaker of line 1", "Mr. Bramble")
+  tab.type("Words of line 1", "Nice day")
+  draw(tab, Hand { x: 3000.0 })
+  tab.type("Speaker of line 2", "Mrs. Quince")
+  tab.type("Words of line 2", "It was")
+  expect numbers(tab) == ["2", "1"] and tab.texts(css(".too-soon")) == ["1", "1"]
+  expect tab.texts(css(".note span")) == [
+    "The retort would be read first. Mrs. Quince’s “It was” (1) comes before Mr. Bramble’s “Nice day” (2).",
+  ]
+
+  tab.click("Fix the order of balloon 1")
+  expect numbers(tab) == ["1", "2"] and tab.texts(css(".note")) == ["No retort is read too soon."]
+}
+
+test "reordering the script changes which line is the retort" {
+  tab = open_tab("/")
+  tab.press_in("Move Empty vessels make the most noise!", "space")
+  tab.press("up")
+  tab.press("space")
+  expect numbers(tab) == ["2", "1", "3", "4"] and tab.count(css(".mixup")) == 1
+  expect tab.has_text(
+    css(".mixup"),
+    "Mrs. Quince’s “Good fences make good…” (1) comes before Mr. Bramble’s",
+  )
+}
+
+test "letters that had to shrink are noted" {
+  tab = blank_panel()
+  tab.click("Add a ready-made speech balloon")
+  tab.paste("Words of line 1", "a".repeat(100))
+  expect tab.texts(css(".note"))
+    == ["Balloon 1 can't grow any more, so its letters are hard to read."]
+}
