@@ -1,4 +1,5 @@
 import icons { Icon }
+import widgets/shortcuts { Command }
 import widgets/toasts
 import widgets/tooltips
 import ./guide { Guide }
@@ -9,8 +10,29 @@ import ./script { Script }
 import ./stage { Stage }
 import ./studio
 
+type Shortcut = undo | redo
+
+const commands: List<Command<Shortcut>> = [
+  Command { id: :undo, label: "Undo", keys: "mod+z" },
+  Command { id: :redo, label: "Redo", keys: "mod+shift+z" },
+  Command { id: :redo, label: "Redo", keys: "mod+y" },
+]
+
+var listener = shortcuts.Listener()
+
+fn press_key(event: KeyEvent) {
+  if event.key == "Escape" { pen.cancel() }
+
+  // The focus is in a field after every loop, so the panel's Undo has to work there too.
+  shortcut = @listener.press(KeyEvent { ..event, in_text_field: false }, commands) else return
+  match shortcut {
+    :undo => studio.undo()
+    :redo => studio.redo()
+  }
+}
+
 view Page() {
-  <div class="studio light" on.keydown.escape={pen.cancel()}>
+  <div class="studio light" on.keydown={press_key(event)}>
     <header>
       <h1><Title text="Balloons With a Temper"/></h1>
       <Toolbar/>
@@ -29,7 +51,25 @@ view Page() {
 
 view Toolbar() {
   <div class="toolbar">
-    <button disabled={studio.panel.balloons.is_empty()} on.click={studio.clear()}>
+    <button
+      class="ghost icon"
+      aria-label="Undo"
+      data-tip="Undo"
+      disabled={not studio.can_undo}
+      on.click={studio.undo()}
+    >
+      <Icon name={icons.undo_2}/>
+    </button>
+    <button
+      class="ghost icon"
+      aria-label="Redo"
+      data-tip="Redo"
+      disabled={not studio.can_redo}
+      on.click={studio.redo()}
+    >
+      <Icon name={icons.redo_2}/>
+    </button>
+    <button class="ghost" disabled={studio.panel.balloons.is_empty()} on.click={studio.clear()}>
       <Icon name={icons.file}/>"New panel"
     </button>
   </div>

@@ -1,3 +1,4 @@
+.badge-pin { cursor: move }
 circle { fill: var(--pencil); stroke: var(--paper); stroke-width: 35 }
 text { fill: #fff; font-size: 240px; font-weight: 800; text-anchor: middle }
 .too-soon circle { fill: #d3261f }

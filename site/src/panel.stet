@@ -67,6 +67,9 @@ pub fn Panel.carry(edit self, id: Int, spot: Point) {
 
   index = @index_of(id) else return
   @settle(@balloons[index].carried_to(spot))
+
+  // She sees where it ends up, so that's its spot from now on.
+  @balloons[index] = @balloons[index].carried_to(@balloons[index].center)
 }
 
 // Gives a balloon the nearest place to its spot where it gets along with the rest, which stay put.

@@ -1,10 +1,11 @@
-// Follows the pointer over the panel, and turns each stroke into a balloon or a tail.
+// Follows the pointer over the panel, as it draws a balloon, flicks a tail or carries a balloon.
 import widgets/toasts
-import ./balloon { Line }
+import ./badges { badge_place, badge_radius }
+import ./balloon { Balloon, Line }
 import ./cast { panel_height, panel_width, speaker_aimed_at }
 import ./geometry { Point }
 import ./shape { Radii, Shape }
-import ./stroke { Flick, Loop, Sample, handling_so_far, interpret }
+import ./stroke { Flick, Loop, Sample, handling_so_far, interpret, longest_tap }
 import ./studio
 import ./temper { Handling }
 import ./vector { Oval, Vector }
@@ -12,9 +13,16 @@ import ./vector { Oval, Vector }
 // A flick may start this far outside its balloon, in dots.
 const flick_reach = 600.0
 
+// This share of a balloon is for carrying it by, and the rim round that is for flicking from.
+pub const grip_share = 0.72
+
+// `offset` is from the pointer to the balloon's middle.
+data Grip { id: Int, offset: Vector, from: Vector, has_moved: Bool = false }
+
 // Only the pointer that went down first is followed, so a resting palm does nothing.
 var pointer_id: Int? = none
 pub var samples = List<Sample>()
+var grip: Grip? = none
 var last_handling: Handling? = none
 
 // How the stroke in hand is being read, or else how the last loop was.
@@ -32,23 +40,66 @@ fn sample_of(event: PointerEvent) -> Sample {
 pub fn press(event: PointerEvent) {
   if event.button != 0 or (@pointer_id is some(id) and id != event.id) { return }
 
+  cancel()
   @pointer_id = event.id
-  @samples = [sample_of(event)]
+  sample = sample_of(event)
+  if gripped_at(sample.at) is some(balloon) {
+    @grip = Grip {
+      id: balloon.line.id,
+      offset: balloon.center.vector() - sample.at,
+      from: sample.at,
+    }
+  } else {
+    @samples = [sample]
+  }
+}
+
+// A balloon that has no tail yet can be flicked from anywhere, so only its number carries it.
+fn gripped_at(at: Vector) -> Balloon? {
+  balloons = studio.panel.balloons
+  by_number = balloons.last_where(
+    balloon => (badge_place(balloon, balloons) - at).length() <= badge_radius * 1.2
+  )
+  if by_number is not none { return by_number }
+
+  balloon = try studio.panel.balloon_near(at, 0.0)
+  center = balloon.center.vector()
+  is_on_grip = balloon.covers(Point.near(center + (at - center) / grip_share))
+  if is_on_grip and balloon.line.speaker is not none { balloon } else { none }
 }
 
 pub fn move(event: PointerEvent) {
-  if @pointer_id == event.id { @samples.push(sample_of(event)) }
+  if @pointer_id != event.id { return }
+
+  sample = sample_of(event)
+  held = @grip else {
+    @samples.push(sample)
+    return
+  }
+
+  if held.has_moved or (sample.at - held.from).length() > longest_tap / 2.0 {
+    @grip = Grip { ..held, has_moved: true }
+    studio.carry(held.id, Point.near(sample.at + held.offset))
+  }
 }
 
 pub fn lift(event: PointerEvent) {
   if @pointer_id != event.id { return }
 
-  gesture = interpret(@samples)
+  if @grip is some(held) {
+    if held.has_moved { studio.put_down() } else { studio.start_typing(held.id) }
+  } else {
+    finish_stroke(event.touch)
+  }
+
   cancel()
-  match gesture {
+}
+
+fn finish_stroke(is_by_finger: Bool) {
+  match interpret(@samples) {
     :tap(at) => choose(at)
     :flick(flick) => add_tail(flick)
-    :ring(ring) => add_balloon(ring, event.touch)
+    :ring(ring) => add_balloon(ring, is_by_finger)
     :scribble => toasts.show("That wasn't quite a loop. Go all the way round to make a balloon.")
   }
 }
@@ -60,6 +111,8 @@ pub fn lose(event: PointerEvent) {
 pub fn cancel() {
   @pointer_id = none
   @samples = []
+  @grip = none
+  studio.put_back()
 }
 
 // A pointer that's lifted over another window is never reported.

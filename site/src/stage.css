@@ -20,6 +20,7 @@ svg { display: block; width: 100%; cursor: crosshair; touch-action: none; user-s
 }
 
 .crop-marks { fill: none; stroke: var(--pencil); stroke-width: 45; stroke-linecap: round }
+.grip { fill: transparent; cursor: move }
 .ellipsis { stroke: #b5adb8; stroke-width: 80; stroke-linecap: round }
 
 .wet-ink { fill: none; stroke-linecap: round; stroke-linejoin: round }

@@ -4,12 +4,19 @@ import ./badges { Badge, badge_place }
 import ./balloon { Balloon }
 import ./cast { panel_height, panel_width }
 import ./geometry { Point }
-import ./inking { translation }
+import ./inking { path_round, translation }
 import ./pen
 import ./studio
 
 pub view Stage() {
-  <div id="stage" class="stage" tabindex="0" role="group" aria-label="The panel">
+  <div
+    id="stage"
+    class="stage"
+    tabindex="0"
+    role="group"
+    aria-label="The panel"
+    on.keydown={edit_by_key(event)}
+  >
     <svg
       id="paper"
       viewBox="0 0 {panel_width} {panel_height}"
@@ -29,9 +36,34 @@ pub view Stage() {
   </div>
 }
 
+fn edit_by_key(event: KeyEvent) {
+  id = studio.selected else return
+  if event.ctrl or event.meta or event.alt { return }
+
+  step = if event.shift { 500 } else { 100 }
+  match event.key {
+    "ArrowLeft" => studio.nudge(id, Point { x: -step, y: 0 })
+    "ArrowRight" => studio.nudge(id, Point { x: step, y: 0 })
+    "ArrowUp" => studio.nudge(id, Point { x: 0, y: -step })
+    "ArrowDown" => studio.nudge(id, Point { x: 0, y: step })
+    "Delete" | "Backspace" => studio.remove(id)
+    "Enter" => studio.start_typing(id)
+    else => return
+  }
+
+  event.prevent_default()
+}
+
 view Marks() {
   for balloon in studio.panel.balloons key balloon.line.id {
     <g transform={translation(balloon.center)} aria-hidden="true">
+      if balloon.line.speaker is not none {
+        <path
+          class="grip"
+          d={path_round(balloon.lettering.outline)}
+          transform="scale({pen.grip_share})"
+        />
+      }
       if studio.selected == balloon.line.id {
         <path class="crop-marks" d={crop_marks(balloon)}/>
       }

@@ -4,7 +4,7 @@ import math { tau }
 import ./temper { Handling }
 import ./vector { Oval, Vector, path_length }
 
-const longest_tap = 120.0
+pub const longest_tap = 120.0
 const shortest_flick = 250.0
 const smallest_loop_radius = 130.0
 

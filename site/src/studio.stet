@@ -1,4 +1,5 @@
 // The panel that's being worked on, and each change that can be made to it.
+import extra/undo { History }
 import widgets/toasts
 import ./balloon { Line }
 import ./cast { Speaker }
@@ -17,6 +18,17 @@ pub var panel = sample_panel()
 // The id of the line that's being worked on.
 pub var selected: Int? = none
 
+var history = History<Panel>.new(max_steps: 100)
+pub live can_undo = @history.can_undo()
+pub live can_redo = @history.can_redo()
+
+// A run of small changes of one kind, to one line, is undone as a whole.
+pub type Burst = typing(Int) | nudging(Int)
+var burst: Burst? = none
+
+// While a balloon is being carried, this is the panel as it was.
+var before_carrying: Panel? = none
+
 pub live chains = chains_of(@panel.balloons)
 pub live numbers = reading_numbers(@panel.balloons)
 pub live mixups = reading.mixups(@panel.lines(), @numbers)
@@ -30,28 +42,79 @@ fn sample_panel() -> Panel {
   sample
 }
 
-pub fn select(id: Int?) { @selected = id }
+fn commit(next: Panel, part_of: Burst? = none) {
+  put_down()
+  if next == @panel { return }
+  if part_of is none or part_of != @burst { @history.record(@panel) }
+  @panel = next
+  settle(part_of)
+}
+
+// This follows every finished change.
+fn settle(part_of: Burst?) {
+  @burst = part_of
+  if @selected is some(id) and @panel.get(id) is none { @selected = none }
+}
+
+pub fn undo() {
+  put_down()
+  if @history.undo(edit @panel) { settle(none) }
+}
+
+pub fn redo() {
+  put_down()
+  if @history.redo(edit @panel) { settle(none) }
+}
+
+pub fn select(id: Int?) {
+  if id != @selected { @burst = none }
+  @selected = id
+}
+
+// Where there's no room at all, the balloon stays where it last had some.
+pub fn carry(id: Int, spot: Point) {
+  if @before_carrying is none { @before_carrying = @panel }
+  select(id)
+  _ = @panel.carry(id, spot) catch _ { return }
+}
+
+pub fn put_down() {
+  before = @before_carrying.take() else return
+  if before != @panel { @history.record(before) }
+  settle(none)
+}
+
+pub fn put_back() {
+  if @before_carrying.take() is some(before) { @panel = before }
+}
+
+pub fn nudge(id: Int, by: Point) {
+  center = @panel.get(id)?.center else return
+  var next = copy @panel
+  next.carry(id, center.plus(by)) catch _ { return }
+  commit(next, part_of: :nudging(id))
+}
 
 // Adds or replaces a line. If it's refused, this says why and returns false.
-pub fn put(line: Line) -> ignorable Bool {
-  var next = @panel
+pub fn put(line: Line, part_of: Burst? = none) -> ignorable Bool {
+  var next = copy @panel
   next.put(line) catch refusal {
     toasts.show(explain(refusal), kind: :warning)
     return false
   }
 
-  @panel = next
-  @selected = line.id
+  select(line.id)
+  commit(next, part_of: part_of)
   true
 }
 
-pub fn revise(id: Int, change: fn(edit Line)) {
+pub fn revise(id: Int, change: fn(edit Line), part_of: Burst? = none) {
   var line = copy @panel.get(id)?.line else return
   change(edit line)
-  put(line)
+  put(line, part_of: part_of)
 }
 
-pub fn set_text(id: Int, text: Str) { revise(id, line => line.text = text) }
+pub fn set_text(id: Int, text: Str) { revise(id, line => line.text = text, part_of: :typing(id)) }
 
 pub fn lend_proverb(id: Int) {
   in_use = @panel.lines().map(line => line.text)
@@ -78,24 +141,26 @@ pub fn start_typing(id: Int) {
 }
 
 pub fn remove(id: Int) {
-  @panel.remove(id)
-  if @selected == id { @selected = none }
+  var next = copy @panel
+  next.remove(id)
+  commit(next)
 }
 
-pub fn reorder(from: Int, to: Int) { @panel.reorder(from, to) }
+pub fn reorder(from: Int, to: Int) {
+  var next = copy @panel
+  next.reorder(from, to)
+  commit(next)
+}
 
 pub fn fix_order(mixup: Mixup) {
   if untangled(@panel, mixup) is some(mended) {
-    @panel = mended
+    commit(mended)
   } else {
     toasts.show("No single move would mend that. Try dragging the balloons, or reorder the script.")
   }
 }
 
-pub fn clear() {
-  @panel = Panel()
-  @selected = none
-}
+pub fn clear() { commit(Panel()) }
 
 fn explain(refusal: Refusal) -> Text {
   match refusal {

@@ -45,4 +45,8 @@ pub fn inked_words(tab: BrowserTab, id: Int) -> List<Text> {
   List.filled_by(tab.count(css(word)), i => tab.name_of(css("{word}:nth-of-type({i + 1})")))
 }
 
+pub fn place_of(tab: BrowserTab, id: Int) -> Text? {
+  tab.attribute(css(".words[data-line='{id}']"), "transform")
+}
+
 pub fn balloon_count(tab: BrowserTab) -> Int { tab.count(css(".body")) }

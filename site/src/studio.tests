@@ -1,0 +1,74 @@
+import test_tabs { css, open_tab }
+import ./hands { Hand }
+import ./tabs {
+  balloon_count, blank_panel, draw, inked_words, place_of, straight, swipe, trace_stroke,
+}
+
+with test_tabs
+
+test "a balloon is carried by its middle, and one Undo takes it back" {
+  tab = open_tab("/")
+  swipe(tab, (2300.0, 1300.0), (4300.0, 1300.0))
+  moved = place_of(tab, 1)
+  expect moved != "translate(2300 1300)" and tab.value("Speaker of line 1") == "quince"
+  tab.click("Undo")
+  expect place_of(tab, 1) == "translate(2300 1300)" and tab.is_disabled("Undo")
+  tab.click("Redo")
+  expect place_of(tab, 1) == moved and tab.is_disabled("Redo")
+}
+
+test "a flick from the rim turns the tail, and doesn't move the balloon" {
+  tab = open_tab("/")
+  swipe(tab, (3900.0, 1400.0), (4700.0, 1900.0))
+  expect place_of(tab, 1) == "translate(2300 1300)" and tab.value("Speaker of line 1") == "bramble"
+}
+
+test "Escape puts a carried balloon back, and leaves nothing to undo" {
+  tab = open_tab("/")
+  trace_stroke(tab, straight((2300.0, 1300.0), (4300.0, 1300.0)))
+  expect place_of(tab, 1) != "translate(2300 1300)"
+  tab.press("escape")
+  tab.point_at(css("#paper"), 4500.0, 1300.0)
+  tab.pointer_up()
+  expect place_of(tab, 1) == "translate(2300 1300)" and tab.is_disabled("Undo")
+}
+
+test "a balloon that's carried onto another merges only while they have one speaker" {
+  tab = open_tab("/")
+  swipe(tab, (4700.0, 3300.0), (4000.0, 2400.0))
+  expect tab.count(css(".chain")) == 3 and tab.count(css(".tail")) == 3 and balloon_count(tab) == 4
+  tab.type("Speaker of line 3", "Mr. Bramble")
+  expect tab.count(css(".chain")) == 4 and tab.count(css(".tail")) == 4
+  tab.type("Speaker of line 3", "Mrs. Quince")
+  expect tab.count(css(".chain")) == 3
+}
+
+test "the keys move and delete the balloon that's selected" {
+  tab = open_tab("/")
+  tab.press_in("Words of line 1", "right")
+  expect place_of(tab, 1) == "translate(2300 1300)"
+  for key in ["escape", "right", "shift+right", "down"] { tab.press(key) }
+  expect place_of(tab, 1) == "translate(2900 1400)"
+  tab.press("delete")
+  tab.press("delete")
+  expect balloon_count(tab) == 3
+  tab.press("ctrl+z")
+  tab.press("ctrl+z")
+  expect place_of(tab, 1) == "translate(2300 1300)" and tab.is_disabled("Undo")
+}
+
+test "Undo works from a field, and takes back a burst of typing and then the loop" {
+  tab = blank_panel()
+  draw(tab, Hand {})
+  for key in ["b", "a", "h"] { tab.press(key) }
+  tab.press("ctrl+z")
+  expect inked_words(tab, 1).is_empty()
+    and tab.value("Words of line 1") == ""
+    and balloon_count(tab) == 1
+  tab.press("ctrl+z")
+  expect balloon_count(tab) == 0
+  tab.press("ctrl+z")
+  expect balloon_count(tab) == 4
+  tab.press("ctrl+shift+z")
+  expect balloon_count(tab) == 0
+}
