@@ -1,4 +1,5 @@
 // The panel that's being worked on, and each change that can be made to it.
+import storage
 import extra/undo { History }
 import widgets/toasts
 import ./balloon { Line }
@@ -9,11 +10,19 @@ import ./panel { Panel, Refusal, most_characters }
 import ./proverbs { next_proverb }
 import ./reading { Mixup, reading_numbers }
 import ./sample { sample_lines }
+import ./saved { SavedPanel, read_saved }
 import ./shape { Radii }
 import ./temper { Temper }
 import ./untangle { untangled }
 
-pub var panel = sample_panel()
+live slot = storage.slot(
+  "panel",
+  SavedPanel { lines: sample_lines },
+  from_text: read_saved,
+  on.outside_change: take_outside_change(),
+)
+
+pub var panel = saved_panel()
 
 // The id of the line that's being worked on.
 pub var selected: Int? = none
@@ -33,13 +42,27 @@ pub live chains = chains_of(@panel.balloons)
 pub live numbers = reading_numbers(@panel.balloons)
 pub live mixups = reading.mixups(@panel.lines(), @numbers)
 
-fn sample_panel() -> Panel {
-  var sample = Panel()
-  for line in sample_lines {
-    sample.put(line) catch _ { panic("the sample doesn't fit") }
-  }
+fn saved_panel() -> Panel {
+  @slot.value.restored() else panic("a panel that was read doesn't fit")
+}
 
-  sample
+task report_unreadable {
+  run while @slot.is_unreadable
+
+  toasts.show(
+    "Your saved panel couldn't be read, so here's the sample.",
+    kind: :error,
+    duration: 0s,
+  )
+}
+
+// Another tab has changed the panel, and an Undo here would erase its work.
+fn take_outside_change() {
+  @panel = saved_panel()
+  @history.clear()
+  @before_carrying = none
+  @burst = none
+  @selected = none
 }
 
 fn commit(next: Panel, part_of: Burst? = none) {
@@ -53,6 +76,7 @@ fn commit(next: Panel, part_of: Burst? = none) {
 // This follows every finished change.
 fn settle(part_of: Burst?) {
   @burst = part_of
+  @slot.set(SavedPanel.of(@panel))
   if @selected is some(id) and @panel.get(id) is none { @selected = none }
 }
 

@@ -1,0 +1,53 @@
+import test_tabs { css, open_blank_tab, open_tab }
+import ./cast { Speaker }
+import ./panels { line_at }
+import ./shape { Shape }
+import ./tabs { balloon_count, inked_words, place_of }
+import ./temper { Temper }
+
+type Place = Int where 20 <= it <= 60
+type Crowd = List<(Place, Place, Speaker?, Temper, Shape)> where it.size <= 5
+
+test "a panel comes back just as it looked" (lines: Crowd) {
+  var panel = Panel()
+  for i, (x, y, speaker, temper, shape) in lines {
+    panel.put(Line { ..line_at(i + 1, x * 100, y * 100, speaker), temper, shape })
+  }
+
+  again = read_saved(json.encode(SavedPanel.of(panel)))?.restored() else panic("it wasn't read")
+  expect again.balloons.map(it => (it.center, it.lettering, it.line.speaker))
+    == panel.balloons.map(it => (it.center, it.lettering, it.line.speaker))
+}
+
+test "each change outlasts a reload, and so does an empty panel" with test_tabs {
+  tab = open_tab("/")
+  tab.type("Words of line 1", "Mind your hedge")
+  tab.press("escape")
+  tab.press("right")
+  tab.click("Delete line 4")
+  tab.click("Delete line 3")
+  tab.click("Undo")
+  tab.reload()
+  expect inked_words(tab, 1) == ["Mind", "your", "hedge"]
+    and place_of(tab, 1) == "translate(2400 1300)"
+  expect balloon_count(tab) == 3
+  tab.click("New panel")
+  tab.reload()
+  expect balloon_count(tab) == 0
+}
+
+test "two tabs share the panel, and one's Undo can't erase the other's work" with test_tabs {
+  (first, second) = (open_tab("/"), open_tab("/"))
+  first.type("Words of line 1", "Mine")
+  second.type("Words of line 2", "Yours")
+  expect inked_words(first, 2) == ["Yours"] and inked_words(second, 1) == ["Mine"]
+  expect first.is_disabled("Undo") and second.is_enabled("Undo")
+}
+
+test "a saved panel that can't be read gives way to the sample, and says so" with test_tabs {
+  tab = open_blank_tab()
+  too_long = SavedPanel { lines: [Line { ..line_at(1, 3000, 1000, none), text: "a ".repeat(200) }] }
+  tab.store(:local, "panel", each("\{oops", json.encode(too_long)))
+  tab.visit("/")
+  expect balloon_count(tab) == 4 and tab.has_text(css(".toast"), "couldn't be read")
+}
