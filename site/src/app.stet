@@ -2,6 +2,7 @@ import icons { Icon }
 import widgets/shortcuts { Command }
 import widgets/toasts
 import widgets/tooltips
+import ./export
 import ./guide { Guide }
 import ./inking { Title }
 import ./notes { Notes }
@@ -71,6 +72,10 @@ view Toolbar() {
     </button>
     <button class="ghost" disabled={studio.panel.balloons.is_empty()} on.click={studio.clear()}>
       <Icon name={icons.file}/>"New panel"
+    </button>
+    <button class="ghost" on.click={export.save_svg()}>"Save SVG"</button>
+    <button class="primary" disabled={export.save_png.running} on.click={export.save_png()}>
+      <Icon name={icons.download}/>"Save PNG"
     </button>
   </div>
 }
