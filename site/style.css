@@ -11,7 +11,7 @@
   --radius: 8px;
 }
 
-body { background: var(--board); color: var(--ink) }
+html, body { background: var(--board); color: var(--ink) }
 
 [data-temper] { --temper: var(--ink) }
 [data-temper="whisper"] { --temper: #1c7670 }
@@ -45,7 +45,7 @@ h1 svg {
 /* The panel is as wide as it can be while it and the guide both fit the window's height. */
 main {
   display: grid;
-  grid-template-columns: minmax(0, max((100dvh - 13.5rem) * 1.5, 36rem)) minmax(21rem, 1fr);
+  grid-template-columns: minmax(0, max((100dvh - 12rem) * 1.5, 36rem)) minmax(21rem, 1fr);
   align-items: start;
   gap: 1.25rem;
 }
@@ -57,6 +57,16 @@ aside { display: flex; flex-direction: column; gap: 0.7rem; max-height: calc(100
 
 @media (max-width: 56rem) {
   .studio { padding-inline: 0.6rem }
-  main { grid-template-columns: minmax(0, 1fr) }
+  .toolbar { flex: 1; justify-content: space-between; gap: 0 }
+  .toolbar button:not(.icon) { padding-inline: 0.5rem }
+  .toolbar button:not(.icon) svg { display: none }
+  main { grid-template-columns: minmax(0, 1fr); gap: 0.8rem }
+  .desk { display: contents }
   aside { max-height: none }
+}
+
+/* On a phone the panel stays in sight while its words are typed below it. */
+@media (max-width: 40rem) and (max-aspect-ratio: 3/4) {
+  html { scroll-padding-top: 70vw }
+  #stage { position: sticky; top: 0; z-index: 2 }
 }

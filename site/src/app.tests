@@ -8,3 +8,16 @@ test "a first visit shows a quarrel, which the neighbors act out" {
   expect tab.is_visible(role(:img, "Mrs. Quince, whispering"))
     and tab.is_visible(role(:img, "Mr. Bramble, thinking"))
 }
+
+test "the page fits a phone and a laptop" {
+  tab = open_tab("/")
+  expect tab.bounding_box(css(".guide")).y + tab.bounding_box(css(".guide")).height <= 800.0
+  tab.resize(360, 740)
+  expect not tab.overflows_horizontally(css("html"))
+  expect tab.bounding_box("Save PNG").y < tab.bounding_box("Undo").y + 10.0
+}
+
+test "no run of clicks and keys breaks the page" {
+  set_time_limit(3m)
+  open_tab("/").run_random_steps(60)
+}

@@ -27,11 +27,11 @@ p { flex: 100%; margin: 0; font-size: 0.95rem }
 small { font-size: 0.78rem; color: #665d68; white-space: nowrap }
 
 svg { flex: none; width: 3.6rem; height: auto; fill: none; stroke-width: 110; stroke-linejoin: round }
-.track { stroke: #e2d9c8 }
+.track { stroke: #c9bda6 }
 .nib { stroke: var(--temper) }
 
 @media (prefers-reduced-motion: no-preference) {
-  .nib { stroke-dasharray: 1; animation: slowly 5s linear infinite }
+  .nib { stroke-dasharray: 1; animation: slowly 5s linear 6 }
   [data-temper="speech"] .nib, [data-temper="shout"] .nib { animation-name: quickly }
 }
 

@@ -12,7 +12,7 @@ import ./words { Word, hand_lettered, headroom, line_height, words_in }
 data Nib { line: Int, letters: F64, slant: Int, color: Literal }
 
 table nib_for(temper: Temper) -> Nib {
-  :whisper => Nib { line: 26, letters: 1.05, slant: 0, color: "#5d5468" }
+  :whisper => Nib { line: 26, letters: 1.2, slant: 0, color: "#544a60" }
   :speech  => Nib { line: 32, letters: 1.45, slant: 0, color: ink }
   :thought => Nib { line: 28, letters: 1.25, slant: 9, color: "#34407a" }
   :shout   => Nib { line: 46, letters: 2.15, slant: 6, color: "#b8231f" }

@@ -57,10 +57,9 @@ pub fn press(event: PointerEvent) {
 // A balloon that has no tail yet can be flicked from anywhere, so only its number carries it.
 fn gripped_at(at: Vector) -> Balloon? {
   balloons = studio.panel.balloons
-  by_number = balloons.last_where(
-    balloon => (badge_place(balloon, balloons) - at).length() <= badge_radius * 1.2
-  )
-  if by_number is not none { return by_number }
+  for numbered in balloons {
+    if (badge_place(numbered, balloons) - at).length() <= badge_radius * 1.2 { return numbered }
+  }
 
   balloon = try studio.panel.balloon_near(at, 0.0)
   center = balloon.center.vector()

@@ -16,7 +16,7 @@ pub view Script() {
         "Nobody has said a word yet. Each balloon that you draw gets a line here."
       </p>
     } else {
-      <p class="muted">"In the order that it's spoken. Drag a line to change that."</p>
+      <p class="muted">"In speaking order. Drag a line to change that."</p>
       <Sortable
         items={@lines}
         id={line => line.id}
@@ -27,6 +27,12 @@ pub view Script() {
       >
         view row(line) { <LineEditor line={line}/> }
       </Sortable>
+      <p class="muted tips">
+        "Drag a balloon by its words or its number. Push one neighbor’s balloons together to merge them. "
+        <span class="wide-only">
+          "Press Esc in a line to move its balloon with the arrow keys."
+        </span>
+      </p>
     }
   </section>
 }

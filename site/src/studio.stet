@@ -2,7 +2,7 @@
 import storage
 import extra/undo { History }
 import widgets/toasts
-import ./balloon { Line }
+import ./balloon { Balloon, Line }
 import ./cast { Speaker }
 import ./chains { chains_of }
 import ./geometry { Point }
@@ -147,7 +147,7 @@ pub fn lend_proverb(id: Int) {
 
 // It answers the last line, from a little further down the page.
 pub fn add_ready_made(temper: Temper) {
-  last = @panel.balloons.last()
+  last: read Balloon? = @panel.balloons.last()
   speaker = last?.line.speaker?.other() else Speaker.quince
   spot = Point {
     x: if speaker == :quince { 2900 } else { 9100 },
