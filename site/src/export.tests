@@ -12,7 +12,7 @@ test "a saved SVG has the artwork and its words, and none of the editor's marks"
     and svg.starts_with("<svg ")
     and svg.ends_with("</svg>")
   expect svg.split_text(`class="word"`).list().size - 1 == 3 + 6 + 9 + 4
-  expect svg.contains(">&lt;cake&gt;</text>") and not svg.contains("<cake>")
+  expect svg.contains(">&lt;CAKE&gt;</text>") and not svg.contains("<CAKE>")
   expect not svg.contains("badge-pin") and not svg.contains("crop-marks")
 }
 

@@ -1,7 +1,9 @@
 // Draws balloons, their tails and their words, in dots.
+import unicode
 import ./balloon { Balloon }
 import ./chains { Chain }
 import ./colors { ink, paper }
+import ./direction { in_script_order, is_leftward }
 import ./geometry { Point }
 import ./outline { unevenness }
 import ./temper { Temper }
@@ -79,7 +81,7 @@ pub view Words(balloon: Balloon) {
     stroke={@nib.color}
     stroke-width={@nib.letters}
   >
-    for i, box in @lettering.boxes key i {
+    for i, box in in_script_order(@lettering.boxes, @lettering.words) key i {
       <g
         class="word"
         role="img"
@@ -105,7 +107,9 @@ view Letters(word: Word, nib: Nib) {
     // The device's type is stretched to the width that was allowed for it, and clipped to its box.
     <svg width={word.width} height={line_height}>
       <text
-        x="1"
+        x={F64(word.width) / 2.0}
+        text-anchor="middle"
+        direction={if is_leftward(word.text) == true { "rtl" } else { "ltr" }}
         y={headroom + 9}
         textLength={max(word.width - 2, 1)}
         lengthAdjust="spacingAndGlyphs"
@@ -115,7 +119,7 @@ view Letters(word: Word, nib: Nib) {
         fill={nib.color}
         stroke="none"
       >
-        {word.text}
+        {unicode.upper(word.text)}
       </text>
     </svg>
   }

@@ -89,6 +89,7 @@ view LineEditor(line: Line) {
     <textarea
       id="words-{line.id}"
       rows="1"
+      dir="auto"
       aria-label="Words of line {@place}"
       placeholder="Type the words…"
       value={line.text}

@@ -27,7 +27,7 @@ test "every word is inked once and in order, whatever it's written in" {
   tab = open_tab("/")
   tab.type("Words of line 1", "  No, no,  NO <b>& нет 😠 café ")
   expect inked_words(tab, 1) == ["No,", "no,", "NO", "<b>&", "нет", "😠", "café"]
-  expect tab.texts(css(".words text")) == ["<b>&", "нет", "😠"]
+  expect tab.texts(css(".words text")) == ["<B>&", "НЕТ", "😠"]
   expect inked_words(tab, 4) == ["Least", "said,", "soonest", "mended."]
 }
 

@@ -1,0 +1,37 @@
+import ./lettering { fit }
+import ./shape { Radii, Shape }
+
+fn from_the_left(text: Str) -> Text {
+  lettering =
+    fit(text, Shape {}, Radii { across: 4000, down: 330 }, :speech) else panic("it didn't fit")
+  boxes = in_script_order(lettering.boxes, lettering.words)
+  order = List.filled_by(boxes.size, i => i).sorted_by(i => boxes[i].left)
+  order.map(i => "{i + 1}").join(" ")
+}
+
+expect from_the_left("") == ""
+expect from_the_left("good 2 see you") == "1 2 3 4"
+expect from_the_left("שלום 2 לך") == "3 2 1"
+expect from_the_left("say שלום לך dear") == "1 3 2 4"
+expect from_the_left("שלום Mr Bramble לך") == "4 2 3 1"
+
+type Piece = english | hebrew | number
+
+test "words keep their size and their line's stretch, and don't overlap" (pieces: List<Piece>) {
+  text = pieces
+    .map(piece => match piece {
+      :english => "hedge"
+      :hebrew => "גדר"
+      :number => "7"
+    })
+    .join(" ")
+  lettering =
+    fit(text, Shape {}, Radii { across: 1500, down: 900 }, :speech) else panic("it didn't fit")
+  boxes = in_script_order(lettering.boxes, lettering.words)
+  for i, box in boxes {
+    line = lettering.boxes.filter(other => other.top == lettering.boxes[i].top)
+    expect Rect { ..line[0], right: line[line.size - 1].right }.contains(box)
+    expect box.width() == lettering.boxes[i].width()
+    expect not boxes[..i].any(other => other.top == box.top and other.meets(box))
+  }
+}
