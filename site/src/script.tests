@@ -80,3 +80,12 @@ test "clicking a balloon goes to its words, and clicking the sky leaves it" {
   swipe(tab, (5500.0, 800.0), (5500.0, 800.0))
   expect tab.count(css(".crop-marks")) == 0
 }
+
+test "any balloon of the sample can take a full speech, and the others keep their words" {
+  tab = open_tab("/")
+  line = each(1, 2, 3, 4)
+  tab.type("Words of line {line}", "")
+  tab.paste("Words of line {line}", "Fine words butter no parsnips ".repeat(10))
+  expect inked_words(tab, line).size == 50 and tab.count(css(".toast")) == 0
+  expect tab.count(css(".word")) == 50 + 26 - [7, 6, 9, 4][line - 1]
+}

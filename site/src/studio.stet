@@ -5,6 +5,7 @@ import widgets/toasts
 import ./balloon { Balloon, Line }
 import ./cast { Speaker }
 import ./chains { chains_of }
+import ./crowding { with_room_made_for }
 import ./geometry { Point }
 import ./panel { Panel, Refusal, most_characters }
 import ./proverbs { next_proverb }
@@ -123,8 +124,10 @@ pub fn nudge(id: Int, by: Point) {
 pub fn put(line: Line, part_of: Burst? = none) -> ignorable Bool {
   var next = copy @panel
   next.put(line) catch refusal {
-    toasts.show(explain(refusal), kind: :warning)
-    return false
+    next = with_room_made_for(line, @panel) else {
+      toasts.show(explain(refusal), kind: :warning)
+      return false
+    }
   }
 
   select(line.id)
@@ -189,6 +192,6 @@ pub fn clear() { commit(Panel()) }
 fn explain(refusal: Refusal) -> Text {
   match refusal {
     :too_long => "A balloon holds {most_characters} characters at most. Draw another for the rest."
-    :no_room => "There's no room for that. Move or delete another balloon first."
+    :no_room => "There's no room for that. Delete or shorten another balloon first."
   }
 }
