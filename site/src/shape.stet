@@ -23,7 +23,7 @@ pub fn Radii.near(radii: Vector) -> Radii {
 }
 
 // A wave that runs round an oval's rim. Its two parts are in thousandths of the radius.
-const deepest_ripple = 100
+const deepest_ripple = 170
 type Depth = Int where -deepest_ripple <= it <= deepest_ripple
 pub data Ripple { cosine: Depth = 0, sine: Depth = 0 }
 
@@ -58,6 +58,8 @@ fn ripple_in(rim: [F64], crests: Int) -> Ripple {
       * (bulge * 2000.0 / F64(rim.size))
   }
 
+  // The lean of a loop is kept whole, and its finer waves are calmed.
+  if crests > 2 { wave = wave * (1.4 / F64(crests - 1)) }
   Ripple {
     cosine: wave.x.round().to_int_clamped(-deepest_ripple, deepest_ripple),
     sine: wave.y.round().to_int_clamped(-deepest_ripple, deepest_ripple),

@@ -25,8 +25,10 @@ pub fn words_in(text: Str) -> List<Word> {
   runs.flat_map(run => pieces_of(run)).map(piece => Word { text: piece, width: width_of(piece) })
 }
 
+// Control characters, and the two that XML forbids, would spoil a saved file.
 fn is_separator(c: Char) -> Bool {
-  unicode.category(c) is :space_separator | :line_separator | :paragraph_separator | :control
+  c is '\u{fffe}' | '\u{ffff}'
+    or unicode.category(c) is :space_separator | :line_separator | :paragraph_separator | :control
 }
 
 // Chinese and Japanese have no spaces, and a line may break before any of their characters.
