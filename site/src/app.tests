@@ -9,6 +9,14 @@ test "a first visit shows a quarrel, which the neighbors act out" {
     and tab.is_visible(role(:img, "Mr. Bramble, thinking"))
 }
 
+test "an empty panel says what to do, and offers the sample again" {
+  tab = open_tab("/")
+  tab.click("New panel")
+  expect tab.has_text(css(".invitation"), "Loop a balloon") and tab.is_disabled("New panel")
+  tab.click("Bring back the sample quarrel")
+  expect tab.count(css(".chain")) == 4 and tab.count(css(".invitation")) == 0
+}
+
 test "the page fits a phone and a laptop" {
   tab = open_tab("/")
   expect tab.bounding_box(css(".guide")).y + tab.bounding_box(css(".guide")).height <= 800.0

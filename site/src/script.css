@@ -3,6 +3,7 @@
 h2 { margin: 0; font-size: 1.1rem }
 p { margin: 0 0 0.45rem; font-size: 0.875rem }
 
+.script > button { justify-self: start; border: 2px solid var(--ink); background: var(--paper) }
 .tips { margin: 0.5rem 0 0; font-size: 0.8rem }
 
 .script :global(ul) { display: grid; gap: 0.5rem }

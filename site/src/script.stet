@@ -15,6 +15,7 @@ pub view Script() {
       <p class="muted">
         "Nobody has said a word yet. Each balloon that you draw gets a line here."
       </p>
+      <button class="small" on.click={studio.show_sample()}>"Bring back the sample quarrel"</button>
     } else {
       <p class="muted">"In speaking order. Drag a line to change that."</p>
       <Sortable

@@ -16,9 +16,11 @@ import ./shape { Radii }
 import ./temper { Temper }
 import ./untangle { untangled }
 
+const sample_quarrel = SavedPanel { lines: sample_lines }
+
 live slot = storage.slot(
   "panel",
-  SavedPanel { lines: sample_lines },
+  sample_quarrel,
   from_text: read_saved,
   on.outside_change: take_outside_change(),
 )
@@ -188,6 +190,8 @@ pub fn fix_order(mixup: Mixup) {
 }
 
 pub fn clear() { commit(Panel()) }
+
+pub fn show_sample() { commit(sample_quarrel.restored() else panic("the sample doesn't fit")) }
 
 fn explain(refusal: Refusal) -> Text {
   match refusal {
