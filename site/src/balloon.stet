@@ -30,8 +30,13 @@ pub fn Line.may_merge_with(self, other: Line) -> Bool {
     and (@temper == :thought) == (other.temper == :thought)
 }
 
-// Each hull keeps this much clear round it, so twice as much is left between two balloons.
-const elbow_room = 60
+// The room that's kept round an outline for its ink. A shout's runs out to a point at each spike.
+table ink_margin(temper: Temper) -> u16 {
+  :shout => 190
+  else   => 60
+}
+
+const word_margin = 60
 
 pub type Balloon {
   pub readonly line: Line,
@@ -53,12 +58,12 @@ pub fn Balloon.of(line: Line) -> Balloon? {
   }
 
   lettering = try fit(line.text, line.shape, line.drawn, line.temper)
-  rim = Hull.around(lettering.outline, margin: elbow_room)
+  rim = Hull.around(lettering.outline, margin: ink_margin(line.temper))
 
   // The middle counts even if it has no words, so that no balloon is swallowed by another.
   middle = lettering.outline.map(point => Point { x: point.x / 2, y: point.y / 2 })
   corners = lettering.boxes.flat_map(box => box.corners())
-  core = Hull.around(corners + middle, margin: elbow_room)
+  core = Hull.around(corners + middle, margin: word_margin)
   Balloon { line, lettering, center: line.spot, rim, core }
 }
 

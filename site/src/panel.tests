@@ -32,6 +32,15 @@ test "a thought doesn't merge with speech" {
   expect not panel.balloons[0].overlaps(panel.balloons[1])
 }
 
+test "a shout leaves room for the points of its ink" {
+  var panel = panel_of([(4000, 2000, :quince)])
+  panel.put(Line { ..line_at(2, 5500, 2000, :bramble), temper: :shout })
+  (speech, shout) = (panel.balloons[0], panel.balloons[1])
+  expect shout.lettering.outline.all(
+    point => speech.distance_to(point.plus(shout.center).vector()) > 240.0
+  )
+}
+
 test "a balloon is kept in the frame, and off the faces" {
   panel = panel_of([(-500, 0, none), (1950, 5850, none)])
   expect panel.balloons[0].center == Point { x: 1160, y: 760 }

@@ -19,7 +19,7 @@ pub const sample_lines: List<Line> = [
     temper: :shout,
     shape: Shape { ripples: [Ripple {}, Ripple { sine: 25 }] },
     drawn: Radii { across: 2150, down: 1000 },
-    spot: Point { x: 8900, y: 1600 },
+    spot: Point { x: 8900, y: 1700 },
   },
   Line {
     id: 3,

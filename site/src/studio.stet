@@ -191,7 +191,9 @@ pub fn fix_order(mixup: Mixup) {
 
 pub fn clear() { commit(Panel()) }
 
-pub fn show_sample() { commit(sample_quarrel.restored() else panic("the sample doesn't fit")) }
+pub fn show_sample() {
+  commit(sample_quarrel.restored() else panic("the sample doesn't fit"))
+}
 
 fn explain(refusal: Refusal) -> Text {
   match refusal {
