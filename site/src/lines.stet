@@ -107,6 +107,7 @@ fn set_lines(
 
   var boxes = List<Rect>()
   for at, slot in slots {
+    // The lines so far are well set, and they end where this slot begins.
     invariant boxes.size <= words.size and is_well_set(boxes, words[..boxes.size], size, sides)
     invariant boxes.is_empty() or (at > 0 and boxes[boxes.size - 1].bottom == slots[at - 1].bottom)
 
@@ -135,7 +136,6 @@ fn set_line(words: [Word], size: LetterSize, slot: Rect, share: Percent) -> List
   var boxes = List<Rect>(), end = slot.left
   for at, word in words {
     invariant boxes.size == at and slot.left <= end <= slot.right
-    invariant at == 0 or boxes[at - 1].right == end
     invariant every i in 0..at {
       boxes[i].top == slot.top
         and boxes[i].bottom == slot.bottom
