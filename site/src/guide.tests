@@ -1,4 +1,4 @@
-import test_tabs { css }
+import test_tabs { becomes_true, css }
 import ./hands { Hand }
 import ./tabs { balloon_count, blank_panel, draw, inked_words }
 
@@ -10,6 +10,11 @@ test "the guide shows how the last loop was read" {
   draw(tab, Hand { edge: :bumpy, seconds: 4.0 })
   expect tab.texts(css(".gauge")) == ["Speed slow", "Jaggedness rough"]
   expect tab.texts(css(".lit b")) == ["Think"]
+
+  // Each bar ends on its own side of the notch, which is halfway along.
+  notch = tab.bounding_boxes(css(".groove"))[0].width / 2.0
+  expect becomes_true(1s, () => tab.bounding_boxes(css(".level"))[1].width > notch)
+  expect tab.bounding_boxes(css(".level"))[0].width < notch
 }
 
 test "a quarrel can be staged with no drawing, and the neighbors take turns" {

@@ -59,7 +59,9 @@ pub view ChainShape(chain: Chain) {
           stroke={ink}
           stroke-width={nib_for(cutout.temper).line * 2}
           stroke-linecap="butt"
-          stroke-linejoin={if cutout.temper == :shout and cutout.kind == "body" { "miter" } else { "round" }}
+          stroke-linejoin={
+            if cutout.temper == :shout and cutout.kind == "body" { "miter" } else { "round" }
+          }
           stroke-dasharray={if cutout.temper == :whisper { "130 95" } else { "none" }}
         />
       </g>

@@ -55,3 +55,22 @@ test "letters that had to shrink are noted" {
   expect tab.texts(css(".note"))
     == ["Balloon 1 can't grow any more, so its letters are hard to read."]
 }
+
+test "each number is pinned to its own balloon, and clear of all words" {
+  tab = open_tab("/")
+  for i, badge in tab.bounding_boxes(css(".badge-pin circle")) {
+    expect badge.overlaps(tab.bounding_box(css(".chain[data-line='{i + 1}'] .body")))
+    expect not tab.bounding_boxes(css(".word")).any(word => word.overlaps(badge))
+  }
+}
+
+test "a tail that has no way round is noted" {
+  tab = blank_panel()
+  draw(tab, Hand { y: 3200.0, across: 5500.0, down: 700.0 })
+  tab.type("Speaker of line 1", "Mr. Bramble")
+  tab.type("Temper of line 1", "shouts")
+  draw(tab, Hand { y: 900.0, down: 600.0 })
+  tab.type("Speaker of line 2", "Mr. Bramble")
+  expect tab.texts(css(".note"))
+    == ["Balloon 1 is hemmed in, so its tail can't go round the others."]
+}

@@ -1,4 +1,5 @@
 import test_tabs { BoundingBox, css, open_tab, role }
+import ./alphabet { glyph_for }
 import ./hands { Hand }
 import ./tabs { balloon_count, blank_panel, draw, inked_words, swipe }
 
@@ -88,4 +89,14 @@ test "any balloon of the sample can take a full speech, and the others keep thei
   tab.paste("Words of line {line}", "Fine words butter no parsnips ".repeat(10))
   expect inked_words(tab, line).size == 50 and tab.count(css(".toast")) == 0
   expect tab.count(css(".word")) == 50 + 26 - [7, 6, 9, 4][line - 1]
+}
+
+test "a word is inked with its own letters, each in its place" {
+  tab = open_tab("/")
+  tab.type("Words of line 1", "Lit")
+  letter = ".words[data-line='1'] path"
+  expect List.filled_by(3, i => tab.attribute(css("{letter}:nth-child({i + 1})"), "d"))
+    == ['L', 'I', 'T'].map(c => glyph_for(c)?.strokes)
+  boxes = tab.bounding_boxes(css(letter))
+  expect boxes.size == 3 and boxes[0].x + boxes[0].width < boxes[1].x < boxes[2].x
 }

@@ -15,6 +15,10 @@ test "a balloon is carried by its middle, and one Undo takes it back" {
   expect place_of(tab, 1) == "translate(2300 1300)" and tab.is_disabled("Undo")
   tab.click("Redo")
   expect place_of(tab, 1) == moved and tab.is_disabled("Redo")
+  swipe(tab, (4300.0, 1300.0), (3300.0, 1300.0))
+  last_place = place_of(tab, 1)
+  tab.reload()
+  expect last_place != moved and place_of(tab, 1) == last_place
 }
 
 test "a flick from the rim turns the tail, and doesn't move the balloon" {
