@@ -27,9 +27,10 @@ The page is written in Stet, whose pages are experimental. It has been tried onl
 **Every typed word appears once, in order, inside its balloon.**
 - Proved: each word has just one box, of its measured size, that's further along the same line than
   the word before or on a lower one. The box can be reached from the balloon's middle without
-  meeting the outline. No balloon's words overlap another's, leave the frame or cover a face.
+  meeting the outline. Where two balloons touch, their words are still apart.
 - Only tested: splitting text into words, measuring them, that an outline goes round its middle,
-  turning Hebrew and Arabic round within their lines, and drawing the words in their boxes.
+  that balloons stay in the frame and off the faces, turning Hebrew and Arabic round within their
+  lines, and drawing the words in their boxes.
 
 **A balloon grows before its text shrinks below the readable size,** which is capitals 15 pixels
 tall in a panel that's 1200 wide.
@@ -41,17 +42,18 @@ tall in a panel that's 1200 wide.
 
 **Balloons merge only when their tails point to the same speaker.**
 - Proved: in any panel, two balloons are apart unless both have the same speaker, and only one
-  speaker's balloons are joined to share a tail.
+  speaker's balloons are counted as one chain, which shares a tail.
 - Only tested: which neighbor a flick points at, that one speaker's balloons do merge when they
-  overlap, and that a clear place is found for a balloon when there is one.
+  overlap, drawing a chain as one shape, and finding a clear place for a balloon.
 
 These are proved too:
 - Putting in a line either gives it a balloon or leaves the panel as it was.
 - The reading numbers run from 1, and no two balloons share one.
 - Given those numbers, each retort that's read before an earlier line of the other neighbor's is
   reported, and nothing else is. Whether a reader would agree with the numbers is a judgment.
-- A tail's route that's called clear misses each obstacle that it was given. That's checked on every
-  call. Choosing the obstacles, finding a route and inking along it are only tested.
+- A tail's route that's called clear misses each obstacle that it was given, once it has left its
+  balloon. That's checked on every call. Choosing the obstacles, finding a route and inking along it
+  are only tested.
 
 The proofs cover calls that return. Reading a stroke's temper, making room, Undo, saving and all
 that the views draw are only tested.

@@ -100,3 +100,17 @@ test "a word is inked with its own letters, each in its place" {
   boxes = tab.bounding_boxes(css(letter))
   expect boxes.size == 3 and boxes[0].x + boxes[0].width < boxes[1].x < boxes[2].x
 }
+
+test "only a whisper's outline is dashed" {
+  tab = open_tab("/")
+  dashed =
+    List.filled_by(4, i => tab.count(css(".chain[data-line='{i + 1}'] [stroke-dasharray^='130']")))
+  expect dashed == [0, 0, 2, 0]
+}
+
+test "a line of Hebrew is inked from the right" {
+  tab = open_tab("/")
+  tab.type("Words of line 1", "שלום לך")
+  words = tab.bounding_boxes(css(".words[data-line='1'] > .word"))
+  expect words.size == 2 and words[0].x > words[1].x + words[1].width
+}
