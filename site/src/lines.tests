@@ -35,7 +35,7 @@ test "one word is centered in a box" {
 
 test "the same words take few lines in a wide balloon, and many in a tall one" {
   expect lines_of(proverb, oval(3500, 600)).size <= 3
-  expect lines_of(proverb, oval(1100, 1900)).size >= 7
+  expect lines_of(proverb, oval(1100, 1850)).size >= 7
 }
 
 test "lines in an oval are longest in the middle" {

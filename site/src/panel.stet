@@ -2,7 +2,7 @@
 import math { tau }
 import ./balloon { Balloon, Footprint, Line }
 import ./cast { faces, frame }
-import ./geometry { Point }
+import ./geometry { Point, Rect }
 import ./vector { Vector }
 
 pub const most_characters = 300
@@ -109,9 +109,10 @@ fn clear_place(balloon: Balloon, others: [Balloon]) -> Point? {
     may_merge: balloon.line.may_merge_with(other.line),
   })
 
-  start = inside_frame(balloon)
+  reach = balloon.footprint_at(Point { x: 0, y: 0 }).rim.bounds()
+  start = inside_frame(balloon.line.spot, reach)
   for detour in detours {
-    center = start.plus(detour)
+    center = inside_frame(start.plus(detour), reach)
     footprint = balloon.footprint_at(center)
     if is_in_view(footprint) and neighbors.all(neighbor => neighbor.allows(footprint)) {
       return center
@@ -126,11 +127,11 @@ fn Neighbor.allows(self, footprint: Footprint) -> Bool {
     or (@may_merge and footprint.core.is_apart_from(@footprint.core))
 }
 
-fn inside_frame(balloon: Balloon) -> Point {
-  reach = balloon.footprint_at(Point { x: 0, y: 0 }).rim.bounds()
+// `reach` is how far a balloon extends from its middle.
+fn inside_frame(center: Point, reach: Rect) -> Point {
   Point {
-    x: max(min(balloon.line.spot.x, frame.right - reach.right), frame.left - reach.left),
-    y: max(min(balloon.line.spot.y, frame.bottom - reach.bottom), frame.top - reach.top),
+    x: max(min(center.x, frame.right - reach.right), frame.left - reach.left),
+    y: max(min(center.y, frame.bottom - reach.bottom), frame.top - reach.top),
   }
 }
 

@@ -1,6 +1,6 @@
 import ./cast { Speaker, speaker_aimed_at }
 import ./panels { line_at, panel_of }
-import ./shape { Shape, largest }
+import ./shape { Ripple, Shape, largest }
 import ./stroke { Flick }
 import ./temper { Temper }
 
@@ -55,6 +55,17 @@ test "the largest balloon has room in an empty panel, but not twice" (
   huge = Line { ..line_at(1, 6000, 4000, none), drawn: largest, shape, temper }
   panel.put(huge)
   expect panel.put(Line { ..huge, id: 2 }) fails Refusal.no_room
+}
+
+test "the largest shout has room even if it leans" {
+  var panel = Panel()
+  leaning = Shape { ripples: [Ripple {}, Ripple { sine: 152 }] }
+  expect panel.put(Line {
+    ..line_at(1, 6000, 4000, none),
+    drawn: largest,
+    shape: leaning,
+    temper: :shout,
+  }) succeeds
 }
 
 test "a balloon holds 300 characters" {

@@ -2,9 +2,10 @@
 import math { tau }
 import ./vector { Oval, Vector, spread_along }
 
-// A balloon's body is measured from its middle, in dots. The largest fills the sky.
+// A balloon's body is measured from its middle, in dots. The largest fills the sky, and with a
+// shout's spikes it only just clears the neighbors' heads.
 pub const largest_across = 5300
-pub const largest_down = 1950
+pub const largest_down = 1850
 const smallest_across = 400
 const smallest_down = 300
 
