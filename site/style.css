@@ -42,10 +42,11 @@ h1 svg {
 
 .toolbar { display: flex; flex-wrap: wrap; gap: 0.4rem }
 
-/* The panel is as wide as it can be while it and the guide both fit the window's height. */
+/* The panel is as wide as it can be while it and the guide both fit the window's height. The script has
+   room for its longest cue beside a scroll bar. */
 main {
   display: grid;
-  grid-template-columns: minmax(0, max((100dvh - 12rem) * 1.5, 36rem)) minmax(21rem, 1fr);
+  grid-template-columns: minmax(0, max((100dvh - 12rem) * 1.5, 36rem)) minmax(22.5rem, 1fr);
   align-items: start;
   gap: 1.25rem;
 }

@@ -1,4 +1,5 @@
-import test_tabs { css, open_tab, role }
+import test_tabs { BoundingBox, BrowserTab, css, open_tab, role }
+import ./tabs { balloon_count, blank_panel }
 
 with test_tabs
 
@@ -23,6 +24,52 @@ test "the page fits a phone and a laptop" {
   tab.resize(360, 740)
   expect not tab.overflows_horizontally(css("html"))
   expect tab.bounding_box("Save PNG").y < tab.bounding_box("Undo").y + 10.0
+}
+
+const laptops = [(1280, 720), (1280, 800), (1366, 768), (1440, 900), (1536, 864), (1920, 1080)]
+
+fn bottom_of(box: BoundingBox) -> F64 { box.y + box.height }
+
+fn expect_nothing_sideways(tab: BrowserTab) {
+  for part in ["html", ".script", ".script li", ".cue", ".notes", ".guide", ".temper-card"] {
+    expect not tab.overflows_horizontally(css(part))
+  }
+}
+
+test "on any laptop, the first screen has the whole guide, and nothing scrolls sideways" {
+  tab = open_tab("/")
+  for (width, height) in laptops {
+    tab.resize(width, height)
+    expect_nothing_sideways(tab)
+    expect bottom_of(tab.bounding_box(css(".guide"))) <= F64(height)
+  }
+}
+
+test "the longest cue fits its card on a phone, where the script is narrowest" {
+  tab = open_tab("/")
+  tab.type("Speaker of line 3", "Mr. Bramble")
+  tab.resize(each(320, 360), 740)
+  expect_nothing_sideways(tab)
+}
+
+test "a long script scrolls, and no card lies over the next, the tips or the notes" {
+  set_time_limit(2m)
+  tab = blank_panel()
+  for line in 1..=6 {
+    tab.click("Add a ready-made whisper balloon")
+    tab.type("Words of line {line}", "Hm")
+  }
+
+  for (width, height) in laptops {
+    tab.resize(width, height)
+    expect_nothing_sideways(tab)
+    stack = tab.bounding_boxes(css(".script li, .tips"))
+    expect stack.size == balloon_count(tab) + 1
+    for i in 1..stack.size { expect bottom_of(stack[i - 1]) <= stack[i].y }
+    notes = tab.bounding_box(css(".notes"))
+    expect bottom_of(tab.bounding_box(css(".script"))) <= notes.y
+    expect bottom_of(notes) <= F64(height)
+  }
 }
 
 test "no run of clicks and keys breaks the page" {

@@ -4,7 +4,7 @@ p { flex: 100%; margin: 0; font-size: 0.95rem }
 .tempers {
   display: grid;
   flex: 5 1 36rem;
-  grid-template-columns: repeat(4, 1fr);
+  grid-template-columns: repeat(4, minmax(0, 1fr));
   gap: 0.5rem;
 }
 
@@ -26,7 +26,7 @@ p { flex: 100%; margin: 0; font-size: 0.95rem }
 .temper-card b, .gauge b { color: var(--temper) }
 small { font-size: 0.78rem; color: #665d68; white-space: nowrap }
 
-svg { flex: none; width: 3.6rem; height: auto; fill: none; stroke-width: 110; stroke-linejoin: round }
+svg { min-width: 0; width: 3.6rem; height: auto; fill: none; stroke-width: 110; stroke-linejoin: round }
 .track { stroke: #c9bda6 }
 .nib { stroke: var(--temper) }
 
@@ -47,6 +47,6 @@ svg { flex: none; width: 3.6rem; height: auto; fill: none; stroke-width: 110; st
 @media (max-width: 40rem) {
   .tempers { gap: 0.3rem }
   .temper-card { flex-direction: column; gap: 0; padding: 0.2rem 0.1rem 0.35rem; text-align: center }
-  small { font-size: 0.7rem }
+  small { font-size: 0.7rem; white-space: normal }
   svg { width: 2.6rem }
 }

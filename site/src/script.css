@@ -1,12 +1,22 @@
-/* The padding leaves room for the outline of the line that's selected. */
-.script { display: grid; gap: 0.15rem; margin: -3px; padding: 3px; overflow-y: auto }
+/* Its parts keep their height and take its width, so it only ever scrolls up and down. The padding
+   leaves room for the outline of the line that's selected. */
+.script {
+  display: grid;
+  grid-template-columns: minmax(0, 1fr);
+  grid-auto-rows: max-content;
+  gap: 0.15rem;
+  margin: -3px;
+  padding: 3px;
+  overflow-y: auto;
+}
+
 h2 { margin: 0; font-size: 1.1rem }
 p { margin: 0 0 0.45rem; font-size: 0.875rem }
 
 .script > button { justify-self: start; border: 2px solid var(--ink); background: var(--paper) }
 .tips { margin: 0.5rem 0 0; font-size: 0.8rem }
 
-.script :global(ul) { display: grid; gap: 0.5rem }
+.script :global(ul) { display: grid; grid-template-columns: minmax(0, 1fr); gap: 0.5rem }
 
 .script :global(li) {
   gap: 0;
@@ -18,8 +28,8 @@ p { margin: 0 0 0.45rem; font-size: 0.875rem }
 
 .script :global(li:has(.selected)) { box-shadow: 0 0 0 2px var(--pencil); border-color: var(--pencil) }
 
-.line { display: grid; flex: 1; gap: 0.2rem; min-width: 0 }
-.cue { display: flex; align-items: center; gap: 0.1rem }
+.line { display: grid; flex: 1; grid-template-columns: minmax(0, 1fr); gap: 0.2rem; min-width: 0 }
+.cue { display: flex; flex-wrap: wrap; align-items: center; gap: 0.1rem }
 .end { margin-inline-start: auto }
 
 .read-at {
