@@ -6,7 +6,6 @@ import ./lettering { Lettering, fit }
 import ./shape { Radii, Shape }
 import ./temper { Temper }
 import ./vector { Vector }
-import ./words { words_in }
 
 // All that the cartoonist has decided about one balloon.
 pub data Line {
@@ -46,7 +45,7 @@ pub type Balloon {
   rim: Hull,
   core: Hull,
 }
-  claim @lettering.words == words_in(@line.text)
+  claim @lettering.is_for(@line.text, @line.shape, @line.drawn, @line.temper)
   claim every point in @lettering.outline { @rim.holds(point) }
   claim every box in @lettering.boxes {
     every corner in box.corners() { @core.holds(corner) }

@@ -25,19 +25,31 @@ pub type Lettering {
   claim is_well_set(@boxes, @words, @size, sides_of(@outline))
   claim @size >= readable_size or @radii == largest
 
+// The lettering has this text's words, in an outline that comes from this loop and temper.
+pub spec fn Lettering.is_for(self, text: Str, shape: Shape, drawn: Radii, temper: Temper) -> Bool {
+  @words == words_in(text)
+    and @outline == outline_of(shape, @radii, temper)
+    // A balloon is never smaller than it was drawn.
+    and @radii.across >= drawn.across
+    and @radii.down >= drawn.down
+    // Words are never too small to read if the largest balloon would hold them at the readable
+    // size.
+    and (@size >= readable_size
+      or arrange(words_in(text), readable_size, sides_of(outline_of(shape, largest, temper)))
+        is none)
+}
+
 // It's none if the words won't go in the largest balloon at any size.
 pub fn fit(text: Str, shape: Shape, drawn: Radii, temper: Temper) -> Lettering? {
-  claim if result is some(fitted) {
-    fitted.words == words_in(text) and fitted.outline == outline_of(shape, fitted.radii, temper)
+  claim if result is some(fitted) { fitted.is_for(text, shape, drawn, temper) }
+
+  // Words that fit the loop as it was drawn don't change its size.
+  claim if result is some(fitted) and fitted.radii != drawn {
+    arrange(words_in(text), temper.least_size, sides_of(outline_of(shape, drawn, temper))) is none
   }
 
-  // A balloon is never smaller than it was drawn.
-  claim if result is some(fitted) {
-    fitted.radii.across >= drawn.across and fitted.radii.down >= drawn.down
-  }
-
-  // Words are never too small to read if the largest balloon would hold them at the readable size.
-  claim if result is some(fitted) and fitted.size < readable_size {
+  // Nothing is refused that the largest balloon would hold at the readable size.
+  claim if result is none {
     arrange(words_in(text), readable_size, sides_of(outline_of(shape, largest, temper))) is none
   }
 
