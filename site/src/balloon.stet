@@ -20,6 +20,11 @@ pub data Line {
   spot: Point,
 }
 
+// It has the same id, words, speaker, temper and loop.
+pub spec fn Line.is_same_but_for_spot(self, other: Line) -> Bool {
+  identical(self, Line { ..other, spot: @spot })
+}
+
 // A thought isn't heard, so it doesn't run together with words that are.
 pub fn Line.may_merge_with(self, other: Line) -> Bool {
   claim if result { @speaker is not none and @speaker == other.speaker }

@@ -11,8 +11,12 @@ pub type Refusal = too_long | no_room
 
 pub type Panel { pub readonly balloons: List<Balloon> }
   claim every balloon in @balloons { is_in_view(balloon.footprint()) }
+  claim every balloon in @balloons { balloon.line.text.char_count() <= most_characters }
   claim every i in 0..@balloons.size {
     every j in 0..@balloons.size { i == j or get_along(@balloons[i], @balloons[j]) }
+  }
+  claim every i in 0..@balloons.size {
+    every j in 0..@balloons.size { i == j or @balloons[i].line.id != @balloons[j].line.id }
   }
 
 // Two balloons touch only if their tails point to the same speaker, and even then their words
@@ -33,6 +37,9 @@ pub fn Panel.new() -> Panel { Panel { balloons: [] } }
 pub fn Panel.lines(self) -> List<Line> { @balloons.map(balloon => balloon.line) }
 
 pub fn Panel.index_of(self, id: Int) -> Int? {
+  claim every i, balloon in @balloons { (result == i) == (balloon.line.id == id) }
+  claim if result is some(index) { 0 <= index < @balloons.size }
+
   @balloons.find_where(balloon => balloon.line.id == id)
 }
 
@@ -40,7 +47,11 @@ pub fn Panel.get(self, id: Int) -> read Balloon? {
   @balloons.first_where(balloon => balloon.line.id == id)
 }
 
-pub fn Panel.unused_id(self) -> Int { (@balloons.map(balloon => balloon.line.id).max() else 0) + 1 }
+pub fn Panel.unused_id(self) -> Int {
+  claim every balloon in @balloons { balloon.line.id != result }
+
+  (@balloons.map(balloon => balloon.line.id).max() else 0) + 1
+}
 
 // Where merged balloons both cover the point, it's the one whose middle is nearer.
 pub fn Panel.balloon_near(self, point: Vector, reach: F64) -> Balloon? {
@@ -49,21 +60,39 @@ pub fn Panel.balloon_near(self, point: Vector, reach: F64) -> Balloon? {
     .min_by(balloon => (balloon.distance_to(point), (balloon.center.vector() - point).length()))
 }
 
+// The script is that of `before`, with `line` in place of the one that had its id, or else at the
+// end. Every other line is where it was in the script, and only its spot may have changed.
+pub spec fn Panel.has_put(self, line: Line, before: Panel) -> Bool {
+  place = before.index_of(line.id) else before.balloons.size
+  @balloons.size == max(before.balloons.size, place + 1)
+    and identical(@balloons[place].line, line)
+    and every i, other in before.balloons {
+      i == place or @balloons[i].line.is_same_but_for_spot(other.line)
+    }
+}
+
 // Adds a line to the end of the script, or replaces the one that has its id.
 pub fn Panel.put(edit self, line: Line) {
   claim if fails { identical(self, old self) }
-  claim if succeeds {
-    any balloon in @balloons { identical(balloon.line, line) }
+  claim if succeeds { @has_put(line, old self) }
+  claim every i, other in old @balloons {
+    other.line.id == line.id or identical(@balloons[i], other)
   }
-
-  claim every other in old @balloons { other.line.id == line.id or @balloons.has(other) }
 
   if line.text.char_count() > most_characters { fail Refusal.too_long }
   @settle(Balloon.of(line) else fail Refusal.no_room)
 }
 
+// It has the same lines in the same order, wherever their balloons are.
+pub spec fn Panel.has_script_of(self, other: Panel) -> Bool {
+  @balloons.size == other.balloons.size
+    and every i, balloon in @balloons { balloon.line.is_same_but_for_spot(other.balloons[i].line) }
+}
+
 pub fn Panel.carry(edit self, id: Int, spot: Point) {
   claim if fails { identical(self, old self) }
+  claim @has_script_of(old self)
+  claim every i, other in old @balloons { other.line.id == id or identical(@balloons[i], other) }
 
   index = @index_of(id) else return
   @settle(@balloons[index].carried_to(spot))
@@ -74,6 +103,13 @@ pub fn Panel.carry(edit self, id: Int, spot: Point) {
 
 // Gives a balloon the nearest place to its spot where it gets along with the rest, which stay put.
 fn Panel.settle(edit self, balloon: Balloon) {
+  proved require balloon.line.text.char_count() <= most_characters
+  claim if fails { identical(self, old self) }
+  claim if succeeds { @has_put(balloon.line, old self) }
+  claim every i, other in old @balloons {
+    other.line.id == balloon.line.id or identical(@balloons[i], other)
+  }
+
   index = @index_of(balloon.line.id) else @balloons.size
   var others = @balloons
   if index < others.size { _ = others.remove(index) }
@@ -83,6 +119,8 @@ fn Panel.settle(edit self, balloon: Balloon) {
 }
 
 pub fn Panel.remove(edit self, id: Int) {
+  claim identical(@balloons, (old @balloons).filter(balloon => balloon.line.id != id))
+
   index = @index_of(id) else return
   _ = @balloons.remove(index)
 }
@@ -91,6 +129,7 @@ pub fn Panel.remove(edit self, id: Int) {
 pub fn Panel.reorder(edit self, from: Int, to: Int) {
   require 0 <= from < @balloons.size and 0 <= to < @balloons.size
   claim is_permutation(@balloons, old @balloons) and identical(@balloons[to], old @balloons[from])
+  claim identical(@balloons.without(to), (old @balloons).without(from))
 
   moved = @balloons.remove(from)
   @balloons.insert(to, moved)

@@ -9,6 +9,8 @@ pub fn mixups_in(panel: Panel) -> List<Mixup> {
 
 // It's none if no move of one of the two balloons would help.
 pub fn untangled(panel: Panel, mixup: Mixup) -> Panel? {
+  claim if result is some(mended) { mended.has_script_of(panel) }
+
   before = mixups_in(panel).size
   for distance in 150..7000 by 150 {
     for (index, drop) in [(mixup.retort, distance), (mixup.prompt, -distance)] {
