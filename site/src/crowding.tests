@@ -1,4 +1,3 @@
-import ./panel { Refusal }
 import ./panels { line_at, panel_of }
 import ./shape { largest }
 
@@ -18,4 +17,20 @@ test "no balloon is dropped to make room" {
   huge = Line { ..line_at(1, 6000, 2100, :bramble), drawn: largest }
   panel.put(huge)
   expect with_room_made_for(Line { ..huge, id: 2 }, panel) is none
+}
+
+test "the others stay put while there's room, and move only when there's none" {
+  panel = panel_of([(2000, 1000, :quince), (6000, 2500, :bramble)])
+  small = line_at(3, 6000, 2500, :quince)
+  expect with_line_put(small, panel).balloons[..2] == panel.balloons
+  roomy = with_line_put(Line { ..small, drawn: largest }, panel)
+  expect roomy.balloons[2].lettering.radii == largest
+  expect roomy.balloons[1].center != panel.balloons[1].center
+}
+
+test "a refusal says whether the line was too long or had no room" {
+  huge = Line { ..line_at(1, 6000, 2100, :bramble), drawn: largest }
+  full = with_line_put(huge, Panel())
+  expect with_line_put(Line { ..huge, id: 2 }, full) fails Refusal.no_room
+  expect with_line_put(Line { ..huge, text: "a".repeat(301) }, full) fails Refusal.too_long
 }

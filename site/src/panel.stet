@@ -130,6 +130,7 @@ pub fn Panel.reorder(edit self, from: Int, to: Int) {
   require 0 <= from < @balloons.size and 0 <= to < @balloons.size
   claim is_permutation(@balloons, old @balloons) and identical(@balloons[to], old @balloons[from])
   claim identical(@balloons.without(to), (old @balloons).without(from))
+  claim every i in 0..min(from, to) { identical(@balloons[i], old @balloons[i]) }
 
   moved = @balloons.remove(from)
   @balloons.insert(to, moved)

@@ -5,7 +5,7 @@ import widgets/toasts
 import ./balloon { Balloon, Line }
 import ./cast { Speaker }
 import ./chains { chains_of }
-import ./crowding { with_room_made_for }
+import ./crowding { with_line_put }
 import ./geometry { Point }
 import ./panel { Panel, Refusal, most_characters }
 import ./proverbs { next_proverb }
@@ -124,12 +124,9 @@ pub fn nudge(id: Int, by: Point) {
 
 // Adds or replaces a line. If it's refused, this says why and returns false.
 pub fn put(line: Line, part_of: Burst? = none) -> ignorable Bool {
-  var next = copy @panel
-  next.put(line) catch refusal {
-    next = with_room_made_for(line, @panel) else {
-      toasts.show(explain(refusal), kind: :warning)
-      return false
-    }
+  next = with_line_put(line, @panel) catch refusal {
+    toasts.show(explain(refusal), kind: :warning)
+    return false
   }
 
   select(line.id)
