@@ -51,6 +51,9 @@ pub type Balloon {
   core: Hull,
 }
   claim @lettering.is_for(@line.text, @line.shape, @line.drawn, @line.temper)
+  // All but its center follows from its line, so the line is enough to save.
+  claim identical(fit(@line.text, @line.shape, @line.drawn, @line.temper), some(@lettering))
+  claim identical(@rim, rim_of(@lettering, @line.temper)) and identical(@core, core_of(@lettering))
   claim every point in @lettering.outline { @rim.holds(point) }
   claim every box in @lettering.boxes {
     every corner in box.corners() { @core.holds(corner) }
@@ -62,13 +65,19 @@ pub fn Balloon.of(line: Line) -> Balloon? {
   }
 
   lettering = try fit(line.text, line.shape, line.drawn, line.temper)
-  rim = Hull.around(lettering.outline, margin: ink_margin(line.temper))
+  (rim, core) = (rim_of(lettering, line.temper), core_of(lettering))
+  Balloon { line, lettering, center: line.spot, rim, core }
+}
 
+fn rim_of(lettering: Lettering, temper: Temper) -> Hull {
+  Hull.around(lettering.outline, margin: ink_margin(temper))
+}
+
+fn core_of(lettering: Lettering) -> Hull {
   // The middle counts even if it has no words, so that no balloon is swallowed by another.
   middle = lettering.outline.map(point => Point { x: point.x / 2, y: point.y / 2 })
   corners = lettering.boxes.flat_map(box => box.corners())
-  core = Hull.around(corners + middle, margin: word_margin)
-  Balloon { line, lettering, center: line.spot, rim, core }
+  Hull.around(corners + middle, margin: word_margin)
 }
 
 // The same balloon, put down somewhere else.

@@ -93,3 +93,18 @@ pub proof fn a_hull_moves_with_its_points(hull: Hull, point: Point, by: Point, m
 pub fn Hull.bounds(self) -> Rect {
   Rect { left: @spans[0].low, top: @spans[1].low, right: @spans[0].high, bottom: @spans[1].high }
 }
+
+// Unlike `bounds`, this can be asked of a hull that's any distance away.
+pub fn Hull.is_within(self, rect: Rect) -> Bool {
+  claim if result {
+    every point: Point {
+      not @holds(point) or rect.contains(Rect.between(point, point))
+    }
+  }
+
+  (across, down) = (@spans[0], @spans[1])
+  rect.left <= across.low
+    and across.high <= rect.right
+    and rect.top <= down.low
+    and down.high <= rect.bottom
+}

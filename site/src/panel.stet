@@ -19,17 +19,18 @@ pub type Panel { pub readonly balloons: List<Balloon> }
     every j in 0..@balloons.size { i == j or @balloons[i].line.id != @balloons[j].line.id }
   }
 
-// Two balloons touch only if their tails point to the same speaker, and even then their words
-// don't.
+// Two balloons touch only if their tails point to the same speaker and both or neither are
+// thoughts, and even then their words don't.
 spec fn get_along(a: Balloon, b: Balloon) -> Bool {
   a.footprint().rim.is_apart_from(b.footprint().rim)
     or (a.line.speaker is not none
       and a.line.speaker == b.line.speaker
+      and (a.line.temper == :thought) == (b.line.temper == :thought)
       and a.footprint().core.is_apart_from(b.footprint().core))
 }
 
 fn is_in_view(footprint: Footprint) -> Bool {
-  frame.contains(footprint.rim.bounds()) and faces.all(face => face.is_apart_from(footprint.rim))
+  footprint.rim.is_within(frame) and faces.all(face => face.is_apart_from(footprint.rim))
 }
 
 pub fn Panel.new() -> Panel { Panel { balloons: [] } }
@@ -71,12 +72,26 @@ pub spec fn Panel.has_put(self, line: Line, before: Panel) -> Bool {
     }
 }
 
+// Nothing is in the way of `balloon` where it is, apart from the one that it would replace.
+pub spec fn Panel.has_room_for(self, balloon: Balloon) -> Bool {
+  is_in_view(balloon.footprint()) and every other in @balloons {
+    other.line.id == balloon.line.id or get_along(balloon, other)
+  }
+}
+
 // Adds a line to the end of the script, or replaces the one that has its id.
 pub fn Panel.put(edit self, line: Line) {
   claim if fails { identical(self, old self) }
   claim if succeeds { @has_put(line, old self) }
   claim every i, other in old @balloons {
     other.line.id == line.id or identical(@balloons[i], other)
+  }
+
+  // A line that has room at its spot isn't refused, and its balloon goes just there.
+  claim if line.text.char_count() <= most_characters
+      and Balloon.of(line) is some(balloon)
+      and (old self).has_room_for(balloon) {
+    succeeds and identical(@get(line.id), some(balloon))
   }
 
   if line.text.char_count() > most_characters { fail Refusal.too_long }
@@ -98,7 +113,9 @@ pub fn Panel.carry(edit self, id: Int, spot: Point) {
   @settle(@balloons[index].carried_to(spot))
 
   // She sees where it ends up, so that's its spot from now on.
-  @balloons[index] = @balloons[index].carried_to(@balloons[index].center)
+  settled = @balloons[index].carried_to(@balloons[index].center)
+  prove identical(settled.footprint(), @balloons[index].footprint())
+  @balloons[index] = settled
 }
 
 // Gives a balloon the nearest place to its spot where it gets along with the rest, which stay put.
@@ -108,6 +125,10 @@ fn Panel.settle(edit self, balloon: Balloon) {
   claim if succeeds { @has_put(balloon.line, old self) }
   claim every i, other in old @balloons {
     other.line.id == balloon.line.id or identical(@balloons[i], other)
+  }
+
+  claim if (old self).has_room_for(balloon) {
+    succeeds and identical(@get(balloon.line.id), some(balloon))
   }
 
   index = @index_of(balloon.line.id) else @balloons.size
@@ -144,22 +165,29 @@ fn clear_place(balloon: Balloon, others: [Balloon]) -> Point? {
       and every other in others { get_along(balloon.shifted_to(center), other) }
   }
 
+  claim if is_in_view(balloon.footprint()) and every other in others { get_along(balloon, other) } {
+    result == balloon.center
+  }
+
   neighbors = others.map(other => Neighbor {
     footprint: other.footprint(),
     may_merge: balloon.line.may_merge_with(other.line),
   })
 
+  if is_clear(balloon.footprint(), neighbors) { return balloon.center }
+
   reach = balloon.footprint_at(Point { x: 0, y: 0 }).rim.bounds()
   start = inside_frame(balloon.line.spot, reach)
   for detour in detours {
     center = inside_frame(start.plus(detour), reach)
-    footprint = balloon.footprint_at(center)
-    if is_in_view(footprint) and neighbors.all(neighbor => neighbor.allows(footprint)) {
-      return center
-    }
+    if is_clear(balloon.footprint_at(center), neighbors) { return center }
   }
 
   none
+}
+
+fn is_clear(footprint: Footprint, neighbors: [Neighbor]) -> Bool {
+  is_in_view(footprint) and neighbors.all(neighbor => neighbor.allows(footprint))
 }
 
 fn Neighbor.allows(self, footprint: Footprint) -> Bool {
