@@ -59,7 +59,25 @@ pub type Balloon {
     every corner in box.corners() { @core.holds(corner) }
   }
 
+// The line would make this balloon again, just where it is.
+pub spec fn Line.stands_for(self, balloon: Balloon) -> Bool {
+  identical(self, Line { ..balloon.line, id: @id, spot: balloon.center })
+}
+
+pub spec fn Balloon.looks_like(self, other: Balloon) -> Bool {
+  @center == other.center
+    and identical(@lettering, other.lettering)
+    and identical(@rim, other.rim)
+    and identical(@core, other.core)
+    and @line.speaker == other.line.speaker
+    and @line.temper == other.line.temper
+}
+
 pub fn Balloon.of(line: Line) -> Balloon? {
+  claim every model: Balloon {
+    if line.stands_for(model) { result is some(balloon) and balloon.looks_like(model) }
+  }
+
   claim if result is some(balloon) {
     identical(balloon.line, line) and balloon.center == line.spot
   }

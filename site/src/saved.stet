@@ -8,10 +8,7 @@ pub SavedPanel is Json
 
 // Each balloon is saved where it sits, so that it doesn't matter which of them stood aside.
 pub fn SavedPanel.of(panel: Panel) -> SavedPanel {
-  claim result.lines.size == panel.balloons.size
-  claim every i, balloon in panel.balloons {
-    result.lines[i].is_same_but_for_spot(balloon.line) and result.lines[i].spot == balloon.center
-  }
+  claim result.is_of(panel)
 
   SavedPanel { lines: panel.balloons.map(balloon => Line { ..balloon.line, spot: balloon.center }) }
 }
@@ -20,9 +17,17 @@ pub fn SavedPanel.of(panel: Panel) -> SavedPanel {
 pub fn SavedPanel.restored(self) -> Panel? {
   claim if result is some(panel) { has_lines(panel, @lines) }
 
+  // What was saved from a panel always fits again.
+  claim every before: Panel {
+    if @is_of(before) { result is some(panel) and starts_like(panel, before) }
+  }
+
   var panel = Panel()
   for i, line in @lines {
     invariant has_lines(panel, @lines[..i])
+    invariant every before: Panel {
+      if @is_of(before) { starts_like(panel, before) }
+    }
 
     panel.put(Line { ..line, id: i + 1 }) catch _ { return none }
   }
@@ -42,4 +47,26 @@ pub fn read_saved(text: Str) -> SavedPanel? {
 
   saved = try json.try_decode<SavedPanel>(text)
   if saved.restored() is none { none } else { saved }
+}
+
+spec fn SavedPanel.is_of(self, panel: Panel) -> Bool {
+  @lines.size == panel.balloons.size
+    and every i, line in @lines { line.stands_for(panel.balloons[i]) }
+}
+
+// Its balloons look like the first ones of `before`.
+spec fn starts_like(panel: Panel, before: Panel) -> Bool {
+  panel.balloons.size <= before.balloons.size
+    and every i, balloon in panel.balloons { balloon.looks_like(before.balloons[i]) }
+}
+
+// A panel that was saved is never refused, and each balloon comes back just as it looked.
+pub proof fn a_saved_panel_comes_back(panel: Panel) {
+  claim if SavedPanel.of(panel).restored() returns restored {
+    restored is some(again)
+      and again.balloons.size == panel.balloons.size
+      and every i, balloon in again.balloons {
+        balloon.looks_like(panel.balloons[i]) and balloon.line.stands_for(panel.balloons[i])
+      }
+  }
 }
