@@ -14,7 +14,11 @@ pub data Route { points: List<Point>, is_clear: Bool }
 
 // It starts in the middle of the balloon, whose hull is `home`.
 pub fn find_route(from: Point, to: Point, home: Hull, obstacles: [Hull]) -> Route {
+  claim result.points.first() == from and result.points.last() == to
   claim result.is_clear == keeps_clear(result.points, home, obstacles)
+  claim if result.is_clear {
+    every obstacle in obstacles { misses(result.points, home, obstacle) }
+  }
 
   for bend in bends {
     points = curve(from, to, bend)
@@ -25,13 +29,17 @@ pub fn find_route(from: Point, to: Point, home: Hull, obstacles: [Hull]) -> Rout
   Route { points, is_clear: keeps_clear(points, home, obstacles) }
 }
 
+// Once it has left home, no stretch of the route comes within a tail's width of the obstacle.
+pub spec fn misses(points: [Point], home: Hull, obstacle: Hull) -> Bool {
+  every i in 1..points.size {
+    home.holds(points[i])
+      or obstacle.is_apart_from(Hull.around([points[i - 1], points[i]], margin: half_width))
+  }
+}
+
 fn keeps_clear(points: [Point], home: Hull, obstacles: [Hull]) -> Bool {
   claim if result {
-    every i in 1..points.size {
-      home.holds(points[i]) or every obstacle in obstacles {
-        obstacle.is_apart_from(Hull.around([points[i - 1], points[i]], margin: half_width))
-      }
-    }
+    every obstacle in obstacles { misses(points, home, obstacle) }
   }
 
   for i in 1..points.size {
@@ -60,6 +68,8 @@ fn all_bends() -> List<Bend> {
 // A cubic Bézier curve. Even with no bend it sags a little toward the lane, as a letterer's tail
 // does.
 fn curve(from: Point, to: Point, bend: Bend) -> List<Point> {
+  claim result.first() == from and result.last() == to
+
   (start, end) = (from.vector(), to.vector())
   chord = end - start
   sag = Vector {
@@ -69,8 +79,8 @@ fn curve(from: Point, to: Point, bend: Bend) -> List<Point> {
 
   first = start + chord * 0.25 + sag + chord.normal() * bend.early
   second = start + chord * 0.7 + sag + chord.normal() * bend.late
-  List.filled_by(stretches + 1, i => {
-    t = F64(i) / F64(stretches)
+  between = List.filled_by(stretches - 1, i => {
+    t = F64(i + 1) / F64(stretches)
     u = 1.0 - t
     Point.near(
       start * (u * u * u)
@@ -79,4 +89,6 @@ fn curve(from: Point, to: Point, bend: Bend) -> List<Point> {
         + end * (t * t * t)
     )
   })
+
+  [from] + between + [to]
 }

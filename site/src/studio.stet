@@ -41,7 +41,7 @@ var burst: Burst? = none
 // While a balloon is being carried, this is the panel as it was.
 var before_carrying: Panel? = none
 
-pub live chains = chains_of(@panel.balloons)
+pub live chains = chains_of(@panel)
 pub live numbers = reading_numbers(@panel.balloons)
 pub live mixups = reading.mixups(@panel.lines(), @numbers)
 

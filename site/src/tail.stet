@@ -3,14 +3,28 @@ import math { tau }
 import ./balloon { Balloon }
 import ./cast { Speaker }
 import ./geometry { Point }
-import ./route { find_route, half_width }
+import ./route { find_route, half_width, misses }
 import ./vector { Vector, path_length, spread_along }
 
-// `pieces` are closed polygons, placed in the panel.
-pub data Tail { pieces: List<List<Point>>, is_clear: Bool }
+// `pieces` are closed polygons along `route`, placed in the panel.
+pub data Tail { route: List<Point>, pieces: List<List<Point>>, is_clear: Bool }
+
+pub spec fn Tail.leads(self, host: Balloon, speaker: Speaker) -> Bool {
+  @route.first() == host.center and @route.last() == speaker.head()
+}
+
+pub spec fn Tail.goes_round(self, host: Balloon, stranger: Balloon) -> Bool {
+  misses(@route, host.footprint().rim, stranger.footprint().rim)
+}
 
 // `strangers` are the balloons that `host` hasn't merged with.
 pub fn tail_for(host: Balloon, speaker: Speaker, strangers: [Balloon]) -> Tail {
+  claim result.leads(host, speaker)
+  claim if result.is_clear {
+    (every stranger in strangers { result.goes_round(host, stranger) })
+      and misses(result.route, host.footprint().rim, speaker.other().face())
+  }
+
   obstacles = strangers.map(stranger => stranger.footprint().rim) + [speaker.other().face()]
   route = find_route(host.center, speaker.head(), host.footprint().rim, obstacles)
   spine = visible_part(route.points, host)
@@ -21,7 +35,7 @@ pub fn tail_for(host: Balloon, speaker: Speaker, strangers: [Balloon]) -> Tail {
     :thought => bubbles(spine)
   }
 
-  Tail { pieces, is_clear: route.is_clear }
+  Tail { route: route.points, pieces, is_clear: route.is_clear }
 }
 
 // From just inside the balloon to a little short of the speaker's head.

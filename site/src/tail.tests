@@ -6,7 +6,7 @@ import ./shape { Radii }
 import ./temper { Temper }
 
 fn tail_of(id: Int, panel: Panel) -> Tail {
-  chains_of(panel.balloons).first_where(chain => chain.id == id)?.tail else panic("it has no tail")
+  chains_of(panel).first_where(chain => chain.id == id)?.tail else panic("it has no tail")
 }
 
 fn ink(tail: Tail) -> List<Point> { tail.pieces.flat_map(piece => piece) }
@@ -41,13 +41,11 @@ test "a tail that's walled in says so, and its chain is drawn first" {
   })
 
   panel.put(line_at(2, 6000, 900, :quince))
-  expect not tail_of(2, panel).is_clear
-    and chains_of(panel.balloons).map(chain => chain.id) == [2, 1]
+  expect not tail_of(2, panel).is_clear and chains_of(panel).map(chain => chain.id) == [2, 1]
 }
 
 test "merged balloons have one tail, on the one that's nearest to the speaker" {
-  chains =
-    chains_of(panel_of([(6000, 1500, :quince), (4500, 2000, :quince), (9000, 900, none)]).balloons)
+  chains = chains_of(panel_of([(6000, 1500, :quince), (4500, 2000, :quince), (9000, 900, none)]))
   expect chains.map(chain => (chain.id, chain.balloons.size, chain.tail is none))
     == [(2, 2, false), (3, 1, true)]
 }
@@ -62,11 +60,34 @@ test "the ink of a clear tail is never on another chain's balloon" (lines: Crowd
     panel.put(Line { ..line_at(i, x * 100, y * 100, speaker), temper })
   }
 
-  chains = chains_of(panel.balloons)
+  chains = chains_of(panel)
   for chain in chains {
     tail = chain.tail else panic("it has no tail")
     strangers = chains.filter(other => other.id != chain.id).flat_map(other => other.balloons)
     expect not tail.is_clear
       or not ink(tail).any(point => strangers.any(other => other.covers(point)))
   }
+}
+
+fn distance_from(route: [Point], point: Point) -> F64 {
+  path = route.map(it => it.vector())
+  spread_along(path, 1500).map(it => (it - point.vector()).length()).min() else F64.infinity()
+}
+
+// The proofs stop at the route, so this ties the ink to it.
+test "a tail is inked along its route, and ends at its own speaker" (
+  x: Across,
+  y: Down,
+  speaker: Speaker,
+  temper: Temper,
+) {
+  var panel = panel_of([(4000, 3500, none), (8000, 3500, none)])
+  panel.put(Line { ..line_at(3, x * 100, y * 100, speaker), temper })
+  tail = tail_of(3, panel)
+  expect ink(tail).all(point => distance_from(tail.route, point) <= F64(half_width) + 2.0)
+
+  // A tail may pass the other neighbor on its way, so only its tip says whose it is.
+  last_piece = tail.pieces[tail.pieces.size - 1]
+  tip = last_piece[last_piece.size / 2]
+  expect tip.minus(speaker.head()).vector().length() < 1900.0
 }
