@@ -21,8 +21,44 @@ pub data Word { text: Text, width: Width }
 pub data Letter { x: F64, strokes: Text }
 
 pub fn words_in(text: Str) -> List<Word> {
-  runs = unicode.split_where(text, is_separator).filter(run => not run.is_empty())
-  runs.flat_map(run => pieces_of(run)).map(piece => Word { text: piece, width: width_of(piece) })
+  // Each character but the separators is there once, in order, and words start where they should.
+  claim spelled_out(result) == marked(text.chars.list(), text.chars.list().size)
+  claim every word in result {
+    not word.text.is_empty() and word.width == width_of(word.text)
+  }
+
+  chars = text.chars.list()
+  var words = List<Word>(), run = ""
+  for at, c in chars {
+    invariant run.is_empty() == (at == 0 or is_separator(chars[at - 1]))
+    invariant spelled_out(words) + (if run.is_empty() { [] } else { [word_mark] + run.bytes })
+      == marked(chars, at)
+
+    if not run.is_empty() and (is_separator(c) or may_break_before(c)) {
+      words.push(measured(replace(edit run, "")))
+    }
+
+    if not is_separator(c) { run.push_char(c) }
+  }
+
+  if not run.is_empty() { words.push(measured(run)) }
+  words
+}
+
+// No text has this byte, so two lists of words that are spelled out alike are the same.
+const word_mark: u8 = 0xff
+
+spec fn spelled_out(words: [Word]) -> [u8] { words.flat_map(word => [word_mark] + word.text.bytes) }
+
+// The first `count` characters without their separators, and with a mark where each word starts.
+spec fn marked(chars: [Char], count: Int) -> [u8] {
+  require 0 <= count <= chars.size
+
+  if count == 0 { return [] }
+  (before, c) = (marked(chars, count - 1), chars[count - 1])
+  if is_separator(c) { return before }
+  starts_word = count == 1 or is_separator(chars[count - 2]) or may_break_before(c)
+  before + (if starts_word { [word_mark] } else { [] }) + utf8_of(Int(c))
 }
 
 // Control characters, and the two that XML forbids, would spoil a saved file.
@@ -32,19 +68,9 @@ fn is_separator(c: Char) -> Bool {
 }
 
 // Chinese and Japanese have no spaces, and a line may break before any of their characters.
-fn pieces_of(run: Str) -> List<Text> {
-  var pieces = List<Text>(), piece = ""
-  for c in run.chars {
-    if not piece.is_empty() and unicode.script(c) is :han | :hiragana | :katakana {
-      pieces.push(replace(edit piece, ""))
-    }
+fn may_break_before(c: Char) -> Bool { unicode.script(c) is :han | :hiragana | :katakana }
 
-    piece.push_char(c)
-  }
-
-  pieces.push(piece)
-  pieces
-}
+fn measured(take text: Text) -> Word { Word { width: width_of(text), text } }
 
 fn width_of(word: Str) -> Width {
   if hand_lettered(word) is some((_, width)) { return width }

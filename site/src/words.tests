@@ -17,6 +17,20 @@ test "splitting loses nothing but spaces and control characters, and keeps the o
   expect words_in(text).all(word => not word.text.is_empty() and word.width > 0)
 }
 
+// The proof takes `is_separator` on trust, and a slip there would drop what was typed.
+test "no character that can be seen is a separator, and every space and line break is" {
+  for code in 0..0x11_0000 {
+    c = Char.of(code) else continue
+    if unicode.is_word_char(c) or unicode.is_punctuation_or_symbol(c) { expect not is_separator(c) }
+  }
+
+  expect " \t\n\r\u{85}\u{a0}\u{2003}\u{2028}\u{2029}\u{3000}".chars.all(is_separator)
+}
+
+test "a joined emoji, and a letter with its accent, stay in one word" {
+  expect texts_in("👩\u{200d}🌾 cafe\u{301}") == ["👩\u{200d}🌾", "cafe\u{301}"]
+}
+
 test "a word is as wide as its letters, the gaps between them and a margin on each side" {
   expect words_in("Hat") == [Word { text: "Hat", width: 2 + 6 + 3 + 7 + 3 + 7 + 2 }]
   expect hand_lettered("Hat").map(((letters, _)) => letters.map(letter => letter.x))
