@@ -1,31 +1,122 @@
 // Puts words of Hebrew and Arabic in the order that they're read in, which is from the right.
 import unicode
 import ./geometry { Rect }
+import ./lines { follows, is_in_room, is_well_set }
+import ./room { is_inside }
 import ./words { Word }
 
-// `boxes` run from the left. Words only trade places within the stretch of a line that they had.
-pub fn in_script_order(boxes: [Rect], words: [Word]) -> List<Rect> {
-  require boxes.size == words.size
-
-  leftward = directions_of(words)
-  is_leftward_text = leftward.first() else false
-  var placed: List<Rect> = boxes
-  for (start, end) in runs(boxes.size, i => boxes[i].top == boxes[i - 1].top) {
-    if is_leftward_text { mirror(edit placed, start, end) }
+// Of any two words, the later is on a lower line, or further along the same one. A line runs the
+// way of the text's first word, though a phrase in it runs its own way.
+pub spec fn is_in_reading_order(boxes: [Rect], leftward: [Bool]) -> Bool {
+  leftward.size == boxes.size and every j in 0..boxes.size {
+    every i in 0..j {
+      comes_after(boxes[j], boxes[i], is_leftward_between(i, j, leftward))
+    }
   }
+}
 
-  // Then each phrase that runs against the rest is turned round.
-  same_phrase =
-    runs(boxes.size, i => boxes[i].top == boxes[i - 1].top and leftward[i] == leftward[i - 1])
-  for (start, end) in same_phrase {
-    if leftward[start] != is_leftward_text { mirror(edit placed, start, end) }
+spec fn is_leftward_between(i: Int, j: Int, leftward: [Bool]) -> Bool {
+  require 0 <= i < j < leftward.size
+
+  if every k in i..=j { leftward[k] == leftward[i] } { leftward[i] } else { leftward[0] }
+}
+
+spec fn comes_after(box: Rect, earlier: Rect, from_the_right: Bool) -> Bool {
+  is_further = if from_the_right { box.right < earlier.left } else { box.left > earlier.right }
+  box.top >= earlier.bottom or (box.top == earlier.top and is_further)
+}
+
+// `boxes` run from the left. Words only trade places within the stretch of a line that they had.
+pub fn in_script_order(boxes: [Rect], words: [Word], size: Int, sides: [Rect]) -> List<Rect> {
+  proved require size > 0 and is_well_set(boxes, words, size, sides)
+  proved require every side in sides { side.left <= side.right }
+  claim is_in_room(result, words, size, sides)
+  claim is_in_reading_order(result, directions_of(words))
+  claim if every word in words { is_leftward(word.text) != true } { identical(result, boxes) }
+
+  proof each_follows_all_before(boxes)
+  placed = turned(boxes, directions_of(words))
+  prove every i, box in placed { is_inside(box, sides) } by {
+    stays_inside(box, boxes[i], boxes, sides)
   }
 
   placed
 }
 
+// Each phrase that runs against the text is turned round, and so is each line of a leftward text.
+fn turned(boxes: [Rect], leftward: [Bool]) -> List<Rect> {
+  proved require leftward.size == boxes.size and runs_from_the_left(boxes)
+  claim is_in_reading_order(result, leftward)
+  claim every i, box in result { stays_on_its_line(box, boxes[i], boxes) }
+  claim if not leftward.has(true) { identical(result, boxes) }
+
+  lines = runs_of(boxes.map(box => box.top))
+  phrases = runs_of(List.filled_by(boxes.size, i => (boxes[i].top, leftward[i])))
+  List.filled_by(boxes.size, i => {
+    in_phrase = if leftward[i] != leftward[0] {
+      mirrored(boxes[i], phrases[i], boxes)
+    } else {
+      boxes[i]
+    }
+
+    if leftward[0] { mirrored(in_phrase, lines[i], boxes) } else { in_phrase }
+  })
+}
+
+spec fn are_of_one_height(boxes: [Rect]) -> Bool {
+  every box in boxes {
+    box.left <= box.right and 0 < box.bottom - box.top == boxes[0].bottom - boxes[0].top
+  }
+}
+
+spec fn runs_from_the_left(boxes: [Rect]) -> Bool {
+  are_of_one_height(boxes) and every j in 0..boxes.size {
+    every i in 0..j { follows(boxes[j], boxes[i]) }
+  }
+}
+
+proof fn each_follows_all_before(boxes: [Rect]) {
+  require are_of_one_height(boxes)
+  require every i in 1..boxes.size { follows(boxes[i], boxes[i - 1]) }
+  claim runs_from_the_left(boxes)
+
+  if boxes.size > 1 { each_follows_all_before(boxes[..boxes.size - 1]) }
+}
+
+// It has only moved sideways, and no further than the words of its line reached.
+spec fn stays_on_its_line(box: Rect, was: Rect, boxes: [Rect]) -> Bool {
+  box.top == was.top
+    and box.bottom == was.bottom
+    and box.right - box.left == was.right - was.left
+    and (any other in boxes { other.top == box.top and other.left <= box.left })
+    and (any other in boxes { other.top == box.top and other.right >= box.right })
+}
+
+proof fn stays_inside(box: Rect, was: Rect, boxes: [Rect], sides: [Rect]) {
+  require every side in sides { side.left <= side.right }
+  require every other in boxes {
+    is_inside(other, sides) and other.bottom - other.top == was.bottom - was.top
+  }
+
+  require stays_on_its_line(box, was, boxes)
+  claim is_inside(box, sides)
+}
+
 // A word with no letters, such as a number, goes the way of the word before it.
-fn directions_of(words: [Word]) -> List<Bool> {
+pub fn directions_of(words: [Word]) -> List<Bool> {
+  claim result.size == words.size
+  claim every i, word in words {
+    if is_leftward(word.text) is some(own) {
+      result[i] == own
+    } else {
+      i == 0 or result[i] == result[i - 1]
+    }
+  }
+
+  claim if result.has(true) {
+    any word in words { is_leftward(word.text) == true }
+  }
+
   own = words.map(word => is_leftward(word.text))
   var current = own.filter_map(direction => direction).first() else false
   var directions = List<Bool>()
@@ -47,22 +138,34 @@ pub fn is_leftward(word: Str) -> Bool? {
   none
 }
 
-// Divides 0..count into ranges. `continues(i)` says whether i belongs with the one before.
-fn runs(count: Int, continues: fn(Int) -> Bool) -> List<(Int, Int)> {
-  var found = List<(Int, Int)>(), start = 0
-  for i in 1..=count {
-    if i < count and continues(i) { continue }
-    found.push((start, i))
-    start = i
-  }
+data Run { first: Int, last: Int }
 
-  found
+// For each key, the longest run of equal keys that it's in.
+fn runs_of<K: Equal>(keys: [K]) -> List<Run> {
+  claim result.size == keys.size
+  claim every i, run in result { is_run_at(run, i, keys) }
+
+  List.filled_by(keys.size, i => run_at(i, keys))
 }
 
-fn mirror(edit boxes: List<Rect>, start: Int, end: Int) {
-  (first, last) = (boxes[start], boxes[end - 1])
-  axis = min(first.left, last.left) + max(first.right, last.right)
-  for i in start..end {
-    boxes[i] = Rect { ..boxes[i], left: axis - boxes[i].right, right: axis - boxes[i].left }
-  }
+spec fn is_run_at<K: Equal>(run: Run, i: Int, keys: [K]) -> Bool {
+  0 <= run.first <= i <= run.last < keys.size
+    and (every k in run.first..=run.last { keys[k] == keys[i] })
+    and (run.first == 0 or keys[run.first - 1] != keys[i])
+    and (run.last == keys.size - 1 or keys[run.last + 1] != keys[i])
+}
+
+fn run_at<K: Equal>(i: Int, keys: [K]) -> Run {
+  require 0 <= i < keys.size
+  claim is_run_at(result, i, keys)
+
+  var first = i, last = i
+  while first > 0 and keys[first - 1] == keys[i] { first -= 1 }
+  while last < keys.size - 1 and keys[last + 1] == keys[i] { last += 1 }
+  Run { first, last }
+}
+
+fn mirrored(box: Rect, run: Run, boxes: [Rect]) -> Rect {
+  axis = boxes[run.first].left + boxes[run.last].right
+  Rect { ..box, left: axis - box.right, right: axis - box.left }
 }

@@ -1,10 +1,12 @@
 import ./lettering { fit }
+import ./lines { arrange }
+import ./room { sides_of }
 import ./shape { Radii, Shape }
 
 fn from_the_left(text: Str) -> Text {
   lettering =
     fit(text, Shape {}, Radii { across: 4000, down: 330 }, :speech) else panic("it didn't fit")
-  boxes = in_script_order(lettering.boxes, lettering.words)
+  boxes = lettering.boxes
   order = List.filled_by(boxes.size, i => i).sorted_by(i => boxes[i].left)
   order.map(i => "{i + 1}").join(" ")
 }
@@ -13,6 +15,7 @@ expect from_the_left("") == ""
 expect from_the_left("good 2 see you") == "1 2 3 4"
 expect from_the_left("שלום 2 לך") == "3 2 1"
 expect from_the_left("say שלום לך dear") == "1 3 2 4"
+expect from_the_left("2 שלום לך") == "3 2 1"
 expect from_the_left("שלום Mr Bramble לך") == "4 2 3 1"
 
 type Piece = english | hebrew | number
@@ -27,11 +30,13 @@ test "words keep their size and their line's stretch, and don't overlap" (pieces
     .join(" ")
   lettering =
     fit(text, Shape {}, Radii { across: 1500, down: 900 }, :speech) else panic("it didn't fit")
-  boxes = in_script_order(lettering.boxes, lettering.words)
+  boxes = lettering.boxes
+  unturned = arrange(lettering.words, lettering.size, sides_of(lettering.outline))
+    else panic("it didn't fit")
   for i, box in boxes {
-    line = lettering.boxes.filter(other => other.top == lettering.boxes[i].top)
+    line = unturned.filter(other => other.top == unturned[i].top)
     expect Rect { ..line[0], right: line[line.size - 1].right }.contains(box)
-    expect box.width() == lettering.boxes[i].width()
+    expect box.width() == unturned[i].width()
     expect not boxes[..i].any(other => other.top == box.top and other.meets(box))
   }
 }

@@ -3,7 +3,7 @@ import unicode
 import ./balloon { Balloon }
 import ./chains { Chain }
 import ./colors { ink, paper }
-import ./direction { in_script_order, is_leftward }
+import ./direction { is_leftward }
 import ./geometry { Point }
 import ./outline { unevenness }
 import ./temper { Temper }
@@ -83,7 +83,7 @@ pub view Words(balloon: Balloon) {
     stroke={@nib.color}
     stroke-width={@nib.letters}
   >
-    for i, box in in_script_order(@lettering.boxes, @lettering.words) key i {
+    for i, box in @lettering.boxes key i {
       <g
         class="word"
         role="img"

@@ -1,7 +1,8 @@
 // Fits words to a balloon. The letters give way a little, then the balloon grows, and only when it
 // can grow no more do the letters go below the readable size.
+import ./direction { directions_of, in_script_order, is_in_reading_order }
 import ./geometry { Point, Rect }
-import ./lines { LetterSize, arrange, is_well_set }
+import ./lines { LetterSize, arrange, is_in_room }
 import ./outline { outline_of }
 import ./room { sides_of }
 import ./shape { Radii, Shape, largest }
@@ -14,7 +15,8 @@ pub const readable_size = 15
 const growth_steps = 60
 type Growth = Int where 0 <= it <= growth_steps
 
-// An outline with words in it. Both are placed relative to the balloon's middle.
+// An outline with words in it, just where they're inked. Both are placed relative to the balloon's
+// middle.
 pub type Lettering {
   pub readonly radii: Radii,
   pub readonly outline: List<Point>,
@@ -22,7 +24,8 @@ pub type Lettering {
   pub readonly words: List<Word>,
   pub readonly boxes: List<Rect>,
 }
-  claim is_well_set(@boxes, @words, @size, sides_of(@outline))
+  claim is_in_room(@boxes, @words, @size, sides_of(@outline))
+  claim is_in_reading_order(@boxes, directions_of(@words))
   claim @size >= readable_size or @radii == largest
 
 // The lettering has this text's words, in an outline that comes from this loop and temper.
@@ -93,6 +96,7 @@ fn attempt(
   proved require size >= readable_size or radii == largest
 
   outline = outline_of(shape, radii, temper)
-  boxes = try arrange(words, size, sides_of(outline))
+  sides = sides_of(outline)
+  boxes = in_script_order(try arrange(words, size, sides), words, size, sides)
   Lettering { radii, outline, size, words, boxes }
 }

@@ -11,13 +11,17 @@ const most_lines = 200
 type LineCount = Int where 1 <= it <= most_lines
 type Percent = Int where 0 <= it <= 100
 
-// Each word has one box of its own size, which is inside the outline and after the word before it.
+// The words are inside the outline, and run from the left.
 pub spec fn is_well_set(boxes: [Rect], words: [Word], size: Int, sides: [Rect]) -> Bool {
-  boxes.size == words.size
-    and (every i in 0..boxes.size {
-      is_sized(boxes[i], words[i], size) and is_inside(boxes[i], sides)
-    })
+  is_in_room(boxes, words, size, sides)
     and (every i in 1..boxes.size { follows(boxes[i], boxes[i - 1]) })
+}
+
+// Each word has one box of its own size, which is inside the outline.
+pub spec fn is_in_room(boxes: [Rect], words: [Word], size: Int, sides: [Rect]) -> Bool {
+  boxes.size == words.size and every i in 0..boxes.size {
+    is_sized(boxes[i], words[i], size) and is_inside(boxes[i], sides)
+  }
 }
 
 spec fn is_sized(box: Rect, word: Word, size: Int) -> Bool {
@@ -25,7 +29,7 @@ spec fn is_sized(box: Rect, word: Word, size: Int) -> Bool {
 }
 
 // It's further along the same line, or on a lower one.
-spec fn follows(box: Rect, previous: Rect) -> Bool {
+pub spec fn follows(box: Rect, previous: Rect) -> Bool {
   (box.top == previous.top and box.left > previous.right) or box.top >= previous.bottom
 }
 
