@@ -56,7 +56,7 @@ pub type Balloon {
   claim identical(@rim, rim_of(@lettering, @line.temper)) and identical(@core, core_of(@lettering))
   claim every point in @lettering.outline { @rim.holds(point) }
   claim every box in @lettering.boxes {
-    every corner in box.corners() { @core.holds(corner) }
+    every corner in box.corners() { @core.holds(corner) and @rim.holds(corner) }
   }
 
 // The line would make this balloon again, just where it is.
@@ -88,14 +88,19 @@ pub fn Balloon.of(line: Line) -> Balloon? {
 }
 
 fn rim_of(lettering: Lettering, temper: Temper) -> Hull {
-  Hull.around(lettering.outline, margin: ink_margin(temper))
+  // The words add nothing to it, but this way the proofs needn't know that an outline surrounds
+  // them.
+  Hull.around(lettering.outline + word_corners(lettering), margin: ink_margin(temper))
 }
 
 fn core_of(lettering: Lettering) -> Hull {
   // The middle counts even if it has no words, so that no balloon is swallowed by another.
   middle = lettering.outline.map(point => Point { x: point.x / 2, y: point.y / 2 })
-  corners = lettering.boxes.flat_map(box => box.corners())
-  Hull.around(corners + middle, margin: word_margin)
+  Hull.around(word_corners(lettering) + middle, margin: word_margin)
+}
+
+fn word_corners(lettering: Lettering) -> List<Point> {
+  lettering.boxes.flat_map(box => box.corners())
 }
 
 // The same balloon, put down somewhere else.
@@ -113,7 +118,31 @@ pub fn Balloon.footprint_at(self, center: Point) -> Footprint {
   Footprint { rim: @rim.moved(center), core: @core.moved(center) }
 }
 
-pub fn Balloon.footprint(self) -> Footprint { @footprint_at(@center) }
+pub fn Balloon.footprint(self) -> Footprint {
+  claim every point: Point {
+    if @has_corner_at(point) { result.rim.holds(point) }
+  }
+
+  claim every point: Point {
+    if @has_word_at(point) { result.core.holds(point) and result.rim.holds(point) }
+  }
+
+  @footprint_at(@center)
+}
+
+// A corner of its outline is at this point of the panel.
+pub spec fn Balloon.has_corner_at(self, point: Point) -> Bool {
+  any corner in @lettering.outline {
+    point.x == @center.x + corner.x and point.y == @center.y + corner.y
+  }
+}
+
+// This point of the panel is in the box of one of its words.
+pub spec fn Balloon.has_word_at(self, point: Point) -> Bool {
+  any box in @lettering.boxes {
+    box.left <= point.x - @center.x <= box.right and box.top <= point.y - @center.y <= box.bottom
+  }
+}
 
 pub fn Balloon.covers(self, point: Point) -> Bool {
   relative = point.minus(@center)

@@ -3,6 +3,7 @@ import math { tau }
 import ./balloon { Balloon, Footprint, Line }
 import ./cast { faces, frame }
 import ./geometry { Point, Rect }
+import ./hull { apart_hulls_share_no_point }
 import ./vector { Vector }
 
 pub const most_characters = 300
@@ -31,6 +32,41 @@ spec fn get_along(a: Balloon, b: Balloon) -> Bool {
 
 fn is_in_view(footprint: Footprint) -> Bool {
   footprint.rim.is_within(frame) and faces.all(face => face.is_apart_from(footprint.rim))
+}
+
+// What those rules mean for the outlines and words themselves, and not just for their hulls.
+pub proof fn balloons_keep_to_themselves(panel: Panel, i: Int, j: Int, point: Point) {
+  require 0 <= i < panel.balloons.size and 0 <= j < panel.balloons.size
+
+  require panel.balloons[i].footprint() returns _, panel.balloons[j].footprint() returns _
+
+  spec balloon = panel.balloons[i]
+  spec other = panel.balloons[j]
+
+  // No outline or word leaves the frame, or reaches onto a face.
+  claim if balloon.has_corner_at(point) or balloon.has_word_at(point) {
+    frame.contains(Rect.between(point, point)) and every face in faces { not face.holds(point) }
+  }
+
+  // No word lies over another balloon's.
+  claim i == j or not (balloon.has_word_at(point) and other.has_word_at(point))
+
+  // No outline reaches into a balloon unless both have one speaker.
+  claim if i != j and balloon.has_corner_at(point) and other.footprint().rim.holds(point) {
+    balloon.line.speaker is not none and balloon.line.speaker == other.line.speaker
+  }
+
+  spec mine = balloon.footprint()
+  spec theirs = other.footprint()
+  prove is_in_view(mine)
+  prove if balloon.has_corner_at(point) or balloon.has_word_at(point) { mine.rim.holds(point) }
+  prove every face in faces { not (face.holds(point) and mine.rim.holds(point)) } by {
+    apart_hulls_share_no_point(face, mine.rim, point)
+  }
+
+  prove i == j or get_along(balloon, other)
+  apart_hulls_share_no_point(mine.rim, theirs.rim, point)
+  apart_hulls_share_no_point(mine.core, theirs.core, point)
 }
 
 pub fn Panel.new() -> Panel { Panel { balloons: [] } }
