@@ -1,0 +1,156 @@
+// The proofs stop at a panel's values, so these check that the page draws just those.
+import json
+import test_tabs { BoundingBox, BrowserTab, css, open_blank_tab }
+import ./balloon { Line }
+import ./cast { Speaker, panel_width }
+import ./chains { chains_of }
+import ./crowding { with_line_put }
+import ./lettering { readable_size }
+import ./panel { Panel }
+import ./panels { line_at }
+import ./saved { SavedPanel }
+import ./shape { Radii }
+import ./tabs { balloon_count, inked_words, place_of }
+
+with test_tabs
+
+fn tab_showing(panel: Panel) -> BrowserTab {
+  tab = open_blank_tab()
+  tab.store(:local, "panel", json.encode(SavedPanel.of(panel)))
+  tab.visit("/")
+  tab
+}
+
+fn numbers_in(attribute: Text?) -> List<Int> {
+  parts = unicode.split_where(attribute else "", c => not (c.is_digit() or c == '-'))
+  parts.filter_map(part => part.to_int())
+}
+
+fn coordinates(points: [Point]) -> List<Int> { points.flat_map(point => [point.x, point.y]) }
+
+table Saying | text: Str {
+  nothing    | ""
+  english    | "Mind your own hedge, and I'll mind mine"
+  mixed      | "שלום Mr Bramble לך"
+  japanese   | "猫に小判"
+}
+
+type Place = Int where 20 <= it <= 50
+type Crowd = List<(Place, Place, Speaker?, Temper, Saying)> where it.size <= 4
+
+fn expect_drawn(panel: Panel) {
+  tab = tab_showing(panel)
+  expect balloon_count(tab) == panel.balloons.size
+  for balloon in panel.balloons {
+    (id, lettering) = (balloon.line.id, balloon.lettering)
+    expect numbers_in(place_of(tab, id)) == coordinates([balloon.center])
+    expect inked_words(tab, id) == lettering.words.map(word => word.text)
+    for i, box in lettering.boxes {
+      word = css(".words[data-line='{id}'] > .word:nth-of-type({i + 1})")
+      expect numbers_in(tab.attribute(word, "transform")) == [box.left, box.top, lettering.size]
+    }
+  }
+
+  chains = chains_of(panel)
+  expect tab.count(css(".tail")) == chains.count(chain => chain.tail is not none)
+  for chain in chains {
+    group = ".chain[data-line='{chain.id}']"
+    for balloon in chain.balloons {
+      body = css("{group} .body[transform='translate({balloon.center.x} {balloon.center.y})']")
+      expect numbers_in(tab.attribute(body, "d")) == coordinates(balloon.lettering.outline)
+    }
+
+    tail = chain.tail else continue
+    expect numbers_in(tab.attribute(css("{group} .tail"), "d"))
+      == tail.pieces.flat_map(piece => coordinates(piece))
+    expect numbers_in(tab.attribute(css("{group} .tail"), "transform")) == [0, 0]
+
+    // A fill has to come after all of its chain's ink, or a line would show where two have merged.
+    expect tab.count(css("{group} > g")) == chain.balloons.size + 1
+    expect tab.count(css("{group} > path ~ g")) == 0
+  }
+}
+
+fn panel_with(crowd: [(Int, Int, Speaker?, Temper, Saying)]) -> Panel {
+  var panel = Panel()
+  for i, (x, y, speaker, temper, saying) in crowd {
+    line = Line { ..line_at(i + 1, x * 100, y * 50, speaker), temper, text: saying.text }
+    panel = with_line_put(line, panel)
+  }
+
+  panel
+}
+
+test "outlines, words and tails are drawn just where the panel has them" (crowd: Crowd) {
+  set_time_limit(2m)
+  expect_drawn(
+    panel_with(
+      crowd.map(((x, y, speaker, temper, saying)) => (Int(x), Int(y), speaker, temper, saying))
+    )
+  )
+}
+
+test "so are a merged pair, and a balloon that stood aside from them" {
+  panel = panel_with([
+    (50, 30, :quince, :speech, :english),
+    (38, 44, :quince, :whisper, :mixed),
+    (50, 30, :bramble, :shout, :japanese),
+  ])
+  expect chains_of(panel).size == 2 and panel.balloons[2].center != panel.balloons[2].line.spot
+  expect_drawn(panel)
+}
+
+// Where the browser has put each match, in the panel's dots.
+fn in_dots(tab: BrowserTab, selector: Str) -> List<BoundingBox> {
+  sheet = tab.bounding_box(css("#paper"))
+  scale = F64(panel_width) / sheet.width
+  tab.bounding_boxes(css(selector)).map(box => BoundingBox {
+    x: (box.x - sheet.x) * scale,
+    y: (box.y - sheet.y) * scale,
+    width: box.width * scale,
+    height: box.height * scale,
+  })
+}
+
+const every_glyph =
+  `A B C D E F G H I J K L M N O P Q R S T U V W X Y Z 0 1 2 3 4 5 6 7 8 9 . , … : ; ! ?`
+    + ` ¡ ¿ ' ‘ ’ " “ ” - – — ( ) / * + = # $ % & à é ê ñ ü č ç í î ĩ ï Wednesday`
+
+test "each letter's strokes are within its word's box" {
+  line = Line {
+    ..line_at(1, 6000, 2200, none),
+    text: every_glyph,
+    temper: each(Temper.speech, :thought, :shout),
+    drawn: Radii { across: 4500, down: 1700 },
+  }
+
+  panel = with_line_put(line, Panel())
+  (center, lettering) = (panel.balloons[0].center, panel.balloons[0].lettering)
+  inked = in_dots(tab_showing(panel), ".word path")
+  var seen = 0
+  for i, box in lettering.boxes {
+    word = lettering.words[i].text
+    (letters, _) = hand_lettered(word) else panic("{word} has no strokes")
+
+    // An I is narrower than its accent, which a slant carries a little way into the gap after it.
+    right = box.right + if ["î", "ĩ", "ï"].has(word) { lettering.size } else { 0 }
+    for letter in inked[seen..seen + letters.size] {
+      (left, top) = (letter.x - F64(center.x), letter.y - F64(center.y))
+      expect F64(box.left) <= left and left + letter.width <= F64(right)
+      expect F64(box.top) <= top and top + letter.height <= F64(box.bottom)
+    }
+
+    seen += letters.size
+  }
+
+  expect seen == inked.size
+}
+
+// The claims take the readable size from the code, so this measures it.
+test "in a balloon that has had to grow, a capital is 15 pixels of the panel's 1200" {
+  line = Line { ..line_at(1, 6000, 2200, none), text: "I ".repeat(80), temper: :whisper }
+  panel = with_line_put(line, Panel())
+  expect panel.balloons[0].lettering.radii != line.drawn and readable_size == 15
+  capitals = in_dots(tab_showing(panel), ".word")
+  expect capitals.size == 80 and capitals.all(capital => capital.height.is_near(150.0, 1.0))
+}
