@@ -5,6 +5,11 @@ import ./geometry { Rect }
 
 // The number that each balloon is read at, from 1.
 pub fn reading_numbers(balloons: [Balloon]) -> List<Int> {
+  claim result.size == balloons.size and every number in result { 1 <= number <= balloons.size }
+  claim every i in 0..result.size {
+    every j in 0..i { result[i] != result[j] }
+  }
+
   number_in_order(balloons.map(body_of), chain_labels(balloons))
 }
 

@@ -19,6 +19,18 @@ test "a panel comes back just as it looked" (lines: Crowd) {
     == panel.balloons.map(it => (it.center, it.lettering, it.line.speaker))
 }
 
+// The proof starts from the saved lines, and this covers their trip through JSON.
+test "any line reads back from its saved text" (lines: List<Line>) {
+  expect json.try_decode<SavedPanel>(json.encode(SavedPanel { lines })) == SavedPanel { lines }
+}
+
+test "saved lines that are far outside the frame, or share an id, each get a balloon" {
+  lines = [line_at(7, -1_000_000, -1_000_000, none), line_at(7, 1_000_000, -1_000_000, none)]
+  panel = SavedPanel { lines }.restored() else panic("it was refused")
+  expect panel.balloons.map(it => (it.line.id, it.center.x, it.center.y))
+    == [(1, 1160, 760), (2, 10_840, 760)]
+}
+
 test "each change outlasts a reload, and so does an empty panel" with test_tabs {
   tab = open_tab("/")
   tab.type("Words of line 1", "Mind your hedge")

@@ -1,7 +1,9 @@
-import test_tabs { BoundingBox, css, open_tab, role }
+import random
+import test_tabs { BoundingBox, BrowserTab, css, open_tab, role }
 import ./alphabet { glyph_for }
+import ./cast { Speaker }
 import ./hands { Hand }
-import ./tabs { balloon_count, blank_panel, draw, inked_words, swipe }
+import ./tabs { balloon_count, blank_panel, draw, inked_words, place_of, swipe }
 
 with test_tabs
 
@@ -113,4 +115,81 @@ test "a line of Hebrew is inked from the right" {
   tab.type("Words of line 1", "שלום לך")
   words = tab.bounding_boxes(css(".words[data-line='1'] > .word"))
   expect words.size == 2 and words[0].x > words[1].x + words[1].width
+}
+
+fn script_of(tab: BrowserTab) -> List<(Text, Text, Text)> {
+  List.filled_by(balloon_count(tab), i => {
+    line = "of line {i + 1}"
+    (tab.value("Words {line}"), tab.value("Speaker {line}"), tab.value("Temper {line}"))
+  })
+}
+
+test "making room keeps the rest of the script, and one Undo puts everything back" {
+  tab = open_tab("/")
+  places = List.filled_by(4, i => place_of(tab, i + 1))
+  before = script_of(tab)
+  tab.click("Add a ready-made speech balloon")
+  tab.paste("Words of line 5", "a".repeat(40))
+  expect List.filled_by(4, i => place_of(tab, i + 1)) != places
+  expect script_of(tab) == before + [("a".repeat(40), "quince", "speech")]
+  tab.click("Undo")
+  expect List.filled_by(4, i => place_of(tab, i + 1)) == places
+  expect script_of(tab) == before + [("", "quince", "speech")]
+}
+
+test "where no room can be made, the page says so, and every line and balloon stays as it was" {
+  tab = open_tab("/")
+  tab.click("Add a ready-made speech balloon")
+  (places, before) = (List.filled_by(5, i => place_of(tab, i + 1)), script_of(tab))
+  tab.paste("Words of line 5", "a".repeat(100))
+  expect tab.has_text(css(".toast"), "There's no room for that")
+  expect List.filled_by(5, i => place_of(tab, i + 1)) == places and script_of(tab) == before
+}
+
+type Edit = say | point | feel | lower | delete | reload
+
+// Each seed makes every kind of edit twice, in its own order and on its own lines.
+test "whatever is edited, the script and the inked words agree with a plain list" {
+  set_time_limit(2m)
+  var rng = random.new(each(0..4)), edits = Edit.all[..] + Edit.all
+  rng.shuffle(edit edits)
+  tab = open_tab("/")
+  var model = script_of(tab)
+  for step, kind in edits {
+    row = rng.below(model.size - if kind == :lower { 1 } else { 0 })
+    match kind {
+      :say => {
+        model[row].0 = "Tut {step}" + " and tut again".repeat(rng.below(8))
+        tab.type("Words of line {row + 1}", "")
+        tab.paste("Words of line {row + 1}", model[row].0)
+      }
+      :point => {
+        speaker = Speaker.all[rng.below(2)]
+        model[row].1 = speaker.name
+        tab.type("Speaker of line {row + 1}", speaker.label)
+      }
+      :feel => {
+        temper = Temper.all[rng.below(4)]
+        model[row].2 = temper.name
+        tab.type("Temper of line {row + 1}", temper.verb)
+      }
+      :lower => {
+        tab.press_in("Move {model[row].0}", "space")
+        for key in ["down", "space"] { tab.press(key) }
+        model.swap(row, row + 1)
+      }
+      :delete => {
+        _ = model.remove(row)
+        tab.click("Delete line {row + 1}")
+      }
+      :reload => tab.reload()
+    }
+
+    expect script_of(tab) == model
+    for i, (text, _, _) in model {
+      field = tab.attribute("Words of line {i + 1}", "id")
+      id = field?.strip_prefix("words-")?.to_int() else panic("the field has no id")
+      expect inked_words(tab, id).join(" ") == text
+    }
+  }
 }
