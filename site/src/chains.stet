@@ -54,7 +54,6 @@ pub fn chains_of(panel: Panel) -> List<Chain> {
   distinct = Set.of(labels)
   var chains = List<Chain>()
   for label in distinct {
-    invariant every chain in chains { chain.belongs_in(panel) }
     invariant every i, balloon in panel.balloons {
       chains.sum(chain => chain.times_it_has(balloon)) == if _rest.has(labels[i]) { 0 } else { 1 }
     }
@@ -120,7 +119,6 @@ pub fn chain_labels(balloons: [Balloon]) -> List<Int> {
 
   var labels = List.filled_by(balloons.size, i => i)
   for later in 0..balloons.size {
-    invariant are_one_voice(labels, balloons)
     invariant every done in 0..later { is_joined(done, done, labels, balloons) }
 
     for earlier in 0..later {

@@ -51,8 +51,6 @@ fn with_room_made_for(line: Line, panel: Panel) -> Panel? {
     rebuilt.balloons[count].line.id == rebuilt.balloons[place].line.id
   }
 
-  prove if panel.index_of(line.id) is none { rebuilt.balloons.size > count }
-  prove rebuilt.balloons.size == if panel.index_of(line.id) is none { count + 1 } else { count }
   rebuilt
 }
 

@@ -2,7 +2,6 @@
 import unicode
 import ./geometry { Rect }
 import ./lines { follows, is_in_room, is_well_set }
-import ./room { is_inside }
 import ./words { Word }
 
 // Of any two words, the later is on a lower line, or further along the same one. A line runs the
@@ -35,12 +34,7 @@ pub fn in_script_order(boxes: [Rect], words: [Word], size: Int, sides: [Rect]) -
   claim if every word in words { is_leftward(word.text) != true } { identical(result, boxes) }
 
   proof each_follows_all_before(boxes)
-  placed = turned(boxes, directions_of(words))
-  prove every i, box in placed { is_inside(box, sides) } by {
-    stays_inside(box, boxes[i], boxes, sides)
-  }
-
-  placed
+  turned(boxes, directions_of(words))
 }
 
 // Each phrase that runs against the text is turned round, and so is each line of a leftward text.
@@ -90,16 +84,6 @@ spec fn stays_on_its_line(box: Rect, was: Rect, boxes: [Rect]) -> Bool {
     and box.right - box.left == was.right - was.left
     and (any other in boxes { other.top == box.top and other.left <= box.left })
     and (any other in boxes { other.top == box.top and other.right >= box.right })
-}
-
-proof fn stays_inside(box: Rect, was: Rect, boxes: [Rect], sides: [Rect]) {
-  require every side in sides { side.left <= side.right }
-  require every other in boxes {
-    is_inside(other, sides) and other.bottom - other.top == was.bottom - was.top
-  }
-
-  require stays_on_its_line(box, was, boxes)
-  claim is_inside(box, sides)
 }
 
 // A word with no letters, such as a number, goes the way of the word before it.

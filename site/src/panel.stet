@@ -60,13 +60,8 @@ pub proof fn balloons_keep_to_themselves(panel: Panel, i: Int, j: Int, point: Po
   spec theirs = other.footprint()
   prove is_in_view(mine)
   prove if balloon.has_corner_at(point) or balloon.has_word_at(point) { mine.rim.holds(point) }
-  prove every face in faces { not (face.holds(point) and mine.rim.holds(point)) } by {
-    apart_hulls_share_no_point(face, mine.rim, point)
-  }
-
   prove i == j or get_along(balloon, other)
   apart_hulls_share_no_point(mine.rim, theirs.rim, point)
-  apart_hulls_share_no_point(mine.core, theirs.core, point)
 }
 
 pub fn Panel.new() -> Panel { Panel { balloons: [] } }
@@ -150,6 +145,8 @@ pub fn Panel.carry(edit self, id: Int, spot: Point) {
 
   // She sees where it ends up, so that's its spot from now on.
   settled = @balloons[index].carried_to(@balloons[index].center)
+
+  // That moves nothing, so it's still in view and still gets along.
   prove identical(settled.footprint(), @balloons[index].footprint())
   @balloons[index] = settled
 }
