@@ -1,10 +1,19 @@
 // Makes room for a balloon that has none, by having the others stand aside.
-import ./balloon { Line }
-import ./panel { Panel, Refusal }
+import ./balloon { Balloon, Line }
+import ./panel { Panel, Refusal, most_characters }
 
 // The panel with `line` added or replaced. The other balloons move only if they have to.
 pub fn with_line_put(line: Line, panel: Panel) -> Panel fails Refusal {
   claim if succeeds { result.has_put(line, panel) }
+  claim if line.text.char_count() <= most_characters
+      and Balloon.of(line) is some(balloon)
+      and panel.has_room_for(balloon) {
+    succeeds
+      and identical(result.get(line.id), some(balloon))
+      and every i, other in panel.balloons {
+        other.line.id == line.id or identical(result.balloons[i], other)
+      }
+  }
 
   var next = panel
   next.put(line) catch refusal { return with_room_made_for(line, panel) else fail refusal }
