@@ -24,39 +24,64 @@ The page is written in Stet, whose pages are experimental. It has been tried onl
 
 ## The rules
 
+The first three are the brief's, and what's proved of them holds for any panel, however it was made.
+
 **Every typed word appears once, in order, inside its balloon.**
-- Proved: each word has just one box, of its measured size, that's further along the same line than
-  the word before or on a lower one. The box can be reached from the balloon's middle without
-  meeting the outline. Where two balloons touch, their words are still apart.
-- Only tested: splitting text into words, measuring them, that an outline goes round its middle,
-  that balloons stay in the frame and off the faces, turning Hebrew and Arabic round within their
-  lines, and drawing the words in their boxes.
+- Proved: a balloon's words are its line's text, with every character once and in order, less the
+  separators. They're split at those, and before a Chinese or Japanese character, and nowhere else.
+- Proved: each word has just one box, of its measured size, that can be reached from the balloon's
+  middle without meeting the outline. A later word is on a lower line, or further along the same
+  one, which for Hebrew and Arabic is to the left. These are the boxes that the page is given to ink.
+- Proved: no word's box lies over another balloon's, and no box or outline leaves the frame or
+  reaches onto a face.
+- Only tested: which characters are separators (spaces, line breaks and control characters), which
+  way a word reads, measuring it, that an outline goes round its middle, and inking each word in its
+  box. In slanted letters, the accent on an I may overhang its box by a tenth of a capital's height.
 
 **A balloon grows before its text shrinks below the readable size,** which is capitals 15 pixels
 tall in a panel that's 1200 wide.
-- Proved: letters are below that size only in a balloon of the largest size, which spans the sky,
-  and only if the line breaker couldn't fit them in it at the readable size. A balloon is never
-  smaller than the size that was taken from its loop.
-- Only tested: that the line breaker finds a fit when there's a reasonable one, and that a balloon
-  grows a little at a time.
+- Proved: a balloon's outline comes from its own line's loop and temper, and is never smaller than
+  the size that was taken from the loop. Its letters are below the readable size only if it's of the
+  largest size, and the line breaker couldn't fit them in that at the readable size.
+- Only tested: that the line breaker finds a fit when there's a reasonable one, that a balloon grows
+  a little at a time, that the largest spans the sky, and that the readable size is inked 15 pixels
+  tall.
 
 **Balloons merge only when their tails point to the same speaker.**
-- Proved: in any panel, two balloons are apart unless both have the same speaker, and only one
-  speaker's balloons are counted as one chain, which shares a tail.
-- Only tested: which neighbor a flick points at, that one speaker's balloons do merge when they
-  overlap, drawing a chain as one shape, and finding a clear place for a balloon.
+- Proved: two balloons are apart unless both have the same speaker, and both or neither are thoughts.
+- Proved: each balloon is in just one of the chains that the page is given to draw. A chain of
+  several has one speaker. It has a tail just when it has a speaker, and the tail's route leads from
+  the middle of one of its balloons to that speaker's head.
+- Only tested: which neighbor a flick points at, that one speaker's balloons become a chain when
+  they overlap and not before, drawing a chain as one shape, and inking a tail along its route.
 
-These are proved too:
-- Putting in a line either gives it a balloon or leaves the panel as it was.
-- The reading numbers run from 1, and no two balloons share one.
-- Given those numbers, each retort that's read before an earlier line of the other neighbor's is
-  reported, and nothing else is. Whether a reader would agree with the numbers is a judgment.
-- A tail's route that's called clear misses each obstacle that it was given, once it has left its
-  balloon. That's checked on every call. Choosing the obstacles, finding a route and inking along it
-  are only tested.
+**No change loses or alters another line.**
+- Proved: putting in a line, whether or not the others have to make room, is either refused or gives
+  it a balloon, in its old place in the script or at the end. Every other line keeps its words,
+  speaker, temper, loop and place in the script.
+- Proved: a line of up to 300 characters whose balloon has room where it was put isn't refused. It
+  goes just there, and no other moves.
+- Proved: carrying a balloon and "Fix it" change nothing in the script. Deleting takes out only that
+  line, and reordering moves only that line.
+- Proved: the lines that were saved from a panel are never refused when they're restored. They come
+  back in order, each with its balloon where it was and lettered as it was.
+- Only tested: finding another place for a balloon that has no room, that a carried balloon follows
+  the pointer, that each control makes the change that it should, Undo, and the saved lines' trip
+  through JSON and the browser's storage.
 
-The proofs cover calls that return. Reading a stroke's temper, making room, Undo, saving and all
-that the views draw are only tested.
+**Reading order and tails.**
+- Proved: the reading numbers run from 1, and no two balloons share one.
+- Proved: given those numbers, each retort that's read before an earlier line of the other
+  neighbor's is reported, and nothing else is.
+- Checked on every call: once it has left its balloon, a route that's called clear misses each
+  obstacle. It's proved that those include every balloon outside its chain.
+- Only tested: finding a route, which balloon gets which number, and that "Fix it" mends the order.
+  Whether a reader would agree with the numbers is a judgment.
+
+The proofs cover calls that return, so they don't rule out a panic, and they stop at the values that
+the views are given. inking.tests compares what's drawn with those values. Reading a stroke's
+temper, saving a picture and the page's layout are only tested, the last on six sizes of laptop and
+two of phone.
 
 ## Where the brief was silent
 
