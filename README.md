@@ -31,7 +31,7 @@ The first three are the brief's, and what's proved of them holds for any panel, 
   separators. They're split at those, and before a Chinese or Japanese character, and nowhere else.
 - Proved: each word has just one box, of its measured size, that can be reached from the balloon's
   middle without meeting the outline. A later word is on a lower line, or further along the same
-  one, which for Hebrew and Arabic is to the left. These are the boxes that the page is given to ink.
+  one, which for Hebrew and Arabic is to the left. The page is given these same boxes to ink.
 - Proved: no word's box lies over another balloon's, and no box or outline leaves the frame or
   reaches onto a face.
 - Only tested: which characters are separators (spaces, line breaks and control characters), which
@@ -48,7 +48,8 @@ tall in a panel that's 1200 wide.
   tall.
 
 **Balloons merge only when their tails point to the same speaker.**
-- Proved: two balloons are apart unless both have the same speaker, and both or neither are thoughts.
+- Proved: two balloons are apart unless both have the same speaker, and both or neither are
+  thoughts.
 - Proved: each balloon is in just one of the chains that the page is given to draw. A chain of
   several has one speaker. It has a tail just when it has a speaker, and the tail's route leads from
   the middle of one of its balloons to that speaker's head.
