@@ -76,3 +76,12 @@ test "Undo works from a field, and takes back a burst of typing and then the loo
   tab.press("ctrl+shift+z")
   expect balloon_count(tab) == 0
 }
+
+test "Undo brings back words that were typed and then typed over" {
+  tab = blank_panel()
+  tab.click("Add a ready-made speech balloon")
+  for key in ["b", "a", "h", "ctrl+a", "o", "h"] { tab.press(key) }
+  expect tab.value("Words of line 1") == "oh"
+  tab.press("ctrl+z")
+  expect tab.value("Words of line 1") == "bah"
+}
