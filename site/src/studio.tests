@@ -85,3 +85,32 @@ test "Undo brings back words that were typed and then typed over" {
   tab.press("ctrl+z")
   expect tab.value("Words of line 1") == "bah"
 }
+
+type Few = Int where 0 <= it <= 2
+data Splice { at: u8, erased: Few, added: Few }
+type Splices = List<Splice> where it.size <= 13
+
+test "every letter that was typed is in some line that Undo goes back to" (splices: Splices) {
+  set_time_limit(2m)
+  tab = blank_panel()
+  tab.click("Add a ready-made speech balloon")
+  var text = "", typed = ""
+  for splice in splices {
+    // No letter is typed twice, so that one can't pass for another.
+    letters = "abcdefghijklmnopqrstuvwxyz"[typed.size..typed.size + splice.added]
+    at = Int(splice.at) % (text.size + 1)
+    text = text[..at] + letters + text[min(at + splice.erased, text.size)..]
+    typed.add(letters)
+    tab.press("ctrl+a")
+    if text.is_empty() { tab.press("backspace") } else { tab.paste("Words of line 1", text) }
+    expect tab.value("Words of line 1") == text
+  }
+
+  var recovered = ""
+  while balloon_count(tab) == 1 {
+    recovered.add(tab.value("Words of line 1"))
+    tab.click("Undo")
+  }
+
+  expect typed.chars.all(letter => recovered.chars.has(letter))
+}
