@@ -30,12 +30,13 @@ pub var panel = saved_panel()
 // The id of the line that's being worked on.
 pub var selected: Int? = none
 
-var history = History<Panel>.new(max_steps: 100)
+var history = History<Panel>.new(max_steps: 500)
 pub live can_undo = @history.can_undo()
 pub live can_redo = @history.can_redo()
 
-// A run of small changes of one kind, to one line, is undone as a whole.
-pub type Burst = typing(Int) | nudging(Int)
+// A run of small changes of one kind, to one line, is undone as a whole. Typing and erasing are two
+// kinds, since Undo couldn't bring back a word that came and went within one run.
+pub type Burst = typing(Int) | erasing(Int) | nudging(Int)
 var burst: Burst? = none
 
 // While a balloon is being carried, this is the panel as it was.
@@ -140,7 +141,25 @@ pub fn revise(id: Int, change: fn(edit Line), part_of: Burst? = none) {
   put(line, part_of: part_of)
 }
 
-pub fn set_text(id: Int, text: Str) { revise(id, line => line.text = text, part_of: :typing(id)) }
+pub fn set_text(id: Int, text: Str) {
+  before = @panel.get(id)?.line.text else return
+  kind: Burst = if is_insertion(text, before) { :erasing(id) } else { :typing(id) }
+
+  // Typing over something starts a new run, so that Undo stops at what was there.
+  if kind is :typing(_) and not is_insertion(before, text) { @burst = none }
+  revise(id, line => line.text = text, part_of: kind)
+}
+
+// `longer` is `shorter` with something put in at one place.
+fn is_insertion(shorter: Str, longer: Str) -> Bool {
+  (kept, all) = (shorter.chars.list(), longer.chars.list())
+  added = all.size - kept.size
+  if added < 0 { return false }
+
+  var at = 0
+  while at < kept.size and kept[at] == all[at] { at += 1 }
+  kept[at..] == all[at + added..]
+}
 
 pub fn lend_proverb(id: Int) {
   in_use = @panel.lines().map(line => line.text)

@@ -114,3 +114,13 @@ test "every letter that was typed is in some line that Undo goes back to" (splic
 
   expect typed.chars.all(letter => recovered.chars.has(letter))
 }
+
+test "a run of erasing is one step, as a run of typing is" {
+  tab = open_tab("/")
+  tab.type("Words of line 1", "Nice day")
+  for key in ["backspace", "backspace", "backspace", "h", "a", "t"] { tab.press(key) }
+  for text in ["Nice ", "Nice day"] {
+    tab.press("ctrl+z")
+    expect tab.value("Words of line 1") == text
+  }
+}
