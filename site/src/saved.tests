@@ -1,4 +1,4 @@
-import test_tabs { css, open_blank_tab, open_tab }
+import test_tabs { BrowserTab, css, open_blank_tab, open_tab }
 import ./cast { Speaker }
 import ./panels { line_at }
 import ./shape { Shape }
@@ -62,4 +62,18 @@ test "a saved panel that can't be read gives way to the sample, and says so" wit
   tab.store(:local, "panel", each("\{oops", json.encode(too_long)))
   tab.visit("/")
   expect balloon_count(tab) == 4 and tab.has_text(css(".toast"), "couldn't be read")
+}
+
+// A tab that's frozen, or kept for the Back button, isn't told of what the others save.
+fn save_unheard(tab: BrowserTab) {
+  lines = [Line { ..line_at(1, 3000, 1000, :quince), text: "Newer work" }]
+  tab.store(:local, "panel", json.encode(SavedPanel { lines }), is_heard: false)
+}
+
+test "a tab that slept through another's work doesn't save over it" with test_tabs {
+  tab = open_tab("/")
+  save_unheard(tab)
+  tab.click("Delete line 4")
+  tab.reload()
+  expect inked_words(tab, 1) == ["Newer", "work"]
 }
