@@ -2,7 +2,7 @@ import test_tabs { BrowserTab, css, open_blank_tab, open_tab }
 import ./cast { Speaker }
 import ./panels { line_at }
 import ./shape { Shape }
-import ./tabs { balloon_count, inked_words, place_of }
+import ./tabs { balloon_count, inked_words, place_of, swipe }
 import ./temper { Temper }
 
 type Place = Int where 20 <= it <= 60
@@ -76,4 +76,51 @@ test "a tab that slept through another's work doesn't save over it" with test_ta
   tab.click("Delete line 4")
   tab.reload()
   expect inked_words(tab, 1) == ["Newer", "work"]
+}
+
+type Change = click(Text) | write | nudge | drag
+
+test "nor does any other change there, and the tab catches up and says why" with test_tabs {
+  set_time_limit(2m)
+  tab = open_tab("/")
+  for line in [4, 3] { tab.click("Delete line {line}") }
+  tab.click("Undo")
+  save_unheard(tab)
+  newer = tab.stored(:local, "panel")
+  match each(
+    Change.click("Undo"),
+    Change.click("Redo"),
+    Change.click("New panel"),
+    Change.click("Add a ready-made shout balloon"),
+    Change.click("Suggest a proverb for line 1"),
+    Change.write,
+    Change.nudge,
+    Change.drag,
+  ) {
+    :click(control) => tab.click(control)
+    :write => tab.paste("Words of line 2", "!")
+    :nudge => {
+      tab.press_in("Words of line 2", "escape")
+      tab.press("left")
+    }
+    :drag => swipe(tab, (2300.0, 1300.0), (3300.0, 1300.0))
+  }
+
+  expect tab.stored(:local, "panel") == newer
+  expect balloon_count(tab) == 1 and inked_words(tab, 1) == ["Newer", "work"]
+  expect tab.has_text(css(".toast"), "another tab") and tab.is_disabled("Undo")
+}
+
+test "changes that storage has no room for stay on the page, and are saved once it has"
+    with test_tabs {
+  tab = open_tab("/")
+  tab.click("Delete line 4")
+  tab.set_storage_full(true)
+  tab.type("Words of line 1", "A longer line than there was room to save, by a good way")
+  tab.type("Words of line 2", "And so is this one, which is no shorter than the other")
+  expect inked_words(tab, 1).size == 13 and tab.has_text(css("body"), "couldn't be saved")
+  tab.set_storage_full(false)
+  tab.click("Delete line 3")
+  tab.reload()
+  expect balloon_count(tab) == 2 and inked_words(tab, 1).size == 13
 }
