@@ -69,19 +69,34 @@ fn take_outside_change() {
   @selected = none
 }
 
-fn commit(next: Panel, part_of: Burst? = none) {
+// It returns false if the change was dropped for another tab's.
+fn commit(next: Panel, part_of: Burst? = none) -> ignorable Bool {
   put_down()
-  if next == @panel { return }
+  if next == @panel { return true }
   if part_of is none or part_of != @burst { @history.record(@panel) }
   @panel = next
   settle(part_of)
 }
 
 // This follows every finished change.
-fn settle(part_of: Burst?) {
+fn settle(part_of: Burst?) -> ignorable Bool {
   @burst = part_of
-  @slot.set(SavedPanel.of(@panel))
   if @selected is some(id) and @panel.get(id) is none { @selected = none }
+  if save() { return true }
+
+  take_outside_change()
+  toasts.show("The panel had changed in another tab. Here's how it is now.", kind: :warning)
+  false
+}
+
+// A tab that was asleep has missed the others' saves. It returns false, and doesn't erase them.
+fn save() -> Bool {
+  (known, next) = (copy @slot.value, SavedPanel.of(@panel))
+  @slot.change(newest => {
+    if newest != known { return false }
+    newest = copy next
+    true
+  })
 }
 
 pub fn undo() {
@@ -132,7 +147,6 @@ pub fn put(line: Line, part_of: Burst? = none) -> ignorable Bool {
 
   select(line.id)
   commit(next, part_of: part_of)
-  true
 }
 
 pub fn revise(id: Int, change: fn(edit Line), part_of: Burst? = none) {
