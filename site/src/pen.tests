@@ -1,4 +1,4 @@
-import test_tabs { css, role }
+import test_tabs { css, open_tab, role, wait }
 import ./hands { Edge, Hand, flicked }
 import ./tabs { balloon_count, blank_panel, draw, swipe, trace_stroke }
 
@@ -70,4 +70,12 @@ test "a stroke that does nothing says why" {
   draw(tab, Hand {})
   swipe(tab, (6000.0, 1200.0), (6000.0, 300.0))
   expect tab.has_text(css(".toast"), "That tail points at nobody.") and tab.count(css(".tail")) == 0
+}
+
+test "a finger's tap on a balloon goes to its words" {
+  tab = open_tab("/")
+  tab.finger_down(css("#paper"), 8900.0, 1600.0)
+  tab.finger_up()
+  wait(500ms)
+  expect tab.is_focused("Words of line 2")
 }
