@@ -79,3 +79,29 @@ test "a finger's tap on a balloon goes to its words" {
   wait(500ms)
   expect tab.is_focused("Words of line 2")
 }
+
+table Spot | x: F64 | y: F64 | focus: Str {
+  words    | 8900.0 | 1600.0 | "#words-2"
+  rim      | 3900.0 | 1400.0 | "#words-1"
+  number   | 6280.0 | 4040.0 | "#words-4"
+  sky      | 5500.0 | 800.0  | "#stage"
+}
+
+test "wherever it's tapped, a finger leaves the focus where a mouse does" {
+  set_time_limit(2m)
+  is_by_finger = each(false, true)
+  tab = open_tab("/")
+  for spot in Spot.all {
+    if is_by_finger {
+      tab.finger_down(css("#paper"), spot.x, spot.y)
+      tab.finger_up()
+    } else {
+      swipe(tab, (spot.x, spot.y), (spot.x, spot.y))
+    }
+
+    wait(500ms)
+    expect tab.is_focused(css(spot.focus))
+  }
+
+  expect tab.is_disabled("Undo") and tab.count(css(".crop-marks")) == 0
+}
