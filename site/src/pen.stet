@@ -103,6 +103,12 @@ fn finish_stroke(is_by_finger: Bool) {
   }
 }
 
+// The browser follows a finger's tap with a mouse press, once the finger has lifted. That would
+// take the focus from the words that the tap has just opened.
+pub fn ignore_echo(event: PointerEvent) {
+  if @pointer_id is none and studio.selected is not none { event.prevent_default() }
+}
+
 pub fn lose(event: PointerEvent) {
   if @pointer_id == event.id { cancel() }
 }

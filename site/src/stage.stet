@@ -24,6 +24,7 @@ pub view Stage() {
       on.pointermove={pen.move(event)}
       on.pointerup={pen.lift(event)}
       on.pointercancel={pen.lose(event)}
+      on.mousedown={pen.ignore_echo(event)}
     >
       <Artwork panel={studio.panel} chains={studio.chains} featured={studio.selected}/>
       <Marks/>
