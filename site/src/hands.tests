@@ -15,6 +15,8 @@ pub data Hand {
   laps: F64 = 1.0,
   start: F64 = 0.0,
   samples: Int = 120,
+  // The pointer is reported to the nearest pixel of the screen, which is this many dots.
+  pixel: F64 = 1.0,
 }
 
 pub fn Hand.stroke(self) -> List<Sample> {
@@ -30,7 +32,8 @@ pub fn Hand.stroke(self) -> List<Sample> {
     tremor = if @edge == :shaky { Vector.at_angle(F64(i * i)) * 14.0 } else { Vector {} }
     direction = Vector.at_angle((@start + lap) * tau) * radius
     at = Vector { x: @x + direction.x * @across, y: @y + direction.y * @down } + tremor
-    Sample { at, time_ms: share * @seconds * 1000.0 }
+    rounded = Vector { x: (at.x / @pixel).round(), y: (at.y / @pixel).round() } * @pixel
+    Sample { at: rounded, time_ms: share * @seconds * 1000.0 }
   })
 }
 

@@ -105,3 +105,13 @@ test "wherever it's tapped, a finger leaves the focus where a mouse does" {
 
   expect tab.is_disabled("Undo") and tab.count(css(".crop-marks")) == 0
 }
+
+test "on a small screen, a smooth loop isn't made rough by its pixels" {
+  set_time_limit(2m)
+  tab = blank_panel()
+  tab.resize(320, 740)
+  pixel = 12_000.0 / tab.bounding_box(css("#paper")).width
+  trace_stroke(tab, Hand { across: 900.0, down: 600.0, seconds: 3.0, samples: 180, pixel }.stroke())
+  tab.pointer_up()
+  expect tab.value("Temper of line 1") == "whisper"
+}
