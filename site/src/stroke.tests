@@ -1,4 +1,4 @@
-import ./hands { Hand, flicked }
+import ./hands { Edge, Hand, flicked }
 import ./temper { Temper }
 
 fn loop_in(stroke: [Sample]) -> Loop {
@@ -28,6 +28,27 @@ test "speed and jaggedness choose the temper, at any size, from any start and ei
   expect temper_in(Hand { ..hand, seconds: 4.0, edge: :bumpy }) == :thought
   expect temper_in(Hand { ..hand, seconds: 2.0, edge: :spiky }) == :shout
   expect loop_in(Hand { ..hand, edge: :spiky }.stroke()).flick is none
+}
+
+// From a wall screen to the narrowest phone.
+type Pixel = Int where 3 <= it <= 40
+type Rate = Int where 30 <= it <= 120
+
+test "a hand is read alike on any screen, however often the pointer is reported" (
+  across: Radius,
+  down: Radius,
+  pixel: Pixel,
+  per_second: Rate,
+) {
+  for (edge, seconds, temper) in [
+    (Edge.smooth, 3, Temper.whisper),
+    (Edge.smooth, 1, Temper.speech),
+    (Edge.bumpy, 4, Temper.thought),
+    (Edge.spiky, 2, Temper.shout),
+  ] {
+    hand = Hand { across: F64(across), down: F64(down), edge, seconds: F64(seconds) }
+    expect temper_in(Hand { ..hand, pixel: F64(pixel), samples: per_second * seconds }) == temper
+  }
 }
 
 test "a circle drawn in two seconds goes at half a lap a second, and isn't jagged" {
