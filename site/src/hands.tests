@@ -33,7 +33,7 @@ pub fn Hand.stroke(self) -> List<Sample> {
     direction = Vector.at_angle((@start + lap) * tau) * radius
     at = Vector { x: @x + direction.x * @across, y: @y + direction.y * @down } + tremor
     rounded = Vector { x: (at.x / @pixel).round(), y: (at.y / @pixel).round() } * @pixel
-    Sample { at: rounded, time_ms: share * @seconds * 1000.0 }
+    Sample { at: rounded, time_ms: share * @seconds * 1000.0, pixel: @pixel }
   })
 }
 

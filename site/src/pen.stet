@@ -29,12 +29,13 @@ var last_handling: Handling? = none
 pub live handling = if @samples.is_empty() { @last_handling } else { handling_so_far(@samples) }
 
 fn sample_of(event: PointerEvent) -> Sample {
-  at = Vector { x: event.x, y: event.y } * (F64(panel_width) / max(event.width, 1.0))
+  pixel = F64(panel_width) / max(event.width, 1.0)
+  at = Vector { x: event.x, y: event.y } * pixel
 
   // A stroke may stray from the panel, but not so far that its numbers get out of hand.
   x = at.x.clamp(-3000.0, F64(panel_width) + 3000.0)
   y = at.y.clamp(-3000.0, F64(panel_height) + 3000.0)
-  Sample { at: Vector { x, y }, time_ms: event.time_stamp }
+  Sample { at: Vector { x, y }, time_ms: event.time_stamp, pixel }
 }
 
 pub fn press(event: PointerEvent) {

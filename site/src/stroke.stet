@@ -14,7 +14,8 @@ const widest_gap = 0.28
 // A pen that rests is thinking, and isn't drawing slowly, so a longer gap counts as this long.
 const longest_gap_ms = 150.0
 
-pub data Sample { at: Vector, time_ms: F64 }
+// `pixel` is the size of one of the screen's, to which `at` may have been rounded.
+pub data Sample { at: Vector, time_ms: F64, pixel: F64 = 1.0 }
 pub data Flick { from: Vector, to: Vector }
 pub data Loop { path: List<Vector>, handling: Handling, flick: Flick? }
 pub type Gesture = tap(Vector) | flick(Flick) | ring(Loop) | scribble
@@ -96,7 +97,10 @@ fn trailing_flick(rest: [Vector], oval: Oval) -> Flick? {
 fn measure(stroke: [Sample]) -> Handling {
   path = stroke.map(sample => sample.at)
   oval = Oval.around(path)
-  corners = without_tremor(path, max(oval.perimeter() / 200.0, 25.0))
+
+  // The steps between one pixel and the next aren't corners either.
+  tremor = max(max(oval.perimeter() / 200.0, 25.0), stroke[0].pixel)
+  corners = without_tremor(path, tremor)
   laps = max(laps_round(path, oval), 0.5)
   Handling {
     speed: path_length(corners) / oval.perimeter() / drawing_seconds(stroke),
