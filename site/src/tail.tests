@@ -32,6 +32,13 @@ test "a tail goes round a balloon that's in its way" (temper: Temper) {
   expect detour.is_clear and not ink(detour).any(point => panel.balloons[1].covers(point))
 }
 
+test "a tail goes the long way round, if that's the only way" {
+  var panel = panel_of([(8000, 900, :quince)])
+  panel.put(Line { ..line_at(2, 5500, 4000, :bramble), drawn: Radii { across: 4500, down: 900 } })
+  tail = tail_of(1, panel)
+  expect tail.is_clear and not ink(tail).any(point => panel.balloons[1].covers(point))
+}
+
 test "a tail that's walled in says so, and its chain is drawn first" {
   var panel = Panel()
   panel.put(Line {
