@@ -1,5 +1,8 @@
+import random
 import ./balloon { Line }
+import ./cast { frame }
 import ./chains { chains_of }
+import ./hull { Hull }
 import ./panel { Panel }
 import ./panels { line_at, panel_of }
 import ./shape { Radii }
@@ -73,6 +76,44 @@ test "the ink of a clear tail is never on another chain's balloon" (lines: Crowd
     strangers = chains.filter(other => other.id != chain.id).flat_map(other => other.balloons)
     expect not tail.is_clear
       or not ink(tail).any(point => strangers.any(other => other.covers(point)))
+  }
+}
+
+// Whether a ball that's 60 pixels wide could roll from `host` to its speaker, inside the frame.
+fn has_way_out(host: Balloon, speaker: Speaker, strangers: [Balloon]) -> Bool {
+  obstacles = strangers.map(stranger => stranger.footprint().rim) + [speaker.other().face()]
+  var seen = Set<Point>(), edge: List<Point> = [speaker.head()]
+  while edge.pop() is some(at) {
+    if seen.has(at) { continue }
+    seen.add(at)
+    ball = Hull.around([at], margin: 300)
+    if not ball.is_within(frame) or not obstacles.all(it => it.is_apart_from(ball)) { continue }
+    if host.covers(at) { return true }
+    for (x, y) in [(100, 0), (-100, 0), (0, 100), (0, -100)] { edge.push(at.plus(Point { x, y })) }
+  }
+
+  false
+}
+
+test "a tail is hemmed in only if there's no way out" (seed: u32) {
+  set_time_limit(2m)
+  var rng = random.new(seed), panel = Panel()
+  for id in 1..=5 {
+    line = line_at(id, rng.below(12_000), rng.below(5000), Speaker.all[rng.below(2)])
+    drawn = Radii { across: 700 + rng.below(1500), down: 500 + rng.below(400) }
+    _ = panel.put(Line { ..line, drawn, temper: Temper.all[rng.below(4)] }) catch _ { continue }
+  }
+
+  for chain in chains_of(panel) {
+    tail = chain.tail else panic("it has no tail")
+    host = panel.get(chain.id) else panic("it has no balloon")
+    speaker = host.line.speaker else panic("it has no speaker")
+    strangers = panel.balloons.filter(balloon => not chain.balloons.has(balloon))
+    expect if tail.is_clear {
+      not ink(tail).any(point => strangers.any(other => other.covers(point)))
+    } else {
+      not has_way_out(host, speaker, strangers)
+    }
   }
 }
 
