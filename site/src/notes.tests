@@ -66,11 +66,13 @@ test "each number is pinned to its own balloon, and clear of all words" {
 
 test "a tail that has no way round is noted" {
   tab = blank_panel()
-  draw(tab, Hand { y: 3200.0, across: 5500.0, down: 700.0 })
-  tab.type("Speaker of line 1", "Mr. Bramble")
-  tab.type("Temper of line 1", "shouts")
+  for i, x in [3000.0, 9000.0] {
+    draw(tab, Hand { x, y: 3200.0, across: 3200.0, down: 700.0, start: 0.25 })
+    tab.type("Speaker of line {i + 1}", "Mr. Bramble")
+  }
+
   draw(tab, Hand { y: 900.0, down: 600.0 })
-  tab.type("Speaker of line 2", "Mr. Bramble")
+  tab.type("Speaker of line 3", "Mr. Bramble")
   expect tab.texts(css(".note"))
     == ["Balloon 1 is hemmed in, so its tail can't go round the others."]
 }

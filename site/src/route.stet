@@ -2,7 +2,7 @@
 import ./cast { frame, panel_width }
 import ./geometry { Point }
 import ./hull { Hull }
-import ./vector { Vector }
+import ./vector { Vector, spread_along }
 
 // A tail stays within this distance of its route.
 pub const half_width = 150
@@ -25,7 +25,7 @@ pub fn find_route(from: Point, to: Point, home: Hull, obstacles: [Hull]) -> Rout
     if keeps_clear(points, home, obstacles) { return Route { points, is_clear: true } }
   }
 
-  points = curve(from, to, bends[0])
+  points = winding_way(from, to, home, obstacles) else curve(from, to, bends[0])
   Route { points, is_clear: keeps_clear(points, home, obstacles) }
 }
 
@@ -43,13 +43,16 @@ fn keeps_clear(points: [Point], home: Hull, obstacles: [Hull]) -> Bool {
   }
 
   for i in 1..points.size {
-    if home.holds(points[i]) { continue }
-    stretch = Hull.around([points[i - 1], points[i]], margin: half_width)
-    if not frame.contains(stretch.bounds()) { return false }
-    if not obstacles.all(obstacle => obstacle.is_apart_from(stretch)) { return false }
+    if not is_open(points[i - 1], points[i], home, obstacles) { return false }
   }
 
   true
+}
+
+fn is_open(from: Point, to: Point, home: Hull, obstacles: [Hull]) -> Bool {
+  if home.holds(to) { return true }
+  stretch = Hull.around([from, to], margin: half_width)
+  frame.contains(stretch.bounds()) and obstacles.all(obstacle => obstacle.is_apart_from(stretch))
 }
 
 // How far a curve is pulled to one side near its start, and near its end, in dots.
@@ -91,4 +94,52 @@ fn curve(from: Point, to: Point, bend: Bend) -> List<Point> {
   })
 
   [from] + between + [to]
+}
+
+// Where no single curve will do, this finds a way on a grid, and then eases its corners.
+fn winding_way(from: Point, to: Point, home: Hull, obstacles: [Hull]) -> List<Point>? {
+  claim if result is some(points) { points.first() == from and points.last() == to }
+
+  outside = try way_on_grid(to, home, obstacles)
+  inside = spread_along([from.vector(), outside[0].vector()], 8).map(Point.near)
+  var points = inside + outside
+  for _ in 0..easing_rounds {
+    for i in 1..points.size - 1 {
+      (before, after) = (points[i - 1], points[i + 1])
+      eased = Point.near((before.vector() + after.vector()) / 2.0)
+      if is_open(before, eased, home, obstacles) and is_open(eased, after, home, obstacles) {
+        points[i] = eased
+      }
+    }
+  }
+
+  [from] + points[1..points.size - 1] + [to]
+}
+
+const easing_rounds = 20
+
+const grid_steps = [(1, 0), (-1, 0), (0, 1), (0, -1), (1, 1), (1, -1), (-1, 1), (-1, -1)]
+  .map(((x, y)) => Point { x: x * 200, y: y * 200 })
+
+// The fewest steps from somewhere in `home` to `to`. The search spreads back from there.
+fn way_on_grid(to: Point, home: Hull, obstacles: [Hull]) -> List<Point>? {
+  var onward = Map<Point, Point>(), edge = Deque<Point>()
+  edge.push_back(to)
+  while edge.pop_front() is some(at) {
+    if home.holds(at) {
+      var way: List<Point> = [at]
+      while onward.get(way[way.size - 1]) is some(next) { way.push(next) }
+      return way
+    }
+
+    for step in grid_steps {
+      before = at.plus(step)
+      if before != to and not onward.has(before) and is_open(before, at, home, obstacles) {
+        onward[before] = at
+        edge.push_back(before)
+      }
+    }
+  }
+
+  none
 }
