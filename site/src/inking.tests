@@ -1,9 +1,9 @@
 // The proofs stop at a panel's values, so these check that the page draws just those.
 import json
 import test_tabs { BoundingBox, BrowserTab, css, open_blank_tab }
-import ./balloon { Line }
+import ./balloon { Balloon, Line }
 import ./cast { Speaker, panel_width }
-import ./chains { chains_of }
+import ./chains { Chain, chains_of }
 import ./crowding { with_line_put }
 import ./lettering { readable_size }
 import ./panel { Panel }
@@ -153,4 +153,53 @@ test "in a balloon that has had to grow, a capital is 15 pixels of the panel's 1
   expect panel.balloons[0].lettering.radii != line.drawn and readable_size == 15
   capitals = in_dots(tab_showing(panel), ".word")
   expect capitals.size == 80 and capitals.all(capital => capital.height.is_near(150.0, 1.0))
+}
+
+// A tail is behind a balloon if it's painted first, or if its ink and its fill are both masked
+// there.
+fn is_behind(tab: BrowserTab, chain: Chain, other: Chain, balloon: Balloon) -> Bool {
+  group = ".chain[data-line='{chain.id}']"
+  if tab.count(css("{group} ~ .chain[data-line='{other.id}']")) == 1 { return true }
+
+  mask = tab.attribute(css("{group} .tail"), "mask") else return false
+  id = mask.strip_prefix("url(")?.strip_suffix(")") else return false
+  hole = css("mask{id} [fill='black'][transform='{translation(balloon.center)}']")
+  tab.count(css("{group} > g[mask='{mask}']")) == 1
+    and tab.count(hole) == 1
+    and numbers_in(tab.attribute(hole, "d")) == coordinates(balloon.lettering.outline)
+}
+
+// It gives the number of times that a tail crosses another chain's balloon.
+fn expect_tails_behind(panel: Panel) -> ignorable Int {
+  (tab, chains) = (tab_showing(panel), chains_of(panel))
+  var crossings = 0
+  for chain in chains {
+    tail = chain.tail else continue
+    for other in chains.filter(it => it.id != chain.id) {
+      for balloon in other.balloons {
+        if not tail.pieces.any(piece => piece.any(point => balloon.covers(point))) { continue }
+        expect is_behind(tab, chain, other, balloon)
+        crossings += 1
+      }
+    }
+  }
+
+  crossings
+}
+
+// Two balloons reach right across it, so that no tail from above them has a way round.
+fn walled_panel() -> Panel {
+  var panel = Panel()
+  for (id, x) in [(1, 3000), (2, 9000)] {
+    panel.put(Line { ..line_at(id, x, 4300, none), drawn: Radii { across: 2820, down: 300 } })
+  }
+
+  panel
+}
+
+test "a tail that's hemmed in goes behind a balloon whose own tail is hemmed in too" {
+  var panel = walled_panel()
+  panel.put(line_at(3, 4600, 2600, :bramble))
+  panel.put(line_at(4, 5700, 800, :quince))
+  expect expect_tails_behind(panel) == 3
 }
