@@ -1,5 +1,6 @@
 // The proofs stop at a panel's values, so these check that the page draws just those.
 import json
+import random
 import test_tabs { BoundingBox, BrowserTab, css, open_blank_tab }
 import ./balloon { Balloon, Line }
 import ./cast { Speaker, panel_width }
@@ -202,4 +203,15 @@ test "a tail that's hemmed in goes behind a balloon whose own tail is hemmed in 
   panel.put(line_at(3, 4600, 2600, :bramble))
   panel.put(line_at(4, 5700, 800, :quince))
   expect expect_tails_behind(panel) == 3
+}
+
+test "no tail is painted over another chain's balloon" (seed: u16) {
+  set_time_limit(2m)
+  var rng = random.new(seed), panel = walled_panel()
+  for id in 3..=6 {
+    line = line_at(id, 3000 + rng.below(6000), rng.below(2500), Speaker.all[rng.below(2)])
+    panel.put(Line { ..line, text: "", temper: Temper.all[rng.below(4)] })
+  }
+
+  expect_tails_behind(panel)
 }
