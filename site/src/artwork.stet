@@ -21,7 +21,7 @@ pub view Artwork(panel: Panel, chains: [Chain], featured: Int?) {
         </Cottage>
       }
     </g>
-    for chain in chains { <ChainShape chain={chain}/> }
+    for chain in chains { <ChainShape chain={chain} balloons={panel.balloons}/> }
 
     // The words go on last, so that nothing can cover them.
     for balloon in panel.balloons key balloon.line.id { <Words balloon={balloon}/> }

@@ -27,16 +27,38 @@ pub fn path_round(polygon: [Point]) -> Text {
 pub fn translation(to: Point) -> Text { "translate({to.x} {to.y})" }
 
 // A closed shape of a chain, and where its origin is in the panel.
-data Cutout { kind: Literal, path: Text, at: Point = Point { x: 0, y: 0 }, temper: Temper }
+data Cutout {
+  kind: Literal,
+  path: Text,
+  at: Point = Point { x: 0, y: 0 },
+  temper: Temper,
+  is_masked: Bool = false,
+}
+
+fn Cutout.join(self) -> Literal {
+  if @temper == :shout and @kind == "body" { "miter" } else { "round" }
+}
+
+// The width of the band of paper that a whisper's dashes lie on.
+const halo = 110
+
+fn body_of(balloon: Balloon) -> Cutout {
+  path = path_round(balloon.lettering.outline)
+  Cutout { kind: "body", path, at: balloon.center, temper: balloon.line.temper }
+}
 
 fn cutouts_of(chain: Chain) -> List<Cutout> {
   var cutouts = List<Cutout>()
   for balloon in chain.balloons {
-    (outline, temper) = (balloon.lettering.outline, balloon.line.temper)
-    cutouts.push(Cutout { kind: "body", path: path_round(outline), at: balloon.center, temper })
+    cutouts.push(body_of(balloon))
     if balloon.line.id == chain.id and chain.tail is some(tail) {
       path = tail.pieces.map(piece => path_round(piece)).join("")
-      cutouts.push(Cutout { kind: "tail", path, temper })
+      cutouts.push(Cutout {
+        kind: "tail",
+        path,
+        temper: balloon.line.temper,
+        is_masked: not tail.is_clear,
+      })
     }
   }
 
@@ -45,31 +67,59 @@ fn cutouts_of(chain: Chain) -> List<Cutout> {
 
 // Every outline is inked at twice its weight before any is filled. The fills then wipe out the
 // inner halves, and all the ink where shapes overlap, which leaves one line round the whole chain.
-pub view ChainShape(chain: Chain) {
+pub view ChainShape(chain: Chain, balloons: [Balloon]) {
   live cutouts = cutouts_of(chain)
 
   <g class="chain" data-line={chain.id}>
+    if @cutouts.any(cutout => cutout.is_masked) { <Behind chain={chain} balloons={balloons}/> }
     for i, cutout in @cutouts key i {
-      <g transform={translation(cutout.at)}>
+      <g
+        transform={translation(cutout.at)}
+        mask={if cutout.is_masked { "url(#behind-{chain.id})" } else { none }}
+      >
         if cutout.temper == :whisper {
-          <path d={cutout.path} stroke={paper} stroke-width="110"/>
+          <path d={cutout.path} stroke={paper} stroke-width={halo}/>
         }
         <path
           d={cutout.path}
           stroke={ink}
           stroke-width={nib_for(cutout.temper).line * 2}
           stroke-linecap="butt"
-          stroke-linejoin={
-            if cutout.temper == :shout and cutout.kind == "body" { "miter" } else { "round" }
-          }
+          stroke-linejoin={cutout.join()}
           stroke-dasharray={if cutout.temper == :whisper { "130 95" } else { "none" }}
         />
       </g>
     }
     for i, cutout in @cutouts key i {
-      <path class={cutout.kind} d={cutout.path} transform={translation(cutout.at)} fill={paper}/>
+      <path
+        class={cutout.kind}
+        d={cutout.path}
+        transform={translation(cutout.at)}
+        fill={paper}
+        mask={if cutout.is_masked { "url(#behind-{chain.id})" } else { none }}
+      />
     }
   </g>
+}
+
+// A mask with a hole for each balloon outside the chain. Two tails may each cross the other's
+// balloon, so no order of painting would put both behind.
+view Behind(chain: Chain, balloons: [Balloon]) {
+  live holes = balloons.filter(balloon => not chain.balloons.has(balloon)).map(body_of)
+
+  <mask id="behind-{chain.id}" maskUnits="userSpaceOnUse">
+    <rect width="100%" height="100%" fill="white"/>
+    for i, hole in @holes key i {
+      <path
+        d={hole.path}
+        transform={translation(hole.at)}
+        fill="black"
+        stroke="black"
+        stroke-width={if hole.temper == :whisper { halo } else { nib_for(hole.temper).line * 2 }}
+        stroke-linejoin={hole.join()}
+      />
+    }
+  </mask>
 }
 
 pub view Words(balloon: Balloon) {

@@ -118,8 +118,9 @@ fn winding_way(from: Point, to: Point, home: Hull, obstacles: [Hull]) -> List<Po
 
 const easing_rounds = 20
 
-const grid_steps = [(1, 0), (-1, 0), (0, 1), (0, -1), (1, 1), (1, -1), (-1, 1), (-1, -1)]
-  .map(((x, y)) => Point { x: x * 200, y: y * 200 })
+const grid_steps = [(1, 0), (-1, 0), (0, 1), (0, -1), (1, 1), (1, -1), (-1, 1), (-1, -1)].map(
+  ((x, y)) => Point { x: x * 200, y: y * 200 }
+)
 
 // The fewest steps from somewhere in `home` to `to`. The search spreads back from there.
 fn way_on_grid(to: Point, home: Hull, obstacles: [Hull]) -> List<Point>? {
