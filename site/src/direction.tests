@@ -18,6 +18,10 @@ expect from_the_left("say שלום לך dear") == "1 3 2 4"
 expect from_the_left("2 שלום לך") == "3 2 1"
 expect from_the_left("שלום Mr Bramble לך") == "4 2 3 1"
 
+test "N'Ko and Adlam are read from the right too" {
+  expect from_the_left(each("ߌ ߣߌ߫ ߗߋ", "𞤀𞤣 𞤤𞤢 𞤥𞤢")) == "3 2 1"
+}
+
 type Piece = english | hebrew | number
 
 test "words keep their size and their line's stretch, and don't overlap" (pieces: List<Piece>) {
