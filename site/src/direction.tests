@@ -1,3 +1,4 @@
+import test_tabs { css, open_tab }
 import ./lettering { fit }
 import ./lines { arrange }
 import ./room { sides_of }
@@ -42,5 +43,22 @@ test "words keep their size and their line's stretch, and don't overlap" (pieces
     expect Rect { ..line[0], right: line[line.size - 1].right }.contains(box)
     expect box.width() == unturned[i].width()
     expect not boxes[..i].any(other => other.top == box.top and other.meets(box))
+  }
+}
+
+// The claims take `is_leftward` on trust. The browser knows Unicode's own table of directions.
+test "a letter of every script reads the way that the browser says it does" with test_tabs {
+  set_time_limit(3m)
+  var samples = Map<unicode.Script, Char>()
+  for code in 0..0x11_0000 {
+    c = Char.of(code) else continue
+    if unicode.is_letter(c) { _ = samples.get_or_insert(unicode.script(c), c) }
+  }
+
+  tab = open_tab("/")
+  for _, letter in samples {
+    tab.press_in("Words of line 1", "ctrl+a")
+    tab.paste("Words of line 1", "{letter}")
+    expect is_leftward("{letter}") == (tab.count(css("#words-1:dir(rtl)")) == 1)
   }
 }
