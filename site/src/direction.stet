@@ -1,4 +1,4 @@
-// Puts words of Hebrew and Arabic in the order that they're read in, which is from the right.
+// Puts the words of Hebrew, Arabic and the like in the order that they're read in, from the right.
 import unicode
 import ./geometry { Rect }
 import ./lines { follows, is_in_room, is_well_set }
@@ -114,12 +114,16 @@ pub fn directions_of(words: [Word]) -> List<Bool> {
 
 pub fn is_leftward(word: Str) -> Bool? {
   for c in word.chars {
-    if unicode.is_letter(c) {
-      return unicode.script(c) is :arabic | :hebrew | :syriac | :thaana
-    }
+    if unicode.is_letter(c) { return is_in_leftward_block(c) }
   }
 
   none
+}
+
+// Unicode keeps these ranges for the scripts that are read from the right.
+fn is_in_leftward_block(c: Char) -> Bool {
+  c is '\u{590}'..='\u{8ff}' | '\u{fb1d}'..='\u{fdff}' | '\u{fe70}'..='\u{feff}'
+    | '\u{10800}'..='\u{10fff}' | '\u{1e800}'..='\u{1efff}'
 }
 
 data Run { first: Int, last: Int }
