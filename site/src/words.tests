@@ -46,3 +46,7 @@ test "a word with a character that the alphabet lacks isn't lettered in part" {
   expect hand_lettered("naïve?!") is not none
   expect hand_lettered("no😠") is none and hand_lettered("нет") is none
 }
+
+test "a letter with two accents is left to the device's type, which can stack them" {
+  expect hand_lettered("câm") is not none and hand_lettered(each("cấm", "cầm", "cẫm")) is none
+}
