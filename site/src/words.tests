@@ -50,3 +50,15 @@ test "a word with a character that the alphabet lacks isn't lettered in part" {
 test "a letter with two accents is left to the device's type, which can stack them" {
   expect hand_lettered("câm") is not none and hand_lettered(each("cấm", "cầm", "cẫm")) is none
 }
+
+fn is_overprinted(word: Str) -> Bool {
+  (letters, _) = hand_lettered(word) else return false
+  letters.any(letter => letters.count(other => other.x == letter.x) > 1)
+}
+
+test "no character's strokes are put in one place twice, with or without an accent after it" {
+  for code in 0..0x3000 {
+    c = Char.of(code) else continue
+    expect not is_overprinted("{c}") and not is_overprinted("{c}\u{301}")
+  }
+}
