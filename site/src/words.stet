@@ -77,13 +77,16 @@ fn width_of(word: Str) -> Width {
   min(unicode.display_width(word) * 6 + unicode.grapheme_count(word) * 3 + side_bearing, far)
 }
 
-// The strokes for a word, and its width. It's none if the alphabet lacks one of its characters, and
-// such a word is set in the device's own type instead.
+// The strokes for a word, and its width. It's none if the alphabet lacks one of its characters, or
+// a letter has two accents. Such a word is set in the device's own type instead.
 pub fn hand_lettered(word: Str) -> (List<Letter>, Width)? {
-  var letters = List<Letter>(), x = side_bearing, middle = 0.0
+  var letters = List<Letter>(), x = side_bearing
+
+  // The middle of the last letter, until it has an accent.
+  var middle: F64? = none
   for c in unicode.nfd(unicode.upper(word)).chars {
-    if not letters.is_empty() and alphabet.accent_for(c) is some(strokes) {
-      letters.push(Letter { x: middle, strokes })
+    if alphabet.accent_for(c) is some(strokes) {
+      letters.push(Letter { x: try middle.take(), strokes })
       continue
     }
 
