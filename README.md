@@ -22,6 +22,34 @@ The page is written in Stet, whose pages are experimental. It has been tried onl
     stet prove --thorough            # proves the claims
     stet test --thorough --scripts   # runs the tests, some of them in Chromium
 
+## Questions for the owner
+
+The brief doesn't settle these. Each says what the page does today, and then what it could do.
+
+1. **Should a line ever be refused?** One of over 300 characters is, and so is one that no room is
+   found for, each with a message. A long word makes its balloon taller as well as wider, so 50
+   letters in a row are refused in a fifth balloon on the sample. It could grow only sideways, and
+   the page could try more ways to rearrange the others.
+2. **May a line break inside a run with no spaces?** Today only Chinese and Japanese do. So some 70
+   letters joined by dashes, or a long sentence of Thai, go below the readable size. A line could
+   break at a dash, or anywhere as a last resort.
+3. **How large may a balloon be?** At most 1060 by 370 pixels of the panel's 1200 by 800, so a
+   taller loop is squashed, and letters shrink while a little sky is left. The frame could be the
+   limit.
+4. **Is the readable size meant for the saved picture?** It's taken to be. On a phone's screen those
+   capitals are under 5 pixels tall. The device's type is also about 7% shorter than the page's own
+   lettering, and is squeezed or stretched to its box. Either could have a larger minimum.
+5. **Is one panel enough?** Every tab shares it, and after "New panel" the old one lasts only as
+   long as Undo does, which a reload or another tab's change ends. A browser that crashes may lose
+   its last minute of saves. The page could keep earlier panels.
+6. **Should the keyboard do all that a pointer can?** It can't choose a balloon's size or shape, or
+   move one past a balloon that spans the sky. Keys could be added for both.
+7. **Should Backspace delete a balloon?** It does once the focus is on the panel, as it is after
+   Enter, a drag, or a flick from a balloon that has words. Letters typed then go nowhere. Undo
+   brings the balloon back. Typing could return to its words instead.
+8. **Should a pen take over from a finger?** A palm that touches the panel first blocks the pen
+   until it's lifted.
+
 ## The rules
 
 The first three are the brief's, and what's proved of them holds for any panel, however it was made.
@@ -68,7 +96,8 @@ tall in a panel that's 1200 wide.
   back in order, each with its balloon where it was and lettered as it was.
 - Only tested: finding another place for a balloon that has no room, that a carried balloon follows
   the pointer, that each control makes the change that it should, Undo, and the saved lines' trip
-  through JSON and the browser's storage.
+  through JSON and the browser's storage. The proof is of one version of the page, so a change to
+  how words are measured can move a saved balloon, or leave a full panel unreadable.
 
 **Reading order and tails.**
 - Proved: the reading numbers run from 1, and no two balloons share one.
@@ -76,8 +105,9 @@ tall in a panel that's 1200 wide.
   neighbor's is reported, and nothing else is.
 - Checked on every call: once it has left its balloon, a route that's called clear misses each
   obstacle. It's proved that those include every balloon outside its chain.
-- Only tested: finding a route, which balloon gets which number, and that "Fix it" mends the order.
-  Whether a reader would agree with the numbers is a judgment.
+- Only tested: that a route is found wherever there's a way 60 pixels wide, that a tail with none
+  goes behind the other balloons, which balloon gets which number, and that "Fix it" mends the
+  order. Whether a reader would agree with the numbers is a judgment.
 
 The proofs cover calls that return, so they don't rule out a panic, and they stop at the values that
 the views are given. inking.tests compares what's drawn with those values. Reading a stroke's
@@ -92,10 +122,16 @@ two of phone.
   room. If they can't, the change is refused with a message, as is a line of over 300 characters.
 - A loop that's larger than the sky, or too small for a word, is brought within those limits.
 - If no way round is found for a tail, a note says so and it's drawn behind the other balloons.
-  When two such tails block each other, one lies over the other's balloon, though under its words.
+  Tails may cross each other.
+- "Fix it" moves one balloon up or down, and says so if no such move would help.
 - Words are lettered in capitals, in the page's own stroke alphabet, so they measure the same on
-  every device. A word with any other character is set in the device's type, fitted to its box.
-- Another tab's change replaces the panel here, and clears Undo.
+  every device. A word with any other character, or with two accents on a letter, is set in the
+  device's type, fitted to its box.
+- Each word reads the way of its first letter. A bracket that stands alone isn't turned round in a
+  line that's read from the right.
+- A run of typing is one step of Undo, and so is a run of erasing. Undo keeps 500 steps.
+- Another tab's change replaces the panel here, and clears Undo. A tab that was asleep and missed
+  it catches up at its own next change, which is dropped with a message.
 
 ## The code
 

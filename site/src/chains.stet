@@ -44,7 +44,7 @@ spec fn Chain.belongs_in(self, panel: Panel) -> Bool {
     and every balloon in panel.balloons { @balloons.has(balloon) or @steers_round(balloon) }
 }
 
-// In the order to draw them, so that a tail with no way round goes behind the rest.
+// In the order to draw them, so that a tail with no way round goes behind the other tails.
 pub fn chains_of(panel: Panel) -> List<Chain> {
   // Each of the panel's balloons is drawn just once, and nothing else is.
   claim every balloon in panel.balloons { result.sum(chain => chain.times_it_has(balloon)) == 1 }

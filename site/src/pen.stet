@@ -19,7 +19,7 @@ pub const grip_share = 0.72
 // `offset` is from the pointer to the balloon's middle.
 data Grip { id: Int, offset: Vector, from: Vector, has_moved: Bool = false }
 
-// Only the pointer that went down first is followed, so a resting palm does nothing.
+// Only the pointer that went down first is followed, so a palm that lands mid-stroke does nothing.
 var pointer_id: Int? = none
 pub var samples = List<Sample>()
 var grip: Grip? = none
