@@ -1,4 +1,4 @@
-import test_tabs { css }
+import test_tabs { BrowserTab, css, open_tab }
 import ./hands { Hand }
 import ./tabs { balloon_count, blank_panel, draw, inked_words, swipe }
 
@@ -25,4 +25,61 @@ test "Backspace deletes a balloon that has no words" {
   tab.type("Words of line 1", each("", " "))
   for key in ["escape", "backspace"] { tab.press(key) }
   expect balloon_count(tab) == 0
+}
+
+type Leaving = enter | escape | nudge | drag | flick
+
+// The caret is left at the start of the words, so that it has to be moved.
+fn leave_first_line(tab: BrowserTab, how: Leaving) {
+  tab.press_in("Words of line 1", "ctrl+home")
+  match how {
+    :enter => tab.press("enter")
+    :escape => tab.press("escape")
+    :nudge => for key in ["escape", "down"] { tab.press(key) }
+    :drag => swipe(tab, (2300.0, 1300.0), (2300.0, 1400.0))
+    :flick => swipe(tab, (3900.0, 1400.0), (3500.0, 2300.0))
+  }
+
+  expect tab.is_focused(css("#stage"))
+}
+
+test "however she left a line, a key that types or erases does what it would at the end of it" {
+  set_time_limit(3m)
+  how = each(Leaving.enter, :escape, :nudge, :drag, :flick)
+  tab = open_tab("/")
+  tab.type("Words of line 1", "Ha")
+  tab.paste("Words of line 1", "😠")
+  for (key, text) in [
+    ("backspace", "Ha"),
+    ("space", "Ha "),
+    ("shift+b", "Ha B"),
+    ("é", "Ha Bé"),
+    ("7", "Ha Bé7"),
+    ("shift+backspace", "Ha Bé"),
+  ] {
+    leave_first_line(tab, how)
+    tab.press(key)
+    expect tab.value("Words of line 1") == text and tab.is_focused("Words of line 1")
+  }
+
+  expect balloon_count(tab) == 4 and inked_words(tab, 1) == ["Ha", "Bé"]
+}
+
+test "holding Backspace erases the words, and stops short of their balloon" {
+  tab = open_tab("/")
+  tab.type("Words of line 1", "Ha")
+  tab.press("enter")
+  tab.key_down("backspace")
+  for _ in 0..4 { tab.key_repeat("backspace") }
+  expect tab.value("Words of line 1") == "" and balloon_count(tab) == 4
+}
+
+test "a shortcut, or a key that types nothing, leaves the words and the focus alone" {
+  tab = open_tab("/")
+  tab.type("Words of line 1", "Ha")
+  tab.press("enter")
+  for key in ["ctrl+b", "meta+b", "alt+b", "ctrl+backspace", "shift", "home", "escape"] {
+    tab.press(key)
+    expect tab.value("Words of line 1") == "Ha" and tab.is_focused(css("#stage"))
+  }
 }
