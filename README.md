@@ -13,7 +13,8 @@ rough balloon, flick a tail toward one of them, and type. How you drew the loop 
 - The script lists the lines in the order that they're spoken, and the numbers show the order that
   they're likely to be read. If a retort would be read first, the page says so and offers to fix it.
 - Without a pointer, the four cards under the panel add balloons. Esc leaves a line's words, and the
-  arrow keys then move its balloon.
+  arrow keys then move its balloon. Typing or Backspace goes back to the end of its words. Delete
+  deletes it, and so does Backspace if it has no words.
 - The panel is kept in the browser, and saves as a PNG or an SVG. Ctrl+Z undoes a change.
 
 The page is written in Stet, whose pages are experimental. It has been tried only in Chromium.
@@ -44,10 +45,7 @@ The brief doesn't settle these. Each says what the page does today, and then wha
    its last minute of saves. The page could keep earlier panels.
 6. **Should the keyboard do all that a pointer can?** It can't choose a balloon's size or shape, or
    move one past a balloon that spans the sky. Keys could be added for both.
-7. **Should Backspace delete a balloon?** It does once the focus is on the panel, as it is after
-   Enter, a drag, or a flick from a balloon that has words. Letters typed then go nowhere. Undo
-   brings the balloon back. Typing could return to its words instead.
-8. **Should a pen take over from a finger?** A palm that touches the panel first blocks the pen
+7. **Should a pen take over from a finger?** A palm that touches the panel first blocks the pen
    until it's lifted.
 
 ## The rules

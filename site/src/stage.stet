@@ -1,4 +1,5 @@
 // The panel as a place to draw, with the editor's marks over the artwork.
+import unicode
 import ./artwork { Artwork }
 import ./badges { Badge, badge_place }
 import ./balloon { Balloon }
@@ -39,20 +40,33 @@ pub view Stage() {
 
 fn edit_by_key(event: KeyEvent) {
   id = studio.selected else return
+  if is_typing(event) { return studio.resume_typing(id) }
   if event.ctrl or event.meta or event.alt { return }
 
+  has_words = studio.panel.get(id)?.lettering.words.is_empty() == false
   step = if event.shift { 500 } else { 100 }
   match event.key {
     "ArrowLeft" => studio.nudge(id, Point { x: -step, y: 0 })
     "ArrowRight" => studio.nudge(id, Point { x: step, y: 0 })
     "ArrowUp" => studio.nudge(id, Point { x: 0, y: -step })
     "ArrowDown" => studio.nudge(id, Point { x: 0, y: step })
+    "Backspace" if has_words => return studio.resume_typing(id)
     "Delete" | "Backspace" => studio.remove(id)
     "Enter" => studio.start_typing(id)
     else => return
   }
 
   event.prevent_default()
+}
+
+// A key that types nothing has a name, such as "Home". Alt is for shortcuts, but as Option or AltGr
+// it also types signs and accented letters.
+fn is_typing(event: KeyEvent) -> Bool {
+  if event.meta or (event.ctrl and not event.alt) { return false }
+  if event.key == "Dead" { return true }
+
+  unicode.grapheme_count(event.key) == 1
+    and not (event.alt and event.key[0] is 'a'..='z' | 'A'..='Z' | '0'..='9')
 }
 
 view Marks() {

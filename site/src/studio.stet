@@ -199,6 +199,13 @@ pub fn start_typing(id: Int) {
   Window.focus("words-{id}")
 }
 
+// The key that's being pressed goes on to the end of the line's words, as if she had never left.
+pub fn resume_typing(id: Int) {
+  text = @panel.get(id)?.line.text else return
+  start_typing(id)
+  Window.place_caret("words-{id}", text)
+}
+
 pub fn remove(id: Int) {
   var next = copy @panel
   next.remove(id)
