@@ -9,6 +9,7 @@ rough balloon, flick a tail toward one of them, and type. How you drew the loop 
 | **Rough** | think | shout |
 
 - The flick can end the loop's own stroke, or start again from the balloon's edge.
+- A pen takes over from a finger, so a palm can rest on the panel. What the finger began is dropped.
 - Drag a balloon by its words or its number. One neighbor's balloons merge if you push them together.
 - The script lists the lines in the order that they're spoken, and the numbers show the order that
   they're likely to be read. If a retort would be read first, the page says so and offers to fix it.
@@ -45,8 +46,6 @@ The brief doesn't settle these. Each says what the page does today, and then wha
    its last minute of saves. The page could keep earlier panels.
 6. **Should the keyboard do all that a pointer can?** It can't choose a balloon's size or shape, or
    move one past a balloon that spans the sky. Keys could be added for both.
-7. **Should a pen take over from a finger?** A palm that touches the panel first blocks the pen
-   until it's lifted.
 
 ## The rules
 

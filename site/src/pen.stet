@@ -19,8 +19,10 @@ pub const grip_share = 0.72
 // `offset` is from the pointer to the balloon's middle.
 data Grip { id: Int, offset: Vector, from: Vector, has_moved: Bool = false }
 
-// Only the pointer that went down first is followed, so a palm that lands mid-stroke does nothing.
-var pointer_id: Int? = none
+data Pointer { id: Int, is_finger: Bool }
+
+// Only one pointer is followed, so a palm that lands mid-stroke does nothing.
+var pointer: Pointer? = none
 pub var samples = List<Sample>()
 var grip: Grip? = none
 var last_handling: Handling? = none
@@ -39,10 +41,10 @@ fn sample_of(event: PointerEvent) -> Sample {
 }
 
 pub fn press(event: PointerEvent) {
-  if event.button != 0 or (@pointer_id is some(id) and id != event.id) { return }
+  if event.button != 0 or (@pointer is some(first) and not first.yields_to(event)) { return }
 
   cancel()
-  @pointer_id = event.id
+  @pointer = Pointer { id: event.id, is_finger: event.touch }
   sample = sample_of(event)
   if gripped_at(sample.at) is some(balloon) {
     @grip = Grip {
@@ -53,6 +55,11 @@ pub fn press(event: PointerEvent) {
   } else {
     @samples = [sample]
   }
+}
+
+// A finger that was down before the pen is likely to be the hand that holds it.
+fn Pointer.yields_to(self, press: PointerEvent) -> Bool {
+  press.id == @id or (press.pen and @is_finger)
 }
 
 // A balloon that has no tail yet can be flicked from anywhere, so only its number carries it.
@@ -69,7 +76,7 @@ fn gripped_at(at: Vector) -> Balloon? {
 }
 
 pub fn move(event: PointerEvent) {
-  if @pointer_id != event.id { return }
+  if @pointer?.id != event.id { return }
 
   sample = sample_of(event)
   held = @grip else {
@@ -84,7 +91,7 @@ pub fn move(event: PointerEvent) {
 }
 
 pub fn lift(event: PointerEvent) {
-  if @pointer_id != event.id { return }
+  if @pointer?.id != event.id { return }
 
   if @grip is some(held) {
     if held.has_moved { studio.put_down() } else { studio.start_typing(held.id) }
@@ -107,15 +114,15 @@ fn finish_stroke(is_by_finger: Bool) {
 // The browser follows a finger's tap with a mouse press, once the finger has lifted. That would
 // take the focus from the words that the tap has just opened.
 pub fn ignore_echo(event: PointerEvent) {
-  if @pointer_id is none and studio.selected is not none { event.prevent_default() }
+  if @pointer is none and studio.selected is not none { event.prevent_default() }
 }
 
 pub fn lose(event: PointerEvent) {
-  if @pointer_id == event.id { cancel() }
+  if @pointer?.id == event.id { cancel() }
 }
 
 pub fn cancel() {
-  @pointer_id = none
+  @pointer = none
   @samples = []
   @grip = none
   studio.put_back()
