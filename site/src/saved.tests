@@ -1,4 +1,4 @@
-import test_tabs { BrowserTab, css, open_blank_tab, open_tab }
+import test_tabs { BrowserTab, css, open_blank_tab, open_tab, wait }
 import ./cast { Speaker }
 import ./panels { line_at }
 import ./shape { Shape }
@@ -62,6 +62,37 @@ test "a saved panel that can't be read gives way to the sample, and says so" wit
   tab.store(:local, "panel", each("\{oops", json.encode(too_long)))
   tab.visit("/")
   expect balloon_count(tab) == 4 and tab.has_text(css(".toast"), "couldn't be read")
+}
+
+fn tab_with_saved(text: Str) -> BrowserTab {
+  tab = open_blank_tab()
+  tab.store(:local, "panel", text)
+  tab.visit("/")
+  tab
+}
+
+const three_lines = [
+  Line { ..line_at(1, 2000, 1000, :quince), text: "Good fences" },
+  Line { ..line_at(2, 9000, 1500, :bramble), text: "Empty vessels" },
+  Line { ..line_at(3, 5000, 3500, :quince), text: "Least said" },
+]
+
+test "a saved line that doesn't fit is quoted until she closes that, and the others open"
+    with test_tabs {
+  too_long = "Empty vessels, ".repeat(20) + "!"
+  tab = tab_with_saved(
+    json.encode(SavedPanel { lines: three_lines }).replace("Empty vessels", too_long)
+  )
+  expect too_long.size == 301 and balloon_count(tab) == 2
+  expect [tab.value("Words of line 1"), tab.value("Words of line 2")]
+    == ["Good fences", "Least said"]
+  expect [place_of(tab, 1), place_of(tab, 3)] == ["translate(2000 1000)", "translate(5000 3500)"]
+  tab.click("Delete line 1")
+  wait(10m)
+  expect tab.count(css(".toast")) == 1 and tab.has_text(css(".toast"), "“{too_long}”")
+  tab.click("Dismiss")
+  wait(1s)
+  expect tab.count(css(".toast")) == 0
 }
 
 // A tab that's frozen, or kept for the Back button, isn't told of what the others save.
