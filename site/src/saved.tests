@@ -1,7 +1,8 @@
 import test_tabs { BrowserTab, css, open_blank_tab, open_tab, wait }
+import unicode
 import ./cast { Speaker }
 import ./panels { line_at }
-import ./shape { Shape }
+import ./shape { Shape, largest }
 import ./tabs { balloon_count, inked_words, place_of, swipe }
 import ./temper { Temper }
 
@@ -93,6 +94,70 @@ test "a saved line that doesn't fit is quoted until she closes that, and the oth
   tab.click("Dismiss")
   wait(1s)
   expect tab.count(css(".toast")) == 0
+}
+
+// Each is made by swapping one piece of a saved line's text for another.
+table Damage | from: Str       | to: Str                | is_fatal: Bool {
+  nothing    | "says"          | "says"                 | false
+  too_long   | "says"          | "{"says ".repeat(70)}" | true
+  bad_temper | "speech"        | "sulk"                 | true
+  bad_size   | `"across":1000` | `"across":9999`        | true
+  no_spot    | "spot"          | "blot"                 | true
+}
+
+type Damages = List<Damage> where it.size <= 4
+
+test "whatever is wrong with its lines, each of a saved panel's either opens or is quoted" (
+  damages: Damages,
+  is_from_another_tab: Bool,
+) with test_tabs {
+  set_time_limit(2m)
+  var saved = List<Text>(), opened = List<Text>(), quoted = List<Text>()
+  for i, damage in damages {
+    line = Line { ..line_at(1, 1500 + 2500 * i, 1000, :quince), text: "\"No {i}\", she says" }
+    whole = json.parse(json.encode(SavedPanel { lines: [line] }))
+    saved.push(whole.at("lines").item(0).json().replace(damage.from, damage.to))
+    text = line.text.replace(damage.from, damage.to)
+    if damage.is_fatal { quoted.push(unicode.trim(text)) } else { opened.push(text) }
+  }
+
+  text = "\{\"lines\":[{saved.join(",")}]}"
+  tab = if is_from_another_tab { open_tab("/") } else { tab_with_saved(text) }
+  if is_from_another_tab { tab.store(:local, "panel", text) }
+  expect List.filled_by(balloon_count(tab), i => tab.value("Words of line {i + 1}")) == opened
+  expect tab.count(css(".toast")) == min(quoted.size, 1)
+  for words in quoted { expect tab.has_text(css(".toast"), words) }
+}
+
+test "a saved line that has no room is quoted too" with test_tabs {
+  lines = ["Mine", "No, mine"].map(text => Line { ..three_lines[0], text, drawn: largest })
+  tab = tab_with_saved(json.encode(SavedPanel { lines }))
+  expect balloon_count(tab) == 1 and tab.has_text(css(".toast"), "“No, mine”")
+}
+
+test "wherever the saved text is cut off, she's shown the words that are left in it"
+    with test_tabs {
+  whole = json.encode(SavedPanel { lines: three_lines })
+  text = whole[..whole.size * each(1, 2, 3) / 4]
+  tab = tab_with_saved(text)
+  for line in three_lines {
+    expect tab.has_text(css(".toast"), line.text) == text.contains(line.text)
+  }
+}
+
+test "on a phone, a message that quotes many long lines can be read and closed" with test_tabs {
+  lines = List.filled(8, Line { ..three_lines[0], text: "W".repeat(301) })
+  tab = tab_with_saved(json.encode(SavedPanel { lines }))
+  tab.resize(360, 740)
+  wait(1s)
+  expect tab.texts(css(".toast"))[0].bytes.count(c => c == 'W') == 8 * 301
+  box = tab.bounding_box(css(".toast"))
+  expect box.x >= 0.0
+    and box.x + box.width <= 360.0
+    and box.y >= 0.0
+    and box.y + box.height <= 740.0
+  expect not tab.overflows_horizontally(css(".toast, .toast *"))
+  tab.click("Dismiss")
 }
 
 // A tab that's frozen, or kept for the Back button, isn't told of what the others save.
