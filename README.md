@@ -89,12 +89,19 @@ tall in a panel that's 1200 wide.
   goes just there, and no other moves.
 - Proved: carrying a balloon and "Fix it" change nothing in the script. Deleting takes out only that
   line, and reordering moves only that line.
-- Proved: the lines that were saved from a panel are never refused when they're restored. They come
-  back in order, each with its balloon where it was and lettered as it was.
 - Only tested: finding another place for a balloon that has no room, that a carried balloon follows
-  the pointer, that each control makes the change that it should, Undo, and the saved lines' trip
-  through JSON and the browser's storage. The proof is of one version of the page, so a change to
-  how words are measured can move a saved balloon, or leave a full panel unreadable.
+  the pointer, that each control makes the change that it should, and Undo.
+
+**Opening a saved panel never loses a line without showing its words.** A line that doesn't fit or
+can't be read is left out, and quoted in full in a message that stays until it's closed. If no lines
+can be found in what was saved, the sample opens, and the message quotes all that was saved.
+- Proved: whatever lines were read, each either opens, in order and with its words, speaker, temper
+  and loop, or has its words in the list that the message is given.
+- Proved: lines that this version of the page saved are never left out. Each comes back with its
+  balloon where it was and lettered as it was. An older version's are lettered afresh, so a balloon
+  may change size, and the others may move to make room.
+- Only tested: the lines' trip through JSON and the browser's storage, finding the words of a
+  damaged line, and showing the message.
 
 **Reading order and tails.**
 - Proved: the reading numbers run from 1, and no two balloons share one.

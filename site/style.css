@@ -42,6 +42,9 @@ h1 svg {
 
 .toolbar { display: flex; flex-wrap: wrap; gap: 0.4rem }
 
+/* A message may quote whole lines. */
+.toast { max-height: 50dvh; align-items: baseline; overflow-y: auto; overflow-wrap: anywhere; white-space: pre-line }
+
 /* The panel is as wide as it can be while it and the guide both fit the window's height. The script has
    room for its longest cue beside a scroll bar. */
 main {

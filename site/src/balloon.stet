@@ -1,4 +1,5 @@
 // A line of the script, and the balloon that's made from it.
+import json { Json }
 import ./cast { Speaker }
 import ./geometry { Point, encloses }
 import ./hull { Hull }
@@ -19,6 +20,8 @@ pub data Line {
   // Where she put it. If something's in the way there, the balloon sits nearby.
   spot: Point,
 }
+
+pub Line is Json
 
 // It has the same id, words, speaker, temper and loop.
 pub spec fn Line.is_same_but_for_spot(self, other: Line) -> Bool {

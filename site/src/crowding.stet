@@ -15,7 +15,7 @@ pub fn with_line_put(line: Line, panel: Panel) -> Panel fails Refusal {
       }
   }
 
-  var next = panel
+  var next = copy panel
   next.put(line) catch refusal { return with_room_made_for(line, panel) else fail refusal }
   next
 }

@@ -1,10 +1,12 @@
 // A panel as it's kept in the browser. Only its lines are kept, and the rest is worked out again.
 import json { Json }
 import ./balloon { Line }
+import ./crowding { with_line_put }
 import ./panel { Panel }
 
-pub data SavedPanel { lines: List<Line> }
-pub SavedPanel is Json
+// `damaged` has the words of any saved lines that couldn't be read.
+pub data SavedPanel { lines: List<Line>, damaged: List<Text> = [] }
+pub SavedPanel is Json { skip damaged }
 
 // Each balloon is saved where it sits, so that it doesn't matter which of them stood aside.
 pub fn SavedPanel.of(panel: Panel) -> SavedPanel {
@@ -13,59 +15,91 @@ pub fn SavedPanel.of(panel: Panel) -> SavedPanel {
   SavedPanel { lines: panel.balloons.map(balloon => Line { ..balloon.line, spot: balloon.center }) }
 }
 
-// Saved lines go through the same rules as drawn ones. It's none if one of them is refused.
-pub fn SavedPanel.restored(self) -> Panel? {
-  claim if result is some(panel) { has_lines(panel, @lines) }
+// A saved panel as it opens, and the words of each line that had to be left out of it.
+pub data Restored { panel: Panel, left_out: List<Text> }
+
+// Saved lines go through the same rules as drawn ones. Each is numbered by its place among them.
+pub fn SavedPanel.restored(self) -> Restored {
+  claim accounts_for(result.panel, result.left_out, @lines, @damaged)
 
   // What was saved from a panel always fits again.
   claim every before: Panel {
-    if @is_of(before) { result is some(panel) and starts_like(panel, before) }
+    if @is_of(before) {
+      result.left_out.is_empty() and starts_like(result.panel, before)
+    }
   }
 
-  var panel = Panel()
+  var panel = Panel(), left_out = @damaged
   for i, line in @lines {
-    invariant has_lines(panel, @lines[..i])
+    invariant accounts_for(panel, left_out, @lines[..i], @damaged)
     invariant every before: Panel {
-      if @is_of(before) { starts_like(panel, before) }
+      if @is_of(before) { left_out.is_empty() and starts_like(panel, before) }
     }
 
-    panel.put(Line { ..line, id: i + 1 }) catch _ { return none }
+    panel = with_line_put(Line { ..line, id: i + 1 }, panel) catch _ {
+      left_out.push(line.text)
+      continue
+    }
   }
 
-  panel
+  Restored { panel, left_out }
 }
 
-// It has just these lines, in this order, numbered afresh.
-spec fn has_lines(panel: Panel, lines: [Line]) -> Bool {
-  panel.balloons.size == lines.size and every i, balloon in panel.balloons {
-    balloon.line.id == i + 1 and identical(lines[i], Line { ..balloon.line, id: lines[i].id })
-  }
+// The panel has some of these lines, in their order, and `left_out` has the words of all the rest.
+spec fn accounts_for(panel: Panel, left_out: [Text], lines: [Line], damaged: [Text]) -> Bool {
+  ids = panel.balloons.map(balloon => balloon.line.id)
+  ids.size + left_out.size == lines.size + damaged.size
+    and (every words in damaged { left_out.has(words) })
+    and (every i in 1..ids.size { ids[i - 1] < ids[i] })
+    and (every balloon in panel.balloons { is_among(balloon.line, lines) })
+    and every i, line in lines { ids.has(i + 1) or left_out.has(line.text) }
+}
+
+// It's the line that its id numbers, though it may have moved to make room.
+spec fn is_among(line: Line, lines: [Line]) -> Bool {
+  1 <= line.id <= lines.size
+    and line.is_same_but_for_spot(Line { ..lines[line.id - 1], id: line.id })
 }
 
 pub fn read_saved(text: Str) -> SavedPanel? {
-  claim if result is some(saved) { saved.restored() is not none }
+  if json.try_decode<SavedPanel>(text) is some(saved) { saved } else { salvaged(text) }
+}
 
-  saved = try json.try_decode<SavedPanel>(text)
-  if saved.restored() is none { none } else { saved }
+// It reads a line at a time, so that a damaged line costs only itself.
+fn salvaged(text: Str) -> SavedPanel? {
+  whole = json.parse(text) catch _ { return none }
+  var saved = SavedPanel { lines: [] }
+  for item in try whole.at("lines").as_list() {
+    line = item.decode<Line>() catch _ {
+      saved.damaged.push(item.at("text").text() catch _ { item.json() })
+      continue
+    }
+
+    saved.lines.push(line)
+  }
+
+  saved
 }
 
 spec fn SavedPanel.is_of(self, panel: Panel) -> Bool {
   @lines.size == panel.balloons.size
+    and @damaged.is_empty()
     and every i, line in @lines { line.stands_for(panel.balloons[i]) }
 }
 
 // Its balloons look like the first ones of `before`.
 spec fn starts_like(panel: Panel, before: Panel) -> Bool {
-  panel.balloons.size <= before.balloons.size
-    and every i, balloon in panel.balloons { balloon.looks_like(before.balloons[i]) }
+  panel.balloons.size <= before.balloons.size and every i, balloon in panel.balloons {
+    balloon.looks_like(before.balloons[i]) and balloon.line.stands_for(before.balloons[i])
+  }
 }
 
 // A panel that was saved is never refused, and each balloon comes back just as it looked.
 pub proof fn a_saved_panel_comes_back(panel: Panel) {
   claim if SavedPanel.of(panel).restored() returns restored {
-    restored is some(again)
-      and again.balloons.size == panel.balloons.size
-      and every i, balloon in again.balloons {
+    restored.left_out.is_empty()
+      and restored.panel.balloons.size == panel.balloons.size
+      and every i, balloon in restored.panel.balloons {
         balloon.looks_like(panel.balloons[i]) and balloon.line.stands_for(panel.balloons[i])
       }
   }

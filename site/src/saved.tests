@@ -15,19 +15,20 @@ test "a panel comes back just as it looked" (lines: Crowd) {
     panel.put(Line { ..line_at(i + 1, x * 100, y * 100, speaker), temper, shape })
   }
 
-  again = read_saved(json.encode(SavedPanel.of(panel)))?.restored() else panic("it wasn't read")
+  again =
+    read_saved(json.encode(SavedPanel.of(panel)))?.restored().panel else panic("it wasn't read")
   expect again.balloons.map(it => (it.center, it.lettering, it.line.speaker))
     == panel.balloons.map(it => (it.center, it.lettering, it.line.speaker))
 }
 
 // The proof starts from the saved lines, and this covers their trip through JSON.
 test "any line reads back from its saved text" (lines: List<Line>) {
-  expect json.try_decode<SavedPanel>(json.encode(SavedPanel { lines })) == SavedPanel { lines }
+  expect read_saved(json.encode(SavedPanel { lines })) == SavedPanel { lines }
 }
 
 test "saved lines that are far outside the frame, or share an id, each get a balloon" {
   lines = [line_at(7, -1_000_000, -1_000_000, none), line_at(7, 1_000_000, -1_000_000, none)]
-  panel = SavedPanel { lines }.restored() else panic("it was refused")
+  panel = SavedPanel { lines }.restored().panel
   expect panel.balloons.map(it => (it.line.id, it.center.x, it.center.y))
     == [(1, 1160, 760), (2, 10_840, 760)]
 }
@@ -59,8 +60,7 @@ test "two tabs share the panel, and one's Undo can't erase the other's work" wit
 
 test "a saved panel that can't be read gives way to the sample, and says so" with test_tabs {
   tab = open_blank_tab()
-  too_long = SavedPanel { lines: [Line { ..line_at(1, 3000, 1000, none), text: "a ".repeat(200) }] }
-  tab.store(:local, "panel", each("\{oops", json.encode(too_long)))
+  tab.store(:local, "panel", each("\{oops", "[]"))
   tab.visit("/")
   expect balloon_count(tab) == 4 and tab.has_text(css(".toast"), "couldn't be read")
 }
@@ -115,8 +115,7 @@ test "whatever is wrong with its lines, each of a saved panel's either opens or 
   var saved = List<Text>(), opened = List<Text>(), quoted = List<Text>()
   for i, damage in damages {
     line = Line { ..line_at(1, 1500 + 2500 * i, 1000, :quince), text: "\"No {i}\", she says" }
-    whole = json.parse(json.encode(SavedPanel { lines: [line] }))
-    saved.push(whole.at("lines").item(0).json().replace(damage.from, damage.to))
+    saved.push(json.encode(line).replace(damage.from, damage.to))
     text = line.text.replace(damage.from, damage.to)
     if damage.is_fatal { quoted.push(unicode.trim(text)) } else { opened.push(text) }
   }

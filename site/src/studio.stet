@@ -18,14 +18,19 @@ import ./untangle { untangled }
 
 const sample_quarrel = SavedPanel { lines: sample_lines }
 
+const slot_key = "panel"
+
 live slot = storage.slot(
-  "panel",
+  slot_key,
   sample_quarrel,
   from_text: read_saved,
   on.outside_change: take_outside_change(),
 )
 
-pub var panel = saved_panel()
+// The saved panel, as it was when it was last opened.
+var opened = @slot.value.restored()
+
+pub var panel = @opened.panel
 
 // The id of the line that's being worked on.
 pub var selected: Int? = none
@@ -46,15 +51,22 @@ pub live chains = chains_of(@panel)
 pub live numbers = reading_numbers(@panel.balloons)
 pub live mixups = reading.mixups(@panel.lines(), @numbers)
 
-fn saved_panel() -> Panel {
-  @slot.value.restored() else panic("a panel that was read doesn't fit")
+// Her next change saves over whatever didn't open, so these two messages stay until she closes them.
+task report_left_out {
+  run while not @opened.left_out.is_empty()
+  restart on @opened.left_out
+
+  count = @opened.left_out.size.with_noun("line", "lines")
+  quotes = @opened.left_out.map(words => "“{words}”").join("\n")
+  toasts.show("Your saved panel opened without {count}:\n{quotes}", kind: :error, duration: 0s)
 }
 
 task report_unreadable {
   run while @slot.is_unreadable
 
+  text = Storage.get(:local, slot_key) else ""
   toasts.show(
-    "Your saved panel couldn't be read, so here's the sample.",
+    "Your saved panel couldn't be read, so here's the sample. This is what was saved:\n{text}",
     kind: :error,
     duration: 0s,
   )
@@ -62,7 +74,8 @@ task report_unreadable {
 
 // Another tab has changed the panel, and an Undo here would erase its work.
 fn take_outside_change() {
-  @panel = saved_panel()
+  @opened = @slot.value.restored()
+  @panel = @opened.panel
   @history.clear()
   @before_carrying = none
   @burst = none
@@ -228,9 +241,7 @@ pub fn fix_order(mixup: Mixup) {
 
 pub fn clear() { commit(Panel()) }
 
-pub fn show_sample() {
-  commit(sample_quarrel.restored() else panic("the sample doesn't fit"))
-}
+pub fn show_sample() { commit(sample_quarrel.restored().panel) }
 
 fn explain(refusal: Refusal) -> Text {
   match refusal {
