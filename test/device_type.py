@@ -1,0 +1,47 @@
+#!/usr/bin/env python3
+"""Measures the ink of the device's type, which a page test can't see, in pixels of the panel."""
+import json, sys
+
+sys.dont_write_bytecode = True
+from lib.chromium import open_tab, served_site
+
+# Paints each word of the device's type by itself, as a saved picture would, at 20 times its size.
+measure_words = """Promise.all([...document.querySelectorAll('.word:has(text)')].map(async word => {
+  const size = word.transform.baseVal[1].matrix.a, scale = 2 * size
+  const width = word.firstElementChild.getAttribute('width') * scale, height = 30 * scale
+  const image = new Image()
+  image.src = URL.createObjectURL(new Blob([
+    `<svg xmlns="http://www.w3.org/2000/svg" width="${width}" height="${height}">
+       <g transform="scale(${scale}) translate(0 6)">${word.innerHTML}</g></svg>`,
+  ], {type: 'image/svg+xml'}))
+  await image.decode()
+  const canvas = new OffscreenCanvas(width, height).getContext('2d')
+  canvas.drawImage(image, 0, 0)
+  const inkedFrom = left => [...Array(height).keys()].filter(y =>
+    canvas.getImageData(left, y, width - left, 1).data.some((value, i) => i % 4 == 3 && value > 127))
+  return {
+    text: word.getAttribute('aria-label'),
+    size,
+    last_letter: inkedFrom(width - 7 * scale).length / 20,
+  }
+}))"""
+
+
+def typeset_words(tab, address, text, temper):
+    line = {"id": 1, "text": text, "speaker": "quince", "temper": temper,
+            "drawn": {"across": 700, "down": 450}, "spot": {"x": 4000, "y": 2000}}
+    tab.ask(f"localStorage.setItem('panel', {json.dumps(json.dumps({'lines': [line]}))})")
+    tab.send("Page.navigate", url="about:blank")
+    tab.visit(address)
+    return tab.ask(measure_words)
+
+
+def only_one_word_is_typeset_and_its_capitals_are_readable(tab, address):
+    words = typeset_words(tab, address, "Half ½HEH and a €5 £5 «bill», sir, no more", "whisper")
+    assert words[0]["last_letter"] >= 15, words
+    assert [word["text"] for word in words] == ["½HEH"], words
+
+
+with served_site() as address, open_tab() as tab:
+    tab.visit(address)
+    only_one_word_is_typeset_and_its_capitals_are_readable(tab, address)
