@@ -9,20 +9,23 @@ from lib.chromium import open_tab, served_site
 measure_words = """Promise.all([...document.querySelectorAll('.word:has(text)')].map(async word => {
   const size = word.transform.baseVal[1].matrix.a, scale = 2 * size
   const width = word.firstElementChild.getAttribute('width') * scale, height = 30 * scale
-  const image = new Image()
-  image.src = URL.createObjectURL(new Blob([
-    `<svg xmlns="http://www.w3.org/2000/svg" width="${width}" height="${height}">
-       <g transform="scale(${scale}) translate(0 6)">${word.innerHTML}</g></svg>`,
-  ], {type: 'image/svg+xml'}))
-  await image.decode()
-  const canvas = new OffscreenCanvas(width, height).getContext('2d')
-  canvas.drawImage(image, 0, 0)
-  const inkedFrom = left => [...Array(height).keys()].filter(y =>
-    canvas.getImageData(left, y, width - left, 1).data.some((value, i) => i % 4 == 3 && value > 127))
+  const inkHeight = async (left, style = '') => {
+    const image = new Image()
+    image.src = URL.createObjectURL(new Blob([
+      `<svg xmlns="http://www.w3.org/2000/svg" width="${width}" height="${height}"><style>${style}</style>
+         <g transform="scale(${scale}) translate(0 6)">${word.innerHTML}</g></svg>`,
+    ], {type: 'image/svg+xml'}))
+    await image.decode()
+    const canvas = new OffscreenCanvas(width, height).getContext('2d')
+    canvas.drawImage(image, 0, 0)
+    const isInked = y => canvas.getImageData(left, y, width - left, 1).data.some((it, i) => i % 4 == 3 && it > 127)
+    return [...Array(height).keys()].filter(isInked).length / 20
+  }
   return {
     text: word.getAttribute('aria-label'),
     size,
-    last_letter: inkedFrom(width - 7 * scale).length / 20,
+    last_letter: await inkHeight(width - 7 * scale),
+    cut_off: await inkHeight(0, 'svg { overflow: visible }') - await inkHeight(0),
   }
 }))"""
 
@@ -42,6 +45,17 @@ def only_one_word_is_typeset_and_its_capitals_are_readable(tab, address):
     assert [word["text"] for word in words] == ["½HEH"], words
 
 
+def capitals_are_as_tall_as_the_lettering_and_nothing_is_cut_off(tab, address):
+    for temper in ["whisper", "speech", "thought", "shout"]:
+        for filler in ["", "tut " * 9]:
+            capitals = typeset_words(tab, address, filler + "@h нн ηη", temper)
+            assert len(capitals) == 3 and all(it["last_letter"] >= it["size"] for it in capitals), capitals
+
+        tall_and_deep = typeset_words(tab, address, "cấm cầm cẫm cậm ёйд ųą ύψος ףק جمع", temper)
+        assert len(tall_and_deep) == 9 and not any(it["cut_off"] for it in tall_and_deep), tall_and_deep
+
+
 with served_site() as address, open_tab() as tab:
     tab.visit(address)
+    capitals_are_as_tall_as_the_lettering_and_nothing_is_cut_off(tab, address)
     only_one_word_is_typeset_and_its_capitals_are_readable(tab, address)
