@@ -61,7 +61,8 @@ The first three are the brief's, and what's proved of them holds for any panel, 
   reaches onto a face.
 - Only tested: which characters are separators (spaces, line breaks and control characters), which
   way a word reads, measuring it, that an outline goes round its middle, and inking each word in its
-  box. In slanted letters, the accent on an I may overhang its box by a tenth of a capital's height.
+  box. In slanted letters, the accent on an I may overhang its box by a tenth of a capital's height,
+  and the accents and descenders of the device's type by nearly a fifth.
 
 **A balloon grows before its text shrinks below the readable size,** which is capitals 15 pixels
 tall in a panel that's 1200 wide.
@@ -70,7 +71,7 @@ tall in a panel that's 1200 wide.
   largest size, and the line breaker couldn't fit them in that at the readable size.
 - Only tested: that the line breaker finds a fit when there's a reasonable one, that a balloon grows
   a little at a time, that the largest spans the sky, and that the readable size is inked 15 pixels
-  tall.
+  tall. The device's type is measured too, in the one font that Chromium chooses where the tests run.
 
 **Balloons merge only when their tails point to the same speaker.**
 - Proved: two balloons are apart unless both have the same speaker, and both or neither are

@@ -59,6 +59,8 @@ const drawings: List<(Char, Int, Text)> = [
   ('"', 4, "M.8 -.2 L.3 2.6 M3.6 -.2 L3.1 2.6"),
   ('“', 4, "M.3 -.2 L.8 2.6 M3.1 -.2 L3.6 2.6"),
   ('”', 4, "M.8 -.2 L.3 2.6 M3.6 -.2 L3.1 2.6"),
+  ('«', 6, "M2.6 2.8 L0 5.5 L2.5 8 M6 2.7 L3.4 5.4 L5.9 7.9"),
+  ('»', 6, "M.1 2.8 L2.6 5.5 L0 8 M3.5 2.7 L6 5.4 L3.4 7.9"),
   ('-', 3, "M0 5.7 L3 5.4"),
   ('–', 6, "M0 5.7 L6 5.3"),
   ('—', 9, "M0 5.7 L9 5.2"),
@@ -70,6 +72,8 @@ const drawings: List<(Char, Int, Text)> = [
   ('=', 6, "M0 3.8 L6 3.5 M0 7.2 L6 6.9"),
   ('#', 8, "M3 .4 L1.8 9.8 M6.4 .2 L5.2 9.6 M.4 3.4 L8 3.1 M0 7 L7.6 6.7"),
   ('$', 6, "M5.6 1.7 C2 -.4 -2.2 3.2 2.8 4.8 C9 6.8 4.6 11 0 8.3 M3.1 -1 L2.8 11"),
+  ('£', 7, "M6.4 1.3 C4.6 -1 1.6 0 2 3.8 C2.4 7 2 8.8 .3 10 L7 9.6 M0 5.3 L4.8 5"),
+  ('€', 7, "M7 1.1 C4.6 -1.4 1.2 1 1.2 5.2 C1.2 10.4 5 10.9 7 8.8 M0 4 L5 3.7 M0 6.5 L4.6 6.2"),
   ('%', 8, "M7 0 L1 10 M1.4 .6 a1.4 1.6 0 1 0 .1 0 M6.5 6.3 a1.4 1.6 0 1 0 .1 0"),
   ('&', 8, "M7.6 10 C-3 1 2.6 -1 4.4 .4 C8 4 -1.6 4.6 .3 8.6 C1.6 11 6 10.4 7.4 5.2"),
 ]

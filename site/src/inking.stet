@@ -146,6 +146,15 @@ pub view Words(balloon: Balloon) {
   </g>
 }
 
+// The usual fonts' capitals are over two thirds of their size, and the page's own are 10 tall.
+const type_size = 15
+
+// It's level with the foot of the page's own ink.
+const type_baseline = F64(headroom) + 10.5
+
+// The device's accents and descenders may reach this far out of a box, into the air round a line.
+const type_overhang = 1.8
+
 view Letters(word: Word, nib: Nib) {
   if hand_lettered(word.text) is some((letters, _)) {
     // The slant is about the capitals' waist, so that it takes as little room as it can.
@@ -156,17 +165,18 @@ view Letters(word: Word, nib: Nib) {
       }
     </g>
   } else {
-    // The device's type is stretched to the width that was allowed for it, and clipped to its box.
-    <svg width={word.width} height={line_height}>
+    // The device's type is stretched to the width that was allowed for it, and clipped near its
+    // box.
+    <svg y={-type_overhang} width={word.width} height={F64(line_height) + 2.0 * type_overhang}>
       <text
         x={F64(word.width) / 2.0}
         text-anchor="middle"
         direction={if is_leftward(word.text) == true { "rtl" } else { "ltr" }}
-        y={headroom + 9}
+        y={type_overhang + type_baseline}
         textLength={max(word.width - 2, 1)}
         lengthAdjust="spacingAndGlyphs"
         font-family="'Comic Sans MS', 'Chalkboard SE', sans-serif"
-        font-size="13"
+        font-size={type_size}
         font-weight="bold"
         fill={nib.color}
         stroke="none"

@@ -115,7 +115,7 @@ fn in_dots(tab: BrowserTab, selector: Str) -> List<BoundingBox> {
 
 const every_glyph =
   `A B C D E F G H I J K L M N O P Q R S T U V W X Y Z 0 1 2 3 4 5 6 7 8 9 . , … : ; ! ?`
-    + ` ¡ ¿ ' ‘ ’ " “ ” - – — ( ) / * + = # $ % & à é ê ñ ü č ç í î ĩ ï Wednesday`
+    + ` ¡ ¿ ' ‘ ’ " “ ” - – — ( ) / * + = # $ £ € « » % & à é ê ñ ü č ç í î ĩ ï Wednesday`
 
 test "each letter's strokes are within its word's box" {
   line = Line {
