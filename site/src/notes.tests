@@ -1,6 +1,6 @@
 import test_tabs { BrowserTab, css, open_tab }
 import ./hands { Hand }
-import ./tabs { blank_panel, draw }
+import ./tabs { blank_panel, draw, place_of }
 
 with test_tabs
 
@@ -34,6 +34,32 @@ test "a retort that's drawn ahead of its line is warned of, until it's fixed" {
 
   tab.click("Fix the order of balloon 1")
   expect numbers(tab) == ["1", "2"] and tab.texts(css(".note")) == ["No retort is read too soon."]
+}
+
+test "a mix-up that no single move mends is fixed too, as one step of Undo" {
+  set_time_limit(3m)
+  tab = blank_panel()
+  script = [
+    (2500.0, 1100.0, "Mrs. Quince", "Haste makes waste."),
+    (9000.0, 2800.0, "Mr. Bramble", "Time is money."),
+    (2500.0, 2800.0, "Mrs. Quince", "Talk is cheap."),
+    (9000.0, 1100.0, "Mr. Bramble", "Silence is golden."),
+  ]
+
+  for i, (x, y, speaker, proverb) in script {
+    draw(tab, Hand { x, y, across: 1500.0, down: 750.0 })
+    tab.type("Speaker of line {i + 1}", speaker)
+    tab.paste("Words of line {i + 1}", proverb)
+  }
+
+  expect numbers(tab) == ["1", "4", "3", "2"] and tab.count(css(".mixup")) == 2
+  tab.click("Fix the order of balloon 3")
+  places = List.filled_by(4, i => place_of(tab, i + 1))
+  tab.click("Fix the order of balloon 2")
+  expect numbers(tab) == ["1", "2", "3", "4"] and tab.count(css(".mixup, .toast")) == 0
+  for i, (_, _, _, proverb) in script { expect tab.value("Words of line {i + 1}") == proverb }
+  tab.click("Undo")
+  expect List.filled_by(4, i => place_of(tab, i + 1)) == places
 }
 
 test "reordering the script changes which line is the retort" {
