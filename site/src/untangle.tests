@@ -1,4 +1,9 @@
+import random
+import ./balloon { Line }
+import ./cast { Speaker }
 import ./panels { panel_of }
+import ./shape { Radii, Shape }
+import ./temper { Temper }
 
 test "a retort that's too high is lowered just enough" {
   panel = panel_of([(3000, 2500, :quince), (9000, 1000, :bramble)])
@@ -12,4 +17,40 @@ test "a line that's at the foot of the panel is raised above its retort" {
   panel = panel_of([(7500, 7200, :bramble), (4500, 7200, :quince)])
   mended = untangled(panel, mixups_in(panel)[0]) else panic("it wasn't mended")
   expect mixups_in(mended).is_empty() and mended.balloons[0].center.y == 6450
+}
+
+// Each balloon is anywhere in the panel. Half are 350 by 200, and the rest are smaller. That size
+// takes in a shout's spikes and a thought's billows.
+fn scattered(count: Int, shapes: [Shape], seed: u16) -> Panel {
+  var rng = random.new(seed), panel = Panel()
+  for id in 1..=count {
+    temper = Temper.all[rng.below(4)]
+    trim = if temper is :shout | :thought { 380 } else { 0 }
+    (across, down) = if rng.below(2) == 0 { (0, 0) } else { (rng.below(970), rng.below(320)) }
+    panel.put(Line {
+      id,
+      speaker: if rng.below(8) == 0 { none } else { Speaker.all[rng.below(2)] },
+      temper,
+      shape: shapes.get(id - 1) else Shape {},
+      drawn: Radii { across: 1750 - trim - across, down: 1000 - trim - down },
+      spot: Point { x: rng.below(12_000), y: rng.below(8000) },
+    })
+  }
+
+  panel
+}
+
+test "with up to four balloons, every mix-up is mended, and no new one is made" (
+  shapes: List<Shape>,
+  seed: u16,
+) {
+  set_time_limit(2m)
+  panel = scattered(each(2, 3, 4), shapes, seed)
+  before = reading_numbers(panel.balloons)
+  for mixup in mixups_in(panel) {
+    mended = untangled(panel, mixup) else panic("it gave up")
+    for left in mixups_in(mended) {
+      expect left.retort != mixup.retort and before[left.retort] < before[left.prompt]
+    }
+  }
 }
