@@ -110,9 +110,11 @@ can be found in what was saved, the sample opens, and the message quotes all tha
   neighbor's is reported, and nothing else is.
 - Checked on every call: once it has left its balloon, a route that's called clear misses each
   obstacle. It's proved that those include every balloon outside its chain.
+- Checked on every call: if "Fix it" moves anything, that retort is no longer read too soon, and no
+  warning is left about two lines that were in order before.
 - Only tested: that a route is found wherever there's a way 60 pixels wide, that a tail with none
-  goes behind the other balloons, which balloon gets which number, and that "Fix it" mends the
-  order. Whether a reader would agree with the numbers is a judgment.
+  goes behind the other balloons, which balloon gets which number, and that "Fix it" always finds a
+  way with up to four balloons of 350 by 200 or less. Whether a reader would agree with the numbers is a judgment.
 
 The proofs cover calls that return, so they don't rule out a panic, and they stop at the values that
 the views are given. inking.tests compares what's drawn with those values. Reading a stroke's
@@ -128,7 +130,10 @@ two of phone.
 - A loop that's larger than the sky, or too small for a word, is brought within those limits.
 - If no way round is found for a tail, a note says so and it's drawn behind the other balloons.
   Tails may cross each other.
-- "Fix it" moves one balloon up or down, and says so if no such move would help.
+- "Fix it" moves one balloon up or down, if that mends the mix-up and makes no new one. Otherwise it
+  stages the balloons afresh, in whichever of a few ways moves them least, and that mends every
+  mix-up. Either is one step of Undo. With over four balloons, or one of over 350 by 200, it may say
+  that it can't.
 - Words are lettered in capitals, in the page's own stroke alphabet, so they measure the same on
   every device. A word with any other character, or with two accents on a letter, is set in the
   device's type, fitted to its box.

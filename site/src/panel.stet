@@ -152,7 +152,7 @@ pub fn Panel.carry(edit self, id: Int, spot: Point) {
 }
 
 // Gives a balloon the nearest place to its spot where it gets along with the rest, which stay put.
-fn Panel.settle(edit self, balloon: Balloon) {
+pub fn Panel.settle(edit self, balloon: Balloon) {
   proved require balloon.line.text.char_count() <= most_characters
   claim if fails { identical(self, old self) }
   claim if succeeds { @has_put(balloon.line, old self) }

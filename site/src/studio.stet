@@ -51,7 +51,8 @@ pub live chains = chains_of(@panel)
 pub live numbers = reading_numbers(@panel.balloons)
 pub live mixups = reading.mixups(@panel.lines(), @numbers)
 
-// Her next change saves over whatever didn't open, so these two messages stay until she closes them.
+// Her next change saves over whatever didn't open, so these two messages stay until she closes
+// them.
 task report_left_out {
   run while not @opened.left_out.is_empty()
   restart on @opened.left_out
@@ -235,7 +236,9 @@ pub fn fix_order(mixup: Mixup) {
   if untangled(@panel, mixup) is some(mended) {
     commit(mended)
   } else {
-    toasts.show("No single move would mend that. Try dragging the balloons, or reorder the script.")
+    toasts.show(
+      "There's too little room to mend that. Try dragging the balloons, or reorder the script."
+    )
   }
 }
 

@@ -1,8 +1,8 @@
 import random
 import ./balloon { Line }
 import ./cast { Speaker }
-import ./panels { panel_of }
-import ./shape { Radii, Shape }
+import ./panels { line_at, panel_of }
+import ./shape { Radii, Shape, largest }
 import ./temper { Temper }
 
 test "a retort that's too high is lowered just enough" {
@@ -53,4 +53,23 @@ test "with up to four balloons, every mix-up is mended, and no new one is made" 
       expect left.retort != mixup.retort and before[left.retort] < before[left.prompt]
     }
   }
+}
+
+test "so it is with four shouts whose loops are that size, and whose spikes stand out from them" {
+  set_time_limit(2m)
+  var rng = random.new(each(0..20)), panel = Panel()
+  for id in 1..=4 {
+    line = line_at(id, rng.below(12_000), rng.below(8000), Speaker.all[id % 2])
+    drawn = Radii { across: 1750, down: 1000 }
+    panel.put(Line { ..line, temper: :shout, drawn }) catch _ { continue }
+  }
+
+  for mixup in mixups_in(panel) { expect untangled(panel, mixup) is not none }
+}
+
+test "it gives up if a line's balloon can't get above a retort that fills the sky" {
+  var panel = Panel()
+  panel.put(line_at(1, 6000, 7200, :quince))
+  panel.put(Line { ..line_at(2, 6000, 2000, :bramble), drawn: largest, temper: :shout })
+  expect untangled(panel, mixups_in(panel)[0]) is none
 }
