@@ -1,3 +1,7 @@
+import test_tabs { BrowserTab, css, open_tab }
+import ./hands { Hand }
+import ./tabs { blank_panel, draw, inked_words }
+
 const small = Radii { across: 1100, down: 600 }
 
 fn fitted(text: Str, temper: Temper = :speech) -> Lettering {
@@ -40,4 +44,44 @@ test "a long speech is readable in a balloon of any shape" (
 
 test "the longest and widest word still fits somehow" (shape: Shape, temper: Temper) {
   expect fit("W".repeat(300), shape, small, temper) is not none
+}
+
+// Mrs. Quince says it in a loop of 200 by 120.
+fn tab_saying(text: Str) -> BrowserTab {
+  tab = blank_panel()
+  draw(tab, Hand { across: 1000.0, down: 600.0 })
+  tab.type("Speaker of line 1", "Mrs. Quince")
+  tab.paste("Words of line 1", text)
+  expect tab.value("Temper of line 1") == "speech" and tab.count(css(".toast, .note")) == 0
+  tab
+}
+
+// The width and height of the one balloon, in pixels of the panel.
+fn balloon_size(tab: BrowserTab) -> (F64, F64) {
+  scale = 1200.0 / tab.bounding_box(css("#paper")).width
+  body = tab.bounding_box(css(".body"))
+  (body.width * scale, body.height * scale)
+}
+
+fn letter_size(tab: BrowserTab) -> Int {
+  placing = tab.attribute(css(".word:first-child"), "transform") else panic("there's no word")
+  placing.cut_last('(').1?.strip_suffix(")")?.to_int() else panic("it has no scale")
+}
+
+const tirade = "You good-for-nothing—lily-livered—turnip-headed…neighbor!"
+
+test "a run of words joined by dashes breaks at them, in a modest balloon" with test_tabs {
+  tab = tab_saying(tirade)
+  (width, height) = balloon_size(tab)
+  expect width < 400.0 and height < 200.0 and letter_size(tab) >= 15
+  parts = inked_words(tab, 1)
+  expect parts[0] == "You" and parts[1..].join("") == tirade[4..]
+  for part in parts[1..parts.size - 1] { expect ["-", "—", "…"].any(end => part.ends_with(end)) }
+}
+
+test "the sample has room for it in a fifth balloon" with test_tabs {
+  tab = open_tab("/")
+  tab.click("Add a ready-made speech balloon")
+  tab.paste("Words of line 5", tirade)
+  expect tab.value("Words of line 5") == tirade and tab.count(css(".toast")) == 0
 }
