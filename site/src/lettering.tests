@@ -46,6 +46,76 @@ test "the longest and widest word still fits somehow" (shape: Shape, temper: Tem
   expect fit("W".repeat(300), shape, small, temper) is not none
 }
 
+table Joint | text: Str  | may_break: Bool {
+  space     | " "        | true
+  hyphen    | "-"        | true
+  doubled   | "--"       | true
+  en_dash   | "–"        | true
+  em_dash   | "—"        | true
+  ellipsis  | "…"        | true
+  dots      | "..."      | true
+  stop      | "."        | false
+  two_stops | ".."       | false
+  slash     | "/"        | false
+  quoted    | "-'"       | false
+  figures   | "1-2"      | false
+  unbroken  | "\u{2011}" | false
+}
+
+table Stem | text: Str {
+  short    | "ox"
+  long     | "turnip"
+  accented | "cafe\u{301}"
+  typeset  | "нет"
+}
+
+// No run of these is too wide for the largest balloon.
+type Phrase = List<(Stem, Joint)> where it.size <= 6
+
+// The text of each line, with a space wherever there's a gap between two boxes.
+fn lines_of(lettering: Lettering) -> List<Text> {
+  var lines = Map<Int, List<Text>>()
+  for i, box in lettering.boxes {
+    lines.get_or_insert(box.top, []).push(lettering.words[i].text)
+  }
+
+  lines.values().map(line => line.join(" "))
+}
+
+test "lines end only at a space, or at a dash or an ellipsis between letters, and add no gap" (
+  phrase: Phrase,
+  temper: Temper,
+) {
+  var text = "", ends = Set<Int>()
+  for (stem, joint) in phrase {
+    text.add(stem.text + joint.text)
+    if joint.may_break { ends.add(text.size) }
+  }
+
+  text.add("end")
+  lettering = fitted(text, temper: temper)
+  var at = 0
+  for line in lines_of(lettering) {
+    expect text[at..].starts_with(line)
+    at += line.size
+    if text[at..].starts_with(" ") { at += 1 }
+    expect at == text.size or ends.has(at)
+  }
+
+  expect at == text.size
+}
+
+test "a run that may break takes about the room that it would with spaces" (
+  stem: Stem,
+  joint: Joint,
+) {
+  if not joint.may_break { return }
+
+  joined = fitted("{stem.text}{joint.text}".repeat(12) + "end")
+  spaced = fitted("{stem.text}{joint.text} ".repeat(12) + "end")
+  expect joined.radii.across <= spaced.radii.across and joined.size >= spaced.size
+}
+
 // Mrs. Quince says it in a loop of 200 by 120.
 fn tab_saying(text: Str) -> BrowserTab {
   tab = blank_panel()
