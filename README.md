@@ -150,7 +150,7 @@ It's all in site/src. These files have no vars or views:
 | Job | Files |
 |-|-|
 | Reading the pen | stroke, temper, shape, outline |
-| Lettering | alphabet, words, room, lines, lettering, direction |
+| Lettering | alphabet, words, pieces, room, lines, lettering, direction |
 | Placing balloons | hull, balloon, panel, crowding, saved |
 | Tails and reading order | route, tail, chains, reading, untangle |
 

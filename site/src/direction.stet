@@ -30,6 +30,7 @@ pub fn in_script_order(boxes: [Rect], words: [Word], size: Int, sides: [Rect]) -
   proved require size > 0 and is_well_set(boxes, words, size, sides)
   proved require every side in sides { side.left <= side.right }
   claim is_in_room(result, words, size, sides)
+  claim every i, box in result { box.top == boxes[i].top and box.bottom == boxes[i].bottom }
   claim is_in_reading_order(result, directions_of(words))
   claim if every word in words { is_leftward(word.text) != true } { identical(result, boxes) }
 

@@ -1,6 +1,7 @@
 import test_tabs { css, open_tab }
 import ./lettering { fit }
 import ./lines { arrange }
+import ./pieces { pieces_of }
 import ./room { sides_of }
 import ./shape { Radii, Shape }
 
@@ -36,7 +37,7 @@ test "words keep their size and their line's stretch, and don't overlap" (pieces
   lettering =
     fit(text, Shape {}, Radii { across: 1500, down: 900 }, :speech) else panic("it didn't fit")
   boxes = lettering.boxes
-  unturned = arrange(lettering.words, lettering.size, sides_of(lettering.outline))
+  unturned = arrange(pieces_of(lettering.words), lettering.size, sides_of(lettering.outline))?.boxes
     else panic("it didn't fit")
   for i, box in boxes {
     line = unturned.filter(other => other.top == unturned[i].top)

@@ -2,12 +2,13 @@
 // can grow no more do the letters go below the readable size.
 import ./direction { directions_of, in_script_order, is_in_reading_order }
 import ./geometry { Point, Rect }
-import ./lines { LetterSize, arrange, is_in_room }
+import ./lines { LetterSize, Setting, arrange, is_in_room, is_well_broken }
 import ./outline { outline_of }
+import ./pieces { Piece, pieces_of, spelling_of }
 import ./room { sides_of }
 import ./shape { Radii, Shape, largest }
 import ./temper { Temper }
-import ./words { Word, words_in }
+import ./words { Word, spelled_out, words_in }
 
 // The height of the smallest capital that's easy to read, in pixels of a 1200-pixel panel.
 pub const readable_size = 15
@@ -25,12 +26,13 @@ pub type Lettering {
   pub readonly boxes: List<Rect>,
 }
   claim is_in_room(@boxes, @words, @size, sides_of(@outline))
+  claim is_well_broken(@boxes, @words)
   claim is_in_reading_order(@boxes, directions_of(@words))
   claim @size >= readable_size or @radii == largest
 
 // The lettering has this text's words, in an outline that comes from this loop and temper.
 pub spec fn Lettering.is_for(self, text: Str, shape: Shape, drawn: Radii, temper: Temper) -> Bool {
-  @words == words_in(text)
+  spelled_out(@words) == spelled_out(words_in(text))
     and @outline == outline_of(shape, @radii, temper)
     // A balloon is never smaller than it was drawn.
     and @radii.across >= drawn.across
@@ -38,8 +40,11 @@ pub spec fn Lettering.is_for(self, text: Str, shape: Shape, drawn: Radii, temper
     // Words are never too small to read if the largest balloon would hold them at the readable
     // size.
     and (@size >= readable_size
-      or arrange(words_in(text), readable_size, sides_of(outline_of(shape, largest, temper)))
-        is none)
+      or arrange(
+        pieces_of(words_in(text)),
+        readable_size,
+        sides_of(outline_of(shape, largest, temper)),
+      ) is none)
 }
 
 // It's none if the words won't go in the largest balloon at any size.
@@ -48,27 +53,32 @@ pub fn fit(text: Str, shape: Shape, drawn: Radii, temper: Temper) -> Lettering? 
 
   // Words that fit the loop as it was drawn don't change its size.
   claim if result is some(fitted) and fitted.radii != drawn {
-    arrange(words_in(text), temper.least_size, sides_of(outline_of(shape, drawn, temper))) is none
+    arrange(
+      pieces_of(words_in(text)),
+      temper.least_size,
+      sides_of(outline_of(shape, drawn, temper)),
+    ) is none
   }
 
   // Nothing is refused that the largest balloon would hold at the readable size.
   claim if result is none {
-    arrange(words_in(text), readable_size, sides_of(outline_of(shape, largest, temper))) is none
+    arrange(pieces_of(words_in(text)), readable_size, sides_of(outline_of(shape, largest, temper)))
+      is none
   }
 
-  words = words_in(text)
+  pieces = pieces_of(words_in(text))
   for size in reverse temper.least_size..=temper.best_size {
-    if attempt(words, size, shape, drawn, temper) is some(fitted) { return fitted }
+    if attempt(pieces, size, shape, drawn, temper) is some(fitted) { return fitted }
   }
 
   for step in 1..=growth_steps {
-    if attempt(words, temper.least_size, shape, grown(drawn, step), temper) is some(fitted) {
+    if attempt(pieces, temper.least_size, shape, grown(drawn, step), temper) is some(fitted) {
       return fitted
     }
   }
 
   for size in reverse 1..=temper.least_size {
-    if attempt(words, size, shape, largest, temper) is some(fitted) { return fitted }
+    if attempt(pieces, size, shape, largest, temper) is some(fitted) { return fitted }
   }
 
   none
@@ -87,7 +97,7 @@ fn grown(drawn: Radii, step: Growth) -> Radii {
 }
 
 fn attempt(
-  words: [Word],
+  pieces: [Piece],
   size: LetterSize,
   shape: Shape,
   radii: Radii,
@@ -97,6 +107,6 @@ fn attempt(
 
   outline = outline_of(shape, radii, temper)
   sides = sides_of(outline)
-  boxes = in_script_order(try arrange(words, size, sides), words, size, sides)
-  Lettering { radii, outline, size, words, boxes }
+  Setting { words, boxes } = try arrange(pieces, size, sides)
+  Lettering { radii, outline, size, words, boxes: in_script_order(boxes, words, size, sides) }
 }

@@ -1,8 +1,9 @@
 // Breaks words into lines that follow an outline: short where it's narrow, and long where it's
 // wide.
 import ./geometry { Rect }
+import ./pieces { Piece, joined, spelling_of }
 import ./room { is_inside, slot_between }
-import ./words { Word, line_height, word_gap }
+import ./words { Measure, Word, is_measured, line_height, spelled_out, word_gap }
 
 // The height of a capital, in pixels.
 pub type LetterSize = Int where 1 <= it <= 40
@@ -33,23 +34,40 @@ pub spec fn follows(box: Rect, previous: Rect) -> Bool {
   (box.top == previous.top and box.left > previous.right) or box.top >= previous.bottom
 }
 
-// Tries every number of lines, and keeps the one that leaves the most even air round the words.
-pub fn arrange(words: [Word], size: LetterSize, sides: [Rect]) -> List<Rect>? {
-  claim if result is some(boxes) { is_well_set(boxes, words, size, sides) }
+// Each word is as wide as it measures, and the rest of a broken one starts a new line.
+pub spec fn is_well_broken(boxes: [Rect], words: [Word]) -> Bool {
+  boxes.size == words.size and every i, word in words {
+    is_measured(word) and (i == 0 or not word.is_rest or boxes[i].top >= boxes[i - 1].bottom)
+  }
+}
 
-  if words.is_empty() { return List<Rect>() }
+// Words as their lines have broken them, and the box for each.
+pub data Setting { words: List<Word> = [], boxes: List<Rect> = [] }
+
+spec fn Setting.is_of(self, pieces: [Piece], size: Int, sides: [Rect]) -> Bool {
+  spelled_out(@words) == spelling_of(pieces)
+    and is_well_set(@boxes, @words, size, sides)
+    and is_well_broken(@boxes, @words)
+}
+
+// Tries every number of lines, and keeps the one that leaves the most even air round the words.
+pub fn arrange(pieces: [Piece], size: LetterSize, sides: [Rect]) -> Setting? {
+  claim if result is some(setting) { setting.is_of(pieces, size, sides) }
+
+  if pieces.is_empty() { return Setting {} }
 
   depth = sides.map(side => max(-side.top, side.bottom)).max() else 0
-  var best: List<Rect>? = none, least_crowding = Int.max_value()
-  for count in 1..=min(words.size, most_lines) {
+  var best: (List<Rect>, List<Int>)? = none, least_crowding = Int.max_value()
+  for count in 1..=min(pieces.size, most_lines) {
     slots = slots_for(count, size, sides) else break
-    (boxes, width_used) = set_evenly(words, size, slots, sides) else continue
+    (ends, width_used) = even_line_ends(pieces, size, slots) else continue
     height_used = count * line_height * size * 50 / max(depth, 1)
     crowding = max(width_used, height_used + 20)
-    if crowding < least_crowding { (best, least_crowding) = (boxes, crowding) }
+    if crowding < least_crowding { (best, least_crowding) = ((slots, ends), crowding) }
   }
 
-  best
+  (best_slots, best_ends) = try best
+  set_lines(pieces, best_ends, size, best_slots, sides)
 }
 
 spec fn are_stacked(slots: [Rect], size: Int, sides: [Rect]) -> Bool {
@@ -76,55 +94,80 @@ fn slots_for(count: LineCount, size: LetterSize, sides: [Rect]) -> List<Rect>? {
 
 // Narrows all the slots by the same share until the words only just fit, so that each line takes
 // its part of them. It also gives that share.
-fn set_evenly(
-  words: [Word],
-  size: LetterSize,
-  slots: [Rect],
-  sides: [Rect],
-) -> (List<Rect>, Percent)? {
-  proved require are_stacked(slots, size, sides)
-  claim if result is some((boxes, _)) { is_well_set(boxes, words, size, sides) }
-
-  var boxes = try set_lines(words, size, slots, 100, sides)
+fn even_line_ends(pieces: [Piece], size: LetterSize, slots: [Rect]) -> (List<Int>, Percent)? {
+  var ends = try line_ends(pieces, size, slots, 100)
   var too_narrow = 0, enough = 100
   while enough - too_narrow > 1 {
     share = (too_narrow + enough) / 2
-    if set_lines(words, size, slots, share, sides) is some(narrower) {
-      (boxes, enough) = (narrower, share)
+    if line_ends(pieces, size, slots, share) is some(narrower) {
+      (ends, enough) = (narrower, share)
     } else {
       too_narrow = share
     }
   }
 
-  (boxes, enough)
+  (ends, enough)
+}
+
+// How many pieces have been set by the end of each line, if each takes all that fit in a share of
+// its slot. It's none if some are left over.
+fn line_ends(pieces: [Piece], size: LetterSize, slots: [Rect], share: Percent) -> List<Int>? {
+  var ends = List<Int>(), end = 0
+  for slot in slots {
+    count = count_within(pieces[end..], slot.width() * share / 100 / size)
+    if count == 0 { break }
+    end += count
+    ends.push(end)
+  }
+
+  if end == pieces.size { ends } else { none }
+}
+
+fn count_within(pieces: [Piece], width: Int) -> Int {
+  var word_start = 0, word = Measure {}
+  for at, piece in pieces {
+    if at > 0 and not piece.is_rest {
+      (word_start, word) = (word_start + word.width() + word_gap, Measure {})
+    }
+
+    word = word.plus(piece.measure)
+    if word_start + word.width() > width { return at }
+  }
+
+  pieces.size
 }
 
 fn set_lines(
-  words: [Word],
+  pieces: [Piece],
+  ends: [Int],
   size: LetterSize,
   slots: [Rect],
-  share: Percent,
   sides: [Rect],
-) -> List<Rect>? {
+) -> Setting? {
   proved require are_stacked(slots, size, sides)
-  claim if result is some(boxes) { is_well_set(boxes, words, size, sides) }
+  claim if result is some(setting) { setting.is_of(pieces, size, sides) }
 
-  var boxes = List<Rect>()
-  for at, slot in slots {
+  var words = List<Word>(), boxes = List<Rect>(), from = 0
+  for at, end in ends {
     // The lines so far are well set, and they end where this slot begins.
-    invariant boxes.size <= words.size and is_well_set(boxes, words[..boxes.size], size, sides)
-    invariant boxes.is_empty() or (at > 0 and boxes[boxes.size - 1].bottom == slots[at - 1].bottom)
+    invariant 0 <= from <= pieces.size and spelled_out(words) == spelling_of(pieces[..from])
+    invariant is_well_set(boxes, words, size, sides) and is_well_broken(boxes, words)
+    invariant boxes.is_empty()
+      or (0 < at <= slots.size and boxes[boxes.size - 1].bottom == slots[at - 1].bottom)
 
-    line = set_line(words[boxes.size..], size, slot, share)
-    if line.is_empty() { break }
-    boxes.extend(line)
+    line = joined(pieces[from..end])
+    placed = set_line(line, size, slots[at])
+    if placed.is_empty() or placed.size < line.size { return none }
+    words.extend(line)
+    boxes.extend(placed)
+    from = end
   }
 
-  if boxes.size == words.size { boxes } else { none }
+  if from == pieces.size { Setting { words, boxes } } else { none }
 }
 
-// Centers as many of the first words as fit in a share of the slot.
-fn set_line(words: [Word], size: LetterSize, slot: Rect, share: Percent) -> List<Rect> {
+// Centers as many of the first words as fit in the slot.
+fn set_line(words: [Word], size: LetterSize, slot: Rect) -> List<Rect> {
   require slot.left <= slot.right
   claim result.size <= words.size
   claim every i in 0..result.size {
@@ -136,7 +179,6 @@ fn set_line(words: [Word], size: LetterSize, slot: Rect, share: Percent) -> List
 
   claim every i in 1..result.size { result[i].left > result[i - 1].right }
 
-  limit = slot.left + slot.width() * share / 100
   var boxes = List<Rect>(), end = slot.left
   for at, word in words {
     invariant boxes.size == at and slot.left <= end <= slot.right
@@ -150,7 +192,7 @@ fn set_line(words: [Word], size: LetterSize, slot: Rect, share: Percent) -> List
     invariant every i in 1..at { boxes[i].left > boxes[i - 1].right }
 
     left = if boxes.is_empty() { end } else { end + word_gap * size }
-    if left + word.width * size > limit { break }
+    if left + word.width * size > slot.right { break }
     end = left + word.width * size
     boxes.push(Rect { ..slot, left, right: end })
   }

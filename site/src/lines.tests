@@ -1,5 +1,6 @@
 import ./geometry { Point, encloses }
 import ./outline { outline_of }
+import ./pieces { pieces_of }
 import ./room { sides_of }
 import ./shape { Radii, Ripple, Shape }
 import ./temper { Temper }
@@ -13,10 +14,14 @@ fn oval(across: Int, down: Int) -> List<Rect> {
   sides_of(outline_of(Shape {}, Radii { across, down }, :speech))
 }
 
+fn boxes_for(text: Str, size: LetterSize, sides: [Rect]) -> List<Rect>? {
+  arrange(pieces_of(words_in(text)), size, sides)?.boxes
+}
+
 fn lines_of(text: Str, sides: [Rect]) -> List<Text> {
   words = words_in(text)
   var lines = Map<Int, List<Text>>()
-  for i, box in arrange(words, 15, sides) else [] {
+  for i, box in boxes_for(text, 15, sides) else [] {
     lines.get_or_insert(box.top, []).push(words[i].text)
   }
 
@@ -25,12 +30,11 @@ fn lines_of(text: Str, sides: [Rect]) -> List<Text> {
 
 test "one word is centered in a box" {
   square = polygon([(-1000, -1000), (1000, -1000), (1000, 1000), (-1000, 1000)])
-  expect arrange(words_in("Hat"), 20, square)
-    == [Rect { left: -300, top: -170, right: 300, bottom: 170 }]
+  expect boxes_for("Hat", 20, square) == [Rect { left: -300, top: -170, right: 300, bottom: 170 }]
 
   // The margins leave 1,740 dots, and these words are 1,580 and 1,760 wide.
-  expect arrange(words_in("Hatstand"), 20, square) is not none
-  expect arrange(words_in("Hatstands"), 20, square) is none
+  expect boxes_for("Hatstand", 20, square) is not none
+  expect boxes_for("Hatstands", 20, square) is none
 }
 
 test "the same words take few lines in a wide balloon, and many in a tall one" {
@@ -63,8 +67,8 @@ test "the corners of every word are inside the outline" (
   lengths: List<Letters>,
 ) {
   outline = outline_of(form, radii, temper)
-  words = words_in(lengths.map(length => "m".repeat(length)).join(" "))
-  for box in arrange(words, 15, sides_of(outline)) else [] {
+  text = lengths.map(length => "m".repeat(length)).join(" ")
+  for box in boxes_for(text, 15, sides_of(outline)) else [] {
     expect box.corners().all(corner => encloses(outline, corner))
   }
 }

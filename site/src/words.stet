@@ -15,7 +15,9 @@ const side_bearing = 2
 const letter_gap = 3
 
 pub type Width = Int where 0 <= it <= far
-pub data Word { text: Text, width: Width }
+
+// If `is_rest`, it's the rest of a word that was broken at the end of the line above.
+pub data Word { text: Text, width: Width, is_rest: Bool = false }
 
 // A glyph or an accent, and how far it is from the left of its word.
 pub data Letter { x: F64, strokes: Text }
@@ -23,9 +25,7 @@ pub data Letter { x: F64, strokes: Text }
 pub fn words_in(text: Str) -> List<Word> {
   // Each character but the separators is there once, in order, and words start where they should.
   claim spelled_out(result) == marked(text.chars.list(), text.chars.list().size)
-  claim every word in result {
-    not word.text.is_empty() and word.width == width_of(word.text)
-  }
+  claim every word in result { not word.text.is_empty() and is_measured(word) }
 
   chars = text.chars.list()
   var words = List<Word>(), run = ""
@@ -45,10 +45,19 @@ pub fn words_in(text: Str) -> List<Word> {
   words
 }
 
-// No text has this byte, so two lists of words that are spelled out alike are the same.
+// No text has this byte, so two lists that are spelled out alike have the same words, wherever
+// those are broken.
 const word_mark: u8 = 0xff
 
-spec fn spelled_out(words: [Word]) -> [u8] { words.flat_map(word => [word_mark] + word.text.bytes) }
+pub spec fn spelled(text: Str, is_rest: Bool) -> [u8] {
+  (if is_rest { [] } else { [word_mark] }) + text.bytes
+}
+
+pub spec fn spelled_out(words: [Word]) -> [u8] {
+  words.flat_map(word => spelled(word.text, word.is_rest))
+}
+
+pub spec fn is_measured(word: Word) -> Bool { word.width == width_of(word.text) }
 
 // The first `count` characters without their separators, and with a mark where each word starts.
 spec fn marked(chars: [Char], count: Int) -> [u8] {
@@ -70,11 +79,33 @@ fn is_separator(c: Char) -> Bool {
 // Chinese and Japanese have no spaces, and a line may break before any of their characters.
 fn may_break_before(c: Char) -> Bool { unicode.script(c) is :han | :hiragana | :katakana }
 
-fn measured(take text: Text) -> Word { Word { width: width_of(text), text } }
+pub fn measured(take text: Text, is_rest: Bool = false) -> Word {
+  Word { width: width_of(text), text, is_rest }
+}
 
-fn width_of(word: Str) -> Width {
-  if hand_lettered(word) is some((_, width)) { return width }
-  min(unicode.display_width(word) * 6 + unicode.grapheme_count(word) * 3 + side_bearing, far)
+fn width_of(word: Str) -> Width { min(Measure.of(word).width(), far) }
+
+// What some letters add to a word's width: in the page's hand, if it has them all, and in the
+// device's type. The line breaker adds these up, where it would take too long to measure afresh.
+pub data Measure { by_hand: Int? = 0, in_type: Int = 0 }
+
+// The part of a hand-lettered word's width that isn't any letter's.
+const hand_margins = 2 * side_bearing - letter_gap
+
+pub fn Measure.of(text: Str) -> Measure {
+  Measure {
+    by_hand: hand_lettered(text).map(((_, width)) => width - hand_margins),
+    in_type: unicode.display_width(text) * 6 + unicode.grapheme_count(text) * 3,
+  }
+}
+
+pub fn Measure.plus(self, other: Measure) -> Measure {
+  by_hand: Int? = if (@by_hand, other.by_hand) is (some(a), some(b)) { a + b } else { none }
+  Measure { by_hand, in_type: @in_type + other.in_type }
+}
+
+pub fn Measure.width(self) -> Int {
+  if @by_hand is some(letters) { letters + hand_margins } else { @in_type + side_bearing }
 }
 
 // The strokes for a word, and its width. It's none if the alphabet lacks one of its characters, or
