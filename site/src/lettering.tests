@@ -155,3 +155,9 @@ test "the sample has room for it in a fifth balloon" with test_tabs {
   tab.paste("Words of line 5", tirade)
   expect tab.value("Words of line 5") == tirade and tab.count(css(".toast")) == 0
 }
+
+test "300 W's are broken over several lines, and are readable" with test_tabs {
+  tab = tab_saying("W".repeat(300))
+  lines = inked_words(tab, 1)
+  expect lines.size > 1 and lines.join("") == "W".repeat(300) and letter_size(tab) >= 15
+}
