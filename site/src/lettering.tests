@@ -1,5 +1,7 @@
 import test_tabs { BrowserTab, css, open_tab }
+import unicode
 import ./hands { Hand }
+import ./panel { most_characters }
 import ./tabs { blank_panel, draw, inked_words }
 
 const small = Radii { across: 1100, down: 600 }
@@ -114,6 +116,62 @@ test "a run that may break takes about the room that it would with spaces" (
   joined = fitted("{stem.text}{joint.text}".repeat(12) + "end")
   spaced = fitted("{stem.text}{joint.text} ".repeat(12) + "end")
   expect joined.radii.across <= spaced.radii.across and joined.size >= spaced.size
+}
+
+table Letter | text: Str {
+  wide       | "W"
+  narrow     | "i"
+  accented   | "e\u{301}"
+  stacked    | "a\u{302}\u{301}"
+  thai       | "ที่"
+  joined     | "👩\u{200d}🌾"
+  figure     | "7"
+  mark       | "!"
+}
+
+type RunLength = Int where 1 <= it <= 150
+type Runs = List<(Letter, RunLength)> where it.size <= 5
+
+test "any run of letters is readable, and is broken only between them, with nothing added" (
+  runs: Runs,
+  shape: Shape,
+  temper: Temper,
+) {
+  set_time_limit(2m)
+  var text = ""
+  for (letter, length) in runs {
+    run = letter.text.repeat(length) + if length % 3 == 0 { "" } else { " " }
+    if (text + run).char_count() <= most_characters { text.add(run) }
+  }
+
+  lettering = fit(text, shape, small, temper) else panic("it didn't fit")
+  expect lettering.size >= readable_size
+  expect lettering.words.flat_map(word => graphemes_of(word.text))
+    == graphemes_of(text).filter(letter => letter != " ")
+}
+
+fn graphemes_of(text: Str) -> List<Text> {
+  var graphemes = List<Text>()
+  for grapheme in unicode.graphemes(text) { graphemes.push(grapheme) }
+  graphemes
+}
+
+test "a word that the largest balloon can hold isn't broken, even beside one that is" (
+  length: RunLength,
+  temper: Temper,
+) {
+  word = "a".repeat(length)
+  sides = sides_of(outline_of(Shape {}, largest, temper))
+  is_held = arrange(pieces_of(words_in(word)), readable_size, sides) is not none
+  expect (fitted(word, temper: temper).words.size == 1) == is_held
+  if length <= 50 {
+    expect fitted("{word} {"W".repeat(120)}", temper: temper).words[0].text == word
+  }
+}
+
+test "words that fit the largest balloon one at a time, but not together, break before they shrink" {
+  lettering = fitted("{"W".repeat(51)} ".repeat(5) + "neighborliness")
+  expect lettering.size >= readable_size and lettering.words.last()?.text == "neighborliness"
 }
 
 // Mrs. Quince says it in a loop of 200 by 120.
