@@ -1,10 +1,10 @@
-// Fits words to a balloon. The letters give way a little, then the balloon grows, and only when it
-// can grow no more do the letters go below the readable size.
+// Fits words to a balloon. The letters give way a little, then the balloon grows, and only when
+// neither that nor breaking a word will do, do the letters go below the readable size.
 import ./direction { directions_of, in_script_order, is_in_reading_order }
 import ./geometry { Point, Rect }
 import ./lines { LetterSize, Setting, arrange, is_in_room, is_well_broken }
 import ./outline { outline_of }
-import ./pieces { Piece, pieces_of, spelling_of }
+import ./pieces { Piece, broken_up, pieces_of, spelling_of }
 import ./room { sides_of }
 import ./shape { Radii, Shape, largest }
 import ./temper { Temper }
@@ -37,14 +37,16 @@ pub spec fn Lettering.is_for(self, text: Str, shape: Shape, drawn: Radii, temper
     // A balloon is never smaller than it was drawn.
     and @radii.across >= drawn.across
     and @radii.down >= drawn.down
-    // Words are never too small to read if the largest balloon would hold them at the readable
-    // size.
-    and (@size >= readable_size
-      or arrange(
-        pieces_of(words_in(text)),
-        readable_size,
-        sides_of(outline_of(shape, largest, temper)),
-      ) is none)
+    and (@size >= readable_size or is_past_help(text, shape, temper))
+}
+
+// The largest balloon won't hold it at the readable size, whether its words are whole or broken
+// between any letters.
+spec fn is_past_help(text: Str, shape: Shape, temper: Temper) -> Bool {
+  whole = pieces_of(words_in(text))
+  room = sides_of(outline_of(shape, largest, temper))
+  arrange(whole, readable_size, room) is none
+    and arrange(broken_up(whole, 0), readable_size, room) is none
 }
 
 // It's none if the words won't go in the largest balloon at any size.
@@ -53,20 +55,14 @@ pub fn fit(text: Str, shape: Shape, drawn: Radii, temper: Temper) -> Lettering? 
 
   // Words that fit the loop as it was drawn don't change its size.
   claim if result is some(fitted) and fitted.radii != drawn {
-    arrange(
-      pieces_of(words_in(text)),
-      temper.least_size,
-      sides_of(outline_of(shape, drawn, temper)),
-    ) is none
+    sides = sides_of(outline_of(shape, drawn, temper))
+    arrange(pieces_for(text, shape, temper), temper.least_size, sides) is none
   }
 
   // Nothing is refused that the largest balloon would hold at the readable size.
-  claim if result is none {
-    arrange(pieces_of(words_in(text)), readable_size, sides_of(outline_of(shape, largest, temper)))
-      is none
-  }
+  claim if result is none { is_past_help(text, shape, temper) }
 
-  pieces = pieces_of(words_in(text))
+  pieces = pieces_for(text, shape, temper)
   for size in reverse temper.least_size..=temper.best_size {
     if attempt(pieces, size, shape, drawn, temper) is some(fitted) { return fitted }
   }
@@ -82,6 +78,42 @@ pub fn fit(text: Str, shape: Shape, drawn: Radii, temper: Temper) -> Lettering? 
   }
 
   none
+}
+
+// A word may break between its letters only if the largest balloon is too narrow for it at the
+// readable size, on the line where it falls. The widest give way first.
+fn pieces_for(text: Str, shape: Shape, temper: Temper) -> List<Piece> {
+  claim spelling_of(result) == spelled_out(words_in(text))
+
+  spec sides = sides_of(outline_of(shape, largest, temper))
+  claim arrange(result, readable_size, sides) is not none or is_past_help(text, shape, temper)
+
+  // No word is broken if they all fit whole.
+  claim if arrange(pieces_of(words_in(text)), readable_size, sides) is not none {
+    identical(result, pieces_of(words_in(text)))
+  }
+
+  room = sides_of(outline_of(shape, largest, temper))
+  whole = pieces_of(words_in(text))
+  if is_readable_in(whole, room) { return whole }
+
+  letters = broken_up(whole, 0)
+  if not is_readable_in(letters, room) {
+    // They'll have to shrink anyway, so only a word that fits on no line is broken.
+    too_wide = whole.filter(piece => not is_readable_in([piece], room))
+    return broken_up(whole, too_wide.map(piece => piece.measure.width()).min() else return whole)
+  }
+
+  for width in Set.of(whole.map(piece => piece.measure.width()).sorted().reversed()) {
+    broken = broken_up(whole, width)
+    if is_readable_in(broken, room) { return broken }
+  }
+
+  letters
+}
+
+fn is_readable_in(pieces: [Piece], sides: [Rect]) -> Bool {
+  arrange(pieces, readable_size, sides) is not none
 }
 
 // The steps start small, so that a balloon creeps outward as its words are typed.

@@ -28,11 +28,13 @@ test "as words are added the letters give way, and then the balloon grows instea
   expect small.across < previous.radii.across < largest.across
 }
 
-test "only a word that's too long for the largest balloon goes below the readable size" {
+test "only more letters than the largest balloon holds go below the readable size" {
   expect fitted("a".repeat(60)).size == 16 and fitted("a".repeat(60)).radii != largest
+  expect fitted("a".repeat(100)).size == 16 and fitted("a".repeat(100)).radii != largest
 
-  // This is 1,001 units long, and the largest balloon has about 10,300 dots for it.
-  expect fitted("a".repeat(100)).size == 10 and fitted("a".repeat(100)).radii == largest
+  // Each of these is lettered as FFL.
+  crammed = fitted("Oh " + "ﬄ".repeat(297))
+  expect crammed.size == 14 and crammed.radii == largest and crammed.words[0].text == "Oh"
 }
 
 test "a long speech is readable in a balloon of any shape" (

@@ -77,7 +77,7 @@ test "reordering the script changes which line is the retort" {
 test "letters that had to shrink are noted" {
   tab = blank_panel()
   tab.click("Add a ready-made speech balloon")
-  tab.paste("Words of line 1", "a".repeat(100))
+  tab.paste("Words of line 1", "ﬄ".repeat(300))
   expect tab.texts(css(".note"))
     == ["Balloon 1 can't grow any more, so its letters are hard to read."]
 }

@@ -44,6 +44,34 @@ fn is_joint(marks: Str) -> Bool {
     or (marks.size >= 3 and marks.chars.all(c => c == '.'))
 }
 
+// Each piece that's at least this wide is cut into its letters, which keep their accents.
+pub fn broken_up(pieces: [Piece], least_width: Int) -> List<Piece> {
+  claim spelling_of(result) == spelling_of(pieces)
+
+  var broken = List<Piece>()
+  for at, piece in pieces {
+    invariant spelling_of(broken) == spelling_of(pieces[..at])
+
+    if piece.measure.width() < least_width {
+      broken.push(piece)
+    } else {
+      broken.append(cut(piece.text, piece.is_rest, places_between_letters(piece.text)))
+    }
+  }
+
+  broken
+}
+
+fn places_between_letters(word: Str) -> List<Int> {
+  var places = List<Int>(), at = 0
+  for grapheme in unicode.graphemes(word) {
+    if at > 0 { places.push(at) }
+    at += grapheme.size
+  }
+
+  places
+}
+
 fn cut(text: Str, is_rest: Bool, places: [Int]) -> List<Piece> {
   claim spelling_of(result) == spelled(text, is_rest)
 

@@ -141,7 +141,7 @@ test "where no room can be made, the page says so, and every line and balloon st
   tab = open_tab("/")
   tab.click("Add a ready-made speech balloon")
   (places, before) = (List.filled_by(5, i => place_of(tab, i + 1)), script_of(tab))
-  tab.paste("Words of line 5", "a".repeat(100))
+  tab.paste("Words of line 5", "ﬄ".repeat(300))
   expect tab.has_text(css(".toast"), "There's no room for that")
   expect List.filled_by(5, i => place_of(tab, i + 1)) == places and script_of(tab) == before
 }
