@@ -221,3 +221,9 @@ test "300 W's are broken over several lines, and are readable" with test_tabs {
   lines = inked_words(tab, 1)
   expect lines.size > 1 and lines.join("") == "W".repeat(300) and letter_size(tab) >= 15
 }
+
+test "a balloon grows sideways for one wide word" with test_tabs {
+  word = "N" + "o".repeat(29) + "!"
+  tab = tab_saying(word)
+  expect inked_words(tab, 1) == [word] and balloon_size(tab).1 < 160.0
+}
