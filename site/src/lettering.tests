@@ -176,6 +176,31 @@ test "words that fit the largest balloon one at a time, but not together, break 
   expect lettering.size >= readable_size and lettering.words.last()?.text == "neighborliness"
 }
 
+type Few = Int where 0 <= it <= 2
+type WideLength = Int where 15 <= it <= 45
+
+test "a wide word leaves a balloon as tall as it was drawn, if that has room for the lines" (
+  before: Few,
+  length: WideLength,
+  after: Few,
+  temper: Temper,
+) {
+  word = "o".repeat(length)
+  lettering = fitted("oh ".repeat(before) + word + " no".repeat(after), temper: temper)
+  expect lettering.radii.down == small.down and lettering.words[before].text == word
+
+  // Nor is it much wider than the word.
+  expect lettering.radii.across * 2 < lettering.boxes[before].width() * 3 / 2
+}
+
+test "and if it hasn't, the balloon is no taller than its lines need" (length: WideLength) {
+  flat = Radii { across: 1500, down: 300 }
+  text = "Well, I never! " + "o".repeat(length + 10) + " to you, madam"
+  lettering = fit(text, Shape {}, flat, :speech) else panic("it didn't fit")
+  lines_height = lettering.boxes[lettering.boxes.size - 1].bottom - lettering.boxes[0].top
+  expect lettering.radii.down == flat.down or lettering.radii.down < lines_height
+}
+
 // Mrs. Quince says it in a loop of 200 by 120.
 fn tab_saying(text: Str) -> BrowserTab {
   tab = blank_panel()
