@@ -44,7 +44,7 @@ pub spec fn Lettering.is_for(self, text: Str, shape: Shape, drawn: Radii, temper
 // between any letters.
 spec fn is_past_help(text: Str, shape: Shape, temper: Temper) -> Bool {
   whole = pieces_of(words_in(text))
-  room = sides_of(outline_of(shape, largest, temper))
+  room = sides_for(shape, largest, temper)
   arrange(whole, readable_size, room) is none
     and arrange(broken_up(whole, 0), readable_size, room) is none
 }
@@ -55,7 +55,7 @@ pub fn fit(text: Str, shape: Shape, drawn: Radii, temper: Temper) -> Lettering? 
 
   // Words that fit the loop as it was drawn don't change its size.
   claim if result is some(fitted) and fitted.radii != drawn {
-    sides = sides_of(outline_of(shape, drawn, temper))
+    sides = sides_for(shape, drawn, temper)
     arrange(pieces_for(text, shape, temper), temper.least_size, sides) is none
   }
 
@@ -66,6 +66,8 @@ pub fn fit(text: Str, shape: Shape, drawn: Radii, temper: Temper) -> Lettering? 
   for size in reverse temper.least_size..=temper.best_size {
     if attempt(pieces, size, shape, drawn, temper) is some(fitted) { return fitted }
   }
+
+  if widened(pieces, shape, drawn, temper) is some(fitted) { return fitted }
 
   for step in 1..=growth_steps {
     if attempt(pieces, temper.least_size, shape, grown(drawn, step), temper) is some(fitted) {
@@ -85,7 +87,7 @@ pub fn fit(text: Str, shape: Shape, drawn: Radii, temper: Temper) -> Lettering? 
 fn pieces_for(text: Str, shape: Shape, temper: Temper) -> List<Piece> {
   claim spelling_of(result) == spelled_out(words_in(text))
 
-  spec sides = sides_of(outline_of(shape, largest, temper))
+  spec sides = sides_for(shape, largest, temper)
   claim arrange(result, readable_size, sides) is not none or is_past_help(text, shape, temper)
 
   // No word is broken if they all fit whole.
@@ -93,27 +95,76 @@ fn pieces_for(text: Str, shape: Shape, temper: Temper) -> List<Piece> {
     identical(result, pieces_of(words_in(text)))
   }
 
-  room = sides_of(outline_of(shape, largest, temper))
+  room = sides_for(shape, largest, temper)
   whole = pieces_of(words_in(text))
-  if is_readable_in(whole, room) { return whole }
+  if holds(whole, readable_size, room) { return whole }
 
   letters = broken_up(whole, 0)
-  if not is_readable_in(letters, room) {
+  if not holds(letters, readable_size, room) {
     // They'll have to shrink anyway, so only a word that fits on no line is broken.
-    too_wide = whole.filter(piece => not is_readable_in([piece], room))
+    too_wide = whole.filter(piece => not holds([piece], readable_size, room))
     return broken_up(whole, too_wide.map(piece => piece.measure.width()).min() else return whole)
   }
 
   for width in Set.of(whole.map(piece => piece.measure.width()).sorted().reversed()) {
     broken = broken_up(whole, width)
-    if is_readable_in(broken, room) { return broken }
+    if holds(broken, readable_size, room) { return broken }
   }
 
   letters
 }
 
-fn is_readable_in(pieces: [Piece], sides: [Rect]) -> Bool {
-  arrange(pieces, readable_size, sides) is not none
+fn sides_for(shape: Shape, radii: Radii, temper: Temper) -> List<Rect> {
+  sides_of(outline_of(shape, radii, temper))
+}
+
+fn holds(pieces: [Piece], size: LetterSize, sides: [Rect]) -> Bool {
+  arrange(pieces, size, sides) is not none
+}
+
+// Grows the balloon sideways if one wide word is all that doesn't fit, and makes it taller only if
+// that's not enough.
+fn widened(pieces: [Piece], shape: Shape, drawn: Radii, temper: Temper) -> Lettering? {
+  at = try List.filled_by(pieces.size, i => i).max_by(i => pieces[i].measure.width())
+  word = [pieces[at]]
+  start = try room_for_all_but(word, pieces[..at] + pieces[at + 1..], shape, drawn, temper)
+
+  // If the word is too wide even for the widest balloon, its letters give way as in the largest.
+  widest = sides_for(shape, Radii { ..start, across: largest.across }, temper)
+  var size: LetterSize = temper.least_size
+  while size > readable_size and not holds(word, size, widest) { size -= 1 }
+
+  steps = List.filled_by(growth_steps + 1, step => grown(start, step))
+  down = try steps.first_where(
+    step => holds(pieces, size, sides_for(shape, Radii { ..step, across: largest.across }, temper))
+  )?.down
+
+  for step in steps {
+    if attempt(pieces, size, shape, Radii { ..step, down }, temper) is some(fitted) {
+      return fitted
+    }
+  }
+
+  none
+}
+
+// The size that a balloon would grow to for `others`. It's none if that would hold `word` too.
+fn room_for_all_but(
+  word: [Piece],
+  others: [Piece],
+  shape: Shape,
+  drawn: Radii,
+  temper: Temper,
+) -> Radii? {
+  claim if result is some(radii) { radii.across >= drawn.across and radii.down >= drawn.down }
+
+  for step in 0..=growth_steps {
+    sides = sides_for(shape, grown(drawn, step), temper)
+    if holds(word, temper.least_size, sides) { break }
+    if holds(others, temper.least_size, sides) { return grown(drawn, step) }
+  }
+
+  none
 }
 
 // The steps start small, so that a balloon creeps outward as its words are typed.

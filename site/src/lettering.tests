@@ -187,18 +187,29 @@ test "a wide word leaves a balloon as tall as it was drawn, if that has room for
 ) {
   word = "o".repeat(length)
   lettering = fitted("oh ".repeat(before) + word + " no".repeat(after), temper: temper)
-  expect lettering.radii.down == small.down and lettering.words[before].text == word
+  widest = sides_for(Shape {}, Radii { ..small, across: largest.across }, temper)
+  expect (lettering.radii.down == small.down)
+    == holds(pieces_of(lettering.words), lettering.size, widest)
+  expect lettering.words[before].text == word
 
-  // Nor is it much wider than the word.
-  expect lettering.radii.across * 2 < lettering.boxes[before].width() * 3 / 2
+  // Nor is it much wider than its lines.
+  (left, right) =
+    (lettering.boxes.map(it => it.left).min(), lettering.boxes.map(it => it.right).max())
+  expect lettering.radii.across * 2 < ((right else 0) - (left else 0)) * 3 / 2
 }
 
-test "and if it hasn't, the balloon is no taller than its lines need" (length: WideLength) {
+test "in a loop that's too small for the other words, it's as tall as they make it, if that will do" (
+  length: WideLength,
+) {
   flat = Radii { across: 1500, down: 300 }
-  text = "Well, I never! " + "o".repeat(length + 10) + " to you, madam"
+  (opening, ending) = ("Well, I never!", "to you, madam")
+  without = fit("{opening} {ending}", Shape {}, flat, :speech) else panic("it didn't fit")
+  text = "{opening} {"o".repeat(length + 10)} {ending}"
   lettering = fit(text, Shape {}, flat, :speech) else panic("it didn't fit")
-  lines_height = lettering.boxes[lettering.boxes.size - 1].bottom - lettering.boxes[0].top
-  expect lettering.radii.down == flat.down or lettering.radii.down < lines_height
+  widest = sides_for(Shape {}, Radii { ..without.radii, across: largest.across }, :speech)
+  expect without.radii.down > flat.down
+  expect (lettering.radii.down == without.radii.down)
+    == holds(pieces_of(lettering.words), lettering.size, widest)
 }
 
 // Mrs. Quince says it in a loop of 200 by 120.

@@ -129,9 +129,9 @@ test "making room keeps the rest of the script, and one Undo puts everything bac
   places = List.filled_by(4, i => place_of(tab, i + 1))
   before = script_of(tab)
   tab.click("Add a ready-made speech balloon")
-  tab.paste("Words of line 5", "a".repeat(40))
+  tab.paste("Words of line 5", "a".repeat(200))
   expect List.filled_by(4, i => place_of(tab, i + 1)) != places
-  expect script_of(tab) == before + [("a".repeat(40), "quince", "speech")]
+  expect script_of(tab) == before + [("a".repeat(200), "quince", "speech")]
   tab.click("Undo")
   expect List.filled_by(4, i => place_of(tab, i + 1)) == places
   expect script_of(tab) == before + [("", "quince", "speech")]
