@@ -5,6 +5,10 @@ import ./words { Measure, Word, is_measured, measured, spelled, spelled_out }
 // If `is_rest`, it goes on from the piece before it, with no space between them.
 pub data Piece { text: Text, is_rest: Bool, measure: Measure }
 
+fn Piece.new(text: Str, is_rest: Bool) -> Piece {
+  Piece { text, is_rest, measure: Measure.of(text) }
+}
+
 pub spec fn spelling_of(pieces: [Piece]) -> [u8] {
   pieces.flat_map(piece => spelled(piece.text, piece.is_rest))
 }
@@ -75,15 +79,16 @@ fn places_between_letters(word: Str) -> List<Int> {
 fn cut(text: Str, is_rest: Bool, places: [Int]) -> List<Piece> {
   claim spelling_of(result) == spelled(text, is_rest)
 
-  var pieces = List<Piece>(), from = 0
-  for to in places + [text.size] {
-    invariant spelling_of(pieces) == if from == 0 { [] } else { spelled(text[..from], is_rest) }
+  var pieces = List<Piece>(), from = 0, follows = is_rest
+  for to in places {
+    invariant 0 <= from <= text.size
+    invariant spelling_of(pieces) + spelled(text[from..], follows) == spelled(text, is_rest)
 
-    part = text[from..to]
-    pieces.push(Piece { text: part, is_rest: is_rest or from > 0, measure: Measure.of(part) })
-    from = to
+    pieces.push(Piece(text[from..to], follows))
+    (from, follows) = (to, true)
   }
 
+  pieces.push(Piece(text[from..], follows))
   pieces
 }
 
@@ -92,14 +97,21 @@ pub fn joined(pieces: [Piece]) -> List<Word> {
   claim spelled_out(result) == spelling_of(pieces)
   claim every i, word in result { is_measured(word) and (i == 0 or not word.is_rest) }
 
-  var runs = List<Word>()
-  for piece in pieces {
-    if piece.is_rest and not runs.is_empty() {
-      runs[runs.size - 1].text.add(piece.text)
-    } else {
-      runs.push(Word { text: piece.text, width: 0, is_rest: piece.is_rest })
+  first = pieces.first() else return []
+  var words = List<Word>(), run = first.text, is_rest = first.is_rest
+  for at in 1..pieces.size {
+    invariant spelled_out(words) + spelled(run, is_rest) == spelling_of(pieces[..at])
+    invariant words.is_empty() or not is_rest
+    invariant every i, word in words { is_measured(word) and (i == 0 or not word.is_rest) }
+
+    if not pieces[at].is_rest {
+      words.push(measured(replace(edit run, ""), is_rest: is_rest))
+      is_rest = false
     }
+
+    run.add(pieces[at].text)
   }
 
-  runs.map(run => measured(run.text, is_rest: run.is_rest))
+  words.push(measured(run, is_rest: is_rest))
+  words
 }
