@@ -96,6 +96,30 @@ test "a saved line that doesn't fit is quoted until she closes that, and the oth
   expect tab.count(css(".toast")) == 0
 }
 
+// The page saved this full panel before lines broke at dashes, and while balloons grew both ways.
+const older_lines = [
+  ("You good-for-nothing—lily-livered—turnip-headed…neighbor!", "quince", 5000, 1633),
+  ("Nooooooooooooooooooooooooooooo!", "bramble", 5299, 4388),
+  ("Half ½HEH and a €5 £5 «bill», sir, no more", "quince", 5457, 6384),
+  ("«WOW»", "bramble", 7593, 5343),
+  ("Least said", "quince", 3859, 6329),
+]
+
+test "a panel that was saved with the older lettering opens whole" with test_tabs {
+  lines = older_lines.map(
+    ((text, speaker, x, y)) => json.fill(
+      `{"id":1,"text":?,"speaker":?,"temper":"speech","shape":{"ripples":[]},"drawn":{"across":1000,"down":600},"spot":{"x":?,"y":?}}`,
+      text,
+      speaker,
+      x,
+      y,
+    )
+  )
+  tab = tab_with_saved("\{\"lines\":[{lines.join(",")}]}")
+  expect balloon_count(tab) == 5 and tab.count(css(".toast")) == 0
+  for i, (text, _, _, _) in older_lines { expect tab.value("Words of line {i + 1}") == text }
+}
+
 // Each is made by swapping one piece of a saved line's text for another.
 table Damage | from: Str       | to: Str                | is_fatal: Bool {
   nothing    | "says"          | "says"                 | false
