@@ -65,17 +65,18 @@ pub fn read_saved(text: Str) -> SavedPanel? {
   if json.try_decode<SavedPanel>(text) is some(saved) { saved } else { salvaged(text) }
 }
 
+data UnreadLines is Json { lines: List<json.RawJson> }
+data Wording is Json { text: Text }
+
 // It reads a line at a time, so that a damaged line costs only itself.
 fn salvaged(text: Str) -> SavedPanel? {
-  whole = json.parse(text) catch _ { return none }
   var saved = SavedPanel { lines: [] }
-  for item in try whole.at("lines").as_list() {
-    line = item.decode<Line>() catch _ {
-      saved.damaged.push(item.at("text").text() catch _ { item.json() })
-      continue
+  for item in try json.try_decode<UnreadLines>(text)?.lines {
+    if json.try_decode<Line>(item.text()) is some(line) {
+      saved.lines.push(line)
+    } else {
+      saved.damaged.push(json.try_decode<Wording>(item.text())?.text else item.text())
     }
-
-    saved.lines.push(line)
   }
 
   saved
