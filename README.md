@@ -24,54 +24,53 @@ The page is written in Stet, whose pages are experimental. It has been tried onl
     stet prove --thorough            # proves the claims
     stet test --thorough --scripts   # runs the tests, some of them in Chromium
 
-## Questions for the owner
+The scripts in test/ need Python 3. They drive Chromium themselves, to give it a pen and to measure
+ink, which a page test can't.
 
-The brief doesn't settle these. Each says what the page does today, and then what it could do.
+## Limits
 
-1. **Should a line ever be refused?** One of over 300 characters is, and so is one that no room is
-   found for, each with a message. A long word makes its balloon taller as well as wider, so 50
-   letters in a row are refused in a fifth balloon on the sample. It could grow only sideways, and
-   the page could try more ways to rearrange the others.
-2. **May a line break inside a run with no spaces?** Today only Chinese and Japanese do. So some 70
-   letters joined by dashes, or a long sentence of Thai, go below the readable size. A line could
-   break at a dash, or anywhere as a last resort.
-3. **How large may a balloon be?** At most 1060 by 370 pixels of the panel's 1200 by 800, so a
-   taller loop is squashed, and letters shrink while a little sky is left. The frame could be the
-   limit.
-4. **Is the readable size meant for the saved picture?** It's taken to be. On a phone's screen those
-   capitals are under 5 pixels tall. The device's type is also about 7% shorter than the page's own
-   lettering, and is squeezed or stretched to its box. Either could have a larger minimum.
-5. **Is one panel enough?** Every tab shares it, and after "New panel" the old one lasts only as
-   long as Undo does, which a reload or another tab's change ends. A browser that crashes may lose
-   its last minute of saves. The page could keep earlier panels.
-6. **Should the keyboard do all that a pointer can?** It can't choose a balloon's size or shape, or
-   move one past a balloon that spans the sky. Keys could be added for both.
+Sizes are in pixels of the 1200 by 800 panel.
+
+- A line is refused, with a message, if it has over 300 characters or no room is found for it.
+- The largest balloon is 1060 by 370, so a taller loop is squashed. Letters that won't go in it at
+  the readable size shrink, and a note says so.
+- The readable size is meant for the saved picture. On a phone's screen those capitals are under 5
+  pixels tall.
+- There's one panel, which every tab shares. After "New panel" the old one lasts only as long as
+  Undo does, which a reload or another tab's change ends. A browser that crashes may lose its last
+  minute of saves.
+- The keyboard can't size or shape a balloon, or move one past a balloon that spans the sky.
 
 ## The rules
 
 The first three are the brief's, and what's proved of them holds for any panel, however it was made.
 
-**Every typed word appears once, in order, inside its balloon.**
+**Every typed word appears once, in order, inside its balloon,** wherever its lines break.
 - Proved: a balloon's words are its line's text, with every character once and in order, less the
-  separators. They're split at those, and before a Chinese or Japanese character, and nowhere else.
-- Proved: each word has just one box, of its measured size, that can be reached from the balloon's
-  middle without meeting the outline. A later word is on a lower line, or further along the same
-  one, which for Hebrew and Arabic is to the left. The page is given these same boxes to ink.
+  separators, and with nothing added. They're split at those, and before a Chinese or Japanese
+  character. If a word is split anywhere else, the rest of it starts a new line.
+- Proved: each word, or each part of a broken one, has just one box, of its measured size, that can
+  be reached from the balloon's middle without meeting the outline. A later word is on a lower line,
+  or further along the same one, which for Hebrew and Arabic is to the left. The page is given these
+  same boxes to ink.
 - Proved: no word's box lies over another balloon's, and no box or outline leaves the frame or
   reaches onto a face.
-- Only tested: which characters are separators (spaces, line breaks and control characters), which
-  way a word reads, measuring it, that an outline goes round its middle, and inking each word in its
-  box. In slanted letters, the accent on an I may overhang its box by a tenth of a capital's height,
-  and the accents and descenders of the device's type by nearly a fifth.
+- Only tested: which characters are separators (spaces, line breaks and control characters), where
+  in a word a line may break, that a letter keeps its accents, which way a word reads, measuring it,
+  that an outline goes round its middle, and inking each word in its box. In slanted letters, the
+  accent on an I may overhang its box by a tenth of a capital's height, and the accents and
+  descenders of the device's type by nearly a fifth.
 
 **A balloon grows before its text shrinks below the readable size,** which is capitals 15 pixels
 tall in a panel that's 1200 wide.
 - Proved: a balloon's outline comes from its own line's loop and temper, and is never smaller than
   the size that was taken from the loop. Its letters are below the readable size only if it's of the
-  largest size, and the line breaker couldn't fit them in that at the readable size.
-- Only tested: that the line breaker finds a fit when there's a reasonable one, that a balloon grows
-  a little at a time, that the largest spans the sky, and that the readable size is inked 15 pixels
-  tall. The device's type is measured too, in the one font that Chromium chooses where the tests run.
+  largest size, and the line breaker couldn't fit them in that at the readable size, either with
+  its words whole or with leave to break them between any letters.
+- Only tested: that the line breaker finds a fit when there's a reasonable one, which words are
+  broken, that a balloon grows a little at a time, and sideways for one wide word, that the largest
+  spans the sky, and that the readable size is inked 15 pixels tall. The device's type is measured
+  too, but only in the font that Chromium chooses where the tests run.
 
 **Balloons merge only when their tails point to the same speaker.**
 - Proved: two balloons are apart unless both have the same speaker, and both or neither are
@@ -100,7 +99,7 @@ can be found in what was saved, the sample opens, and the message quotes all tha
   and loop, or has its words in the list that the message is given.
 - Proved: lines that this version of the page saved are never left out. Each comes back with its
   balloon where it was and lettered as it was. An older version's are lettered afresh, so a balloon
-  may change size, and the others may move to make room.
+  may change size and the others may move to make room. In a packed panel, one may be left out.
 - Only tested: the lines' trip through JSON and the browser's storage, finding the words of a
   damaged line, and showing the message.
 
@@ -114,7 +113,8 @@ can be found in what was saved, the sample opens, and the message quotes all tha
   warning is left about two lines that were in order before.
 - Only tested: that a route is found wherever there's a way 60 pixels wide, that a tail with none
   goes behind the other balloons, which balloon gets which number, and that "Fix it" always finds a
-  way with up to four balloons of 350 by 200 or less. Whether a reader would agree with the numbers is a judgment.
+  way with up to four balloons of 350 by 200 or less. Whether a reader would agree with the numbers
+  is a judgment.
 
 The proofs cover calls that return, so they don't rule out a panic, and they stop at the values that
 the views are given. inking.tests compares what's drawn with those values. Reading a stroke's
@@ -126,7 +126,7 @@ two of phone.
 - A retort is any line that comes after one of the other neighbor's in the script.
 - A thought doesn't merge with spoken words, and a balloon with no tail merges with nothing.
 - A balloon stands aside from any that it can't merge with. If it has nowhere to go, the others make
-  room. If they can't, the change is refused with a message, as is a line of over 300 characters.
+  room. If they can't, the change is refused.
 - A loop that's larger than the sky, or too small for a word, is brought within those limits.
 - If no way round is found for a tail, a note says so and it's drawn behind the other balloons.
   Tails may cross each other.
@@ -134,9 +134,16 @@ two of phone.
   stages the balloons afresh, in whichever of a few ways moves them least, and that mends every
   mix-up. Either is one step of Undo. With over four balloons, or one of over 350 by 200, it may say
   that it can't.
+- A line may break after a hyphen, dash or ellipsis that stands between letters, but not after the
+  non-breaking hyphen, or between figures.
+- If one wide word is all that doesn't fit, the balloon grows sideways, and gets taller only as its
+  lines need. For two such words, it grows both ways until it holds the narrower.
+- A word that's too wide for the largest balloon at the readable size breaks between its letters,
+  with no hyphen. That's judged on the line where it falls, so if several long words would each fit
+  alone but not together, the widest break too, and no letter has to shrink.
 - Words are lettered in capitals, in the page's own stroke alphabet, so they measure the same on
   every device. A word with any other character, or with two accents on a letter, is set in the
-  device's type, fitted to its box.
+  device's type, squeezed or stretched to the width of its box.
 - Each word reads the way of its first letter. A bracket that stands alone isn't turned round in a
   line that's read from the right.
 - A run of typing is one step of Undo, and so is a run of erasing. Undo keeps 500 steps.

@@ -248,7 +248,7 @@ test "a run of words joined by dashes breaks at them, in a modest balloon" with 
 test "the sample has room for it in a fifth balloon" with test_tabs {
   tab = open_tab("/")
   tab.click("Add a ready-made speech balloon")
-  tab.paste("Words of line 5", tirade)
+  tab.type("Words of line 5", tirade)
   expect tab.value("Words of line 5") == tirade and tab.count(css(".toast")) == 0
 }
 
