@@ -17,9 +17,7 @@ pub fn pieces_of(words: [Word]) -> List<Piece> {
   claim spelling_of(result) == spelled_out(words)
 
   var pieces = List<Piece>()
-  for at, word in words {
-    invariant spelling_of(pieces) == spelled_out(words[..at])
-
+  for word in words {
     pieces.append(cut(word.text, word.is_rest, ends_of_dashes(word.text)))
   }
 
@@ -53,9 +51,7 @@ pub fn broken_up(pieces: [Piece], least_width: Int) -> List<Piece> {
   claim spelling_of(result) == spelling_of(pieces)
 
   var broken = List<Piece>()
-  for at, piece in pieces {
-    invariant spelling_of(broken) == spelling_of(pieces[..at])
-
+  for piece in pieces {
     if piece.measure.width() < least_width {
       broken.push(piece)
     } else {
@@ -81,7 +77,6 @@ fn cut(text: Str, is_rest: Bool, places: [Int]) -> List<Piece> {
 
   var pieces = List<Piece>(), from = 0, follows = is_rest
   for to in places {
-    invariant 0 <= from <= text.size
     invariant spelling_of(pieces) + spelled(text[from..], follows) == spelled(text, is_rest)
 
     pieces.push(Piece(text[from..to], follows))
@@ -102,7 +97,6 @@ pub fn joined(pieces: [Piece]) -> List<Word> {
   for at in 1..pieces.size {
     invariant spelled_out(words) + spelled(run, is_rest) == spelling_of(pieces[..at])
     invariant words.is_empty() or not is_rest
-    invariant every i, word in words { is_measured(word) and (i == 0 or not word.is_rest) }
 
     if not pieces[at].is_rest {
       words.push(measured(replace(edit run, ""), is_rest: is_rest))

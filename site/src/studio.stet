@@ -51,8 +51,7 @@ pub live chains = chains_of(@panel)
 pub live numbers = reading_numbers(@panel.balloons)
 pub live mixups = reading.mixups(@panel.lines(), @numbers)
 
-// Her next change saves over whatever didn't open, so these two messages stay until she closes
-// them.
+// Her next change saves over whatever didn't open, so each message stays until she closes it.
 task report_left_out {
   run while not @opened.left_out.is_empty()
   restart on @opened.left_out
