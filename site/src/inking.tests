@@ -34,6 +34,7 @@ table Saying | text: Str {
   english    | "Mind your own hedge, and I'll mind mine"
   mixed      | "שלום Mr Bramble לך"
   japanese   | "猫に小判"
+  dashed     | "good-for-nothing—lily-livered"
 }
 
 type Place = Int where 20 <= it <= 50
