@@ -2,6 +2,7 @@ import test_tabs { BrowserTab, css, open_tab }
 import unicode
 import ./hands { Hand }
 import ./panel { most_characters }
+import ./shape { Ripple }
 import ./tabs { blank_panel, draw, inked_words }
 
 const small = Radii { across: 1100, down: 600 }
@@ -134,7 +135,7 @@ table Letter | text: Str {
 type RunLength = Int where 1 <= it <= 150
 type Runs = List<(Letter, RunLength)> where it.size <= 5
 
-test "any run of letters is readable, and is broken only between them, with nothing added" (
+test "any run of letters is readable if there's room, and is broken only between them" (
   runs: Runs,
   shape: Shape,
   temper: Temper,
@@ -147,9 +148,27 @@ test "any run of letters is readable, and is broken only between them, with noth
   }
 
   lettering = fit(text, shape, small, temper) else panic("it didn't fit")
-  expect lettering.size >= readable_size
+  letters = broken_up(pieces_of(words_in(text)), 0)
+  expect (lettering.size >= readable_size)
+    == holds(letters, readable_size, sides_for(shape, largest, temper))
+  expect fitted(text, temper: temper).size >= readable_size
   expect lettering.words.flat_map(word => graphemes_of(word.text))
     == graphemes_of(text).filter(letter => letter != " ")
+}
+
+test "a pinched loop holds less at its largest, so a long run shrinks a little though it's broken" {
+  pinched = Shape {
+    ripples: [
+      Ripple { cosine: 120, sine: 126 },
+      Ripple {},
+      Ripple { cosine: 112 },
+      Ripple { cosine: 148, sine: 14 },
+    ],
+  }
+
+  text = [61, 98, 99].map(length => "W".repeat(length)).join(" ")
+  lettering = fit(text, pinched, small, :whisper) else panic("it didn't fit")
+  expect lettering.size == 14 and lettering.radii == largest and lettering.words.size > 3
 }
 
 fn graphemes_of(text: Str) -> List<Text> {
