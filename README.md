@@ -16,7 +16,12 @@ rough balloon, flick a tail toward one of them, and type. How you drew the loop 
 - Without a pointer, the four cards under the panel add balloons. Esc leaves a line's words, and the
   arrow keys then move its balloon. Typing or Backspace goes back to the end of its words. Delete
   deletes it, and so does Backspace if it has no words.
-- The panel is kept in the browser, and saves as a PNG or an SVG. Ctrl+Z undoes a change.
+- A strip has one to six panels. Their small pictures mark any that has a warning or a note, and
+  choosing one puts it on the desk. The buttons beside them add, move and delete a panel.
+- Each line's menu starts a new panel there, or sends the line to the next or the previous panel.
+- Reading numbers carry on from panel to panel. Mix-ups and merging stay within one.
+- The strip is kept in the browser, and "Save strip" and "Open strip" keep it in a file. A PNG or an
+  SVG has the whole strip or the current panel. Ctrl+Z undoes a change, in whichever panel it was.
 
 The page is written in Stet, whose pages are experimental. It has been tried only in Chromium.
 
@@ -36,9 +41,9 @@ Sizes are in pixels of the 1200 by 800 panel.
   the readable size shrink, and a note says so.
 - The readable size is meant for the saved picture. On a phone's screen those capitals are under 5
   pixels tall.
-- There's one panel, which every tab shares. After "New panel" the old one lasts only as long as
-  Undo does, which a reload or another tab's change ends. A browser that crashes may lose its last
-  minute of saves.
+- There's one strip, which every tab shares. After "New strip" or "Open strip" the old one lasts
+  only as long as Undo does, which a reload or another tab's change ends. A browser that crashes may
+  lose its last minute of saves.
 - The keyboard can't size or shape a balloon, or move one past a balloon that spans the sky.
 
 ## The rules
@@ -92,9 +97,15 @@ tall in a panel that's 1200 wide.
 - Only tested: finding another place for a balloon that has no room, that a carried balloon follows
   the pointer, that each control makes the change that it should, and Undo.
 
-**Opening a saved panel never loses a line without showing its words.** A line that doesn't fit or
-can't be read is left out, and quoted in full in a message that stays until it's closed. If no lines
-can be found in what was saved, the sample opens, and the message quotes all that was saved.
+**Every line is in exactly one panel.** Splitting, sending, or adding or moving a panel never loses
+or doubles a line, or alters its words, speaker, temper or loop. A refused change changes nothing.
+Editing one panel never changes another, except for its reading numbers.
+
+**A saved strip opens with every panel as it was, and never loses a line without showing its
+words.** A line that doesn't fit, can't be read or is past the sixth panel is left out, and quoted
+in full with its panel's number, in a message that stays until it's closed. If no lines can be found
+in what the browser kept, the sample opens, and the message quotes all that was saved. A file that
+isn't a strip changes nothing. A panel that was saved before there were strips is a strip of one.
 - Proved: whatever lines were read, each either opens, in order and with its words, speaker, temper
   and loop, or has its words in the list that the message is given.
 - Proved: lines that this version of the page saved are never left out. Each comes back with its
@@ -147,8 +158,17 @@ two of phone.
 - Each word reads the way of its first letter. A bracket that stands alone isn't turned round in a
   line that's read from the right.
 - A run of typing is one step of Undo, and so is a run of erasing. Undo keeps 500 steps.
-- Another tab's change replaces the panel here, and clears Undo. A tab that was asleep and missed
-  it catches up at its own next change, which is dropped with a message.
+- Another tab's change replaces the strip here, and clears Undo. The desk stays at the same panel
+  number, or else the last. A tab that was asleep and missed it catches up at its own next change,
+  which is dropped with a message.
+- A line can't be sent past either end of the strip. Its spot is where its balloon sits.
+- Sending mends each retort that's now read before a line that it wasn't before, in the panel where
+  the line arrives. An older mix-up there is left, unless that mends it too. Nothing moves in the
+  panel that the line left, or in a split, even if their balloons then read in another order.
+- Undo shows the panel where the change was begun, and Redo the one where it ended.
+- In a saved picture, the current panel's neighbors act out the selected line, as they do on the
+  desk. In any other panel, each acts out their last line there.
+- A message that's repeated takes the place of the one that's showing.
 
 ## The code
 
