@@ -1,8 +1,8 @@
 // Saves the artwork as a file. It's taken from the page, so the file has just what she sees there.
 import browser
-import widgets/toasts
 import ./cast { panel_height, panel_width }
 import ./geometry { dots_per_pixel }
+import ./messages
 
 const file_name = "balloons-with-a-temper"
 
@@ -25,7 +25,7 @@ pub action save_png() {
   skip if running
 
   picture = await rasterize(svg_file()) catch _ {
-    toasts.show("This browser couldn't make a PNG. Try saving an SVG.", kind: :error)
+    messages.show("This browser couldn't make a PNG. Try saving an SVG.", kind: :error)
     return
   }
 

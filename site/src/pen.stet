@@ -1,9 +1,9 @@
 // Follows the pointer over the panel, as it draws a balloon, flicks a tail or carries a balloon.
-import widgets/toasts
 import ./badges { badge_place, badge_radius }
 import ./balloon { Balloon, Line }
 import ./cast { panel_height, panel_width, speaker_aimed_at }
 import ./geometry { Point }
+import ./messages
 import ./shape { Radii, Shape }
 import ./stroke { Flick, Loop, Sample, handling_so_far, interpret, longest_tap }
 import ./studio
@@ -107,7 +107,7 @@ fn finish_stroke(is_by_finger: Bool) {
     :tap(at) => choose(at)
     :flick(flick) => add_tail(flick)
     :ring(ring) => add_balloon(ring, is_by_finger)
-    :scribble => toasts.show("That wasn't quite a loop. Go all the way round to make a balloon.")
+    :scribble => messages.show("That wasn't quite a loop. Go all the way round to make a balloon.")
   }
 }
 
@@ -164,12 +164,12 @@ fn add_balloon(ring: Loop, is_by_finger: Bool) {
 
 fn add_tail(flick: Flick) {
   id = studio.panel.balloon_near(flick.from, flick_reach)?.line.id else {
-    toasts.show("A tail starts at a balloon. Draw a loop first, and flick from its edge.")
+    messages.show("A tail starts at a balloon. Draw a loop first, and flick from its edge.")
     return
   }
 
   speaker = speaker_aimed_at(flick) else {
-    toasts.show("That tail points at nobody. Flick toward one of the neighbors.")
+    messages.show("That tail points at nobody. Flick toward one of the neighbors.")
     return
   }
 

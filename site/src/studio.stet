@@ -1,12 +1,12 @@
 // The panel that's being worked on, and each change that can be made to it.
 import storage
 import extra/undo { History }
-import widgets/toasts
 import ./balloon { Balloon, Line }
 import ./cast { Speaker }
 import ./chains { chains_of }
 import ./crowding { with_line_put }
 import ./geometry { Point }
+import ./messages
 import ./panel { Panel, Refusal, most_characters }
 import ./proverbs { next_proverb }
 import ./reading { Mixup, reading_numbers }
@@ -58,14 +58,14 @@ task report_left_out {
 
   count = @opened.left_out.size.with_noun("line", "lines")
   quotes = @opened.left_out.map(words => "“{words}”").join("\n")
-  toasts.show("Your saved panel opened without {count}:\n{quotes}", kind: :error, duration: 0s)
+  messages.show("Your saved panel opened without {count}:\n{quotes}", kind: :error, duration: 0s)
 }
 
 task report_unreadable {
   run while @slot.is_unreadable
 
   text = Storage.get(:local, slot_key) else ""
-  toasts.show(
+  messages.show(
     "Your saved panel couldn't be read, so here's the sample. This is what was saved:\n{text}",
     kind: :error,
     duration: 0s,
@@ -98,7 +98,7 @@ fn settle(part_of: Burst?) -> ignorable Bool {
   if save() { return true }
 
   take_outside_change()
-  toasts.show("The panel had changed in another tab. Here's how it is now.", kind: :warning)
+  messages.show("The panel had changed in another tab. Here's how it is now.", kind: :warning)
   false
 }
 
@@ -154,7 +154,7 @@ pub fn nudge(id: Int, by: Point) {
 // Adds or replaces a line. If it's refused, this says why and returns false.
 pub fn put(line: Line, part_of: Burst? = none) -> ignorable Bool {
   next = with_line_put(line, @panel) catch refusal {
-    toasts.show(explain(refusal), kind: :warning)
+    messages.show(explain(refusal), kind: :warning)
     return false
   }
 
@@ -235,7 +235,7 @@ pub fn fix_order(mixup: Mixup) {
   if untangled(@panel, mixup) is some(mended) {
     commit(mended)
   } else {
-    toasts.show(
+    messages.show(
       "There's too little room to mend that. Try dragging the balloons, or reorder the script."
     )
   }
