@@ -1,0 +1,72 @@
+// The panels of a strip, in the order that they're read. A panel is known by its place, from 0.
+import ./panel { Panel }
+import ./reading { reading_numbers }
+
+pub const most_panels = 6
+
+// The panels are frozen so that a change to one copies none of the others, and Undo's steps share
+// them.
+pub type Strip { pub readonly panels: List<Frozen<Panel>> }
+  claim 1 <= @panels.size <= most_panels
+
+pub fn Strip.new(take only: Panel = Panel()) -> Strip { Strip { panels: [Frozen.of(only)] } }
+
+pub fn Strip.is_full(self) -> Bool { @panels.size == most_panels }
+
+pub fn Strip.has(self, at: Int) -> Bool { 0 <= at < @panels.size }
+
+// Every edit within a panel comes through here.
+pub fn Strip.with_panel(self, at: Int, take panel: Panel) -> Strip {
+  require @has(at)
+  claim result.panels.size == @panels.size and identical(result.panels[at].value, old panel)
+  claim every i, other in @panels { i == at or identical(result.panels[i], other) }
+
+  var panels = @panels
+  panels[at] = Frozen.of(panel)
+  Strip { panels }
+}
+
+pub fn Strip.with_added(self, at: Int, take panel: Panel) -> Strip {
+  require 0 <= at <= @panels.size and not @is_full()
+  claim identical(result.panels[at].value, old panel)
+  claim identical(result.panels.without(at), @panels)
+
+  var panels = @panels
+  panels.insert(at, Frozen.of(panel))
+  Strip { panels }
+}
+
+pub fn Strip.without(self, at: Int) -> Strip {
+  require @has(at) and @panels.size > 1
+  claim identical(result.panels, @panels.without(at))
+
+  var panels = @panels
+  _ = panels.remove(at)
+  Strip { panels }
+}
+
+pub fn Strip.with_moved(self, from: Int, to: Int) -> Strip {
+  require @has(from) and @has(to)
+  claim is_permutation(result.panels, @panels) and identical(result.panels[to], @panels[from])
+  claim identical(result.panels.without(to), @panels.without(from))
+
+  var panels = @panels
+  moved = panels.remove(from)
+  panels.insert(to, moved)
+  Strip { panels }
+}
+
+// The number that each of a panel's balloons is read at, carrying on from the panels before it.
+pub fn Strip.numbers_in(self, at: Int) -> List<Int> {
+  require @has(at)
+
+  spec before = @panels[..at].sum(panel => panel.balloons.size)
+  spec count = @panels[at].balloons.size
+  claim result.size == count and every number in result { before < number <= before + count }
+  claim every i in 0..count {
+    every j in 0..i { result[i] != result[j] }
+  }
+
+  earlier = @panels[..at].sum(panel => panel.balloons.size)
+  reading_numbers(@panels[at].balloons).map(number => earlier + number)
+}
