@@ -1,4 +1,4 @@
-// A panel as it's kept in the browser. Only its lines are kept, and the rest is worked out again.
+// A panel as it's saved. Only its lines are kept, and the rest is worked out again.
 import json { Json }
 import ./balloon { Line }
 import ./crowding { with_line_put }
@@ -46,7 +46,7 @@ pub fn SavedPanel.restored(self) -> Restored {
 }
 
 // The panel has some of these lines, in their order, and `left_out` has the words of all the rest.
-spec fn accounts_for(panel: Panel, left_out: [Text], lines: [Line], damaged: [Text]) -> Bool {
+pub spec fn accounts_for(panel: Panel, left_out: [Text], lines: [Line], damaged: [Text]) -> Bool {
   ids = panel.balloons.map(balloon => balloon.line.id)
   ids.size + left_out.size == lines.size + damaged.size
     and (every words in damaged { left_out.has(words) })

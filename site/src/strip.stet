@@ -9,7 +9,11 @@ pub const most_panels = 6
 pub type Strip { pub readonly panels: List<Frozen<Panel>> }
   claim 1 <= @panels.size <= most_panels
 
-pub fn Strip.new(take only: Panel = Panel()) -> Strip { Strip { panels: [Frozen.of(only)] } }
+pub fn Strip.of(panels: [Panel]) -> Strip {
+  require 1 <= panels.size <= most_panels
+
+  Strip { panels: panels.map(panel => Frozen.of(panel)) }
+}
 
 pub fn Strip.is_full(self) -> Bool { @panels.size == most_panels }
 

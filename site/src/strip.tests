@@ -2,10 +2,7 @@ import ./panels { panel_of }
 
 // Each panel has as many balloons as its place in `sizes` says.
 fn strip_of(sizes: [Int]) -> Strip {
-  panels = sizes.map(size => panel_of(List.filled_by(size, i => (1500 + 2500 * i, 1000, none))))
-  var strip = Strip(panels[0])
-  for at in 1..panels.size { strip = strip.with_added(at, panels[at]) }
-  strip
+  Strip.of(sizes.map(size => panel_of(List.filled_by(size, i => (1500 + 2500 * i, 1000, none)))))
 }
 
 fn sizes_in(strip: Strip) -> List<Int> { strip.panels.map(panel => panel.balloons.size) }
