@@ -39,7 +39,7 @@ class Desk:
                 midway()
 
     def clear(self):
-        self.tab.ask("[...document.querySelectorAll('button')].find(b => b.innerText == 'New panel').click()")
+        self.tab.ask("[...document.querySelectorAll('button')].find(b => b.innerText == 'New strip').click()")
 
     def outcome(self):
         # A tap's echo comes a moment after the finger lifts.

@@ -24,7 +24,7 @@ var listener = shortcuts.Listener()
 fn press_key(event: KeyEvent) {
   if event.key == "Escape" { pen.cancel() }
 
-  // The focus is in a field after every loop, so the panel's Undo has to work there too.
+  // The focus is in a field after every loop, so the strip's Undo has to work there too.
   shortcut = @listener.press(KeyEvent { ..event, in_text_field: false }, commands) else return
   match shortcut {
     :undo => studio.undo()
@@ -70,8 +70,12 @@ view Toolbar() {
     >
       <Icon name={icons.redo_2}/>
     </button>
-    <button class="ghost" disabled={studio.panel.balloons.is_empty()} on.click={studio.clear()}>
-      <Icon name={icons.file}/>"New panel"
+    <button
+      class="ghost"
+      disabled={studio.strip.panels.size == 1 and studio.panel.balloons.is_empty()}
+      on.click={studio.clear()}
+    >
+      <Icon name={icons.file}/>"New strip"
     </button>
     <button class="ghost" on.click={export.save_svg()}>"Save SVG"</button>
     <button class="primary" disabled={export.save_png.running} on.click={export.save_png()}>

@@ -12,8 +12,8 @@ test "a first visit shows a quarrel, which the neighbors act out" {
 
 test "an empty panel says what to do, and offers the sample again" {
   tab = open_tab("/")
-  tab.click("New panel")
-  expect tab.has_text(css(".invitation"), "Loop a balloon") and tab.is_disabled("New panel")
+  tab.click("New strip")
+  expect tab.has_text(css(".invitation"), "Loop a balloon") and tab.is_disabled("New strip")
   tab.click("Bring back the sample quarrel")
   expect tab.count(css(".chain")) == 4 and tab.count(css(".invitation")) == 0
 }

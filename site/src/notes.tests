@@ -14,7 +14,7 @@ test "the sample reads in order, and an empty panel has no notes" {
   tab = open_tab("/")
   expect numbers(tab) == ["1", "2", "3", "4"]
     and tab.texts(css(".note")) == ["No retort is read too soon."]
-  tab.click("New panel")
+  tab.click("New strip")
   expect numbers(tab).is_empty() and tab.count(css(".note")) == 0
 }
 

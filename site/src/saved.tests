@@ -3,7 +3,7 @@ import unicode
 import ./cast { Speaker }
 import ./panels { line_at }
 import ./shape { Shape, largest }
-import ./tabs { balloon_count, inked_words, place_of, swipe }
+import ./tabs { balloon_count, inked_words, place_of, swipe, tab_with_saved }
 import ./temper { Temper }
 
 type Place = Int where 20 <= it <= 60
@@ -45,7 +45,7 @@ test "each change outlasts a reload, and so does an empty panel" with test_tabs 
   expect inked_words(tab, 1) == ["Mind", "your", "hedge"]
     and place_of(tab, 1) == "translate(2400 1300)"
   expect balloon_count(tab) == 3
-  tab.click("New panel")
+  tab.click("New strip")
   tab.reload()
   expect balloon_count(tab) == 0
 }
@@ -63,13 +63,6 @@ test "a saved panel that can't be read gives way to the sample, and says so" wit
   tab.store(:local, "panel", each("\{oops", "[]"))
   tab.visit("/")
   expect balloon_count(tab) == 4 and tab.has_text(css(".toast"), "couldn't be read")
-}
-
-fn tab_with_saved(text: Str) -> BrowserTab {
-  tab = open_blank_tab()
-  tab.store(:local, "panel", text)
-  tab.visit("/")
-  tab
 }
 
 const three_lines = [
@@ -209,7 +202,7 @@ test "nor does any other change there, and the tab catches up and says why" with
   match each(
     Change.click("Undo"),
     Change.click("Redo"),
-    Change.click("New panel"),
+    Change.click("New strip"),
     Change.click("Add a ready-made shout balloon"),
     Change.click("Suggest a proverb for line 1"),
     Change.write,

@@ -1,4 +1,4 @@
-// The panel that's being worked on, and each change that can be made to it.
+// The strip that's being worked on, and each change that can be made to it.
 import storage
 import extra/undo { History }
 import ./balloon { Balloon, Line }
@@ -11,31 +11,38 @@ import ./panel { Panel, Refusal, most_characters }
 import ./proverbs { next_proverb }
 import ./reading { Mixup, reading_numbers }
 import ./sample { sample_lines }
-import ./saved { SavedPanel, read_saved }
+import ./saved { SavedPanel }
+import ./saved_strip { SavedStrip, read_kept }
 import ./shape { Radii }
+import ./strip { Strip }
 import ./temper { Temper }
 import ./untangle { untangled }
 
 const sample_quarrel = SavedPanel { lines: sample_lines }
 
+// It was named when the browser kept just one.
 const slot_key = "panel"
 
 live slot = storage.slot(
   slot_key,
-  sample_quarrel,
-  from_text: read_saved,
+  SavedStrip { panels: [sample_quarrel] },
+  from_text: read_kept,
   on.outside_change: take_outside_change(),
 )
 
-// The saved panel, as it was when it was last opened.
+// The saved strip, as it was when it was last opened.
 var opened = @slot.value.restored()
 
-pub var panel = @opened.panel
+pub var strip = @opened.strip
+
+// The panel on the desk, and its place in the strip.
+pub var current = 0
+pub live panel = @strip.panels[@current].value
 
 // The id of the line that's being worked on.
 pub var selected: Int? = none
 
-var history = History<Panel>.new(max_steps: 500)
+var history = History<Strip>.new(max_steps: 500)
 pub live can_undo = @history.can_undo()
 pub live can_redo = @history.can_redo()
 
@@ -44,8 +51,8 @@ pub live can_redo = @history.can_redo()
 pub type Burst = typing(Int) | erasing(Int) | nudging(Int)
 var burst: Burst? = none
 
-// While a balloon is being carried, this is the panel as it was.
-var before_carrying: Panel? = none
+// While a balloon is being carried, this is the strip as it was.
+var before_carrying: Strip? = none
 
 pub live chains = chains_of(@panel)
 pub live numbers = reading_numbers(@panel.balloons)
@@ -53,12 +60,24 @@ pub live mixups = reading.mixups(@panel.lines(), @numbers)
 
 // Her next change saves over whatever didn't open, so each message stays until she closes it.
 task report_left_out {
-  run while not @opened.left_out.is_empty()
   restart on @opened.left_out
 
-  count = @opened.left_out.size.with_noun("line", "lines")
-  quotes = @opened.left_out.map(words => "“{words}”").join("\n")
-  messages.show("Your saved panel opened without {count}:\n{quotes}", kind: :error, duration: 0s)
+  quote_left_out(@opened.left_out)
+}
+
+fn quote_left_out(left_out: [List<Text>]) {
+  var quotes = List<Text>()
+  for at, lines in left_out {
+    for words in lines { quotes.push("Panel {at + 1}: “{words}”") }
+  }
+
+  if quotes.is_empty() { return }
+  count = quotes.size.with_noun("line", "lines")
+  messages.show(
+    "Your saved strip opened without {count}:\n{quotes.join("\n")}",
+    kind: :error,
+    duration: 0s,
+  )
 }
 
 task report_unreadable {
@@ -66,16 +85,17 @@ task report_unreadable {
 
   text = Storage.get(:local, slot_key) else ""
   messages.show(
-    "Your saved panel couldn't be read, so here's the sample. This is what was saved:\n{text}",
+    "Your saved strip couldn't be read, so here's the sample. This is what was saved:\n{text}",
     kind: :error,
     duration: 0s,
   )
 }
 
-// Another tab has changed the panel, and an Undo here would erase its work.
+// Another tab has changed the strip, and an Undo here would erase its work.
 fn take_outside_change() {
   @opened = @slot.value.restored()
-  @panel = @opened.panel
+  @strip = @opened.strip
+  @current = min(@current, @strip.panels.size - 1)
   @history.clear()
   @before_carrying = none
   @burst = none
@@ -86,8 +106,8 @@ fn take_outside_change() {
 fn commit(next: Panel, part_of: Burst? = none) -> ignorable Bool {
   put_down()
   if next == @panel { return true }
-  if part_of is none or part_of != @burst { @history.record(@panel) }
-  @panel = next
+  if part_of is none or part_of != @burst { @history.record(@strip) }
+  @strip = @strip.with_panel(@current, next)
   settle(part_of)
 }
 
@@ -98,13 +118,13 @@ fn settle(part_of: Burst?) -> ignorable Bool {
   if save() { return true }
 
   take_outside_change()
-  messages.show("The panel had changed in another tab. Here's how it is now.", kind: :warning)
+  messages.show("The strip had changed in another tab. Here's how it is now.", kind: :warning)
   false
 }
 
 // A tab that was asleep has missed the others' saves. It returns false, and doesn't erase them.
 fn save() -> Bool {
-  (known, next) = (copy @slot.value, SavedPanel.of(@panel))
+  (known, next) = (copy @slot.value, SavedStrip.of(@strip))
   @slot.change(newest => {
     if newest != known { return false }
     newest = copy next
@@ -114,12 +134,12 @@ fn save() -> Bool {
 
 pub fn undo() {
   put_down()
-  if @history.undo(edit @panel) { settle(none) }
+  if @history.undo(edit @strip) { settle(none) }
 }
 
 pub fn redo() {
   put_down()
-  if @history.redo(edit @panel) { settle(none) }
+  if @history.redo(edit @strip) { settle(none) }
 }
 
 pub fn select(id: Int?) {
@@ -129,19 +149,21 @@ pub fn select(id: Int?) {
 
 // Where there's no room at all, the balloon stays where it last had some.
 pub fn carry(id: Int, spot: Point) {
-  if @before_carrying is none { @before_carrying = @panel }
+  if @before_carrying is none { @before_carrying = @strip }
   select(id)
-  _ = @panel.carry(id, spot) catch _ { return }
+  var next = copy @panel
+  next.carry(id, spot) catch _ { return }
+  @strip = @strip.with_panel(@current, next)
 }
 
 pub fn put_down() {
   before = @before_carrying.take() else return
-  if before != @panel { @history.record(before) }
+  if before != @strip { @history.record(before) }
   settle(none)
 }
 
 pub fn put_back() {
-  if @before_carrying.take() is some(before) { @panel = before }
+  if @before_carrying.take() is some(before) { @strip = before }
 }
 
 pub fn nudge(id: Int, by: Point) {
@@ -241,7 +263,13 @@ pub fn fix_order(mixup: Mixup) {
   }
 }
 
-pub fn clear() { commit(Panel()) }
+pub fn clear() {
+  put_down()
+  @history.record(@strip)
+  @strip = Strip.of([Panel()])
+  @current = 0
+  settle(none)
+}
 
 pub fn show_sample() { commit(sample_quarrel.restored().panel) }
 

@@ -1,12 +1,19 @@
 // What a person does at the page, for the page tests.
-import test_tabs { BrowserTab, css, open_tab, wait }
+import test_tabs { BrowserTab, css, open_blank_tab, open_tab, wait }
 import ./hands { Hand, flicked }
 import ./stroke { Sample }
 import ./vector { Vector }
 
 pub fn blank_panel() -> BrowserTab {
   tab = open_tab("/")
-  tab.click("New panel")
+  tab.click("New strip")
+  tab
+}
+
+pub fn tab_with_saved(text: Str) -> BrowserTab {
+  tab = open_blank_tab()
+  tab.store(:local, "panel", text)
+  tab.visit("/")
   tab
 }
 
