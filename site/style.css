@@ -50,21 +50,23 @@ h1 svg {
 main {
   display: grid;
   grid-template-columns: minmax(0, max((100dvh - 12rem) * 1.5, 36rem)) minmax(22.5rem, 1fr);
+  grid-template-rows: auto minmax(0, 1fr);
   align-items: start;
-  gap: 1.25rem;
+  gap: 0.7rem 1.25rem;
+  max-height: calc(100dvh - 5rem);
 }
 
-.desk { display: grid; gap: 0.8rem }
+.desk { display: grid; grid-area: 1 / 1 / span 2; gap: 0.8rem; margin: 0; padding: 0 }
 
 /* A long script scrolls by itself, so that the panel and the notes stay in sight. */
-aside { display: flex; flex-direction: column; gap: 0.7rem; max-height: calc(100dvh - 5rem) }
+aside { display: flex; flex-direction: column; gap: 0.7rem; max-height: 100% }
 
 @media (max-width: 56rem) {
   .studio { padding-inline: 0.6rem }
   .toolbar { flex: 1; justify-content: space-between; gap: 0 }
   .toolbar button:not(.icon) { padding-inline: 0.5rem }
   .toolbar button:not(.icon) svg { display: none }
-  main { grid-template-columns: minmax(0, 1fr); gap: 0.8rem }
+  main { grid-template-columns: minmax(0, 1fr); grid-template-rows: none; gap: 0.8rem; max-height: none }
   .desk { display: contents }
   aside { max-height: none }
 }

@@ -6,7 +6,7 @@ sys.dont_write_bytecode = True
 from lib.chromium import open_tab, served_site
 
 # Paints each word of the device's type by itself, as a saved picture would, at 20 times its size.
-measure_words = """Promise.all([...document.querySelectorAll('.word:has(text)')].map(async word => {
+measure_words = """Promise.all([...document.querySelectorAll('#paper .word:has(text)')].map(async word => {
   const size = word.transform.baseVal[1].matrix.a, scale = 2 * size
   const width = word.firstElementChild.getAttribute('width') * scale, height = 30 * scale
   const inkHeight = async (left, style = '') => {

@@ -46,7 +46,7 @@ class Desk:
         return self.tab.ask("""new Promise(done => setTimeout(() => {
           const all = selector => [...document.querySelectorAll(selector)]
           done({
-            places: all('.words').map(it => it.transform.baseVal[0].matrix).map(at => [at.e / 10, at.f / 10]),
+            places: all('#paper .words').map(it => it.transform.baseVal[0].matrix).map(at => [at.e / 10, at.f / 10]),
             messages: all('.toast').map(it => it.innerText),
             strokes: all('.wet-ink').length,
             focus: document.activeElement.id,

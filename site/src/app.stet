@@ -1,11 +1,13 @@
 import icons { Icon }
 import widgets/shortcuts { Command }
+import widgets/tabs as tab_list
 import widgets/toasts
 import widgets/tooltips
 import ./export
 import ./guide { Guide }
 import ./inking { Title }
 import ./notes { Notes }
+import ./overview { Overview }
 import ./pen
 import ./script { Script }
 import ./stage { Stage }
@@ -39,11 +41,12 @@ view Page() {
       <Toolbar/>
     </header>
     <main>
-      <div class="desk">
+      <Overview/>
+      <tab_list.Panel id="panels" class="desk">
         <Stage/>
         <Guide/>
-      </div>
-      <aside><Script/><Notes/></aside>
+      </tab_list.Panel>
+      <aside><Script key={studio.turns}/><Notes/></aside>
     </main>
     <toasts.ToastList/>
     <tooltips.Tooltips/>

@@ -5,7 +5,7 @@ with test_tabs
 
 test "a first visit shows a quarrel, which the neighbors act out" {
   tab = open_tab("/")
-  expect tab.count(css(".chain")) == 4 and tab.count(css(".word")) == 7 + 6 + 9 + 4
+  expect tab.count(css("#paper .chain")) == 4 and tab.count(css("#paper .word")) == 7 + 6 + 9 + 4
   expect tab.is_visible(role(:img, "Mrs. Quince, whispering"))
     and tab.is_visible(role(:img, "Mr. Bramble, thinking"))
 }
@@ -15,7 +15,7 @@ test "an empty panel says what to do, and offers the sample again" {
   tab.click("New strip")
   expect tab.has_text(css(".invitation"), "Loop a balloon") and tab.is_disabled("New strip")
   tab.click("Bring back the sample quarrel")
-  expect tab.count(css(".chain")) == 4 and tab.count(css(".invitation")) == 0
+  expect tab.count(css("#paper .chain")) == 4 and tab.count(css(".invitation")) == 0
 }
 
 test "the page fits a phone and a laptop" {

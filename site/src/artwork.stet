@@ -9,11 +9,13 @@ import ./panel { Panel }
 import ./scenery { Cottage, Lane, Sky }
 import ./temper { Temper }
 
-// A neighbor acts out the `featured` line if it's theirs, and otherwise their last.
-pub view Artwork(panel: Panel, chains: [Chain], featured: Int?) {
-  <g id="artwork" fill="none" stroke-linecap="round" stroke-linejoin="round">
+// A neighbor acts out the `featured` line if it's theirs, and otherwise their last. `sheet` keeps
+// the ids apart from other copies': it's 0 on the desk, and the panel's number in its small
+// picture.
+pub view Artwork(sheet: Int, panel: Panel, chains: [Chain], featured: Int?) {
+  <g id="artwork-{sheet}" fill="none" stroke-linecap="round" stroke-linejoin="round">
     <g transform="scale({dots_per_pixel})" stroke={ink} stroke-width="3">
-      <Sky/>
+      <Sky sheet={sheet}/>
       <Lane/>
       for speaker in Speaker.all {
         <Cottage owner={speaker}>
@@ -21,7 +23,9 @@ pub view Artwork(panel: Panel, chains: [Chain], featured: Int?) {
         </Cottage>
       }
     </g>
-    for chain in chains { <ChainShape chain={chain} balloons={panel.balloons}/> }
+    for chain in chains {
+      <ChainShape sheet={sheet} chain={chain} balloons={panel.balloons}/>
+    }
 
     // The words go on last, so that nothing can cover them.
     for balloon in panel.balloons key balloon.line.id { <Words balloon={balloon}/> }

@@ -31,6 +31,12 @@ fn is_free(place: Vector, balloons: [Balloon]) -> Bool {
 pub view Badge(number: Int, is_too_soon: Bool, ...g) {
   <g class="badge-pin" class.too-soon={is_too_soon} ...>
     <circle r={badge_radius}/>
-    <text y="85">"{number}"</text>
+    <text
+      y="85"
+      textLength={if number > 99 { some(300) } else { none }}
+      lengthAdjust="spacingAndGlyphs"
+    >
+      "{number}"
+    </text>
   </g>
 }

@@ -11,7 +11,7 @@ const png_width = 2 * panel_width / dots_per_pixel
 const png_height = 2 * panel_height / dots_per_pixel
 
 fn svg_file() -> File {
-  artwork = document.get_element_by_id("artwork") else panic("the artwork isn't on the page")
+  artwork = document.get_element_by_id("artwork-0") else panic("the artwork isn't on the page")
   size = "width='{panel_width / dots_per_pixel}' height='{panel_height / dots_per_pixel}'"
   start =
     "<svg xmlns='http://www.w3.org/2000/svg' viewBox='0 0 {panel_width} {panel_height}' {size}>"

@@ -48,15 +48,15 @@ fn expect_drawn(panel: Panel) {
     expect numbers_in(place_of(tab, id)) == coordinates([balloon.center])
     expect inked_words(tab, id) == lettering.words.map(word => word.text)
     for i, box in lettering.boxes {
-      word = css(".words[data-line='{id}'] > .word:nth-of-type({i + 1})")
+      word = css("#paper .words[data-line='{id}'] > .word:nth-of-type({i + 1})")
       expect numbers_in(tab.attribute(word, "transform")) == [box.left, box.top, lettering.size]
     }
   }
 
   chains = chains_of(panel)
-  expect tab.count(css(".tail")) == chains.count(chain => chain.tail is not none)
+  expect tab.count(css("#paper .tail")) == chains.count(chain => chain.tail is not none)
   for chain in chains {
-    group = ".chain[data-line='{chain.id}']"
+    group = "#paper .chain[data-line='{chain.id}']"
     for balloon in chain.balloons {
       body = css("{group} .body[transform='translate({balloon.center.x} {balloon.center.y})']")
       expect numbers_in(tab.attribute(body, "d")) == coordinates(balloon.lettering.outline)
@@ -128,7 +128,7 @@ test "each letter's strokes are within its word's box" {
 
   panel = with_line_put(line, Panel())
   (center, lettering) = (panel.balloons[0].center, panel.balloons[0].lettering)
-  inked = in_dots(tab_showing(panel), ".word path")
+  inked = in_dots(tab_showing(panel), "#paper .word path")
   var seen = 0
   for i, box in lettering.boxes {
     word = lettering.words[i].text
@@ -153,14 +153,14 @@ test "in a balloon that has had to grow, a capital is 15 pixels of the panel's 1
   line = Line { ..line_at(1, 6000, 2200, none), text: "I ".repeat(80), temper: :whisper }
   panel = with_line_put(line, Panel())
   expect panel.balloons[0].lettering.radii != line.drawn and readable_size == 15
-  capitals = in_dots(tab_showing(panel), ".word")
+  capitals = in_dots(tab_showing(panel), "#paper .word")
   expect capitals.size == 80 and capitals.all(capital => capital.height.is_near(150.0, 1.0))
 }
 
 // A tail is behind a balloon if it's painted first, or if its ink and its fill are both masked
 // there.
 fn is_behind(tab: BrowserTab, chain: Chain, other: Chain, balloon: Balloon) -> Bool {
-  group = ".chain[data-line='{chain.id}']"
+  group = "#paper .chain[data-line='{chain.id}']"
   if tab.count(css("{group} ~ .chain[data-line='{other.id}']")) == 1 { return true }
 
   mask = tab.attribute(css("{group} .tail"), "mask") else return false

@@ -244,12 +244,13 @@ fn tab_saying(text: Str) -> BrowserTab {
 // The width and height of the one balloon, in pixels of the panel.
 fn balloon_size(tab: BrowserTab) -> (F64, F64) {
   scale = 1200.0 / tab.bounding_box(css("#paper")).width
-  body = tab.bounding_box(css(".body"))
+  body = tab.bounding_box(css("#paper .body"))
   (body.width * scale, body.height * scale)
 }
 
 fn letter_size(tab: BrowserTab) -> Int {
-  placing = tab.attribute(css(".word:first-child"), "transform") else panic("there's no word")
+  placing =
+    tab.attribute(css("#paper .word:first-child"), "transform") else panic("there's no word")
   placing.cut_last('(').1?.strip_suffix(")")?.to_int() else panic("it has no scale")
 }
 

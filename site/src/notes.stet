@@ -2,12 +2,14 @@
 import icons { Icon }
 import unicode
 import ./balloon { Line }
+import ./chains { Chain }
 import ./lettering { readable_size }
+import ./panel { Panel }
 import ./reading { Mixup }
 import ./studio
 
 pub view Notes() {
-  live remarks = remarks_on_balloons()
+  live remarks = remarks_on(studio.panel, studio.chains, studio.numbers)
 
   <div class="notes" role="status">
     for mixup in studio.mixups { <MixupNote mixup={mixup}/> }
@@ -49,15 +51,15 @@ fn described(line: Line, number: Int) -> Text {
   "{owner}’s “{unicode.truncate(unicode.trim(line.text), 22)}” ({number})"
 }
 
-fn remarks_on_balloons() -> List<Text> {
+pub fn remarks_on(panel: Panel, chains: [Chain], numbers: [Int]) -> List<Text> {
   var remarks = List<Text>()
-  for i, balloon in studio.panel.balloons {
-    name = "Balloon {studio.numbers[i]}"
+  for i, balloon in panel.balloons {
+    name = "Balloon {numbers[i]}"
     if balloon.line.speaker is none {
       remarks.push("{name} has no tail. Flick from it toward a neighbor.")
     }
 
-    if studio.chains.any(chain => chain.id == balloon.line.id and chain.tail?.is_clear == false) {
+    if chains.any(chain => chain.id == balloon.line.id and chain.tail?.is_clear == false) {
       remarks.push("{name} is hemmed in, so its tail can't go round the others.")
     }
 

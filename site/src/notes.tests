@@ -1,14 +1,8 @@
-import test_tabs { BrowserTab, css, open_tab }
+import test_tabs { css, open_tab }
 import ./hands { Hand }
-import ./tabs { blank_panel, draw, place_of }
+import ./tabs { blank_panel, draw, numbers, place_of }
 
 with test_tabs
-
-// The numbers on the balloons, in the script's order. The script has to show the same.
-fn numbers(tab: BrowserTab) -> List<Text> {
-  expect tab.texts(css(".badge-pin")) == tab.texts(css(".read-at"))
-  tab.texts(css(".badge-pin"))
-}
 
 test "the sample reads in order, and an empty panel has no notes" {
   tab = open_tab("/")
@@ -85,8 +79,8 @@ test "letters that had to shrink are noted" {
 test "each number is pinned to its own balloon, and clear of all words" {
   tab = open_tab("/")
   for i, badge in tab.bounding_boxes(css(".badge-pin circle")) {
-    expect badge.overlaps(tab.bounding_box(css(".chain[data-line='{i + 1}'] .body")))
-    expect not tab.bounding_boxes(css(".word")).any(word => word.overlaps(badge))
+    expect badge.overlaps(tab.bounding_box(css("#paper .chain[data-line='{i + 1}'] .body")))
+    expect not tab.bounding_boxes(css("#paper .word")).any(word => word.overlaps(badge))
   }
 }
 

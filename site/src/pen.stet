@@ -136,6 +136,13 @@ task let_go_on_leaving {
   }
 }
 
+// A stroke or a grip belongs to the panel where it began.
+task let_go_on_turning {
+  restart on studio.turns
+
+  cancel()
+}
+
 fn choose(at: Vector) {
   if studio.panel.balloon_near(at, 0.0) is some(balloon) {
     studio.start_typing(balloon.line.id)

@@ -14,9 +14,9 @@ test "the way that a loop is drawn decides how its neighbor says it" {
   )
   tab = blank_panel()
   draw(tab, Hand { edge, seconds })
-  expect balloon_count(tab) == 1 and tab.count(css(".tail")) == 0
+  expect balloon_count(tab) == 1 and tab.count(css("#paper .tail")) == 0
   swipe(tab, (5000.0, 2500.0), (4200.0, 3300.0))
-  expect tab.count(css(".tail")) == 1
+  expect tab.count(css("#paper .tail")) == 1
   expect tab.is_visible(role(:img, "Mrs. Quince, {pose}"))
     and tab.is_visible(role(:img, "Mr. Bramble, listening"))
 }
@@ -24,7 +24,7 @@ test "the way that a loop is drawn decides how its neighbor says it" {
 test "a balloon is as big as its loop, and in the same place" {
   tab = blank_panel()
   draw(tab, Hand { x: 4000.0, y: 2000.0, across: 2000.0, down: 800.0 })
-  (paper, body) = (tab.bounding_box(css("#paper")), tab.bounding_box(css(".body")))
+  (paper, body) = (tab.bounding_box(css("#paper")), tab.bounding_box(css("#paper .body")))
   scale = 12_000.0 / paper.width
   expect ((body.x - paper.x) * scale).is_near(2000.0, 120.0)
     and (body.width * scale).is_near(4000.0, 240.0)
@@ -69,7 +69,8 @@ test "a stroke that does nothing says why" {
   expect tab.has_text(css(".toast"), "A tail starts at a balloon.")
   draw(tab, Hand {})
   swipe(tab, (6000.0, 1200.0), (6000.0, 300.0))
-  expect tab.has_text(css(".toast"), "That tail points at nobody.") and tab.count(css(".tail")) == 0
+  expect tab.has_text(css(".toast"), "That tail points at nobody.")
+    and tab.count(css("#paper .tail")) == 0
 }
 
 test "a finger's tap on a balloon goes to its words" {

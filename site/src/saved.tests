@@ -203,6 +203,7 @@ test "nor does any other change there, and the tab catches up and says why" with
     Change.click("Undo"),
     Change.click("Redo"),
     Change.click("New strip"),
+    Change.click("Add a panel"),
     Change.click("Add a ready-made shout balloon"),
     Change.click("Suggest a proverb for line 1"),
     Change.write,

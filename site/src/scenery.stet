@@ -2,15 +2,15 @@
 import ./cast { Speaker }
 import ./colors { dark_leaf, ink, leaf, trim }
 
-pub view Sky() {
+pub view Sky(sheet: Int) {
   <defs>
-    <linearGradient id="sky" x1="0" y1="0" x2="0" y2="1">
+    <linearGradient id="sky-{sheet}" x1="0" y1="0" x2="0" y2="1">
       <stop offset="0" stop-color="#8cc5cf"/>
       <stop offset="0.55" stop-color="#c4e0d6"/>
       <stop offset="0.78" stop-color="#fbe3b4"/>
     </linearGradient>
     <pattern
-      id="halftone"
+      id="halftone-{sheet}"
       width="9"
       height="9"
       patternUnits="userSpaceOnUse"
@@ -20,8 +20,8 @@ pub view Sky() {
     </pattern>
   </defs>
   <g stroke="none">
-    <rect width="1200" height="800" fill="url(#sky)"/>
-    <rect width="1200" height="800" fill="url(#halftone)"/>
+    <rect width="1200" height="800" fill="url(#sky-{sheet})"/>
+    <rect width="1200" height="800" fill="url(#halftone-{sheet})"/>
     <circle cx="520" cy="585" r="62" fill="#fff3cf"/>
   </g>
 }

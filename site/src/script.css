@@ -34,7 +34,7 @@ p { margin: 0 0 0.45rem; font-size: 0.875rem }
 
 .read-at {
   flex: none;
-  width: 1.4rem;
+  min-width: 1.4rem;
   border-radius: 1rem;
   background: var(--pencil);
   color: #fff;

@@ -30,20 +30,20 @@ test "every word is inked once and in order, whatever it's written in" {
   tab = open_tab("/")
   tab.type("Words of line 1", "  No, no,  NO <b>& нет 😠 café ")
   expect inked_words(tab, 1) == ["No,", "no,", "NO", "<b>&", "нет", "😠", "café"]
-  expect tab.texts(css(".words text")) == ["<B>&", "НЕТ", "😠"]
+  expect tab.texts(css("#paper .words text")) == ["<B>&", "НЕТ", "😠"]
   expect inked_words(tab, 4) == ["Least", "said,", "soonest", "mended."]
 }
 
 test "as the browser lays them out, words are inside a balloon that has grown, and in reading order" {
   tab = open_tab("/")
-  body = css(".chain[data-line='3'] .body")
+  body = css("#paper .chain[data-line='3'] .body")
   before = tab.bounding_box(body)
   tab.type(
     "Words of line 3",
     "A rolling stone gathers no moss, which is more than I can say for your doorstep",
   )
   expect tab.bounding_box(body).width > before.width + 10.0
-  words = tab.bounding_boxes(css(".words[data-line='3'] > .word"))
+  words = tab.bounding_boxes(css("#paper .words[data-line='3'] > .word"))
   expect words.size == 16 and words.all(word => is_within(word, tab.bounding_box(body)))
   for i in 1..words.size {
     (previous, word) = (words[i - 1], words[i])
@@ -69,7 +69,7 @@ test "a line's temper and speaker can be chosen, and it can be deleted" {
   tab.type("Temper of line 3", "shouts")
   expect tab.is_visible(role(:img, "Mrs. Quince, shouting"))
   tab.type("Speaker of line 4", "Nobody")
-  expect tab.count(css(".tail")) == 3
+  expect tab.count(css("#paper .tail")) == 3
   tab.click("Delete line 2")
   expect balloon_count(tab) == 3 and inked_words(tab, 2).is_empty()
   expect tab.value("Words of line 2") == "So I hear, dear. So does the whole lane."
@@ -90,13 +90,13 @@ test "any balloon of the sample can take a full speech, and the others keep thei
   tab.type("Words of line {line}", "")
   tab.paste("Words of line {line}", "Fine words butter no parsnips ".repeat(10))
   expect inked_words(tab, line).size == 50 and tab.count(css(".toast")) == 0
-  expect tab.count(css(".word")) == 50 + 26 - [7, 6, 9, 4][line - 1]
+  expect tab.count(css("#paper .word")) == 50 + 26 - [7, 6, 9, 4][line - 1]
 }
 
 test "a word is inked with its own letters, each in its place" {
   tab = open_tab("/")
   tab.type("Words of line 1", "Lit")
-  letter = ".words[data-line='1'] path"
+  letter = "#paper .words[data-line='1'] path"
   expect List.filled_by(3, i => tab.attribute(css("{letter}:nth-child({i + 1})"), "d"))
     == ['L', 'I', 'T'].map(c => glyph_for(c)?.strokes)
   boxes = tab.bounding_boxes(css(letter))
@@ -105,15 +105,17 @@ test "a word is inked with its own letters, each in its place" {
 
 test "only a whisper's outline is dashed" {
   tab = open_tab("/")
-  dashed =
-    List.filled_by(4, i => tab.count(css(".chain[data-line='{i + 1}'] [stroke-dasharray^='130']")))
+  dashed = List.filled_by(
+    4,
+    i => tab.count(css("#paper .chain[data-line='{i + 1}'] [stroke-dasharray^='130']")),
+  )
   expect dashed == [0, 0, 2, 0]
 }
 
 test "a line of Hebrew is inked from the right" {
   tab = open_tab("/")
   tab.type("Words of line 1", "שלום לך")
-  words = tab.bounding_boxes(css(".words[data-line='1'] > .word"))
+  words = tab.bounding_boxes(css("#paper .words[data-line='1'] > .word"))
   expect words.size == 2 and words[0].x > words[1].x + words[1].width
 }
 

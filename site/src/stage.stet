@@ -27,7 +27,7 @@ pub view Stage() {
       on.pointercancel={pen.lose(event)}
       on.mousedown={pen.ignore_echo(event)}
     >
-      <Artwork panel={studio.panel} chains={studio.chains} featured={studio.selected}/>
+      <Artwork sheet={0} panel={studio.panel} chains={studio.chains} featured={studio.selected}/>
       <Marks/>
       <Numbers/>
       <WetInk/>

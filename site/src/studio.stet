@@ -9,7 +9,7 @@ import ./geometry { Point }
 import ./messages
 import ./panel { Panel, Refusal, most_characters }
 import ./proverbs { next_proverb }
-import ./reading { Mixup, reading_numbers }
+import ./reading { Mixup }
 import ./sample { sample_lines }
 import ./saved { SavedPanel }
 import ./saved_strip { SavedStrip, read_kept }
@@ -33,16 +33,25 @@ live slot = storage.slot(
 // The saved strip, as it was when it was last opened.
 var opened = @slot.value.restored()
 
-pub var strip = @opened.strip
+// A step of Undo. Redo returns to it at the panel `made_at`, where the change that made it ended.
+// Undo returns to it at `left_at`, where the next change began.
+data Version { strip: Strip, made_at: Int = 0, left_at: Int = 0 }
+
+var version = Version { strip: @opened.strip }
+pub live strip = @version.strip
 
 // The panel on the desk, and its place in the strip.
 pub var current = 0
 pub live panel = @strip.panels[@current].value
 
+// How many times a panel has been put on the desk. Lines in different panels may have the same id,
+// so whatever holds an id has to let go when this changes.
+pub var turns = 0
+
 // The id of the line that's being worked on.
 pub var selected: Int? = none
 
-var history = History<Strip>.new(max_steps: 500)
+var history = History<Version>.new(max_steps: 500)
 pub live can_undo = @history.can_undo()
 pub live can_redo = @history.can_redo()
 
@@ -52,10 +61,10 @@ pub type Burst = typing(Int) | erasing(Int) | nudging(Int)
 var burst: Burst? = none
 
 // While a balloon is being carried, this is the strip as it was.
-var before_carrying: Strip? = none
+var before_carrying: Version? = none
 
 pub live chains = chains_of(@panel)
-pub live numbers = reading_numbers(@panel.balloons)
+pub live numbers = @strip.numbers_in(@current)
 pub live mixups = reading.mixups(@panel.lines(), @numbers)
 
 // Her next change saves over whatever didn't open, so each message stays until she closes it.
@@ -94,21 +103,43 @@ task report_unreadable {
 // Another tab has changed the strip, and an Undo here would erase its work.
 fn take_outside_change() {
   @opened = @slot.value.restored()
-  @strip = @opened.strip
-  @current = min(@current, @strip.panels.size - 1)
+  @version = Version { strip: @opened.strip }
   @history.clear()
   @before_carrying = none
+  if not @strip.has(@current) { turn_to(@strip.panels.size - 1) }
   @burst = none
   @selected = none
 }
 
 // It returns false if the change was dropped for another tab's.
 fn commit(next: Panel, part_of: Burst? = none) -> ignorable Bool {
-  put_down()
+  if not put_down() { return false }
   if next == @panel { return true }
-  if part_of is none or part_of != @burst { @history.record(@strip) }
-  @strip = @strip.with_panel(@current, next)
+  if part_of is none or part_of != @burst { record(@version) }
+  show_edited(next)
   settle(part_of)
+}
+
+// A change to the strip's panels, which leaves the one at `shown` on the desk.
+fn rearrange(next: Strip, shown: Int) -> ignorable Bool {
+  if not put_down() { return false }
+  record(@version)
+  @version = Version { strip: next, made_at: shown }
+  turn_to(shown)
+  settle(none)
+}
+
+fn record(before: Version) { @history.record(Version { ..before, left_at: @current }) }
+
+fn show_edited(panel: Panel) {
+  @version = Version { strip: @strip.with_panel(@current, panel), made_at: @current }
+}
+
+fn turn_to(at: Int) {
+  @current = at
+  @turns += 1
+  @burst = none
+  @selected = none
 }
 
 // This follows every finished change.
@@ -134,12 +165,34 @@ fn save() -> Bool {
 
 pub fn undo() {
   put_down()
-  if @history.undo(edit @strip) { settle(none) }
+  before = @strip
+  if @history.undo(edit @version) { return_to(@version.left_at, before) }
 }
 
 pub fn redo() {
   put_down()
-  if @history.redo(edit @strip) { settle(none) }
+  before = @strip
+  if @history.redo(edit @version) { return_to(@version.made_at, before) }
+}
+
+// If only the panel on the desk has changed, she stays at the line that she's working on.
+fn return_to(at: Int, before: Strip) {
+  if at != @current or before.with_panel(at, @panel) != @strip { turn_to(at) }
+  settle(none)
+}
+
+pub fn choose_panel(at: Int) {
+  if at != @current and put_down() { turn_to(at) }
+}
+
+pub fn add_panel() {
+  rearrange(@strip.with_added(@current + 1, Panel()), @current + 1)
+}
+
+pub fn move_panel(to: Int) { rearrange(@strip.with_moved(@current, to), to) }
+
+pub fn delete_panel() {
+  rearrange(@strip.without(@current), min(@current, @strip.panels.size - 2))
 }
 
 pub fn select(id: Int?) {
@@ -149,21 +202,22 @@ pub fn select(id: Int?) {
 
 // Where there's no room at all, the balloon stays where it last had some.
 pub fn carry(id: Int, spot: Point) {
-  if @before_carrying is none { @before_carrying = @strip }
+  if @before_carrying is none { @before_carrying = @version }
   select(id)
   var next = copy @panel
   next.carry(id, spot) catch _ { return }
-  @strip = @strip.with_panel(@current, next)
+  show_edited(next)
 }
 
-pub fn put_down() {
-  before = @before_carrying.take() else return
-  if before != @strip { @history.record(before) }
+// It returns false if the move was dropped for another tab's change.
+pub fn put_down() -> ignorable Bool {
+  before = @before_carrying.take() else return true
+  if before.strip == @strip { @version = before } else { record(before) }
   settle(none)
 }
 
 pub fn put_back() {
-  if @before_carrying.take() is some(before) { @strip = before }
+  if @before_carrying.take() is some(before) { @version = before }
 }
 
 pub fn nudge(id: Int, by: Point) {
@@ -263,13 +317,7 @@ pub fn fix_order(mixup: Mixup) {
   }
 }
 
-pub fn clear() {
-  put_down()
-  @history.record(@strip)
-  @strip = Strip.of([Panel()])
-  @current = 0
-  settle(none)
-}
+pub fn clear() { rearrange(Strip.of([Panel()]), 0) }
 
 pub fn show_sample() { commit(sample_quarrel.restored().panel) }
 

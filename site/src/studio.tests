@@ -40,11 +40,13 @@ test "Escape puts a carried balloon back, and leaves nothing to undo" {
 test "a balloon that's carried onto another merges only while they have one speaker" {
   tab = open_tab("/")
   swipe(tab, (4700.0, 3300.0), (4000.0, 2400.0))
-  expect tab.count(css(".chain")) == 3 and tab.count(css(".tail")) == 3 and balloon_count(tab) == 4
+  expect tab.count(css("#paper .chain")) == 3
+    and tab.count(css("#paper .tail")) == 3
+    and balloon_count(tab) == 4
   tab.type("Speaker of line 3", "Mr. Bramble")
-  expect tab.count(css(".chain")) == 4 and tab.count(css(".tail")) == 4
+  expect tab.count(css("#paper .chain")) == 4 and tab.count(css("#paper .tail")) == 4
   tab.type("Speaker of line 3", "Mrs. Quince")
-  expect tab.count(css(".chain")) == 3
+  expect tab.count(css("#paper .chain")) == 3
 }
 
 test "the keys move and delete the balloon that's selected" {

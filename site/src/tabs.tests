@@ -48,12 +48,40 @@ pub fn swipe(tab: BrowserTab, from: (F64, F64), to: (F64, F64)) {
 
 // The words that are inked in the balloon with this id, in the order that they're drawn.
 pub fn inked_words(tab: BrowserTab, id: Int) -> List<Text> {
-  word = ".words[data-line='{id}'] > .word"
+  word = "#paper .words[data-line='{id}'] > .word"
   List.filled_by(tab.count(css(word)), i => tab.name_of(css("{word}:nth-of-type({i + 1})")))
 }
 
 pub fn place_of(tab: BrowserTab, id: Int) -> Text? {
-  tab.attribute(css(".words[data-line='{id}']"), "transform")
+  tab.attribute(css("#paper .words[data-line='{id}']"), "transform")
 }
 
-pub fn balloon_count(tab: BrowserTab) -> Int { tab.count(css(".body")) }
+pub fn balloon_count(tab: BrowserTab) -> Int { tab.count(css("#paper .body")) }
+
+// The numbers on the balloons, in the script's order. The script has to show the same.
+pub fn numbers(tab: BrowserTab) -> List<Text> {
+  expect tab.texts(css(".badge-pin")) == tab.texts(css(".read-at"))
+  tab.texts(css(".badge-pin"))
+}
+
+pub fn choose_panel(tab: BrowserTab, number: Int) {
+  tab.click(css("[role=tab]:nth-child({number})"))
+}
+
+pub fn on_desk(tab: BrowserTab) -> Text { tab.texts(css("#overview-title"))[0] }
+
+// The first word of each line of the script.
+pub fn cues(tab: BrowserTab) -> List<Text> {
+  List.filled_by(balloon_count(tab), i => Text(tab.value("Words of line {i + 1}").cut(' ').0))
+}
+
+// The first word of each balloon in each small picture.
+pub fn pictured(tab: BrowserTab) -> List<List<Text>> {
+  List.filled_by(tab.count(css("[role=tab]")), at => {
+    words = "#artwork-{at + 1} > .words"
+    List.filled_by(tab.count(css(words)), i => {
+      word = css("#artwork-{at + 1} > :nth-child({i + 1} of .words) > .word:first-child")
+      tab.attribute(word, "aria-label") else ""
+    })
+  })
+}
