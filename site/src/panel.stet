@@ -190,6 +190,15 @@ pub fn Panel.reorder(edit self, from: Int, to: Int) {
   @balloons.insert(to, moved)
 }
 
+// The balloons before `index` and the rest, each where it was.
+pub fn Panel.split_at(self, index: Int) -> (Panel, Panel) {
+  require 0 <= index <= @balloons.size
+  claim identical(result.0.balloons, @balloons[..index])
+  claim identical(result.1.balloons, @balloons[index..])
+
+  (Panel { balloons: @balloons[..index] }, Panel { balloons: @balloons[index..] })
+}
+
 data Neighbor { footprint: Footprint, may_merge: Bool }
 
 fn clear_place(balloon: Balloon, others: [Balloon]) -> Point? {

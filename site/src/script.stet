@@ -1,6 +1,7 @@
 // The script: each balloon's words, speaker and temper, in the order that they're spoken.
 import icons { Icon }
 import extra/sortable { Sortable }
+import widgets/menus { Menu, MenuItem }
 import ./balloon { Line }
 import ./cast { Speaker }
 import ./studio
@@ -98,7 +99,24 @@ view LineEditor(line: Line) {
       on.keydown.enter.prevent={Window.focus("stage")}
       on.keydown.escape={Window.focus("stage")}
     ></textarea>
+    <PacingMenu id={line.id} place={@place}/>
   </div>
+}
+
+view PacingMenu(id: Int, place: Int) {
+  <Menu
+    id="pacing-{id}"
+    class="ghost icon small"
+    aria-label="Move line {place} to another panel"
+    data-tip="Move to another panel"
+  >
+    view label() { <Icon name={icons.ellipsis}/> }
+    if place > 1 {
+      <MenuItem disabled={studio.strip.is_full()} on.click={studio.start_panel_at(id)}>
+        <Icon name={icons.scissors}/>"Start a new panel here"
+      </MenuItem>
+    }
+  </Menu>
 }
 
 view SpeakerChoice(line: Line, label: Str) {

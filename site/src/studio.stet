@@ -7,6 +7,7 @@ import ./chains { chains_of }
 import ./crowding { with_line_put }
 import ./geometry { Point }
 import ./messages
+import ./pacing
 import ./panel { Panel, Refusal, most_characters }
 import ./proverbs { next_proverb }
 import ./reading { Mixup }
@@ -193,6 +194,17 @@ pub fn move_panel(to: Int) { rearrange(@strip.with_moved(@current, to), to) }
 
 pub fn delete_panel() {
   rearrange(@strip.without(@current), min(@current, @strip.panels.size - 2))
+}
+
+pub fn start_panel_at(id: Int) {
+  first = @panel.index_of(id) else return
+  if rearrange(pacing.split(@strip, @current, first), @current + 1) { follow(id) }
+}
+
+// The menu that she used has gone with its panel, so the focus goes to the same line's in this one.
+fn follow(id: Int) {
+  select(id)
+  Window.focus("pacing-{id}")
 }
 
 pub fn select(id: Int?) {

@@ -85,3 +85,8 @@ pub fn pictured(tab: BrowserTab) -> List<List<Text>> {
     })
   })
 }
+
+pub fn split_at(tab: BrowserTab, line: Int) {
+  tab.click("Move line {line} to another panel")
+  tab.click("Start a new panel here")
+}
