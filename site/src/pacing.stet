@@ -1,5 +1,9 @@
 // Moves lines from one panel of a strip to another.
+import ./balloon { Line }
+import ./crowding { with_line_put }
+import ./panel { Panel, Refusal }
 import ./strip { Strip }
+import ./untangle { untangled_since }
 
 // The panel's balloons from `first` on go into a new panel, next in the strip.
 pub fn split(strip: Strip, at: Int, first: Int) -> Strip {
@@ -16,4 +20,20 @@ pub fn split(strip: Strip, at: Int, first: Int) -> Strip {
 
   (earlier, later) = strip.panels[at].split_at(first)
   strip.with_panel(at, earlier).with_added(at + 1, later)
+}
+
+// A line is spoken first in the next panel, or last in the previous one.
+pub fn sent(strip: Strip, from: Int, index: Int, to: Int) -> Strip fails Refusal {
+  require strip.has(from) and strip.has(to) and (to == from + 1 or to == from - 1)
+  require 0 <= index < strip.panels[from].balloons.size
+
+  balloon = strip.panels[from].balloons[index]
+  var left = copy strip.panels[from].value
+  left.remove(balloon.line.id)
+
+  host = strip.panels[to].value
+  line = Line { ..balloon.line, id: host.unused_id(), spot: balloon.center }
+  var joined = with_line_put(line, host)
+  if to > from { joined.reorder(host.balloons.size, 0) }
+  strip.with_panel(from, left).with_panel(to, untangled_since(joined, host))
 }

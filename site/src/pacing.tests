@@ -1,5 +1,19 @@
-import test_tabs { css, open_tab }
-import ./tabs { choose_panel, cues, numbers, on_desk, pictured, place_of, split_at }
+import json
+import random
+import test_tabs { BrowserTab, css, open_tab }
+import ./cast { Speaker }
+import ./geometry { Point }
+import ./hands { Hand }
+import ./panels { line_at, panel_of }
+import ./saved { SavedPanel }
+import ./saved_strip { SavedStrip }
+import ./shape { Radii, largest }
+import ./tabs {
+  blank_panel, choose_panel, cues, draw, numbers, on_desk, pictured, place_of, split_at,
+  tab_with_saved,
+}
+import ./temper { Temper }
+import ./untangle { mixups_in }
 
 test "a new panel starts at a line, with each balloon where it was, until one Undo" with test_tabs {
   tab = open_tab("/")
@@ -46,4 +60,162 @@ test "Undo is one history for the strip, which stops at six panels" with test_ta
   choose_panel(tab, 2)
   tab.click("Move line 2 to another panel")
   expect tab.is_disabled("Start a new panel here")
+}
+
+fn send(tab: BrowserTab, line: Int, way: Str) {
+  tab.click("Move line {line} to another panel")
+  tab.click("Send to the {way} panel")
+}
+
+test "a line that's sent on is spoken first, from the same spot" with test_tabs {
+  tab = open_tab("/")
+  split_at(tab, 3)
+  choose_panel(tab, 1)
+  send(tab, 2, "next")
+  expect pictured(tab) == [["Good"], ["Empty", "So", "Least"]] and numbers(tab) == ["2", "3", "4"]
+  expect tab.value("Temper of line 1") == "shout" and place_of(tab, 5) == "translate(8900 1700)"
+  expect tab.is_focused("Move line 1 to another panel")
+  tab.click("Move this panel earlier")
+  expect numbers(tab) == ["1", "2", "3"] and tab.count(css(".mixup, .mark")) == 0
+  choose_panel(tab, 2)
+  expect cues(tab) == ["Good"] and numbers(tab) == ["4"]
+}
+
+test "one that's sent back is spoken last, and none goes past either end" with test_tabs {
+  tab = open_tab("/")
+  split_at(tab, 3)
+  tab.click("Move line 2 to another panel")
+  expect tab.is_disabled("Send to the next panel")
+  tab.click("Send to the previous panel")
+  expect pictured(tab) == [["Good", "Empty", "Least"], ["So"]] and on_desk(tab) == "Panel 1 of 2"
+  expect tab.is_focused("Move line 3 to another panel")
+  tab.click("Move line 3 to another panel")
+  expect tab.is_disabled("Send to the previous panel")
+}
+
+test "a mix-up that a line brings is mended in the same step" with test_tabs {
+  set_time_limit(2m)
+  tab = blank_panel()
+  draw(tab, Hand { x: 3000.0, y: 3300.0, across: 1500.0, down: 750.0 })
+  tab.type("Speaker of line 1", "Mrs. Quince")
+  tab.paste("Words of line 1", "Good fences.")
+  hers = place_of(tab, 1)
+  tab.click("Add a panel")
+  draw(tab, Hand { x: 9000.0, y: 1100.0, across: 1500.0, down: 750.0 })
+  tab.type("Speaker of line 1", "Mr. Bramble")
+  tab.paste("Words of line 1", "Empty vessels.")
+  his = place_of(tab, 1)
+  choose_panel(tab, 1)
+  send(tab, 1, "next")
+  expect pictured(tab) == [[], ["Good", "Empty"]] and numbers(tab) == ["1", "2"]
+  expect tab.count(css(".mixup, .mark")) == 0
+  tab.click("Undo")
+  expect pictured(tab) == [["Good"], ["Empty"]] and cues(tab) == ["Good"]
+  expect place_of(tab, 1) == hers
+  choose_panel(tab, 2)
+  expect place_of(tab, 1) == his
+}
+
+test "a line that has no room is refused, with one message and no step of Undo" with test_tabs {
+  panels = Speaker.all.map(speaker => SavedPanel {
+    lines: [Line { ..line_at(1, 6000, 2100, speaker), text: speaker.name, drawn: largest }],
+  })
+
+  tab = tab_with_saved(json.encode(SavedStrip { panels }))
+  saved = tab.stored(:local, "panel")
+  for _ in 0..3 { send(tab, 1, "next") }
+  expect tab.count(css(".toast")) == 1 and tab.has_text(css(".toast"), "no room")
+  expect pictured(tab) == [["quince"], ["bramble"]] and on_desk(tab) == "Panel 1 of 2"
+  expect tab.is_disabled("Undo") and tab.stored(:local, "panel") == saved
+}
+
+fn centers(panel: Panel) -> List<Point> { panel.balloons.map(balloon => balloon.center) }
+
+test "a balloon that had stood aside goes to where it sat, and stands aside if that's taken" {
+  crowded = panel_of([(3000, 1500, :quince), (3000, 1500, :bramble)])
+  sat = centers(crowded)[1]
+  expect sat != crowded.balloons[1].line.spot
+  expect centers(sent(Strip.of([crowded, Panel()]), 0, 1, 1).panels[1].value) == [sat]
+
+  taken = panel_of([(sat.x, sat.y, none)])
+  arrived = centers(sent(Strip.of([crowded, taken]), 0, 1, 1).panels[1].value)
+  expect arrived[0] != sat and arrived[1] == sat
+}
+
+test "a mix-up that was there already is left, unless that retort jumps the new line too" {
+  tangled = panel_of([(3000, 3000, :quince), (9000, 900, :bramble)])
+  harmless = sent(Strip.of([panel_of([(2000, 800, :quince)]), tangled]), 0, 0, 1).panels[1].value
+  expect centers(harmless)[1..] == centers(tangled) and mixups_in(harmless).size == 1
+
+  jumped = sent(Strip.of([panel_of([(6000, 2600, :quince)]), tangled]), 0, 0, 1).panels[1].value
+  expect mixups_in(jumped).is_empty()
+}
+
+fn scattered(count: Int, edit rng: random.Rng, edit said: Int) -> Panel {
+  var panel = Panel()
+  for id in 1..=count {
+    said += 1
+    panel.put(Line {
+      ..line_at(id, rng.below(12_000), rng.below(8000), Speaker.all[rng.below(2)]),
+      text: "No {said}",
+      temper: Temper.all[rng.below(4)],
+      drawn: Radii { across: 800 + rng.below(500), down: 400 + rng.below(200) },
+    })
+  }
+
+  panel
+}
+
+test "a panel of up to three that read in order still does with one more" (seed: u16) {
+  set_time_limit(2m)
+  var rng = random.new(seed), said = 0
+  (from, to) = if rng.below(2) == 0 { (0, 1) } else { (1, 0) }
+  strip = Strip.of(List.filled_by(2, _ => scattered(1 + rng.below(3), edit rng, edit said)))
+  if mixups_in(strip.panels[to].value).is_empty() {
+    expect mixups_in(sent(strip, from, 0, to).panels[to].value).is_empty()
+  }
+}
+
+// Each line's words, speaker, temper and loop, by panel.
+fn scripts_of(strip: Strip) -> List<List<Line>> {
+  strip.panels.map(panel => panel.lines()
+    .map(line => Line { ..line, id: 0, spot: Point { x: 0, y: 0 } }))
+}
+
+test "however a strip is paced, its scripts agree with plain lists, and it saves and opens" {
+  set_time_limit(2m)
+  var rng = random.new(each(0..12)), said = 0
+  var strip = Strip.of(List.filled_by(2, _ => scattered(3, edit rng, edit said)))
+  var model = scripts_of(strip)
+  for _ in 0..25 {
+    at = rng.below(model.size)
+    (to, row) = (at - 1 + 2 * rng.below(2), rng.below(max(model[at].size, 1)))
+    match rng.below(6) {
+      0 if model.size < 6 => {
+        strip = strip.with_added(at + 1, Panel())
+        model.insert(at + 1, [])
+      }
+      1 if strip.has(to) => {
+        strip = strip.with_moved(at, to)
+        model.swap(at, to)
+      }
+      2 if model.size < 6 and row > 0 => {
+        strip = split(strip, at, row)
+        model.insert(at + 1, copy model[at][row..])
+        model[at].truncate(row)
+      }
+      _ if strip.has(to) and not model[at].is_empty() => {
+        strip = sent(strip, at, row, to)
+        line = model[at].remove(row)
+        if to > at { model[to].insert(0, line) } else { model[to].push(line) }
+      }
+      else => continue
+    }
+
+    expect scripts_of(strip) == model
+  }
+
+  again = SavedStrip.of(strip).restored().strip
+  expect scripts_of(again) == model
+  expect again.panels.map(it => centers(it.value)) == strip.panels.map(it => centers(it.value))
 }

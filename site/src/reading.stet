@@ -70,7 +70,7 @@ fn middle_of(body: Rect) -> Int { body.top + max(body.height(), 0) / 2 }
 // A retort that's read before a line that it follows in the script. Both are places in the script.
 pub data Mixup { key retort: Int, prompt: Int }
 
-fn jumps_ahead(retort: Int, prompt: Int, lines: [Line], numbers: [Int]) -> Bool {
+pub fn jumps_ahead(retort: Int, prompt: Int, lines: [Line], numbers: [Int]) -> Bool {
   (answerer, opener) = (lines[retort].speaker, lines[prompt].speaker)
   answerer is not none
     and opener is not none

@@ -31,6 +31,7 @@ pub view Script() {
       </Sortable>
       <p class="muted tips">
         "Drag a balloon by its words or its number. Push one neighbor’s balloons together to merge them. "
+        "A line’s ⋯ takes it to another panel. "
         <span class="wide-only">
           "Press Esc in a line to move its balloon with the arrow keys."
         </span>
@@ -116,7 +117,17 @@ view PacingMenu(id: Int, place: Int) {
         <Icon name={icons.scissors}/>"Start a new panel here"
       </MenuItem>
     }
+    <SendItem id={id} to={studio.current - 1}>
+      <Icon name={icons.arrow_left}/>"Send to the previous panel"
+    </SendItem>
+    <SendItem id={id} to={studio.current + 1}>
+      <Icon name={icons.arrow_right}/>"Send to the next panel"
+    </SendItem>
   </Menu>
+}
+
+view SendItem(id: Int, to: Int, children: view()) {
+  <MenuItem disabled={not studio.strip.has(to)} on.click={studio.send(id, to)}>children()</MenuItem>
 }
 
 view SpeakerChoice(line: Line, label: Str) {

@@ -201,6 +201,20 @@ pub fn start_panel_at(id: Int) {
   if rearrange(pacing.split(@strip, @current, first), @current + 1) { follow(id) }
 }
 
+pub fn send(id: Int, to: Int) {
+  index = @panel.index_of(id) else return
+  next = pacing.sent(@strip, @current, index, to) catch _ {
+    messages.show(
+      "There's no room for that line in panel {to + 1}. Delete or shorten a balloon there first.",
+      kind: :warning,
+    )
+    return
+  }
+
+  place = if to > @current { 0 } else { next.panels[to].balloons.size - 1 }
+  if rearrange(next, to) { follow(@panel.balloons[place].line.id) }
+}
+
 // The menu that she used has gone with its panel, so the focus goes to the same line's in this one.
 fn follow(id: Int) {
   select(id)

@@ -2,7 +2,7 @@
 // staging the balloons afresh.
 import ./geometry { Point }
 import ./panel { Panel }
-import ./reading { Mixup, mixups, reading_numbers }
+import ./reading { Mixup, jumps_ahead, mixups, reading_numbers }
 
 const stride = 150
 const longest_move = 7000
@@ -28,6 +28,45 @@ pub fn untangled(panel: Panel, mixup: Mixup) -> Panel? {
     .filter_map(spots => restaged(panel, spots))
     .filter(staged => is_mended(mixup, staged, numbers))
     .min_by(staged => distance_moved(staged, panel))
+}
+
+// Mends each mix-up that `before` didn't have, for as long as "Fix it" can mend any of them. That
+// comes to an end, since each time there are fewer retorts that are read too soon.
+pub fn untangled_since(take panel: Panel, before: Panel) -> Panel {
+  claim result.has_script_of(old panel)
+
+  old_jumps = jumps_in(before)
+  while with_one_mended(panel, old_jumps) is some(mended) { panel = mended }
+  panel
+}
+
+fn with_one_mended(panel: Panel, old_jumps: [Jump]) -> Panel? {
+  new_jumps = jumps_in(panel).filter(jump => not old_jumps.has(jump))
+  for mixup in mixups_in(panel) {
+    id = panel.balloons[mixup.retort].line.id
+    if new_jumps.any(jump => jump.retort_id == id) and untangled(panel, mixup) is some(mended) {
+      return mended
+    }
+  }
+
+  none
+}
+
+// A retort, and any line that it's read ahead of. A Mixup has only the latest of those.
+data Jump { retort_id: Int, prompt_id: Int }
+
+fn jumps_in(panel: Panel) -> List<Jump> {
+  (lines, numbers) = (panel.lines(), reading_numbers(panel.balloons))
+  var jumps = List<Jump>()
+  for retort, line in lines {
+    for prompt in 0..retort {
+      if jumps_ahead(retort, prompt, lines, numbers) {
+        jumps.push(Jump { retort_id: line.id, prompt_id: lines[prompt].id })
+      }
+    }
+  }
+
+  jumps
 }
 
 // The retort isn't read too soon any more, and any that still are were before, by `old_numbers`.
