@@ -41,6 +41,7 @@ h1 svg {
 }
 
 .toolbar { display: flex; flex-wrap: wrap; gap: 0.4rem }
+.toolbar select { width: auto }
 
 /* A message may quote whole lines. */
 .toast { max-height: 50dvh; align-items: baseline; overflow-y: auto; overflow-wrap: anywhere; white-space: pre-line }

@@ -3,7 +3,7 @@ import widgets/shortcuts { Command }
 import widgets/tabs as tab_list
 import widgets/toasts
 import widgets/tooltips
-import ./export
+import ./export { Extent }
 import ./guide { Guide }
 import ./inking { Title }
 import ./notes { Notes }
@@ -54,6 +54,8 @@ view Page() {
 }
 
 view Toolbar() {
+  var extent = Extent.strip
+
   <div class="toolbar">
     <button
       class="ghost icon"
@@ -80,8 +82,11 @@ view Toolbar() {
     >
       <Icon name={icons.file}/>"New strip"
     </button>
-    <button class="ghost" on.click={export.save_svg()}>"Save SVG"</button>
-    <button class="primary" disabled={export.save_png.running} on.click={export.save_png()}>
+    <select aria-label="What a picture shows" value={edit @extent}>
+      for choice in Extent.all { <option value={choice.name}>{choice.label}</option> }
+    </select>
+    <button class="ghost" on.click={export.save_svg(@extent)}>"Save SVG"</button>
+    <button class="primary" disabled={export.save_png.running} on.click={export.save_png(@extent)}>
       <Icon name={icons.download}/>"Save PNG"
     </button>
   </div>
