@@ -40,7 +40,7 @@ h1 svg {
   stroke-linejoin: round;
 }
 
-.toolbar { display: flex; flex-wrap: wrap; gap: 0.4rem }
+.toolbar, .tools { display: flex; flex-wrap: wrap; gap: 0.2rem 0.4rem }
 .toolbar select { width: auto }
 
 /* A message may quote whole lines. */
@@ -64,8 +64,11 @@ aside { display: flex; flex-direction: column; gap: 0.7rem; max-height: 100% }
 
 @media (max-width: 56rem) {
   .studio { padding-inline: 0.6rem }
-  .toolbar { flex: 1; justify-content: space-between; gap: 0 }
-  .toolbar button:not(.icon) { padding-inline: 0.5rem }
+  .toolbar, .tools { flex: auto; max-width: 100%; justify-content: space-between; column-gap: 0 }
+  .tools { flex-wrap: nowrap; min-width: 0 }
+  .toolbar .icon { width: 2rem; min-width: 0 }
+  .toolbar button:not(.icon) { flex: none; padding-inline: 0.4rem; font-size: 0.875rem }
+  .toolbar select { min-width: 0; padding-inline: 0.3rem 1.75rem; text-overflow: ellipsis }
   .toolbar button:not(.icon) svg { display: none }
   main { grid-template-columns: minmax(0, 1fr); grid-template-rows: none; gap: 0.8rem; max-height: none }
   .desk { display: contents }

@@ -1,4 +1,5 @@
 import icons { Icon }
+import uploads { FileButton }
 import widgets/shortcuts { Command }
 import widgets/tabs as tab_list
 import widgets/toasts
@@ -11,6 +12,7 @@ import ./overview { Overview }
 import ./pen
 import ./script { Script }
 import ./stage { Stage }
+import ./strip_file
 import ./studio
 
 type Shortcut = undo | redo
@@ -54,40 +56,60 @@ view Page() {
 }
 
 view Toolbar() {
+  <div class="toolbar">
+    <div class="tools"><StripTools/></div>
+    <div class="tools"><UndoTools/><PictureTools/></div>
+  </div>
+}
+
+view StripTools() {
+  <button
+    class="ghost"
+    disabled={studio.strip.panels.size == 1 and studio.panel.balloons.is_empty()}
+    on.click={studio.clear()}
+  >
+    <Icon name={icons.file}/>"New strip"
+  </button>
+  <FileButton
+    class="ghost"
+    accept=".json,application/json"
+    multiple={false}
+    on.files={for file in value { strip_file.open(file) }}
+  >
+    "Open strip"
+  </FileButton>
+  <button class="ghost" on.click={strip_file.save()}>"Save strip"</button>
+}
+
+view UndoTools() {
+  <button
+    class="ghost icon"
+    aria-label="Undo"
+    data-tip="Undo"
+    disabled={not studio.can_undo}
+    on.click={studio.undo()}
+  >
+    <Icon name={icons.undo_2}/>
+  </button>
+  <button
+    class="ghost icon"
+    aria-label="Redo"
+    data-tip="Redo"
+    disabled={not studio.can_redo}
+    on.click={studio.redo()}
+  >
+    <Icon name={icons.redo_2}/>
+  </button>
+}
+
+view PictureTools() {
   var extent = Extent.strip
 
-  <div class="toolbar">
-    <button
-      class="ghost icon"
-      aria-label="Undo"
-      data-tip="Undo"
-      disabled={not studio.can_undo}
-      on.click={studio.undo()}
-    >
-      <Icon name={icons.undo_2}/>
-    </button>
-    <button
-      class="ghost icon"
-      aria-label="Redo"
-      data-tip="Redo"
-      disabled={not studio.can_redo}
-      on.click={studio.redo()}
-    >
-      <Icon name={icons.redo_2}/>
-    </button>
-    <button
-      class="ghost"
-      disabled={studio.strip.panels.size == 1 and studio.panel.balloons.is_empty()}
-      on.click={studio.clear()}
-    >
-      <Icon name={icons.file}/>"New strip"
-    </button>
-    <select aria-label="What a picture shows" value={edit @extent}>
-      for choice in Extent.all { <option value={choice.name}>{choice.label}</option> }
-    </select>
-    <button class="ghost" on.click={export.save_svg(@extent)}>"Save SVG"</button>
-    <button class="primary" disabled={export.save_png.running} on.click={export.save_png(@extent)}>
-      <Icon name={icons.download}/>"Save PNG"
-    </button>
-  </div>
+  <select aria-label="What a picture shows" value={edit @extent}>
+    for choice in Extent.all { <option value={choice.name}>{choice.label}</option> }
+  </select>
+  <button class="ghost" on.click={export.save_svg(@extent)}>"Save SVG"</button>
+  <button class="primary" disabled={export.save_png.running} on.click={export.save_png(@extent)}>
+    <Icon name={icons.download}/>"Save PNG"
+  </button>
 }

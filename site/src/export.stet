@@ -5,7 +5,7 @@ import ./messages
 import ./sheet { sheet_for }
 import ./studio
 
-const file_name = "balloons-with-a-temper"
+pub const file_name = "balloons-with-a-temper"
 
 // A PNG has twice the panels' pixels each way, which is enough to print.
 const png_scale = 2

@@ -45,6 +45,11 @@ h2 { margin: 0; font-size: 1.1rem; white-space: nowrap }
 .has-warning { background: #d3261f }
 .has-note { background: var(--pencil) }
 
+@media (max-width: 22rem) {
+  h2 { font-size: 1rem }
+  .arrange > button:first-child { padding-inline: 0.2rem }
+}
+
 /* A tall window has room for larger pictures. */
 @media (min-width: 56.01rem) and (min-height: 56rem) {
   .pictures { grid-template-columns: repeat(3, minmax(0, 7.5rem)) }

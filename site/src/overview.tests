@@ -1,5 +1,5 @@
 import json
-import test_tabs { BrowserTab, css, open_tab, role }
+import test_tabs { BrowserTab, css, open_blank_tab, open_tab, role }
 import ./balloon { Line }
 import ./panels { line_at }
 import ./saved { SavedPanel }
@@ -157,4 +157,15 @@ test "six pictures fit a laptop's first screen with the desk and the cards, and 
   tab.resize(320, 740)
   expect not tab.overflows_horizontally(css("html, .overview"))
   expect tab.bounding_boxes(css("[role=tab]")).all(box => min(box.width, box.height) >= 24.0)
+}
+
+test "on a touch screen, whose buttons are larger, a phone still has room for them all" {
+  tab = open_blank_tab()
+  tab.add_touch_screen()
+  tab.visit("/")
+  tab.resize(each(320, 360), 740)
+  tab.tap("Add a panel")
+  tab.tap(role(:tab, "Panel 1"))
+  expect on_desk(tab) == "Panel 1 of 2"
+  expect not tab.overflows_horizontally(css("html, .tools, .overview, .overview h2"))
 }

@@ -60,6 +60,16 @@ pub fn Strip.with_moved(self, from: Int, to: Int) -> Strip {
   Strip { panels }
 }
 
+// The place of a panel that isn't as it is in `other`. It's `preferred` if that will do, or if
+// none will.
+pub fn Strip.changed_from(self, other: Strip, preferred: Int) -> Int {
+  require @has(preferred)
+  claim @has(result)
+
+  changed = List.filled_by(@panels.size, at => at).filter(at => other.panels.get(at) != @panels[at])
+  if changed.has(preferred) { preferred } else { changed.first() else preferred }
+}
+
 // The number that each of a panel's balloons is read at, carrying on from the panels before it.
 pub fn Strip.numbers_in(self, at: Int) -> List<Int> {
   require @has(at)

@@ -343,7 +343,23 @@ pub fn fix_order(mixup: Mixup) {
   }
 }
 
-pub fn clear() { rearrange(Strip.of([Panel()]), 0) }
+pub fn clear() { replace_strip(Strip.of([Panel()])) }
+
+pub fn open(saved: SavedStrip) {
+  restored = saved.restored()
+  if replace_strip(restored.strip) { quote_left_out(restored.left_out) }
+}
+
+// It starts at the first panel. That, or the one that she was on, may be the same in both strips,
+// and then Undo and Redo have to show another.
+fn replace_strip(next: Strip) -> ignorable Bool {
+  if not put_down() { return false }
+  @current = @strip.changed_from(next, @current)
+  record(@version)
+  @version = Version { strip: next, made_at: next.changed_from(@strip, 0) }
+  turn_to(0)
+  settle(none)
+}
 
 pub fn show_sample() { commit(sample_quarrel.restored().panel) }
 
