@@ -55,6 +55,12 @@ test "the sample fills only the current panel, and a new strip is one empty pane
   expect pictured(tab) == [[]] and tab.is_disabled("New strip")
 }
 
+test "a proverb that's said in another panel isn't suggested" {
+  tab = strip_saying(["A", "People in glass houses should buy curtains."])
+  tab.click("Suggest a proverb for line 1")
+  expect cues(tab) == ["You"]
+}
+
 test "numbers carry on in the notes, and a picture is marked while its panel has any" {
   tab = strip_saying(["A"])
   tab.click("Add a panel")

@@ -291,7 +291,7 @@ fn is_insertion(shorter: Str, longer: Str) -> Bool {
 }
 
 pub fn lend_proverb(id: Int) {
-  in_use = @panel.lines().map(line => line.text)
+  in_use = @strip.panels.flat_map(panel => panel.lines()).map(line => line.text)
   revise(id, line => line.text = next_proverb(line.temper, line.text, in_use))
 }
 
