@@ -28,6 +28,11 @@ pub spec fn Line.is_same_but_for_spot(self, other: Line) -> Bool {
   identical(self, Line { ..other, spot: @spot })
 }
 
+// It has the same words, speaker, temper and loop, though it may be in another panel.
+pub spec fn Line.is_said_as(self, other: Line) -> Bool {
+  identical(self, Line { ..other, id: @id, spot: @spot })
+}
+
 // A thought isn't heard, so it doesn't run together with words that are.
 pub fn Line.may_merge_with(self, other: Line) -> Bool {
   claim if result { @speaker is not none and @speaker == other.speaker }

@@ -110,6 +110,15 @@ pub spec fn Panel.has_room_for(self, balloon: Balloon) -> Bool {
   }
 }
 
+// Nothing is in the way of a balloon from another panel, where it is.
+pub spec fn Panel.has_room_for_another(self, balloon: Balloon) -> Bool {
+  is_in_view(balloon.footprint()) and every other in @balloons { get_along(balloon, other) }
+}
+
+pub spec fn Panel.times_said(self, line: Line) -> Int {
+  @balloons.count(balloon => balloon.line.is_said_as(line))
+}
+
 // Adds a line to the end of the script, or replaces the one that has its id.
 pub fn Panel.put(edit self, line: Line) {
   claim if fails { identical(self, old self) }

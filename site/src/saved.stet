@@ -82,14 +82,14 @@ fn salvaged(text: Str) -> SavedPanel? {
   saved
 }
 
-spec fn SavedPanel.is_of(self, panel: Panel) -> Bool {
+pub spec fn SavedPanel.is_of(self, panel: Panel) -> Bool {
   @lines.size == panel.balloons.size
     and @damaged.is_empty()
     and every i, line in @lines { line.stands_for(panel.balloons[i]) }
 }
 
 // Its balloons look like the first ones of `before`.
-spec fn starts_like(panel: Panel, before: Panel) -> Bool {
+pub spec fn starts_like(panel: Panel, before: Panel) -> Bool {
   panel.balloons.size <= before.balloons.size and every i, balloon in panel.balloons {
     balloon.looks_like(before.balloons[i]) and balloon.line.stands_for(before.balloons[i])
   }

@@ -1,13 +1,16 @@
 // A strip as it's kept, in the browser or in a file.
 import json { Json }
 import ./panel { Panel }
-import ./saved { SavedPanel, accounts_for, read_saved }
+import ./saved { SavedPanel, accounts_for, read_saved, starts_like }
 import ./strip { Strip, most_panels }
 
 pub data SavedStrip { panels: List<SavedPanel> where it.size >= 1 }
 pub SavedStrip is Json
 
 pub fn SavedStrip.of(strip: Strip) -> SavedStrip {
+  claim result.panels.size == strip.panels.size
+  claim every at, saved in result.panels { saved.is_of(strip.panels[at].value) }
+
   SavedStrip { panels: strip.panels.map(panel => SavedPanel.of(panel.value)) }
 }
 
@@ -22,10 +25,15 @@ pub fn SavedStrip.restored(self) -> RestoredStrip {
     accounts_for(opened, result.left_out[at], saved.lines, saved.damaged)
   }
 
-  // Each panel opens just as it would alone.
+  // What was saved from a panel always fits again.
   claim every at, panel in result.strip.panels {
-    alone = @panels[at].restored()
-    identical(panel.value, alone.panel) and result.left_out[at] == alone.left_out
+    every before: Panel {
+      if @panels[at].is_of(before) {
+        result.left_out[at].is_empty()
+          and panel.balloons.size == before.balloons.size
+          and starts_like(panel.value, before)
+      }
+    }
   }
 
   count = min(@panels.size, most_panels)

@@ -1,4 +1,5 @@
 // The panels of a strip, in the order that they're read. A panel is known by its place, from 0.
+import ./balloon { Line }
 import ./panel { Panel }
 import ./reading { reading_numbers }
 
@@ -19,11 +20,19 @@ pub fn Strip.is_full(self) -> Bool { @panels.size == most_panels }
 
 pub fn Strip.has(self, at: Int) -> Bool { 0 <= at < @panels.size }
 
+pub spec fn Strip.times_said(self, line: Line) -> Int {
+  @panels.sum(panel => panel.value.times_said(line))
+}
+
 // Every edit within a panel comes through here.
 pub fn Strip.with_panel(self, at: Int, take panel: Panel) -> Strip {
   require @has(at)
   claim result.panels.size == @panels.size and identical(result.panels[at].value, old panel)
   claim every i, other in @panels { i == at or identical(result.panels[i], other) }
+  claim every line: Line {
+    result.times_said(line)
+      == @times_said(line) - @panels[at].value.times_said(line) + (old panel).times_said(line)
+  }
 
   var panels = @panels
   panels[at] = Frozen.of(panel)
@@ -34,6 +43,9 @@ pub fn Strip.with_added(self, at: Int, take panel: Panel) -> Strip {
   require 0 <= at <= @panels.size and not @is_full()
   claim identical(result.panels[at].value, old panel)
   claim identical(result.panels.without(at), @panels)
+  claim every line: Line {
+    result.times_said(line) == @times_said(line) + (old panel).times_said(line)
+  }
 
   var panels = @panels
   panels.insert(at, Frozen.of(panel))
@@ -53,6 +65,7 @@ pub fn Strip.with_moved(self, from: Int, to: Int) -> Strip {
   require @has(from) and @has(to)
   claim is_permutation(result.panels, @panels) and identical(result.panels[to], @panels[from])
   claim identical(result.panels.without(to), @panels.without(from))
+  claim every line: Line { result.times_said(line) == @times_said(line) }
 
   var panels = @panels
   moved = panels.remove(from)

@@ -34,6 +34,7 @@ pub fn untangled(panel: Panel, mixup: Mixup) -> Panel? {
 // comes to an end, since each time there are fewer retorts that are read too soon.
 pub fn untangled_since(take panel: Panel, before: Panel) -> Panel {
   claim result.has_script_of(old panel)
+  claim if mixups_in(old panel).is_empty() { identical(result, old panel) }
 
   old_jumps = jumps_in(before)
   while with_one_mended(panel, old_jumps) is some(mended) { panel = mended }
