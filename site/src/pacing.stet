@@ -100,7 +100,5 @@ proof fn joining_adds_one(panel: Panel, host: Panel, guest: Balloon, is_first: B
     == host.times_said(line) + if guest.line.is_said_as(line) { 1 } else { 0 }
 
   spec rest = if is_first { panel.balloons[1..] } else { panel.balloons[..host.balloons.size] }
-  prove rest.map(it => it.line.is_said_as(line))
-    == host.balloons.map(it => it.line.is_said_as(line))
   prove rest.count(it => it.line.is_said_as(line)) == host.times_said(line)
 }
