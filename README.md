@@ -30,7 +30,7 @@ The page is written in Stet, whose pages are experimental. It has been tried onl
     stet test --thorough --scripts   # runs the tests, some of them in Chromium
 
 The scripts in test/ need Python 3. They drive Chromium themselves, to give it a pen and to measure
-ink, which a page test can't.
+ink and time, which a page test can't.
 
 ## Limits
 
@@ -44,6 +44,11 @@ Sizes are in pixels of the 1200 by 800 panel.
 - There's one strip, which every tab shares. After "New strip" or "Open strip" the old one lasts
   only as long as Undo does, which a reload or another tab's change ends. A browser that crashes may
   lose its last minute of saves.
+- A tab that's still open from before there were strips can't read one. It says so, and a change
+  there replaces the strip, so reload it first.
+- Sending a line into a jumbled panel takes as long as its "Fix it"s would: about half a second with
+  20 balloons, and up to ten seconds with 40.
+- A phone's browser may not make a PNG as large as a strip, and the page then suggests an SVG.
 - The keyboard can't size or shape a balloon, or move one past a balloon that spans the sky.
 
 ## The rules
@@ -100,22 +105,38 @@ tall in a panel that's 1200 wide.
 **Every line is in exactly one panel.** Splitting, sending, or adding or moving a panel never loses
 or doubles a line, or alters its words, speaker, temper or loop. A refused change changes nothing.
 Editing one panel never changes another, except for its reading numbers.
+- Proved: a strip has one to six panels. After a split, a send or a panel's move, the strip says each
+  line just as often as before, with the same words, speaker, temper and loop.
+- Proved: adding, moving or deleting a panel, or putting an edited one in its place, leaves the
+  others just as they were, and in order.
+- Proved: a split leaves every balloon as it was, with the earlier ones in their panel and the rest
+  in the next. No other panel changes.
+- Proved: a line that's sent comes first in the next panel's script or last in the previous one's,
+  and the rest of that script is as it was. Nothing moves in the panel that it left, and no third
+  panel changes.
+- Proved: before any mix-up is mended, a line that has room where its balloon sat goes just there,
+  and moves no other. Mending changes nothing in the script, and moves nothing if there's no mix-up.
+- Only tested: which mix-ups a line brought and that they're mended, that a refusal leaves the page
+  and Undo alone, that the controls act on the current panel, the small pictures and their marks,
+  and which panel is put on the desk.
 
 **A saved strip opens with every panel as it was, and never loses a line without showing its
 words.** A line that doesn't fit, can't be read or is past the sixth panel is left out, and quoted
 in full with its panel's number, in a message that stays until it's closed. If no lines can be found
 in what the browser kept, the sample opens, and the message quotes all that was saved. A file that
 isn't a strip changes nothing. A panel that was saved before there were strips is a strip of one.
-- Proved: whatever lines were read, each either opens, in order and with its words, speaker, temper
-  and loop, or has its words in the list that the message is given.
-- Proved: lines that this version of the page saved are never left out. Each comes back with its
-  balloon where it was and lettered as it was. An older version's are lettered afresh, so a balloon
-  may change size and the others may move to make room. In a packed panel, one may be left out.
-- Only tested: the lines' trip through JSON and the browser's storage, finding the words of a
-  damaged line, and showing the message.
+- Proved: whatever lines were read, each either opens in its own panel, in order and with its words,
+  speaker, temper and loop, or has its words in that panel's list, which the message is given.
+- Proved: a strip that this version of the page saved comes back with all its panels, and no line is
+  left out. Each is in its own panel, with its balloon where it was and lettered as it was. An older
+  version's are lettered afresh, so a balloon may change size and the others may move to make room.
+  In a packed panel, one may be left out.
+- Only tested: the lines' trip through JSON, a file and the browser's storage, telling a strip from
+  any other file, finding the words of a damaged line, and showing the message.
 
 **Reading order and tails.**
-- Proved: the reading numbers run from 1, and no two balloons share one.
+- Proved: a panel's reading numbers carry on from the count of balloons in the panels before it, with
+  no gap, and no two balloons share one.
 - Proved: given those numbers, each retort that's read before an earlier line of the other
   neighbor's is reported, and nothing else is.
 - Checked on every call: once it has left its balloon, a route that's called clear misses each
@@ -127,10 +148,16 @@ isn't a strip changes nothing. A panel that was saved before there were strips i
   way with up to four balloons of 350 by 200 or less. Whether a reader would agree with the numbers
   is a judgment.
 
+**A saved picture has each panel whole.**
+- Proved: each panel's place is 1200 by 800 and on the sheet, at least 40 to the right of or below
+  each earlier one.
+- Only tested: the sheet's exact size and its rows, the white between panels, and that each panel
+  looks as it does alone.
+
 The proofs cover calls that return, so they don't rule out a panic, and they stop at the values that
 the views are given. inking.tests compares what's drawn with those values. Reading a stroke's
-temper, saving a picture and the page's layout are only tested, the last on six sizes of laptop and
-two of phone.
+temper, the page's speed and its layout are only tested, the last on six sizes of laptop and two of
+phone.
 
 ## Where the brief was silent
 
@@ -165,7 +192,10 @@ two of phone.
 - Sending mends each retort that's now read before a line that it wasn't before, in the panel where
   the line arrives. An older mix-up there is left, unless that mends it too. Nothing moves in the
   panel that the line left, or in a split, even if their balloons then read in another order.
-- Undo shows the panel where the change was begun, and Redo the one where it ended.
+- Undo shows the panel where the change was begun, and Redo the one where it ended. If "New strip" or
+  "Open strip" left that panel the same, they show the first that differs.
+- A file is a strip if it has a list of panels, and any of them has a list of lines. A panel that has
+  none opens empty, and the message quotes all that was saved for it.
 - In a saved picture, the current panel's neighbors act out the selected line, as they do on the
   desk. In any other panel, each acts out their last line there.
 - A message that's repeated takes the place of the one that's showing.
@@ -178,12 +208,15 @@ It's all in site/src. These files have no vars or views:
 |-|-|
 | Reading the pen | stroke, temper, shape, outline |
 | Lettering | alphabet, words, pieces, room, lines, lettering, direction |
-| Placing balloons | hull, balloon, panel, crowding, saved |
+| Placing balloons | hull, balloon, panel, crowding |
 | Tails and reading order | route, tail, chains, reading, untangle |
+| The strip | strip, pacing, sheet |
+| Saving | saved, saved_strip |
 
 studio and pen hold the state, and app has the page. The script is extra/sortable, Undo is
-extra/undo, and the toasts, tooltips, shortcuts and icons are Stet's too. Three parts were left out:
-extra/gestures and extra/zoomable, since a drag on the panel has to draw and not pan, and
-widgets/menus, since plain selects and two buttons are enough.
+extra/undo, the small pictures are widgets/tabs, and the menus, file button, toasts, tooltips,
+shortcuts and icons are Stet's too. extra/gestures and extra/zoomable were left out, since a drag on
+the panel has to draw and not pan. The small pictures don't use extra/sortable, since they have no
+room for its handles, and their arrow keys already choose a panel.
 
 To make a PNG, export.stet uses the opt-out `URL.any_create_object_url`, on the page's own SVG.
