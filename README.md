@@ -13,6 +13,9 @@ rough balloon, flick a tail toward one of them, and type. How you drew the loop 
 - Drag a balloon by its words or its number. One neighbor's balloons merge if you push them together.
 - The script lists the lines in the order that they're spoken, and the numbers show the order that
   they're likely to be read. If a retort would be read first, the page says so and offers to fix it.
+- Shift+Enter, or the ↵ button beside a line's words, puts a break at the cursor, and a pasted one
+  counts too. It starts a new row in the balloon, and the letters get smaller to keep each row whole.
+  There are no empty rows, though the script keeps just what was typed.
 - Without a pointer, the four cards under the panel add balloons. Esc leaves a line's words, and the
   arrow keys then move its balloon. Typing or Backspace goes back to the end of its words. Delete
   deletes it, and so does Backspace if it has no words.
@@ -90,6 +93,9 @@ tall in a panel that's 1200 wide.
   the middle of one of its balloons to that speaker's head.
 - Only tested: which neighbor a flick points at, that one speaker's balloons become a chain when
   they overlap and not before, drawing a chain as one shape, and inking a tail along its route.
+
+**Words on the two sides of a break never share a row,** and a line with no break between its words
+is lettered as it was before breaks counted.
 
 **No change loses or alters another line.**
 - Proved: putting in a line, whether or not the others have to make room, is either refused or gives
@@ -179,6 +185,13 @@ phone.
 - A word that's too wide for the largest balloon at the readable size breaks between its letters,
   with no hyphen. That's judged on the line where it falls, so if several long words would each fit
   alone but not together, the widest break too, and no letter has to shrink.
+- A break is any of Unicode's: a line feed, a return, a vertical tab, a form feed, or a next-line,
+  line or paragraph separator.
+- To keep a row whole, letters of any temper go as small as the readable size, and no smaller. If
+  that won't do, the row is broken again, and the letters are the largest that break the fewest rows.
+  That's judged where the row falls, and a balloon is narrower at its top and bottom.
+- A balloon with breaks grows only if its words don't fit at the readable size, even when its rows
+  are broken again. It then grows just downward, if that keeps every row whole and takes less room.
 - Words are lettered in capitals, in the page's own stroke alphabet, so they measure the same on
   every device. A word with any other character, or with two accents on a letter, is set in the
   device's type, squeezed or stretched to the width of its box.
