@@ -1,3 +1,5 @@
+import codec
+import sha256
 import test_tabs { BrowserTab, css, open_tab }
 import unicode
 import ./hands { Hand }
@@ -282,4 +284,37 @@ test "a balloon grows sideways for one wide word" with test_tabs {
   word = "N" + "o".repeat(29) + "!"
   tab = tab_saying(word)
   expect inked_words(tab, 1) == [word] and balloon_size(tab).1 < 160.0
+}
+
+// Every measure of the lettering that's inked.
+fn layout_of(lettering: Lettering) -> Text {
+  words = List.filled_by(lettering.words.size, i => {
+    box = lettering.boxes[i]
+    "{lettering.words[i].text} {box.left} {box.top} {box.right} {box.bottom}"
+  })
+
+  "{lettering.size} {lettering.radii.across} {lettering.radii.down} {words.join(" ")}\n"
+}
+
+// The digest was taken before breaks counted. Between them, these take every way through `fit`.
+test "a line with no break between its words is lettered as it always was" {
+  margin = each("", "\n", " \n\n ")
+  var layouts = ""
+  for temper in Temper.all {
+    for text in [
+      "",
+      "Well... no.",
+      "Good fences make good neighbors, Mr. Bramble.",
+      tirade,
+      "say שלום לך\t猫に小判",
+      "oh N{"o".repeat(29)} no",
+      "weeds ".repeat(40),
+      "W".repeat(290),
+      "ﬄ".repeat(290),
+    ] {
+      layouts.add(layout_of(fitted(margin + text + margin, temper: temper)))
+    }
+  }
+
+  expect codec.hex(sha256.sha256(layouts))[..16] == "2535e25ba32bf6ca"
 }
