@@ -4,8 +4,10 @@ import test_tabs { BrowserTab, css, open_tab }
 import unicode
 import ./hands { Hand }
 import ./panel { most_characters }
+import ./room { slot_between }
 import ./shape { Ripple }
 import ./tabs { blank_panel, draw, inked_words }
+import ./words { line_height }
 
 const small = Radii { across: 1100, down: 600 }
 
@@ -317,4 +319,65 @@ test "a line with no break between its words is lettered as it always was" {
   }
 
   expect codec.hex(sha256.sha256(layouts))[..16] == "2535e25ba32bf6ca"
+}
+
+test "a break starts a new row, however many there are and whatever spaces are beside it" {
+  expect lines_of(fitted("Oh no")) == ["Oh no"] and lines_of(fitted("Oh\nno")) == ["Oh", "no"]
+  expect lines_of(fitted("Well...\nno.")) == ["Well...", "no."]
+    and fitted("Well...\nno.").size == 21
+  expect fitted("\nWell... \n\n no.\n") == fitted("Well...\nno.") and fitted("\n") == fitted("")
+}
+
+type Rows = List<Phrase> where it.size <= 7
+
+fn texts_of(rows: Rows) -> List<Text> {
+  rows.map(phrase => phrase.map(((stem, joint)) => stem.text + joint.text).join(""))
+}
+
+test "each row of the script starts a line, and no line is empty, in any balloon" (
+  rows: Rows,
+  shape: Shape,
+  drawn: Radii,
+  temper: Temper,
+) {
+  texts = texts_of(rows).map(text => Text(text.trim()))
+  lettering = fit(texts.join("\n"), shape, drawn, temper) else panic("it didn't fit")
+  lines = lines_of(lettering)
+  var at = 0
+  for text in texts {
+    var rest = text
+    while not rest.is_empty() {
+      expect rest.starts_with(lines[at])
+      rest = rest[lines[at].size..].trim()
+      at += 1
+    }
+  }
+
+  expect at == lines.size
+  if lettering.boxes is [first, .., last] {
+    expect last.bottom - first.top == lines.size * (first.bottom - first.top)
+  }
+}
+
+test "more rows than the largest balloon has height for shrink, and stay apart" (
+  shape: Shape,
+  temper: Temper,
+) {
+  count = each(20, 150)
+  lettering = fit("W\n".repeat(count), shape, small, temper) else {
+    // It's refused only if the outline is too low for that many lines of the smallest letters.
+    reach = count * line_height / 2
+    room = slot_between(-reach, reach, sides_for(shape, largest, temper))
+    expect (room?.width() else 0) < words_in("W")[0].width
+    return
+  }
+
+  expect lines_of(lettering) == List.filled(count, "W")
+  expect lettering.radii == largest and lettering.size < readable_size
+}
+
+test "the most rows that can be typed fit an oval, but a lopsided shout refuses them" {
+  text = "W\n".repeat(most_characters / 2)
+  expect lines_of(fitted(text, temper: each(Temper.all))).size == 150
+  expect fit(text, Shape { ripples: [Ripple { cosine: 6, sine: 163 }] }, small, :shout) is none
 }

@@ -1,7 +1,7 @@
 // Breaks words into lines that follow an outline: short where it's narrow, and long where it's
 // wide.
 import ./geometry { Rect }
-import ./pieces { Piece, joined, spelling_of }
+import ./pieces { Piece, has_breaks, joined, rows_of, spelling_of }
 import ./room { is_inside, slot_between }
 import ./words { Measure, Word, is_measured, line_height, spelled_out, word_gap }
 
@@ -34,10 +34,11 @@ pub spec fn follows(box: Rect, previous: Rect) -> Bool {
   (box.top == previous.top and box.left > previous.right) or box.top >= previous.bottom
 }
 
-// Each word is as wide as it measures, and the rest of a broken one starts a new line.
+// Each word is as wide as it measures. The rest of a broken one starts a new line, and so does the
+// first after a typed break.
 pub spec fn is_well_broken(boxes: [Rect], words: [Word]) -> Bool {
   boxes.size == words.size and every i, word in words {
-    is_measured(word) and (i == 0 or not word.is_rest or boxes[i].top >= boxes[i - 1].bottom)
+    is_measured(word) and (i == 0 or word.start == :word or boxes[i].top >= boxes[i - 1].bottom)
   }
 }
 
@@ -50,24 +51,64 @@ spec fn Setting.is_of(self, pieces: [Piece], size: Int, sides: [Rect]) -> Bool {
     and is_well_broken(@boxes, @words)
 }
 
-// Tries every number of lines, and keeps the one that leaves the most even air round the words.
 pub fn arrange(pieces: [Piece], size: LetterSize, sides: [Rect]) -> Setting? {
   claim if result is some(setting) { setting.is_of(pieces, size, sides) }
 
   if pieces.is_empty() { return Setting {} }
 
+  Plan { slots, ends } = try if has_breaks(pieces) {
+    in_fewest_lines(pieces, size, sides)
+  } else {
+    in_roomiest_lines(pieces, size, sides)
+  }
+
+  set_lines(pieces, ends, size, slots, sides)
+}
+
+// A stack of lines, and how many pieces have been set by the end of each.
+data Plan { slots: List<Rect>, ends: List<Int> }
+
+// Tries every number of lines, and keeps the one that leaves the most even air round the words.
+fn in_roomiest_lines(pieces: [Piece], size: LetterSize, sides: [Rect]) -> Plan? {
+  claim if result is some(plan) { are_stacked(plan.slots, size, sides) }
+
   depth = sides.map(side => max(-side.top, side.bottom)).max() else 0
-  var best: (List<Rect>, List<Int>)? = none, least_crowding = Int.max_value()
+  var best: Plan? = none, least_crowding = Int.max_value()
   for count in 1..=min(pieces.size, most_lines) {
     slots = slots_for(count, size, sides) else break
     (ends, width_used) = even_line_ends(pieces, size, slots) else continue
     height_used = count * line_height * size * 50 / max(depth, 1)
     crowding = max(width_used, height_used + 20)
-    if crowding < least_crowding { (best, least_crowding) = ((slots, ends), crowding) }
+    if crowding < least_crowding { (best, least_crowding) = (Plan { slots, ends }, crowding) }
   }
 
-  (best_slots, best_ends) = try best
-  set_lines(pieces, best_ends, size, best_slots, sides)
+  best
+}
+
+// Someone who types breaks has chosen her rows, so none is broken just to even out the air.
+fn in_fewest_lines(pieces: [Piece], size: LetterSize, sides: [Rect]) -> Plan? {
+  claim if result is some(plan) { are_stacked(plan.slots, size, sides) }
+
+  rows = rows_of(pieces)
+  for count in max(rows.size, 1)..=min(pieces.size, most_lines) {
+    slots = try slots_for(count, size, sides)
+    if row_line_ends(rows, size, slots) is some(ends) { return Plan { slots, ends } }
+  }
+
+  none
+}
+
+// Each row takes as few of the next slots as it can, and shares its pieces evenly among them.
+fn row_line_ends(rows: [[Piece]], size: LetterSize, slots: [Rect]) -> List<Int>? {
+  var ends = List<Int>()
+  for row in rows {
+    (free, before) = (slots[ends.size..], ends.last() else 0)
+    needed = try line_ends(row, size, free, 100)
+    (even, _) = try even_line_ends(row, size, free[..needed.size])
+    ends.extend(even.map(end => before + end))
+  }
+
+  ends
 }
 
 spec fn are_stacked(slots: [Rect], size: Int, sides: [Rect]) -> Bool {
@@ -126,7 +167,7 @@ fn line_ends(pieces: [Piece], size: LetterSize, slots: [Rect], share: Percent) -
 fn count_within(pieces: [Piece], width: Int) -> Int {
   var word_start = 0, word = Measure {}
   for at, piece in pieces {
-    if at > 0 and not piece.is_rest {
+    if at > 0 and piece.start != :rest {
       (word_start, word) = (word_start + word.width() + word_gap, Measure {})
     }
 
@@ -156,6 +197,7 @@ fn set_lines(
       or (0 < at <= slots.size and boxes[boxes.size - 1].bottom == slots[at - 1].bottom)
 
     line = joined(pieces[from..end])
+    if line.size > 1 and line[1..].any(word => word.start == :row) { return none }
     placed = set_line(line, size, slots[at])
     if placed.is_empty() or placed.size < line.size { return none }
     words.extend(line)

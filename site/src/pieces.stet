@@ -1,16 +1,13 @@
 // Cuts words into the pieces that a line may break between, and joins those that share a line.
 import unicode
-import ./words { Measure, Word, is_measured, measured, spelled, spelled_out }
+import ./words { Measure, Start, Word, is_measured, measured, spelled, spelled_out }
 
-// If `is_rest`, it goes on from the piece before it, with no space between them.
-pub data Piece { text: Text, is_rest: Bool, measure: Measure }
+pub data Piece { text: Text, start: Start, measure: Measure }
 
-fn Piece.new(text: Str, is_rest: Bool) -> Piece {
-  Piece { text, is_rest, measure: Measure.of(text) }
-}
+fn Piece.new(text: Str, start: Start) -> Piece { Piece { text, start, measure: Measure.of(text) } }
 
 pub spec fn spelling_of(pieces: [Piece]) -> [u8] {
-  pieces.flat_map(piece => spelled(piece.text, piece.is_rest))
+  pieces.flat_map(piece => spelled(piece.text, piece.start))
 }
 
 pub fn pieces_of(words: [Word]) -> List<Piece> {
@@ -18,7 +15,7 @@ pub fn pieces_of(words: [Word]) -> List<Piece> {
 
   var pieces = List<Piece>()
   for word in words {
-    pieces.append(cut(word.text, word.is_rest, ends_of_dashes(word.text)))
+    pieces.append(cut(word.text, word.start, ends_of_dashes(word.text)))
   }
 
   pieces
@@ -55,7 +52,7 @@ pub fn broken_up(pieces: [Piece], least_width: Int) -> List<Piece> {
     if piece.measure.width() < least_width {
       broken.push(piece)
     } else {
-      broken.append(cut(piece.text, piece.is_rest, places_between_letters(piece.text)))
+      broken.append(cut(piece.text, piece.start, places_between_letters(piece.text)))
     }
   }
 
@@ -72,15 +69,15 @@ fn places_between_letters(word: Str) -> List<Int> {
   places
 }
 
-fn cut(text: Str, is_rest: Bool, places: [Int]) -> List<Piece> {
-  claim spelling_of(result) == spelled(text, is_rest)
+fn cut(text: Str, start: Start, places: [Int]) -> List<Piece> {
+  claim spelling_of(result) == spelled(text, start)
 
-  var pieces = List<Piece>(), from = 0, follows = is_rest
+  var pieces = List<Piece>(), from = 0, follows = start
   for to in places {
-    invariant spelling_of(pieces) + spelled(text[from..], follows) == spelled(text, is_rest)
+    invariant spelling_of(pieces) + spelled(text[from..], follows) == spelled(text, start)
 
     pieces.push(Piece(text[from..to], follows))
-    (from, follows) = (to, true)
+    (from, follows) = (to, :rest)
   }
 
   pieces.push(Piece(text[from..], follows))
@@ -90,22 +87,37 @@ fn cut(text: Str, is_rest: Bool, places: [Int]) -> List<Piece> {
 // The words of one line. The pieces of a word are inked as one, so no gap comes between them.
 pub fn joined(pieces: [Piece]) -> List<Word> {
   claim spelled_out(result) == spelling_of(pieces)
-  claim every i, word in result { is_measured(word) and (i == 0 or not word.is_rest) }
+  claim every i, word in result { is_measured(word) and (i == 0 or word.start != :rest) }
 
   first = pieces.first() else return []
-  var words = List<Word>(), run = first.text, is_rest = first.is_rest
+  var words = List<Word>(), run = first.text, start = first.start
   for at in 1..pieces.size {
-    invariant spelled_out(words) + spelled(run, is_rest) == spelling_of(pieces[..at])
-    invariant words.is_empty() or not is_rest
+    invariant spelled_out(words) + spelled(run, start) == spelling_of(pieces[..at])
+    invariant words.is_empty() or start != :rest
 
-    if not pieces[at].is_rest {
-      words.push(measured(replace(edit run, ""), is_rest: is_rest))
-      is_rest = false
+    if pieces[at].start != :rest {
+      words.push(measured(replace(edit run, ""), start))
+      start = pieces[at].start
     }
 
     run.add(pieces[at].text)
   }
 
-  words.push(measured(run, is_rest: is_rest))
+  words.push(measured(run, start))
   words
 }
+
+// The pieces from each typed break to the next.
+pub fn rows_of(pieces: [Piece]) -> List<[Piece]> {
+  var rows = List<[Piece]>(), from = 0
+  for to in 1..=pieces.size {
+    if to == pieces.size or pieces[to].start == :row {
+      rows.push(pieces[from..to])
+      from = to
+    }
+  }
+
+  rows
+}
+
+pub fn has_breaks(pieces: [Piece]) -> Bool { pieces.any(piece => piece.start == :row) }

@@ -16,50 +16,63 @@ const letter_gap = 3
 
 pub type Width = Int where 0 <= it <= far
 
-// If `is_rest`, it's the rest of a word that was broken at the end of the line above.
-pub data Word { text: Text, width: Width, is_rest: Bool = false }
+// How some letters follow those before them: as a new word, as the first word after a break that
+// was typed, or as the rest of the same word.
+pub type Start = word | row | rest
+
+// It's a `rest` only if a word was broken at the end of the line above.
+pub data Word { text: Text, width: Width, start: Start = :word }
 
 // A glyph or an accent, and how far it is from the left of its word.
 pub data Letter { x: F64, strokes: Text }
 
 pub fn words_in(text: Str) -> List<Word> {
-  // Each character but the separators is there once, in order, and words start where they should.
+  // Each character but the separators is there once, in order, and words and rows start where they
+  // should.
   claim spelled_out(result) == marked(text.chars.list(), text.chars.list().size)
   claim every word in result { not word.text.is_empty() and is_measured(word) }
 
   chars = text.chars.list()
-  var words = List<Word>(), run = ""
+  var words = List<Word>(), run = "", start = Start.word
   for at, c in chars {
     invariant run.is_empty() == (at == 0 or is_separator(chars[at - 1]))
-    invariant spelled_out(words) + (if run.is_empty() { [] } else { [word_mark] + run.bytes })
+    invariant spelled_out(words) + (if run.is_empty() { [] } else { spelled(run, start) })
       == marked(chars, at)
 
     if not run.is_empty() and (is_separator(c) or may_break_before(c)) {
-      words.push(measured(replace(edit run, "")))
+      words.push(measured(replace(edit run, ""), start))
+      start = :word
     }
 
+    if is_break(c) and not words.is_empty() { start = :row }
     if not is_separator(c) { run.push_char(c) }
   }
 
-  if not run.is_empty() { words.push(measured(run)) }
+  if not run.is_empty() { words.push(measured(run, start)) }
   words
 }
 
-// No text has this byte, so two lists that are spelled out alike have the same words, wherever
-// those are broken.
+// No text has these bytes, so two lists that are spelled out alike have the same words and the same
+// typed breaks, wherever else they're broken.
 const word_mark: u8 = 0xff
+const row_mark: u8 = 0xfe
 
-pub spec fn spelled(text: Str, is_rest: Bool) -> [u8] {
-  (if is_rest { [] } else { [word_mark] }) + text.bytes
+pub spec fn spelled(text: Str, start: Start) -> [u8] {
+  match start {
+    :word => [word_mark] + text.bytes
+    :row => [row_mark] + text.bytes
+    :rest => text.bytes
+  }
 }
 
 pub spec fn spelled_out(words: [Word]) -> [u8] {
-  words.flat_map(word => spelled(word.text, word.is_rest))
+  words.flat_map(word => spelled(word.text, word.start))
 }
 
 pub spec fn is_measured(word: Word) -> Bool { word.width == width_of(word.text) }
 
 // The first `count` characters without their separators, and with a mark where each word starts.
+// That's a row's mark if a break stands between it and an earlier word.
 spec fn marked(chars: [Char], count: Int) -> [u8] {
   require 0 <= count <= chars.size
 
@@ -67,20 +80,41 @@ spec fn marked(chars: [Char], count: Int) -> [u8] {
   (before, c) = (marked(chars, count - 1), chars[count - 1])
   if is_separator(c) { return before }
   starts_word = count == 1 or is_separator(chars[count - 2]) or may_break_before(c)
-  before + (if starts_word { [word_mark] } else { [] }) + utf8_of(Int(c))
+  mark = if not before.is_empty() and is_past_break(chars, count - 1) {
+    row_mark
+  } else {
+    word_mark
+  }
+
+  before + (if starts_word { [mark] } else { [] }) + utf8_of(Int(c))
+}
+
+// The first `count` characters end in separators, and a break is among those.
+spec fn is_past_break(chars: [Char], count: Int) -> Bool {
+  require 0 <= count <= chars.size
+
+  count > 0
+    and is_separator(chars[count - 1])
+    and (is_break(chars[count - 1]) or is_past_break(chars, count - 1))
+}
+
+// Shift+Enter types the first of these, and the others may be pasted.
+fn is_break(c: Char) -> Bool {
+  c is '\n' | '\r' | '\u{b}' | '\u{c}' | '\u{85}' | '\u{2028}' | '\u{2029}'
 }
 
 // Control characters, and the two that XML forbids, would spoil a saved file.
 fn is_separator(c: Char) -> Bool {
-  c is '\u{fffe}' | '\u{ffff}'
+  is_break(c)
+    or c is '\u{fffe}' | '\u{ffff}'
     or unicode.category(c) is :space_separator | :line_separator | :paragraph_separator | :control
 }
 
 // Chinese and Japanese have no spaces, and a line may break before any of their characters.
 fn may_break_before(c: Char) -> Bool { unicode.script(c) is :han | :hiragana | :katakana }
 
-pub fn measured(take text: Text, is_rest: Bool = false) -> Word {
-  Word { width: width_of(text), text, is_rest }
+pub fn measured(take text: Text, start: Start) -> Word {
+  Word { width: width_of(text), text, start }
 }
 
 fn width_of(word: Str) -> Width { min(Measure.of(word).width(), far) }

@@ -7,6 +7,19 @@ expect texts_in(" \n ").is_empty()
 expect texts_in("bell\u{7}ringer") == ["bell", "ringer"]
 expect texts_in("猫に小判。 ok") == ["猫", "に", "小", "判。", "ok"]
 
+fn rows_in(text: Str) -> Text {
+  words_in(text).map(word => "{if word.start == :row { "/" } else { "" }}{word.text}").join(" ")
+}
+
+expect rows_in("\nWell... \n\n no.\n") == "Well... /no."
+expect rows_in("a b\r\nc\td\u{a0}e") == "a b /c d e"
+expect rows_in("猫に\n小判") == "猫 に /小 判"
+
+test "each of Unicode's breaks starts a row" {
+  expect rows_in("a{each("\n", "\r", "\u{b}", "\u{c}", "\u{85}", "\u{2028}", "\u{2029}")}b")
+    == "a /b"
+}
+
 test "splitting loses nothing but spaces and control characters, and keeps the order" (text: Text) {
   var kept = ""
   for c in text.chars {
