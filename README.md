@@ -188,8 +188,9 @@ phone.
 - A break is any of Unicode's: a line feed, a return, a vertical tab, a form feed, or a next-line,
   line or paragraph separator.
 - To keep a row whole, letters of any temper go as small as the readable size, and no smaller. If
-  that won't do, the row is broken again, and the letters are the largest that break the fewest rows.
-  That's judged where the row falls, and a balloon is narrower at its top and bottom.
+  that won't do, the row is broken again, and the letters are the largest that give the fewest rows.
+  That's judged where the row falls, and a balloon is narrower at its top and bottom. The words sit
+  half a row above or below its middle if only that saves a row.
 - A balloon with breaks grows only if its words don't fit at the readable size, even when its rows
   are broken again. It then grows just downward, if that keeps every row whole and takes less room.
 - Words are lettered in capitals, in the page's own stroke alphabet, so they measure the same on

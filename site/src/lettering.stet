@@ -4,7 +4,7 @@ import ./direction { directions_of, in_script_order, is_in_reading_order }
 import ./geometry { Point, Rect }
 import ./lines { LetterSize, Setting, arrange, is_in_room, is_well_broken }
 import ./outline { outline_of }
-import ./pieces { Piece, broken_up, pieces_of, spelling_of }
+import ./pieces { Piece, broken_up, has_breaks, pieces_of, rows_of, spelling_of }
 import ./room { sides_of }
 import ./shape { Radii, Shape, largest }
 import ./temper { Temper }
@@ -55,32 +55,58 @@ pub fn fit(text: Str, shape: Shape, drawn: Radii, temper: Temper) -> Lettering? 
 
   // Words that fit the loop as it was drawn don't change its size.
   claim if result is some(fitted) and fitted.radii != drawn {
+    cut = pieces_for(text, shape, temper)
     sides = sides_for(shape, drawn, temper)
-    arrange(pieces_for(text, shape, temper), temper.least_size, sides) is none
+    every size in least_size_for(cut, temper)..=temper.best_size {
+      arrange(cut, size, sides) is none
+    }
   }
 
   // Nothing is refused that the largest balloon would hold at the readable size.
   claim if result is none { is_past_help(text, shape, temper) }
 
   pieces = pieces_for(text, shape, temper)
-  for size in reverse temper.least_size..=temper.best_size {
-    if attempt(pieces, size, shape, drawn, temper) is some(fitted) { return fitted }
-  }
-
+  least = least_size_for(pieces, temper)
+  if as_drawn(pieces, shape, drawn, temper) is some(fitted) { return fitted }
   if widened(pieces, shape, drawn, temper) is some(fitted) { return fitted }
 
   for step in 1..=growth_steps {
-    if attempt(pieces, temper.least_size, shape, grown(drawn, step), temper) is some(fitted) {
-      return fitted
-    }
+    if attempt(pieces, least, shape, grown(drawn, step), temper) is some(fitted) { return fitted }
   }
 
-  for size in reverse 1..=temper.least_size {
+  for size in reverse 1..=least {
     if attempt(pieces, size, shape, largest, temper) is some(fitted) { return fitted }
   }
 
   none
 }
+
+// How far the letters give way before the balloon grows. For typed rows, that's as far as they may.
+fn least_size_for(pieces: [Piece], temper: Temper) -> LetterSize {
+  if has_breaks(pieces) { readable_size } else { temper.least_size }
+}
+
+// The largest letters that fit the loop, unless smaller ones do better by the rows that were typed.
+fn as_drawn(pieces: [Piece], shape: Shape, drawn: Radii, temper: Temper) -> Lettering? {
+  rows = rows_of(pieces).size
+  var best: Lettering? = none
+  for size in reverse least_size_for(pieces, temper)..=temper.best_size {
+    fitted = attempt(pieces, size, shape, drawn, temper) else continue
+    if not has_breaks(pieces) { return fitted }
+    if best is some(larger) and larger.rank() <= fitted.rank() { continue }
+    if fitted.rank() <= (rows, false) { return fitted }
+    best = fitted
+  }
+
+  best
+}
+
+// Fewer lines are better, and then lines that aren't off the balloon's middle.
+fn Lettering.rank(self) -> (Int, Bool) {
+  (@line_count(), @boxes is [first, .., last] and (first.top + last.bottom).abs() > 1)
+}
+
+fn Lettering.line_count(self) -> Int { Set.of(@boxes.map(box => box.top)).size }
 
 // A word may break between its letters only if the largest balloon is too narrow for it at the
 // readable size, on the line where it falls. The widest give way first.
@@ -127,11 +153,11 @@ fn holds(pieces: [Piece], size: LetterSize, sides: [Rect]) -> Bool {
 fn widened(pieces: [Piece], shape: Shape, drawn: Radii, temper: Temper) -> Lettering? {
   at = try List.filled_by(pieces.size, i => i).max_by(i => pieces[i].measure.width())
   word = [pieces[at]]
-  start = try room_for_all_but(word, pieces[..at] + pieces[at + 1..], shape, drawn, temper)
+  var size = least_size_for(pieces, temper)
+  start = try room_for_all_but(word, pieces[..at] + pieces[at + 1..], size, shape, drawn, temper)
 
   // If the word is too wide even for the widest balloon, its letters give way as in the largest.
   widest = sides_for(shape, Radii { ..start, across: largest.across }, temper)
-  var size: LetterSize = temper.least_size
   while size > readable_size and not holds(word, size, widest) { size -= 1 }
 
   steps = List.filled_by(growth_steps + 1, step => grown(start, step))
@@ -152,6 +178,7 @@ fn widened(pieces: [Piece], shape: Shape, drawn: Radii, temper: Temper) -> Lette
 fn room_for_all_but(
   word: [Piece],
   others: [Piece],
+  size: LetterSize,
   shape: Shape,
   drawn: Radii,
   temper: Temper,
@@ -160,8 +187,8 @@ fn room_for_all_but(
 
   for step in 0..=growth_steps {
     sides = sides_for(shape, grown(drawn, step), temper)
-    if holds(word, temper.least_size, sides) { break }
-    if holds(others, temper.least_size, sides) { return grown(drawn, step) }
+    if holds(word, size, sides) { break }
+    if holds(others, size, sides) { return grown(drawn, step) }
   }
 
   none

@@ -6,8 +6,8 @@ import ./hands { Hand }
 import ./panel { most_characters }
 import ./room { slot_between }
 import ./shape { Ripple }
-import ./tabs { blank_panel, draw, inked_words }
-import ./words { line_height }
+import ./tabs { blank_panel, draw, inked_words, letter_size }
+import ./words { line_height, word_gap }
 
 const small = Radii { across: 1100, down: 600 }
 
@@ -252,18 +252,12 @@ fn balloon_size(tab: BrowserTab) -> (F64, F64) {
   (body.width * scale, body.height * scale)
 }
 
-fn letter_size(tab: BrowserTab) -> Int {
-  placing =
-    tab.attribute(css("#paper .word:first-child"), "transform") else panic("there's no word")
-  placing.cut_last('(').1?.strip_suffix(")")?.to_int() else panic("it has no scale")
-}
-
 const tirade = "You good-for-nothing—lily-livered—turnip-headed…neighbor!"
 
 test "a run of words joined by dashes breaks at them, in a modest balloon" with test_tabs {
   tab = tab_saying(tirade)
   (width, height) = balloon_size(tab)
-  expect width < 400.0 and height < 200.0 and letter_size(tab) >= 15
+  expect width < 400.0 and height < 200.0 and letter_size(tab, 1) >= 15
   parts = inked_words(tab, 1)
   expect parts[0] == "You" and parts[1..].join("") == tirade[4..]
   for part in parts[1..parts.size - 1] { expect ["-", "—", "…"].any(end => part.ends_with(end)) }
@@ -279,7 +273,7 @@ test "the sample has room for it in a fifth balloon" with test_tabs {
 test "300 W's are broken over several lines, and are readable" with test_tabs {
   tab = tab_saying("W".repeat(300))
   lines = inked_words(tab, 1)
-  expect lines.size > 1 and lines.join("") == "W".repeat(300) and letter_size(tab) >= 15
+  expect lines.size > 1 and lines.join("") == "W".repeat(300) and letter_size(tab, 1) >= 15
 }
 
 test "a balloon grows sideways for one wide word" with test_tabs {
@@ -380,4 +374,55 @@ test "the most rows that can be typed fit an oval, but a lopsided shout refuses 
   text = "W\n".repeat(most_characters / 2)
   expect lines_of(fitted(text, temper: each(Temper.all))).size == 150
   expect fit(text, Shape { ripples: [Ripple { cosine: 6, sine: 163 }] }, small, :shout) is none
+}
+
+// A plain model of the ticket: each row goes whole on its own line of a centered stack.
+fn are_whole_at(size: Int, texts: [Text], sides: [Rect]) -> Bool {
+  height = line_height * size
+  for i, text in texts {
+    top = -texts.size * height / 2 + i * height
+    slot = slot_between(top, top + height, sides) else return false
+    width = words_in(text).sum(word => word.width + word_gap) - word_gap
+    if width * size > slot.width() { return false }
+  }
+
+  true
+}
+
+test "rows that can be whole at a readable size are, in the largest such letters and the drawn loop" (
+  rows: Rows,
+  shape: Shape,
+  temper: Temper,
+) {
+  texts = texts_of(rows).map(text => Text(text.trim())).filter(text => not text.is_empty())
+  if texts.size < 2 { return }
+
+  drawn = Radii { across: each(1200, 2400, 4000), down: each(600, 1300) }
+  lettering = fit(texts.join("\n"), shape, drawn, temper) else panic("it didn't fit")
+  expect lettering.size >= 15 and (lettering.radii == drawn or lettering.size == 15)
+  for size in reverse 15..=temper.best_size {
+    if are_whole_at(size, texts, sides_for(shape, drawn, temper)) {
+      expect (lines_of(lettering), lettering.size, lettering.radii) == (texts, size, drawn)
+      return
+    }
+  }
+}
+
+const roomy = Radii { across: 1750, down: 900 }
+
+fn in_roomy_loop(text: Str) -> (Text, Int, Radii) {
+  lettering = fit(text, Shape {}, roomy, :speech) else panic("it didn't fit")
+  (lines_of(lettering).join(" / "), lettering.size, lettering.radii)
+}
+
+test "a row that's too long is broken again as little as it can be, before the balloon grows" {
+  expect in_roomy_loop("Good fences make good neighbors,\nMr. Bramble.")
+    == ("Good fences make / good neighbors, / Mr. Bramble.", 18, roomy)
+}
+
+test "the words sit half a line off the middle if only that keeps a row whole" {
+  long = "so does the whole lane!"
+  expect not are_whole_at(15, ["Oh", "no", long], sides_for(Shape {}, roomy, :speech))
+  expect in_roomy_loop("Oh\nno\n{long}") == ("Oh / no / {long}", 15, roomy)
+  expect in_roomy_loop("{long}\nOh\nno") == ("{long} / Oh / no", 15, roomy)
 }

@@ -90,9 +90,13 @@ fn in_fewest_lines(pieces: [Piece], size: LetterSize, sides: [Rect]) -> Plan? {
   claim if result is some(plan) { are_stacked(plan.slots, size, sides) }
 
   rows = rows_of(pieces)
-  for count in max(rows.size, 1)..=min(pieces.size, most_lines) {
-    slots = try slots_for(count, size, sides)
-    if row_line_ends(rows, size, slots) is some(ends) { return Plan { slots, ends } }
+  for count in max(rows.size, 1)..=min(pieces.size + 1, most_lines) {
+    stack = try slots_for(count, size, sides)
+
+    // One line fewer may do if they sit half a line high or low, where a long row has more room.
+    for slots in [stack[..count - 1], stack[1..], stack[..]] {
+      if row_line_ends(rows, size, slots) is some(ends) { return Plan { slots, ends } }
+    }
   }
 
   none

@@ -52,6 +52,27 @@ pub fn inked_words(tab: BrowserTab, id: Int) -> List<Text> {
   List.filled_by(tab.count(css(word)), i => tab.name_of(css("{word}:nth-of-type({i + 1})")))
 }
 
+// The rows that are inked in that balloon, from the top, with " / " between them.
+pub fn inked_rows(tab: BrowserTab, id: Int) -> Text {
+  var rows = Map<Int, List<Text>>()
+  for i, word in inked_words(tab, id) {
+    top = word_placing(tab, id, i + 1).cut(' ').1?.cut(')').0.to_int() else panic("it has no top")
+    rows.get_or_insert(top, []).push(word)
+  }
+
+  expect rows.keys() == rows.keys().sorted()
+  rows.values().map(row => row.join(" ")).join(" / ")
+}
+
+pub fn letter_size(tab: BrowserTab, id: Int) -> Int {
+  word_placing(tab, id, 1).cut_last('(').1?.strip_suffix(")")?.to_int() else panic("it has no scale")
+}
+
+fn word_placing(tab: BrowserTab, id: Int, number: Int) -> Text {
+  tab.attribute(css("#paper .words[data-line='{id}'] > .word:nth-of-type({number})"), "transform")
+    else panic("there's no word")
+}
+
 pub fn place_of(tab: BrowserTab, id: Int) -> Text? {
   tab.attribute(css("#paper .words[data-line='{id}']"), "transform")
 }

@@ -1,0 +1,100 @@
+// The breaks that are typed in a line's words, as the page shows them.
+import test_tabs { BrowserTab, css, open_tab, wait }
+import ./tabs { choose_panel, inked_rows, letter_size, place_of, split_at }
+
+with test_tabs
+
+const first = "Words of line 1"
+const fences = "Good fences\nmake good neighbors,\nMr. Bramble."
+const fences_in_rows = "Good fences / make good neighbors, / Mr. Bramble."
+
+fn paste_over(tab: BrowserTab, field: Str, text: Str) {
+  tab.press_in(field, "ctrl+a")
+  tab.paste(field, text)
+}
+
+// Each balloon's place and outline.
+fn bodies(tab: BrowserTab) -> List<(Text?, Text?)> {
+  List.filled_by(4, i => {
+    (place_of(tab, i + 1), tab.attribute(css("#paper .chain[data-line='{i + 1}'] .body"), "d"))
+  })
+}
+
+test "rows are kept whole in smaller letters, and no balloon moves or changes size" {
+  tab = open_tab("/")
+  before = bodies(tab)
+  expect letter_size(tab, 1) == 19 and place_of(tab, 1) == "translate(2300 1300)"
+  paste_over(tab, first, fences)
+  expect inked_rows(tab, 1) == fences_in_rows and letter_size(tab, 1) == 17
+  expect bodies(tab) == before
+}
+
+test "Shift+Enter breaks at the cursor and leaves it there, and Enter still leaves the words" {
+  tab = open_tab("/")
+  tab.type(first, "Well... no.")
+  expect inked_rows(tab, 1) == "Well... no." and letter_size(tab, 1) == 21
+  for key in ["left", "left", "left", "shift+enter"] { tab.press(key) }
+  expect inked_rows(tab, 1) == "Well... / no." and letter_size(tab, 1) == 21
+  tab.press("backspace")
+  expect inked_rows(tab, 1) == "Well... no." and tab.value(first) == "Well... no."
+  tab.press("enter")
+  expect tab.is_focused(css("#stage")) and tab.value(first) == "Well... no."
+}
+
+test "pasted breaks count, and one Undo takes them back" {
+  tab = open_tab("/")
+  before = bodies(tab)
+  paste_over(tab, "Words of line 2", "Empty vessels\nmake the\nmost noise!")
+  expect inked_rows(tab, 2) == "Empty vessels / make the / most noise!" and bodies(tab) == before
+  tab.click("Undo")
+  expect inked_rows(tab, 2) == "Empty vessels / make the most / noise!"
+}
+
+test "spare breaks make no empty row, and stay in the script" {
+  tab = open_tab("/")
+  words = css("#paper .words[data-line='1'] > .word")
+  paste_over(tab, first, "Well...\nno.")
+  plain = tab.bounding_boxes(words)
+  paste_over(tab, first, "\nWell... \n\n no.\n")
+  tab.reload()
+  expect tab.bounding_boxes(words) == plain and tab.value(first) == "\nWell... \n\n no.\n"
+  paste_over(tab, first, "Well... no.\n")
+  expect inked_rows(tab, 1) == "Well... no."
+  paste_over(tab, first, "\n")
+  expect tab.count(words) == 0 and tab.count(css(".ellipsis")) == 1 and tab.value(first) == "\n"
+}
+
+// The tops of the words in an SVG's second panel, which starts with the seven of `fences`.
+fn tops_in(svg: Str) -> List<Text> {
+  words = svg.split_text("<svg x=").list()[2].split_text(`class="word"`).list()[1..8]
+  words.map(word => Text(word.split_text("translate(").list()[1].cut(')').0.cut(' ').1 else ""))
+}
+
+fn expect_fences_in_panel_2(tab: BrowserTab) {
+  choose_panel(tab, 2)
+  id = tab.attribute(first, "id")?.strip_prefix("words-")?.to_int() else panic("it has no id")
+  expect tab.value(first) == fences and inked_rows(tab, id) == fences_in_rows
+}
+
+test "breaks go with their line to another panel, a file, the browser and a picture" {
+  tab = open_tab("/")
+  paste_over(tab, first, fences)
+  split_at(tab, 2)
+  choose_panel(tab, 1)
+  expect inked_rows(tab, 1) == fences_in_rows
+  tab.click("Move line 1 to another panel")
+  tab.click("Send to the next panel")
+  expect_fences_in_panel_2(tab)
+  tab.click("Save strip")
+  tab.click("New strip")
+  tab.add_file("saved", "application/json", tab.downloads()[0].body)
+  tab.type(css("input[type=file]"), "saved")
+  wait(1s)
+  expect_fences_in_panel_2(tab)
+  tab.reload()
+  expect_fences_in_panel_2(tab)
+  tab.click("Save SVG")
+  wait(1s)
+  expect tops_in(tab.downloads()[1].text())
+    == ["-433", "-433", "-144", "-144", "-144", "145", "145"]
+}
