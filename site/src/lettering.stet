@@ -66,8 +66,18 @@ pub fn fit(text: Str, shape: Shape, drawn: Radii, temper: Temper) -> Lettering? 
   claim if result is none { is_past_help(text, shape, temper) }
 
   pieces = pieces_for(text, shape, temper)
-  least = least_size_for(pieces, temper)
   if as_drawn(pieces, shape, drawn, temper) is some(fitted) { return fitted }
+
+  fitted = try enlarged(pieces, shape, drawn, temper)
+  if has_breaks(pieces) {
+    heightened(pieces, shape, drawn, temper, fitted.radii) else fitted
+  } else {
+    fitted
+  }
+}
+
+fn enlarged(pieces: [Piece], shape: Shape, drawn: Radii, temper: Temper) -> Lettering? {
+  least = least_size_for(pieces, temper)
   if widened(pieces, shape, drawn, temper) is some(fitted) { return fitted }
 
   for step in 1..=growth_steps {
@@ -169,6 +179,26 @@ fn widened(pieces: [Piece], shape: Shape, drawn: Radii, temper: Temper) -> Lette
     if attempt(pieces, size, shape, Radii { ..step, down }, temper) is some(fitted) {
       return fitted
     }
+  }
+
+  none
+}
+
+// A column of short rows needs only height. It's none if a row wouldn't be whole, or if that would
+// take as much room as a balloon of the size `to_beat`.
+fn heightened(
+  pieces: [Piece],
+  shape: Shape,
+  drawn: Radii,
+  temper: Temper,
+  to_beat: Radii,
+) -> Lettering? {
+  rows = rows_of(pieces).size
+  for step in 1..=growth_steps {
+    radii = Radii { ..drawn, down: grown(drawn, step).down }
+    if radii.across * radii.down >= to_beat.across * to_beat.down { break }
+    fitted = attempt(pieces, readable_size, shape, radii, temper) else continue
+    if fitted.line_count() == rows { return fitted }
   }
 
   none

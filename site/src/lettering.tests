@@ -426,3 +426,17 @@ test "the words sit half a line off the middle if only that keeps a row whole" {
   expect in_roomy_loop("Oh\nno\n{long}") == ("Oh / no / {long}", 15, roomy)
   expect in_roomy_loop("{long}\nOh\nno") == ("{long} / Oh / no", 15, roomy)
 }
+
+test "a column of short rows makes its balloon taller, and no wider" {
+  count = each(7..=13)
+  (rows, size, radii) = in_roomy_loop("no\n".repeat(count))
+  expect rows == List.filled(count, "no").join(" / ") and size == 15
+  expect radii.across == roomy.across and radii.down - count * line_height * 15 / 2 < 130
+}
+
+test "two long rows in a flat loop don't make it tall" {
+  flat = Radii { across: 1750, down: 300 }
+  lettering =
+    fit("so does the whole lane!\n".repeat(2), Shape {}, flat, :speech) else panic("no fit")
+  expect lines_of(lettering).size == 2 and lettering.radii.down < 500
+}
