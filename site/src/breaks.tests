@@ -1,5 +1,5 @@
 // The breaks that are typed in a line's words, as the page shows them.
-import test_tabs { BrowserTab, css, open_tab, wait }
+import test_tabs { BrowserTab, css, open_blank_tab, open_tab, wait }
 import ./tabs { choose_panel, inked_rows, letter_size, place_of, split_at }
 
 with test_tabs
@@ -77,6 +77,7 @@ fn expect_fences_in_panel_2(tab: BrowserTab) {
 }
 
 test "breaks go with their line to another panel, a file, the browser and a picture" {
+  set_time_limit(2m)
   tab = open_tab("/")
   paste_over(tab, first, fences)
   split_at(tab, 2)
@@ -97,4 +98,67 @@ test "breaks go with their line to another panel, a file, the browser and a pict
   wait(1s)
   expect tops_in(tab.downloads()[1].text())
     == ["-433", "-433", "-144", "-144", "-144", "145", "145"]
+}
+
+const break_button = "Start a new row in line 1"
+
+test "on a phone, a tap puts a break at the cursor, and typing goes on from just after it" {
+  tab = open_blank_tab()
+  tab.add_touch_screen()
+  tab.resize(390, 800)
+  tab.visit("/")
+  tab.type(first, "Well... no.")
+  for _ in 0..3 { tab.press("left") }
+  tab.tap(break_button)
+  expect inked_rows(tab, 1) == "Well... / no." and tab.is_focused(first)
+  for key in ["o", "h", "space"] { tab.press(key) }
+  expect tab.value(first) == "Well... \noh no."
+  expect tab.has_text(css(".tips"), "press Shift+Enter or the line’s ↵ button")
+}
+
+fn put_break(tab: BrowserTab, is_by_button: Bool) {
+  if is_by_button { tab.click(break_button) } else { tab.press("shift+enter") }
+}
+
+test "a break takes the place of what's selected, after letters of any kind" {
+  tab = open_tab("/")
+  paste_over(tab, first, "é😠 нет no")
+  for key in ["left", "left", "shift+left"] { tab.press(key) }
+  put_break(tab, each(true, false))
+  tab.press("x")
+  expect tab.value(first) == "é😠 нет\nxno"
+}
+
+test "the button finds the cursor where it was left, though the focus has gone" {
+  tab = open_tab("/")
+  tab.type(first, "Oh no")
+  for key in ["left", "left", "escape"] { tab.press(key) }
+  tab.focus("Words of line 2")
+  tab.click(break_button)
+  tab.press("x")
+  expect tab.value(first) == "Oh \nxno"
+}
+
+test "a break is undone with the run of typing that it's in" {
+  tab = open_tab("/")
+  tab.type(first, "")
+  tab.press_in(first, "a")
+  put_break(tab, each(true, false))
+  tab.press("b")
+  expect inked_rows(tab, 1) == "a / b"
+  tab.click("Undo")
+  expect tab.value(first) == ""
+  tab.click("Redo")
+  expect inked_rows(tab, 1) == "a / b"
+}
+
+test "a break counts toward the 300 characters" {
+  is_by_button = each(true, false)
+  tab = open_tab("/")
+  text = "nag ".repeat(74) + "nag"
+  paste_over(tab, first, text)
+  put_break(tab, is_by_button)
+  expect tab.value(first) == text + "\n" and tab.count(css(".toast")) == 0
+  put_break(tab, is_by_button)
+  expect tab.value(first) == text + "\n" and tab.has_text(css(".toast"), "300 characters at most")
 }

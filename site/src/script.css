@@ -28,7 +28,7 @@ p { margin: 0 0 0.45rem; font-size: 0.875rem }
 
 .script :global(li:has(.selected)) { box-shadow: 0 0 0 2px var(--pencil); border-color: var(--pencil) }
 
-.line { display: grid; flex: 1; grid-template-columns: minmax(0, 1fr) auto; gap: 0.2rem; min-width: 0 }
+.line { display: grid; flex: 1; grid-template-columns: minmax(0, 1fr) auto auto; gap: 0.2rem; min-width: 0 }
 .cue { display: flex; grid-column: 1 / -1; flex-wrap: wrap; align-items: center; gap: 0.1rem }
 .end { margin-inline-start: auto }
 

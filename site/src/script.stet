@@ -1,4 +1,5 @@
 // The script: each balloon's words, speaker and temper, in the order that they're spoken.
+import browser
 import icons { Icon }
 import extra/sortable { Sortable }
 import widgets/menus { Menu, MenuItem }
@@ -31,6 +32,7 @@ pub view Script() {
       </Sortable>
       <p class="muted tips">
         "Drag a balloon by its words or its number. Push one neighbor’s balloons together to merge them. "
+        "To start a new row at the cursor, press Shift+Enter or the line’s ↵ button. "
         "A line’s ⋯ takes it to another panel. "
         <span class="wide-only">
           "Press Esc in a line to move its balloon with the arrow keys."
@@ -100,8 +102,29 @@ view LineEditor(line: Line) {
       on.keydown.enter.prevent={Window.focus("stage")}
       on.keydown.escape={Window.focus("stage")}
     ></textarea>
+    // Pressing it leaves the focus in the words, so that a phone's keyboard stays up.
+    <button
+      class="ghost icon small"
+      aria-label="Start a new row in line {@place}"
+      data-tip="Start a new row at the cursor"
+      on.mousedown={event.prevent_default()}
+      on.click={break_at_cursor(line.id)}
+    >
+      <Icon name={icons.corner_down_left}/>
+    </button>
     <PacingMenu id={line.id} place={@place}/>
   </div>
+}
+
+// It does what Shift+Enter would.
+fn break_at_cursor(id: Int) {
+  field = document.get_element_by_id("words-{id}")?.as<HTMLTextAreaElement>()
+    else panic("the line has no field")
+  before = String.slice(field.value, 0, field.selection_start) + "\n"
+  text = before + String.slice(field.value, field.selection_end, field.text_length)
+  field.focus()
+  studio.set_text(id, text)
+  if studio.panel.get(id)?.line.text == text { Window.place_caret("words-{id}", before) }
 }
 
 view PacingMenu(id: Int, place: Int) {
