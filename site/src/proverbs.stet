@@ -1,5 +1,6 @@
 // Barbs to lend a cartoonist who's stuck for words.
 import ./temper { Temper }
+import ./words { words_in }
 
 const whispered: List<Text> = [
   "Little pitchers have big ears. So have you.",
@@ -39,11 +40,21 @@ pub fn next_proverb(temper: Temper, current: Str, in_use: [Text]) -> Text {
     :shout => shouted
   }
 
-  start = (all.find_where(proverb => proverb == current) else -1) + 1
+  start = (all.find_where(proverb => is_worded_as(proverb, current)) else -1) + 1
   in_turn = all[start..] + all[..start]
-  in_turn.first_where(proverb => not in_use.has(proverb)) else in_turn[0]
+  in_turn.first_where(proverb => not in_use.any(text => is_worded_as(proverb, text)))
+    else in_turn[0]
+}
+
+// It's still the same proverb once she has broken it into rows.
+fn is_worded_as(proverb: Str, text: Str) -> Bool {
+  words_in(proverb).map(word => word.text) == words_in(text).map(word => word.text)
 }
 
 expect next_proverb(:shout, "", []) == shouted[0]
 expect next_proverb(:shout, shouted[3], [shouted[0]]) == shouted[1]
 expect next_proverb(:shout, shouted[1], shouted) == shouted[2]
+
+expect next_proverb(:shout, "Silence is golden! \nInvest!", [
+  "Let sleeping dogs lie!\nAnd neighbors!",
+]) == shouted[3]
