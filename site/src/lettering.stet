@@ -30,7 +30,15 @@ pub type Lettering {
   claim is_in_reading_order(@boxes, directions_of(@words))
   claim @size >= readable_size or @radii == largest
 
-// The lettering has this text's words, in an outline that comes from this loop and temper.
+// Every word before a typed break is wholly above every word after it.
+pub proof fn no_row_spans_a_break(lettering: Lettering, before: Int, at: Int, after: Int) {
+  claim if 0 <= before < at <= after < lettering.words.size and lettering.words[at].start == :row {
+    lettering.boxes[before].bottom <= lettering.boxes[after].top
+  }
+}
+
+// The lettering has this text's words and breaks, in an outline that comes from this loop and
+// temper.
 pub spec fn Lettering.is_for(self, text: Str, shape: Shape, drawn: Radii, temper: Temper) -> Bool {
   spelled_out(@words) == spelled_out(words_in(text))
     and @outline == outline_of(shape, @radii, temper)
@@ -53,13 +61,13 @@ spec fn is_past_help(text: Str, shape: Shape, temper: Temper) -> Bool {
 pub fn fit(text: Str, shape: Shape, drawn: Radii, temper: Temper) -> Lettering? {
   claim if result is some(fitted) { fitted.is_for(text, shape, drawn, temper) }
 
-  // Words that fit the loop as it was drawn don't change its size.
+  // Words that fit the loop as it was drawn don't change its size. If they have breaks, that goes
+  // for any readable letters.
   claim if result is some(fitted) and fitted.radii != drawn {
     cut = pieces_for(text, shape, temper)
     sides = sides_for(shape, drawn, temper)
-    every size in least_size_for(cut, temper)..=temper.best_size {
-      arrange(cut, size, sides) is none
-    }
+    smallest = if has_breaks(cut) { readable_size } else { temper.least_size }
+    every size in smallest..=temper.best_size { arrange(cut, size, sides) is none }
   }
 
   // Nothing is refused that the largest balloon would hold at the readable size.
@@ -76,7 +84,19 @@ pub fn fit(text: Str, shape: Shape, drawn: Radii, temper: Temper) -> Lettering? 
   }
 }
 
+spec fn Lettering.is_of(self, pieces: [Piece], shape: Shape, drawn: Radii, temper: Temper) -> Bool {
+  spelled_out(@words) == spelling_of(pieces)
+    and @outline == outline_of(shape, @radii, temper)
+    and @radii.across >= drawn.across
+    and @radii.down >= drawn.down
+}
+
 fn enlarged(pieces: [Piece], shape: Shape, drawn: Radii, temper: Temper) -> Lettering? {
+  claim if result is some(fitted) { fitted.is_of(pieces, shape, drawn, temper) }
+  claim if arrange(pieces, readable_size, sides_for(shape, largest, temper)) is not none {
+    result is some(fitted) and fitted.size >= readable_size
+  }
+
   least = least_size_for(pieces, temper)
   if widened(pieces, shape, drawn, temper) is some(fitted) { return fitted }
 
@@ -98,6 +118,18 @@ fn least_size_for(pieces: [Piece], temper: Temper) -> LetterSize {
 
 // The largest letters that fit the loop, unless smaller ones do better by the rows that were typed.
 fn as_drawn(pieces: [Piece], shape: Shape, drawn: Radii, temper: Temper) -> Lettering? {
+  claim if result is some(fitted) {
+    fitted.is_of(pieces, shape, drawn, temper)
+      and fitted.radii == drawn
+      and fitted.size >= readable_size
+  }
+
+  claim if result is none {
+    every size in least_size_for(pieces, temper)..=temper.best_size {
+      arrange(pieces, size, sides_for(shape, drawn, temper)) is none
+    }
+  }
+
   rows = rows_of(pieces).size
   var best: Lettering? = none
   for size in reverse least_size_for(pieces, temper)..=temper.best_size {

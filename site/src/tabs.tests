@@ -65,7 +65,8 @@ pub fn inked_rows(tab: BrowserTab, id: Int) -> Text {
 }
 
 pub fn letter_size(tab: BrowserTab, id: Int) -> Int {
-  word_placing(tab, id, 1).cut_last('(').1?.strip_suffix(")")?.to_int() else panic("it has no scale")
+  word_placing(tab, id, 1).cut_last('(').1?.strip_suffix(")")?.to_int()
+    else panic("it has no scale")
 }
 
 fn word_placing(tab: BrowserTab, id: Int, number: Int) -> Text {

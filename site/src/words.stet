@@ -36,6 +36,12 @@ pub fn words_in(text: Str) -> List<Word> {
   var words = List<Word>(), run = "", start = Start.word
   for at, c in chars {
     invariant run.is_empty() == (at == 0 or is_separator(chars[at - 1]))
+    invariant start != :rest and (start == :word or not words.is_empty())
+    invariant if run.is_empty() {
+      (start == :row) == (not words.is_empty() and is_past_break(chars, at))
+    }
+
+    invariant words.is_empty() == spelled_out(words).is_empty()
     invariant spelled_out(words) + (if run.is_empty() { [] } else { spelled(run, start) })
       == marked(chars, at)
 
