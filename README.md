@@ -42,6 +42,10 @@ Sizes are in pixels of the 1200 by 800 panel.
 - A line is refused, with a message, if it has over 300 characters or no room is found for it.
 - The largest balloon is 1060 by 370, so a taller loop is squashed. Letters that won't go in it at
   the readable size shrink, and a note says so.
+- The largest balloon holds about 13 rows at the readable size, so more breaks than that make a
+  balloon of the largest size, with smaller letters. A lopsided one may refuse the 150 rows that can
+  be typed. Breaks that were saved before they counted now do, so a line with a dozen or more may
+  crowd a line out of its panel, which is then quoted.
 - The readable size is meant for the saved picture. On a phone's screen those capitals are under 5
   pixels tall.
 - There's one strip, which every tab shares. After "New strip" or "Open strip" the old one lasts
@@ -96,6 +100,15 @@ tall in a panel that's 1200 wide.
 
 **Words on the two sides of a break never share a row,** and a line with no break between its words
 is lettered as it was before breaks counted.
+- Proved: in any balloon, a word is marked as starting a row just when a break stands between it and
+  the word before.
+- Checked on every call: no row has a marked word after its first. From that it's proved that every
+  word before a break is wholly above every word after it.
+- Proved: a balloon with breaks is the size of its loop if the line breaker can fit its words in
+  that, in any letters from the readable size to the largest that its temper has.
+- Only tested: which characters are breaks, that rows are whole when they can be, in the largest such
+  letters, that no row is empty, how a balloon grows for its rows, and the keys and the button. So is
+  the lettering of lines with no break, against a record of 36 that was taken before breaks counted.
 
 **No change loses or alters another line.**
 - Proved: putting in a line, whether or not the others have to make room, is either refused or gives
@@ -198,6 +211,7 @@ phone.
   device's type, squeezed or stretched to the width of its box.
 - Each word reads the way of its first letter. A bracket that stands alone isn't turned round in a
   line that's read from the right.
+- A proverb that's been broken into rows still counts as in the strip, so it isn't suggested again.
 - A run of typing is one step of Undo, and so is a run of erasing. Undo keeps 500 steps.
 - Another tab's change replaces the strip here, and clears Undo. The desk stays at the same panel
   number, or else the last. A tab that was asleep and missed it catches up at its own next change,
