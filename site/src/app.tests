@@ -37,6 +37,7 @@ fn expect_nothing_sideways(tab: BrowserTab) {
 }
 
 test "on any laptop, the first screen has the whole guide, and nothing scrolls sideways" {
+  set_time_limit(2m)
   tab = open_tab("/")
   for (width, height) in laptops {
     tab.resize(width, height)
