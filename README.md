@@ -61,51 +61,59 @@ Sizes are in pixels of the 1200 by 800 panel.
 ## The rules
 
 The first three are the brief's, and what's proved of them holds for any panel, however it was made.
+A line is one balloon's part of the script, and a row is a row of its lettering.
 
-**Every typed word appears once, in order, inside its balloon,** wherever its lines break.
-- Proved: a balloon's words are its line's text, with every character once and in order, less the
-  separators, and with nothing added. They're split at those, and before a Chinese or Japanese
-  character. If a word is split anywhere else, the rest of it starts a new line.
-- Proved: each word, or each part of a broken one, has just one box, of its measured size, that can
-  be reached from the balloon's middle without meeting the outline. A later word is on a lower line,
-  or further along the same one, which for Hebrew and Arabic is to the left. The page is given these
-  same boxes to ink.
-- Proved: no word's box lies over another balloon's, and no box or outline leaves the frame or
-  reaches onto a face.
+The proofs cover what the page works out, and don't rule out a panic on the way. Drawing the result
+is only tested, in inking.tests. Where a rule says that words fit, it means that the page's search
+found a fit. It's only tested that the search finds one whenever there's a reasonable one.
+
+**Every typed word appears once, in order, inside its balloon,** wherever its rows end.
+- Proved: a balloon's words have every character of its line but the separators, once and in order,
+  with nothing added. Words are split at separators, and before a Chinese or Japanese character. If
+  one is split anywhere else, the rest of it starts a new row.
+- Proved: each word, or each part of a broken one, has just one box, of its measured size. The box
+  can be reached from the balloon's middle without meeting the outline.
+- Proved: a later word is on a lower row, or on the same one. If all of a balloon's words read one
+  way, each row runs that way, which for Hebrew and Arabic is to the left.
+- Where a balloon mixes the two ways, what's proved isn't always the order that a reader needs. Each
+  phrase runs its own way, but the phrases run the way of the balloon's first letter, even after a
+  break. A number or a dash counts as part of the phrase before it, even on the row above. So such a
+  row can be out of order, as REVIEWS.md shows.
+- Proved: no word's box lies over a word of another balloon, and no box or outline leaves the frame
+  or reaches onto a face.
 - Only tested: which characters are separators (spaces, line breaks and control characters), where
-  in a word a line may break, that a letter keeps its accents, which way a word reads, measuring it,
+  in a word a row may end, that a letter keeps its accents, which way a word reads, measuring it,
   that an outline goes round its middle, and inking each word in its box. In slanted letters, the
   accent on an I may overhang its box by a tenth of a capital's height, and the accents and
   descenders of the device's type by nearly a fifth.
 
 **A balloon grows before its text shrinks below the readable size,** which is capitals 15 pixels
 tall in a panel that's 1200 wide.
-- Proved: a balloon's outline comes from its own line's loop and temper, and is never smaller than
-  the size that was taken from the loop. Its letters are below the readable size only if it's of the
-  largest size, and the line breaker couldn't fit them in that at the readable size, either with
-  its words whole or with leave to break them between any letters.
-- Only tested: that the line breaker finds a fit when there's a reasonable one, which words are
-  broken, that a balloon grows a little at a time, and sideways for one wide word, that the largest
-  spans the sky, and that the readable size is inked 15 pixels tall. The device's type is measured
-  too, but only in the font that Chromium chooses where the tests run.
+- Proved: a balloon's outline is made from its own line's loop and temper, at no less than the size
+  that was taken from the loop.
+- Proved: letters are below the readable size only in a balloon of the largest size, and only if the
+  words don't fit that at the readable size, either whole or broken between any letters.
+- Only tested: that an outline comes out at its size, which words are broken, that a balloon grows a
+  little at a time, and sideways for one wide word, that the largest spans the sky, and that the
+  readable size is inked 15 pixels tall. The device's type is measured too, but only in the font that
+  Chromium chooses where the tests run.
 
 **Balloons merge only when their tails point to the same speaker.**
 - Proved: two balloons are apart unless both have the same speaker, and both or neither are
-  thoughts.
-- Proved: each balloon is in just one of the chains that the page is given to draw. A chain of
-  several has one speaker. It has a tail just when it has a speaker, and the tail's route leads from
-  the middle of one of its balloons to that speaker's head.
+  thoughts. That leaves out their tails, which may cross.
+- Proved: each balloon is in just one chain, which is a lone balloon or several that have merged. A
+  chain of several has one speaker. A chain has a tail just when it has a speaker, and the tail's
+  route leads from the middle of one of its balloons to that speaker's head.
 - Only tested: which neighbor a flick points at, that one speaker's balloons become a chain when
   they overlap and not before, drawing a chain as one shape, and inking a tail along its route.
 
 **Words on the two sides of a break never share a row,** and a line with no break between its words
 is lettered as it was before breaks counted.
-- Proved: in any balloon, a word is marked as starting a row just when a break stands between it and
-  the word before.
-- Checked on every call: no row has a marked word after its first. From that it's proved that every
-  word before a break is wholly above every word after it.
-- Proved: a balloon with breaks is the size of its loop if the line breaker can fit its words in
-  that, in any letters from the readable size to the largest that its temper has.
+- Proved: the page finds every break that stands between two words, and adds none.
+- Checked on every call: a layout is thrown away if any row runs across one of those breaks. So it's
+  proved that every word before a break is wholly above every word after it.
+- Proved: a balloon with breaks stays the size of its loop if its words fit that, in any letters from
+  the readable size to its temper's largest. They may fit only with a row broken again.
 - Only tested: which characters are breaks, that rows are whole when they can be, in the largest such
   letters, that no row is empty, how a balloon grows for its rows, and the keys and the button. So is
   the lettering of lines with no break, against a record of 36 that was taken before breaks counted.
@@ -114,8 +122,8 @@ is lettered as it was before breaks counted.
 - Proved: putting in a line, whether or not the others have to make room, is either refused or gives
   it a balloon, in its old place in the script or at the end. Every other line keeps its words,
   speaker, temper, loop and place in the script.
-- Proved: a line of up to 300 characters whose balloon has room where it was put isn't refused. It
-  goes just there, and no other moves.
+- Proved: a line of up to 300 characters isn't refused if its words fit a balloon that has room where
+  it was put. It goes just there, and no other moves.
 - Proved: carrying a balloon and "Fix it" change nothing in the script. Deleting takes out only that
   line, and reordering moves only that line.
 - Only tested: finding another place for a balloon that has no room, that a carried balloon follows
@@ -124,7 +132,7 @@ is lettered as it was before breaks counted.
 **Every line is in exactly one panel.** Splitting, sending, or adding or moving a panel never loses
 or doubles a line, or alters its words, speaker, temper or loop. A refused change changes nothing.
 Editing one panel never changes another, except for its reading numbers.
-- Proved: a strip has one to six panels. After a split, a send or a panel's move, the strip says each
+- Proved: a strip has one to six panels. After a split, a send or a panel's move, the strip has each
   line just as often as before, with the same words, speaker, temper and loop.
 - Proved: adding, moving or deleting a panel, or putting an edited one in its place, leaves the
   others just as they were, and in order.
@@ -133,8 +141,8 @@ Editing one panel never changes another, except for its reading numbers.
 - Proved: a line that's sent comes first in the next panel's script or last in the previous one's,
   and the rest of that script is as it was. Nothing moves in the panel that it left, and no third
   panel changes.
-- Proved: before any mix-up is mended, a line that has room where its balloon sat goes just there,
-  and moves no other. Mending changes nothing in the script, and moves nothing if there's no mix-up.
+- Proved: a sent line that has room where its balloon sat goes just there, and moves no other. If
+  that panel then has a mix-up, mending it may move balloons, but changes nothing in the script.
 - Only tested: which mix-ups a line brought and that they're mended, that a refusal leaves the page
   and Undo alone, that the controls act on the current panel, the small pictures and their marks,
   and which panel is put on the desk.
@@ -144,12 +152,12 @@ words.** A line that doesn't fit, can't be read or is past the sixth panel is le
 in full with its panel's number, in a message that stays until it's closed. If no lines can be found
 in what the browser kept, the sample opens, and the message quotes all that was saved. A file that
 isn't a strip changes nothing. A panel that was saved before there were strips is a strip of one.
-- Proved: whatever lines were read, each either opens in its own panel, in order and with its words,
-  speaker, temper and loop, or has its words in that panel's list, which the message is given.
+- Proved: each saved line that was read either opens in its own panel, in order and with its words,
+  speaker, temper and loop, or has its words listed for the message.
 - Proved: a strip that this version of the page saved comes back with all its panels, and no line is
-  left out. Each is in its own panel, with its balloon where it was and lettered as it was. An older
-  version's are lettered afresh, so a balloon may change size and the others may move to make room.
-  In a packed panel, one may be left out.
+  left out. Each is in its own panel, with its balloon where it was and lettered as it was.
+- That isn't so for an older version's strip, which is lettered afresh. A balloon may change size, the
+  others may move to make room, and a line may be left out.
 - Only tested: the lines' trip through JSON, a file and the browser's storage, telling a strip from
   any other file, finding the words of a damaged line, and showing the message.
 
@@ -158,8 +166,9 @@ isn't a strip changes nothing. A panel that was saved before there were strips i
   no gap, and no two balloons share one.
 - Proved: given those numbers, each retort that's read before an earlier line of the other
   neighbor's is reported, and nothing else is.
-- Checked on every call: once it has left its balloon, a route that's called clear misses each
-  obstacle. It's proved that those include every balloon outside its chain.
+- Checked on every call: once a tail's route has left its balloon, it misses each obstacle, or else
+  the tail counts as hemmed in. It's proved that the obstacles include every balloon outside its
+  chain.
 - Checked on every call: if "Fix it" moves anything, that retort is no longer read too soon, and no
   warning is left about two lines that were in order before.
 - Only tested: that a route is found wherever there's a way 60 pixels wide, that a tail with none
@@ -173,10 +182,8 @@ isn't a strip changes nothing. A panel that was saved before there were strips i
 - Only tested: the sheet's exact size and its rows, the white between panels, and that each panel
   looks as it does alone.
 
-The proofs cover calls that return, so they don't rule out a panic, and they stop at the values that
-the views are given. inking.tests compares what's drawn with those values. Reading a stroke's
-temper, the page's speed and its layout are only tested, the last on six sizes of laptop and two of
-phone.
+Reading a stroke's temper, the page's speed and its layout are only tested, the last on six sizes of
+laptop and two of phone.
 
 ## Where the brief was silent
 
