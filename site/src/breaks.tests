@@ -1,6 +1,6 @@
 // The breaks that are typed in a line's words, as the page shows them.
-import test_tabs { BrowserTab, css, open_blank_tab, open_tab, wait }
-import ./tabs { choose_panel, inked_rows, letter_size, place_of, split_at }
+import test_tabs { BrowserTab, css, open_tab, wait }
+import ./tabs { choose_panel, inked_rows, letter_size, place_of, split_at, touch_screen }
 
 with test_tabs
 
@@ -103,10 +103,7 @@ test "breaks go with their line to another panel, a file, the browser and a pict
 const break_button = "Start a new row in line 1"
 
 test "on a phone, a tap puts a break at the cursor, and typing goes on from just after it" {
-  tab = open_blank_tab()
-  tab.add_touch_screen()
-  tab.resize(390, 800)
-  tab.visit("/")
+  tab = touch_screen(390, 800)
   tab.type(first, "Well... no.")
   for _ in 0..3 { tab.press("left") }
   tab.tap(break_button)

@@ -1,6 +1,6 @@
 import test_tabs { css, open_tab, role, wait }
 import ./hands { Edge, Hand, flicked }
-import ./tabs { balloon_count, blank_panel, draw, swipe, trace_stroke }
+import ./tabs { balloon_count, blank_panel, draw, swipe, touch_screen, trace_stroke }
 
 with test_tabs
 
@@ -79,6 +79,26 @@ test "a finger's tap on a balloon goes to its words" {
   tab.finger_up()
   wait(500ms)
   expect tab.is_focused("Words of line 2")
+}
+
+test "on a phone or a tablet, that tap presses nothing that's scrolled under the finger" {
+  set_time_limit(3m)
+  (width, height, line, x, y) = each(
+    (390, 664, 2, 10_700.0, 1700.0),
+    (390, 664, 2, 10_400.0, 1700.0),
+    (390, 664, 1, 2300.0, 1300.0),
+    (390, 844, 4, 6800.0, 4900.0),
+    (768, 1024, 3, 3900.0, 3300.0),
+  )
+  tab = touch_screen(width, height)
+  var script = List.filled_by(4, i => tab.value("Words of line {i + 1}"))
+  tab.finger_down(css("#paper"), x, y)
+  tab.finger_up()
+  wait(500ms)
+  expect balloon_count(tab) == 4 and tab.is_disabled("Undo")
+  tab.press("x")
+  script[line - 1].add("x")
+  expect List.filled_by(4, i => tab.value("Words of line {i + 1}")) == script
 }
 
 table Spot | x: F64 | y: F64 | focus: Str {

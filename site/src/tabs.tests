@@ -17,6 +17,14 @@ pub fn tab_with_saved(text: Str) -> BrowserTab {
   tab
 }
 
+pub fn touch_screen(width: Int, height: Int) -> BrowserTab {
+  tab = open_blank_tab()
+  tab.add_touch_screen()
+  tab.resize(width, height)
+  tab.visit("/")
+  tab
+}
+
 // Follows a stroke at its own pace, and leaves the pointer down.
 pub fn trace_stroke(tab: BrowserTab, stroke: [Sample]) {
   for i, sample in stroke {
