@@ -1,58 +1,10 @@
 #!/usr/bin/env python3
 """A pen takes over from a finger. Places are in pixels of the 1200 by 800 panel."""
-import math, sys, time
+import math, sys
 
 sys.dont_write_bytecode = True
 from lib.chromium import open_tab, served_site
-
-
-class Desk:
-    """The page at a first visit, with a pen and a finger to put on it."""
-
-    def __init__(self, tab, address):
-        self.tab = tab
-        tab.send("Page.navigate", url="about:blank")
-        tab.send("Storage.clearDataForOrigin", origin=address.rstrip("/"), storageTypes="local_storage")
-        tab.visit(address)
-
-    def on_screen(self, x, y):
-        paper = self.tab.ask("document.querySelector('#paper').getBoundingClientRect().toJSON()")
-        return {"x": paper["x"] + x * paper["width"] / 1200, "y": paper["y"] + y * paper["height"] / 800}
-
-    def finger(self, kind, *at):
-        points = [self.on_screen(*at)] if at else []
-        self.tab.send("Input.dispatchTouchEvent", type=f"touch{kind}", touchPoints=points)
-
-    def pen(self, kind, at, clock):
-        self.tab.send("Input.dispatchMouseEvent", type=f"mouse{kind}", **self.on_screen(*at),
-                      pointerType="pen", button="left", buttons=int(kind != "Released"),
-                      clickCount=1, timestamp=clock)
-
-    def loop_with_pen(self, x, y, midway=lambda: None):
-        # Each move is given its time, so that the loop is as quick on any machine.
-        start = time.time()
-        for i in range(22):
-            angle = math.tau * min(i, 20) / 20
-            kind = {0: "Pressed", 21: "Released"}.get(i, "Moved")
-            self.pen(kind, (x + 80 * math.cos(angle), y + 50 * math.sin(angle)), start + i / 40)
-            if i == 10:
-                midway()
-
-    def clear(self):
-        self.tab.ask("[...document.querySelectorAll('button')].find(b => b.innerText == 'New strip').click()")
-
-    def outcome(self):
-        # A tap's echo comes a moment after the finger lifts.
-        return self.tab.ask("""new Promise(done => setTimeout(() => {
-          const all = selector => [...document.querySelectorAll(selector)]
-          done({
-            places: all('#paper .words').map(it => it.transform.baseVal[0].matrix).map(at => [at.e / 10, at.f / 10]),
-            messages: all('.toast').map(it => it.innerText),
-            strokes: all('.wet-ink').length,
-            focus: document.activeElement.id,
-            saved: localStorage.getItem('panel'),
-          })
-        }, 400))""")
+from lib.desk import Desk
 
 
 def a_resting_palm_does_not_block_the_pen(tab, address):
