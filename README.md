@@ -10,6 +10,8 @@ rough balloon, flick a tail toward one of them, and type. How you drew the loop 
 
 - The flick can end the loop's own stroke, or start again from the balloon's edge.
 - A pen takes over from a finger, so a palm can rest on the panel. What the finger began is dropped.
+- A click or a tap on a balloon puts the cursor at the end of its words, and changes nothing. A finger
+  or a pen may slip by 8 pixels of the screen, and it's still a tap.
 - Drag a balloon by its words or its number. One neighbor's balloons merge if you push them together.
 - The script lists the lines in the order that they're spoken, and the numbers show the order that
   they're likely to be read. If a retort would be read first, the page says so and offers to fix it.

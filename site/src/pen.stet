@@ -1,4 +1,5 @@
 // Follows the pointer over the panel, as it draws a balloon, flicks a tail or carries a balloon.
+import browser
 import ./badges { badge_place, badge_radius }
 import ./balloon { Balloon, Line }
 import ./cast { panel_height, panel_width, speaker_aimed_at }
@@ -15,6 +16,9 @@ const flick_reach = 600.0
 
 // This share of a balloon is for carrying it by, and the rim round that is for flicking from.
 pub const grip_share = 0.72
+
+// A finger or a pen may slip this far in a tap, in pixels of the screen.
+const longest_slip = 8.0
 
 // `offset` is from the pointer to the balloon's middle.
 data Grip { id: Int, offset: Vector, from: Vector, has_moved: Bool = false }
@@ -38,6 +42,10 @@ fn sample_of(event: PointerEvent) -> Sample {
   x = at.x.clamp(-3000.0, F64(panel_width) + 3000.0)
   y = at.y.clamp(-3000.0, F64(panel_height) + 3000.0)
   Sample { at: Vector { x, y }, time_ms: event.time_stamp, pixel }
+}
+
+fn slip_of(event: PointerEvent) -> F64 {
+  if event.touch or event.pen { longest_slip * sample_of(event).pixel } else { 0.0 }
 }
 
 pub fn press(event: PointerEvent) {
@@ -84,7 +92,7 @@ pub fn move(event: PointerEvent) {
     return
   }
 
-  if held.has_moved or (sample.at - held.from).length() > longest_tap / 2.0 {
+  if held.has_moved or (sample.at - held.from).length() > max(longest_tap / 2.0, slip_of(event)) {
     @grip = Grip { ..held, has_moved: true }
     studio.carry(held.id, Point.near(sample.at + held.offset))
   }
@@ -94,27 +102,21 @@ pub fn lift(event: PointerEvent) {
   if @pointer?.id != event.id { return }
 
   if @grip is some(held) {
-    if held.has_moved { studio.put_down() } else { studio.start_typing(held.id) }
+    if held.has_moved { studio.put_down() } else { studio.resume_typing(held.id) }
   } else {
-    finish_stroke(event.touch)
+    finish_stroke(event)
   }
 
   cancel()
 }
 
-fn finish_stroke(is_by_finger: Bool) {
-  match interpret(@samples) {
+fn finish_stroke(event: PointerEvent) {
+  match interpret(@samples, slip: slip_of(event)) {
     :tap(at) => choose(at)
     :flick(flick) => add_tail(flick)
-    :ring(ring) => add_balloon(ring, is_by_finger)
+    :ring(ring) => add_balloon(ring, event.touch)
     :scribble => messages.show("That wasn't quite a loop. Go all the way round to make a balloon.")
   }
-}
-
-// The browser follows a finger's tap with a mouse press, once the finger has lifted. That would
-// take the focus from the words that the tap has just opened.
-pub fn ignore_echo(event: PointerEvent) {
-  if @pointer is none and studio.selected is not none { event.prevent_default() }
 }
 
 pub fn lose(event: PointerEvent) {
@@ -145,9 +147,13 @@ task let_go_on_turning {
 
 fn choose(at: Vector) {
   if studio.panel.balloon_near(at, 0.0) is some(balloon) {
-    studio.start_typing(balloon.line.id)
+    studio.resume_typing(balloon.line.id)
   } else {
     studio.select(none)
+
+    // A mouse's press has already moved the focus, but a touch doesn't.
+    stage = document.get_element_by_id("stage")?.as<HTMLElement>() else panic("there's no stage")
+    stage.focus(prevent_scroll: true)
   }
 }
 

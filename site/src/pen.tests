@@ -1,6 +1,6 @@
 import test_tabs { css, open_tab, role, wait }
 import ./hands { Edge, Hand, flicked }
-import ./tabs { balloon_count, blank_panel, draw, swipe, touch_screen, trace_stroke }
+import ./tabs { balloon_count, blank_panel, draw, place_of, swipe, touch_screen, trace_stroke }
 
 with test_tabs
 
@@ -135,4 +135,15 @@ test "on a small screen, a smooth loop isn't made rough by its pixels" {
   trace_stroke(tab, Hand { across: 900.0, down: 600.0, seconds: 3.0, samples: 180, pixel }.stroke())
   tab.pointer_up()
   expect tab.value("Temper of line 1") == "whisper"
+}
+
+test "on a phone, a finger that goes further than a slip still carries a balloon, or flicks" {
+  tab = touch_screen(390, 844)
+  for (x, y) in [(2300.0, 1300.0), (4700.0, 3980.0)] {
+    tab.finger_down(css("#paper"), x, y)
+    tab.finger_move(css("#paper"), x + 300.0, y + 150.0)
+    tab.finger_up()
+  }
+
+  expect place_of(tab, 1) != "translate(2300 1300)" and tab.value("Speaker of line 3") == "bramble"
 }

@@ -18,6 +18,8 @@ pub view Stage() {
     aria-label="The panel"
     on.keydown={edit_by_key(event)}
   >
+    // A browser follows a tap with a click, unless the touch is prevented. By then the page may have
+    // scrolled to a line's words, and the click would press whatever had come under the finger.
     <svg
       id="paper"
       viewBox="0 0 {panel_width} {panel_height}"
@@ -25,7 +27,7 @@ pub view Stage() {
       on.pointermove={pen.move(event)}
       on.pointerup={pen.lift(event)}
       on.pointercancel={pen.lose(event)}
-      on.mousedown={pen.ignore_echo(event)}
+      on.touchstart={event.prevent_default()}
     >
       <Artwork sheet={0} panel={studio.panel} chains={studio.chains} featured={studio.selected}/>
       <Marks/>

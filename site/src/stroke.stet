@@ -20,12 +20,13 @@ pub data Flick { from: Vector, to: Vector }
 pub data Loop { path: List<Vector>, handling: Handling, flick: Flick? }
 pub type Gesture = tap(Vector) | flick(Flick) | ring(Loop) | scribble
 
-pub fn interpret(stroke: [Sample]) -> Gesture {
+// `slip` is how far this pointer may move by accident, which on a small screen is a long way.
+pub fn interpret(stroke: [Sample], slip: F64 = 0.0) -> Gesture {
   require not stroke.is_empty()
 
   path = stroke.map(sample => sample.at)
   (start, end) = (path[0], path[path.size - 1])
-  if path.all(point => (point - start).length() <= longest_tap) { return :tap(start) }
+  if path.all(point => (point - start).length() <= max(longest_tap, slip)) { return :tap(start) }
   if find_loop(stroke) is some(found) { return :ring(found) }
 
   reach = (end - start).length()

@@ -314,7 +314,7 @@ pub fn start_typing(id: Int) {
   Window.focus("words-{id}")
 }
 
-// The key that's being pressed goes on to the end of the line's words, as if she had never left.
+// It puts the cursor at the end of the line's words, where any key that's being pressed goes too.
 pub fn resume_typing(id: Int) {
   text = @panel.get(id)?.line.text else return
   start_typing(id)
