@@ -5,19 +5,41 @@ import ./lines { follows, is_in_room, is_well_set }
 import ./words { Word }
 
 // Of any two words, the later is on a lower line, or further along the same one. A line runs the
-// way of the text's first word, though a phrase in it runs its own way.
-pub spec fn is_in_reading_order(boxes: [Rect], leftward: [Bool]) -> Bool {
-  leftward.size == boxes.size and every j in 0..boxes.size {
+// way of its stretch, which is the words between two typed breaks. A phrase in it runs its own way.
+pub spec fn is_in_reading_order(boxes: [Rect], words: [Word]) -> Bool {
+  leftward = directions_of(words)
+  words.size == boxes.size and every j in 0..boxes.size {
     every i in 0..j {
-      comes_after(boxes[j], boxes[i], is_leftward_between(i, j, leftward))
+      way = if is_one_phrase(i, j, leftward) { leftward[i] } else { is_stretch_leftward(i, words) }
+      comes_after(boxes[j], boxes[i], way)
     }
   }
 }
 
-spec fn is_leftward_between(i: Int, j: Int, leftward: [Bool]) -> Bool {
+spec fn is_one_phrase(i: Int, j: Int, leftward: [Bool]) -> Bool {
   require 0 <= i < j < leftward.size
 
-  if every k in i..=j { leftward[k] == leftward[i] } { leftward[i] } else { leftward[0] }
+  every k in i..=j { leftward[k] == leftward[i] }
+}
+
+// The stretch that has word `i` has a first letter, and that's read from the right.
+spec fn is_stretch_leftward(i: Int, words: [Word]) -> Bool {
+  any k in 0..words.size {
+    share_a_stretch(i, k, words) and is_leftward(words[k].text) == true and every earlier in 0..k {
+      not share_a_stretch(earlier, k, words) or is_leftward(words[earlier].text) is none
+    }
+  }
+}
+
+spec fn share_a_stretch(i: Int, j: Int, words: [Word]) -> Bool {
+  every k, word in words { word.start != :row or (i < k) == (j < k) }
+}
+
+// Both words have letters and are in one stretch, and no word between them has any.
+spec fn are_neighbors(i: Int, j: Int, words: [Word]) -> Bool {
+  0 <= i < j < words.size
+    and share_a_stretch(i, j, words)
+    and every k in i..=j { (is_leftward(words[k].text) is none) == (i < k < j) }
 }
 
 spec fn comes_after(box: Rect, earlier: Rect, from_the_right: Bool) -> Bool {
@@ -31,7 +53,7 @@ pub fn in_script_order(boxes: [Rect], words: [Word], size: Int, sides: [Rect]) -
   proved require every side in sides { side.left <= side.right }
   claim is_in_room(result, words, size, sides)
   claim every i, box in result { box.top == boxes[i].top and box.bottom == boxes[i].bottom }
-  claim is_in_reading_order(result, directions_of(words))
+  claim is_in_reading_order(result, words)
   claim if every word in words { is_leftward(word.text) != true } { identical(result, boxes) }
 
   proof each_follows_all_before(boxes)
@@ -41,7 +63,13 @@ pub fn in_script_order(boxes: [Rect], words: [Word], size: Int, sides: [Rect]) -
 // Each phrase that runs against the text is turned round, and so is each line of a leftward text.
 fn turned(boxes: [Rect], leftward: [Bool]) -> List<Rect> {
   proved require leftward.size == boxes.size and runs_from_the_left(boxes)
-  claim is_in_reading_order(result, leftward)
+  claim every j in 0..boxes.size {
+    every i in 0..j {
+      way = if is_one_phrase(i, j, leftward) { leftward[i] } else { leftward[0] }
+      comes_after(result[j], result[i], way)
+    }
+  }
+
   claim every i, box in result { stays_on_its_line(box, boxes[i], boxes) }
   claim if not leftward.has(true) { identical(result, boxes) }
 
@@ -87,14 +115,33 @@ spec fn stays_on_its_line(box: Rect, was: Rect, boxes: [Rect]) -> Bool {
     and (any other in boxes { other.top == box.top and other.right >= box.right })
 }
 
-// A word with no letters, such as a number, goes the way of the word before it.
-pub fn directions_of(words: [Word]) -> List<Bool> {
+// Whether each word is part of a phrase that's read from the right.
+fn directions_of(words: [Word]) -> List<Bool> {
   claim result.size == words.size
+
+  // A word with no letters may carry on the phrase before it, but not from across a break. A number
+  // always does.
   claim every i, word in words {
+    stretch = is_stretch_leftward(i, words)
+    before = if i == 0 or word.start == :row { stretch } else { result[i - 1] }
     if is_leftward(word.text) is some(own) {
       result[i] == own
     } else {
-      i == 0 or result[i] == result[i - 1]
+      result[i] == before or (is_lone_mark(word.text) and result[i] == stretch)
+    }
+  }
+
+  // A lone mark doesn't split a phrase. Between opposite ones it goes the way of its stretch, so it
+  // isn't turned round with either.
+  claim every j in 0..words.size {
+    every i in 0..j {
+      not are_neighbors(i, j, words) or every k in i + 1..j {
+        if result[i] == result[j] {
+          result[k] == result[i]
+        } else {
+          not is_lone_mark(words[k].text) or result[k] == is_stretch_leftward(k, words)
+        }
+      }
     }
   }
 
@@ -111,6 +158,10 @@ pub fn directions_of(words: [Word]) -> List<Bool> {
   }
 
   directions
+}
+
+fn is_lone_mark(word: Str) -> Bool {
+  not word.chars.any(c => unicode.is_letter(c) or unicode.is_digit(c))
 }
 
 pub fn is_leftward(word: Str) -> Bool? {

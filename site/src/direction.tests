@@ -54,16 +54,60 @@ test "N'Ko and Adlam are read from the right too" {
   expect from_the_left(each("ߌ ߣߌ߫ ߗߋ", "𞤀𞤣 𞤤𞤢 𞤥𞤢")) == "3 2 1"
 }
 
-type Piece = english | hebrew | number
+table Piece | text: Str | is_leftward: Bool? {
+  english   | "hedge"   | false
+  hebrew    | "גדר"     | true
+  number    | "7"       | none
+  dash      | "—"       | none
+}
+
+type Stretch = List<Piece> where it.size <= 6
+type Stretches = List<Stretch> where it.size <= 4
+
+// She starts from the side of the first letter. Where she meets a word that runs the other way, she
+// goes to the far end of that phrase, and reads it back toward her.
+fn as_read(from_the_left: [(Int, Piece)], is_leftward: Bool) -> List<Int> {
+  var row = if is_leftward { from_the_left.reversed() } else { from_the_left }, at = 0
+  while at < row.size {
+    var end = at
+    if row[at].1.is_leftward == (not is_leftward) {
+      for next in at..row.size {
+        if row[next].1.is_leftward == is_leftward { break }
+        if row[next].1.is_leftward is not none { end = next }
+      }
+    }
+
+    row[at..end + 1].reverse()
+    at = end + 1
+  }
+
+  row.map(((place, _)) => place)
+}
+
+// A number beside a phrase could be read with it or not, so she passes over all but an opening one.
+test "a reader meets each stretch's words as they were typed, whatever the others hold" (
+  stretches: Stretches,
+) {
+  text = stretches.map(pieces => pieces.map(piece => piece.text).join(" ")).join("\n")
+  lettering =
+    fit(text, Shape {}, Radii { across: 5000, down: 1800 }, :speech) else panic("it didn't fit")
+  var from = 0
+  for pieces in stretches {
+    boxes = lettering.boxes[from..from + pieces.size]
+    first = pieces.find_where(piece => piece.is_leftward is not none) else pieces.size
+    last = pieces.find_last_where(piece => piece.is_leftward is not none) else pieces.size
+    last_number = pieces.find_last_where(piece => piece == :number) else 0
+    places = List
+      .filled_by(pieces.size, i => i)
+      .filter(i => i < first or (pieces[i] != :number and not (last < i < last_number)))
+    row = places.sorted_by(i => boxes[i].left).map(i => (i, pieces[i]))
+    expect as_read(row, pieces.get(first)?.is_leftward == true) == places
+    from += pieces.size
+  }
+}
 
 test "words keep their size and their line's stretch, and don't overlap" (pieces: List<Piece>) {
-  text = pieces
-    .map(piece => match piece {
-      :english => "hedge"
-      :hebrew => "גדר"
-      :number => "7"
-    })
-    .join(" ")
+  text = pieces.map(piece => piece.text).join(" ")
   lettering =
     fit(text, Shape {}, Radii { across: 1500, down: 900 }, :speech) else panic("it didn't fit")
   boxes = lettering.boxes

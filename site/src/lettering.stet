@@ -1,6 +1,6 @@
 // Fits words to a balloon. The letters give way a little, then the balloon grows, and only when
 // neither that nor breaking a word will do, do the letters go below the readable size.
-import ./direction { directions_of, in_script_order, is_in_reading_order }
+import ./direction { in_script_order, is_in_reading_order }
 import ./geometry { Point, Rect }
 import ./lines { LetterSize, Setting, arrange, is_in_room, is_well_broken }
 import ./outline { outline_of }
@@ -27,7 +27,7 @@ pub type Lettering {
 }
   claim is_in_room(@boxes, @words, @size, sides_of(@outline))
   claim is_well_broken(@boxes, @words)
-  claim is_in_reading_order(@boxes, directions_of(@words))
+  claim is_in_reading_order(@boxes, @words)
   claim @size >= readable_size or @radii == largest
 
 // Every word before a typed break is wholly above every word after it.
