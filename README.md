@@ -58,6 +58,11 @@ Sizes are in pixels of the 1200 by 800 panel.
 - Sending a line into a jumbled panel takes as long as its "Fix it"s would: about half a second with
   20 balloons, and up to ten seconds with 40.
 - A phone's browser may not make a PNG as large as a strip, and the page then suggests an SVG.
+- Directions are sorted out a word at a time. A mark that touches a word is part of it, so the comma
+  in `said שלום, and` is inked at the Hebrew word's left. A word that has both directions and no space
+  is placed by its first letter. A number straight after a phrase counts as part of it, so
+  `said שלום 3 times` has the 3 at the Hebrew word's left, as the script does. Unicode's invisible
+  marks of direction don't reorder words.
 - The keyboard can't size or shape a balloon, or move one past a balloon that spans the sky.
 
 ## The rules
@@ -75,16 +80,16 @@ found a fit. It's only tested that the search finds one whenever there's a reaso
   one is split anywhere else, the rest of it starts a new row.
 - Proved: each word, or each part of a broken one, has just one box, of its measured size. The box
   can be reached from the balloon's middle without meeting the outline.
-- Proved: a later word is on a lower row, or on the same one. If all of a balloon's words read one
-  way, each row runs that way, which for Hebrew and Arabic is to the left.
-- Where a balloon mixes the two ways, what's proved isn't always the order that a reader needs. Each
-  phrase runs its own way, but the phrases run the way of the balloon's first letter, even after a
-  break. A number or a dash counts as part of the phrase before it, even on the row above. So such a
-  row can be out of order, as REVIEWS.md shows.
+- Proved: a later word is on a lower row, or on the same one. Each stretch between her breaks runs
+  the way of its own first letter, which for Hebrew and Arabic is to the left. With no letter, it
+  runs to the right. A phrase that reads the other way is turned round within its row.
+- Proved: a dash or other lone mark stays between phrases that read opposite ways, and doesn't split
+  a phrase. A number goes the way of the word before it in its stretch, or else of the stretch.
 - Proved: no word's box lies over a word of another balloon, and no box or outline leaves the frame
   or reaches onto a face.
 - Only tested: which characters are separators (spaces, line breaks and control characters), where
-  in a word a row may end, that a letter keeps its accents, which way a word reads, measuring it,
+  in a word a row may end, that a letter keeps its accents, which way a word reads, whether
+  it's a lone mark, where such a mark goes after a stretch's last letter, measuring a word,
   that an outline goes round its middle, and inking each word in its box. In slanted letters, the
   accent on an I may overhang its box by a tenth of a capital's height, and the accents and
   descenders of the device's type by nearly a fifth.
@@ -218,6 +223,9 @@ laptop and two of phone.
 - Words are lettered in capitals, in the page's own stroke alphabet, so they measure the same on
   every device. A word with any other character, or with two accents on a letter, is set in the
   device's type, squeezed or stretched to the width of its box.
+- A lone mark is a word with no letter or digit. After a stretch's last letter it goes the way of the
+  stretch, unless a number follows. In `said שלום — 3 times`, the dash and the 3 both stay after the
+  Hebrew word, though the script's field turns them round with it.
 - Each word reads the way of its first letter. A bracket that stands alone isn't turned round in a
   line that's read from the right.
 - A proverb that's been broken into rows still counts as in the strip, so it isn't suggested again.

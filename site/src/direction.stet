@@ -1,7 +1,7 @@
 // Puts the words of Hebrew, Arabic and the like in the order that they're read in, from the right.
 import unicode
 import ./geometry { Rect }
-import ./lines { follows, is_in_room, is_well_set }
+import ./lines { follows, is_in_room, is_well_broken, is_well_set }
 import ./words { Word }
 
 // Of any two words, the later is on a lower line, or further along the same one. A line runs the
@@ -35,6 +35,22 @@ spec fn share_a_stretch(i: Int, j: Int, words: [Word]) -> Bool {
   every k, word in words { word.start != :row or (i < k) == (j < k) }
 }
 
+// A word with no letters doesn't split a phrase. Between opposite phrases, a lone mark goes the way
+// of its stretch, so it isn't turned round with either.
+spec fn stays_between(k: Int, way: Bool, words: [Word]) -> Bool {
+  every i in 0..k {
+    every j in k + 1..words.size {
+      not are_neighbors(i, j, words)
+        or if is_leftward(words[i].text) == is_leftward(words[j].text) {
+          is_leftward(words[i].text) == way
+        } else {
+          way == is_stretch_leftward(k, words)
+            or (not is_lone_mark(words[k].text) and is_leftward(words[i].text) == way)
+        }
+    }
+  }
+}
+
 // Both words have letters and are in one stretch, and no word between them has any.
 spec fn are_neighbors(i: Int, j: Int, words: [Word]) -> Bool {
   0 <= i < j < words.size
@@ -49,7 +65,9 @@ spec fn comes_after(box: Rect, earlier: Rect, from_the_right: Bool) -> Bool {
 
 // `boxes` run from the left. Words only trade places within the stretch of a line that they had.
 pub fn in_script_order(boxes: [Rect], words: [Word], size: Int, sides: [Rect]) -> List<Rect> {
-  proved require size > 0 and is_well_set(boxes, words, size, sides)
+  proved require size > 0
+    and is_well_set(boxes, words, size, sides)
+    and is_well_broken(boxes, words)
   proved require every side in sides { side.left <= side.right }
   claim is_in_room(result, words, size, sides)
   claim every i, box in result { box.top == boxes[i].top and box.bottom == boxes[i].bottom }
@@ -57,32 +75,63 @@ pub fn in_script_order(boxes: [Rect], words: [Word], size: Int, sides: [Rect]) -
   claim if every word in words { is_leftward(word.text) != true } { identical(result, boxes) }
 
   proof each_follows_all_before(boxes)
-  turned(boxes, directions_of(words))
+  prove every j in 0..boxes.size {
+    every i in 0..j {
+      boxes[i].top != boxes[j].top or is_stretch_leftward(i, words) == is_stretch_leftward(j, words)
+    }
+  } by {
+    a_line_has_one_way(i, j, boxes, words)
+  }
+
+  turned(boxes, directions_of(words), stretch_directions(words))
 }
 
-// Each phrase that runs against the text is turned round, and so is each line of a leftward text.
-fn turned(boxes: [Rect], leftward: [Bool]) -> List<Rect> {
-  proved require leftward.size == boxes.size and runs_from_the_left(boxes)
+// Each phrase that runs against its stretch is turned round, and so is each line of a leftward
+// stretch.
+fn turned(boxes: [Rect], leftward: [Bool], stretches: [Bool]) -> List<Rect> {
+  proved require leftward.size == stretches.size == boxes.size and runs_from_the_left(boxes)
+  proved require every j in 0..boxes.size {
+    every i in 0..j { boxes[i].top != boxes[j].top or stretches[i] == stretches[j] }
+  }
+
   claim every j in 0..boxes.size {
     every i in 0..j {
-      way = if is_one_phrase(i, j, leftward) { leftward[i] } else { leftward[0] }
+      way = if is_one_phrase(i, j, leftward) { leftward[i] } else { stretches[i] }
       comes_after(result[j], result[i], way)
     }
   }
 
   claim every i, box in result { stays_on_its_line(box, boxes[i], boxes) }
-  claim if not leftward.has(true) { identical(result, boxes) }
+  claim if not leftward.has(true) and not stretches.has(true) { identical(result, boxes) }
 
   lines = runs_of(boxes.map(box => box.top))
   phrases = runs_of(List.filled_by(boxes.size, i => (boxes[i].top, leftward[i])))
+  prove every j in 0..boxes.size {
+    every i in 0..j { (lines[i] == lines[j]) == (boxes[i].top == boxes[j].top) }
+  }
+
+  prove every i, phrase in phrases {
+    lines[i].first <= phrase.first and phrase.last <= lines[i].last
+  }
+
+  prove every j in 0..boxes.size {
+    every i in 0..j {
+      if boxes[i].top == boxes[j].top and is_one_phrase(i, j, leftward) {
+        phrases[i] == phrases[j]
+      } else {
+        phrases[i].last < phrases[j].first
+      }
+    }
+  }
+
   List.filled_by(boxes.size, i => {
-    in_phrase = if leftward[i] != leftward[0] {
+    in_phrase = if leftward[i] != stretches[i] {
       mirrored(boxes[i], phrases[i], boxes)
     } else {
       boxes[i]
     }
 
-    if leftward[0] { mirrored(in_phrase, lines[i], boxes) } else { in_phrase }
+    if stretches[i] { mirrored(in_phrase, lines[i], boxes) } else { in_phrase }
   })
 }
 
@@ -104,6 +153,17 @@ proof fn each_follows_all_before(boxes: [Rect]) {
   claim runs_from_the_left(boxes)
 
   if boxes.size > 1 { each_follows_all_before(boxes[..boxes.size - 1]) }
+}
+
+proof fn a_line_has_one_way(i: Int, j: Int, boxes: [Rect], words: [Word]) {
+  require 0 <= i < j < boxes.size and runs_from_the_left(boxes) and is_well_broken(boxes, words)
+  claim boxes[i].top != boxes[j].top
+    or is_stretch_leftward(i, words) == is_stretch_leftward(j, words)
+
+  if boxes[i].top == boxes[j].top {
+    prove every k in i..=j { boxes[k].top == boxes[i].top }
+    a_stretch_has_one_way(i, j, words)
+  }
 }
 
 // It has only moved sideways, and no further than the words of its line reached.
@@ -131,33 +191,122 @@ fn directions_of(words: [Word]) -> List<Bool> {
     }
   }
 
-  // A lone mark doesn't split a phrase. Between opposite ones it goes the way of its stretch, so it
-  // isn't turned round with either.
-  claim every j in 0..words.size {
-    every i in 0..j {
-      not are_neighbors(i, j, words) or every k in i + 1..j {
-        if result[i] == result[j] {
-          result[k] == result[i]
-        } else {
-          not is_lone_mark(words[k].text) or result[k] == is_stretch_leftward(k, words)
-        }
-      }
-    }
-  }
+  claim every k in 0..words.size { stays_between(k, result[k], words) }
 
   claim if result.has(true) {
     any word in words { is_leftward(word.text) == true }
   }
 
-  own = words.map(word => is_leftward(word.text))
-  var current = own.filter_map(direction => direction).first() else false
+  stretches = stretch_directions(words)
   var directions = List<Bool>()
-  for direction in own {
-    current = direction else current
-    directions.push(current)
+  for k, word in words {
+    invariant every done in 0..k { stays_between(done, directions[done], words) }
+
+    before = if k == 0 or word.start == :row { stretches[k] } else { directions[k - 1] }
+    way = is_leftward(word.text) else {
+      if before == stretches[k] or carries_on(before, k, words) { before } else { stretches[k] }
+    }
+
+    prove every i in 0..k {
+      every j in k + 1..words.size {
+        not are_neighbors(i, j, words) or (is_next_letter(j, k, words) and word.start != :row)
+      }
+    }
+
+    prove k == 0 or word.start == :row or stretches[k - 1] == stretches[k] by {
+      if k > 0 and word.start != :row { a_stretch_has_one_way(k - 1, k, words) }
+    }
+
+    prove stays_between(k, way, words)
+    directions.push(way)
   }
 
   directions
+}
+
+// Whether a word with no letters is part of the phrase before it, which reads the way of `phrase`.
+// A lone mark is if the next letter reads that way too, or if only a number is still to come.
+fn carries_on(phrase: Bool, at: Int, words: [Word]) -> Bool {
+  require 0 <= at < words.size
+  claim result or is_lone_mark(words[at].text)
+  claim every k in at..words.size {
+    if is_lone_mark(words[at].text) and is_next_letter(k, at, words) {
+      result == (is_leftward(words[k].text) == phrase)
+    }
+  }
+
+  if not is_lone_mark(words[at].text) { return true }
+  if next_direction(at, words) is some(next) { return next == phrase }
+  not words[at..end_of_stretch(at, words)].all(word => is_lone_mark(word.text))
+}
+
+// Whether each word is in a stretch that's read from the right.
+fn stretch_directions(words: [Word]) -> List<Bool> {
+  claim result.size == words.size
+  claim every i, way in result { way == is_stretch_leftward(i, words) }
+
+  var directions = List<Bool>(), way = false
+  for i, word in words {
+    invariant directions.size == i and (i == 0 or way == is_stretch_leftward(i - 1, words))
+    invariant every done in 0..i { directions[done] == is_stretch_leftward(done, words) }
+
+    if i == 0 or word.start == :row {
+      way = next_direction(i, words) == true
+      prove every k in 0..i { not share_a_stretch(i, k, words) }
+      prove way == is_stretch_leftward(i, words)
+    } else {
+      proof a_stretch_has_one_way(i - 1, i, words)
+    }
+
+    directions.push(way)
+  }
+
+  directions
+}
+
+// The way of the first letter from word `at` to the end of its stretch.
+fn next_direction(at: Int, words: [Word]) -> Bool? {
+  require 0 <= at < words.size
+  claim every k in at..words.size {
+    not is_next_letter(k, at, words) or result == is_leftward(words[k].text)
+  }
+
+  claim result is none or any k in at..words.size { is_next_letter(k, at, words) }
+
+  for k in at..end_of_stretch(at, words) {
+    invariant every earlier in at..k { is_leftward(words[earlier].text) is none }
+
+    if is_leftward(words[k].text) is some(way) {
+      prove is_next_letter(k, at, words)
+      return way
+    }
+  }
+
+  none
+}
+
+spec fn is_next_letter(k: Int, at: Int, words: [Word]) -> Bool {
+  0 <= at <= k < words.size
+    and share_a_stretch(at, k, words)
+    and is_leftward(words[k].text) is not none
+    and every earlier in at..k { is_leftward(words[earlier].text) is none }
+}
+
+fn end_of_stretch(at: Int, words: [Word]) -> Int {
+  require 0 <= at < words.size
+  claim at < result <= words.size
+  claim every k in at..words.size { share_a_stretch(at, k, words) == (k < result) }
+
+  var end = at + 1
+  while end < words.size and words[end].start != :row { end += 1 }
+  end
+}
+
+proof fn a_stretch_has_one_way(i: Int, j: Int, words: [Word]) {
+  require share_a_stretch(i, j, words)
+  claim is_stretch_leftward(i, words) == is_stretch_leftward(j, words)
+
+  prove every k in 0..words.size { share_a_stretch(i, k, words) == share_a_stretch(j, k, words) }
 }
 
 fn is_lone_mark(word: Str) -> Bool {

@@ -20,6 +20,12 @@ expect from_the_left("שלום 2 לך") == "3 2 1"
 expect from_the_left("say שלום לך dear") == "1 3 2 4"
 expect from_the_left("2 שלום לך") == "3 2 1"
 expect from_the_left("שלום Mr Bramble לך") == "4 2 3 1"
+expect from_the_left("say שלום — לך dear") == "1 4 3 2 5"
+expect from_the_left("שלום Mr — לך") == "4 3 2 1"
+expect from_the_left("say שלום !") == "1 2 3"
+expect from_the_left("say שלום 2 dear") == "1 3 2 4"
+expect from_the_left("say שלום — 2") == "1 4 3 2"
+expect from_the_left("say שלום — 2 times") == "1 2 3 4 5"
 
 // The words of one row of a balloon, from its left.
 fn row_of(text: Str, row: Int, radii: Radii = Radii { across: 1750, down: 900 }) -> List<Text> {

@@ -18,8 +18,9 @@ pub view Stage() {
     aria-label="The panel"
     on.keydown={edit_by_key(event)}
   >
-    // A browser follows a tap with a click, unless the touch is prevented. By then the page may have
-    // scrolled to a line's words, and the click would press whatever had come under the finger.
+    // A browser follows a tap with a click, unless the touch is prevented. By then the page may
+    // have scrolled to a line's words, and the click would press whatever had come under the
+    // finger.
     <svg
       id="paper"
       viewBox="0 0 {panel_width} {panel_height}"
