@@ -1,4 +1,7 @@
 import random
+import test_tabs { css, wait }
+import ./hands { Hand }
+import ./tabs { blank_panel, draw, place_of }
 import ./balloon { Line }
 import ./cast { frame }
 import ./chains { chains_of }
@@ -58,6 +61,35 @@ test "merged balloons have one tail, on the one that's nearest to the speaker" {
   chains = chains_of(panel_of([(6000, 1500, :quince), (4500, 2000, :quince), (9000, 900, none)]))
   expect chains.map(chain => (chain.id, chain.balloons.size, chain.tail is none))
     == [(2, 2, false), (3, 1, true)]
+}
+
+test "a chain beside its speaker's face shows its tail" with test_tabs {
+  set_time_limit(2m)
+  tab = blank_panel()
+  for i, (hand, words) in [
+    (Hand { x: 7600.0, y: 5100.0, across: 1700.0, down: 800.0 }, "Mind the sill!"),
+    (Hand { x: 8500.0, y: 4350.0, across: 1500.0, down: 450.0, start: 0.75 }, "No."),
+  ] {
+    draw(tab, hand)
+    tab.paste("Words of line {i + 1}", words)
+    tab.type("Speaker of line {i + 1}", "Mr. Bramble")
+  }
+
+  expect [place_of(tab, 1), place_of(tab, 2)] == ["translate(7600 5100)", "translate(8500 4350)"]
+  expect tab.count(css("#paper .chain")) == 1
+    and tab.texts(css(".note")) == ["No retort is read too soon."]
+
+  // Only what's to the right of the lower balloon and below the upper one can be seen.
+  tail = tab.bounding_box(css("#paper .tail"))
+  [lower, upper] = tab.bounding_boxes(css("#paper .body")) else panic("there aren't two balloons")
+  pixel = tab.bounding_box(css("#paper")).width / 1200.0
+  expect tail.x + tail.width > lower.x + lower.width + 10.0 * pixel
+  expect tail.y + tail.height > upper.y + upper.height + 10.0 * pixel
+
+  tab.click("Save SVG")
+  wait(1s)
+  path = tab.attribute(css("#paper .tail"), "d") else panic("it has no path")
+  expect tab.downloads()[0].text().contains(path)
 }
 
 type Across = Int where 0 <= it <= 120
