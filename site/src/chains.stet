@@ -37,11 +37,17 @@ spec fn Chain.steers_round(self, stranger: Balloon) -> Bool {
   }
 }
 
-// Its balloons are the panel's, and it steers round the rest of them.
+// If its tail is called clear, this balloon doesn't hide it. Any other tail gets a note.
+spec fn Chain.shows_tail_past(self, balloon: Balloon) -> Bool {
+  if @tail is some(tail) and tail.is_clear { tail.shows_past(balloon) }
+}
+
+// Its balloons are the panel's, and it steers round the rest of them. None of them hides its tail.
 spec fn Chain.belongs_in(self, panel: Panel) -> Bool {
   opaque
   (every member in @balloons { panel.balloons.has(member) })
-    and every balloon in panel.balloons { @balloons.has(balloon) or @steers_round(balloon) }
+    and (every balloon in panel.balloons { @balloons.has(balloon) or @steers_round(balloon) })
+    and every balloon in panel.balloons { @shows_tail_past(balloon) }
 }
 
 // In the order to draw them, so that a tail with no way round goes behind the other tails.

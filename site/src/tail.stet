@@ -17,6 +17,30 @@ pub spec fn Tail.goes_round(self, host: Balloon, stranger: Balloon) -> Bool {
   misses(@route, host.footprint().rim, stranger.footprint().rim)
 }
 
+// This much of a pointer has to show, beyond the ink of any outline.
+const least_shown = 100.0
+const outline_ink = 55.0
+
+// The balloon hides none of the tail's end, which is what tells a reader who's speaking.
+pub spec fn Tail.shows_past(self, balloon: Balloon) -> Bool {
+  every point in end_of(@pieces) { not balloon.covers(point) }
+}
+
+// Points along the last of a pointer, or round the last bubble. They allow for an outline's ink.
+fn end_of(pieces: [List<Point>]) -> List<Point> {
+  points = pieces[pieces.size - 1].map(point => point.vector())
+  half = points.size / 2
+  if pieces.size > 1 {
+    center = (points[0] + points[half]) / 2.0
+    return circle(center, (points[0] - center).length() + outline_ink)
+  }
+
+  from_tip = List.filled_by(half, i => (points[half - 1 - i] + points[half + i]) / 2.0)
+  enough = from_tip.find_where(point => (point - from_tip[0]).length() >= least_shown + outline_ink)
+    else half - 1
+  (spread_along(from_tip[..enough + 1], 8) + [from_tip[enough]]).map(Point.near)
+}
+
 // `strangers` are the balloons that `host` hasn't merged with.
 pub fn tail_for(host: Balloon, speaker: Speaker, strangers: [Balloon]) -> Tail {
   claim result.leads(host, speaker)

@@ -5,10 +5,11 @@ import ./tabs { blank_panel, draw, place_of }
 import ./balloon { Line }
 import ./cast { frame }
 import ./chains { chains_of }
+import ./geometry { encloses }
 import ./hull { Hull }
 import ./panel { Panel }
 import ./panels { line_at, panel_of }
-import ./shape { Radii }
+import ./shape { Radii, Ripple, Shape }
 import ./temper { Temper }
 
 fn tail_of(id: Int, panel: Panel) -> Tail {
@@ -145,6 +146,63 @@ test "a tail is hemmed in only if there's no way out" (seed: u32) {
       not ink(tail).any(point => strangers.any(other => other.covers(point)))
     } else {
       not has_way_out(host, speaker, strangers)
+    }
+  }
+}
+
+// The tail's tip is outside all the balloons, and so are 10 pixels of it or a whole bubble.
+fn can_be_seen(tail: Tail, balloons: [Balloon]) -> Bool {
+  last = tail.pieces[tail.pieces.size - 1]
+  if tail.pieces.size > 1 { return last.all(point => is_in_the_open(point, balloons)) }
+
+  rim = last.map(point => point.vector())
+  shown = spread_along(rim, 1000).count(point => is_in_the_open(Point.near(point), balloons))
+  is_in_the_open(last[last.size / 2], balloons) and path_length(rim) * F64(shown) / 1000.0 >= 200.0
+}
+
+fn is_in_the_open(point: Point, balloons: [Balloon]) -> Bool {
+  not balloons.any(balloon => encloses(balloon.lettering.outline, point.minus(balloon.center)))
+}
+
+// Up to four of one neighbor's balloons, of any form, as near to their face as they'll go.
+fn huddle(seed: Int) -> Panel {
+  var rng = random.new(seed), panel = Panel()
+  (speaker, is_thinking) = (Speaker.all[rng.below(2)], rng.below(3) == 0)
+  for id in 0..=rng.below(4) {
+    spot = speaker.head().plus(Point { x: rng.below(5000) - 2500, y: rng.below(3500) - 2500 })
+    ripples = List.filled_by(rng.below(5), _ => Ripple {
+      cosine: rng.below(341) - 170,
+      sine: rng.below(341) - 170,
+    })
+
+    _ = panel.put(Line {
+      ..line_at(id, spot.x, spot.y, speaker),
+      text: "No.",
+      temper: if is_thinking { :thought } else { [Temper.whisper, :speech, :shout][rng.below(3)] },
+      shape: Shape { ripples },
+      drawn: Radii { across: 400 + rng.below(2000), down: 300 + rng.below(900) },
+    }) catch _ {
+      continue
+    }
+  }
+
+  panel
+}
+
+test "however balloons crowd their speaker, each chain shows its tail unless it has no way out" {
+  set_time_limit(3m)
+  for seed in 0..500 {
+    panel = huddle(seed)
+    for chain in chains_of(panel) {
+      tail = chain.tail else panic("it has no tail")
+      host = panel.get(chain.id) else panic("it has no balloon")
+      speaker = host.line.speaker else panic("it has no speaker")
+      strangers = panel.balloons.filter(balloon => not chain.balloons.has(balloon))
+      expect if tail.is_clear {
+        can_be_seen(tail, panel.balloons)
+      } else {
+        not has_way_out(host, speaker, strangers)
+      }
     }
   }
 }
