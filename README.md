@@ -176,10 +176,13 @@ isn't a strip changes nothing. A panel that was saved before there were strips i
 - Checked on every call: once a tail's route has left its balloon, it misses each obstacle, or else
   the tail counts as hemmed in. It's proved that the obstacles include every balloon outside its
   chain.
+- Checked on every call: no balloon covers the last 10 pixels of a tail, or a thought's last bubble,
+  or else the tail counts as hemmed in. It's proved that every balloon in the panel is checked.
 - Checked on every call: if "Fix it" moves anything, that retort is no longer read too soon, and no
   warning is left about two lines that were in order before.
 - Only tested: that a route is found wherever there's a way 60 pixels wide, that a tail with none
-  goes behind the other balloons, which balloon gets which number, and that "Fix it" always finds a
+  goes behind the other balloons and gets its note, that a chain's own balloons don't hem its tail in,
+  finding a tail's end, which balloon gets which number, and that "Fix it" always finds a
   way with up to four balloons of 350 by 200 or less. Whether a reader would agree with the numbers
   is a judgment.
 
@@ -201,6 +204,8 @@ laptop and two of phone.
 - A loop that's larger than the sky, or too small for a word, is brought within those limits.
 - If no way round is found for a tail, a note says so and it's drawn behind the other balloons.
   Tails may cross each other.
+- If a chain would hide its own tail, the tail starts where its route last leaves the chain, and may
+  come nearer to the speaker's face.
 - "Fix it" moves one balloon up or down, if that mends the mix-up and makes no new one. Otherwise it
   stages the balloons afresh, in whichever of a few ways moves them least, and that mends every
   mix-up. Either is one step of Undo. With over four balloons, or one of over 350 by 200, it may say

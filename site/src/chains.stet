@@ -104,12 +104,13 @@ fn chain_labeled(label: Int, labels: [Int], panel: Panel) -> Chain {
 fn chain_from(members: [Balloon], strangers: [Balloon]) -> Chain {
   proved require not members.is_empty() and is_one_voice(members)
   claim identical(result.balloons, members)
-  claim every stranger in strangers { result.steers_round(stranger) }
+  claim every stranger in strangers { result.steers_round(stranger) and result.shows_tail_past(stranger) }
+  claim every member in members { result.shows_tail_past(member) }
 
   first = members[0].line
   speaker = first.speaker else return Chain { id: first.id, balloons: members, tail: none }
   host = members.min_by(member => distance_to(speaker, member)) else members[0]
-  Chain { id: host.line.id, balloons: members, tail: tail_for(host, speaker, strangers) }
+  Chain { id: host.line.id, balloons: members, tail: tail_for(host, speaker, members, strangers) }
 }
 
 fn distance_to(speaker: Speaker, balloon: Balloon) -> F64 {

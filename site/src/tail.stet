@@ -4,9 +4,11 @@ import ./balloon { Balloon }
 import ./cast { Speaker }
 import ./geometry { Point }
 import ./route { find_route, half_width, misses }
+import ./temper { Temper }
 import ./vector { Vector, path_length, spread_along }
 
-// `pieces` are closed polygons along `route`, placed in the panel.
+// `pieces` are closed polygons along `route`, placed in the panel. `is_clear` is false if it's
+// hemmed in, so that it goes behind something or can't be seen.
 pub data Tail { route: List<Point>, pieces: List<List<Point>>, is_clear: Bool }
 
 pub spec fn Tail.leads(self, host: Balloon, speaker: Speaker) -> Bool {
@@ -41,37 +43,68 @@ fn end_of(pieces: [List<Point>]) -> List<Point> {
   (spread_along(from_tip[..enough + 1], 8) + [from_tip[enough]]).map(Point.near)
 }
 
-// `strangers` are the balloons that `host` hasn't merged with.
-pub fn tail_for(host: Balloon, speaker: Speaker, strangers: [Balloon]) -> Tail {
+fn shows(pieces: [List<Point>], balloons: [Balloon]) -> Bool {
+  end = end_of(pieces)
+  balloons.all(balloon => end.all(point => not balloon.covers(point)))
+}
+
+// `host` is one of the `members` of a chain, and `strangers` are the balloons outside it.
+pub fn tail_for(host: Balloon, speaker: Speaker, members: [Balloon], strangers: [Balloon]) -> Tail {
   claim result.leads(host, speaker)
   claim if result.is_clear {
     (every stranger in strangers { result.goes_round(host, stranger) })
       and misses(result.route, host.footprint().rim, speaker.other().face())
   }
 
+  claim if result.is_clear {
+    (every member in members { result.shows_past(member) })
+      and every stranger in strangers { result.shows_past(stranger) }
+  }
+
   obstacles = strangers.map(stranger => stranger.footprint().rim) + [speaker.other().face()]
   route = find_route(host.center, speaker.head(), host.footprint().rim, obstacles)
-  spine = visible_part(route.points, host)
-  pieces = match host.line.temper {
+  pieces = ink_along(route.points, host, members)
+  is_clear = route.is_clear and shows(pieces, members) and shows(pieces, strangers)
+  Tail { route: route.points, pieces, is_clear }
+}
+
+// It starts where the route leaves `host`. If the chain would hide that, it starts where the route
+// last leaves the chain, and reaches further until it's past any spike or billow beside it.
+fn ink_along(route: [Point], host: Balloon, members: [Balloon]) -> List<List<Point>> {
+  path = route.map(point => point.vector())
+  head = path[path.size - 1]
+  points = spread_along(path, (path_length(path) / 40.0).to_int_clamped(16, 600))
+  exit = points.find_where(point => not host.covers(Point.near(point))) else points.size - 1
+  usual = pieces_along(visible_part(points, exit, head), host.line.temper)
+  if shows(usual, members) { return usual }
+
+  last_covered = points[..points.size - 1].find_last_where(
+    point => members.any(member => member.covers(Point.near(point)))
+  ) else return usual
+  for further in [0.0, 80.0, 160.0, 240.0, 320.0, 400.0] {
+    spine = visible_part(points, last_covered + 1, head, further: further)
+    pieces = pieces_along(spine, host.line.temper)
+    if shows(pieces, members) { return pieces }
+  }
+
+  usual
+}
+
+// From just before the point `exit` to a little short of the speaker's head.
+fn visible_part(points: [Vector], exit: Int, head: Vector, further: F64 = 0.0) -> List<Vector> {
+  distance = (points[exit] - head).length()
+  stand_off = min(800.0 + distance * 0.1, distance - 280.0) - further
+  tip = points.find_last_where(point => (point - head).length() >= stand_off) else exit
+  points[max(exit - 5, 0)..max(tip, exit) + 1]
+}
+
+fn pieces_along(spine: [Vector], temper: Temper) -> List<List<Point>> {
+  match temper {
     :whisper => [pointer(spine, 0.7, 0.0)]
     :speech => [pointer(spine, 1.0, 0.0)]
     :shout => [pointer(spine, 1.0, 0.6)]
     :thought => bubbles(spine)
   }
-
-  Tail { route: route.points, pieces, is_clear: route.is_clear }
-}
-
-// From just inside the balloon to a little short of the speaker's head.
-fn visible_part(route: [Point], host: Balloon) -> List<Vector> {
-  path = route.map(point => point.vector())
-  head = path[path.size - 1]
-  points = spread_along(path, (path_length(path) / 40.0).to_int_clamped(16, 600))
-  exit = points.find_where(point => not host.covers(Point.near(point))) else points.size - 1
-  distance = (points[exit] - head).length()
-  stand_off = min(800.0 + distance * 0.1, distance - 280.0)
-  tip = points.find_last_where(point => (point - head).length() >= stand_off) else exit
-  points[max(exit - 5, 0)..max(tip, exit) + 1]
 }
 
 // `girth` and `jolt` are shares of the route's half width. A jolt makes the kink of a bolt.

@@ -191,7 +191,9 @@ fn huddle(seed: Int) -> Panel {
 
 test "however balloons crowd their speaker, each chain shows its tail unless it has no way out" {
   set_time_limit(3m)
-  for seed in 0..500 {
+
+  // In the last few, the tail has to reach past a spike or a billow that's far from the face.
+  for seed in List.filled_by(500, i => i) + [2003, 9610, 9887, 20_899] {
     panel = huddle(seed)
     for chain in chains_of(panel) {
       tail = chain.tail else panic("it has no tail")
