@@ -1,6 +1,11 @@
+import json
 import test_tabs { css, open_tab }
+import ./cast { Speaker }
 import ./hands { Hand }
-import ./tabs { blank_panel, draw, numbers, place_of }
+import ./panels { line_at }
+import ./saved { SavedPanel }
+import ./shape { Radii }
+import ./tabs { blank_panel, draw, numbers, place_of, tab_with_saved }
 
 with test_tabs
 
@@ -82,6 +87,16 @@ test "each number is pinned to its own balloon, and clear of all words" {
     expect badge.overlaps(tab.bounding_box(css("#paper .chain[data-line='{i + 1}'] .body")))
     expect not tab.bounding_boxes(css("#paper .word")).any(word => word.overlaps(badge))
   }
+}
+
+test "wherever a small balloon is beside its speaker's face, its number doesn't cover its tail" {
+  set_time_limit(2m)
+  (speaker, x) = each((Speaker.quince, 3200), (Speaker.bramble, 8800))
+  line = line_at(1, x, each(4900, 5800, 6400, 7000), speaker)
+  small = Line { ..line, text: "", drawn: Radii { across: 500, down: 400 } }
+  tab = tab_with_saved(json.encode(SavedPanel { lines: [small] }))
+  badge = tab.bounding_box(css(".badge-pin circle"))
+  expect not badge.overlaps(tab.bounding_box(css("#paper .tail")))
 }
 
 test "a tail that has no way round is noted" {
