@@ -205,7 +205,8 @@ laptop and two of phone.
 - If no way round is found for a tail, a note says so and it's drawn behind the other balloons.
   Tails may cross each other.
 - If a chain would hide its own tail, the tail starts where its route last leaves the chain, and may
-  come nearer to the speaker's face.
+  come nearer to the speaker's face. A number moves to another shoulder of its balloon if it would
+  cover a tail's end, unless none is free.
 - "Fix it" moves one balloon up or down, if that mends the mix-up and makes no new one. Otherwise it
   stages the balloons afresh, in whichever of a few ways moves them least, and that mends every
   mix-up. Either is one step of Undo. With over four balloons, or one of over 350 by 200, it may say

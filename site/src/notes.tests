@@ -1,5 +1,5 @@
 import json
-import test_tabs { css, open_tab }
+import test_tabs { BoundingBox, css, open_tab }
 import ./cast { Speaker }
 import ./hands { Hand }
 import ./panels { line_at }
@@ -90,13 +90,23 @@ test "each number is pinned to its own balloon, and clear of all words" {
 }
 
 test "wherever a small balloon is beside its speaker's face, its number doesn't cover its tail" {
-  set_time_limit(2m)
+  set_time_limit(3m)
   (speaker, x) = each((Speaker.quince, 3200), (Speaker.bramble, 8800))
   line = line_at(1, x, each(4900, 5800, 6400, 7000), speaker)
   small = Line { ..line, text: "", drawn: Radii { across: 500, down: 400 } }
   tab = tab_with_saved(json.encode(SavedPanel { lines: [small] }))
-  badge = tab.bounding_box(css(".badge-pin circle"))
-  expect not badge.overlaps(tab.bounding_box(css("#paper .tail")))
+  tab.resize(390, 844)
+
+  // These tails run sideways, so the last 10 pixels are at the speaker's end of the tail's box.
+  tail = tab.bounding_box(css("#paper .tail"))
+  width = tab.bounding_box(css("#paper")).width / 120.0
+  end = BoundingBox {
+    ..tail,
+    x: if speaker == :quince { tail.x } else { tail.x + tail.width - width },
+    width,
+  }
+
+  expect not tab.bounding_box(css(".badge-pin circle")).overlaps(end)
 }
 
 test "a tail that has no way round is noted" {

@@ -74,7 +74,8 @@ fn Pointer.yields_to(self, press: PointerEvent) -> Bool {
 fn gripped_at(at: Vector) -> Balloon? {
   balloons = studio.panel.balloons
   for numbered in balloons {
-    if (badge_place(numbered, balloons) - at).length() <= badge_radius * 1.2 { return numbered }
+    badge = badge_place(numbered, balloons, studio.tail_ends)
+    if (badge - at).length() <= badge_radius * 1.2 { return numbered }
   }
 
   balloon = try studio.panel.balloon_near(at, 0.0)

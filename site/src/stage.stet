@@ -94,10 +94,11 @@ view Marks() {
 
 view Numbers() {
   for i, balloon in studio.panel.balloons key balloon.line.id {
+    place = badge_place(balloon, studio.panel.balloons, studio.tail_ends)
     <Badge
       number={studio.numbers[i]}
       is_too_soon={studio.mixups.any(mixup => mixup.retort == i)}
-      transform={translation(Point.near(badge_place(balloon, studio.panel.balloons)))}
+      transform={translation(Point.near(place))}
     />
   }
 }

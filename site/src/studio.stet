@@ -65,6 +65,7 @@ var burst: Burst? = none
 var before_carrying: Version? = none
 
 pub live chains = chains_of(@panel)
+pub live tail_ends = @chains.flat_map(chain => chain.tail?.end() else [])
 pub live numbers = @strip.numbers_in(@current)
 pub live mixups = reading.mixups(@panel.lines(), @numbers)
 

@@ -28,6 +28,8 @@ pub spec fn Tail.shows_past(self, balloon: Balloon) -> Bool {
   every point in end_of(@pieces) { not balloon.covers(point) }
 }
 
+pub fn Tail.end(self) -> List<Point> { end_of(@pieces) }
+
 // Points along the last of a pointer, or round the last bubble. They allow for an outline's ink.
 fn end_of(pieces: [List<Point>]) -> List<Point> {
   points = pieces[pieces.size - 1].map(point => point.vector())
