@@ -47,3 +47,15 @@ pub fn flicked(stroke: [Sample], to: Vector) -> List<Sample> {
     time_ms: last.time_ms + F64(i + 1) * 16.0,
   })
 }
+
+// Puts the pen down this long before a stroke. It's reported at each tremor, and not if it has none.
+pub fn rested(stroke: [Sample], seconds: F64, tremor: F64 = 4.0, per_second: F64 = 60.0) -> List<Sample> {
+  count = if tremor == 0.0 { 1 } else { (seconds * per_second).to_int_clamped(1, 10_000) }
+  rest = List.filled_by(count, i => Sample {
+    ..stroke[0],
+    at: stroke[0].at + Vector.at_angle(F64(i * i)) * min(F64(i) * tremor, tremor),
+    time_ms: stroke[0].time_ms + F64(i) * 1000.0 / per_second,
+  })
+
+  rest + stroke.map(sample => Sample { ..sample, time_ms: sample.time_ms + seconds * 1000.0 })
+}

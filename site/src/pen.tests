@@ -1,5 +1,5 @@
 import test_tabs { css, open_tab, role, wait }
-import ./hands { Edge, Hand, flicked }
+import ./hands { Edge, Hand, flicked, rested }
 import ./tabs { balloon_count, blank_panel, draw, place_of, swipe, touch_screen, trace_stroke }
 
 with test_tabs
@@ -19,6 +19,16 @@ test "the way that a loop is drawn decides how its neighbor says it" {
   expect tab.count(css("#paper .tail")) == 1
   expect tab.is_visible(role(:img, "Mrs. Quince, {pose}"))
     and tab.is_visible(role(:img, "Mr. Bramble, listening"))
+}
+
+test "a pen that rests for a second and then loops quickly speaks" {
+  set_time_limit(2m)
+  tab = blank_panel()
+  stroke = Hand { across: 1700.0, down: 800.0, samples: 30 }.stroke()
+  trace_stroke(tab, rested(stroke, 1.0, per_second: 15.0))
+  expect tab.texts(css(".wet-ink text")) == ["Speak"]
+  tab.pointer_up()
+  expect tab.value("Temper of line 1") == "speech"
 }
 
 test "a balloon is as big as its loop, and in the same place" {

@@ -1,4 +1,4 @@
-import ./hands { Edge, Hand, flicked }
+import ./hands { Edge, Hand, flicked, rested }
 import ./temper { Temper }
 
 fn loop_in(stroke: [Sample]) -> Loop {
@@ -65,6 +65,18 @@ test "resting the pen before the loop doesn't slow it" {
   var stroke = Hand {}.stroke()
   stroke[0].time_ms = -5000.0
   expect loop_in(stroke).handling.temper() == :speech
+}
+
+test "nor does a rest with a tremor" {
+  (rest, edge, seconds, temper) = each(
+    (1.0, Edge.smooth, 1.0, Temper.speech),
+    (5.0, Edge.smooth, 1.0, Temper.speech),
+    (2.0, Edge.spiky, 1.0, Temper.shout),
+    (2.0, Edge.smooth, 3.0, Temper.whisper),
+  )
+  stroke = Hand { across: 1700.0, down: 800.0, edge, seconds }.stroke()
+  expect loop_in(stroke).handling.temper() == temper
+  expect loop_in(rested(stroke, rest)).handling.temper() == temper
 }
 
 test "a loop may be left open or overshoot, and neither is a tail" {
