@@ -79,6 +79,56 @@ test "nor does a rest with a tremor" {
   expect loop_in(rested(stroke, rest)).handling.temper() == temper
 }
 
+type Tenths = Int where 1 <= it <= 100
+type Tremor = Int where 0 <= it <= 19
+
+test "after any rest within 2 pixels, a loop has the speed, form and tail that it has with none" (
+  across: Radius,
+  down: Radius,
+  edge: Edge,
+  rest: Tenths,
+  tremor: Tremor,
+  per_second: Rate,
+) {
+  hand = Hand { across: F64(across), down: F64(down), edge, seconds: each(0.7, 1.8, 4.0) }
+  stroke = flicked(hand.stroke(), Vector { x: 9500.0, y: 4500.0 })
+  late = rested(stroke, F64(rest) / 10.0, tremor: F64(tremor), per_second: F64(per_second))
+  (plain, found) = (loop_in(stroke), loop_in(late))
+  expect found.handling.speed.is_near(plain.handling.speed, plain.handling.speed / 100.0)
+  expect found.handling.jaggedness.is_near(plain.handling.jaggedness, 0.01)
+  expect (Oval.around(found.path).center - Oval.around(plain.path).center).length() < 5.0
+  expect (Oval.around(found.path).radii - Oval.around(plain.path).radii).length() < 5.0
+  expect found.flick == plain.flick and handling_so_far(late) == found.handling
+}
+
+test "after any such rest, a flick is still a flick and a tap a tap" (
+  rest: Tenths,
+  tremor: Tremor,
+) {
+  down = line([(0.0, 0.0)])
+  for stroke in [down, flicked(down, Vector { x: 300.0, y: 200.0 })] {
+    expect interpret(rested(stroke, F64(rest) / 10.0, tremor: F64(tremor))) == interpret(stroke)
+  }
+}
+
+test "a loop with no rest is read from all of its stroke" (
+  across: Radius,
+  down: Radius,
+  tenths: Tenths,
+  per_second: Rate,
+) {
+  hand = Hand { across: F64(across), down: F64(down), seconds: 0.5 + F64(tenths) / 20.0 }
+  stroke =
+    Hand { ..hand, samples: (hand.seconds * F64(per_second)).to_int_clamped(1, 999) }.stroke()
+  expect loop_in(stroke) == find_loop(stroke)
+}
+
+test "a pause once the loop has begun still counts" {
+  stroke = Hand {}.stroke()
+  paused = stroke[..3] + rested(stroke[3..], 1.5)
+  expect loop_in(paused).handling.temper() == :whisper
+}
+
 test "a loop may be left open or overshoot, and neither is a tail" {
   laps = each(0.8, 1.3, 2.2)
   expect loop_in(Hand { laps }.stroke()).flick is none
