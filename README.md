@@ -9,6 +9,7 @@ rough balloon, flick a tail toward one of them, and type. How you drew the loop 
 | **Rough** | think | shout |
 
 - The flick can end the loop's own stroke, or start again from the balloon's edge.
+- A rest before the loop doesn't count, while the pen stays within 2 pixels of where it came down.
 - A pen takes over from a finger, so a palm can rest on the panel. What the finger began is dropped.
 - A click or a tap on a balloon puts the cursor at the end of its words, and changes nothing. A finger
   or a pen may slip by 8 pixels of the screen, and it's still a tap.
@@ -201,6 +202,8 @@ laptop and two of phone.
 - A thought doesn't merge with spoken words, and a balloon with no tail merges with nothing.
 - A balloon stands aside from any that it can't merge with. If it has nowhere to go, the others make
   room. If they can't, the change is refused.
+- A rest's 2 pixels are the panel's, or the screen's where those are larger. A pen that leaves them
+  within a twentieth of a second hasn't rested.
 - A loop that's larger than the sky, or too small for a word, is brought within those limits.
 - If no way round is found for a tail, a note says so and it's drawn behind the other balloons.
   Tails may cross each other.

@@ -1,6 +1,7 @@
 // Reads what the pen did: a tap, a flick, or a loop that may end in a flick.
 // Lengths are in dots, of which there are ten to a pixel of the panel.
 import math { tau }
+import ./geometry { dots_per_pixel }
 import ./temper { Handling }
 import ./vector { Oval, Vector, path_length }
 
@@ -14,6 +15,13 @@ const widest_gap = 0.28
 // A pen that rests is thinking, and isn't drawing slowly, so a longer gap counts as this long.
 const longest_gap_ms = 150.0
 
+// A pen hasn't set off while it's within this many pixels of where it came down. They're the
+// panel's, or the screen's if those are larger.
+const resting_pixels = 2.0
+
+// A pen that's already on its way is out of that range sooner than this.
+const shortest_rest_ms = 50.0
+
 // `pixel` is the size of one of the screen's, to which `at` may have been rounded.
 pub data Sample { at: Vector, time_ms: F64, pixel: F64 = 1.0 }
 pub data Flick { from: Vector, to: Vector }
@@ -21,9 +29,10 @@ pub data Loop { path: List<Vector>, handling: Handling, flick: Flick? }
 pub type Gesture = tap(Vector) | flick(Flick) | ring(Loop) | scribble
 
 // `slip` is how far this pointer may move by accident, which on a small screen is a long way.
-pub fn interpret(stroke: [Sample], slip: F64 = 0.0) -> Gesture {
-  require not stroke.is_empty()
+pub fn interpret(samples: [Sample], slip: F64 = 0.0) -> Gesture {
+  require not samples.is_empty()
 
+  stroke = without_rest(samples)
   path = stroke.map(sample => sample.at)
   (start, end) = (path[0], path[path.size - 1])
   if path.all(point => (point - start).length() <= max(longest_tap, slip)) { return :tap(start) }
@@ -35,12 +44,28 @@ pub fn interpret(stroke: [Sample], slip: F64 = 0.0) -> Gesture {
 }
 
 // How a stroke that's still being drawn would be read, once there's enough of it to tell.
-pub fn handling_so_far(stroke: [Sample]) -> Handling? {
+pub fn handling_so_far(samples: [Sample]) -> Handling? {
+  stroke = without_rest(samples)
   if stroke.size < 3 { return none }
   if find_loop(stroke) is some(found) { return found.handling }
 
   path = stroke.map(sample => sample.at)
   if is_loop(path, 0.45) { measure(stroke) } else { none }
+}
+
+// A rest before the stroke isn't part of it. Its time would slow a loop, and its tremor would skew
+// it.
+fn without_rest(samples: [Sample]) -> List<Sample> {
+  down = samples.first() else return []
+  reach = resting_pixels * max(F64(dots_per_pixel), down.pixel)
+  away = samples.find_where(sample => (sample.at - down.at).length() > reach) else return [down]
+
+  // A pen that's quite still isn't reported, so its first move counts as no slower than its second.
+  moving = samples[away..]
+  step_ms = (moving.get(1)?.time_ms else moving[0].time_ms) - moving[0].time_ms
+  set_off_ms = max(samples[away - 1].time_ms, moving[0].time_ms - step_ms)
+  if set_off_ms - down.time_ms < shortest_rest_ms { return samples }
+  [Sample { ..down, time_ms: set_off_ms }] + moving
 }
 
 fn find_loop(stroke: [Sample]) -> Loop? {
