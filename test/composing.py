@@ -1,6 +1,6 @@
 #!/usr/bin/env python3
 """Undo treats letters that are composed, by dead keys or an input method, as it does typed ones."""
-import sys
+import random, sys
 
 sys.dont_write_bytecode = True
 from lib.chromium import open_tab, served_site
@@ -30,6 +30,13 @@ class Words:
             self.draft(stage)
         self.tab.send("Input.insertText", text=stages[-1])
 
+    def select(self, start, end):
+        self.tab.ask(f"document.querySelector('#words-1').setSelectionRange({start}, {end})")
+
+    def erase(self):
+        for kind in ["keyDown", "keyUp"]:
+            self.tab.send("Input.dispatchKeyEvent", type=kind, key="Backspace", windowsVirtualKeyCode=8)
+
     def steps(self):
         """Each text that Undo goes back through, oldest first. Redo has to give the same."""
         texts = []
@@ -53,5 +60,71 @@ def a_run_of_composed_letters_is_one_step(tab, address):
         assert steps == ["", text], steps
 
 
+def steps_after_session(seed, is_composed, tab, address):
+    """A seed makes the same edits whether or not they're composed. Only the half-made stages differ."""
+    draw, words = random.Random(seed), Words(tab, address)
+    for _ in range(10):
+        size = len(words.text())
+        start = draw.choice([size, size, draw.randint(0, size)])
+        stages = ["".join(draw.choices("´`ㅇ아にk", k=draw.randint(1, 3))) for _ in range(draw.randint(1, 4))]
+        stages = stages if is_composed else []
+        made = draw.choice(["é", "à", "안", "日本", "word "])
+        kind = draw.choice(["type", "type", "type", "type plainly", "type over", "erase", "give up"])
+        words.select(draw.randint(0, start) if kind == "type over" else start, start)
+        if kind == "erase":
+            words.erase()
+        elif kind == "give up":
+            for stage in stages and [*stages, ""]:
+                words.draft(stage)
+        else:
+            words.type(*(stages if kind != "type plainly" else []), made)
+    return words.steps()
+
+
+def any_session_has_the_steps_that_it_would_with_whole_letters(tab, address):
+    for seed in range(12):
+        plain, composed = (steps_after_session(seed, it, tab, address) for it in [False, True])
+        assert composed == plain, (seed, composed, plain)
+
+
+def a_syllable_that_is_still_open_is_part_of_its_run(tab, address):
+    for typed in ["", "안"]:
+        for leave in ["", "document.activeElement.blur()", "document.querySelector('[role=tab]').click()"]:
+            words = Words(tab, address)
+            words.type(typed)
+            for stage in "ㄴ녀녕":
+                words.draft(stage)
+            assert "녕" in tab.ask("document.querySelector('#paper').textContent")
+            assert "녕" in tab.ask("localStorage.getItem('panel')")
+            tab.ask(leave)
+            steps = words.steps()
+            assert steps == ["", typed + "녕"], (leave, steps)
+
+
+def giving_up_a_letter_keeps_redo(tab, address):
+    words = Words(tab, address)
+    words.type("oh")
+    words.click("Undo")
+    for stage in ["´", ""]:
+        words.draft(stage)
+    words.click("Redo")
+    assert words.text() == "oh"
+
+
+def an_accent_that_replaces_its_letter_is_part_of_the_run(tab, address):
+    """That's how a key that's held down on a Mac gives one."""
+    words = Words(tab, address)
+    words.type("cafe")
+    words.select(3, 4)
+    words.type("é")
+    words.type("s")
+    steps = words.steps()
+    assert steps == ["", "cafés"], steps
+
+
 with served_site() as address, open_tab() as tab:
+    any_session_has_the_steps_that_it_would_with_whole_letters(tab, address)
     a_run_of_composed_letters_is_one_step(tab, address)
+    a_syllable_that_is_still_open_is_part_of_its_run(tab, address)
+    giving_up_a_letter_keeps_redo(tab, address)
+    an_accent_that_replaces_its_letter_is_part_of_the_run(tab, address)
