@@ -64,6 +64,8 @@ Sizes are in pixels of the 1200 by 800 panel.
   is placed by its first letter. A number straight after a phrase counts as part of it, so
   `said שלום 3 times` has the 3 at the Hebrew word's left, as the script does. Unicode's invisible
   marks of direction don't reorder words.
+- If she leaves a letter half made and does something else, it's kept as it stands, so Undo can stop
+  there. A keyboard that makes a letter by erasing the last and typing another starts a new step.
 - The keyboard can't size or shape a balloon, or move one past a balloon that spans the sky.
 
 ## The rules
@@ -239,6 +241,8 @@ laptop and two of phone.
   line that's read from the right.
 - A proverb that's been broken into rows still counts as in the strip, so it isn't suggested again.
 - A run of typing is one step of Undo, and so is a run of erasing. Undo keeps 500 steps.
+- Whatever a dead key or an input method composes at one go counts as one edit, once it's made. One
+  that's given up leaves no step. A letter that only gains an accent hasn't been typed over.
 - Another tab's change replaces the strip here, and clears Undo. The desk stays at the same panel
   number, or else the last. A tab that was asleep and missed it catches up at its own next change,
   which is dropped with a message.

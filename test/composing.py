@@ -111,6 +111,16 @@ def giving_up_a_letter_keeps_redo(tab, address):
     assert words.text() == "oh"
 
 
+def a_draft_that_is_given_up_leaves_the_balloons_where_they_were(tab, address):
+    desk = Desk(tab, address)
+    tab.ask("""document.querySelector('[aria-label="Add a ready-made speech balloon"]').click()""")
+    before, stages = desk.outcome(), []
+    for text in ["a" * 200, ""]:
+        tab.send("Input.imeSetComposition", text=text, selectionStart=len(text), selectionEnd=len(text))
+        stages.append(desk.outcome())
+    assert stages[0]["places"][:4] != before["places"][:4] and stages[1] == before, stages
+
+
 def an_accent_that_replaces_its_letter_is_part_of_the_run(tab, address):
     """That's how a key that's held down on a Mac gives one."""
     words = Words(tab, address)
@@ -127,4 +137,5 @@ with served_site() as address, open_tab() as tab:
     a_run_of_composed_letters_is_one_step(tab, address)
     a_syllable_that_is_still_open_is_part_of_its_run(tab, address)
     giving_up_a_letter_keeps_redo(tab, address)
+    a_draft_that_is_given_up_leaves_the_balloons_where_they_were(tab, address)
     an_accent_that_replaces_its_letter_is_part_of_the_run(tab, address)

@@ -10,8 +10,8 @@ pub const badge_radius = 185.0
 // On a phone a badge is drawn larger. This includes its white rim.
 const largest_badge_radius = 285.0
 
-// It's on the first of the balloon's shoulders where it's in the frame and clear of all words. If it
-// can be, it's also clear of `tail_ends`.
+// It's on the first of the balloon's shoulders where it's in the frame and clear of all words. If
+// it can be, it's also clear of `tail_ends`.
 pub fn badge_place(balloon: Balloon, balloons: [Balloon], tail_ends: [Point]) -> Vector {
   shoulders = [(-1, -1), (1, -1), (-1, 1), (1, 1)].map(((x, y)) => shoulder(balloon, x, y))
   shoulders.first_where(place => is_free(place, balloons) and not covers_any(place, tail_ends))

@@ -104,7 +104,10 @@ fn chain_labeled(label: Int, labels: [Int], panel: Panel) -> Chain {
 fn chain_from(members: [Balloon], strangers: [Balloon]) -> Chain {
   proved require not members.is_empty() and is_one_voice(members)
   claim identical(result.balloons, members)
-  claim every stranger in strangers { result.steers_round(stranger) and result.shows_tail_past(stranger) }
+  claim every stranger in strangers {
+    result.steers_round(stranger) and result.shows_tail_past(stranger)
+  }
+
   claim every member in members { result.shows_tail_past(member) }
 
   first = members[0].line

@@ -48,8 +48,14 @@ pub fn flicked(stroke: [Sample], to: Vector) -> List<Sample> {
   })
 }
 
-// Puts the pen down this long before a stroke. It's reported at each tremor, and not if it has none.
-pub fn rested(stroke: [Sample], seconds: F64, tremor: F64 = 4.0, per_second: F64 = 60.0) -> List<Sample> {
+// Puts the pen down this long before a stroke. It's reported at each tremor, and not if it has
+// none.
+pub fn rested(
+  stroke: [Sample],
+  seconds: F64,
+  tremor: F64 = 4.0,
+  per_second: F64 = 60.0,
+) -> List<Sample> {
   count = if tremor == 0.0 { 1 } else { (seconds * per_second).to_int_clamped(1, 10_000) }
   rest = List.filled_by(count, i => Sample {
     ..stroke[0],

@@ -98,7 +98,14 @@ view LineEditor(line: Line) {
       aria-label="Words of line {@place}"
       placeholder="Type the words…"
       value={line.text}
-      on.input={studio.set_text(line.id, value)}
+      on.input={
+        if event.is_composing {
+          studio.compose(line.id, value)
+        } else {
+          studio.set_text(line.id, value)
+        }
+      }
+      on.compositionend={studio.finish_composing(line.id, value)}
       on.keydown.enter.prevent={Window.focus("stage")}
       on.keydown.escape={Window.focus("stage")}
     ></textarea>

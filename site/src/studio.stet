@@ -1,5 +1,6 @@
 // The strip that's being worked on, and each change that can be made to it.
 import storage
+import unicode
 import extra/undo { History }
 import ./balloon { Balloon, Line }
 import ./cast { Speaker }
@@ -53,8 +54,8 @@ pub var turns = 0
 pub var selected: Int? = none
 
 var history = History<Version>.new(max_steps: 500)
-pub live can_undo = @history.can_undo()
-pub live can_redo = @history.can_redo()
+pub live can_undo = @history.can_undo() or @draft is not none
+pub live can_redo = @history.can_redo() and @draft is none
 
 // A run of small changes of one kind, to one line, is undone as a whole. Typing and erasing are two
 // kinds, since Undo couldn't bring back a word that came and went within one run.
@@ -63,6 +64,11 @@ var burst: Burst? = none
 
 // While a balloon is being carried, this is the strip as it was.
 var before_carrying: Version? = none
+
+// While letters are being composed in a line, by a dead key or an input method, this is how things
+// were.
+data Draft { line: Line, before: Version }
+var draft: Draft? = none
 
 pub live chains = chains_of(@panel)
 pub live tail_ends = @chains.flat_map(chain => chain.tail?.end() else [])
@@ -108,6 +114,7 @@ fn take_outside_change() {
   @version = Version { strip: @opened.strip }
   @history.clear()
   @before_carrying = none
+  @draft = none
   if not @strip.has(@current) { turn_to(@strip.panels.size - 1) }
   @burst = none
   @selected = none
@@ -223,12 +230,15 @@ fn follow(id: Int) {
 }
 
 pub fn select(id: Int?) {
-  if id != @selected { @burst = none }
+  if id == @selected { return }
+  keep_draft()
+  @burst = none
   @selected = id
 }
 
 // Where there's no room at all, the balloon stays where it last had some.
 pub fn carry(id: Int, spot: Point) {
+  keep_draft()
   if @before_carrying is none { @before_carrying = @version }
   select(id)
   var next = copy @panel
@@ -236,8 +246,10 @@ pub fn carry(id: Int, spot: Point) {
   show_edited(next)
 }
 
-// It returns false if the move was dropped for another tab's change.
+// Ends whatever is in hand, which is a draft or a balloon. It returns false if a move was dropped
+// for another tab's change.
 pub fn put_down() -> ignorable Bool {
+  keep_draft()
   before = @before_carrying.take() else return true
   if before.strip == @strip { @version = before } else { record(before) }
   settle(none)
@@ -256,13 +268,17 @@ pub fn nudge(id: Int, by: Point) {
 
 // Adds or replaces a line. If it's refused, this says why and returns false.
 pub fn put(line: Line, part_of: Burst? = none) -> ignorable Bool {
-  next = with_line_put(line, @panel) catch refusal {
-    messages.show(explain(refusal), kind: :warning)
-    return false
-  }
-
+  next = panel_with(line, @panel) else return false
   select(line.id)
   commit(next, part_of: part_of)
+}
+
+// If it's none, this has said why.
+fn panel_with(line: Line, panel: Panel) -> Panel? {
+  with_line_put(line, panel) catch refusal {
+    messages.show(explain(refusal), kind: :warning)
+    return none
+  }
 }
 
 pub fn revise(id: Int, change: fn(edit Line), part_of: Burst? = none) {
@@ -272,12 +288,55 @@ pub fn revise(id: Int, change: fn(edit Line), part_of: Burst? = none) {
 }
 
 pub fn set_text(id: Int, text: Str) {
+  keep_draft()
   before = @panel.get(id)?.line.text else return
-  kind: Burst = if is_insertion(text, before) { :erasing(id) } else { :typing(id) }
+  revise(id, line => line.text = text, part_of: burst_for(id, before, text))
+}
 
-  // Typing over something starts a new run, so that Undo stops at what was there.
-  if kind is :typing(_) and not is_insertion(before, text) { @burst = none }
-  revise(id, line => line.text = text, part_of: kind)
+// Typing over something ends the run that's going on, so that Undo stops at what was there.
+fn burst_for(id: Int, before: Str, text: Str) -> Burst {
+  if is_insertion(text, before) { return :erasing(id) }
+
+  // A letter that only gains an accent hasn't been typed over.
+  if not is_insertion(unicode.nfd(before), unicode.nfd(text)) { @burst = none }
+  :typing(id)
+}
+
+// Half-made letters are shown and saved, but Undo isn't told of them. Each stage starts again from
+// the panel as it was, so any room that was made for an earlier one is given back.
+pub fn compose(id: Int, text: Str) {
+  if @draft?.line.id != id and not put_down() { return }
+  line = copy @panel.get(id)?.line else return
+  if text == line.text { return }
+
+  started = @draft else Draft { line, before: @version }
+  next = panel_with(Line { ..started.line, text }, started.before.strip.panels[@current].value)
+    else return
+  select(id)
+  @draft = started
+  show_edited(next)
+  settle(@burst)
+}
+
+// Some browsers only report the finished letters after this.
+pub fn finish_composing(id: Int, text: Str) {
+  if @draft?.line.id != id { return }
+  compose(id, text)
+  keep_draft()
+}
+
+// All that was composed counts as one edit, from the words as they were to the words as they are.
+fn keep_draft() {
+  Draft { line, before } = @draft.take() else return
+  if before.strip == @strip {
+    @version = before
+    return
+  }
+
+  text = @panel.get(line.id)?.line.text else panic("the line went while it was being composed")
+  kind = burst_for(line.id, line.text, text)
+  if kind != @burst { record(before) }
+  @burst = kind
 }
 
 // `longer` is `shorter` with something put in at one place.
