@@ -29,6 +29,16 @@ test "rows are kept whole in smaller letters, and no balloon moves or changes si
   expect bodies(tab) == before
 }
 
+test "five short rows line up, in the same letters and balloon" {
+  tab = open_tab("/")
+  before = bodies(tab)
+  paste_over(tab, first, "no\nno\nno\nno\nno")
+  expect inked_rows(tab, 1) == "no / no / no / no / no"
+  expect letter_size(tab, 1) == 19 and bodies(tab) == before
+  rows = tab.bounding_boxes(css("#paper .words[data-line='1'] > .word"))
+  expect rows.all(row => row.x.is_near(rows[0].x, 0.1))
+}
+
 test "Shift+Enter breaks at the cursor and leaves it there, and Enter still leaves the words" {
   tab = open_tab("/")
   tab.type(first, "Well... no.")
