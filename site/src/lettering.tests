@@ -5,6 +5,7 @@ import unicode
 import ./hands { Hand }
 import ./panel { most_characters }
 import ./room { slot_between }
+import ./sample { sample_lines }
 import ./shape { Ripple }
 import ./tabs { blank_panel, draw, inked_words, letter_size }
 import ./words { line_height, word_gap }
@@ -406,6 +407,63 @@ test "rows that can be whole at a readable size are, in the largest such letters
       return
     }
   }
+}
+
+// Where a row's center is, and the furthest to the left and right that it could be.
+data Leeway { center: Int, least: Int, most: Int }
+
+fn leeways_of(lettering: Lettering) -> List<Leeway> {
+  Set.of(lettering.boxes.map(box => box.top)).keys().map(top => {
+    row = lettering.boxes.filter(box => box.top == top).sorted_by(box => box.left)
+    slot =
+      slot_between(top, row[0].bottom, sides_of(lettering.outline)) else panic("it has no room")
+    (left, right) = (row[0].left, row[row.size - 1].right)
+    center = (left + right) / 2
+    Leeway { center, least: center - (left - slot.left), most: center + (slot.right - right) }
+  })
+}
+
+test "rows share one center if they can, and leave it only as far as they must" (
+  rows: Rows,
+  shape: Shape,
+  drawn: Radii,
+  temper: Temper,
+) {
+  text = (["no"] + texts_of(rows) + ["no"]).join("\n")
+  leeways = leeways_of(fit(text, shape, drawn, temper) else panic("it didn't fit"))
+
+  // Centers are rounded to a dot.
+  for a in leeways {
+    for b in leeways {
+      expect a.center <= b.center + 2 or a.center <= a.least + 1 or b.center >= b.most - 1
+    }
+  }
+
+  centers = leeways.map(row => row.center).sorted()
+  unavoidable = leeways.flat_map(a => leeways.map(b => a.least - b.most)).max() else 0
+  expect centers[centers.size - 1] - centers[0] <= max(unavoidable, 0) + 2
+  if leeways.all(row => row.least <= 0 <= row.most) { expect centers.all(it => it.abs() <= 1) }
+}
+
+// The digest was taken before rows shared a center.
+test "where a row is centered changes no size, no word's row and none of the sample" {
+  var layouts = ""
+  for line in sample_lines {
+    for text in [
+      "no\n".repeat(5),
+      "no\n".repeat(12),
+      line.text.replace(" ", "\n"),
+      "Oh\n{line.text}",
+    ] {
+      lettering = fit(text, line.shape, line.drawn, line.temper) else panic("it didn't fit")
+      tops = lettering.boxes.map(box => "{box.top}").join(" ")
+      layouts.add("{lettering.size} {lettering.radii.across} {lettering.radii.down} {tops}\n")
+    }
+
+    layouts.add(layout_of(fit(line.text, line.shape, line.drawn, line.temper) else panic("no fit")))
+  }
+
+  expect codec.hex(sha256.sha256(layouts))[..16] == "907f1d18e7f8c62d"
 }
 
 const roomy = Radii { across: 1750, down: 900 }
