@@ -125,7 +125,7 @@ is lettered as it was before breaks counted.
 - Proved: a balloon with breaks stays the size of its loop if its words fit that, in any letters from
   the readable size to its temper's largest. They may fit only with a row broken again.
 - Only tested: which characters are breaks, that rows are whole when they can be, in the largest such
-  letters, that no row is empty, how a balloon grows for its rows, and the keys and the button. So is
+  letters, that no row is empty, that rows share a center, how a balloon grows for its rows, and the keys and the button. So is
   the lettering of lines with no break, against a record of 36 that was taken before breaks counted.
 
 **No change loses or alters another line.**
@@ -229,6 +229,8 @@ laptop and two of phone.
   that won't do, the row is broken again, and the letters are the largest that give the fewest rows.
   That's judged where the row falls, and a balloon is narrower at its top and bottom. The words sit
   half a row above or below its middle if only that saves a row.
+- The rows of a line with breaks share a center, as near to the balloon's middle as lets them all fit.
+  If there's no such place, a row leaves it only as far as it must.
 - A balloon with breaks grows only if its words don't fit at the readable size, even when its rows
   are broken again. It then grows just downward, if that keeps every row whole and takes less room.
 - Words are lettered in capitals, in the page's own stroke alphabet, so they measure the same on

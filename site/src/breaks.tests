@@ -35,8 +35,8 @@ test "five short rows line up, in the same letters and balloon" {
   paste_over(tab, first, "no\nno\nno\nno\nno")
   expect inked_rows(tab, 1) == "no / no / no / no / no"
   expect letter_size(tab, 1) == 19 and bodies(tab) == before
-  rows = tab.bounding_boxes(css("#paper .words[data-line='1'] > .word"))
-  expect rows.all(row => row.x.is_near(rows[0].x, 0.1))
+  lefts = tab.bounding_boxes(css("#paper .words[data-line='1'] > .word")).map(row => row.x).sorted()
+  expect lefts[4] - lefts[0] < tab.bounding_box(css("#paper")).width / 1200.0
 }
 
 test "Shift+Enter breaks at the cursor and leaves it there, and Enter still leaves the words" {

@@ -1,6 +1,6 @@
 // Breaks words into lines that follow an outline: short where it's narrow, and long where it's
 // wide.
-import ./geometry { Rect }
+import ./geometry { Rect, far }
 import ./pieces { Piece, has_breaks, joined, rows_of, spelling_of }
 import ./room { is_inside, slot_between }
 import ./words { Measure, Word, is_measured, line_height, spelled_out, word_gap }
@@ -192,6 +192,7 @@ fn set_lines(
   proved require are_stacked(slots, size, sides)
   claim if result is some(setting) { setting.is_of(pieces, size, sides) }
 
+  axis: Int? = if has_breaks(pieces) { shared_axis(pieces, ends, size, slots) } else { none }
   var words = List<Word>(), boxes = List<Rect>(), from = 0
   for at, end in ends {
     // The lines so far are well set, and they end where this slot begins.
@@ -202,7 +203,7 @@ fn set_lines(
 
     line = joined(pieces[from..end])
     if line.size > 1 and line[1..].any(word => word.start == :row) { return none }
-    placed = set_line(line, size, slots[at])
+    placed = set_line(line, size, slots[at], axis)
     if placed.is_empty() or placed.size < line.size { return none }
     words.extend(line)
     boxes.extend(placed)
@@ -212,8 +213,22 @@ fn set_lines(
   if from == pieces.size { Setting { words, boxes } } else { none }
 }
 
-// Centers as many of the first words as fit in the slot.
-fn set_line(words: [Word], size: LetterSize, slot: Rect) -> List<Rect> {
+// The place nearest to the balloon's middle where all the lines can be centered. If there's none,
+// it's between the two lines that are furthest from agreeing.
+fn shared_axis(pieces: [Piece], ends: [Int], size: LetterSize, slots: [Rect]) -> Int {
+  var leftmost = -far, rightmost = far, from = 0
+  for at, end in ends {
+    width = (joined(pieces[from..end]).sum(word => word.width + word_gap) - word_gap) * size
+    leftmost = max(leftmost, slots[at].left + width / 2)
+    rightmost = min(rightmost, slots[at].right - width / 2)
+    from = end
+  }
+
+  Int(0).clamp(min(leftmost, rightmost), max(leftmost, rightmost))
+}
+
+// Sets as many of the first words as fit in the slot, as near to being centered on `axis` as they go.
+fn set_line(words: [Word], size: LetterSize, slot: Rect, axis: Int?) -> List<Rect> {
   require slot.left <= slot.right
   claim result.size <= words.size
   claim every i in 0..result.size {
@@ -243,8 +258,9 @@ fn set_line(words: [Word], size: LetterSize, slot: Rect) -> List<Rect> {
     boxes.push(Rect { ..slot, left, right: end })
   }
 
-  // Lines look best on a common axis, so each goes only part of the way to its slot's middle.
-  middle = (slot.left + slot.right) / 2 / 3
+  // With no axis, lines still look best near one, so each goes only part of the way to its slot's
+  // middle.
+  middle = axis else ((slot.left + slot.right) / 2 / 3)
   indent = (middle - (slot.left + end) / 2).clamp(0, slot.right - end)
   boxes.map(box => Rect { ..box, left: box.left + indent, right: box.right + indent })
 }
