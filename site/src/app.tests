@@ -1,5 +1,5 @@
 import test_tabs { BoundingBox, BrowserTab, css, open_tab, role }
-import ./tabs { balloon_count, blank_panel }
+import ./tabs { balloon_count, blank_panel, touch_screen }
 
 with test_tabs
 
@@ -51,6 +51,26 @@ test "the longest cue fits its card on a phone, where the script is narrowest" {
   tab.type("Speaker of line 3", "Mr. Bramble")
   tab.resize(each(320, 360), 740)
   expect_nothing_sideways(tab)
+}
+
+// Each line's two buttons are side by side at its top right, at the size that a finger needs.
+fn expect_buttons_in_place(tab: BrowserTab) {
+  expect_nothing_sideways(tab)
+  cards = tab.bounding_boxes(css(".script li"))
+  proverbs = tab.bounding_boxes(css("[aria-label^='Suggest a proverb']"))
+  deletes = tab.bounding_boxes(css("[aria-label^='Delete line']"))
+  for i, card in cards {
+    (proverb, delete) = (proverbs[i], deletes[i])
+    expect [proverb, delete].all(button => button.width >= 36.0 and button.height >= 36.0)
+    expect proverb.y == delete.y and 0.0 <= delete.x - (proverb.x + proverb.width) < 4.0
+    expect card.x + card.width - (delete.x + delete.width) < 10.0 and delete.y - card.y < 10.0
+    expect delete.x == deletes[0].x and (delete.y - card.y).is_near(deletes[0].y - cards[0].y, 0.1)
+  }
+}
+
+test "on a touch phone, the proverb and Delete buttons are in the same place in every line" {
+  set_time_limit(2m)
+  expect_buttons_in_place(touch_screen(each(360, 375, 390), 740))
 }
 
 test "a long script scrolls, and no card lies over the next, the tips or the notes" {
