@@ -1,5 +1,6 @@
 import test_tabs { BoundingBox, BrowserTab, css, open_tab, role }
 import ./tabs { balloon_count, blank_panel, touch_screen }
+import ./temper { Temper }
 
 with test_tabs
 
@@ -71,6 +72,19 @@ fn expect_buttons_in_place(tab: BrowserTab) {
 test "on a touch phone, the proverb and Delete buttons are in the same place in every line" {
   set_time_limit(2m)
   expect_buttons_in_place(touch_screen(each(360, 375, 390), 740))
+}
+
+test "they stay there for any speaker and temper, at any width of phone" {
+  set_time_limit(3m)
+  tab = touch_screen(320, 740)
+  for i, temper in Temper.all { tab.type("Temper of line {i + 1}", temper.verb) }
+  for speaker in ["Nobody", "Mrs. Quince", "Mr. Bramble"] {
+    for line in 1..=4 { tab.type("Speaker of line {line}", speaker) }
+    for width in 320..=440 by 20 {
+      tab.resize(width, 740)
+      expect_buttons_in_place(tab)
+    }
+  }
 }
 
 test "a long script scrolls, and no card lies over the next, the tips or the notes" {
