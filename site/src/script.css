@@ -29,8 +29,11 @@ p { margin: 0 0 0.45rem; font-size: 0.875rem }
 .script :global(li:has(.selected)) { box-shadow: 0 0 0 2px var(--pencil); border-color: var(--pencil) }
 
 .line { display: grid; flex: 1; grid-template-columns: minmax(0, 1fr) auto auto; gap: 0.2rem; min-width: 0 }
-.cue { display: flex; grid-column: 1 / -1; flex-wrap: wrap; align-items: center; gap: 0.1rem }
-.end { margin-inline-start: auto }
+
+/* Where a cue is too long, only its voice wraps, so the buttons keep their corner. */
+.cue { display: flex; grid-column: 1 / -1; align-items: start; gap: 0.1rem }
+.cue > button { flex: none }
+.voice { display: flex; flex: 1; flex-wrap: wrap; align-self: center; align-items: center; gap: 0.1rem; min-width: 0 }
 
 .read-at {
   flex: none;
@@ -56,6 +59,10 @@ select {
   background-color: transparent;
   box-shadow: none;
   font-weight: 650;
+}
+
+@media (pointer: coarse) {
+  select { padding-inline: 0.2rem 1.5rem }
 }
 
 select:hover { background-color: var(--board) }

@@ -57,26 +57,28 @@ view LineEditor(line: Line) {
     on.focusin={studio.select(line.id)}
   >
     <div class="cue">
-      if studio.numbers.get(@index) is some(number) {
-        <span
-          class="read-at"
-          class.too-soon={studio.mixups.any(mixup => mixup.retort == @index)}
-          data-tip="Where it comes for a reader"
+      <div class="voice">
+        if studio.numbers.get(@index) is some(number) {
+          <span
+            class="read-at"
+            class.too-soon={studio.mixups.any(mixup => mixup.retort == @index)}
+            data-tip="Where it comes for a reader"
+          >
+            "{number}"
+          </span>
+        }
+        <SpeakerChoice line={line} label="Speaker of line {@place}"/>
+        <select
+          class="temper"
+          aria-label="Temper of line {@place}"
+          value={line.temper}
+          on.change={studio.revise(line.id, it => it.temper = value)}
         >
-          "{number}"
-        </span>
-      }
-      <SpeakerChoice line={line} label="Speaker of line {@place}"/>
-      <select
-        class="temper"
-        aria-label="Temper of line {@place}"
-        value={line.temper}
-        on.change={studio.revise(line.id, it => it.temper = value)}
-      >
-        for temper in Temper.all { <option value={temper.name}>{temper.verb}</option> }
-      </select>
+          for temper in Temper.all { <option value={temper.name}>{temper.verb}</option> }
+        </select>
+      </div>
       <button
-        class="ghost icon small end"
+        class="ghost icon small"
         aria-label="Suggest a proverb for line {@place}"
         data-tip="Suggest a proverb"
         on.click={studio.lend_proverb(line.id)}
