@@ -35,8 +35,9 @@ The page is written in Stet, whose pages are experimental. It has been tried onl
     stet prove --thorough            # proves the claims
     stet test --thorough --scripts   # runs the tests, some of them in Chromium
 
-The scripts in test/ need Python 3. They drive Chromium themselves, to give it a pen and to measure
-ink and time, which a page test can't.
+The scripts in test/ need Python 3. They drive Chromium themselves, to give it a pen, to compose
+letters and to measure ink and time, which a page test can't. The pen, touch and input methods are
+all emulated.
 
 ## Limits
 
@@ -66,6 +67,10 @@ Sizes are in pixels of the 1200 by 800 panel.
   marks of direction don't reorder words.
 - If she leaves a letter half made and does something else, it's kept as it stands, so Undo can stop
   there. A keyboard that makes a letter by erasing the last and typing another starts a new step.
+- A row of only invisible characters, such as a zero-width space, is lettered as a blank row.
+- A row can end at a no-break space.
+- Another tab's change can move the cursor to another line.
+- A phone that's held sideways can't scroll while the panel fills its screen.
 - The keyboard can't size or shape a balloon, or move one past a balloon that spans the sky.
 
 ## The rules
@@ -118,7 +123,7 @@ tall in a panel that's 1200 wide.
   they overlap and not before, drawing a chain as one shape, and inking a tail along its route.
 
 **Words on the two sides of a break never share a row,** and a line with no break between its words
-is lettered as it was before breaks counted.
+is lettered as it was before breaks counted, but for where a lone mark goes among mixed directions.
 - Proved: the page finds every break that stands between two words, and adds none.
 - Checked on every call: a layout is thrown away if any row runs across one of those breaks. So it's
   proved that every word before a break is wholly above every word after it.
@@ -171,7 +176,8 @@ isn't a strip changes nothing. A panel that was saved before there were strips i
 - Only tested: the lines' trip through JSON, a file and the browser's storage, telling a strip from
   any other file, finding the words of a damaged line, and showing the message.
 
-**Reading order and tails.**
+**Reading order and tails.** Every balloon or chain with a speaker shows a tail, or a note says that
+it's hemmed in.
 - Proved: a panel's reading numbers carry on from the count of balloons in the panels before it, with
   no gap, and no two balloons share one.
 - Proved: given those numbers, each retort that's read before an earlier line of the other
@@ -195,8 +201,11 @@ isn't a strip changes nothing. A panel that was saved before there were strips i
 - Only tested: the sheet's exact size and its rows, the white between panels, and that each panel
   looks as it does alone.
 
-Reading a stroke's temper, the page's speed and its layout are only tested, the last on six sizes of
-laptop and two of phone.
+**Choosing a balloon, by mouse, finger or pen, never changes the strip.** That's only tested, with
+drawn taps in six sizes of window.
+
+Reading a stroke's temper, leaving out a rest, Undo of composed letters, the page's speed and its
+layout are only tested, the last on six sizes of laptop and on phones from 320 to 440 wide.
 
 ## Where the brief was silent
 
