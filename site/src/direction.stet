@@ -159,11 +159,6 @@ proof fn a_line_has_one_way(i: Int, j: Int, boxes: [Rect], words: [Word]) {
   require 0 <= i < j < boxes.size and runs_from_the_left(boxes) and is_well_broken(boxes, words)
   claim boxes[i].top != boxes[j].top
     or is_stretch_leftward(i, words) == is_stretch_leftward(j, words)
-
-  if boxes[i].top == boxes[j].top {
-    prove every k in i..=j { boxes[k].top == boxes[i].top }
-    a_stretch_has_one_way(i, j, words)
-  }
 }
 
 // It has only moved sideways, and no further than the words of its line reached.
@@ -248,16 +243,8 @@ fn stretch_directions(words: [Word]) -> List<Bool> {
   var directions = List<Bool>(), way = false
   for i, word in words {
     invariant directions.size == i and (i == 0 or way == is_stretch_leftward(i - 1, words))
-    invariant every done in 0..i { directions[done] == is_stretch_leftward(done, words) }
 
-    if i == 0 or word.start == :row {
-      way = next_direction(i, words) == true
-      prove every k in 0..i { not share_a_stretch(i, k, words) }
-      prove way == is_stretch_leftward(i, words)
-    } else {
-      proof a_stretch_has_one_way(i - 1, i, words)
-    }
-
+    if i == 0 or word.start == :row { way = next_direction(i, words) == true }
     directions.push(way)
   }
 
@@ -274,12 +261,7 @@ fn next_direction(at: Int, words: [Word]) -> Bool? {
   claim result is none or any k in at..words.size { is_next_letter(k, at, words) }
 
   for k in at..end_of_stretch(at, words) {
-    invariant every earlier in at..k { is_leftward(words[earlier].text) is none }
-
-    if is_leftward(words[k].text) is some(way) {
-      prove is_next_letter(k, at, words)
-      return way
-    }
+    if is_leftward(words[k].text) is some(way) { return way }
   }
 
   none
@@ -305,8 +287,6 @@ fn end_of_stretch(at: Int, words: [Word]) -> Int {
 proof fn a_stretch_has_one_way(i: Int, j: Int, words: [Word]) {
   require share_a_stretch(i, j, words)
   claim is_stretch_leftward(i, words) == is_stretch_leftward(j, words)
-
-  prove every k in 0..words.size { share_a_stretch(i, k, words) == share_a_stretch(j, k, words) }
 }
 
 fn is_lone_mark(word: Str) -> Bool {

@@ -227,7 +227,8 @@ fn shared_axis(pieces: [Piece], ends: [Int], size: LetterSize, slots: [Rect]) ->
   Int(0).clamp(min(leftmost, rightmost), max(leftmost, rightmost))
 }
 
-// Sets as many of the first words as fit in the slot, as near to being centered on `axis` as they go.
+// Sets as many of the first words as fit in the slot, as near to being centered on `axis` as they
+// go.
 fn set_line(words: [Word], size: LetterSize, slot: Rect, axis: Int?) -> List<Rect> {
   require slot.left <= slot.right
   claim result.size <= words.size
