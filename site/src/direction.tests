@@ -106,8 +106,13 @@ test "a reader meets each stretch's words as they were typed, whatever the other
     places = List
       .filled_by(pieces.size, i => i)
       .filter(i => i < first or (pieces[i] != :number and not (last < i < last_number)))
-    row = places.sorted_by(i => boxes[i].left).map(i => (i, pieces[i]))
-    expect as_read(row, pieces.get(first)?.is_leftward == true) == places
+    tops = Set.of(boxes.map(box => box.top)).keys().sorted()
+    met = tops.flat_map(top => {
+      row = places.filter(i => boxes[i].top == top).sorted_by(i => boxes[i].left)
+      as_read(row.map(i => (i, pieces[i])), pieces.get(first)?.is_leftward == true)
+    })
+
+    expect met == places
     from += pieces.size
   }
 }
