@@ -96,11 +96,11 @@ found a fit. It's only tested that the search finds one whenever there's a reaso
 - Proved: no word's box lies over a word of another balloon, and no box or outline leaves the frame
   or reaches onto a face.
 - Only tested: which characters are separators (spaces, line breaks and control characters), where
-  in a word a row may end, that a letter keeps its accents, which way a word reads, whether
-  it's a lone mark, where such a mark goes after a stretch's last letter, measuring a word,
-  that an outline goes round its middle, and inking each word in its box. In slanted letters, the
-  accent on an I may overhang its box by a tenth of a capital's height, and the accents and
-  descenders of the device's type by nearly a fifth.
+  in a word a row may end, that a letter keeps its accents, which way a word reads, whether it's a
+  lone mark, where such a mark goes after a stretch's last letter, measuring a word, that an outline
+  goes round its middle, and inking each word in its box. In slanted letters, the accent on an I may
+  overhang its box by a tenth of a capital's height, and the accents and descenders of the device's
+  type by nearly a fifth.
 
 **A balloon grows before its text shrinks below the readable size,** which is capitals 15 pixels
 tall in a panel that's 1200 wide.
@@ -129,9 +129,10 @@ is lettered as it was before breaks counted, but for where a lone mark goes amon
   proved that every word before a break is wholly above every word after it.
 - Proved: a balloon with breaks stays the size of its loop if its words fit that, in any letters from
   the readable size to its temper's largest. They may fit only with a row broken again.
-- Only tested: which characters are breaks, that rows are whole when they can be, in the largest such
-  letters, that no row is empty, that rows share a center, how a balloon grows for its rows, and the keys and the button. So is
-  the lettering of lines with no break, against a record of 36 that was taken before breaks counted.
+- Only tested: which characters are breaks, that rows are whole when they can be, in the largest
+  such letters, that no row is empty, that rows share a center, how a balloon grows for its rows,
+  and the keys and the button. So is the lettering of lines with no break, against a record of 36
+  that was taken before breaks counted.
 
 **No change loses or alters another line.**
 - Proved: putting in a line, whether or not the others have to make room, is either refused or gives
@@ -190,10 +191,10 @@ it's hemmed in.
 - Checked on every call: if "Fix it" moves anything, that retort is no longer read too soon, and no
   warning is left about two lines that were in order before.
 - Only tested: that a route is found wherever there's a way 60 pixels wide, that a tail with none
-  goes behind the other balloons and gets its note, that a chain's own balloons don't hem its tail in,
-  finding a tail's end, which balloon gets which number, and that "Fix it" always finds a
-  way with up to four balloons of 350 by 200 or less. Whether a reader would agree with the numbers
-  is a judgment.
+  goes behind the other balloons and gets its note, that a chain's own balloons don't hem its tail
+  in, finding a tail's end, which balloon gets which number, and that "Fix it" always finds a way
+  with up to four balloons of 350 by 200 or less. Whether a reader would agree with the numbers is a
+  judgment.
 
 **A saved picture has each panel whole.**
 - Proved: each panel's place is 1200 by 800 and on the sheet, at least 40 to the right of or below

@@ -63,7 +63,7 @@ spec fn comes_after(box: Rect, earlier: Rect, from_the_right: Bool) -> Bool {
   box.top >= earlier.bottom or (box.top == earlier.top and is_further)
 }
 
-// `boxes` run from the left. Words only trade places within the stretch of a line that they had.
+// `boxes` run from the left. Words only trade places within the part of a line that they had.
 pub fn in_script_order(boxes: [Rect], words: [Word], size: Int, sides: [Rect]) -> List<Rect> {
   proved require size > 0
     and is_well_set(boxes, words, size, sides)
