@@ -11,8 +11,8 @@ class Words:
     """The words of a new balloon, with the cursor in them."""
 
     def __init__(self, tab, address):
-        self.tab = tab
-        Desk(tab, address).clear()
+        self.tab, self.desk = tab, Desk(tab, address)
+        self.desk.clear()
         self.click("Add a ready-made speech balloon")
 
     def click(self, label):
@@ -132,6 +132,30 @@ def an_accent_that_replaces_its_letter_is_part_of_the_run(tab, address):
     assert steps == ["", "cafés"], steps
 
 
+def a_break_after_letters_that_are_still_open_is_part_of_their_run(tab, address):
+    words = Words(tab, address)
+    words.type("Oh ")
+    words.draft("no")
+    words.desk.click("Start a new row in line 1")
+    words.type("x")
+    steps = words.steps()
+    assert steps == ["", "Oh no\nx"], steps
+
+
+def deleting_a_line_whose_letters_are_still_open_is_a_step_of_its_own(tab, address):
+    desk = Desk(tab, address)
+    before = desk.script()
+    for kind in ["Pressed", "Released"]:
+        desk.mouse(kind, (230, 130))
+    tab.send("Input.imeSetComposition", text="no", selectionStart=2, selectionEnd=2)
+    desk.click("Delete line 1")
+    assert desk.script() == before[1:]
+    desk.click("Undo")
+    assert desk.script() == [before[0] + "no", *before[1:]] and before[0].endswith("Bramble.")
+    desk.click("Undo")
+    assert desk.script() == before and not desk.can_undo()
+
+
 with served_site() as address, open_tab() as tab:
     any_session_has_the_steps_that_it_would_with_whole_letters(tab, address)
     a_run_of_composed_letters_is_one_step(tab, address)
@@ -139,3 +163,5 @@ with served_site() as address, open_tab() as tab:
     giving_up_a_letter_keeps_redo(tab, address)
     a_draft_that_is_given_up_leaves_the_balloons_where_they_were(tab, address)
     an_accent_that_replaces_its_letter_is_part_of_the_run(tab, address)
+    a_break_after_letters_that_are_still_open_is_part_of_their_run(tab, address)
+    deleting_a_line_whose_letters_are_still_open_is_a_step_of_its_own(tab, address)

@@ -4,7 +4,7 @@ import ./cast { Speaker }
 import ./hands { Hand }
 import ./panels { line_at }
 import ./saved { SavedPanel }
-import ./shape { Radii }
+import ./shape { Radii, largest }
 import ./tabs { blank_panel, draw, numbers, place_of, tab_with_saved }
 
 with test_tabs
@@ -59,6 +59,28 @@ test "a mix-up that no single move mends is fixed too, as one step of Undo" {
   for i, (_, _, _, proverb) in script { expect tab.value("Words of line {i + 1}") == proverb }
   tab.click("Undo")
   expect List.filled_by(4, i => place_of(tab, i + 1)) == places
+}
+
+test "a warning names balloons that have no words by their numbers" {
+  tab = blank_panel()
+  for i, (x, speaker) in [(9000.0, "Mr. Bramble"), (3000.0, "Mrs. Quince")] {
+    draw(tab, Hand { x, y: 1500.0, across: 1000.0, down: 600.0 })
+    tab.type("Speaker of line {i + 1}", speaker)
+  }
+
+  expect tab.texts(css(".note span")) == [
+    "The retort would be read first. Mrs. Quince’s balloon 1 comes before Mr. Bramble’s balloon 2.",
+  ]
+}
+
+test "where there's no room to fix a mix-up, a message says so and nothing changes" {
+  retort = Line { ..line_at(2, 6000, 2000, :bramble), drawn: largest, temper: :shout }
+  tab = tab_with_saved(json.encode(SavedPanel { lines: [line_at(1, 6000, 7200, :quince), retort] }))
+  places = [place_of(tab, 1), place_of(tab, 2)]
+  tab.click("Fix the order of balloon 1")
+  expect tab.texts(css(".toast > span"))
+    == ["There's too little room to mend that. Try dragging the balloons, or reorder the script."]
+  expect [place_of(tab, 1), place_of(tab, 2)] == places and tab.is_disabled("Undo")
 }
 
 test "reordering the script changes which line is the retort" {

@@ -1,6 +1,8 @@
-import test_tabs { css, open_tab, role, wait }
+import test_tabs { BrowserTab, css, open_tab, role, wait }
 import ./hands { Edge, Hand, flicked, rested }
-import ./tabs { balloon_count, blank_panel, draw, place_of, swipe, touch_screen, trace_stroke }
+import ./tabs {
+  balloon_count, blank_panel, draw, place_of, straight, swipe, touch_screen, trace_stroke,
+}
 
 with test_tabs
 
@@ -156,4 +158,46 @@ test "on a phone, a finger that goes further than a slip still carries a balloon
   }
 
   expect place_of(tab, 1) != "translate(2300 1300)" and tab.value("Speaker of line 3") == "bramble"
+}
+
+test "a scribble gets a message, and changes nothing" {
+  tab = open_tab("/")
+  for i, x in [5000.0, 5900.0, 5000.0, 5900.0, 5000.0] {
+    tab.point_at(css("#paper"), x, 7000.0)
+    if i == 0 { tab.pointer_down() }
+  }
+
+  tab.pointer_up()
+  expect tab.texts(css(".toast > span"))
+    == ["That wasn't quite a loop. Go all the way round to make a balloon."]
+  expect balloon_count(tab) == 4 and tab.is_disabled("Undo")
+}
+
+test "a balloon with no tail is carried by its number, and flicked from its middle" {
+  tab = blank_panel()
+  draw(tab, Hand { down: 800.0 })
+  (paper, number) = (tab.bounding_box(css("#paper")), tab.bounding_box(css(".badge-pin circle")))
+  x = (number.x + number.width / 2.0 - paper.x) * 12_000.0 / paper.width
+  y = (number.y + number.height / 2.0 - paper.y) * 12_000.0 / paper.width
+  swipe(tab, (x, y), (x + 1000.0, y + 1000.0))
+  expect place_of(tab, 1) == "translate(7000 3000)" and tab.count(css("#paper .tail")) == 0
+  swipe(tab, (7000.0, 3000.0), (8000.0, 4000.0))
+  expect place_of(tab, 1) == "translate(7000 3000)" and tab.count(css("#paper .tail")) == 1
+  expect tab.value("Speaker of line 1") == "bramble"
+}
+
+fn draw_by_finger(tab: BrowserTab, stroke: [Sample]) {
+  tab.finger_down(css("#paper"), stroke[0].at.x, stroke[0].at.y)
+  for sample in stroke[1..] { tab.finger_move(css("#paper"), sample.at.x, sample.at.y) }
+  tab.finger_up()
+  wait(500ms)
+}
+
+test "a finger's loop doesn't put the cursor in its words until it has a tail" {
+  tab = touch_screen(390, 844)
+  tab.tap("New strip")
+  draw_by_finger(tab, Hand { across: 1700.0, samples: 40 }.stroke())
+  expect balloon_count(tab) == 1 and not tab.is_focused("Words of line 1")
+  draw_by_finger(tab, straight((5000.0, 2600.0), (4200.0, 3400.0)))
+  expect tab.value("Speaker of line 1") == "quince" and tab.is_focused("Words of line 1")
 }

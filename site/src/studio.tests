@@ -1,7 +1,8 @@
 import test_tabs { css, open_tab }
 import ./hands { Hand }
 import ./tabs {
-  balloon_count, blank_panel, draw, inked_words, place_of, straight, swipe, trace_stroke,
+  balloon_count, blank_panel, draw, inked_words, on_desk, pictured, place_of, straight, swipe,
+  trace_stroke,
 }
 
 with test_tabs
@@ -125,4 +126,35 @@ test "a run of erasing is one step, as a run of typing is" {
     tab.press("ctrl+z")
     expect tab.value("Words of line 1") == text
   }
+}
+
+test "typing over words ends the run of typing, even if the new words are refused" {
+  tab = blank_panel()
+  tab.click("Add a ready-made speech balloon")
+  for key in ["o", "h", "ctrl+a"] { tab.press(key) }
+  tab.paste("Words of line 1", "nag ".repeat(76))
+  for key in ["ctrl+end", "!"] { tab.press(key) }
+  expect tab.value("Words of line 1") == "oh!"
+  tab.press("ctrl+z")
+  expect tab.value("Words of line 1") == "oh"
+}
+
+test "Undo keeps the last 500 steps, and Ctrl+Y redoes one" {
+  set_time_limit(3m)
+  tab = open_tab("/")
+  tab.click("Add a panel")
+  for _ in 0..250 {
+    tab.click("Move this panel earlier")
+    tab.click("Move this panel later")
+  }
+
+  for _ in 0..500 {
+    expect tab.is_enabled("Undo")
+    tab.click("Undo")
+  }
+
+  sample: List<Text> = ["Good", "Empty", "So", "Least"]
+  expect tab.is_disabled("Undo") and pictured(tab) == [sample, []]
+  tab.press("ctrl+y")
+  expect pictured(tab) == [[], sample] and on_desk(tab) == "Panel 1 of 2"
 }

@@ -1,9 +1,11 @@
 """Places are in pixels of the 1200 by 800 panel."""
 import math, time
 
+next_frame = "new Promise(done => requestAnimationFrame(() => setTimeout(done)))"
+
 
 class Desk:
-    """The page at a first visit, with a pen and a finger to put on it."""
+    """The page at a first visit, with a mouse, a pen and a finger to put on it."""
 
     def __init__(self, tab, address):
         self.tab = tab
@@ -14,6 +16,20 @@ class Desk:
     def on_screen(self, x, y):
         paper = self.tab.ask("document.querySelector('#paper').getBoundingClientRect().toJSON()")
         return {"x": paper["x"] + x * paper["width"] / 1200, "y": paper["y"] + y * paper["height"] / 800}
+
+    def mouse(self, kind, at, button="left"):
+        held = 0 if kind == "Released" else {"left": 1, "right": 2}[button]
+        self.tab.send("Input.dispatchMouseEvent", type=f"mouse{kind}", **self.on_screen(*at),
+                      button=button, buttons=held, clickCount=1)
+        self.tab.ask(next_frame)
+
+    def click(self, label):
+        """It's the mouse's click, so the focus moves as it would for a person."""
+        box = self.tab.ask(f"""document.querySelector('[aria-label="{label}"]').getBoundingClientRect().toJSON()""")
+        for kind in ["Pressed", "Released"]:
+            self.tab.send("Input.dispatchMouseEvent", type=f"mouse{kind}", button="left", clickCount=1,
+                          x=box["x"] + box["width"] / 2, y=box["y"] + box["height"] / 2)
+        self.tab.ask(next_frame)
 
     def finger(self, kind, *at):
         points = [self.on_screen(*at)] if at else []
@@ -36,6 +52,12 @@ class Desk:
 
     def clear(self):
         self.tab.ask("[...document.querySelectorAll('button')].find(b => b.innerText == 'New strip').click()")
+
+    def script(self):
+        return self.tab.ask("[...document.querySelectorAll('textarea')].map(it => it.value)")
+
+    def can_undo(self):
+        return self.tab.ask("!document.querySelector('[aria-label=Undo]').disabled")
 
     def outcome(self):
         # A tap's echo comes a moment after the finger lifts.
