@@ -103,7 +103,7 @@ pub fn lift(event: PointerEvent) {
   if @pointer?.id != event.id { return }
 
   if @grip is some(held) {
-    if held.has_moved { studio.put_down() } else { studio.resume_typing(held.id) }
+    if held.has_moved { studio.finish_held() } else { studio.resume_typing(held.id) }
   } else {
     finish_stroke(event)
   }
@@ -128,7 +128,7 @@ pub fn cancel() {
   @pointer = none
   @samples = []
   @grip = none
-  studio.put_back()
+  studio.put_balloon_back()
 }
 
 // A pointer that's lifted over another window is never reported.

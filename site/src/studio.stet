@@ -1,7 +1,5 @@
 // The strip that's being worked on, and each change that can be made to it.
 import storage
-import unicode
-import extra/undo { History }
 import ./balloon { Balloon, Line }
 import ./cast { Speaker }
 import ./chains { chains_of }
@@ -18,6 +16,7 @@ import ./saved_strip { SavedStrip, read_kept }
 import ./shape { Radii }
 import ./strip { Strip }
 import ./temper { Temper }
+import ./timeline { Burst, Held, Timeline, burst_for }
 import ./untangle { untangled }
 
 const sample_quarrel = SavedPanel { lines: sample_lines }
@@ -35,12 +34,10 @@ live slot = storage.slot(
 // The saved strip, as it was when it was last opened.
 var opened = @slot.value.restored()
 
-// A step of Undo. Redo returns to it at the panel `made_at`, where the change that made it ended.
-// Undo returns to it at `left_at`, where the next change began.
-data Version { strip: Strip, made_at: Int = 0, left_at: Int = 0 }
-
-var version = Version { strip: @opened.strip }
-pub live strip = @version.strip
+var timeline = Timeline(@opened.strip)
+pub live strip = @timeline.strip()
+pub live can_undo = @timeline.can_undo()
+pub live can_redo = @timeline.can_redo()
 
 // The panel on the desk, and its place in the strip.
 pub var current = 0
@@ -52,23 +49,6 @@ pub var turns = 0
 
 // The id of the line that's being worked on.
 pub var selected: Int? = none
-
-var history = History<Version>.new(max_steps: 500)
-pub live can_undo = @history.can_undo() or @draft is not none
-pub live can_redo = @history.can_redo() and @draft is none
-
-// A run of small changes of one kind, to one line, is undone as a whole. Typing and erasing are two
-// kinds, since Undo couldn't bring back a word that came and went within one run.
-pub type Burst = typing(Int) | erasing(Int) | nudging(Int)
-var burst: Burst? = none
-
-// While a balloon is being carried, this is the strip as it was.
-var before_carrying: Version? = none
-
-// While letters are being composed in a line, by a dead key or an input method, this is how things
-// were.
-data Draft { line: Line, before: Version }
-var draft: Draft? = none
 
 pub live chains = chains_of(@panel)
 pub live tail_ends = @chains.flat_map(chain => chain.tail?.end() else [])
@@ -111,49 +91,58 @@ task report_unreadable {
 // Another tab has changed the strip, and an Undo here would erase its work.
 fn take_outside_change() {
   @opened = @slot.value.restored()
-  @version = Version { strip: @opened.strip }
-  @history.clear()
-  @before_carrying = none
-  @draft = none
+  @timeline = Timeline(@opened.strip)
   if not @strip.has(@current) { turn_to(@strip.panels.size - 1) }
-  @burst = none
   @selected = none
 }
 
-// It returns false if the change was dropped for another tab's.
+// A change to the panel on the desk. It returns false if that was dropped for another tab's.
 fn commit(next: Panel, part_of: Burst? = none) -> ignorable Bool {
-  if not put_down() { return false }
+  if not finish_held() { return false }
   if next == @panel { return true }
-  if part_of is none or part_of != @burst { record(@version) }
-  show_edited(next)
-  settle(part_of)
+  @timeline.change(@strip.with_panel(@current, next), @current, @current, part_of: part_of)
+  settle()
 }
 
-// A change to the strip's panels, which leaves the one at `shown` on the desk.
-fn rearrange(next: Strip, shown: Int) -> ignorable Bool {
-  if not put_down() { return false }
-  record(@version)
-  @version = Version { strip: next, made_at: shown }
+// A change to the strip's panels, which leaves the one at `shown` on the desk. Undo shows the panel
+// that was there before and Redo shows that one, unless they're given others.
+fn rearrange(
+  next: Strip,
+  shown: Int,
+  undo_shows: Int? = none,
+  redo_shows: Int? = none,
+) -> ignorable Bool {
+  if not finish_held() { return false }
+  @timeline.change(next, undo_shows else @current, redo_shows else shown)
   turn_to(shown)
-  settle(none)
+  settle()
 }
 
-fn record(before: Version) { @history.record(Version { ..before, left_at: @current }) }
-
-fn show_edited(panel: Panel) {
-  @version = Version { strip: @strip.with_panel(@current, panel), made_at: @current }
+// A stage of a change that's still in hand. Letters are saved as they're made, and a balloon only
+// once it's put down.
+fn hold(held: Held, next: Panel) {
+  @timeline.hold(held, @strip.with_panel(@current, next), @current)
+  if held != :balloon { settle() }
 }
+
+// Finishes any change that's in hand. It returns false if that was dropped for another tab's.
+pub fn finish_held() -> ignorable Bool {
+  held = @timeline.held() else return true
+  @timeline.finish()
+  held != :balloon or settle()
+}
+
+pub fn put_balloon_back() { @timeline.put_balloon_back() }
 
 fn turn_to(at: Int) {
   @current = at
   @turns += 1
-  @burst = none
+  @timeline.end_burst()
   @selected = none
 }
 
-// This follows every finished change.
-fn settle(part_of: Burst?) -> ignorable Bool {
-  @burst = part_of
+// Saves the strip after a change. It returns false if the change was dropped for another tab's.
+fn settle() -> ignorable Bool {
   if @selected is some(id) and @panel.get(id) is none { @selected = none }
   if save() { return true }
 
@@ -173,25 +162,25 @@ fn save() -> Bool {
 }
 
 pub fn undo() {
-  put_down()
+  finish_held()
   before = @strip
-  if @history.undo(edit @version) { return_to(@version.left_at, before) }
+  if @timeline.undo() is some(at) { return_to(at, before) }
 }
 
 pub fn redo() {
-  put_down()
+  finish_held()
   before = @strip
-  if @history.redo(edit @version) { return_to(@version.made_at, before) }
+  if @timeline.redo() is some(at) { return_to(at, before) }
 }
 
 // If only the panel on the desk has changed, she stays at the line that she's working on.
 fn return_to(at: Int, before: Strip) {
   if at != @current or before.with_panel(at, @panel) != @strip { turn_to(at) }
-  settle(none)
+  settle()
 }
 
 pub fn choose_panel(at: Int) {
-  if at != @current and put_down() { turn_to(at) }
+  if at != @current and finish_held() { turn_to(at) }
 }
 
 pub fn add_panel() {
@@ -231,32 +220,16 @@ fn follow(id: Int) {
 
 pub fn select(id: Int?) {
   if id == @selected { return }
-  keep_draft()
-  @burst = none
+  @timeline.end_burst()
   @selected = id
 }
 
 // Where there's no room at all, the balloon stays where it last had some.
 pub fn carry(id: Int, spot: Point) {
-  keep_draft()
-  if @before_carrying is none { @before_carrying = @version }
   select(id)
   var next = copy @panel
-  next.carry(id, spot) catch _ { return }
-  show_edited(next)
-}
-
-// Ends whatever is in hand, which is a draft or a balloon. It returns false if a move was dropped
-// for another tab's change.
-pub fn put_down() -> ignorable Bool {
-  keep_draft()
-  before = @before_carrying.take() else return true
-  if before.strip == @strip { @version = before } else { record(before) }
-  settle(none)
-}
-
-pub fn put_back() {
-  if @before_carrying.take() is some(before) { @version = before }
+  next.carry(id, spot) catch _ {}
+  hold(:balloon, next)
 }
 
 pub fn nudge(id: Int, by: Point) {
@@ -288,66 +261,29 @@ pub fn revise(id: Int, change: fn(edit Line), part_of: Burst? = none) {
 }
 
 pub fn set_text(id: Int, text: Str) {
-  keep_draft()
   before = @panel.get(id)?.line.text else return
+  @timeline.start_edit(before, text)
   revise(id, line => line.text = text, part_of: burst_for(id, before, text))
 }
 
-// Typing over something ends the run that's going on, so that Undo stops at what was there.
-fn burst_for(id: Int, before: Str, text: Str) -> Burst {
-  if is_insertion(text, before) { return :erasing(id) }
-
-  // A letter that only gains an accent hasn't been typed over.
-  if not is_insertion(unicode.nfd(before), unicode.nfd(text)) { @burst = none }
-  :typing(id)
-}
-
-// Half-made letters are shown and saved, but Undo isn't told of them. Each stage starts again from
-// the panel as it was, so any room that was made for an earlier one is given back.
+// Each stage starts again from the panel as it was, so any room that was made for an earlier one is
+// given back.
 pub fn compose(id: Int, text: Str) {
-  if @draft?.line.id != id and not put_down() { return }
-  line = copy @panel.get(id)?.line else return
-  if text == line.text { return }
+  if @timeline.held() != :letters(id) and not finish_held() { return }
+  if @panel.get(id)?.line.text == text { return }
 
-  started = @draft else Draft { line, before: @version }
-  next = panel_with(Line { ..started.line, text }, started.before.strip.panels[@current].value)
-    else return
+  before = @timeline.strip_before_held().panels[@current].value
+  line = before.get(id)?.line else return
+  next = panel_with(Line { ..line, text }, before) else return
   select(id)
-  @draft = started
-  show_edited(next)
-  settle(@burst)
+  hold(:letters(id), next)
 }
 
 // Some browsers only report the finished letters after this.
 pub fn finish_composing(id: Int, text: Str) {
-  if @draft?.line.id != id { return }
+  if @timeline.held() != :letters(id) { return }
   compose(id, text)
-  keep_draft()
-}
-
-// All that was composed counts as one edit, from the words as they were to the words as they are.
-fn keep_draft() {
-  Draft { line, before } = @draft.take() else return
-  if before.strip == @strip {
-    @version = before
-    return
-  }
-
-  text = @panel.get(line.id)?.line.text else panic("the line went while it was being composed")
-  kind = burst_for(line.id, line.text, text)
-  if kind != @burst { record(before) }
-  @burst = kind
-}
-
-// `longer` is `shorter` with something put in at one place.
-fn is_insertion(shorter: Str, longer: Str) -> Bool {
-  (kept, all) = (shorter.chars.list(), longer.chars.list())
-  added = all.size - kept.size
-  if added < 0 { return false }
-
-  var at = 0
-  while at < kept.size and kept[at] == all[at] { at += 1 }
-  kept[at..] == all[at + added..]
+  finish_held()
 }
 
 pub fn lend_proverb(id: Int) {
@@ -413,12 +349,12 @@ pub fn open(saved: SavedStrip) {
 // It starts at the first panel. That, or the one that she was on, may be the same in both strips,
 // and then Undo and Redo have to show another.
 fn replace_strip(next: Strip) -> ignorable Bool {
-  if not put_down() { return false }
-  @current = @strip.changed_from(next, @current)
-  record(@version)
-  @version = Version { strip: next, made_at: next.changed_from(@strip, 0) }
-  turn_to(0)
-  settle(none)
+  rearrange(
+    next,
+    0,
+    undo_shows: @strip.changed_from(next, @current),
+    redo_shows: next.changed_from(@strip, 0),
+  )
 }
 
 pub fn show_sample() { commit(sample_quarrel.restored().panel) }
