@@ -4,6 +4,7 @@ import widgets/shortcuts { Command }
 import widgets/tabs as tab_list
 import widgets/toasts
 import widgets/tooltips
+import ./arranging
 import ./export { Extent }
 import ./guide { Guide }
 import ./inking { Title }
@@ -66,7 +67,7 @@ view StripTools() {
   <button
     class="ghost"
     disabled={studio.strip.panels.size == 1 and studio.panel.balloons.is_empty()}
-    on.click={studio.clear()}
+    on.click={arranging.clear()}
   >
     <Icon name={icons.file}/>"New strip"
   </button>

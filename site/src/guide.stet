@@ -1,4 +1,5 @@
 // Shows how to draw each temper, and how the pen is being read.
+import ./editing
 import ./inking { path_round }
 import ./outline { outline_of }
 import ./pen
@@ -56,7 +57,7 @@ view TemperCard(temper: Temper, is_lit: Bool) {
     data-temper={temper.name}
     aria-label="Add a ready-made {temper.name} balloon"
     data-tip="Add one without drawing"
-    on.click={studio.add_ready_made(temper)}
+    on.click={editing.add_ready_made(temper)}
   >
     <svg viewBox="-1400 -1100 2800 2200" aria-hidden="true">
       <path class="track" d={@picture}/>

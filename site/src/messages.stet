@@ -14,3 +14,15 @@ pub action show(text: Text, kind: toasts.Kind = :info, duration: Duration = 5s) 
 
   toasts.show(text, kind: kind, duration: duration)
 }
+
+// `left_out` has, for each panel, the words of the saved lines that didn't open.
+pub fn quote_left_out(left_out: [List<Text>]) {
+  var quotes = List<Text>()
+  for at, lines in left_out {
+    for words in lines { quotes.push("Panel {at + 1}: “{words}”") }
+  }
+
+  if quotes.is_empty() { return }
+  count = quotes.size.with_noun("line", "lines")
+  show("Your saved strip opened without {count}:\n{quotes.join("\n")}", kind: :error, duration: 0s)
+}

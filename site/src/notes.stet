@@ -3,6 +3,7 @@ import icons { Icon }
 import unicode
 import ./balloon { Line }
 import ./chains { Chain }
+import ./editing
 import ./lettering { readable_size }
 import ./panel { Panel }
 import ./reading { Mixup }
@@ -38,7 +39,7 @@ view MixupNote(mixup: Mixup) {
     <button
       class="small"
       aria-label="Fix the order of balloon {number}"
-      on.click={studio.fix_order(mixup)}
+      on.click={editing.fix_order(mixup)}
     >
       "Fix it"
     </button>

@@ -1,6 +1,7 @@
 // The whole strip in small pictures, to choose a panel from, and the buttons that arrange them.
 import icons { Icon }
 import widgets/tabs as tab_list
+import ./arranging
 import ./artwork { Artwork }
 import ./cast { panel_height, panel_width }
 import ./chains { chains_of }
@@ -16,26 +17,30 @@ pub view Overview() {
   <section class="overview" aria-labelledby="overview-title">
     <h2 id="overview-title">"Panel {studio.current + 1} of {@count}"</h2>
     <div class="arrange">
-      <button class="ghost small" disabled={studio.strip.is_full()} on.click={studio.add_panel()}>
+      <button
+        class="ghost small"
+        disabled={studio.strip.is_full()}
+        on.click={arranging.add_panel()}
+      >
         <Icon name={icons.plus}/>"Add a panel"
       </button>
       <IconButton
         icon={icons.arrow_left}
         label="Move this panel earlier"
         disabled={studio.current == 0}
-        on.click={studio.move_panel(studio.current - 1)}
+        on.click={arranging.move_panel(studio.current - 1)}
       />
       <IconButton
         icon={icons.arrow_right}
         label="Move this panel later"
         disabled={studio.current == @count - 1}
-        on.click={studio.move_panel(studio.current + 1)}
+        on.click={arranging.move_panel(studio.current + 1)}
       />
       <IconButton
         icon={icons.trash_2}
         label="Delete this panel"
         disabled={@count == 1}
-        on.click={studio.delete_panel()}
+        on.click={arranging.delete_panel()}
       />
     </div>
     <tab_list.Tabs

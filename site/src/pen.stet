@@ -3,6 +3,7 @@ import browser
 import ./badges { badge_place, badge_radius }
 import ./balloon { Balloon, Line }
 import ./cast { panel_height, panel_width, speaker_aimed_at }
+import ./editing
 import ./geometry { Point }
 import ./messages
 import ./shape { Radii, Shape }
@@ -95,7 +96,7 @@ pub fn move(event: PointerEvent) {
 
   if held.has_moved or (sample.at - held.from).length() > max(longest_tap / 2.0, slip_of(event)) {
     @grip = Grip { ..held, has_moved: true }
-    studio.carry(held.id, Point.near(sample.at + held.offset))
+    editing.carry(held.id, Point.near(sample.at + held.offset))
   }
 }
 
@@ -170,7 +171,7 @@ fn add_balloon(ring: Loop, is_by_finger: Bool) {
     spot: Point.near(oval.center),
   }
 
-  if not studio.put(line) { return }
+  if not editing.put(line) { return }
 
   // A phone's keyboard would hide the panel while there's still a tail to flick.
   if line.speaker is not none or not is_by_finger { studio.start_typing(line.id) }
@@ -187,6 +188,6 @@ fn add_tail(flick: Flick) {
     return
   }
 
-  studio.revise(id, line => line.speaker = speaker)
+  editing.revise(id, line => line.speaker = speaker)
   if studio.panel.get(id)?.line.text == "" { studio.start_typing(id) }
 }

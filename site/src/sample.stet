@@ -1,7 +1,10 @@
 // The quarrel that's on the page at a first visit.
 import ./balloon { Line }
 import ./geometry { Point }
+import ./saved { SavedPanel }
 import ./shape { Radii, Ripple, Shape }
+
+pub const sample_quarrel = SavedPanel { lines: sample_lines }
 
 pub const sample_lines: List<Line> = [
   Line {

@@ -3,10 +3,13 @@ import browser
 import icons { Icon }
 import extra/sortable { Sortable }
 import widgets/menus { Menu, MenuItem }
+import ./arranging
 import ./balloon { Line }
 import ./cast { Speaker }
+import ./editing
 import ./studio
 import ./temper { Temper }
+import ./typing
 
 pub view Script() {
   live lines = studio.panel.lines()
@@ -17,7 +20,9 @@ pub view Script() {
       <p class="muted">
         "Nobody has said a word yet. Each balloon that you draw gets a line here."
       </p>
-      <button class="small" on.click={studio.show_sample()}>"Bring back the sample quarrel"</button>
+      <button class="small" on.click={editing.show_sample()}>
+        "Bring back the sample quarrel"
+      </button>
     } else {
       <p class="muted">"In speaking order. Drag a line to change that."</p>
       <Sortable
@@ -26,7 +31,7 @@ pub view Script() {
         name={line => name_of(line)}
         label="Lines"
         by_handle_only
-        on.move={studio.reorder(value.from.index, value.to.index)}
+        on.move={editing.reorder(value.from.index, value.to.index)}
       >
         view row(line) { <LineEditor line={line}/> }
       </Sortable>
@@ -72,7 +77,7 @@ view LineEditor(line: Line) {
           class="temper"
           aria-label="Temper of line {@place}"
           value={line.temper}
-          on.change={studio.revise(line.id, it => it.temper = value)}
+          on.change={editing.revise(line.id, it => it.temper = value)}
         >
           for temper in Temper.all { <option value={temper.name}>{temper.verb}</option> }
         </select>
@@ -81,14 +86,14 @@ view LineEditor(line: Line) {
         class="ghost icon small"
         aria-label="Suggest a proverb for line {@place}"
         data-tip="Suggest a proverb"
-        on.click={studio.lend_proverb(line.id)}
+        on.click={editing.lend_proverb(line.id)}
       >
         <Icon name={icons.dices}/>
       </button>
       <button
         class="ghost icon small"
         aria-label="Delete line {@place}"
-        on.click={studio.remove(line.id)}
+        on.click={editing.remove(line.id)}
       >
         <Icon name={icons.trash_2}/>
       </button>
@@ -102,12 +107,12 @@ view LineEditor(line: Line) {
       value={line.text}
       on.input={
         if event.is_composing {
-          studio.compose(line.id, value)
+          typing.compose(line.id, value)
         } else {
-          studio.set_text(line.id, value)
+          typing.set_text(line.id, value)
         }
       }
-      on.compositionend={studio.finish_composing(line.id, value)}
+      on.compositionend={typing.finish_composing(line.id, value)}
       on.keydown.enter.prevent={Window.focus("stage")}
       on.keydown.escape={Window.focus("stage")}
     ></textarea>
@@ -132,7 +137,7 @@ fn break_at_cursor(id: Int) {
   before = String.slice(field.value, 0, field.selection_start) + "\n"
   text = before + String.slice(field.value, field.selection_end, field.text_length)
   field.focus()
-  studio.set_text(id, text)
+  typing.set_text(id, text)
   if studio.panel.get(id)?.line.text == text { Window.place_caret("words-{id}", before) }
 }
 
@@ -145,7 +150,7 @@ view PacingMenu(id: Int, place: Int) {
   >
     view label() { <Icon name={icons.ellipsis}/> }
     if place > 1 {
-      <MenuItem disabled={studio.strip.is_full()} on.click={studio.start_panel_at(id)}>
+      <MenuItem disabled={studio.strip.is_full()} on.click={arranging.start_panel_at(id)}>
         <Icon name={icons.scissors}/>"Start a new panel here"
       </MenuItem>
     }
@@ -159,7 +164,9 @@ view PacingMenu(id: Int, place: Int) {
 }
 
 view SendItem(id: Int, to: Int, children: view()) {
-  <MenuItem disabled={not studio.strip.has(to)} on.click={studio.send(id, to)}>children()</MenuItem>
+  <MenuItem disabled={not studio.strip.has(to)} on.click={arranging.send(id, to)}>
+    children()
+  </MenuItem>
 }
 
 view SpeakerChoice(line: Line, label: Str) {
@@ -168,7 +175,7 @@ view SpeakerChoice(line: Line, label: Str) {
   <select
     aria-label={label}
     value={@name}
-    on.change={studio.revise(line.id, it => it.speaker = Speaker.from_name(value))}
+    on.change={editing.revise(line.id, it => it.speaker = Speaker.from_name(value))}
   >
     <option value="">"Nobody"</option>
     for speaker in Speaker.all { <option value={speaker.name}>{speaker.label}</option> }

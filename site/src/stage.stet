@@ -4,6 +4,7 @@ import ./artwork { Artwork }
 import ./badges { Badge, badge_place }
 import ./balloon { Balloon }
 import ./cast { panel_height, panel_width }
+import ./editing
 import ./geometry { Point }
 import ./inking { path_round, translation }
 import ./pen
@@ -49,12 +50,12 @@ fn edit_by_key(event: KeyEvent) {
   has_words = studio.panel.get(id)?.lettering.words.is_empty() == false
   step = if event.shift { 500 } else { 100 }
   match event.key {
-    "ArrowLeft" => studio.nudge(id, Point { x: -step, y: 0 })
-    "ArrowRight" => studio.nudge(id, Point { x: step, y: 0 })
-    "ArrowUp" => studio.nudge(id, Point { x: 0, y: -step })
-    "ArrowDown" => studio.nudge(id, Point { x: 0, y: step })
+    "ArrowLeft" => editing.nudge(id, Point { x: -step, y: 0 })
+    "ArrowRight" => editing.nudge(id, Point { x: step, y: 0 })
+    "ArrowUp" => editing.nudge(id, Point { x: 0, y: -step })
+    "ArrowDown" => editing.nudge(id, Point { x: 0, y: step })
     "Backspace" if has_words => return studio.resume_typing(id)
-    "Delete" | "Backspace" => studio.remove(id)
+    "Delete" | "Backspace" => editing.remove(id)
     "Enter" => studio.start_typing(id)
     else => return
   }

@@ -1,6 +1,7 @@
 // Saves the strip in a file that can be opened and corrected later.
 import browser
 import json
+import ./arranging
 import ./export { file_name }
 import ./messages
 import ./saved_strip { SavedStrip, read_strip }
@@ -15,7 +16,7 @@ pub action open(file: File) {
   queue if running
 
   if await Files.read_text(file) is some(text) and read_strip(text) is some(saved) {
-    studio.open(saved)
+    arranging.open(saved)
   } else {
     messages.show("That file isn't a strip, so nothing has changed.", kind: :warning)
   }
