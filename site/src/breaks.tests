@@ -20,7 +20,7 @@ fn bodies(tab: BrowserTab) -> List<(Text?, Text?)> {
   })
 }
 
-test "rows are kept whole in smaller letters, and no balloon moves or changes size" {
+test "stretches are kept whole in smaller letters, and no balloon moves or changes size" {
   tab = open_tab("/")
   before = bodies(tab)
   expect letter_size(tab, 1) == 19 and place_of(tab, 1) == "translate(2300 1300)"

@@ -1,11 +1,11 @@
 // Puts the words of Hebrew, Arabic and the like in the order that they're read in, from the right.
 import unicode
 import ./geometry { Rect }
-import ./lines { follows, is_in_room, is_well_broken, is_well_set }
+import ./rows { follows, is_in_room, is_well_broken, is_well_set }
 import ./words { Word }
 
-// Of any two words, the later is on a lower line, or further along the same one. A line runs the
-// way of its stretch, which is the words between two typed breaks. A phrase in it runs its own way.
+// Of any two words, the later is on a lower row, or further along the same one. A row runs the
+// way of its stretch, and a phrase in it runs its own way.
 pub spec fn is_in_reading_order(boxes: [Rect], words: [Word]) -> Bool {
   leftward = directions_of(words)
   words.size == boxes.size and every j in 0..boxes.size {
@@ -32,7 +32,7 @@ spec fn is_stretch_leftward(i: Int, words: [Word]) -> Bool {
 }
 
 spec fn share_a_stretch(i: Int, j: Int, words: [Word]) -> Bool {
-  every k, word in words { word.start != :row or (i < k) == (j < k) }
+  every k, word in words { word.start != :stretch or (i < k) == (j < k) }
 }
 
 // A word with no letters doesn't split a phrase. Between opposite phrases, a lone mark goes the way
@@ -63,7 +63,7 @@ spec fn comes_after(box: Rect, earlier: Rect, from_the_right: Bool) -> Bool {
   box.top >= earlier.bottom or (box.top == earlier.top and is_further)
 }
 
-// `boxes` run from the left. Words only trade places within the part of a line that they had.
+// `boxes` run from the left. Words only trade places within the part of a row that they had.
 pub fn in_script_order(boxes: [Rect], words: [Word], size: Int, sides: [Rect]) -> List<Rect> {
   proved require size > 0
     and is_well_set(boxes, words, size, sides)
@@ -80,13 +80,13 @@ pub fn in_script_order(boxes: [Rect], words: [Word], size: Int, sides: [Rect]) -
       boxes[i].top != boxes[j].top or is_stretch_leftward(i, words) == is_stretch_leftward(j, words)
     }
   } by {
-    a_line_has_one_way(i, j, boxes, words)
+    a_row_has_one_way(i, j, boxes, words)
   }
 
   turned(boxes, directions_of(words), stretch_directions(words))
 }
 
-// Each phrase that runs against its stretch is turned round, and so is each line of a leftward
+// Each phrase that runs against its stretch is turned round, and so is each row of a leftward
 // stretch.
 fn turned(boxes: [Rect], leftward: [Bool], stretches: [Bool]) -> List<Rect> {
   proved require leftward.size == stretches.size == boxes.size and runs_from_the_left(boxes)
@@ -101,17 +101,17 @@ fn turned(boxes: [Rect], leftward: [Bool], stretches: [Bool]) -> List<Rect> {
     }
   }
 
-  claim every i, box in result { stays_on_its_line(box, boxes[i], boxes) }
+  claim every i, box in result { stays_on_its_row(box, boxes[i], boxes) }
   claim if not leftward.has(true) and not stretches.has(true) { identical(result, boxes) }
 
-  lines = runs_of(boxes.map(box => box.top))
+  rows = runs_of(boxes.map(box => box.top))
   phrases = runs_of(List.filled_by(boxes.size, i => (boxes[i].top, leftward[i])))
   prove every j in 0..boxes.size {
-    every i in 0..j { (lines[i] == lines[j]) == (boxes[i].top == boxes[j].top) }
+    every i in 0..j { (rows[i] == rows[j]) == (boxes[i].top == boxes[j].top) }
   }
 
   prove every i, phrase in phrases {
-    lines[i].first <= phrase.first and phrase.last <= lines[i].last
+    rows[i].first <= phrase.first and phrase.last <= rows[i].last
   }
 
   prove every j in 0..boxes.size {
@@ -131,7 +131,7 @@ fn turned(boxes: [Rect], leftward: [Bool], stretches: [Bool]) -> List<Rect> {
       boxes[i]
     }
 
-    if stretches[i] { mirrored(in_phrase, lines[i], boxes) } else { in_phrase }
+    if stretches[i] { mirrored(in_phrase, rows[i], boxes) } else { in_phrase }
   })
 }
 
@@ -155,14 +155,14 @@ proof fn each_follows_all_before(boxes: [Rect]) {
   if boxes.size > 1 { each_follows_all_before(boxes[..boxes.size - 1]) }
 }
 
-proof fn a_line_has_one_way(i: Int, j: Int, boxes: [Rect], words: [Word]) {
+proof fn a_row_has_one_way(i: Int, j: Int, boxes: [Rect], words: [Word]) {
   require 0 <= i < j < boxes.size and runs_from_the_left(boxes) and is_well_broken(boxes, words)
   claim boxes[i].top != boxes[j].top
     or is_stretch_leftward(i, words) == is_stretch_leftward(j, words)
 }
 
-// It has only moved sideways, and no further than the words of its line reached.
-spec fn stays_on_its_line(box: Rect, was: Rect, boxes: [Rect]) -> Bool {
+// It has only moved sideways, and no further than the words of its row reached.
+spec fn stays_on_its_row(box: Rect, was: Rect, boxes: [Rect]) -> Bool {
   box.top == was.top
     and box.bottom == was.bottom
     and box.right - box.left == was.right - was.left
@@ -178,7 +178,7 @@ fn directions_of(words: [Word]) -> List<Bool> {
   // always does.
   claim every i, word in words {
     stretch = is_stretch_leftward(i, words)
-    before = if i == 0 or word.start == :row { stretch } else { result[i - 1] }
+    before = if i == 0 or word.start == :stretch { stretch } else { result[i - 1] }
     if is_leftward(word.text) is some(own) {
       result[i] == own
     } else {
@@ -197,19 +197,19 @@ fn directions_of(words: [Word]) -> List<Bool> {
   for k, word in words {
     invariant every done in 0..k { stays_between(done, directions[done], words) }
 
-    before = if k == 0 or word.start == :row { stretches[k] } else { directions[k - 1] }
+    before = if k == 0 or word.start == :stretch { stretches[k] } else { directions[k - 1] }
     way = is_leftward(word.text) else {
       if before == stretches[k] or carries_on(before, k, words) { before } else { stretches[k] }
     }
 
     prove every i in 0..k {
       every j in k + 1..words.size {
-        not are_neighbors(i, j, words) or (is_next_letter(j, k, words) and word.start != :row)
+        not are_neighbors(i, j, words) or (is_next_letter(j, k, words) and word.start != :stretch)
       }
     }
 
-    prove k == 0 or word.start == :row or stretches[k - 1] == stretches[k] by {
-      if k > 0 and word.start != :row { a_stretch_has_one_way(k - 1, k, words) }
+    prove k == 0 or word.start == :stretch or stretches[k - 1] == stretches[k] by {
+      if k > 0 and word.start != :stretch { a_stretch_has_one_way(k - 1, k, words) }
     }
 
     prove stays_between(k, way, words)
@@ -244,7 +244,7 @@ fn stretch_directions(words: [Word]) -> List<Bool> {
   for i, word in words {
     invariant directions.size == i and (i == 0 or way == is_stretch_leftward(i - 1, words))
 
-    if i == 0 or word.start == :row { way = next_direction(i, words) == true }
+    if i == 0 or word.start == :stretch { way = next_direction(i, words) == true }
     directions.push(way)
   }
 
@@ -280,7 +280,7 @@ fn end_of_stretch(at: Int, words: [Word]) -> Int {
   claim every k in at..words.size { share_a_stretch(at, k, words) == (k < result) }
 
   var end = at + 1
-  while end < words.size and words[end].start != :row { end += 1 }
+  while end < words.size and words[end].start != :stretch { end += 1 }
   end
 }
 

@@ -1,8 +1,8 @@
 import test_tabs { css, open_tab }
 import ./lettering { fit }
-import ./lines { arrange }
 import ./pieces { pieces_of }
 import ./room { sides_of }
+import ./rows { arrange }
 import ./shape { Radii, Shape }
 import ./tabs { inked_rows }
 
@@ -39,7 +39,7 @@ fn row_of(text: Str, row: Int, radii: Radii = Radii { across: 1750, down: 900 })
     .map(i => lettering.words[i].text)
 }
 
-test "a row reads the way of its own first letter, whatever the row above it holds" {
+test "a stretch reads the way of its own first letter, whatever the one before it holds" {
   expect row_of("שלום\n3 strikes and out", 1) == ["3", "strikes", "and", "out"]
   expect row_of("שלום\n— Good day", 1) == ["—", "Good", "day"]
   expect row_of("שלום\nI said לא to him", 1) == ["I", "said", "לא", "to", "him"]
@@ -117,7 +117,7 @@ test "a reader meets each stretch's words as they were typed, whatever the other
   }
 }
 
-test "words keep their size and their line's stretch, and don't overlap" (pieces: List<Piece>) {
+test "words keep their size and their part of their row, and don't overlap" (pieces: List<Piece>) {
   text = pieces.map(piece => piece.text).join(" ")
   lettering =
     fit(text, Shape {}, Radii { across: 1500, down: 900 }, :speech) else panic("it didn't fit")
@@ -125,8 +125,8 @@ test "words keep their size and their line's stretch, and don't overlap" (pieces
   unturned = arrange(pieces_of(lettering.words), lettering.size, sides_of(lettering.outline))?.boxes
     else panic("it didn't fit")
   for i, box in boxes {
-    line = unturned.filter(other => other.top == unturned[i].top)
-    expect Rect { ..line[0], right: line[line.size - 1].right }.contains(box)
+    row = unturned.filter(other => other.top == unturned[i].top)
+    expect Rect { ..row[0], right: row[row.size - 1].right }.contains(box)
     expect box.width() == unturned[i].width()
     expect not boxes[..i].any(other => other.top == box.top and other.meets(box))
   }

@@ -7,17 +7,17 @@ import ./direction { is_leftward }
 import ./geometry { Point }
 import ./outline { unevenness }
 import ./temper { Temper }
-import ./words { Word, hand_lettered, headroom, line_height, words_in }
+import ./words { Word, hand_lettered, headroom, row_height, words_in }
 
-// `line` is the outline's weight in dots. `letters` is in tenths of a capital, and `slant` in
+// `outline` is that ink's weight in dots. `letters` is in tenths of a capital, and `slant` in
 // degrees.
-data Nib { line: Int, letters: F64, slant: Int, color: Literal }
+data Nib { outline: Int, letters: F64, slant: Int, color: Literal }
 
 table nib_for(temper: Temper) -> Nib {
-  :whisper => Nib { line: 26, letters: 1.2, slant: 0, color: "#544a60" }
-  :speech  => Nib { line: 32, letters: 1.45, slant: 0, color: ink }
-  :thought => Nib { line: 28, letters: 1.25, slant: 9, color: "#34407a" }
-  :shout   => Nib { line: 46, letters: 2.15, slant: 6, color: "#b8231f" }
+  :whisper => Nib { outline: 26, letters: 1.2, slant: 0, color: "#544a60" }
+  :speech  => Nib { outline: 32, letters: 1.45, slant: 0, color: ink }
+  :thought => Nib { outline: 28, letters: 1.25, slant: 9, color: "#34407a" }
+  :shout   => Nib { outline: 46, letters: 2.15, slant: 6, color: "#b8231f" }
 }
 
 pub fn path_round(polygon: [Point]) -> Text {
@@ -66,7 +66,8 @@ fn cutouts_of(chain: Chain) -> List<Cutout> {
 }
 
 // Every outline is inked at twice its weight before any is filled. The fills then wipe out the
-// inner halves, and all the ink where shapes overlap, which leaves one line round the whole chain.
+// inner halves, and all the ink where shapes overlap, which leaves one outline round the whole
+// chain.
 pub view ChainShape(sheet: Int, chain: Chain, balloons: [Balloon]) {
   live cutouts = cutouts_of(chain)
 
@@ -85,7 +86,7 @@ pub view ChainShape(sheet: Int, chain: Chain, balloons: [Balloon]) {
         <path
           d={cutout.path}
           stroke={ink}
-          stroke-width={nib_for(cutout.temper).line * 2}
+          stroke-width={nib_for(cutout.temper).outline * 2}
           stroke-linecap="butt"
           stroke-linejoin={cutout.join()}
           stroke-dasharray={if cutout.temper == :whisper { "130 95" } else { "none" }}
@@ -117,7 +118,7 @@ view Behind(sheet: Int, chain: Chain, balloons: [Balloon]) {
         transform={translation(hole.at)}
         fill="black"
         stroke="black"
-        stroke-width={if hole.temper == :whisper { halo } else { nib_for(hole.temper).line * 2 }}
+        stroke-width={if hole.temper == :whisper { halo } else { nib_for(hole.temper).outline * 2 }}
         stroke-linejoin={hole.join()}
       />
     }
@@ -154,7 +155,7 @@ const type_size = 15
 // It's level with the foot of the page's own ink.
 const type_baseline = F64(headroom) + 10.5
 
-// The device's accents and descenders may reach this far out of a box, into the air round a line.
+// The device's accents and descenders may reach this far out of a box, into the air round a row.
 const type_overhang = 1.8
 
 view Letters(word: Word, nib: Nib) {
@@ -169,7 +170,7 @@ view Letters(word: Word, nib: Nib) {
   } else {
     // The device's type is stretched to the width that was allowed for it, and clipped near its
     // box.
-    <svg y={-type_overhang} width={word.width} height={F64(line_height) + 2.0 * type_overhang}>
+    <svg y={-type_overhang} width={word.width} height={F64(row_height) + 2.0 * type_overhang}>
       <text
         x={F64(word.width) / 2.0}
         text-anchor="middle"

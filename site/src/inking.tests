@@ -67,7 +67,7 @@ fn expect_drawn(panel: Panel) {
       == tail.pieces.flat_map(piece => coordinates(piece))
     expect numbers_in(tab.attribute(css("{group} .tail"), "transform")) == [0, 0]
 
-    // A fill has to come after all of its chain's ink, or a line would show where two have merged.
+    // A fill has to come after all of its chain's ink, or ink would show where two have merged.
     expect tab.count(css("{group} > g")) == chain.balloons.size + 1
     expect tab.count(css("{group} > path ~ g")) == 0
   }

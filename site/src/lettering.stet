@@ -2,10 +2,10 @@
 // neither that nor breaking a word will do, do the letters go below the readable size.
 import ./direction { in_script_order, is_in_reading_order }
 import ./geometry { Point, Rect }
-import ./lines { LetterSize, Setting, arrange, is_in_room, is_well_broken }
 import ./outline { outline_of }
-import ./pieces { Piece, broken_up, has_breaks, pieces_of, rows_of, spelling_of }
+import ./pieces { Piece, broken_up, has_breaks, pieces_of, spelling_of, stretches_of }
 import ./room { sides_of }
+import ./rows { LetterSize, Setting, arrange, is_in_room, is_well_broken }
 import ./shape { Radii, Shape, largest }
 import ./temper { Temper }
 import ./words { Word, spelled_out, words_in }
@@ -32,7 +32,8 @@ pub type Lettering {
 
 // Every word before a typed break is wholly above every word after it.
 pub proof fn no_row_spans_a_break(lettering: Lettering, before: Int, at: Int, after: Int) {
-  claim if 0 <= before < at <= after < lettering.words.size and lettering.words[at].start == :row {
+  claim if 0 <= before < at <= after < lettering.words.size
+      and lettering.words[at].start == :stretch {
     lettering.boxes[before].bottom <= lettering.boxes[after].top
   }
 }
@@ -111,12 +112,13 @@ fn enlarged(pieces: [Piece], shape: Shape, drawn: Radii, temper: Temper) -> Lett
   none
 }
 
-// How far the letters give way before the balloon grows. For typed rows, that's as far as they may.
+// How far the letters give way before the balloon grows. For a line with breaks, that's as far as
+// they may.
 fn least_size_for(pieces: [Piece], temper: Temper) -> LetterSize {
   if has_breaks(pieces) { readable_size } else { temper.least_size }
 }
 
-// The largest letters that fit the loop, unless smaller ones do better by the rows that were typed.
+// The largest letters that fit the loop, unless smaller ones do better by its stretches.
 fn as_drawn(pieces: [Piece], shape: Shape, drawn: Radii, temper: Temper) -> Lettering? {
   claim if result is some(fitted) {
     fitted.is_of(pieces, shape, drawn, temper)
@@ -130,28 +132,28 @@ fn as_drawn(pieces: [Piece], shape: Shape, drawn: Radii, temper: Temper) -> Lett
     }
   }
 
-  rows = rows_of(pieces).size
+  stretch_count = stretches_of(pieces).size
   var best: Lettering? = none
   for size in reverse least_size_for(pieces, temper)..=temper.best_size {
     fitted = attempt(pieces, size, shape, drawn, temper) else continue
     if not has_breaks(pieces) { return fitted }
     if best is some(larger) and larger.rank() <= fitted.rank() { continue }
-    if fitted.rank() <= (rows, false) { return fitted }
+    if fitted.rank() <= (stretch_count, false) { return fitted }
     best = fitted
   }
 
   best
 }
 
-// Fewer lines are better, and then lines that aren't off the balloon's middle.
+// Fewer rows are better, and then rows that aren't off the balloon's middle.
 fn Lettering.rank(self) -> (Int, Bool) {
-  (@line_count(), @boxes is [first, .., last] and (first.top + last.bottom).abs() > 1)
+  (@row_count(), @boxes is [first, .., last] and (first.top + last.bottom).abs() > 1)
 }
 
-fn Lettering.line_count(self) -> Int { Set.of(@boxes.map(box => box.top)).size }
+fn Lettering.row_count(self) -> Int { Set.of(@boxes.map(box => box.top)).size }
 
 // A word may break between its letters only if the largest balloon is too narrow for it at the
-// readable size, on the line where it falls. The widest give way first.
+// readable size, on the row where it falls. The widest give way first.
 fn pieces_for(text: Str, shape: Shape, temper: Temper) -> List<Piece> {
   claim spelling_of(result) == spelled_out(words_in(text))
 
@@ -169,7 +171,7 @@ fn pieces_for(text: Str, shape: Shape, temper: Temper) -> List<Piece> {
 
   letters = broken_up(whole, 0)
   if not holds(letters, readable_size, room) {
-    // They'll have to shrink anyway, so only a word that fits on no line is broken.
+    // They'll have to shrink anyway, so only a word that fits on no row is broken.
     too_wide = whole.filter(piece => not holds([piece], readable_size, room))
     return broken_up(whole, too_wide.map(piece => piece.measure.width()).min() else return whole)
   }
@@ -216,8 +218,8 @@ fn widened(pieces: [Piece], shape: Shape, drawn: Radii, temper: Temper) -> Lette
   none
 }
 
-// A column of short rows needs only height. It's none if a row wouldn't be whole, or if that would
-// take as much room as a balloon of the size `to_beat`.
+// A column of short stretches needs only height. It's none if a stretch wouldn't be whole, or if
+// that would take as much room as a balloon of the size `to_beat`.
 fn heightened(
   pieces: [Piece],
   shape: Shape,
@@ -225,12 +227,12 @@ fn heightened(
   temper: Temper,
   to_beat: Radii,
 ) -> Lettering? {
-  rows = rows_of(pieces).size
+  stretch_count = stretches_of(pieces).size
   for step in 1..=growth_steps {
     radii = Radii { ..drawn, down: grown(drawn, step).down }
     if radii.across * radii.down >= to_beat.across * to_beat.down { break }
     fitted = attempt(pieces, readable_size, shape, radii, temper) else continue
-    if fitted.line_count() == rows { return fitted }
+    if fitted.row_count() == stretch_count { return fitted }
   }
 
   none

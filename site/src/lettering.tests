@@ -8,7 +8,7 @@ import ./room { slot_between }
 import ./sample { sample_lines }
 import ./shape { Ripple }
 import ./tabs { blank_panel, draw, inked_words, letter_size }
-import ./words { line_height, word_gap }
+import ./words { row_height, word_gap }
 
 const small = Radii { across: 1100, down: 600 }
 
@@ -82,17 +82,17 @@ table Stem | text: Str {
 // No run of these is too wide for the largest balloon.
 type Phrase = List<(Stem, Joint)> where it.size <= 6
 
-// The text of each line, with a space wherever there's a gap between two boxes.
-fn lines_of(lettering: Lettering) -> List<Text> {
-  var lines = Map<Int, List<Text>>()
+// The text of each row, with a space wherever there's a gap between two boxes.
+fn rows_of(lettering: Lettering) -> List<Text> {
+  var rows = Map<Int, List<Text>>()
   for i, box in lettering.boxes {
-    lines.get_or_insert(box.top, []).push(lettering.words[i].text)
+    rows.get_or_insert(box.top, []).push(lettering.words[i].text)
   }
 
-  lines.values().map(line => line.join(" "))
+  rows.values().map(row => row.join(" "))
 }
 
-test "lines end only at a space, or at a dash or an ellipsis between letters, and add no gap" (
+test "rows end only at a space, or at a dash or an ellipsis between letters, and add no gap" (
   phrase: Phrase,
   temper: Temper,
 ) {
@@ -105,9 +105,9 @@ test "lines end only at a space, or at a dash or an ellipsis between letters, an
   text.add("end")
   lettering = fitted(text, temper: temper)
   var at = 0
-  for line in lines_of(lettering) {
-    expect text[at..].starts_with(line)
-    at += line.size
+  for row in rows_of(lettering) {
+    expect text[at..].starts_with(row)
+    at += row.size
     if text[at..].starts_with(" ") { at += 1 }
     expect at == text.size or ends.has(at)
   }
@@ -203,7 +203,7 @@ test "words that fit the largest balloon one at a time, but not together, break 
 type Few = Int where 0 <= it <= 2
 type WideLength = Int where 15 <= it <= 45
 
-test "a wide word leaves a balloon as tall as it was drawn, if that has room for the lines" (
+test "a wide word leaves a balloon as tall as it was drawn, if that has room for the rows" (
   before: Few,
   length: WideLength,
   after: Few,
@@ -216,7 +216,7 @@ test "a wide word leaves a balloon as tall as it was drawn, if that has room for
     == holds(pieces_of(lettering.words), lettering.size, widest)
   expect lettering.words[before].text == word
 
-  // Nor is it much wider than its lines.
+  // Nor is it much wider than its rows.
   (left, right) =
     (lettering.boxes.map(it => it.left).min(), lettering.boxes.map(it => it.right).max())
   expect lettering.radii.across * 2 < ((right else 0) - (left else 0)) * 3 / 2
@@ -271,10 +271,10 @@ test "the sample has room for it in a fifth balloon" with test_tabs {
   expect tab.value("Words of line 5") == tirade and tab.count(css(".toast")) == 0
 }
 
-test "300 W's are broken over several lines, and are readable" with test_tabs {
+test "300 W's are broken over several rows, and are readable" with test_tabs {
   tab = tab_saying("W".repeat(300))
-  lines = inked_words(tab, 1)
-  expect lines.size > 1 and lines.join("") == "W".repeat(300) and letter_size(tab, 1) >= 15
+  rows = inked_words(tab, 1)
+  expect rows.size > 1 and rows.join("") == "W".repeat(300) and letter_size(tab, 1) >= 15
 }
 
 test "a balloon grows sideways for one wide word" with test_tabs {
@@ -317,69 +317,68 @@ test "a line with no break between its words is lettered as it always was" {
 }
 
 test "a break starts a new row, however many there are and whatever spaces are beside it" {
-  expect lines_of(fitted("Oh no")) == ["Oh no"] and lines_of(fitted("Oh\nno")) == ["Oh", "no"]
-  expect lines_of(fitted("Well...\nno.")) == ["Well...", "no."]
-    and fitted("Well...\nno.").size == 21
+  expect rows_of(fitted("Oh no")) == ["Oh no"] and rows_of(fitted("Oh\nno")) == ["Oh", "no"]
+  expect rows_of(fitted("Well...\nno.")) == ["Well...", "no."] and fitted("Well...\nno.").size == 21
   expect fitted("\nWell... \n\n no.\n") == fitted("Well...\nno.") and fitted("\n") == fitted("")
 }
 
-type Rows = List<Phrase> where it.size <= 7
+type Stretches = List<Phrase> where it.size <= 7
 
-fn texts_of(rows: Rows) -> List<Text> {
-  rows.map(phrase => phrase.map(((stem, joint)) => stem.text + joint.text).join(""))
+fn texts_of(stretches: Stretches) -> List<Text> {
+  stretches.map(phrase => phrase.map(((stem, joint)) => stem.text + joint.text).join(""))
 }
 
-test "each row of the script starts a line, and no line is empty, in any balloon" (
-  rows: Rows,
+test "each stretch starts a row, and no row is empty, in any balloon" (
+  stretches: Stretches,
   shape: Shape,
   drawn: Radii,
   temper: Temper,
 ) {
-  texts = texts_of(rows).map(text => Text(text.trim()))
+  texts = texts_of(stretches).map(text => Text(text.trim()))
   lettering = fit(texts.join("\n"), shape, drawn, temper) else panic("it didn't fit")
-  lines = lines_of(lettering)
+  rows = rows_of(lettering)
   var at = 0
   for text in texts {
     var rest = text
     while not rest.is_empty() {
-      expect rest.starts_with(lines[at])
-      rest = rest[lines[at].size..].trim()
+      expect rest.starts_with(rows[at])
+      rest = rest[rows[at].size..].trim()
       at += 1
     }
   }
 
-  expect at == lines.size
+  expect at == rows.size
   if lettering.boxes is [first, .., last] {
-    expect last.bottom - first.top == lines.size * (first.bottom - first.top)
+    expect last.bottom - first.top == rows.size * (first.bottom - first.top)
   }
 }
 
-test "more rows than the largest balloon has height for shrink, and stay apart" (
+test "more stretches than the largest balloon has height for shrink, and stay apart" (
   shape: Shape,
   temper: Temper,
 ) {
   count = each(20, 150)
   lettering = fit("W\n".repeat(count), shape, small, temper) else {
-    // It's refused only if the outline is too low for that many lines of the smallest letters.
-    reach = count * line_height / 2
+    // It's refused only if the outline is too low for that many rows of the smallest letters.
+    reach = count * row_height / 2
     room = slot_between(-reach, reach, sides_for(shape, largest, temper))
     expect (room?.width() else 0) < words_in("W")[0].width
     return
   }
 
-  expect lines_of(lettering) == List.filled(count, "W")
+  expect rows_of(lettering) == List.filled(count, "W")
   expect lettering.radii == largest and lettering.size < readable_size
 }
 
-test "the most rows that can be typed fit an oval, but a lopsided shout refuses them" {
+test "the most stretches that can be typed fit an oval, but a lopsided shout refuses them" {
   text = "W\n".repeat(most_characters / 2)
-  expect lines_of(fitted(text, temper: each(Temper.all))).size == 150
+  expect rows_of(fitted(text, temper: each(Temper.all))).size == 150
   expect fit(text, Shape { ripples: [Ripple { cosine: 6, sine: 163 }] }, small, :shout) is none
 }
 
-// A plain model of the ticket: each row goes whole on its own line of a centered stack.
+// A plain model, in which each stretch goes whole on its own row of a centered stack.
 fn are_whole_at(size: Int, texts: [Text], sides: [Rect]) -> Bool {
-  height = line_height * size
+  height = row_height * size
   for i, text in texts {
     top = -texts.size * height / 2 + i * height
     slot = slot_between(top, top + height, sides) else return false
@@ -390,12 +389,12 @@ fn are_whole_at(size: Int, texts: [Text], sides: [Rect]) -> Bool {
   true
 }
 
-test "rows that can be whole at a readable size are, in the largest such letters and the drawn loop" (
-  rows: Rows,
+test "stretches that can be whole at a readable size are, in the largest such letters and the drawn loop" (
+  stretches: Stretches,
   shape: Shape,
   temper: Temper,
 ) {
-  texts = texts_of(rows).map(text => Text(text.trim())).filter(text => not text.is_empty())
+  texts = texts_of(stretches).map(text => Text(text.trim())).filter(text => not text.is_empty())
   if texts.size < 2 { return }
 
   drawn = Radii { across: each(1200, 2400, 4000), down: each(600, 1300) }
@@ -403,7 +402,7 @@ test "rows that can be whole at a readable size are, in the largest such letters
   expect lettering.size >= 15 and (lettering.radii == drawn or lettering.size == 15)
   for size in reverse 15..=temper.best_size {
     if are_whole_at(size, texts, sides_for(shape, drawn, temper)) {
-      expect (lines_of(lettering), lettering.size, lettering.radii) == (texts, size, drawn)
+      expect (rows_of(lettering), lettering.size, lettering.radii) == (texts, size, drawn)
       return
     }
   }
@@ -424,12 +423,12 @@ fn leeways_of(lettering: Lettering) -> List<Leeway> {
 }
 
 test "rows share one center if they can, and leave it only as far as they must" (
-  rows: Rows,
+  stretches: Stretches,
   shape: Shape,
   drawn: Radii,
   temper: Temper,
 ) {
-  text = (["no"] + texts_of(rows) + ["no"]).join("\n")
+  text = (["no"] + texts_of(stretches) + ["no"]).join("\n")
   leeways = leeways_of(fit(text, shape, drawn, temper) else panic("it didn't fit"))
 
   // Centers are rounded to a dot.
@@ -470,15 +469,15 @@ const roomy = Radii { across: 1750, down: 900 }
 
 fn in_roomy_loop(text: Str) -> (Text, Int, Radii) {
   lettering = fit(text, Shape {}, roomy, :speech) else panic("it didn't fit")
-  (lines_of(lettering).join(" / "), lettering.size, lettering.radii)
+  (rows_of(lettering).join(" / "), lettering.size, lettering.radii)
 }
 
-test "a row that's too long is broken again as little as it can be, before the balloon grows" {
+test "a stretch that's too long is broken as little as it can be, before the balloon grows" {
   expect in_roomy_loop("Good fences make good neighbors,\nMr. Bramble.")
     == ("Good fences make / good neighbors, / Mr. Bramble.", 18, roomy)
 }
 
-test "the words sit half a line off the middle if only that keeps a row whole" {
+test "the words sit half a row off the middle if only that keeps a stretch whole" {
   long = "so does the whole lane!"
   expect not are_whole_at(15, ["Oh", "no", long], sides_for(Shape {}, roomy, :speech))
   expect in_roomy_loop("Oh\nno\n{long}") == ("Oh / no / {long}", 15, roomy)
@@ -489,12 +488,12 @@ test "a column of short rows makes its balloon taller, and no wider" {
   count = each(7..=13)
   (rows, size, radii) = in_roomy_loop("no\n".repeat(count))
   expect rows == List.filled(count, "no").join(" / ") and size == 15
-  expect radii.across == roomy.across and radii.down - count * line_height * 15 / 2 < 130
+  expect radii.across == roomy.across and radii.down - count * row_height * 15 / 2 < 130
 }
 
-test "two long rows in a flat loop don't make it tall" {
+test "two long stretches in a flat loop don't make it tall" {
   flat = Radii { across: 1750, down: 300 }
   lettering =
     fit("so does the whole lane!\n".repeat(2), Shape {}, flat, :speech) else panic("no fit")
-  expect lines_of(lettering).size == 2 and lettering.radii.down < 500
+  expect rows_of(lettering).size == 2 and lettering.radii.down < 500
 }

@@ -1,4 +1,4 @@
-// The line that's inked round a balloon: smooth, billowing or spiked, to suit its temper.
+// What's inked round a balloon: smooth, billowing or spiked, to suit its temper.
 import math { pi }
 import ./geometry { Point }
 import ./shape { Radii, Shape }

@@ -189,7 +189,7 @@ test "however a strip is paced, its scripts agree with plain lists, and it saves
   var model = scripts_of(strip)
   for _ in 0..25 {
     at = rng.below(model.size)
-    (to, row) = (at - 1 + 2 * rng.below(2), rng.below(max(model[at].size, 1)))
+    (to, index) = (at - 1 + 2 * rng.below(2), rng.below(max(model[at].size, 1)))
     match rng.below(6) {
       0 if model.size < 6 => {
         strip = strip.with_added(at + 1, Panel())
@@ -199,14 +199,14 @@ test "however a strip is paced, its scripts agree with plain lists, and it saves
         strip = strip.with_moved(at, to)
         model.swap(at, to)
       }
-      2 if model.size < 6 and row > 0 => {
-        strip = split(strip, at, row)
-        model.insert(at + 1, copy model[at][row..])
-        model[at].truncate(row)
+      2 if model.size < 6 and index > 0 => {
+        strip = split(strip, at, index)
+        model.insert(at + 1, copy model[at][index..])
+        model[at].truncate(index)
       }
       _ if strip.has(to) and not model[at].is_empty() => {
-        strip = sent(strip, at, row, to)
-        line = model[at].remove(row)
+        strip = sent(strip, at, index, to)
+        line = model[at].remove(index)
         if to > at { model[to].insert(0, line) } else { model[to].push(line) }
       }
       else => continue

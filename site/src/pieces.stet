@@ -1,4 +1,4 @@
-// Cuts words into the pieces that a line may break between, and joins those that share a line.
+// Cuts words into the pieces that a row may break between, and joins those that share a row.
 import unicode
 import ./words { Measure, Start, Word, is_measured, measured, spelled, spelled_out }
 
@@ -37,7 +37,7 @@ fn ends_of_dashes(word: Str) -> List<Int> {
   places
 }
 
-// U+2011 is the hyphen that's typed to keep a line from breaking.
+// U+2011 is the hyphen that's typed to keep a row from breaking.
 fn is_joint(marks: Str) -> Bool {
   marks.chars.all(c => c == '…' or (unicode.category(c) == :dash_punctuation and c != '\u{2011}'))
     or (marks.size >= 3 and marks.chars.all(c => c == '.'))
@@ -84,7 +84,7 @@ fn cut(text: Str, start: Start, places: [Int]) -> List<Piece> {
   pieces
 }
 
-// The words of one line. The pieces of a word are inked as one, so no gap comes between them.
+// The words of one row. The pieces of a word are inked as one, so no gap comes between them.
 pub fn joined(pieces: [Piece]) -> List<Word> {
   claim spelled_out(result) == spelling_of(pieces)
   claim every i, word in result { is_measured(word) and (i == 0 or word.start != :rest) }
@@ -108,16 +108,16 @@ pub fn joined(pieces: [Piece]) -> List<Word> {
 }
 
 // The pieces from each typed break to the next.
-pub fn rows_of(pieces: [Piece]) -> List<[Piece]> {
-  var rows = List<[Piece]>(), from = 0
+pub fn stretches_of(pieces: [Piece]) -> List<[Piece]> {
+  var stretches = List<[Piece]>(), from = 0
   for to in 1..=pieces.size {
-    if to == pieces.size or pieces[to].start == :row {
-      rows.push(pieces[from..to])
+    if to == pieces.size or pieces[to].start == :stretch {
+      stretches.push(pieces[from..to])
       from = to
     }
   }
 
-  rows
+  stretches
 }
 
-pub fn has_breaks(pieces: [Piece]) -> Bool { pieces.any(piece => piece.start == :row) }
+pub fn has_breaks(pieces: [Piece]) -> Bool { pieces.any(piece => piece.start == :stretch) }

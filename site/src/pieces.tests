@@ -8,12 +8,12 @@ expect texts_in("so-so well...no—é…e\u{301}--x")
 expect texts_in("-a b- 3-4 c - d ...e f... g.h")
   == ["-a", "b-", "3-4", "c", "-", "d", "...e", "f...", "g.h"]
 
-test "the pieces of a line join up into the words that they were cut from" (parts: List<Text>) {
+test "the pieces of a row join up into the words that they were cut from" (parts: List<Text>) {
   words = words_in(parts.join("a-b"))
   expect joined(pieces_of(words)) == words and joined(broken_up(pieces_of(words), 0)) == words
 }
 
-// If these didn't add up, the line breaker would choose lines that then don't fit.
+// If these didn't add up, rows would be chosen that then don't fit.
 test "the measures of a word's pieces add up to its width" (parts: List<Text>) {
   least_width = each(0, 1000)
   for word in words_in(parts.join("a-b")) {

@@ -46,7 +46,7 @@ pub fn next_proverb(temper: Temper, current: Str, in_use: [Text]) -> Text {
     else in_turn[0]
 }
 
-// It's still the same proverb once she has broken it into rows.
+// It's still the same proverb once she has put breaks in it.
 fn is_worded_as(proverb: Str, text: Str) -> Bool {
   words_in(proverb).map(word => word.text) == words_in(text).map(word => word.text)
 }

@@ -1,4 +1,4 @@
-// Finds the room that an outline leaves for a line of words. The origin is the balloon's middle.
+// Finds the room that an outline leaves for a row of words. The origin is the balloon's middle.
 import ./geometry { Dots, Point, Rect, far }
 
 // The air that's left between words and ink.

@@ -7,7 +7,7 @@ import ./vector { Vector, spread_along }
 // A tail stays within this distance of its route.
 pub const half_width = 150
 
-const stretches = 32
+const legs_in_a_curve = 32
 
 // `is_clear` is false if there was no way round, and the route goes behind something.
 pub data Route { points: List<Point>, is_clear: Bool }
@@ -29,7 +29,7 @@ pub fn find_route(from: Point, to: Point, home: Hull, obstacles: [Hull]) -> Rout
   Route { points, is_clear: keeps_clear(points, home, obstacles) }
 }
 
-// Once it has left home, no stretch of the route comes within a tail's width of the obstacle.
+// Once it has left home, no leg of the route comes within a tail's width of the obstacle.
 pub spec fn misses(points: [Point], home: Hull, obstacle: Hull) -> Bool {
   every i in 1..points.size {
     home.holds(points[i])
@@ -51,8 +51,8 @@ fn keeps_clear(points: [Point], home: Hull, obstacles: [Hull]) -> Bool {
 
 fn is_open(from: Point, to: Point, home: Hull, obstacles: [Hull]) -> Bool {
   if home.holds(to) { return true }
-  stretch = Hull.around([from, to], margin: half_width)
-  frame.contains(stretch.bounds()) and obstacles.all(obstacle => obstacle.is_apart_from(stretch))
+  leg = Hull.around([from, to], margin: half_width)
+  frame.contains(leg.bounds()) and obstacles.all(obstacle => obstacle.is_apart_from(leg))
 }
 
 // How far a curve is pulled to one side near its start, and near its end, in dots.
@@ -82,8 +82,8 @@ fn curve(from: Point, to: Point, bend: Bend) -> List<Point> {
 
   first = start + chord * 0.25 + sag + chord.normal() * bend.early
   second = start + chord * 0.7 + sag + chord.normal() * bend.late
-  between = List.filled_by(stretches - 1, i => {
-    t = F64(i + 1) / F64(stretches)
+  between = List.filled_by(legs_in_a_curve - 1, i => {
+    t = F64(i + 1) / F64(legs_in_a_curve)
     u = 1.0 - t
     Point.near(
       start * (u * u * u)

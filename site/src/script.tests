@@ -158,31 +158,31 @@ test "whatever is edited, the script and the inked words agree with a plain list
   tab = open_tab("/")
   var model = script_of(tab)
   for step, kind in edits {
-    row = rng.below(model.size - if kind == :lower { 1 } else { 0 })
+    at = rng.below(model.size - if kind == :lower { 1 } else { 0 })
     match kind {
       :say => {
-        model[row].0 = "Tut {step}" + " and tut again".repeat(rng.below(8))
-        tab.type("Words of line {row + 1}", "")
-        tab.paste("Words of line {row + 1}", model[row].0)
+        model[at].0 = "Tut {step}" + " and tut again".repeat(rng.below(8))
+        tab.type("Words of line {at + 1}", "")
+        tab.paste("Words of line {at + 1}", model[at].0)
       }
       :point => {
         speaker = Speaker.all[rng.below(2)]
-        model[row].1 = speaker.name
-        tab.type("Speaker of line {row + 1}", speaker.label)
+        model[at].1 = speaker.name
+        tab.type("Speaker of line {at + 1}", speaker.label)
       }
       :feel => {
         temper = Temper.all[rng.below(4)]
-        model[row].2 = temper.name
-        tab.type("Temper of line {row + 1}", temper.verb)
+        model[at].2 = temper.name
+        tab.type("Temper of line {at + 1}", temper.verb)
       }
       :lower => {
-        tab.press_in("Move {model[row].0}", "space")
+        tab.press_in("Move {model[at].0}", "space")
         for key in ["down", "space"] { tab.press(key) }
-        model.swap(row, row + 1)
+        model.swap(at, at + 1)
       }
       :delete => {
-        _ = model.remove(row)
-        tab.click("Delete line {row + 1}")
+        _ = model.remove(at)
+        tab.click("Delete line {at + 1}")
       }
       :reload => tab.reload()
     }

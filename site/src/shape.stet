@@ -68,7 +68,7 @@ fn ripple_in(rim: [F64], crests: Int) -> Ripple {
 }
 
 fn Shape.radius_at(self, angle: F64) -> F64 {
-  // Letterers square their ovals a little, since lines of words then fill them better.
+  // Letterers square their ovals a little, since rows of words then fill them better.
   var radius = 1.0 - 0.025 * (4.0 * angle).cos()
   for i, ripple in @ripples {
     wave = Vector { x: F64(ripple.cosine), y: F64(ripple.sine) } / 1000.0

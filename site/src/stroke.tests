@@ -8,7 +8,7 @@ fn loop_in(stroke: [Sample]) -> Loop {
 
 fn temper_in(hand: Hand) -> Temper { loop_in(hand.stroke()).handling.temper() }
 
-fn line(points: [(F64, F64)]) -> List<Sample> {
+fn stroke_through(points: [(F64, F64)]) -> List<Sample> {
   points.map(((x, y)) => Sample { at: Vector { x, y }, time_ms: 0.0 })
 }
 
@@ -105,7 +105,7 @@ test "after any such rest, a flick is still a flick and a tap a tap" (
   rest: Tenths,
   tremor: Tremor,
 ) {
-  down = line([(0.0, 0.0)])
+  down = stroke_through([(0.0, 0.0)])
   for stroke in [down, flicked(down, Vector { x: 300.0, y: 200.0 })] {
     expect interpret(rested(stroke, F64(rest) / 10.0, tremor: F64(tremor))) == interpret(stroke)
   }
@@ -143,11 +143,12 @@ test "a loop that runs off in a flick has a tail" {
 }
 
 test "taps, flicks and scribbles aren't loops" {
-  expect interpret(line([(5.0, 5.0)])) is :tap(_)
-  expect interpret(line([(0.0, 0.0), (40.0, 30.0)])) is :tap(_)
-  expect interpret(line([(0.0, 0.0), (300.0, 200.0), (700.0, 300.0)])) is :flick(_)
-  expect interpret(line([(0.0, 0.0), (900.0, 0.0), (0.0, 20.0), (900.0, 40.0), (0.0, 60.0)]))
-    is :scribble
+  expect interpret(stroke_through([(5.0, 5.0)])) is :tap(_)
+  expect interpret(stroke_through([(0.0, 0.0), (40.0, 30.0)])) is :tap(_)
+  expect interpret(stroke_through([(0.0, 0.0), (300.0, 200.0), (700.0, 300.0)])) is :flick(_)
+  expect interpret(stroke_through([
+    (0.0, 0.0), (900.0, 0.0), (0.0, 20.0), (900.0, 40.0), (0.0, 60.0),
+  ])) is :scribble
   expect interpret(Hand { laps: 0.4 }.stroke()) is :flick(_)
 }
 

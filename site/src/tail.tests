@@ -1,15 +1,15 @@
 import random
 import test_tabs { css, wait }
-import ./hands { Hand }
-import ./tabs { blank_panel, draw, place_of }
 import ./balloon { Line }
 import ./cast { frame }
 import ./chains { chains_of }
 import ./geometry { encloses }
+import ./hands { Hand }
 import ./hull { Hull }
 import ./panel { Panel }
 import ./panels { line_at, panel_of }
 import ./shape { Radii, Ripple, Shape }
+import ./tabs { blank_panel, draw, place_of }
 import ./temper { Temper }
 
 fn tail_of(id: Int, panel: Panel) -> Tail {

@@ -93,7 +93,7 @@ fn stagings(panel: Panel, numbers: [Int]) -> List<List<Point>> {
   raised + [as_read] + planned
 }
 
-// Spots for four balloons, and any more start from the last. The two rows hold any that are 350 by
+// Spots for four balloons, and any more start from the last. The two tiers hold any that are 350 by
 // 200. The others use the lane too, which leaves room for spikes round loops of that size.
 const plans: List<List<Point>> = [
   [(3000, 1300), (9000, 1300), (3000, 3750), (9000, 3750)],

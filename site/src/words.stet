@@ -5,9 +5,9 @@ import ./alphabet
 import ./geometry { far }
 
 pub const word_gap = 4
-pub const line_height = 17
+pub const row_height = 17
 
-// How far below the top of a line its capitals start, which leaves room for accents.
+// How far below the top of a row its capitals start, which leaves room for accents.
 pub const headroom = 4
 
 // Each word's width includes this much on both sides, for the pen's thickness and its slant.
@@ -16,19 +16,19 @@ const letter_gap = 3
 
 pub type Width = Int where 0 <= it <= far
 
-// How some letters follow those before them: as a new word, as the first word after a break that
-// was typed, or as the rest of the same word.
-pub type Start = word | row | rest
+// How some letters follow those before them: as a new word, as a new word that also starts a
+// stretch because a break was typed before it, or as the rest of the same word.
+pub type Start = word | stretch | rest
 
-// It's a `rest` only if a word was broken at the end of the line above.
+// It's a `rest` only if a word was broken at the end of the row above.
 pub data Word { text: Text, width: Width, start: Start = :word }
 
 // A glyph or an accent, and how far it is from the left of its word.
 pub data Letter { x: F64, strokes: Text }
 
 pub fn words_in(text: Str) -> List<Word> {
-  // Each character but the separators is there once, in order, and words and rows start where they
-  // should.
+  // Each character but the separators is there once, in order, and words and stretches start where
+  // they should.
   claim spelled_out(result) == marked(text.chars.list(), text.chars.list().size)
   claim every word in result { not word.text.is_empty() and is_measured(word) }
 
@@ -38,7 +38,7 @@ pub fn words_in(text: Str) -> List<Word> {
     invariant run.is_empty() == (at == 0 or is_separator(chars[at - 1]))
     invariant start != :rest and (start == :word or not words.is_empty())
     invariant if run.is_empty() {
-      (start == :row) == (not words.is_empty() and is_past_break(chars, at))
+      (start == :stretch) == (not words.is_empty() and is_past_break(chars, at))
     }
 
     invariant words.is_empty() == spelled_out(words).is_empty()
@@ -50,7 +50,7 @@ pub fn words_in(text: Str) -> List<Word> {
       start = :word
     }
 
-    if is_break(c) and not words.is_empty() { start = :row }
+    if is_break(c) and not words.is_empty() { start = :stretch }
     if not is_separator(c) { run.push_char(c) }
   }
 
@@ -61,12 +61,12 @@ pub fn words_in(text: Str) -> List<Word> {
 // No text has these bytes, so two lists that are spelled out alike have the same words and the same
 // typed breaks, wherever else they're broken.
 const word_mark: u8 = 0xff
-const row_mark: u8 = 0xfe
+const stretch_mark: u8 = 0xfe
 
 pub spec fn spelled(text: Str, start: Start) -> [u8] {
   match start {
     :word => [word_mark] + text.bytes
-    :row => [row_mark] + text.bytes
+    :stretch => [stretch_mark] + text.bytes
     :rest => text.bytes
   }
 }
@@ -78,7 +78,7 @@ pub spec fn spelled_out(words: [Word]) -> [u8] {
 pub spec fn is_measured(word: Word) -> Bool { word.width == width_of(word.text) }
 
 // The first `count` characters without their separators, and with a mark where each word starts.
-// That's a row's mark if a break stands between it and an earlier word.
+// That's a stretch's mark if a break stands between it and an earlier word.
 spec fn marked(chars: [Char], count: Int) -> [u8] {
   require 0 <= count <= chars.size
 
@@ -87,7 +87,7 @@ spec fn marked(chars: [Char], count: Int) -> [u8] {
   if is_separator(c) { return before }
   starts_word = count == 1 or is_separator(chars[count - 2]) or may_break_before(c)
   mark = if not before.is_empty() and is_past_break(chars, count - 1) {
-    row_mark
+    stretch_mark
   } else {
     word_mark
   }
@@ -116,7 +116,7 @@ fn is_separator(c: Char) -> Bool {
     or unicode.category(c) is :space_separator | :line_separator | :paragraph_separator | :control
 }
 
-// Chinese and Japanese have no spaces, and a line may break before any of their characters.
+// Chinese and Japanese have no spaces, and a row may break before any of their characters.
 fn may_break_before(c: Char) -> Bool { unicode.script(c) is :han | :hiragana | :katakana }
 
 pub fn measured(take text: Text, start: Start) -> Word {
@@ -126,7 +126,7 @@ pub fn measured(take text: Text, start: Start) -> Word {
 fn width_of(word: Str) -> Width { min(Measure.of(word).width(), far) }
 
 // What some letters add to a word's width: in the page's hand, if it has them all, and in the
-// device's type. The line breaker adds these up, where it would take too long to measure afresh.
+// device's type. Breaking into rows adds these up, where it would take too long to measure afresh.
 pub data Measure { by_hand: Int? = 0, in_type: Int = 0 }
 
 // The part of a hand-lettered word's width that isn't any letter's.

@@ -7,16 +7,16 @@ expect texts_in(" \n ").is_empty()
 expect texts_in("bell\u{7}ringer") == ["bell", "ringer"]
 expect texts_in("猫に小判。 ok") == ["猫", "に", "小", "判。", "ok"]
 
-fn rows_in(text: Str) -> Text {
-  words_in(text).map(word => "{if word.start == :row { "/" } else { "" }}{word.text}").join(" ")
+fn stretches_in(text: Str) -> Text {
+  words_in(text).map(word => "{if word.start == :stretch { "/" } else { "" }}{word.text}").join(" ")
 }
 
-expect rows_in("\nWell... \n\n no.\n") == "Well... /no."
-expect rows_in("a b\r\nc\td\u{a0}e") == "a b /c d e"
-expect rows_in("猫に\n小判") == "猫 に /小 判"
+expect stretches_in("\nWell... \n\n no.\n") == "Well... /no."
+expect stretches_in("a b\r\nc\td\u{a0}e") == "a b /c d e"
+expect stretches_in("猫に\n小判") == "猫 に /小 判"
 
-test "each of Unicode's breaks starts a row" {
-  expect rows_in("a{each("\n", "\r", "\u{b}", "\u{c}", "\u{85}", "\u{2028}", "\u{2029}")}b")
+test "each of Unicode's breaks starts a stretch" {
+  expect stretches_in("a{each("\n", "\r", "\u{b}", "\u{c}", "\u{85}", "\u{2028}", "\u{2029}")}b")
     == "a /b"
 }
 
@@ -31,7 +31,7 @@ test "splitting loses nothing but spaces and control characters, and keeps the o
 }
 
 // The proof takes `is_separator` on trust, and a slip there would drop what was typed.
-test "no character that can be seen is a separator, and every space and line break is" {
+test "no character that can be seen is a separator, and every space and break is" {
   for code in 0..0x11_0000 {
     c = Char.of(code) else continue
     if unicode.is_word_char(c) or unicode.is_punctuation_or_symbol(c) { expect not is_separator(c) }

@@ -20,12 +20,12 @@ fn boxes_for(text: Str, size: LetterSize, sides: [Rect]) -> List<Rect>? {
 
 fn lines_of(text: Str, sides: [Rect]) -> List<Text> {
   words = words_in(text)
-  var lines = Map<Int, List<Text>>()
+  var rows = Map<Int, List<Text>>()
   for i, box in boxes_for(text, 15, sides) else [] {
-    lines.get_or_insert(box.top, []).push(words[i].text)
+    rows.get_or_insert(box.top, []).push(words[i].text)
   }
 
-  lines.values().map(line => line.join(" "))
+  rows.values().map(row => row.join(" "))
 }
 
 test "one word is centered in a box" {
@@ -37,24 +37,24 @@ test "one word is centered in a box" {
   expect boxes_for("Hatstands", 20, square) is none
 }
 
-test "the same words take few lines in a wide balloon, and many in a tall one" {
+test "the same words take few rows in a wide balloon, and many in a tall one" {
   expect lines_of(proverb, oval(3500, 600)).size <= 3
   expect lines_of(proverb, oval(1100, 1850)).size >= 7
 }
 
-test "lines in an oval are longest in the middle" {
+test "rows in an oval are longest in the middle" {
   expect lines_of("o o o o o o o o o o o o o o o o o o o o o o o o o o o o o o", oval(1110, 850))
-      .map(line => line.words().list().size)
+      .map(row => row.words().list().size)
     == [4, 7, 8, 7, 4]
 }
 
-test "lines lengthen down a pear" {
+test "rows lengthen down a pear" {
   pear = Shape { ripples: [Ripple {}, Ripple {}, Ripple { sine: 100 }] }
-  lines = lines_of(
+  rows = lines_of(
     "o ".repeat(40),
     sides_of(outline_of(pear, Radii { across: 1400, down: 1300 }, :speech)),
   )
-  expect lines[0].size < lines[lines.size - 2].size
+  expect rows[0].size < rows[rows.size - 2].size
 }
 
 type Letters = Int where 1 <= it <= 9

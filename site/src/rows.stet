@@ -1,15 +1,15 @@
-// Breaks words into lines that follow an outline: short where it's narrow, and long where it's
+// Breaks words into rows that follow an outline: short where it's narrow, and long where it's
 // wide.
 import ./geometry { Rect, far }
-import ./pieces { Piece, has_breaks, joined, rows_of, spelling_of }
+import ./pieces { Piece, has_breaks, joined, spelling_of, stretches_of }
 import ./room { is_inside, slot_between }
-import ./words { Measure, Word, is_measured, line_height, spelled_out, word_gap }
+import ./words { Measure, Word, is_measured, row_height, spelled_out, word_gap }
 
 // The height of a capital, in pixels.
 pub type LetterSize = Int where 1 <= it <= 40
 
-const most_lines = 200
-type LineCount = Int where 1 <= it <= most_lines
+const most_rows = 200
+type RowCount = Int where 1 <= it <= most_rows
 type Percent = Int where 0 <= it <= 100
 
 // The words are inside the outline, and run from the left.
@@ -26,23 +26,23 @@ pub spec fn is_in_room(boxes: [Rect], words: [Word], size: Int, sides: [Rect]) -
 }
 
 spec fn is_sized(box: Rect, word: Word, size: Int) -> Bool {
-  box.right - box.left == word.width * size and box.bottom - box.top == line_height * size
+  box.right - box.left == word.width * size and box.bottom - box.top == row_height * size
 }
 
-// It's further along the same line, or on a lower one.
+// It's further along the same row, or on a lower one.
 pub spec fn follows(box: Rect, previous: Rect) -> Bool {
   (box.top == previous.top and box.left > previous.right) or box.top >= previous.bottom
 }
 
-// Each word is as wide as it measures. The rest of a broken one starts a new line, and so does the
-// first after a typed break.
+// Each word is as wide as it measures. The rest of a broken one starts a new row, and so does the
+// first of a stretch.
 pub spec fn is_well_broken(boxes: [Rect], words: [Word]) -> Bool {
   boxes.size == words.size and every i, word in words {
     is_measured(word) and (i == 0 or word.start == :word or boxes[i].top >= boxes[i - 1].bottom)
   }
 }
 
-// Words as their lines have broken them, and the box for each.
+// Words as their rows have broken them, and the box for each.
 pub data Setting { words: List<Word> = [], boxes: List<Rect> = [] }
 
 spec fn Setting.is_of(self, pieces: [Piece], size: Int, sides: [Rect]) -> Bool {
@@ -57,27 +57,27 @@ pub fn arrange(pieces: [Piece], size: LetterSize, sides: [Rect]) -> Setting? {
   if pieces.is_empty() { return Setting {} }
 
   Plan { slots, ends } = try if has_breaks(pieces) {
-    in_fewest_lines(pieces, size, sides)
+    in_fewest_rows(pieces, size, sides)
   } else {
-    in_roomiest_lines(pieces, size, sides)
+    in_roomiest_rows(pieces, size, sides)
   }
 
-  set_lines(pieces, ends, size, slots, sides)
+  set_rows(pieces, ends, size, slots, sides)
 }
 
-// A stack of lines, and how many pieces have been set by the end of each.
+// A stack of rows, and how many pieces have been set by the end of each.
 data Plan { slots: List<Rect>, ends: List<Int> }
 
-// Tries every number of lines, and keeps the one that leaves the most even air round the words.
-fn in_roomiest_lines(pieces: [Piece], size: LetterSize, sides: [Rect]) -> Plan? {
+// Tries every number of rows, and keeps the one that leaves the most even air round the words.
+fn in_roomiest_rows(pieces: [Piece], size: LetterSize, sides: [Rect]) -> Plan? {
   claim if result is some(plan) { are_stacked(plan.slots, size, sides) }
 
   depth = sides.map(side => max(-side.top, side.bottom)).max() else 0
   var best: Plan? = none, least_crowding = Int.max_value()
-  for count in 1..=min(pieces.size, most_lines) {
+  for count in 1..=min(pieces.size, most_rows) {
     slots = slots_for(count, size, sides) else break
-    (ends, width_used) = even_line_ends(pieces, size, slots) else continue
-    height_used = count * line_height * size * 50 / max(depth, 1)
+    (ends, width_used) = even_row_ends(pieces, size, slots) else continue
+    height_used = count * row_height * size * 50 / max(depth, 1)
     crowding = max(width_used, height_used + 20)
     if crowding < least_crowding { (best, least_crowding) = (Plan { slots, ends }, crowding) }
   }
@@ -85,30 +85,30 @@ fn in_roomiest_lines(pieces: [Piece], size: LetterSize, sides: [Rect]) -> Plan? 
   best
 }
 
-// Someone who types breaks has chosen her rows, so none is broken just to even out the air.
-fn in_fewest_lines(pieces: [Piece], size: LetterSize, sides: [Rect]) -> Plan? {
+// A stretch is broken only if it has to be, and never just to even out the air.
+fn in_fewest_rows(pieces: [Piece], size: LetterSize, sides: [Rect]) -> Plan? {
   claim if result is some(plan) { are_stacked(plan.slots, size, sides) }
 
-  rows = rows_of(pieces)
-  for count in max(rows.size, 1)..=min(pieces.size + 1, most_lines) {
+  stretches = stretches_of(pieces)
+  for count in max(stretches.size, 1)..=min(pieces.size + 1, most_rows) {
     stack = try slots_for(count, size, sides)
 
-    // One line fewer may do if they sit half a line high or low, where a long row has more room.
+    // One row fewer may do if they sit half a row high or low, where a long stretch has more room.
     for slots in [stack[..count - 1], stack[1..], stack[..]] {
-      if row_line_ends(rows, size, slots) is some(ends) { return Plan { slots, ends } }
+      if row_ends_by_stretch(stretches, size, slots) is some(ends) { return Plan { slots, ends } }
     }
   }
 
   none
 }
 
-// Each row takes as few of the next slots as it can, and shares its pieces evenly among them.
-fn row_line_ends(rows: [[Piece]], size: LetterSize, slots: [Rect]) -> List<Int>? {
+// Each stretch takes as few of the next slots as it can, and shares its pieces evenly among them.
+fn row_ends_by_stretch(stretches: [[Piece]], size: LetterSize, slots: [Rect]) -> List<Int>? {
   var ends = List<Int>()
-  for row in rows {
+  for stretch in stretches {
     (free, before) = (slots[ends.size..], ends.last() else 0)
-    needed = try line_ends(row, size, free, 100)
-    (even, _) = try even_line_ends(row, size, free[..needed.size])
+    needed = try row_ends(stretch, size, free, 100)
+    (even, _) = try even_row_ends(stretch, size, free[..needed.size])
     ends.extend(even.map(end => before + end))
   }
 
@@ -118,16 +118,16 @@ fn row_line_ends(rows: [[Piece]], size: LetterSize, slots: [Rect]) -> List<Int>?
 spec fn are_stacked(slots: [Rect], size: Int, sides: [Rect]) -> Bool {
   (every slot in slots {
     slot.left <= slot.right
-      and slot.bottom - slot.top == line_height * size
+      and slot.bottom - slot.top == row_height * size
       and is_inside(slot, sides)
   }) and (every i in 1..slots.size { slots[i].top == slots[i - 1].bottom })
 }
 
-// A stack of lines that's centered on the balloon's middle.
-fn slots_for(count: LineCount, size: LetterSize, sides: [Rect]) -> List<Rect>? {
+// A stack of rows that's centered on the balloon's middle.
+fn slots_for(count: RowCount, size: LetterSize, sides: [Rect]) -> List<Rect>? {
   claim if result is some(slots) { are_stacked(slots, size, sides) }
 
-  height = line_height * size
+  height = row_height * size
   var slots = List<Rect>(), top = -count * height / 2
   for _ in 0..count {
     slots.push(try slot_between(top, top + height, sides))
@@ -137,14 +137,14 @@ fn slots_for(count: LineCount, size: LetterSize, sides: [Rect]) -> List<Rect>? {
   slots
 }
 
-// Narrows all the slots by the same share until the words only just fit, so that each line takes
+// Narrows all the slots by the same share until the words only just fit, so that each row takes
 // its part of them. It also gives that share.
-fn even_line_ends(pieces: [Piece], size: LetterSize, slots: [Rect]) -> (List<Int>, Percent)? {
-  var ends = try line_ends(pieces, size, slots, 100)
+fn even_row_ends(pieces: [Piece], size: LetterSize, slots: [Rect]) -> (List<Int>, Percent)? {
+  var ends = try row_ends(pieces, size, slots, 100)
   var too_narrow = 0, enough = 100
   while enough - too_narrow > 1 {
     share = (too_narrow + enough) / 2
-    if line_ends(pieces, size, slots, share) is some(narrower) {
+    if row_ends(pieces, size, slots, share) is some(narrower) {
       (ends, enough) = (narrower, share)
     } else {
       too_narrow = share
@@ -154,9 +154,9 @@ fn even_line_ends(pieces: [Piece], size: LetterSize, slots: [Rect]) -> (List<Int
   (ends, enough)
 }
 
-// How many pieces have been set by the end of each line, if each takes all that fit in a share of
+// How many pieces have been set by the end of each row, if each takes all that fit in a share of
 // its slot. It's none if some are left over.
-fn line_ends(pieces: [Piece], size: LetterSize, slots: [Rect], share: Percent) -> List<Int>? {
+fn row_ends(pieces: [Piece], size: LetterSize, slots: [Rect], share: Percent) -> List<Int>? {
   var ends = List<Int>(), end = 0
   for slot in slots {
     count = count_within(pieces[end..], slot.width() * share / 100 / size)
@@ -182,7 +182,7 @@ fn count_within(pieces: [Piece], width: Int) -> Int {
   pieces.size
 }
 
-fn set_lines(
+fn set_rows(
   pieces: [Piece],
   ends: [Int],
   size: LetterSize,
@@ -195,17 +195,17 @@ fn set_lines(
   axis: Int? = if has_breaks(pieces) { shared_axis(pieces, ends, size, slots) } else { none }
   var words = List<Word>(), boxes = List<Rect>(), from = 0
   for at, end in ends {
-    // The lines so far are well set, and they end where this slot begins.
+    // The rows so far are well set, and they end where this slot begins.
     invariant 0 <= from <= pieces.size and spelled_out(words) == spelling_of(pieces[..from])
     invariant is_well_set(boxes, words, size, sides) and is_well_broken(boxes, words)
     invariant boxes.is_empty()
       or (0 < at <= slots.size and boxes[boxes.size - 1].bottom == slots[at - 1].bottom)
 
-    line = joined(pieces[from..end])
-    if line.size > 1 and line[1..].any(word => word.start == :row) { return none }
-    placed = set_line(line, size, slots[at], axis)
-    if placed.is_empty() or placed.size < line.size { return none }
-    words.extend(line)
+    row = joined(pieces[from..end])
+    if row.size > 1 and row[1..].any(word => word.start == :stretch) { return none }
+    placed = set_row(row, size, slots[at], axis)
+    if placed.is_empty() or placed.size < row.size { return none }
+    words.extend(row)
     boxes.extend(placed)
     from = end
   }
@@ -213,8 +213,8 @@ fn set_lines(
   if from == pieces.size { Setting { words, boxes } } else { none }
 }
 
-// The place nearest to the balloon's middle where all the lines can be centered. If there's none,
-// it's between the two lines that are furthest from agreeing.
+// The place nearest to the balloon's middle where all the rows can be centered. If there's none,
+// it's between the two rows that are furthest from agreeing.
 fn shared_axis(pieces: [Piece], ends: [Int], size: LetterSize, slots: [Rect]) -> Int {
   var leftmost = -far, rightmost = far, from = 0
   for at, end in ends {
@@ -229,7 +229,7 @@ fn shared_axis(pieces: [Piece], ends: [Int], size: LetterSize, slots: [Rect]) ->
 
 // Sets as many of the first words as fit in the slot, as near to being centered on `axis` as they
 // go.
-fn set_line(words: [Word], size: LetterSize, slot: Rect, axis: Int?) -> List<Rect> {
+fn set_row(words: [Word], size: LetterSize, slot: Rect, axis: Int?) -> List<Rect> {
   require slot.left <= slot.right
   claim result.size <= words.size
   claim every i in 0..result.size {
@@ -259,7 +259,7 @@ fn set_line(words: [Word], size: LetterSize, slot: Rect, axis: Int?) -> List<Rec
     boxes.push(Rect { ..slot, left, right: end })
   }
 
-  // With no axis, lines still look best near one, so each goes only part of the way to its slot's
+  // With no axis, rows still look best near one, so each goes only part of the way to its slot's
   // middle.
   middle = axis else ((slot.left + slot.right) / 2 / 3)
   indent = (middle - (slot.left + end) / 2).clamp(0, slot.right - end)
