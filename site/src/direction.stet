@@ -2,6 +2,7 @@
 import unicode
 import ./geometry { Rect }
 import ./rows { follows, is_in_room, is_well_broken, is_well_set }
+import ./stretches { end_of_stretch }
 import ./words { Word }
 
 // Of any two words, the later is on a lower row, or further along the same one. A row runs the
@@ -272,16 +273,6 @@ spec fn is_next_letter(k: Int, at: Int, words: [Word]) -> Bool {
     and share_a_stretch(at, k, words)
     and is_leftward(words[k].text) is not none
     and every earlier in at..k { is_leftward(words[earlier].text) is none }
-}
-
-fn end_of_stretch(at: Int, words: [Word]) -> Int {
-  require 0 <= at < words.size
-  claim at < result <= words.size
-  claim every k in at..words.size { share_a_stretch(at, k, words) == (k < result) }
-
-  var end = at + 1
-  while end < words.size and words[end].start != :stretch { end += 1 }
-  end
 }
 
 proof fn a_stretch_has_one_way(i: Int, j: Int, words: [Word]) {

@@ -2,11 +2,13 @@
 // neither that nor breaking a word will do, do the letters go below the readable size.
 import ./direction { in_script_order, is_in_reading_order }
 import ./geometry { Point, Rect }
+import ./layout { Layout }
 import ./outline { outline_of }
-import ./pieces { Piece, broken_up, has_breaks, pieces_of, spelling_of, stretches_of }
+import ./pieces { Piece, broken_up, pieces_of, spelling_of }
 import ./room { sides_of }
 import ./rows { LetterSize, Setting, arrange, is_in_room, is_well_broken }
 import ./shape { Radii, Shape, largest }
+import ./stretches { has_breaks, stretches_of }
 import ./temper { Temper }
 import ./words { Word, spelled_out, words_in }
 
@@ -78,10 +80,9 @@ pub fn fit(text: Str, shape: Shape, drawn: Radii, temper: Temper) -> Lettering? 
   if as_drawn(pieces, shape, drawn, temper) is some(fitted) { return fitted }
 
   fitted = try enlarged(pieces, shape, drawn, temper)
-  if has_breaks(pieces) {
-    heightened(pieces, shape, drawn, temper, fitted.radii) else fitted
-  } else {
-    fitted
+  match Layout.of(pieces).grows {
+    :outward => fitted
+    :downward => heightened(pieces, shape, drawn, temper, fitted.radii) else fitted
   }
 }
 
@@ -112,10 +113,12 @@ fn enlarged(pieces: [Piece], shape: Shape, drawn: Radii, temper: Temper) -> Lett
   none
 }
 
-// How far the letters give way before the balloon grows. For a line with breaks, that's as far as
-// they may.
+// How far the letters give way before the balloon grows.
 fn least_size_for(pieces: [Piece], temper: Temper) -> LetterSize {
-  if has_breaks(pieces) { readable_size } else { temper.least_size }
+  match Layout.of(pieces).floor {
+    :temper => temper.least_size
+    :readable => readable_size
+  }
 }
 
 // The largest letters that fit the loop, unless smaller ones do better by its stretches.
@@ -132,22 +135,27 @@ fn as_drawn(pieces: [Piece], shape: Shape, drawn: Radii, temper: Temper) -> Lett
     }
   }
 
-  stretch_count = stretches_of(pieces).size
+  ideal = Rank { row_count: stretches_of(pieces).size, is_off_middle: false }
   var best: Lettering? = none
   for size in reverse least_size_for(pieces, temper)..=temper.best_size {
     fitted = attempt(pieces, size, shape, drawn, temper) else continue
-    if not has_breaks(pieces) { return fitted }
+    if Layout.of(pieces).letters == :largest { return fitted }
     if best is some(larger) and larger.rank() <= fitted.rank() { continue }
-    if fitted.rank() <= (stretch_count, false) { return fitted }
+    if fitted.rank() <= ideal { return fitted }
     best = fitted
   }
 
   best
 }
 
-// Fewer rows are better, and then rows that aren't off the balloon's middle.
-fn Lettering.rank(self) -> (Int, Bool) {
-  (@row_count(), @boxes is [first, .., last] and (first.top + last.bottom).abs() > 1)
+// A lesser rank is better: fewer rows, and then rows that don't sit above or below the middle.
+data Rank { row_count: Int, is_off_middle: Bool }
+Rank is Ordered
+
+fn Lettering.rank(self) -> Rank {
+  // Halving a stack's height may leave it a dot off.
+  is_off_middle = @boxes is [first, .., last] and (first.top + last.bottom).abs() > 1
+  Rank { row_count: @row_count(), is_off_middle }
 }
 
 fn Lettering.row_count(self) -> Int { Set.of(@boxes.map(box => box.top)).size }

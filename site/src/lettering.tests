@@ -284,7 +284,7 @@ test "a balloon grows sideways for one wide word" with test_tabs {
 }
 
 // Every measure of the lettering that's inked.
-fn layout_of(lettering: Lettering) -> Text {
+fn measures_of(lettering: Lettering) -> Text {
   words = List.filled_by(lettering.words.size, i => {
     box = lettering.boxes[i]
     "{lettering.words[i].text} {box.left} {box.top} {box.right} {box.bottom}"
@@ -309,7 +309,7 @@ test "a line with no break between its words is lettered as it always was" {
       "W".repeat(290),
       "ﬄ".repeat(290),
     ] {
-      layouts.add(layout_of(fitted(margin + text + margin, temper: temper)))
+      layouts.add(measures_of(fitted(margin + text + margin, temper: temper)))
     }
   }
 
@@ -459,7 +459,9 @@ test "where a row is centered changes no size, no word's row and none of the sam
       layouts.add("{lettering.size} {lettering.radii.across} {lettering.radii.down} {tops}\n")
     }
 
-    layouts.add(layout_of(fit(line.text, line.shape, line.drawn, line.temper) else panic("no fit")))
+    layouts.add(
+      measures_of(fit(line.text, line.shape, line.drawn, line.temper) else panic("no fit"))
+    )
   }
 
   expect codec.hex(sha256.sha256(layouts))[..16] == "907f1d18e7f8c62d"

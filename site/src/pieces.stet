@@ -106,18 +106,3 @@ pub fn joined(pieces: [Piece]) -> List<Word> {
   words.push(measured(run, start))
   words
 }
-
-// The pieces from each typed break to the next.
-pub fn stretches_of(pieces: [Piece]) -> List<[Piece]> {
-  var stretches = List<[Piece]>(), from = 0
-  for to in 1..=pieces.size {
-    if to == pieces.size or pieces[to].start == :stretch {
-      stretches.push(pieces[from..to])
-      from = to
-    }
-  }
-
-  stretches
-}
-
-pub fn has_breaks(pieces: [Piece]) -> Bool { pieces.any(piece => piece.start == :stretch) }

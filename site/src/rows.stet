@@ -1,8 +1,10 @@
 // Breaks words into rows that follow an outline: short where it's narrow, and long where it's
 // wide.
 import ./geometry { Rect, far }
-import ./pieces { Piece, has_breaks, joined, spelling_of, stretches_of }
+import ./layout { Layout }
+import ./pieces { Piece, joined, spelling_of }
 import ./room { is_inside, slot_between }
+import ./stretches { stretches_of }
 import ./words { Measure, Word, is_measured, row_height, spelled_out, word_gap }
 
 // The height of a capital, in pixels.
@@ -56,13 +58,14 @@ pub fn arrange(pieces: [Piece], size: LetterSize, sides: [Rect]) -> Setting? {
 
   if pieces.is_empty() { return Setting {} }
 
-  Plan { slots, ends } = try if has_breaks(pieces) {
-    in_fewest_rows(pieces, size, sides)
-  } else {
-    in_roomiest_rows(pieces, size, sides)
+  layout = Layout.of(pieces)
+  Plan { slots, ends } = try match layout.rows {
+    :roomiest => in_roomiest_rows(pieces, size, sides)
+    :fewest => in_fewest_rows(pieces, size, sides)
   }
 
-  set_rows(pieces, ends, size, slots, sides)
+  axis: Int? = if layout.center == :shared { shared_axis(pieces, ends, size, slots) } else { none }
+  set_rows(pieces, ends, size, slots, axis, sides)
 }
 
 // A stack of rows, and how many pieces have been set by the end of each.
@@ -187,12 +190,12 @@ fn set_rows(
   ends: [Int],
   size: LetterSize,
   slots: [Rect],
+  axis: Int?,
   sides: [Rect],
 ) -> Setting? {
   proved require are_stacked(slots, size, sides)
   claim if result is some(setting) { setting.is_of(pieces, size, sides) }
 
-  axis: Int? = if has_breaks(pieces) { shared_axis(pieces, ends, size, slots) } else { none }
   var words = List<Word>(), boxes = List<Rect>(), from = 0
   for at, end in ends {
     // The rows so far are well set, and they end where this slot begins.
