@@ -30,16 +30,16 @@ spec fn Chain.times_it_has(self, balloon: Balloon) -> Int {
   @balloons.count(member => member.line.id == balloon.line.id)
 }
 
-// If its tail is called clear, it goes round this balloon.
+// Unless its tail is hemmed in, that goes round this balloon.
 spec fn Chain.steers_round(self, stranger: Balloon) -> Bool {
-  if @tail is some(tail) and tail.is_clear {
+  if @tail is some(tail) and not tail.is_hemmed_in {
     any host in @balloons { host.line.id == @id and tail.goes_round(host, stranger) }
   }
 }
 
-// If its tail is called clear, this balloon doesn't hide it. Any other tail gets a note.
+// Unless its tail is hemmed in, and so gets a note, this balloon doesn't hide it.
 spec fn Chain.shows_tail_past(self, balloon: Balloon) -> Bool {
-  if @tail is some(tail) and tail.is_clear { tail.shows_past(balloon) }
+  if @tail is some(tail) and not tail.is_hemmed_in { tail.shows_past(balloon) }
 }
 
 // Its balloons are the panel's, and it steers round the rest of them. None of them hides its tail.
@@ -50,7 +50,7 @@ spec fn Chain.belongs_in(self, panel: Panel) -> Bool {
     and every balloon in panel.balloons { @shows_tail_past(balloon) }
 }
 
-// In the order to draw them, so that a tail with no way round goes behind the other tails.
+// In the order to draw them, so that a tail that's hemmed in goes behind the other tails.
 pub fn chains_of(panel: Panel) -> List<Chain> {
   // Each of the panel's balloons is drawn just once, and nothing else is.
   claim every balloon in panel.balloons { result.sum(chain => chain.times_it_has(balloon)) == 1 }
@@ -64,10 +64,16 @@ pub fn chains_of(panel: Panel) -> List<Chain> {
       chains.sum(chain => chain.times_it_has(balloon)) == if _rest.has(labels[i]) { 0 } else { 1 }
     }
 
+    invariant every chain in chains { chain.belongs_in(panel) }
+
     chains.push(chain_labeled(label, labels, panel))
   }
 
-  chains.sorted_by(chain => chain.tail?.is_clear else true)
+  prove every chain in chains { chain.belongs_in(panel) }
+  spec unsorted = chains
+  sorted = chains.sorted_by(chain => chain.tail?.is_hemmed_in != true)
+  prove every chain in sorted { any other in unsorted { identical(chain, other) } }
+  sorted
 }
 
 fn chain_labeled(label: Int, labels: [Int], panel: Panel) -> Chain {

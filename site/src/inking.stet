@@ -52,12 +52,12 @@ fn cutouts_of(chain: Chain) -> List<Cutout> {
   for balloon in chain.balloons {
     cutouts.push(body_of(balloon))
     if balloon.line.id == chain.id and chain.tail is some(tail) {
-      path = tail.pieces.map(piece => path_round(piece)).join("")
+      path = tail.ink.polygons().map(polygon => path_round(polygon)).join("")
       cutouts.push(Cutout {
         kind: "tail",
         path,
         temper: balloon.line.temper,
-        is_masked: not tail.is_clear,
+        is_masked: tail.is_hemmed_in,
       })
     }
   }

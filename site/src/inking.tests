@@ -64,7 +64,7 @@ fn expect_drawn(panel: Panel) {
 
     tail = chain.tail else continue
     expect numbers_in(tab.attribute(css("{group} .tail"), "d"))
-      == tail.pieces.flat_map(piece => coordinates(piece))
+      == tail.ink.polygons().flat_map(polygon => coordinates(polygon))
     expect numbers_in(tab.attribute(css("{group} .tail"), "transform")) == [0, 0]
 
     // A fill has to come after all of its chain's ink, or ink would show where two have merged.
@@ -179,7 +179,7 @@ fn expect_tails_behind(panel: Panel) -> ignorable Int {
     tail = chain.tail else continue
     for other in chains.filter(it => it.id != chain.id) {
       for balloon in other.balloons {
-        if not tail.pieces.any(piece => piece.any(point => balloon.covers(point))) { continue }
+        if not tail.ink.polygons().any(polygon => polygon.any(point => balloon.covers(point))) { continue }
         expect is_behind(tab, chain, other, balloon)
         crossings += 1
       }

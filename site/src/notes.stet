@@ -60,7 +60,7 @@ pub fn remarks_on(panel: Panel, chains: [Chain], numbers: [Int]) -> List<Text> {
       remarks.push("{name} has no tail. Flick from it toward a neighbor.")
     }
 
-    if chains.any(chain => chain.id == balloon.line.id and chain.tail?.is_clear == false) {
+    if chains.any(chain => chain.id == balloon.line.id and chain.tail?.is_hemmed_in == true) {
       remarks.push("{name} is hemmed in, so its tail can't go round the others.")
     }
 

@@ -9,24 +9,24 @@ pub const half_width = 150
 
 const legs_in_a_curve = 32
 
-// `is_clear` is false if there was no way round, and the route goes behind something.
-pub data Route { points: List<Point>, is_clear: Bool }
+// `goes_round` is false if there was no way round, and the route goes behind something.
+pub data Route { points: List<Point>, goes_round: Bool }
 
 // It starts in the middle of the balloon, whose hull is `home`.
 pub fn find_route(from: Point, to: Point, home: Hull, obstacles: [Hull]) -> Route {
   claim result.points.first() == from and result.points.last() == to
-  claim result.is_clear == keeps_clear(result.points, home, obstacles)
-  claim if result.is_clear {
+  claim result.goes_round == keeps_clear(result.points, home, obstacles)
+  claim if result.goes_round {
     every obstacle in obstacles { misses(result.points, home, obstacle) }
   }
 
   for bend in bends {
     points = curve(from, to, bend)
-    if keeps_clear(points, home, obstacles) { return Route { points, is_clear: true } }
+    if keeps_clear(points, home, obstacles) { return Route { points, goes_round: true } }
   }
 
   points = winding_way(from, to, home, obstacles) else curve(from, to, bends[0])
-  Route { points, is_clear: keeps_clear(points, home, obstacles) }
+  Route { points, goes_round: keeps_clear(points, home, obstacles) }
 }
 
 // Once it has left home, no leg of the route comes within a tail's width of the obstacle.

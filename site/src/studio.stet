@@ -26,7 +26,7 @@ pub var turns = 0
 pub var selected: Int? = none
 
 pub live chains = chains_of(@panel)
-pub live tail_ends = @chains.flat_map(chain => chain.tail?.end() else [])
+pub live tail_ends = @chains.flat_map(chain => chain.tail?.ink.end() else [])
 pub live numbers = @strip.numbers_in(@current)
 pub live mixups = reading.mixups(@panel.lines(), @numbers)
 

@@ -8,6 +8,7 @@ import ./hands { Hand }
 import ./hull { Hull }
 import ./panel { Panel }
 import ./panels { line_at, panel_of }
+import ./route { half_width }
 import ./shape { Radii, Ripple, Shape }
 import ./tabs { blank_panel, draw, place_of }
 import ./temper { Temper }
@@ -16,16 +17,17 @@ fn tail_of(id: Int, panel: Panel) -> Tail {
   chains_of(panel).first_where(chain => chain.id == id)?.tail else panic("it has no tail")
 }
 
-fn ink(tail: Tail) -> List<Point> { tail.pieces.flat_map(piece => piece) }
+fn points_of(tail: Tail) -> List<Point> { tail.ink.polygons().flat_map(polygon => polygon) }
 
 fn distance(tail: Tail, speaker: Speaker) -> F64 {
-  ink(tail).map(point => point.minus(speaker.head()).vector().length()).min() else F64.infinity()
+  points_of(tail).map(point => point.minus(speaker.head()).vector().length()).min()
+    else F64.infinity()
 }
 
 test "a tail starts in its balloon, and ends near its own speaker" (speaker: Speaker) {
   panel = panel_of([(6000, 1500, speaker)])
   tail = tail_of(1, panel)
-  expect panel.balloons[0].covers(ink(tail)[0])
+  expect panel.balloons[0].covers(points_of(tail)[0])
   expect 800.0 < distance(tail, speaker) < 1500.0 and distance(tail, speaker.other()) > 4000.0
 }
 
@@ -35,15 +37,16 @@ test "a tail goes round a balloon that's in its way" (temper: Temper) {
   direct = tail_of(1, panel)
   panel.put(line_at(2, 3200, 3400, :bramble))
   detour = tail_of(1, panel)
-  expect ink(direct).any(point => panel.balloons[1].covers(point))
-  expect detour.is_clear and not ink(detour).any(point => panel.balloons[1].covers(point))
+  expect points_of(direct).any(point => panel.balloons[1].covers(point))
+  expect not detour.is_hemmed_in
+    and not points_of(detour).any(point => panel.balloons[1].covers(point))
 }
 
 test "a tail goes the long way round, if that's the only way" {
   var panel = panel_of([(8000, 900, :quince)])
   panel.put(Line { ..line_at(2, 5500, 4000, :bramble), drawn: Radii { across: 4500, down: 900 } })
   tail = tail_of(1, panel)
-  expect tail.is_clear and not ink(tail).any(point => panel.balloons[1].covers(point))
+  expect not tail.is_hemmed_in and not points_of(tail).any(point => panel.balloons[1].covers(point))
 }
 
 test "a tail that's walled in says so, and its chain is drawn first" {
@@ -55,7 +58,7 @@ test "a tail that's walled in says so, and its chain is drawn first" {
   })
 
   panel.put(line_at(2, 6000, 900, :quince))
-  expect not tail_of(2, panel).is_clear and chains_of(panel).map(chain => chain.id) == [2, 1]
+  expect tail_of(2, panel).is_hemmed_in and chains_of(panel).map(chain => chain.id) == [2, 1]
 }
 
 test "merged balloons have one tail, on the one that's nearest to the speaker" {
@@ -97,7 +100,7 @@ type Across = Int where 0 <= it <= 120
 type Down = Int where 0 <= it <= 80
 type Crowd = List<(Across, Down, Speaker, Temper)> where it.size <= 6
 
-test "the ink of a clear tail is never on another chain's balloon" (lines: Crowd) {
+test "unless a tail is hemmed in, its ink is never on another chain's balloon" (lines: Crowd) {
   var panel = Panel()
   for i, (x, y, speaker, temper) in lines {
     panel.put(Line { ..line_at(i, x * 100, y * 100, speaker), temper })
@@ -107,8 +110,8 @@ test "the ink of a clear tail is never on another chain's balloon" (lines: Crowd
   for chain in chains {
     tail = chain.tail else panic("it has no tail")
     strangers = chains.filter(other => other.id != chain.id).flat_map(other => other.balloons)
-    expect not tail.is_clear
-      or not ink(tail).any(point => strangers.any(other => other.covers(point)))
+    expect tail.is_hemmed_in
+      or not points_of(tail).any(point => strangers.any(other => other.covers(point)))
   }
 }
 
@@ -142,18 +145,21 @@ test "a tail is hemmed in only if there's no way out" (seed: u32) {
     host = panel.get(chain.id) else panic("it has no balloon")
     speaker = host.line.speaker else panic("it has no speaker")
     strangers = panel.balloons.filter(balloon => not chain.balloons.has(balloon))
-    expect if tail.is_clear {
-      not ink(tail).any(point => strangers.any(other => other.covers(point)))
+    expect if not tail.is_hemmed_in {
+      not points_of(tail).any(point => strangers.any(other => other.covers(point)))
     } else {
       not has_way_out(host, speaker, strangers)
     }
   }
 }
 
-// The tail's tip is outside all the balloons, and so are 10 pixels of it or a whole bubble.
+// The tail's tip is outside all the balloons, and so are 10 pixels of it or a whole bubble. This
+// goes by the shapes that are drawn, and not by `Ink.end`. A pointer's tip is halfway round its
+// shape.
 fn can_be_seen(tail: Tail, balloons: [Balloon]) -> Bool {
-  last = tail.pieces[tail.pieces.size - 1]
-  if tail.pieces.size > 1 { return last.all(point => is_in_the_open(point, balloons)) }
+  polygons = tail.ink.polygons()
+  last = polygons[polygons.size - 1]
+  if polygons.size > 1 { return last.all(point => is_in_the_open(point, balloons)) }
 
   rim = last.map(point => point.vector())
   shown = spread_along(rim, 1000).count(point => is_in_the_open(Point.near(point), balloons))
@@ -200,7 +206,7 @@ test "however balloons crowd their speaker, each chain shows its tail unless it 
       host = panel.get(chain.id) else panic("it has no balloon")
       speaker = host.line.speaker else panic("it has no speaker")
       strangers = panel.balloons.filter(balloon => not chain.balloons.has(balloon))
-      expect if tail.is_clear {
+      expect if not tail.is_hemmed_in {
         can_be_seen(tail, panel.balloons)
       } else {
         not has_way_out(host, speaker, strangers)
@@ -224,10 +230,10 @@ test "a tail is inked along its route, and ends at its own speaker" (
   var panel = panel_of([(4000, 3500, none), (8000, 3500, none)])
   panel.put(Line { ..line_at(3, x * 100, y * 100, speaker), temper })
   tail = tail_of(3, panel)
-  expect ink(tail).all(point => distance_from(tail.route, point) <= F64(half_width) + 2.0)
+  expect points_of(tail).all(point => distance_from(tail.route, point) <= F64(half_width) + 2.0)
 
   // A tail may pass the other neighbor on its way, so only its tip says whose it is.
-  last_piece = tail.pieces[tail.pieces.size - 1]
-  tip = last_piece[last_piece.size / 2]
+  last = tail.ink.polygons().last() else panic("it has no ink")
+  tip = last[last.size / 2]
   expect tip.minus(speaker.head()).vector().length() < 1900.0
 }
