@@ -2,7 +2,7 @@
 import storage
 import ./messages
 import ./sample { sample_quarrel }
-import ./saved_strip { SavedStrip, read_kept }
+import ./saved_strip { SavedStrip, read_browser_copy }
 import ./strip { Strip }
 import ./studio
 
@@ -12,7 +12,7 @@ const slot_key = "panel"
 live slot = storage.slot(
   slot_key,
   SavedStrip { panels: [sample_quarrel] },
-  from_text: read_kept,
+  from_text: read_browser_copy,
   on.outside_change: studio.take_outside_change(),
 )
 

@@ -72,7 +72,10 @@ pub fn chains_of(panel: Panel) -> List<Chain> {
   prove every chain in chains { chain.belongs_in(panel) }
   spec unsorted = chains
   sorted = chains.sorted_by(chain => chain.tail?.is_hemmed_in != true)
-  prove every chain in sorted { any other in unsorted { identical(chain, other) } }
+  prove every chain in sorted {
+    any other in unsorted { identical(chain, other) }
+  }
+
   sorted
 }
 

@@ -9,7 +9,7 @@ import ./crowding { with_line_put }
 import ./lettering { readable_size }
 import ./panel { Panel }
 import ./panels { line_at }
-import ./saved { SavedPanel }
+import ./saved_panel { SavedPanel }
 import ./shape { Radii }
 import ./tabs { balloon_count, inked_words, place_of }
 
@@ -179,7 +179,10 @@ fn expect_tails_behind(panel: Panel) -> ignorable Int {
     tail = chain.tail else continue
     for other in chains.filter(it => it.id != chain.id) {
       for balloon in other.balloons {
-        if not tail.ink.polygons().any(polygon => polygon.any(point => balloon.covers(point))) { continue }
+        if not tail.ink.polygons().any(polygon => polygon.any(point => balloon.covers(point))) {
+          continue
+        }
+
         expect is_behind(tab, chain, other, balloon)
         crossings += 1
       }

@@ -3,7 +3,7 @@ import test_tabs { BoundingBox, css, open_tab }
 import ./cast { Speaker }
 import ./hands { Hand }
 import ./panels { line_at }
-import ./saved { SavedPanel }
+import ./saved_panel { SavedPanel }
 import ./shape { Radii, largest }
 import ./tabs { blank_panel, draw, numbers, place_of, tab_with_saved }
 

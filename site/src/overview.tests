@@ -2,7 +2,7 @@ import json
 import test_tabs { BrowserTab, css, open_blank_tab, open_tab, role }
 import ./balloon { Line }
 import ./panels { line_at }
-import ./saved { SavedPanel }
+import ./saved_panel { SavedPanel }
 import ./saved_strip { SavedStrip }
 import ./tabs {
   choose_panel, cues, numbers, on_desk, pictured, place_of, straight, tab_with_saved, trace_stroke,

@@ -5,7 +5,7 @@ import ./cast { Speaker }
 import ./geometry { Point }
 import ./hands { Hand }
 import ./panels { line_at, panel_of }
-import ./saved { SavedPanel }
+import ./saved_panel { SavedPanel }
 import ./saved_strip { SavedStrip }
 import ./shape { Radii, largest }
 import ./tabs {

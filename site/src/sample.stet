@@ -1,7 +1,7 @@
 // The quarrel that's on the page at a first visit.
 import ./balloon { Line }
 import ./geometry { Point }
-import ./saved { SavedPanel }
+import ./saved_panel { SavedPanel }
 import ./shape { Radii, Ripple, Shape }
 
 pub const sample_quarrel = SavedPanel { lines: sample_lines }

@@ -1,7 +1,7 @@
 // A strip as it's kept, in the browser or in a file.
 import json { Json }
 import ./panel { Panel }
-import ./saved { SavedPanel, accounts_for, read_saved, starts_like }
+import ./saved_panel { SavedPanel, accounts_for, read_panel, starts_like }
 import ./strip { Strip, most_panels }
 
 pub data SavedStrip { panels: List<SavedPanel> where it.size >= 1 }
@@ -63,18 +63,18 @@ pub proof fn a_saved_strip_comes_back(strip: Strip) {
 data UnreadPanels is Json { panels: List<json.RawJson> }
 
 // A damaged panel costs only itself, and opens empty. It's none if no panel can be found.
-pub fn read_strip(text: Str) -> SavedStrip? {
+pub fn read_strip_file(text: Str) -> SavedStrip? {
   if json.try_decode<SavedStrip>(text) is some(saved) { return saved }
 
   items = try json.try_decode<UnreadPanels>(text)?.panels
-  if items.all(item => read_saved(item.text()) is none) { return none }
+  if items.all(item => read_panel(item.text()) is none) { return none }
   SavedStrip {
-    panels: items.map(item => read_saved(item.text())
+    panels: items.map(item => read_panel(item.text())
       else SavedPanel { lines: [], damaged: [item.text()] }),
   }
 }
 
-// Before there were strips, the browser kept one panel in the same place.
-pub fn read_kept(text: Str) -> SavedStrip? {
-  read_strip(text) else SavedStrip { panels: [try read_saved(text)] }
+// The browser keeps what a file has. Before there were strips, it kept one panel in the same place.
+pub fn read_browser_copy(text: Str) -> SavedStrip? {
+  read_strip_file(text) else SavedStrip { panels: [try read_panel(text)] }
 }

@@ -21,12 +21,13 @@ type Panels = List<List<Line>> where 1 <= it.size <= 8
 // The proof starts from the saved lines, and this covers their trip through JSON.
 test "any strip reads back from its saved text" (panels: Panels) {
   saved = SavedStrip { panels: panels.map(lines => SavedPanel { lines }) }
-  expect read_strip(json.encode(saved)) == saved and read_kept(json.encode(saved)) == saved
+  expect read_strip_file(json.encode(saved)) == saved
+    and read_browser_copy(json.encode(saved)) == saved
 }
 
 test "the browser's panel from before there were strips is a strip of one" {
   panel = saying(["Good fences", "Least said"])
-  expect read_kept(json.encode(panel)) == SavedStrip { panels: [panel] }
+  expect read_browser_copy(json.encode(panel)) == SavedStrip { panels: [panel] }
 }
 
 test "text with no panel in it isn't a strip" {
@@ -40,7 +41,7 @@ test "text with no panel in it isn't a strip" {
     `{"panels":[{"lines":[]}`,
     `{"lines":["Roses are red"]}`,
   )
-  expect read_strip(text) is none
+  expect read_strip_file(text) is none
 }
 
 test "a damaged line or panel costs only itself, and is listed under its own panel" {
@@ -49,7 +50,7 @@ test "a damaged line or panel costs only itself, and is listed under its own pan
   })
     .replace(`"lines":[{"id":1,"text":"Two"`, `"lanes":[{"id":1,"text":"Two"`)
     .replace(`"Three","speaker":"quince"`, `"Three","speaker":"cat"`)
-  restored = read_strip(text)?.restored() else panic("it wasn't read")
+  restored = read_strip_file(text)?.restored() else panic("it wasn't read")
   expect words_in(restored.strip) == [["One"], [], ["Four"]]
   expect restored.left_out[0].is_empty() and restored.left_out[2] == ["Three"]
   expect restored.left_out[1].size == 1 and restored.left_out[1][0].contains("Two")
@@ -72,7 +73,7 @@ test "the panel that the page used to keep opens where it was, and is then kept 
   tab.type("Words of line 1", "Bad fences")
   tab.reload()
   expect inked_words(tab, 1) == ["Bad", "fences"] and place_of(tab, 1) == "translate(4321 1234)"
-  expect read_strip(tab.stored(:local, "panel") else "")?.panels.size == 1
+  expect read_strip_file(tab.stored(:local, "panel") else "")?.panels.size == 1
 }
 
 test "the browser's lines that don't open are quoted with their panels' numbers" with test_tabs {

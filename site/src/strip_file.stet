@@ -4,7 +4,7 @@ import json
 import ./arranging
 import ./export { file_name }
 import ./messages
-import ./saved_strip { SavedStrip, read_strip }
+import ./saved_strip { SavedStrip, read_strip_file }
 import ./studio
 
 pub fn save() {
@@ -15,7 +15,7 @@ pub fn save() {
 pub action open(file: File) {
   queue if running
 
-  if await Files.read_text(file) is some(text) and read_strip(text) is some(saved) {
+  if await Files.read_text(file) is some(text) and read_strip_file(text) is some(saved) {
     arranging.open(saved)
   } else {
     messages.show("That file isn't a strip, so nothing has changed.", kind: :warning)

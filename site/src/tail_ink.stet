@@ -42,9 +42,9 @@ pub fn Ink.end(self) -> List<Point> {
   match self {
     :pointer(ribs) => {
       from_tip = ribs.map(rib => rib.middle()).reversed()
-      enough =
-        from_tip.find_where(point => (point - from_tip[0]).length() >= least_shown + outline_ink)
-          else from_tip.size - 1
+      enough = from_tip.find_where(
+        point => (point - from_tip[0]).length() >= least_shown + outline_ink
+      ) else from_tip.size - 1
       (spread_along(from_tip[..enough + 1], end_steps) + [from_tip[enough]]).map(Point.near)
     }
     :bubbles(bubbles) => {

@@ -16,14 +16,14 @@ test "a panel comes back just as it looked" (lines: Crowd) {
   }
 
   again =
-    read_saved(json.encode(SavedPanel.of(panel)))?.restored().panel else panic("it wasn't read")
+    read_panel(json.encode(SavedPanel.of(panel)))?.restored().panel else panic("it wasn't read")
   expect again.balloons.map(it => (it.center, it.lettering, it.line.speaker))
     == panel.balloons.map(it => (it.center, it.lettering, it.line.speaker))
 }
 
 // The proof starts from the saved lines, and this covers their trip through JSON.
 test "any line reads back from its saved text" (lines: List<Line>) {
-  expect read_saved(json.encode(SavedPanel { lines })) == SavedPanel { lines }
+  expect read_panel(json.encode(SavedPanel { lines })) == SavedPanel { lines }
 }
 
 test "saved lines that are far outside the frame, or share an id, each get a balloon" {

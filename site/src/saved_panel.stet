@@ -6,7 +6,12 @@ import ./panel { Panel }
 
 // `damaged` has the words of any saved lines that couldn't be read.
 pub data SavedPanel { lines: List<Line>, damaged: List<Text> = [] }
-pub SavedPanel is Json { skip damaged }
+
+// An older browser copy is one of these by itself, so it has to stay readable that way.
+pub SavedPanel is Json {
+  is_saved = true
+  skip damaged
+}
 
 // Each balloon is saved where it sits, so that it doesn't matter which of them stood aside.
 pub fn SavedPanel.of(panel: Panel) -> SavedPanel {
@@ -16,10 +21,10 @@ pub fn SavedPanel.of(panel: Panel) -> SavedPanel {
 }
 
 // A saved panel as it opens, and the words of each line that had to be left out of it.
-pub data Restored { panel: Panel, left_out: List<Text> }
+pub data RestoredPanel { panel: Panel, left_out: List<Text> }
 
 // Saved lines go through the same rules as drawn ones. Each is numbered by its place among them.
-pub fn SavedPanel.restored(self) -> Restored {
+pub fn SavedPanel.restored(self) -> RestoredPanel {
   claim accounts_for(result.panel, result.left_out, @lines, @damaged)
 
   // What was saved from a panel always fits again.
@@ -42,7 +47,7 @@ pub fn SavedPanel.restored(self) -> Restored {
     }
   }
 
-  Restored { panel, left_out }
+  RestoredPanel { panel, left_out }
 }
 
 // The panel has some of these lines, in their order, and `left_out` has the words of all the rest.
@@ -61,7 +66,7 @@ spec fn is_among(line: Line, lines: [Line]) -> Bool {
     and line.is_same_but_for_spot(Line { ..lines[line.id - 1], id: line.id })
 }
 
-pub fn read_saved(text: Str) -> SavedPanel? {
+pub fn read_panel(text: Str) -> SavedPanel? {
   if json.try_decode<SavedPanel>(text) is some(saved) { saved } else { salvaged(text) }
 }
 
@@ -92,16 +97,5 @@ pub spec fn SavedPanel.is_of(self, panel: Panel) -> Bool {
 pub spec fn starts_like(panel: Panel, before: Panel) -> Bool {
   panel.balloons.size <= before.balloons.size and every i, balloon in panel.balloons {
     balloon.looks_like(before.balloons[i]) and balloon.line.stands_for(before.balloons[i])
-  }
-}
-
-// A panel that was saved is never refused, and each balloon comes back just as it looked.
-pub proof fn a_saved_panel_comes_back(panel: Panel) {
-  claim if SavedPanel.of(panel).restored() returns restored {
-    restored.left_out.is_empty()
-      and restored.panel.balloons.size == panel.balloons.size
-      and every i, balloon in restored.panel.balloons {
-        balloon.looks_like(panel.balloons[i]) and balloon.line.stands_for(panel.balloons[i])
-      }
   }
 }
