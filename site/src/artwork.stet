@@ -2,6 +2,7 @@
 import ./cast { Speaker, panel_height, panel_width }
 import ./chains { Chain }
 import ./colors { ink }
+import ./copies { ArtworkCopy }
 import ./geometry { dots_per_pixel }
 import ./inking { ChainShape, Words }
 import ./neighbors { Neighbor }
@@ -9,13 +10,11 @@ import ./panel { Panel }
 import ./scenery { Cottage, Lane, Sky }
 import ./temper { Temper }
 
-// A neighbor acts out the `featured` line if it's theirs, and otherwise their last. `sheet` keeps
-// the ids apart from other copies': it's 0 on the desk, and the panel's number in its small
-// picture.
-pub view Artwork(sheet: Int, panel: Panel, chains: [Chain], featured: Int?) {
-  <g id="artwork-{sheet}" fill="none" stroke-linecap="round" stroke-linejoin="round">
+// A neighbor acts out the `featured` line if it's theirs, and otherwise their last.
+pub view Artwork(which: ArtworkCopy, panel: Panel, chains: [Chain], featured: Int?) {
+  <g id={which.id()} fill="none" stroke-linecap="round" stroke-linejoin="round">
     <g transform="scale({dots_per_pixel})" stroke={ink} stroke-width="3">
-      <Sky sheet={sheet}/>
+      <Sky which={which}/>
       <Lane/>
       for speaker in Speaker.all {
         <Cottage owner={speaker}>
@@ -24,7 +23,7 @@ pub view Artwork(sheet: Int, panel: Panel, chains: [Chain], featured: Int?) {
       }
     </g>
     for chain in chains {
-      <ChainShape sheet={sheet} chain={chain} balloons={panel.balloons}/>
+      <ChainShape which={which} chain={chain} balloons={panel.balloons}/>
     }
 
     // The words go on last, so that nothing can cover them.

@@ -1,6 +1,7 @@
 // Saves the artwork as a file. It's taken from the small pictures, so it has just what she sees.
 import browser
 import ./cast { panel_height, panel_width }
+import ./copies { ArtworkCopy }
 import ./messages
 import ./sheet { sheet_for }
 import ./studio
@@ -30,7 +31,7 @@ fn svg_file(places: [Int]) -> File {
     "<svg xmlns='http://www.w3.org/2000/svg' viewBox='0 0 {sheet.width} {sheet.height}' {size}>"
   markup.add("<rect {size} fill='#fff'/>")
   for i, frame in sheet.frames {
-    artwork = document.get_element_by_id("artwork-{places[i] + 1}")
+    artwork = document.get_element_by_id(ArtworkCopy.small_picture(places[i]).id())
       else panic("the artwork isn't on the page")
     place = "x='{frame.left}' y='{frame.top}' width='{frame.width()}' height='{frame.height()}'"
     markup.add("<svg {place} viewBox='0 0 {panel_width} {panel_height}'>")

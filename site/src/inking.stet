@@ -3,6 +3,7 @@ import unicode
 import ./balloon { Balloon }
 import ./chains { Chain }
 import ./colors { ink, paper }
+import ./copies { ArtworkCopy }
 import ./direction { is_leftward }
 import ./geometry { Point }
 import ./outline { unevenness }
@@ -68,17 +69,17 @@ fn cutouts_of(chain: Chain) -> List<Cutout> {
 // Every outline is inked at twice its weight before any is filled. The fills then wipe out the
 // inner halves, and all the ink where shapes overlap, which leaves one outline round the whole
 // chain.
-pub view ChainShape(sheet: Int, chain: Chain, balloons: [Balloon]) {
+pub view ChainShape(which: ArtworkCopy, chain: Chain, balloons: [Balloon]) {
   live cutouts = cutouts_of(chain)
 
   <g class="chain" data-line={chain.id}>
     if @cutouts.any(cutout => cutout.is_masked) {
-      <Behind sheet={sheet} chain={chain} balloons={balloons}/>
+      <Behind which={which} chain={chain} balloons={balloons}/>
     }
     for i, cutout in @cutouts key i {
       <g
         transform={translation(cutout.at)}
-        mask={if cutout.is_masked { "url(#behind-{sheet}-{chain.id})" } else { none }}
+        mask={if cutout.is_masked { "url(#behind-{which.number()}-{chain.id})" } else { none }}
       >
         if cutout.temper == :whisper {
           <path d={cutout.path} stroke={paper} stroke-width={halo}/>
@@ -99,7 +100,7 @@ pub view ChainShape(sheet: Int, chain: Chain, balloons: [Balloon]) {
         d={cutout.path}
         transform={translation(cutout.at)}
         fill={paper}
-        mask={if cutout.is_masked { "url(#behind-{sheet}-{chain.id})" } else { none }}
+        mask={if cutout.is_masked { "url(#behind-{which.number()}-{chain.id})" } else { none }}
       />
     }
   </g>
@@ -107,10 +108,10 @@ pub view ChainShape(sheet: Int, chain: Chain, balloons: [Balloon]) {
 
 // A mask with a hole for each balloon outside the chain. Two tails may each cross the other's
 // balloon, so no order of painting would put both behind.
-view Behind(sheet: Int, chain: Chain, balloons: [Balloon]) {
+view Behind(which: ArtworkCopy, chain: Chain, balloons: [Balloon]) {
   live holes = balloons.filter(balloon => not chain.balloons.has(balloon)).map(body_of)
 
-  <mask id="behind-{sheet}-{chain.id}" maskUnits="userSpaceOnUse">
+  <mask id="behind-{which.number()}-{chain.id}" maskUnits="userSpaceOnUse">
     <rect width="100%" height="100%" fill="white"/>
     for i, hole in @holes key i {
       <path

@@ -104,11 +104,11 @@ test "so are a merged pair, and a balloon that stood aside from them" {
 
 // Where the browser has put each match, in the panel's dots.
 fn in_dots(tab: BrowserTab, selector: Str) -> List<BoundingBox> {
-  sheet = tab.bounding_box(css("#paper"))
-  scale = F64(panel_width) / sheet.width
+  paper_box = tab.bounding_box(css("#paper"))
+  scale = F64(panel_width) / paper_box.width
   tab.bounding_boxes(css(selector)).map(box => BoundingBox {
-    x: (box.x - sheet.x) * scale,
-    y: (box.y - sheet.y) * scale,
+    x: (box.x - paper_box.x) * scale,
+    y: (box.y - paper_box.y) * scale,
     width: box.width * scale,
     height: box.height * scale,
   })

@@ -75,7 +75,7 @@ view Picture(at: Int, panel: Panel) {
   // browser's work for every frame of a drag.
   <svg class="picture" viewBox="0 0 {panel_width} {panel_height}" aria-hidden="true">
     <pattern id="picture-{at}" width="1" height="1">
-      <Artwork sheet={at + 1} panel={panel} chains={@chains} featured={@featured}/>
+      <Artwork which={:small_picture(at)} panel={panel} chains={@chains} featured={@featured}/>
     </pattern>
     <rect width={panel_width} height={panel_height} fill="url(#picture-{at})"/>
   </svg>

@@ -1,16 +1,17 @@
 // The lane and its two cottages, drawn in pixels on a panel of 1200 by 800.
 import ./cast { Speaker }
 import ./colors { dark_leaf, ink, leaf, trim }
+import ./copies { ArtworkCopy }
 
-pub view Sky(sheet: Int) {
+pub view Sky(which: ArtworkCopy) {
   <defs>
-    <linearGradient id="sky-{sheet}" x1="0" y1="0" x2="0" y2="1">
+    <linearGradient id="sky-{which.number()}" x1="0" y1="0" x2="0" y2="1">
       <stop offset="0" stop-color="#8cc5cf"/>
       <stop offset="0.55" stop-color="#c4e0d6"/>
       <stop offset="0.78" stop-color="#fbe3b4"/>
     </linearGradient>
     <pattern
-      id="halftone-{sheet}"
+      id="halftone-{which.number()}"
       width="9"
       height="9"
       patternUnits="userSpaceOnUse"
@@ -20,8 +21,8 @@ pub view Sky(sheet: Int) {
     </pattern>
   </defs>
   <g stroke="none">
-    <rect width="1200" height="800" fill="url(#sky-{sheet})"/>
-    <rect width="1200" height="800" fill="url(#halftone-{sheet})"/>
+    <rect width="1200" height="800" fill="url(#sky-{which.number()})"/>
+    <rect width="1200" height="800" fill="url(#halftone-{which.number()})"/>
     <circle cx="520" cy="585" r="62" fill="#fff3cf"/>
   </g>
 }

@@ -24,9 +24,9 @@ const three_panels: List<List<Text>> = [["Good", "Empty"], ["So", "Least"], []]
 // Where each balloon is in each small picture, and its outline.
 fn drawings(tab: BrowserTab) -> List<(Text?, Text?)> {
   var found = List<(Text?, Text?)>()
-  for sheet in 1..=2 {
+  for number in 1..=2 {
     for i in 1..=2 {
-      body = css("#artwork-{sheet} > :nth-child({i} of .chain) > .body")
+      body = css("#artwork-{number} > :nth-child({i} of .chain) > .body")
       found.push((tab.attribute(body, "transform"), tab.attribute(body, "d")))
     }
   }
