@@ -7,6 +7,7 @@ import widgets/tooltips
 import ./arranging
 import ./export { Extent }
 import ./guide { Guide }
+import ./icon_button { IconButton }
 import ./inking { Title }
 import ./notes { Notes }
 import ./overview { Overview }
@@ -83,24 +84,20 @@ view StripTools() {
 }
 
 view UndoTools() {
-  <button
-    class="ghost icon"
-    aria-label="Undo"
-    data-tip="Undo"
+  <IconButton
+    icon={icons.undo_2}
+    tip="Undo"
+    is_small={false}
     disabled={not studio.can_undo}
     on.click={studio.undo()}
-  >
-    <Icon name={icons.undo_2}/>
-  </button>
-  <button
-    class="ghost icon"
-    aria-label="Redo"
-    data-tip="Redo"
+  />
+  <IconButton
+    icon={icons.redo_2}
+    tip="Redo"
+    is_small={false}
     disabled={not studio.can_redo}
     on.click={studio.redo()}
-  >
-    <Icon name={icons.redo_2}/>
-  </button>
+  />
 }
 
 view PictureTools() {

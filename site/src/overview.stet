@@ -5,6 +5,7 @@ import ./arranging
 import ./artwork { Artwork }
 import ./cast { panel_height, panel_width }
 import ./chains { chains_of }
+import ./icon_button { IconButton }
 import ./notes { remarks_on }
 import ./panel { Panel }
 import ./reading { reading_numbers }
@@ -26,19 +27,19 @@ pub view Overview() {
       </button>
       <IconButton
         icon={icons.arrow_left}
-        label="Move this panel earlier"
+        tip="Move this panel earlier"
         disabled={studio.current == 0}
         on.click={arranging.move_panel(studio.current - 1)}
       />
       <IconButton
         icon={icons.arrow_right}
-        label="Move this panel later"
+        tip="Move this panel later"
         disabled={studio.current == @count - 1}
         on.click={arranging.move_panel(studio.current + 1)}
       />
       <IconButton
         icon={icons.trash_2}
-        label="Delete this panel"
+        tip="Delete this panel"
         disabled={@count == 1}
         on.click={arranging.delete_panel()}
       />
@@ -56,12 +57,6 @@ pub view Overview() {
       }
     </tab_list.Tabs>
   </section>
-}
-
-view IconButton(icon: icons.Drawing, label: Literal, ...button) {
-  <button class="ghost icon small" aria-label={label} data-tip={label} ...>
-    <Icon name={icon}/>
-  </button>
 }
 
 view Picture(at: Int, panel: Panel) {

@@ -7,6 +7,7 @@ import ./arranging
 import ./balloon { Line }
 import ./cast { Speaker }
 import ./editing
+import ./icon_button { IconButton }
 import ./studio
 import ./temper { Temper }
 import ./typing
@@ -82,21 +83,17 @@ view LineEditor(line: Line) {
           for temper in Temper.all { <option value={temper.name}>{temper.verb}</option> }
         </select>
       </div>
-      <button
-        class="ghost icon small"
-        aria-label="Suggest a proverb for line {@place}"
-        data-tip="Suggest a proverb"
+      <IconButton
+        icon={icons.dices}
+        label="Suggest a proverb for line {@place}"
+        tip="Suggest a proverb"
         on.click={editing.lend_proverb(line.id)}
-      >
-        <Icon name={icons.dices}/>
-      </button>
-      <button
-        class="ghost icon small"
-        aria-label="Delete line {@place}"
+      />
+      <IconButton
+        icon={icons.trash_2}
+        label="Delete line {@place}"
         on.click={editing.remove(line.id)}
-      >
-        <Icon name={icons.trash_2}/>
-      </button>
+      />
     </div>
     <textarea
       id="words-{line.id}"
@@ -117,15 +114,13 @@ view LineEditor(line: Line) {
       on.keydown.escape={Window.focus("stage")}
     ></textarea>
     // Pressing it leaves the focus in the words, so that a phone's keyboard stays up.
-    <button
-      class="ghost icon small"
-      aria-label="Start a new row in line {@place}"
-      data-tip="Start a new row at the cursor"
+    <IconButton
+      icon={icons.corner_down_left}
+      label="Start a new row in line {@place}"
+      tip="Start a new row at the cursor"
       on.mousedown={event.prevent_default()}
       on.click={break_at_cursor(line.id)}
-    >
-      <Icon name={icons.corner_down_left}/>
-    </button>
+    />
     <PacingMenu id={line.id} place={@place}/>
   </div>
 }
