@@ -10,12 +10,12 @@ import ./reading { Mixup }
 import ./studio
 
 pub view Notes() {
-  live remarks = remarks_on(studio.panel, studio.chains, studio.numbers)
+  live remarks = remarks_on(studio.panel, studio.chains)
 
   <div class="notes" role="status">
     for mixup in studio.mixups { <MixupNote mixup={mixup}/> }
     for i, remark in @remarks key i {
-      <p class="note"><Icon name={icons.pencil}/><span>{remark}</span></p>
+      <RemarkNote remark={remark}/>
     }
     if studio.mixups.is_empty() and @remarks.is_empty() and studio.panel.balloons.size >= 2 {
       <p class="note all-clear">
@@ -52,21 +52,30 @@ fn described(line: Line, number: Int) -> Text {
   "{owner}’s “{unicode.truncate(unicode.trim(line.text), 22)}” ({number})"
 }
 
-pub fn remarks_on(panel: Panel, chains: [Chain], numbers: [Int]) -> List<Text> {
-  var remarks = List<Text>()
-  for i, balloon in panel.balloons {
-    name = "Balloon {numbers[i]}"
-    if balloon.line.speaker is none {
-      remarks.push("{name} has no tail. Flick from it toward a neighbor.")
-    }
+view RemarkNote(remark: Remark) {
+  number = studio.numbers.get(remark.index) else return
 
+  <p class="note"><Icon name={icons.pencil}/><span>"Balloon {number} {remark.fault.text}"</span></p>
+}
+
+pub table Fault | text: Str {
+  no_tail       | "has no tail. Flick from it toward a neighbor."
+  hemmed_in     | "is hemmed in, so its tail can't go round the others."
+  unreadable    | "can't grow any more, so its letters are hard to read."
+}
+
+// `index` is the line's place in the script.
+pub data Remark { index: Int, fault: Fault }
+
+pub fn remarks_on(panel: Panel, chains: [Chain]) -> List<Remark> {
+  var remarks = List<Remark>()
+  for index, balloon in panel.balloons {
+    if balloon.line.speaker is none { remarks.push(Remark { index, fault: :no_tail }) }
     if chains.any(chain => chain.id == balloon.line.id and chain.tail?.is_hemmed_in == true) {
-      remarks.push("{name} is hemmed in, so its tail can't go round the others.")
+      remarks.push(Remark { index, fault: :hemmed_in })
     }
 
-    if balloon.lettering.size < readable_size {
-      remarks.push("{name} can't grow any more, so its letters are hard to read.")
-    }
+    if balloon.lettering.size < readable_size { remarks.push(Remark { index, fault: :unreadable }) }
   }
 
   remarks

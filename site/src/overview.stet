@@ -8,9 +8,8 @@ import ./chains { chains_of }
 import ./icon_button { IconButton }
 import ./notes { remarks_on }
 import ./panel { Panel }
-import ./reading { reading_numbers }
+import ./reading { mixups_in }
 import ./studio
-import ./untangle { mixups_in }
 
 pub view Overview() {
   live count = studio.strip.panels.size
@@ -64,7 +63,7 @@ view Picture(at: Int, panel: Panel) {
   live chains = if @is_current { studio.chains } else { chains_of(panel) }
   live featured = if @is_current { studio.selected } else { none }
   live has_warning = not mixups_in(panel).is_empty()
-  live has_note = not remarks_on(panel, @chains, reading_numbers(panel.balloons)).is_empty()
+  live has_note = not remarks_on(panel, @chains).is_empty()
 
   // A pattern is painted once and kept. Drawn directly, six panels' letters would double the
   // browser's work for every frame of a drag.

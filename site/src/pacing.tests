@@ -5,15 +5,12 @@ import ./cast { Speaker }
 import ./geometry { Point }
 import ./hands { Hand }
 import ./panels { line_at, panel_of }
+import ./reading { mixups_in }
 import ./saved_panel { SavedPanel }
 import ./saved_strip { SavedStrip }
 import ./shape { Radii, largest }
-import ./tabs {
-  blank_panel, choose_panel, cues, draw, numbers, on_desk, pictured, place_of, split_at,
-  tab_with_saved,
-}
+import ./tabs { blank_panel, choose_panel, cues, draw, numbers, on_desk, pictured, place_of, split_at, tab_with_saved }
 import ./temper { Temper }
-import ./untangle { mixups_in }
 
 test "a new panel starts at a line, with each balloon where it was, until one Undo" with test_tabs {
   tab = open_tab("/")

@@ -2,6 +2,7 @@
 import ./balloon { Balloon, Line }
 import ./chains { chain_labels }
 import ./geometry { Rect }
+import ./panel { Panel }
 
 // The number that each balloon is read at, from 1.
 pub fn reading_numbers(balloons: [Balloon]) -> List<Int> {
@@ -78,8 +79,13 @@ pub fn jumps_ahead(retort: Int, prompt: Int, lines: [Line], numbers: [Int]) -> B
     and numbers[retort] < numbers[prompt]
 }
 
+// Only the order of the numbers matters, so they needn't carry on from the panels before.
+pub fn mixups_in(panel: Panel) -> List<Mixup> {
+  mixups(panel.lines(), reading_numbers(panel.balloons))
+}
+
 // Each retort that's read too soon, with the latest of the other neighbor's lines that it jumps.
-pub fn mixups(lines: [Line], numbers: [Int]) -> List<Mixup> {
+fn mixups(lines: [Line], numbers: [Int]) -> List<Mixup> {
   require numbers.size == lines.size
 
   // There's no false alarm, and no retort is missed.

@@ -94,6 +94,9 @@ pub fn Strip.numbers_in(self, at: Int) -> List<Int> {
     every j in 0..i { result[i] != result[j] }
   }
 
+  // They're in the order that the panel's mix-ups are found by.
+  claim every i, number in reading_numbers(@panels[at].balloons) { result[i] == before + number }
+
   earlier = @panels[..at].sum(panel => panel.balloons.size)
   reading_numbers(@panels[at].balloons).map(number => earlier + number)
 }

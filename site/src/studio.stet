@@ -4,7 +4,7 @@ import ./browser_copy
 import ./chains { chains_of }
 import ./messages
 import ./panel { Panel }
-import ./reading
+import ./reading { mixups_in }
 import ./strip { Strip }
 import ./timeline { Burst, Held, Timeline }
 
@@ -28,7 +28,7 @@ pub var selected: Int? = none
 pub live chains = chains_of(@panel)
 pub live tail_ends = @chains.flat_map(chain => chain.tail?.ink.end() else [])
 pub live numbers = @strip.numbers_in(@current)
-pub live mixups = reading.mixups(@panel.lines(), @numbers)
+pub live mixups = mixups_in(@panel)
 
 // A change to the panel on the desk. It returns false if that was dropped for another tab's.
 pub fn commit(next: Panel, part_of: Burst? = none) -> ignorable Bool {

@@ -2,14 +2,10 @@
 // staging the balloons afresh.
 import ./geometry { Point }
 import ./panel { Panel }
-import ./reading { Mixup, jumps_ahead, mixups, reading_numbers }
+import ./reading { Mixup, jumps_ahead, mixups_in, reading_numbers }
 
 const stride = 150
 const longest_move = 7000
-
-pub fn mixups_in(panel: Panel) -> List<Mixup> {
-  mixups(panel.lines(), reading_numbers(panel.balloons))
-}
 
 // It's none if no way is found.
 pub fn untangled(panel: Panel, mixup: Mixup) -> Panel? {
