@@ -6,6 +6,8 @@ import widgets/toasts
 pub action show(text: Text, kind: toasts.Kind = :info, duration: Duration = 5s) {
   queue if running
 
+  // Stet's toasts have no call that lists them or takes one away. So this looks for the same words
+  // in their markup, and presses that toast's Dismiss button. Each has one span and one button.
   showing = Window.find(".toast > span", "")
   if showing.find_where(((words, _)) => words == text.trim()) is some(index) {
     Window.click_match(".toast > button", index)

@@ -21,6 +21,10 @@ pub const grip_share = 0.72
 // A finger or a pen may slip this far in a tap, in pixels of the screen.
 const longest_slip = 8.0
 
+// A press on a balloon carries it once it has gone this far, in dots. It's less than a tap may
+// wander elsewhere, since a small move of a balloon is worth making, and a stroke that short isn't.
+const shortest_carry = longest_tap / 2.0
+
 // `offset` is from the pointer to the balloon's middle.
 data Grip { id: Int, offset: Vector, from: Vector, has_moved: Bool = false }
 
@@ -94,7 +98,7 @@ pub fn move(event: PointerEvent) {
     return
   }
 
-  if held.has_moved or (sample.at - held.from).length() > max(longest_tap / 2.0, slip_of(event)) {
+  if held.has_moved or (sample.at - held.from).length() > max(shortest_carry, slip_of(event)) {
     @grip = Grip { ..held, has_moved: true }
     editing.carry(held.id, Point.near(sample.at + held.offset))
   }
