@@ -1,5 +1,5 @@
 import test_tabs { BoundingBox, BrowserTab, css, open_tab, role }
-import ./tabs { balloon_count, blank_panel, touch_screen }
+import ./page_helpers { balloon_count, blank_panel, touch_screen }
 import ./temper { Temper }
 
 with test_tabs

@@ -1,17 +1,15 @@
 // The breaks that are typed in a line's words, as the page shows them.
 import test_tabs { BrowserTab, css, open_tab, wait }
-import ./tabs { choose_panel, inked_rows, letter_size, place_of, split_at, touch_screen }
+import ./page_helpers {
+  choose_panel, id_of, inked_rows, letter_size, open_file, paste_over, place_of, send, split_at,
+  touch_screen,
+}
 
 with test_tabs
 
 const first = "Words of line 1"
 const fences = "Good fences\nmake good neighbors,\nMr. Bramble."
 const fences_in_rows = "Good fences / make good neighbors, / Mr. Bramble."
-
-fn paste_over(tab: BrowserTab, field: Str, text: Str) {
-  tab.press_in(field, "ctrl+a")
-  tab.paste(field, text)
-}
 
 // Each balloon's place and outline.
 fn bodies(tab: BrowserTab) -> List<(Text?, Text?)> {
@@ -82,8 +80,7 @@ fn tops_in(svg: Str) -> List<Text> {
 
 fn expect_fences_in_panel_2(tab: BrowserTab) {
   choose_panel(tab, 2)
-  id = tab.attribute(first, "id")?.strip_prefix("words-")?.to_int() else panic("it has no id")
-  expect tab.value(first) == fences and inked_rows(tab, id) == fences_in_rows
+  expect tab.value(first) == fences and inked_rows(tab, id_of(tab, 1)) == fences_in_rows
 }
 
 test "breaks go with their line to another panel, a file, the browser and a picture" {
@@ -93,14 +90,11 @@ test "breaks go with their line to another panel, a file, the browser and a pict
   split_at(tab, 2)
   choose_panel(tab, 1)
   expect inked_rows(tab, 1) == fences_in_rows
-  tab.click("Move line 1 to another panel")
-  tab.click("Send to the next panel")
+  send(tab, 1, "next")
   expect_fences_in_panel_2(tab)
   tab.click("Save strip")
   tab.click("New strip")
-  tab.add_file("saved", "application/json", tab.downloads()[0].body)
-  tab.type(css("input[type=file]"), "saved")
-  wait(1s)
+  open_file(tab, tab.downloads()[0].body)
   expect_fences_in_panel_2(tab)
   tab.reload()
   expect_fences_in_panel_2(tab)

@@ -1,4 +1,4 @@
-import ./panels { panel_of }
+import ./panel_helpers { panel_of }
 
 fn grouped(lines: [(Int, Int, Speaker?)]) -> List<List<Int>> {
   chains_of(panel_of(lines)).map(chain => chain.balloons.map(balloon => balloon.line.id)).sorted()

@@ -1,4 +1,4 @@
-import ./panels { line_at, panel_of }
+import ./panel_helpers { line_at, panel_of }
 import ./shape { largest }
 
 test "the others stand aside for a balloon that needs the whole sky, and the script keeps its order" {

@@ -1,14 +1,13 @@
 import test_tabs { css, open_tab }
-import ./lettering { fit }
+import ./lettering_helpers { fitted, roomy }
+import ./page_helpers { inked_rows, paste_over }
 import ./pieces { pieces_of }
 import ./room { sides_of }
 import ./rows { arrange }
-import ./shape { Radii, Shape }
-import ./tabs { inked_rows }
+import ./shape { Radii }
 
 fn from_the_left(text: Str) -> Text {
-  lettering =
-    fit(text, Shape {}, Radii { across: 4000, down: 330 }, :speech) else panic("it didn't fit")
+  lettering = fitted(text, drawn: Radii { across: 4000, down: 330 })
   boxes = lettering.boxes
   order = List.filled_by(boxes.size, i => i).sorted_by(i => boxes[i].left)
   order.map(i => "{i + 1}").join(" ")
@@ -28,8 +27,8 @@ expect from_the_left("say שלום — 2") == "1 4 3 2"
 expect from_the_left("say שלום — 2 times") == "1 2 3 4 5"
 
 // The words of one row of a balloon, from its left.
-fn row_of(text: Str, row: Int, radii: Radii = Radii { across: 1750, down: 900 }) -> List<Text> {
-  lettering = fit(text, Shape {}, radii, :speech) else panic("it didn't fit")
+fn row_of(text: Str, row: Int) -> List<Text> {
+  lettering = fitted(text, drawn: roomy)
   boxes = lettering.boxes
   top = Set.of(boxes.map(box => box.top)).keys()[row]
   List
@@ -49,8 +48,7 @@ test "a stretch reads the way of its own first letter, whatever the one before i
 
 test "a dash stays between phrases that read opposite ways" with test_tabs {
   tab = open_tab("/")
-  tab.press_in("Words of line 2", "ctrl+a")
-  tab.paste("Words of line 2", "He said שלום — and left")
+  paste_over(tab, "Words of line 2", "He said שלום — and left")
   expect inked_rows(tab, 2) == "He said / שלום — and / left"
   words = tab.bounding_boxes(css("#paper .words[data-line='2'] > .word"))
   expect words[2].x < words[3].x < words[4].x
@@ -95,8 +93,7 @@ test "a reader meets each stretch's words as they were typed, whatever the other
   stretches: Stretches,
 ) {
   text = stretches.map(pieces => pieces.map(piece => piece.text).join(" ")).join("\n")
-  lettering =
-    fit(text, Shape {}, Radii { across: 5000, down: 1800 }, :speech) else panic("it didn't fit")
+  lettering = fitted(text, drawn: Radii { across: 5000, down: 1800 })
   var from = 0
   for pieces in stretches {
     boxes = lettering.boxes[from..from + pieces.size]
@@ -119,11 +116,10 @@ test "a reader meets each stretch's words as they were typed, whatever the other
 
 test "words keep their size and their part of their row, and don't overlap" (pieces: List<Piece>) {
   text = pieces.map(piece => piece.text).join(" ")
-  lettering =
-    fit(text, Shape {}, Radii { across: 1500, down: 900 }, :speech) else panic("it didn't fit")
+  lettering = fitted(text, drawn: Radii { across: 1500, down: 900 })
   boxes = lettering.boxes
   unturned = arrange(pieces_of(lettering.words), lettering.size, sides_of(lettering.outline))?.boxes
-    else panic("it didn't fit")
+    else panic("its own outline doesn't hold it")
   for i, box in boxes {
     row = unturned.filter(other => other.top == unturned[i].top)
     expect Rect { ..row[0], right: row[row.size - 1].right }.contains(box)
@@ -143,8 +139,7 @@ test "a letter of every script reads the way that the browser says it does" with
 
   tab = open_tab("/")
   for _, letter in samples {
-    tab.press_in("Words of line 1", "ctrl+a")
-    tab.paste("Words of line 1", "{letter}")
+    paste_over(tab, "Words of line 1", "{letter}")
     expect is_leftward("{letter}") == (tab.count(css("#words-1:dir(rtl)")) == 1)
   }
 }

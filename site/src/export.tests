@@ -1,5 +1,5 @@
 import test_tabs { BrowserTab, becomes_true, open_tab }
-import ./tabs { choose_panel, split_at }
+import ./page_helpers { choose_panel, split_at }
 
 with test_tabs
 

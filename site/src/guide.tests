@@ -1,6 +1,6 @@
 import test_tabs { becomes_true, css }
-import ./hands { Hand }
-import ./tabs { balloon_count, blank_panel, draw, inked_words }
+import ./page_helpers { balloon_count, blank_panel, draw, inked_words }
+import ./stroke_helpers { Hand }
 
 with test_tabs
 

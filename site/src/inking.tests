@@ -1,26 +1,18 @@
 // The proofs stop at a panel's values, so these check that the page draws just those.
-import json
 import random
-import test_tabs { BoundingBox, BrowserTab, css, open_blank_tab }
+import test_tabs { BoundingBox, BrowserTab, css }
 import ./balloon { Balloon, Line }
 import ./cast { Speaker, panel_width }
 import ./chains { Chain, chains_of }
 import ./crowding { with_line_put }
 import ./lettering { readable_size }
+import ./page_helpers { balloon_count, inked_words, place_of, tab_with_panels }
 import ./panel { Panel }
-import ./panels { line_at }
+import ./panel_helpers { line_at }
 import ./saved_panel { SavedPanel }
 import ./shape { Radii }
-import ./tabs { balloon_count, inked_words, place_of }
 
 with test_tabs
-
-fn tab_showing(panel: Panel) -> BrowserTab {
-  tab = open_blank_tab()
-  tab.store(:local, "panel", json.encode(SavedPanel.of(panel)))
-  tab.visit("/")
-  tab
-}
 
 fn numbers_in(attribute: Text?) -> List<Int> {
   parts = unicode.split_where(attribute else "", c => not (c.is_digit() or c == '-'))
@@ -41,7 +33,7 @@ type Place = Int where 20 <= it <= 50
 type Crowd = List<(Place, Place, Speaker?, Temper, Saying)> where it.size <= 4
 
 fn expect_drawn(panel: Panel) {
-  tab = tab_showing(panel)
+  tab = tab_with_panels([SavedPanel.of(panel)])
   expect balloon_count(tab) == panel.balloons.size
   for balloon in panel.balloons {
     (id, lettering) = (balloon.line.id, balloon.lettering)
@@ -128,7 +120,7 @@ test "each letter's strokes are within its word's box" {
 
   panel = with_line_put(line, Panel())
   (center, lettering) = (panel.balloons[0].center, panel.balloons[0].lettering)
-  inked = in_dots(tab_showing(panel), "#paper .word path")
+  inked = in_dots(tab_with_panels([SavedPanel.of(panel)]), "#paper .word path")
   var seen = 0
   for i, box in lettering.boxes {
     word = lettering.words[i].text
@@ -153,7 +145,7 @@ test "in a balloon that has had to grow, a capital is 15 pixels of the panel's 1
   line = Line { ..line_at(1, 6000, 2200, none), text: "I ".repeat(80), temper: :whisper }
   panel = with_line_put(line, Panel())
   expect panel.balloons[0].lettering.radii != line.drawn and readable_size == 15
-  capitals = in_dots(tab_showing(panel), "#paper .word")
+  capitals = in_dots(tab_with_panels([SavedPanel.of(panel)]), "#paper .word")
   expect capitals.size == 80 and capitals.all(capital => capital.height.is_near(150.0, 1.0))
 }
 
@@ -173,7 +165,7 @@ fn is_behind(tab: BrowserTab, chain: Chain, other: Chain, balloon: Balloon) -> B
 
 // It gives the number of times that a tail crosses another chain's balloon.
 fn expect_tails_behind(panel: Panel) -> ignorable Int {
-  (tab, chains) = (tab_showing(panel), chains_of(panel))
+  (tab, chains) = (tab_with_panels([SavedPanel.of(panel)]), chains_of(panel))
   var crossings = 0
   for chain in chains {
     tail = chain.tail else continue

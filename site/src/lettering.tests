@@ -2,19 +2,14 @@ import codec
 import sha256
 import test_tabs { BrowserTab, css, open_tab }
 import unicode
-import ./hands { Hand }
+import ./lettering_helpers { fitted, roomy, rows_of, small }
+import ./page_helpers { blank_panel, draw, inked_words, letter_size }
 import ./panel { most_characters }
 import ./room { slot_between }
 import ./sample { sample_lines }
 import ./shape { Ripple }
-import ./tabs { blank_panel, draw, inked_words, letter_size }
+import ./stroke_helpers { Hand }
 import ./words { row_height, word_gap }
-
-const small = Radii { across: 1100, down: 600 }
-
-fn fitted(text: Str, temper: Temper = :speech) -> Lettering {
-  fit(text, Shape {}, small, temper) else panic("it didn't fit")
-}
 
 test "a few words are set at their best size, in the balloon as it was drawn" {
   expect fitted("Good day").size == 21 and fitted("Good day").radii == small
@@ -82,16 +77,6 @@ table Stem | text: Str {
 // No run of these is too wide for the largest balloon.
 type Phrase = List<(Stem, Joint)> where it.size <= 6
 
-// The text of each row, with a space wherever there's a gap between two boxes.
-fn rows_of(lettering: Lettering) -> List<Text> {
-  var rows = Map<Int, List<Text>>()
-  for i, box in lettering.boxes {
-    rows.get_or_insert(box.top, []).push(lettering.words[i].text)
-  }
-
-  rows.values().map(row => row.join(" "))
-}
-
 test "rows end only at a space, or at a dash or an ellipsis between letters, and add no gap" (
   phrase: Phrase,
   temper: Temper,
@@ -152,7 +137,7 @@ test "any run of letters is readable if there's room, and is broken only between
     if (text + run).char_count() <= most_characters { text.add(run) }
   }
 
-  lettering = fit(text, shape, small, temper) else panic("it didn't fit")
+  lettering = fitted(text, shape: shape, temper: temper)
   letters = broken_up(pieces_of(words_in(text)), 0)
   expect (lettering.size >= readable_size)
     == holds(letters, readable_size, sides_for(shape, largest, temper))
@@ -172,7 +157,7 @@ test "a pinched loop holds less at its largest, so a long run shrinks a little t
   }
 
   text = [61, 98, 99].map(length => "W".repeat(length)).join(" ")
-  lettering = fit(text, pinched, small, :whisper) else panic("it didn't fit")
+  lettering = fitted(text, shape: pinched, temper: :whisper)
   expect lettering.size == 14 and lettering.radii == largest and lettering.words.size > 3
 }
 
@@ -227,9 +212,9 @@ test "in a loop that's too small for the other words, it's as tall as they make 
 ) {
   flat = Radii { across: 1500, down: 300 }
   (opening, ending) = ("Well, I never!", "to you, madam")
-  without = fit("{opening} {ending}", Shape {}, flat, :speech) else panic("it didn't fit")
+  without = fitted("{opening} {ending}", drawn: flat)
   text = "{opening} {"o".repeat(length + 10)} {ending}"
-  lettering = fit(text, Shape {}, flat, :speech) else panic("it didn't fit")
+  lettering = fitted(text, drawn: flat)
   widest = sides_for(Shape {}, Radii { ..without.radii, across: largest.across }, :speech)
   expect without.radii.down > flat.down
   expect (lettering.radii.down == without.radii.down)
@@ -335,7 +320,7 @@ test "each stretch starts a row, and no row is empty, in any balloon" (
   temper: Temper,
 ) {
   texts = texts_of(stretches).map(text => Text(text.trim()))
-  lettering = fit(texts.join("\n"), shape, drawn, temper) else panic("it didn't fit")
+  lettering = fitted(texts.join("\n"), shape: shape, drawn: drawn, temper: temper)
   rows = rows_of(lettering)
   var at = 0
   for text in texts {
@@ -398,7 +383,7 @@ test "stretches that can be whole at a readable size are, in the largest such le
   if texts.size < 2 { return }
 
   drawn = Radii { across: each(1200, 2400, 4000), down: each(600, 1300) }
-  lettering = fit(texts.join("\n"), shape, drawn, temper) else panic("it didn't fit")
+  lettering = fitted(texts.join("\n"), shape: shape, drawn: drawn, temper: temper)
   expect lettering.size >= 15 and (lettering.radii == drawn or lettering.size == 15)
   for size in reverse 15..=temper.best_size {
     if are_whole_at(size, texts, sides_for(shape, drawn, temper)) {
@@ -429,7 +414,7 @@ test "rows share one center if they can, and leave it only as far as they must" 
   temper: Temper,
 ) {
   text = (["no"] + texts_of(stretches) + ["no"]).join("\n")
-  leeways = leeways_of(fit(text, shape, drawn, temper) else panic("it didn't fit"))
+  leeways = leeways_of(fitted(text, shape: shape, drawn: drawn, temper: temper))
 
   // Centers are rounded to a dot.
   for a in leeways {
@@ -454,23 +439,21 @@ test "where a row is centered changes no size, no word's row and none of the sam
       line.text.replace(" ", "\n"),
       "Oh\n{line.text}",
     ] {
-      lettering = fit(text, line.shape, line.drawn, line.temper) else panic("it didn't fit")
+      lettering = fitted(text, shape: line.shape, drawn: line.drawn, temper: line.temper)
       tops = lettering.boxes.map(box => "{box.top}").join(" ")
       layouts.add("{lettering.size} {lettering.radii.across} {lettering.radii.down} {tops}\n")
     }
 
     layouts.add(
-      measures_of(fit(line.text, line.shape, line.drawn, line.temper) else panic("no fit"))
+      measures_of(fitted(line.text, shape: line.shape, drawn: line.drawn, temper: line.temper))
     )
   }
 
   expect codec.hex(sha256.sha256(layouts))[..16] == "907f1d18e7f8c62d"
 }
 
-const roomy = Radii { across: 1750, down: 900 }
-
 fn in_roomy_loop(text: Str) -> (Text, Int, Radii) {
-  lettering = fit(text, Shape {}, roomy, :speech) else panic("it didn't fit")
+  lettering = fitted(text, drawn: roomy)
   (rows_of(lettering).join(" / "), lettering.size, lettering.radii)
 }
 
@@ -495,7 +478,6 @@ test "a column of short rows makes its balloon taller, and no wider" {
 
 test "two long stretches in a flat loop don't make it tall" {
   flat = Radii { across: 1750, down: 300 }
-  lettering =
-    fit("so does the whole lane!\n".repeat(2), Shape {}, flat, :speech) else panic("no fit")
+  lettering = fitted("so does the whole lane!\n".repeat(2), drawn: flat)
   expect rows_of(lettering).size == 2 and lettering.radii.down < 500
 }

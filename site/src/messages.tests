@@ -1,5 +1,5 @@
 import test_tabs { BrowserTab, css, open_tab, wait }
-import ./tabs { swipe }
+import ./page_helpers { swipe }
 
 with test_tabs
 

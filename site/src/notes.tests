@@ -1,11 +1,9 @@
-import json
 import test_tabs { BoundingBox, css, open_tab }
 import ./cast { Speaker }
-import ./hands { Hand }
-import ./panels { line_at }
-import ./saved_panel { SavedPanel }
+import ./page_helpers { blank_panel, draw, numbers, place_of, tab_with_lines }
+import ./panel_helpers { line_at }
 import ./shape { Radii, largest }
-import ./tabs { blank_panel, draw, numbers, place_of, tab_with_saved }
+import ./stroke_helpers { Hand }
 
 with test_tabs
 
@@ -75,7 +73,7 @@ test "a warning names balloons that have no words by their numbers" {
 
 test "where there's no room to fix a mix-up, a message says so and nothing changes" {
   retort = Line { ..line_at(2, 6000, 2000, :bramble), drawn: largest, temper: :shout }
-  tab = tab_with_saved(json.encode(SavedPanel { lines: [line_at(1, 6000, 7200, :quince), retort] }))
+  tab = tab_with_lines([line_at(1, 6000, 7200, :quince), retort])
   places = [place_of(tab, 1), place_of(tab, 2)]
   tab.click("Fix the order of balloon 1")
   expect tab.texts(css(".toast > span"))
@@ -116,7 +114,7 @@ test "wherever a small balloon is beside its speaker's face, its number doesn't 
   (speaker, x) = each((Speaker.quince, 3200), (Speaker.bramble, 8800))
   line = line_at(1, x, each(4900, 5800, 6400, 7000), speaker)
   small = Line { ..line, text: "", drawn: Radii { across: 500, down: 400 } }
-  tab = tab_with_saved(json.encode(SavedPanel { lines: [small] }))
+  tab = tab_with_lines([small])
   tab.resize(390, 844)
 
   // These tails run sideways, so the last 10 pixels are at the speaker's end of the tail's box.

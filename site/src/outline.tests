@@ -1,5 +1,5 @@
 import ./geometry { encloses }
-import ./hands { Hand }
+import ./stroke_helpers { Hand }
 import ./vector { Oval }
 
 const usual = Radii { across: 1500, down: 900 }

@@ -1,12 +1,11 @@
-import json
-import test_tabs { BrowserTab, css, open_blank_tab, open_tab, role }
+import test_tabs { BrowserTab, css, open_tab, role }
 import ./balloon { Line }
-import ./panels { line_at }
-import ./saved_panel { SavedPanel }
-import ./saved_strip { SavedStrip }
-import ./tabs {
-  choose_panel, cues, numbers, on_desk, pictured, place_of, straight, tab_with_saved, trace_stroke,
+import ./page_helpers {
+  choose_panel, cues, numbers, on_desk, pictured, place_of, straight, tab_with_panels, touch_screen,
+  trace_stroke,
 }
+import ./panel_helpers { line_at }
+import ./saved_panel { SavedPanel }
 
 with test_tabs
 
@@ -14,7 +13,7 @@ with test_tabs
 fn strip_saying(words: [Text]) -> BrowserTab {
   panels =
     words.map(text => SavedPanel { lines: [Line { ..line_at(1, 3000, 1500, :quince), text }] })
-  tab_with_saved(json.encode(SavedStrip { panels }))
+  tab_with_panels(panels)
 }
 
 test "a panel is added after the current one, up to six" {
@@ -166,10 +165,7 @@ test "six pictures fit a laptop's first screen with the desk and the cards, and 
 }
 
 test "on a touch screen, whose buttons are larger, a phone still has room for them all" {
-  tab = open_blank_tab()
-  tab.add_touch_screen()
-  tab.visit("/")
-  tab.resize(each(320, 360), 740)
+  tab = touch_screen(each(320, 360), 740)
   tab.tap("Add a panel")
   tab.tap(role(:tab, "Panel 1"))
   expect on_desk(tab) == "Panel 1 of 2"

@@ -1,15 +1,17 @@
-import json
 import random
-import test_tabs { BrowserTab, css, open_tab }
+import test_tabs { css, open_tab }
 import ./cast { Speaker }
 import ./geometry { Point }
-import ./hands { Hand }
-import ./panels { line_at, panel_of }
+import ./page_helpers {
+  blank_panel, choose_panel, cues, draw, numbers, on_desk, pictured, place_of, send, split_at,
+  tab_with_panels,
+}
+import ./panel_helpers { line_at, panel_of }
 import ./reading { mixups_in }
 import ./saved_panel { SavedPanel }
 import ./saved_strip { SavedStrip }
 import ./shape { Radii, largest }
-import ./tabs { blank_panel, choose_panel, cues, draw, numbers, on_desk, pictured, place_of, split_at, tab_with_saved }
+import ./stroke_helpers { Hand }
 import ./temper { Temper }
 
 test "a new panel starts at a line, with each balloon where it was, until one Undo" with test_tabs {
@@ -57,11 +59,6 @@ test "Undo is one history for the strip, which stops at six panels" with test_ta
   choose_panel(tab, 2)
   tab.click("Move line 2 to another panel")
   expect tab.is_disabled("Start a new panel here")
-}
-
-fn send(tab: BrowserTab, line: Int, way: Str) {
-  tab.click("Move line {line} to another panel")
-  tab.click("Send to the {way} panel")
 }
 
 test "a line that's sent on is spoken first, from the same spot" with test_tabs {
@@ -118,7 +115,7 @@ test "a line that has no room is refused, with one message and no step of Undo" 
     lines: [Line { ..line_at(1, 6000, 2100, speaker), text: speaker.name, drawn: largest }],
   })
 
-  tab = tab_with_saved(json.encode(SavedStrip { panels }))
+  tab = tab_with_panels(panels)
   saved = tab.stored(:local, "panel")
   for _ in 0..3 { send(tab, 1, "next") }
   expect tab.count(css(".toast")) == 1 and tab.has_text(css(".toast"), "no room")

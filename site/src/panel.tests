@@ -1,5 +1,5 @@
 import ./cast { Speaker, speaker_aimed_at }
-import ./panels { line_at, panel_of }
+import ./panel_helpers { line_at, panel_of }
 import ./shape { Ripple, Shape, largest }
 import ./stroke { Flick }
 import ./temper { Temper }

@@ -1,8 +1,8 @@
 import test_tabs { BrowserTab, css, open_tab, role, wait }
-import ./hands { Edge, Hand, flicked, rested }
-import ./tabs {
+import ./page_helpers {
   balloon_count, blank_panel, draw, place_of, straight, swipe, touch_screen, trace_stroke,
 }
+import ./stroke_helpers { Edge, Hand, flicked, rested }
 
 with test_tabs
 

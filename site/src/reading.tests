@@ -1,5 +1,5 @@
 import ./cast { Speaker }
-import ./panels { panel_of }
+import ./panel_helpers { panel_of }
 
 fn numbers_for(lines: [(Int, Int, Speaker?)]) -> List<Int> {
   reading_numbers(panel_of(lines).balloons)

@@ -1,4 +1,5 @@
 import ./geometry { Point, encloses }
+import ./lettering_helpers { texts_by_row }
 import ./outline { outline_of }
 import ./pieces { pieces_of }
 import ./room { sides_of }
@@ -18,14 +19,8 @@ fn boxes_for(text: Str, size: LetterSize, sides: [Rect]) -> List<Rect>? {
   arrange(pieces_of(words_in(text)), size, sides)?.boxes
 }
 
-fn lines_of(text: Str, sides: [Rect]) -> List<Text> {
-  words = words_in(text)
-  var rows = Map<Int, List<Text>>()
-  for i, box in boxes_for(text, 15, sides) else [] {
-    rows.get_or_insert(box.top, []).push(words[i].text)
-  }
-
-  rows.values().map(row => row.join(" "))
+fn rows_in(text: Str, sides: [Rect]) -> List<Text> {
+  texts_by_row(words_in(text), boxes_for(text, 15, sides) else [])
 }
 
 test "one word is centered in a box" {
@@ -38,19 +33,19 @@ test "one word is centered in a box" {
 }
 
 test "the same words take few rows in a wide balloon, and many in a tall one" {
-  expect lines_of(proverb, oval(3500, 600)).size <= 3
-  expect lines_of(proverb, oval(1100, 1850)).size >= 7
+  expect rows_in(proverb, oval(3500, 600)).size <= 3
+  expect rows_in(proverb, oval(1100, 1850)).size >= 7
 }
 
 test "rows in an oval are longest in the middle" {
-  expect lines_of("o o o o o o o o o o o o o o o o o o o o o o o o o o o o o o", oval(1110, 850))
+  expect rows_in("o o o o o o o o o o o o o o o o o o o o o o o o o o o o o o", oval(1110, 850))
       .map(row => row.words().list().size)
     == [4, 7, 8, 7, 4]
 }
 
 test "rows lengthen down a pear" {
   pear = Shape { ripples: [Ripple {}, Ripple {}, Ripple { sine: 100 }] }
-  rows = lines_of(
+  rows = rows_in(
     "o ".repeat(40),
     sides_of(outline_of(pear, Radii { across: 1400, down: 1300 }, :speech)),
   )

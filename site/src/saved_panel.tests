@@ -1,9 +1,11 @@
-import test_tabs { BrowserTab, css, open_blank_tab, open_tab, wait }
+import test_tabs { BrowserTab, css, open_tab, wait }
 import unicode
 import ./cast { Speaker }
-import ./panels { line_at }
+import ./page_helpers {
+  balloon_count, inked_words, place_of, swipe, tab_with_lines, tab_with_saved,
+}
+import ./panel_helpers { line_at }
 import ./shape { Shape, largest }
-import ./tabs { balloon_count, inked_words, place_of, swipe, tab_with_saved }
 import ./temper { Temper }
 
 type Place = Int where 20 <= it <= 60
@@ -59,9 +61,7 @@ test "two tabs share the panel, and one's Undo can't erase the other's work" wit
 }
 
 test "a saved panel that can't be read gives way to the sample, and says so" with test_tabs {
-  tab = open_blank_tab()
-  tab.store(:local, "panel", each("\{oops", "[]"))
-  tab.visit("/")
+  tab = tab_with_saved(each("\{oops", "[]"))
   expect balloon_count(tab) == 4 and tab.has_text(css(".toast"), "couldn't be read")
 }
 
@@ -147,7 +147,7 @@ test "whatever is wrong with its lines, each of a saved panel's either opens or 
 
 test "a saved line that has no room is quoted too" with test_tabs {
   lines = ["Mine", "No, mine"].map(text => Line { ..three_lines[0], text, drawn: largest })
-  tab = tab_with_saved(json.encode(SavedPanel { lines }))
+  tab = tab_with_lines(lines)
   expect balloon_count(tab) == 1 and tab.has_text(css(".toast"), "“No, mine”")
 }
 
@@ -163,7 +163,7 @@ test "wherever the saved text is cut off, she's shown the words that are left in
 
 test "on a phone, a message that quotes many long lines can be read and closed" with test_tabs {
   lines = List.filled(8, Line { ..three_lines[0], text: "W".repeat(301) })
-  tab = tab_with_saved(json.encode(SavedPanel { lines }))
+  tab = tab_with_lines(lines)
   tab.resize(360, 740)
   wait(1s)
   expect tab.texts(css(".toast"))[0].bytes.count(c => c == 'W') == 8 * 301

@@ -1,7 +1,7 @@
 import test_tabs { css, wait }
 import ./balloon { Line }
-import ./panels { line_at }
-import ./tabs { inked_words, place_of, tab_with_saved }
+import ./page_helpers { inked_words, place_of, tab_with_panels, tab_with_saved }
+import ./panel_helpers { line_at }
 
 fn saying(texts: [Text]) -> SavedPanel {
   SavedPanel {
@@ -79,7 +79,7 @@ test "the panel that the page used to keep opens where it was, and is then kept 
 test "the browser's lines that don't open are quoted with their panels' numbers" with test_tabs {
   too_long = "No! ".repeat(75) + "!"
   panels = List.filled_by(7, i => saying([if i == 1 { too_long } else { "Line {i + 1}" }]))
-  tab = tab_with_saved(json.encode(SavedStrip { panels }))
+  tab = tab_with_panels(panels)
   wait(10m)
   expect inked_words(tab, 1) == ["Line", "1"]
   expect tab.texts(css(".toast > span"))

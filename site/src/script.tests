@@ -2,8 +2,8 @@ import random
 import test_tabs { BoundingBox, BrowserTab, css, open_tab, role }
 import ./alphabet { glyph_for }
 import ./cast { Speaker }
-import ./hands { Hand }
-import ./tabs { balloon_count, blank_panel, draw, inked_words, place_of, swipe }
+import ./page_helpers { balloon_count, blank_panel, draw, id_of, inked_words, place_of, swipe }
+import ./stroke_helpers { Hand }
 
 with test_tabs
 
@@ -188,10 +188,6 @@ test "whatever is edited, the script and the inked words agree with a plain list
     }
 
     expect script_of(tab) == model
-    for i, (text, _, _) in model {
-      field = tab.attribute("Words of line {i + 1}", "id")
-      id = field?.strip_prefix("words-")?.to_int() else panic("the field has no id")
-      expect inked_words(tab, id).join(" ") == text
-    }
+    for i, (text, _, _) in model { expect inked_words(tab, id_of(tab, i + 1)).join(" ") == text }
   }
 }

@@ -31,7 +31,12 @@ pub view Stage() {
       on.pointercancel={pen.lose(event)}
       on.touchstart={event.prevent_default()}
     >
-      <Artwork which={:desk} panel={studio.panel} chains={studio.chains} featured={studio.selected}/>
+      <Artwork
+        which={:desk}
+        panel={studio.panel}
+        chains={studio.chains}
+        featured={studio.selected}
+      />
       <Marks/>
       <Numbers/>
       <WetInk/>

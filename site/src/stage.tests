@@ -1,6 +1,6 @@
 import test_tabs { BrowserTab, css, open_tab }
-import ./hands { Hand }
-import ./tabs { balloon_count, blank_panel, draw, inked_words, swipe }
+import ./page_helpers { balloon_count, blank_panel, draw, inked_words, swipe }
+import ./stroke_helpers { Hand }
 
 with test_tabs
 

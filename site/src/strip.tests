@@ -1,4 +1,4 @@
-import ./panels { panel_of }
+import ./panel_helpers { panel_of }
 
 // Each panel has as many balloons as its place in `sizes` says.
 fn strip_of(sizes: [Int]) -> Strip {

@@ -1,5 +1,5 @@
 import test_tabs { BrowserTab, css, open_tab, wait }
-import ./tabs { choose_panel, numbers, on_desk, pictured, split_at }
+import ./page_helpers { choose_panel, numbers, on_desk, open_file, pictured, split_at }
 
 with test_tabs
 
@@ -11,12 +11,6 @@ fn save_three_panels(tab: BrowserTab) -> Text {
   file = tab.downloads()[0]
   expect file.name == "balloons-with-a-temper.json"
   file.text()
-}
-
-fn open_file(tab: BrowserTab, contents: [u8]) {
-  tab.add_file("chosen", "application/json", contents)
-  tab.type(css("input[type=file]"), "chosen")
-  wait(1s)
 }
 
 const three_panels: List<List<Text>> = [["Good", "Empty"], ["So", "Least"], []]

@@ -1,4 +1,4 @@
-import ./hands { Edge, Hand, flicked, rested }
+import ./stroke_helpers { Edge, Hand, flicked, rested }
 import ./temper { Temper }
 
 fn loop_in(stroke: [Sample]) -> Loop {

@@ -1,9 +1,9 @@
 import test_tabs { css, open_tab }
-import ./hands { Hand }
-import ./tabs {
+import ./page_helpers {
   balloon_count, blank_panel, draw, inked_words, on_desk, pictured, place_of, straight, swipe,
   trace_stroke,
 }
+import ./stroke_helpers { Hand }
 
 with test_tabs
 

@@ -4,13 +4,13 @@ import ./balloon { Line }
 import ./cast { frame }
 import ./chains { chains_of }
 import ./geometry { encloses }
-import ./hands { Hand }
 import ./hull { Hull }
+import ./page_helpers { blank_panel, draw, place_of }
 import ./panel { Panel }
-import ./panels { line_at, panel_of }
+import ./panel_helpers { line_at, panel_of }
 import ./route { half_width }
 import ./shape { Radii, Ripple, Shape }
-import ./tabs { blank_panel, draw, place_of }
+import ./stroke_helpers { Hand }
 import ./temper { Temper }
 
 fn tail_of(id: Int, panel: Panel) -> Tail {

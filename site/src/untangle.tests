@@ -1,7 +1,7 @@
 import random
 import ./balloon { Line }
 import ./cast { Speaker }
-import ./panels { line_at, panel_of }
+import ./panel_helpers { line_at, panel_of }
 import ./shape { Radii, Shape, largest }
 import ./temper { Temper }
 

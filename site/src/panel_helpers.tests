@@ -1,4 +1,4 @@
-// Small panels for the other tests.
+// Helpers for the tests that need a panel of balloons.
 import ./balloon { Line }
 import ./cast { Speaker }
 import ./geometry { Point }

@@ -1,7 +1,11 @@
-// What a person does at the page, for the page tests.
+// Helpers for the page tests: what a person does at the page, and what she sees there.
+import json
 import test_tabs { BrowserTab, css, open_blank_tab, open_tab, wait }
-import ./hands { Hand, flicked }
+import ./balloon { Line }
+import ./saved_panel { SavedPanel }
+import ./saved_strip { SavedStrip }
 import ./stroke { Sample }
+import ./stroke_helpers { Hand, flicked }
 import ./vector { Vector }
 
 pub fn blank_panel() -> BrowserTab {
@@ -15,6 +19,15 @@ pub fn tab_with_saved(text: Str) -> BrowserTab {
   tab.store(:local, "panel", text)
   tab.visit("/")
   tab
+}
+
+// The browser has kept these lines, as it did before there were strips.
+pub fn tab_with_lines(lines: [Line]) -> BrowserTab {
+  tab_with_saved(json.encode(SavedPanel { lines }))
+}
+
+pub fn tab_with_panels(panels: [SavedPanel]) -> BrowserTab {
+  tab_with_saved(json.encode(SavedStrip { panels }))
 }
 
 pub fn touch_screen(width: Int, height: Int) -> BrowserTab {
@@ -119,4 +132,26 @@ pub fn pictured(tab: BrowserTab) -> List<List<Text>> {
 pub fn split_at(tab: BrowserTab, line: Int) {
   tab.click("Move line {line} to another panel")
   tab.click("Start a new panel here")
+}
+
+pub fn send(tab: BrowserTab, line: Int, way: Str) {
+  tab.click("Move line {line} to another panel")
+  tab.click("Send to the {way} panel")
+}
+
+pub fn open_file(tab: BrowserTab, contents: [u8]) {
+  tab.add_file("chosen", "application/json", contents)
+  tab.type(css("input[type=file]"), "chosen")
+  wait(1s)
+}
+
+pub fn paste_over(tab: BrowserTab, field: Str, text: Str) {
+  tab.press_in(field, "ctrl+a")
+  tab.paste(field, text)
+}
+
+// The id of a line, from its place in the script.
+pub fn id_of(tab: BrowserTab, line: Int) -> Int {
+  tab.attribute("Words of line {line}", "id")?.strip_prefix("words-")?.to_int()
+    else panic("the field has no id")
 }

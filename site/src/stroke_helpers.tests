@@ -1,4 +1,4 @@
-// Strokes as a hand might draw them, for the other tests.
+// Helpers for the tests that need strokes as a hand might draw them.
 import math { pi, tau }
 import ./stroke { Sample }
 import ./vector { Vector }
