@@ -5,10 +5,11 @@ import ./balloon { Balloon, Line }
 import ./cast { Speaker, panel_width }
 import ./chains { Chain, chains_of }
 import ./crowding { with_line_put }
+import ./geometry { Rect }
 import ./lettering { readable_size }
 import ./page_helpers { balloon_count, inked_words, place_of, tab_with_panels }
 import ./panel { Panel }
-import ./panel_helpers { line_at }
+import ./panel_helpers { Crowd, Member, line_at, panel_of_crowd }
 import ./saved_panel { SavedPanel }
 import ./shape { Radii }
 
@@ -20,17 +21,6 @@ fn numbers_in(attribute: Text?) -> List<Int> {
 }
 
 fn coordinates(points: [Point]) -> List<Int> { points.flat_map(point => [point.x, point.y]) }
-
-table Saying | text: Str {
-  nothing    | ""
-  english    | "Mind your own hedge, and I'll mind mine"
-  mixed      | "שלום Mr Bramble לך"
-  japanese   | "猫に小判"
-  dashed     | "good-for-nothing—lily-livered"
-}
-
-type Place = Int where 20 <= it <= 50
-type Crowd = List<(Place, Place, Speaker?, Temper, Saying)> where it.size <= 4
 
 fn expect_drawn(panel: Panel) {
   tab = tab_with_panels([SavedPanel.of(panel)])
@@ -65,30 +55,21 @@ fn expect_drawn(panel: Panel) {
   }
 }
 
-fn panel_with(crowd: [(Int, Int, Speaker?, Temper, Saying)]) -> Panel {
-  var panel = Panel()
-  for i, (x, y, speaker, temper, saying) in crowd {
-    line = Line { ..line_at(i + 1, x * 100, y * 50, speaker), temper, text: saying.text }
-    panel = with_line_put(line, panel)
-  }
-
-  panel
-}
-
 test "outlines, words and tails are drawn just where the panel has them" (crowd: Crowd) {
   set_time_limit(2m)
-  expect_drawn(
-    panel_with(
-      crowd.map(((x, y, speaker, temper, saying)) => (Int(x), Int(y), speaker, temper, saying))
-    )
-  )
+  expect_drawn(panel_of_crowd(crowd, area: Rect {
+    left: 2000,
+    top: 1000,
+    right: 5000,
+    bottom: 2500,
+  }))
 }
 
-test "so are a merged pair, and a balloon that stood aside from them" {
-  panel = panel_with([
-    (50, 30, :quince, :speech, :english),
-    (38, 44, :quince, :whisper, :mixed),
-    (50, 30, :bramble, :shout, :japanese),
+test "a merged pair, and a balloon that stood aside from them, are drawn where the panel has them" {
+  panel = panel_of_crowd([
+    Member { across: 50, down: 15, speaker: :quince, temper: :speech, saying: :english },
+    Member { across: 38, down: 22, speaker: :quince, temper: :whisper, saying: :mixed },
+    Member { across: 50, down: 15, speaker: :bramble, temper: :shout, saying: :japanese },
   ])
   expect chains_of(panel).size == 2 and panel.balloons[2].center != panel.balloons[2].line.spot
   expect_drawn(panel)

@@ -6,13 +6,12 @@ import ./page_helpers {
   blank_panel, choose_panel, cues, draw, numbers, on_desk, pictured, place_of, send, split_at,
   tab_with_panels,
 }
-import ./panel_helpers { line_at, panel_of }
+import ./panel_helpers { line_at, panel_of, scattered }
 import ./reading { mixups_in }
 import ./saved_panel { SavedPanel }
 import ./saved_strip { SavedStrip }
 import ./shape { Radii, largest }
 import ./stroke_helpers { Hand }
-import ./temper { Temper }
 
 test "a new panel starts at a line, with each balloon where it was, until one Undo" with test_tabs {
   tab = open_tab("/")
@@ -145,26 +144,20 @@ test "a mix-up that was there already is left, unless that retort jumps the new 
   expect mixups_in(jumped).is_empty()
 }
 
-fn scattered(count: Int, edit rng: random.Rng, edit said: Int) -> Panel {
-  var panel = Panel()
-  for id in 1..=count {
-    said += 1
-    panel.put(Line {
-      ..line_at(id, rng.below(12_000), rng.below(8000), Speaker.all[rng.below(2)]),
-      text: "No {said}",
-      temper: Temper.all[rng.below(4)],
-      drawn: Radii { across: 800 + rng.below(500), down: 400 + rng.below(200) },
-    })
-  }
-
-  panel
+// No two lines have the same words, so one can't pass for another.
+fn scattered_strip(counts: [Int], edit rng: random.Rng) -> Strip {
+  Strip.of(List.filled_by(counts.size, at => scattered(counts[at], edit rng, (line, draws) => {
+    line.text = "No {3 * at + line.id}"
+    line.drawn = Radii { across: 800 + draws.below(500), down: 400 + draws.below(200) }
+  })))
 }
 
 test "a panel of up to three that read in order still does with one more" (seed: u16) {
   set_time_limit(2m)
-  var rng = random.new(seed), said = 0
+  var rng = random.new(seed)
   (from, to) = if rng.below(2) == 0 { (0, 1) } else { (1, 0) }
-  strip = Strip.of(List.filled_by(2, _ => scattered(1 + rng.below(3), edit rng, edit said)))
+  counts = [1 + rng.below(3), 1 + rng.below(3)]
+  strip = scattered_strip(counts, edit rng)
   if mixups_in(strip.panels[to].value).is_empty() {
     expect mixups_in(sent(strip, from, 0, to).panels[to].value).is_empty()
   }
@@ -178,8 +171,8 @@ fn scripts_of(strip: Strip) -> List<List<Line>> {
 
 test "however a strip is paced, its scripts agree with plain lists, and it saves and opens" {
   set_time_limit(2m)
-  var rng = random.new(each(0..12)), said = 0
-  var strip = Strip.of(List.filled_by(2, _ => scattered(3, edit rng, edit said)))
+  var rng = random.new(each(0..12))
+  var strip = scattered_strip([3, 3], edit rng)
   var model = scripts_of(strip)
   for _ in 0..25 {
     at = rng.below(model.size)

@@ -1,22 +1,14 @@
 import test_tabs { BrowserTab, css, open_tab, wait }
 import unicode
-import ./cast { Speaker }
+import ./geometry { Rect }
 import ./page_helpers {
   balloon_count, inked_words, place_of, swipe, tab_with_lines, tab_with_saved,
 }
-import ./panel_helpers { line_at }
-import ./shape { Shape, largest }
-import ./temper { Temper }
+import ./panel_helpers { Crowd, line_at, panel_of_crowd }
+import ./shape { largest }
 
-type Place = Int where 20 <= it <= 60
-type Crowd = List<(Place, Place, Speaker?, Temper, Shape)> where it.size <= 5
-
-test "a panel comes back just as it looked" (lines: Crowd) {
-  var panel = Panel()
-  for i, (x, y, speaker, temper, shape) in lines {
-    panel.put(Line { ..line_at(i + 1, x * 100, y * 100, speaker), temper, shape })
-  }
-
+test "a panel comes back just as it looked" (crowd: Crowd) {
+  panel = panel_of_crowd(crowd, area: Rect { left: 2000, top: 2000, right: 6000, bottom: 6000 })
   again =
     read_panel(json.encode(SavedPanel.of(panel)))?.restored().panel else panic("it wasn't read")
   expect again.balloons.map(it => (it.center, it.lettering, it.line.speaker))

@@ -7,7 +7,7 @@ import ./geometry { encloses }
 import ./hull { Hull }
 import ./page_helpers { blank_panel, draw, place_of }
 import ./panel { Panel }
-import ./panel_helpers { line_at, panel_of }
+import ./panel_helpers { Across, Crowd, Down, Member, line_at, panel_of, panel_of_crowd }
 import ./route { half_width }
 import ./shape { Radii, Ripple, Shape }
 import ./stroke_helpers { Hand }
@@ -96,17 +96,9 @@ test "a chain beside its speaker's face shows its tail" with test_tabs {
   expect tab.downloads()[0].text().contains(path)
 }
 
-type Across = Int where 0 <= it <= 120
-type Down = Int where 0 <= it <= 80
-type Crowd = List<(Across, Down, Speaker, Temper)> where it.size <= 6
-
-test "unless a tail is hemmed in, its ink is never on another chain's balloon" (lines: Crowd) {
-  var panel = Panel()
-  for i, (x, y, speaker, temper) in lines {
-    panel.put(Line { ..line_at(i, x * 100, y * 100, speaker), temper })
-  }
-
-  chains = chains_of(panel)
+test "unless a tail is hemmed in, its ink is never on another chain's balloon" (crowd: Crowd) {
+  with_tails = crowd.map(member => Member { ..member, speaker: member.speaker else :quince })
+  chains = chains_of(panel_of_crowd(with_tails))
   for chain in chains {
     tail = chain.tail else panic("it has no tail")
     strangers = chains.filter(other => other.id != chain.id).flat_map(other => other.balloons)

@@ -1,9 +1,8 @@
 import random
 import ./balloon { Line }
 import ./cast { Speaker }
-import ./panel_helpers { line_at, panel_of }
+import ./panel_helpers { line_at, panel_of, scattered }
 import ./shape { Radii, Shape, largest }
-import ./temper { Temper }
 
 test "a retort that's too high is lowered just enough" {
   panel = panel_of([(3000, 2500, :quince), (9000, 1000, :bramble)])
@@ -19,33 +18,22 @@ test "a line that's at the foot of the panel is raised above its retort" {
   expect mixups_in(mended).is_empty() and mended.balloons[0].center.y == 6450
 }
 
-// Each balloon is anywhere in the panel. Half are 350 by 200, and the rest are smaller. That size
-// takes in a shout's spikes and a thought's billows.
-fn scattered(count: Int, shapes: [Shape], seed: u16) -> Panel {
-  var rng = random.new(seed), panel = Panel()
-  for id in 1..=count {
-    temper = Temper.all[rng.below(4)]
-    trim = if temper is :shout | :thought { 380 } else { 0 }
-    (across, down) = if rng.below(2) == 0 { (0, 0) } else { (rng.below(970), rng.below(320)) }
-    panel.put(Line {
-      id,
-      speaker: if rng.below(8) == 0 { none } else { Speaker.all[rng.below(2)] },
-      temper,
-      shape: shapes.get(id - 1) else Shape {},
-      drawn: Radii { across: 1750 - trim - across, down: 1000 - trim - down },
-      spot: Point { x: rng.below(12_000), y: rng.below(8000) },
-    })
-  }
-
-  panel
-}
-
 test "with up to four balloons, every mix-up is mended, and no new one is made" (
   shapes: List<Shape>,
   seed: u16,
 ) {
   set_time_limit(2m)
-  panel = scattered(each(2, 3, 4), shapes, seed)
+  var rng = random.new(seed)
+  panel = scattered(each(2, 3, 4), edit rng, (line, draws) => {
+    // Half are 350 by 200, and the rest are smaller. That takes in any spikes or billows.
+    trim = if line.temper is :shout | :thought { 380 } else { 0 }
+    (across, down) = if draws.below(2) == 0 { (0, 0) } else { (draws.below(970), draws.below(320)) }
+    line.drawn = Radii { across: 1750 - trim - across, down: 1000 - trim - down }
+    line.shape = shapes.get(line.id - 1) else Shape {}
+    line.text = ""
+    if draws.below(8) == 0 { line.speaker = none }
+  })
+
   before = reading_numbers(panel.balloons)
   for mixup in mixups_in(panel) {
     mended = untangled(panel, mixup) else panic("it gave up")
