@@ -1,3 +1,5 @@
+import test_tabs { css, open_tab }
+import ./page_helpers { inked_words, place_of, script_of }
 import ./panel_helpers { line_at, panel_of }
 import ./shape { largest }
 
@@ -33,4 +35,37 @@ test "a refusal says whether the line was too long or had no room" {
   full = with_line_put(huge, Panel())
   expect with_line_put(Line { ..huge, id: 2 }, full) fails Refusal.no_room
   expect with_line_put(Line { ..huge, text: "a".repeat(301) }, full) fails Refusal.too_long
+}
+
+test "any balloon of the sample can take a full speech, and the others keep their words"
+    with test_tabs {
+  tab = open_tab("/")
+  line = each(1, 2, 3, 4)
+  tab.type("Words of line {line}", "")
+  tab.paste("Words of line {line}", "Fine words butter no parsnips ".repeat(10))
+  expect inked_words(tab, line).size == 50 and tab.count(css(".toast")) == 0
+  expect tab.count(css("#paper .word")) == 50 + 26 - [7, 6, 9, 4][line - 1]
+}
+
+test "making room keeps the rest of the script, and one Undo puts everything back" with test_tabs {
+  tab = open_tab("/")
+  places = List.filled_by(4, i => place_of(tab, i + 1))
+  before = script_of(tab)
+  tab.click("Add a ready-made speech balloon")
+  tab.paste("Words of line 5", "a".repeat(200))
+  expect List.filled_by(4, i => place_of(tab, i + 1)) != places
+  expect script_of(tab) == before + [("a".repeat(200), "quince", "speech")]
+  tab.click("Undo")
+  expect List.filled_by(4, i => place_of(tab, i + 1)) == places
+  expect script_of(tab) == before + [("", "quince", "speech")]
+}
+
+test "where no room can be made, the page says so, and every line and balloon stays as it was"
+    with test_tabs {
+  tab = open_tab("/")
+  tab.click("Add a ready-made speech balloon")
+  (places, before) = (List.filled_by(5, i => place_of(tab, i + 1)), script_of(tab))
+  tab.paste("Words of line 5", "ﬄ".repeat(300))
+  expect tab.has_text(css(".toast"), "There's no room for that")
+  expect List.filled_by(5, i => place_of(tab, i + 1)) == places and script_of(tab) == before
 }

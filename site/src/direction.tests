@@ -143,3 +143,10 @@ test "a letter of every script reads the way that the browser says it does" with
     expect is_leftward("{letter}") == (tab.count(css("#words-1:dir(rtl)")) == 1)
   }
 }
+
+test "a line of Hebrew is inked from the right" with test_tabs {
+  tab = open_tab("/")
+  tab.type("Words of line 1", "שלום לך")
+  words = tab.bounding_boxes(css("#paper .words[data-line='1'] > .word"))
+  expect words.size == 2 and words[0].x > words[1].x + words[1].width
+}

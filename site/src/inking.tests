@@ -1,6 +1,7 @@
 // The proofs stop at a panel's values, so these check that the page draws just those.
 import random
-import test_tabs { BoundingBox, BrowserTab, css }
+import test_tabs { BoundingBox, BrowserTab, css, open_tab }
+import ./alphabet { glyph_for }
 import ./balloon { Balloon, Line }
 import ./cast { Speaker, panel_width }
 import ./chains { Chain, chains_of }
@@ -191,4 +192,60 @@ test "no tail is painted over another chain's balloon" (seed: u16) {
   }
 
   expect_tails_behind(panel)
+}
+
+test "every word is inked once and in order, whatever it's written in" {
+  tab = open_tab("/")
+  tab.type("Words of line 1", "  No, no,  NO <b>& нет 😠 café ")
+  expect inked_words(tab, 1) == ["No,", "no,", "NO", "<b>&", "нет", "😠", "café"]
+  expect tab.texts(css("#paper .words text")) == ["<B>&", "НЕТ", "😠"]
+  expect inked_words(tab, 4) == ["Least", "said,", "soonest", "mended."]
+}
+
+test "a word is inked with its own letters, each in its place" {
+  tab = open_tab("/")
+  tab.type("Words of line 1", "Lit")
+  letter = "#paper .words[data-line='1'] path"
+  expect List.filled_by(3, i => tab.attribute(css("{letter}:nth-child({i + 1})"), "d"))
+    == ['L', 'I', 'T'].map(c => glyph_for(c)?.strokes)
+  boxes = tab.bounding_boxes(css(letter))
+  expect boxes.size == 3 and boxes[0].x + boxes[0].width < boxes[1].x < boxes[2].x
+}
+
+fn is_within(inner: BoundingBox, outer: BoundingBox) -> Bool {
+  outer.x < inner.x
+    and inner.x + inner.width < outer.x + outer.width
+    and outer.y < inner.y
+    and inner.y + inner.height < outer.y + outer.height
+}
+
+test "as the browser lays them out, words are inside a balloon that has grown, and in reading order" {
+  tab = open_tab("/")
+  body = css("#paper .chain[data-line='3'] .body")
+  before = tab.bounding_box(body)
+  tab.type(
+    "Words of line 3",
+    "A rolling stone gathers no moss, which is more than I can say for your doorstep",
+  )
+  expect tab.bounding_box(body).width > before.width + 10.0
+  words = tab.bounding_boxes(css("#paper .words[data-line='3'] > .word"))
+  expect words.size == 16 and words.all(word => is_within(word, tab.bounding_box(body)))
+  for i in 1..words.size {
+    (previous, word) = (words[i - 1], words[i])
+    is_level = (word.y - previous.y).abs() < 3.0
+    expect if is_level {
+      word.x > previous.x + previous.width
+    } else {
+      word.y > previous.y + previous.height
+    }
+  }
+}
+
+test "only a whisper's outline is dashed" {
+  tab = open_tab("/")
+  dashed = List.filled_by(
+    4,
+    i => tab.count(css("#paper .chain[data-line='{i + 1}'] [stroke-dasharray^='130']")),
+  )
+  expect dashed == [0, 0, 2, 0]
 }

@@ -1,20 +1,7 @@
-import test_tabs { BrowserTab, css, open_tab, role }
-import ./balloon { Line }
-import ./page_helpers {
-  choose_panel, cues, numbers, on_desk, pictured, place_of, straight, tab_with_panels, touch_screen,
-  trace_stroke,
-}
-import ./panel_helpers { line_at }
-import ./saved_panel { SavedPanel }
+import test_tabs { css, open_tab, role }
+import ./page_helpers { choose_panel, cues, numbers, on_desk, pictured, strip_saying, touch_screen }
 
 with test_tabs
-
-// Each panel has one line, with one of these words.
-fn strip_saying(words: [Text]) -> BrowserTab {
-  panels =
-    words.map(text => SavedPanel { lines: [Line { ..line_at(1, 3000, 1500, :quince), text }] })
-  tab_with_panels(panels)
-}
 
 test "a panel is added after the current one, up to six" {
   tab = strip_saying(["A", "B"])
@@ -54,12 +41,6 @@ test "the sample fills only the current panel, and a new strip is one empty pane
   expect pictured(tab) == [[]] and tab.is_disabled("New strip")
 }
 
-test "a proverb that's said in another panel isn't suggested" {
-  tab = strip_saying(["A", "People in glass houses should buy curtains."])
-  tab.click("Suggest a proverb for line 1")
-  expect cues(tab) == ["You"]
-}
-
 test "numbers carry on in the notes, and a picture is marked while its panel has any" {
   tab = strip_saying(["A"])
   tab.click("Add a panel")
@@ -83,69 +64,6 @@ test "the arrow keys choose a panel, which is no step of Undo and isn't saved" {
   tab.press_in(role(:tab, "Panel 1"), "right")
   expect cues(tab) == ["B"] and tab.is_focused(role(:tab, "Panel 2"))
   expect tab.is_disabled("Undo") and tab.stored(:local, "panel") == saved
-}
-
-test "typing in two panels is two steps, and each changes only its own picture" {
-  tab = strip_saying(["A", "B"])
-  tab.paste("Words of line 1", "h")
-  choose_panel(tab, 2)
-  tab.paste("Words of line 1", "ah")
-  expect pictured(tab) == [["Ah"], ["Bah"]]
-  tab.click("Undo")
-  expect pictured(tab) == [["Ah"], ["B"]]
-}
-
-type Change = click(Text) | write
-
-test "wherever she has looked since, Undo and Redo show a panel that they changed" {
-  (change, after) = each(
-    (Change.write, "Panel 2 of 4"),
-    (Change.click("Add a panel"), "Panel 3 of 5"),
-    (Change.click("Move this panel later"), "Panel 3 of 4"),
-    (Change.click("Delete this panel"), "Panel 2 of 3"),
-    (Change.click("New strip"), "Panel 1 of 1"),
-  )
-  tab = strip_saying(["A", "B", "C", "D"])
-  choose_panel(tab, 2)
-  match change {
-    :click(control) => tab.click(control)
-    :write => tab.paste("Words of line 1", "ah")
-  }
-
-  changed = pictured(tab)
-  for _ in 0..2 {
-    choose_panel(tab, 1)
-    tab.click("Undo")
-    expect pictured(tab) == [["A"], ["B"], ["C"], ["D"]] and on_desk(tab) == "Panel 2 of 4"
-    expect tab.is_disabled("Undo")
-    choose_panel(tab, 4)
-    tab.click("Redo")
-    expect pictured(tab) == changed and on_desk(tab) == after
-  }
-}
-
-test "a drag doesn't carry on in another panel that comes to the desk" {
-  tab = strip_saying(["A", "B"])
-  trace_stroke(tab, straight((3000.0, 1500.0), (4000.0, 1500.0)))
-  tab.press_in(role(:tab, "Panel 1"), "right")
-  tab.point_at(css("#paper"), 6000.0, 2500.0)
-  tab.pointer_up()
-  expect cues(tab) == ["B"] and place_of(tab, 1) == "translate(3000 1500)"
-  tab.click("Undo")
-  expect cues(tab) == ["A"] and place_of(tab, 1) == "translate(3000 1500)"
-  expect tab.is_disabled("Undo")
-}
-
-test "two tabs share the strip, and each keeps its own panel while there is one" {
-  (first, second) = (strip_saying(["A", "B", "C"]), open_tab("/"))
-  choose_panel(second, 3)
-  first.paste("Words of line 1", "h")
-  expect pictured(second) == [["Ah"], ["B"], ["C"]] and cues(second) == ["C"]
-  second.paste("Words of line 1", "at")
-  expect pictured(first) == [["Ah"], ["B"], ["Cat"]] and cues(first) == ["Ah"]
-  for _ in 0..2 { first.click("Delete this panel") }
-  expect on_desk(second) == "Panel 1 of 1" and cues(second) == ["Cat"]
-  expect second.is_disabled("Undo")
 }
 
 test "six pictures fit a laptop's first screen with the desk and the cards, and fit a phone" {

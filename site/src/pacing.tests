@@ -39,27 +39,6 @@ test "the keyboard starts a new panel, and stays with the line" with test_tabs {
   expect cues(tab) == ["So", "Least"] and tab.is_focused("Move line 1 to another panel")
 }
 
-test "Undo is one history for the strip, which stops at six panels" with test_tabs {
-  tab = open_tab("/")
-  split_at(tab, 3)
-  tab.focus("Words of line 2")
-  for key in ["ctrl+end", "space", "shift+h", "a", "!"] { tab.press(key) }
-  expect tab.value("Words of line 2") == "Least said, soonest mended. Ha!"
-  choose_panel(tab, 1)
-  tab.click("Undo")
-  expect on_desk(tab) == "Panel 2 of 2"
-    and tab.value("Words of line 2") == "Least said, soonest mended."
-  tab.click("Delete this panel")
-  expect cues(tab) == ["Good", "Empty"] and tab.is_disabled("Delete this panel")
-  tab.click("Undo")
-  expect cues(tab) == ["So", "Least"]
-  for _ in 0..4 { tab.click("Add a panel") }
-  expect tab.count(css("[role=tab]")) == 6 and tab.is_disabled("Add a panel")
-  choose_panel(tab, 2)
-  tab.click("Move line 2 to another panel")
-  expect tab.is_disabled("Start a new panel here")
-}
-
 test "a line that's sent on is spoken first, from the same spot" with test_tabs {
   tab = open_tab("/")
   split_at(tab, 3)

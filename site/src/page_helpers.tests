@@ -2,6 +2,7 @@
 import json
 import test_tabs { BrowserTab, css, open_blank_tab, open_tab, wait }
 import ./balloon { Line }
+import ./panel_helpers { line_at }
 import ./saved_panel { SavedPanel }
 import ./saved_strip { SavedStrip }
 import ./stroke { Sample }
@@ -154,4 +155,19 @@ pub fn paste_over(tab: BrowserTab, field: Str, text: Str) {
 pub fn id_of(tab: BrowserTab, line: Int) -> Int {
   tab.attribute("Words of line {line}", "id")?.strip_prefix("words-")?.to_int()
     else panic("the field has no id")
+}
+
+// The words, speaker and temper of each line.
+pub fn script_of(tab: BrowserTab) -> List<(Text, Text, Text)> {
+  List.filled_by(balloon_count(tab), i => {
+    line = "of line {i + 1}"
+    (tab.value("Words {line}"), tab.value("Speaker {line}"), tab.value("Temper {line}"))
+  })
+}
+
+// Each panel has one line, with one of these words.
+pub fn strip_saying(words: [Text]) -> BrowserTab {
+  panels =
+    words.map(text => SavedPanel { lines: [Line { ..line_at(1, 3000, 1500, :quince), text }] })
+  tab_with_panels(panels)
 }

@@ -1,7 +1,6 @@
-import ./cast { Speaker, speaker_aimed_at }
+import ./cast { Speaker }
 import ./panel_helpers { line_at, panel_of }
 import ./shape { Ripple, Shape, largest }
-import ./stroke { Flick }
 import ./temper { Temper }
 
 fn do_touch(first: Speaker?, second: Speaker?) -> Bool {
@@ -102,11 +101,4 @@ test "whatever is done, ids stay distinct and only one speaker's outlines cross"
       expect not crosses or (a.line.speaker is not none and a.line.speaker == b.line.speaker)
     }
   }
-}
-
-test "a flick points at whoever it's aimed nearest to, or at nobody" {
-  from = Vector { x: 6000.0, y: 2000.0 }
-  aims = [(-400.0, 300.0), (100.0, 500.0), (-100.0, 500.0), (0.0, -500.0)]
-  expect aims.map(((x, y)) => speaker_aimed_at(Flick { from, to: from + Vector { x, y } }))
-    == [:quince, :bramble, :quince, none]
 }

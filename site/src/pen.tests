@@ -1,6 +1,7 @@
 import test_tabs { BrowserTab, css, open_tab, role, wait }
 import ./page_helpers {
-  balloon_count, blank_panel, draw, place_of, straight, swipe, touch_screen, trace_stroke,
+  balloon_count, blank_panel, draw, inked_words, place_of, straight, swipe, touch_screen,
+  trace_stroke,
 }
 import ./stroke_helpers { Edge, Hand, flicked, rested }
 
@@ -200,4 +201,31 @@ test "a finger's loop doesn't put the cursor in its words until it has a tail" {
   expect balloon_count(tab) == 1 and not tab.is_focused("Words of line 1")
   draw_by_finger(tab, straight((5000.0, 2600.0), (4200.0, 3400.0)))
   expect tab.value("Speaker of line 1") == "quince" and tab.is_focused("Words of line 1")
+}
+
+test "after a loop and after its flick, what's typed goes into that balloon" {
+  tab = blank_panel()
+  draw(tab, Hand {})
+  expect tab.is_focused("Words of line 1") and tab.value("Speaker of line 1") == ""
+  swipe(tab, (7000.0, 2500.0), (7800.0, 3300.0))
+  expect tab.is_focused("Words of line 1") and tab.value("Speaker of line 1") == "bramble"
+  tab.press("h")
+  tab.press("a")
+  tab.press("enter")
+  expect inked_words(tab, 1) == ["ha"] and tab.is_focused(css("#stage"))
+}
+
+test "clicking a balloon goes to its words, and clicking the sky leaves it" {
+  tab = open_tab("/")
+  swipe(tab, (8900.0, 1600.0), (8900.0, 1600.0))
+  expect tab.is_focused("Words of line 2") and tab.count(css(".crop-marks")) == 1
+  expect tab.is_visible(role(:img, "Mr. Bramble, shouting"))
+  swipe(tab, (5500.0, 800.0), (5500.0, 800.0))
+  expect tab.count(css(".crop-marks")) == 0
+}
+
+test "a flick from the rim turns the tail, and doesn't move the balloon" {
+  tab = open_tab("/")
+  swipe(tab, (3900.0, 1400.0), (4700.0, 1900.0))
+  expect place_of(tab, 1) == "translate(2300 1300)" and tab.value("Speaker of line 1") == "bramble"
 }

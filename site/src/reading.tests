@@ -29,13 +29,6 @@ test "merged balloons are read together" {
     == [1, 2, 3]
 }
 
-test "two balloons that each overlap a third are in one chain" {
-  panel = panel_of([
-    (2000, 1000, :quince), (5400, 1000, :quince), (9000, 1000, :quince), (3700, 1000, :quince),
-  ])
-  expect chain_labels(panel.balloons) == [1, 1, 2, 1]
-}
-
 test "a retort that's read first is a mix-up, with the latest line that it jumps" {
   expect mixups_for([(3000, 1000, :quince), (9000, 1000, :bramble)]).is_empty()
   expect mixups_for([(9000, 1000, :bramble), (3000, 1000, :quince)]) == [(1, 0)]

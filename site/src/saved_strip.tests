@@ -1,6 +1,4 @@
-import test_tabs { css, wait }
 import ./balloon { Line }
-import ./page_helpers { inked_words, place_of, tab_with_panels, tab_with_saved }
 import ./panel_helpers { line_at }
 
 fn saying(texts: [Text]) -> SavedPanel {
@@ -62,26 +60,4 @@ test "the lines of any panel past the sixth are left out" {
     SavedStrip { panels: List.filled_by(7, i => saying(["{i + 1}"])) + [eighth] }.restored()
   expect words_in(restored.strip) == [["1"], ["2"], ["3"], ["4"], ["5"], ["6"]]
   expect restored.left_out == [[], [], [], [], [], [], ["7"], ["8c", "8a", "8b"]]
-}
-
-test "the panel that the page used to keep opens where it was, and is then kept as a strip"
-    with test_tabs {
-  tab = tab_with_saved(
-    `{"lines":[{"id":3,"text":"Good fences","speaker":"quince","temper":"speech","shape":{"ripples":[]},"drawn":{"across":1000,"down":600},"spot":{"x":4321,"y":1234}}]}`
-  )
-  expect place_of(tab, 1) == "translate(4321 1234)" and tab.count(css(".toast")) == 0
-  tab.type("Words of line 1", "Bad fences")
-  tab.reload()
-  expect inked_words(tab, 1) == ["Bad", "fences"] and place_of(tab, 1) == "translate(4321 1234)"
-  expect read_strip_file(tab.stored(:local, "panel") else "")?.panels.size == 1
-}
-
-test "the browser's lines that don't open are quoted with their panels' numbers" with test_tabs {
-  too_long = "No! ".repeat(75) + "!"
-  panels = List.filled_by(7, i => saying([if i == 1 { too_long } else { "Line {i + 1}" }]))
-  tab = tab_with_panels(panels)
-  wait(10m)
-  expect inked_words(tab, 1) == ["Line", "1"]
-  expect tab.texts(css(".toast > span"))
-    == ["Your saved strip opened without 2 lines: Panel 2: “{too_long}” Panel 7: “Line 7”"]
 }

@@ -1,5 +1,5 @@
 import test_tabs { BrowserTab, css, open_tab }
-import ./page_helpers { balloon_count, blank_panel, draw, inked_words, swipe }
+import ./page_helpers { balloon_count, blank_panel, draw, inked_words, place_of, swipe }
 import ./stroke_helpers { Hand }
 
 with test_tabs
@@ -82,4 +82,18 @@ test "a shortcut, or a key that types nothing, leaves the words and the focus al
     tab.press(key)
     expect tab.value("Words of line 1") == "Ha" and tab.is_focused(css("#stage"))
   }
+}
+
+test "the keys move and delete the balloon that's selected" {
+  tab = open_tab("/")
+  tab.press_in("Words of line 1", "right")
+  expect place_of(tab, 1) == "translate(2300 1300)"
+  for key in ["escape", "right", "shift+right", "down"] { tab.press(key) }
+  expect place_of(tab, 1) == "translate(2900 1400)"
+  tab.press("delete")
+  tab.press("delete")
+  expect balloon_count(tab) == 3
+  tab.press("ctrl+z")
+  tab.press("ctrl+z")
+  expect place_of(tab, 1) == "translate(2300 1300)" and tab.is_disabled("Undo")
 }

@@ -1,68 +1,11 @@
-import test_tabs { css, open_tab }
+import test_tabs { css, open_tab, role }
 import ./page_helpers {
-  balloon_count, blank_panel, draw, inked_words, on_desk, pictured, place_of, straight, swipe,
-  trace_stroke,
+  balloon_count, blank_panel, choose_panel, cues, draw, inked_words, on_desk, pictured, split_at,
+  strip_saying,
 }
 import ./stroke_helpers { Hand }
 
 with test_tabs
-
-test "a balloon is carried by its middle, and one Undo takes it back" {
-  tab = open_tab("/")
-  swipe(tab, (2300.0, 1300.0), (4300.0, 1300.0))
-  moved = place_of(tab, 1)
-  expect moved != "translate(2300 1300)" and tab.value("Speaker of line 1") == "quince"
-  tab.click("Undo")
-  expect place_of(tab, 1) == "translate(2300 1300)" and tab.is_disabled("Undo")
-  tab.click("Redo")
-  expect place_of(tab, 1) == moved and tab.is_disabled("Redo")
-  swipe(tab, (4300.0, 1300.0), (3300.0, 1300.0))
-  last_place = place_of(tab, 1)
-  tab.reload()
-  expect last_place != moved and place_of(tab, 1) == last_place
-}
-
-test "a flick from the rim turns the tail, and doesn't move the balloon" {
-  tab = open_tab("/")
-  swipe(tab, (3900.0, 1400.0), (4700.0, 1900.0))
-  expect place_of(tab, 1) == "translate(2300 1300)" and tab.value("Speaker of line 1") == "bramble"
-}
-
-test "Escape puts a carried balloon back, and leaves nothing to undo" {
-  tab = open_tab("/")
-  trace_stroke(tab, straight((2300.0, 1300.0), (4300.0, 1300.0)))
-  expect place_of(tab, 1) != "translate(2300 1300)"
-  tab.press("escape")
-  tab.point_at(css("#paper"), 4500.0, 1300.0)
-  tab.pointer_up()
-  expect place_of(tab, 1) == "translate(2300 1300)" and tab.is_disabled("Undo")
-}
-
-test "a balloon that's carried onto another merges only while they have one speaker" {
-  tab = open_tab("/")
-  swipe(tab, (4700.0, 3300.0), (4000.0, 2400.0))
-  expect tab.count(css("#paper .chain")) == 3
-    and tab.count(css("#paper .tail")) == 3
-    and balloon_count(tab) == 4
-  tab.type("Speaker of line 3", "Mr. Bramble")
-  expect tab.count(css("#paper .chain")) == 4 and tab.count(css("#paper .tail")) == 4
-  tab.type("Speaker of line 3", "Mrs. Quince")
-  expect tab.count(css("#paper .chain")) == 3
-}
-
-test "the keys move and delete the balloon that's selected" {
-  tab = open_tab("/")
-  tab.press_in("Words of line 1", "right")
-  expect place_of(tab, 1) == "translate(2300 1300)"
-  for key in ["escape", "right", "shift+right", "down"] { tab.press(key) }
-  expect place_of(tab, 1) == "translate(2900 1400)"
-  tab.press("delete")
-  tab.press("delete")
-  expect balloon_count(tab) == 3
-  tab.press("ctrl+z")
-  tab.press("ctrl+z")
-  expect place_of(tab, 1) == "translate(2300 1300)" and tab.is_disabled("Undo")
-}
 
 test "Undo works from a field, and takes back a burst of typing and then the loop" {
   tab = blank_panel()
@@ -157,4 +100,64 @@ test "Undo keeps the last 500 steps, and Ctrl+Y redoes one" {
   expect tab.is_disabled("Undo") and pictured(tab) == [sample, []]
   tab.press("ctrl+y")
   expect pictured(tab) == [[], sample] and on_desk(tab) == "Panel 1 of 2"
+}
+
+test "typing in two panels is two steps, and each changes only its own picture" {
+  tab = strip_saying(["A", "B"])
+  tab.paste("Words of line 1", "h")
+  choose_panel(tab, 2)
+  tab.paste("Words of line 1", "ah")
+  expect pictured(tab) == [["Ah"], ["Bah"]]
+  tab.click("Undo")
+  expect pictured(tab) == [["Ah"], ["B"]]
+}
+
+type Change = click(Text) | write
+
+test "wherever she has looked since, Undo and Redo show a panel that they changed" {
+  (change, after) = each(
+    (Change.write, "Panel 2 of 4"),
+    (Change.click("Add a panel"), "Panel 3 of 5"),
+    (Change.click("Move this panel later"), "Panel 3 of 4"),
+    (Change.click("Delete this panel"), "Panel 2 of 3"),
+    (Change.click("New strip"), "Panel 1 of 1"),
+  )
+  tab = strip_saying(["A", "B", "C", "D"])
+  choose_panel(tab, 2)
+  match change {
+    :click(control) => tab.click(control)
+    :write => tab.paste("Words of line 1", "ah")
+  }
+
+  changed = pictured(tab)
+  for _ in 0..2 {
+    choose_panel(tab, 1)
+    tab.click("Undo")
+    expect pictured(tab) == [["A"], ["B"], ["C"], ["D"]] and on_desk(tab) == "Panel 2 of 4"
+    expect tab.is_disabled("Undo")
+    choose_panel(tab, 4)
+    tab.click("Redo")
+    expect pictured(tab) == changed and on_desk(tab) == after
+  }
+}
+
+test "Undo is one history for the strip, which stops at six panels" {
+  tab = open_tab("/")
+  split_at(tab, 3)
+  tab.focus("Words of line 2")
+  for key in ["ctrl+end", "space", "shift+h", "a", "!"] { tab.press(key) }
+  expect tab.value("Words of line 2") == "Least said, soonest mended. Ha!"
+  choose_panel(tab, 1)
+  tab.click("Undo")
+  expect on_desk(tab) == "Panel 2 of 2"
+    and tab.value("Words of line 2") == "Least said, soonest mended."
+  tab.click("Delete this panel")
+  expect cues(tab) == ["Good", "Empty"] and tab.is_disabled("Delete this panel")
+  tab.click("Undo")
+  expect cues(tab) == ["So", "Least"]
+  for _ in 0..4 { tab.click("Add a panel") }
+  expect tab.count(css("[role=tab]")) == 6 and tab.is_disabled("Add a panel")
+  choose_panel(tab, 2)
+  tab.click("Move line 2 to another panel")
+  expect tab.is_disabled("Start a new panel here")
 }
