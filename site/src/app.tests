@@ -74,7 +74,7 @@ test "on a touch phone, the proverb and Delete buttons are in the same place in 
   expect_buttons_in_place(touch_screen(each(360, 375, 390), 740))
 }
 
-test "they stay there for any speaker and temper, at any width of phone" {
+test "the proverb and Delete buttons keep their corner for any speaker, temper and width of phone" {
   set_time_limit(3m)
   tab = touch_screen(320, 740)
   for i, temper in Temper.all { tab.type("Temper of line {i + 1}", temper.verb) }

@@ -27,7 +27,7 @@ test "stretches are kept whole in smaller letters, and no balloon moves or chang
   expect bodies(tab) == before
 }
 
-test "five short rows line up, in the same letters and balloon" {
+test "five short rows line up, and their balloon keeps its size and its letters" {
   tab = open_tab("/")
   before = bodies(tab)
   paste_over(tab, first, "no\nno\nno\nno\nno")
@@ -130,7 +130,7 @@ test "a break takes the place of what's selected, after letters of any kind" {
   expect tab.value(first) == "é😠 нет\nxno"
 }
 
-test "the button finds the cursor where it was left, though the focus has gone" {
+test "the break button finds the cursor where it was left, though the focus has gone" {
   tab = open_tab("/")
   tab.type(first, "Oh no")
   for key in ["left", "left", "escape"] { tab.press(key) }

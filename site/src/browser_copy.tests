@@ -114,7 +114,7 @@ test "whatever is wrong with its lines, each of a saved panel's either opens or 
   for words in quoted { expect tab.has_text(css(".toast"), words) }
 }
 
-test "a saved line that has no room is quoted too" {
+test "a saved line that has no room is quoted" {
   lines = ["Mine", "No, mine"].map(text => Line { ..three_lines[0], text, drawn: largest })
   tab = tab_with_lines(lines)
   expect balloon_count(tab) == 1 and tab.has_text(css(".toast"), "“No, mine”")
@@ -200,7 +200,7 @@ test "a tab that slept through another's work doesn't save over it" {
 
 type Change = click(Text) | write | nudge | drag
 
-test "nor does any other change there, and the tab catches up and says why" {
+test "any change in a tab that slept is dropped, and the tab catches up and says why" {
   set_time_limit(2m)
   tab = open_tab("/")
   for line in [4, 3] { tab.click("Delete line {line}") }

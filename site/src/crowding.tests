@@ -3,7 +3,7 @@ import ./page_helpers { inked_words, place_of, script_of }
 import ./panel_helpers { line_at, panel_of }
 import ./shape { largest }
 
-test "the others stand aside for a balloon that needs the whole sky, and the script keeps its order" {
+test "balloons stand aside for one that needs the whole sky, and the script keeps its order" {
   id = each(2, 4)
   var panel = panel_of([(2000, 1000, :quince), (6000, 2500, :bramble), (9000, 3000, :quince)])
   huge = Line { ..line_at(id, 6000, 2100, :bramble), drawn: largest }
@@ -21,7 +21,7 @@ test "no balloon is dropped to make room" {
   expect with_room_made_for(Line { ..huge, id: 2 }, panel) is none
 }
 
-test "the others stay put while there's room, and move only when there's none" {
+test "other balloons stay put while there's room, and move only when there's none" {
   panel = panel_of([(2000, 1000, :quince), (6000, 2500, :bramble)])
   small = line_at(3, 6000, 2500, :quince)
   expect with_line_put(small, panel).balloons[..2] == panel.balloons

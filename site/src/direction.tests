@@ -54,7 +54,7 @@ test "a dash stays between phrases that read opposite ways" with test_tabs {
   expect words[2].x < words[3].x < words[4].x
 }
 
-test "N'Ko and Adlam are read from the right too" {
+test "N'Ko and Adlam are read from the right" {
   expect from_the_left(each("ߌ ߣߌ߫ ߗߋ", "𞤀𞤣 𞤤𞤢 𞤥𞤢")) == "3 2 1"
 }
 
@@ -114,7 +114,9 @@ test "a reader meets each stretch's words as they were typed, whatever the other
   }
 }
 
-test "words keep their size and their part of their row, and don't overlap" (pieces: List<Piece>) {
+test "words that are turned round keep their size and their part of the row, and don't overlap" (
+  pieces: List<Piece>,
+) {
   text = pieces.map(piece => piece.text).join(" ")
   lettering = fitted(text, drawn: Radii { across: 1500, down: 900 })
   boxes = lettering.boxes

@@ -207,7 +207,7 @@ test "a wide word leaves a balloon as tall as it was drawn, if that has room for
   expect lettering.radii.across * 2 < ((right else 0) - (left else 0)) * 3 / 2
 }
 
-test "in a loop that's too small for the other words, it's as tall as they make it, if that will do" (
+test "a wide word leaves a balloon as tall as its other words make it, if that has room for the rows" (
   length: WideLength,
 ) {
   flat = Radii { across: 1500, down: 300 }
@@ -249,7 +249,8 @@ test "a run of words joined by dashes breaks at them, in a modest balloon" with 
   for part in parts[1..parts.size - 1] { expect ["-", "—", "…"].any(end => part.ends_with(end)) }
 }
 
-test "the sample has room for it in a fifth balloon" with test_tabs {
+test "the sample has room for a fifth balloon with a long run of words joined by dashes"
+    with test_tabs {
   tab = open_tab("/")
   tab.click("Add a ready-made speech balloon")
   tab.type("Words of line 5", tirade)
@@ -279,7 +280,7 @@ fn measures_of(lettering: Lettering) -> Text {
 }
 
 // The digest was taken before breaks counted. Between them, these take every way through `fit`.
-test "a line with no break between its words is lettered as it always was" {
+test "a line with no break between its words is lettered as in the record of 36" {
   margin = each("", "\n", " \n\n ")
   var layouts = ""
   for temper in Temper.all {
@@ -430,7 +431,7 @@ test "rows share one center if they can, and leave it only as far as they must" 
 }
 
 // The digest was taken before rows shared a center.
-test "where a row is centered changes no size, no word's row and none of the sample" {
+test "the sample's sizes and rows, with breaks and without, are as in their record" {
   var layouts = ""
   for line in sample_lines {
     for text in [

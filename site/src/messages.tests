@@ -18,7 +18,7 @@ test "a repeated message shows once, for its full time, and leaves the focus alo
   expect tab.count(css(".toast")) == 0
 }
 
-test "one that she has closed shows again" {
+test "a message that she has closed shows again" {
   tab = open_tab("/")
   say_too_much(tab)
   tab.click("Dismiss")

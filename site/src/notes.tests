@@ -32,7 +32,7 @@ test "a retort that's drawn ahead of its line is warned of, until it's fixed" {
   expect numbers(tab) == ["1", "2"] and tab.texts(css(".note")) == ["No retort is read too soon."]
 }
 
-test "a mix-up that no single move mends is fixed too, as one step of Undo" {
+test "a mix-up that no single move mends is still fixed, as one step of Undo" {
   set_time_limit(3m)
   tab = blank_panel()
   script = [

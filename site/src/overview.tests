@@ -82,7 +82,7 @@ test "six pictures fit a laptop's first screen with the desk and the cards, and 
   expect tab.bounding_boxes(css("[role=tab]")).all(box => min(box.width, box.height) >= 24.0)
 }
 
-test "on a touch screen, whose buttons are larger, a phone still has room for them all" {
+test "on a touch screen, whose buttons are larger, the toolbar and the panel buttons still fit a phone" {
   tab = touch_screen(each(320, 360), 740)
   tab.tap("Add a panel")
   tab.tap(role(:tab, "Panel 1"))

@@ -25,7 +25,7 @@ test "a new panel starts at a line, with each balloon where it was, until one Un
   expect pictured(tab) == [["Good", "Empty", "So", "Least"]] and tab.is_disabled("Undo")
 }
 
-test "a panel's first line doesn't offer to start one" with test_tabs {
+test "a panel's first line doesn't offer to start a new panel" with test_tabs {
   tab = open_tab("/")
   line = each(1, 2)
   tab.click("Move line {line} to another panel")
@@ -53,7 +53,7 @@ test "a line that's sent on is spoken first, from the same spot" with test_tabs 
   expect cues(tab) == ["Good"] and numbers(tab) == ["4"]
 }
 
-test "one that's sent back is spoken last, and none goes past either end" with test_tabs {
+test "a line that's sent back is spoken last, and none goes past either end" with test_tabs {
   tab = open_tab("/")
   split_at(tab, 3)
   tab.click("Move line 2 to another panel")
@@ -131,7 +131,9 @@ fn scattered_strip(counts: [Int], edit rng: random.Rng) -> Strip {
   })))
 }
 
-test "a panel of up to three that read in order still does with one more" (seed: u16) {
+test "a panel of up to three balloons that read in order still does when it's sent one more" (
+  seed: u16,
+) {
   set_time_limit(2m)
   var rng = random.new(seed)
   (from, to) = if rng.below(2) == 0 { (0, 1) } else { (1, 0) }

@@ -94,7 +94,7 @@ test "a finger's tap on a balloon goes to its words" {
   expect tab.is_focused("Words of line 2")
 }
 
-test "on a phone or a tablet, that tap presses nothing that's scrolled under the finger" {
+test "on a phone or a tablet, a tap on a balloon presses nothing that's scrolled under the finger" {
   set_time_limit(3m)
   (width, height, line, x, y) = each(
     (390, 664, 2, 10_700.0, 1700.0),
@@ -121,7 +121,7 @@ table Spot | x: F64 | y: F64 | focus: Str {
   sky      | 5500.0 | 800.0  | "#stage"
 }
 
-test "wherever it's tapped, a finger leaves the focus where a mouse does" {
+test "wherever the panel is tapped, a finger leaves the focus where a mouse does" {
   set_time_limit(2m)
   is_by_finger = each(false, true)
   tab = open_tab("/")

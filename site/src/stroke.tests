@@ -67,7 +67,7 @@ test "resting the pen before the loop doesn't slow it" {
   expect loop_in(stroke).handling.temper() == :speech
 }
 
-test "nor does a rest with a tremor" {
+test "a rest with a tremor before a loop doesn't change its temper" {
   (rest, edge, seconds, temper) = each(
     (1.0, Edge.smooth, 1.0, Temper.speech),
     (5.0, Edge.smooth, 1.0, Temper.speech),
@@ -101,7 +101,7 @@ test "after any rest within 2 pixels, a loop has the speed, form and tail that i
   expect found.flick == plain.flick and handling_so_far(late) == found.handling
 }
 
-test "after any such rest, a flick is still a flick and a tap a tap" (
+test "after any rest within 2 pixels, a flick is still a flick and a tap a tap" (
   rest: Tenths,
   tremor: Tremor,
 ) {
@@ -123,7 +123,7 @@ test "a loop with no rest is read from all of its stroke" (
   expect loop_in(stroke) == find_loop(stroke)
 }
 
-test "a pause once the loop has begun still counts" {
+test "a pause once a loop has begun slows it" {
   stroke = Hand {}.stroke()
   paused = stroke[..3] + rested(stroke[3..], 1.5)
   expect loop_in(paused).handling.temper() == :whisper

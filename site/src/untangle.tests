@@ -43,7 +43,7 @@ test "with up to four balloons, every mix-up is mended, and no new one is made" 
   }
 }
 
-test "so it is with four shouts whose loops are that size, and whose spikes stand out from them" {
+test "every mix-up is mended among four shouts whose spikes stand out from loops of 350 by 200" {
   set_time_limit(2m)
   var rng = random.new(each(0..20)), panel = Panel()
   for id in 1..=4 {
@@ -55,7 +55,7 @@ test "so it is with four shouts whose loops are that size, and whose spikes stan
   for mixup in mixups_in(panel) { expect untangled(panel, mixup) is not none }
 }
 
-test "it gives up if a line's balloon can't get above a retort that fills the sky" {
+test "a mix-up isn't mended if a line's balloon can't get above a retort that fills the sky" {
   var panel = Panel()
   panel.put(line_at(1, 6000, 7200, :quince))
   panel.put(Line { ..line_at(2, 6000, 2000, :bramble), drawn: largest, temper: :shout })
