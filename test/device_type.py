@@ -1,9 +1,10 @@
 #!/usr/bin/env python3
 """Measures the ink of the device's type, which a page test can't see, in pixels of the panel."""
-import json, sys
+import sys
 
 sys.dont_write_bytecode = True
 from lib.chromium import open_tab, served_site
+from lib.desk import saved_line, visit_with_strip
 
 # Paints each word of the device's type by itself, as a saved picture would, at 20 times its size.
 measure_words = """Promise.all([...document.querySelectorAll('#paper .word:has(text)')].map(async word => {
@@ -31,11 +32,7 @@ measure_words = """Promise.all([...document.querySelectorAll('#paper .word:has(t
 
 
 def typeset_words(tab, address, text, temper):
-    line = {"id": 1, "text": text, "speaker": "quince", "temper": temper,
-            "drawn": {"across": 700, "down": 450}, "spot": {"x": 4000, "y": 2000}}
-    tab.ask(f"localStorage.setItem('panel', {json.dumps(json.dumps({'lines': [line]}))})")
-    tab.send("Page.navigate", url="about:blank")
-    tab.visit(address)
+    visit_with_strip(tab, address, [[saved_line(text, "quince", 4000, 2000, across=700, down=450, temper=temper)]])
     return tab.ask(measure_words)
 
 

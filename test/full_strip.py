@@ -1,16 +1,15 @@
 #!/usr/bin/env python3
 """Typing and dragging cost about as much with six full panels as with one."""
-import json, sys
+import sys
 
 sys.dont_write_bytecode = True
 from lib.chromium import open_tab, served_site
+from lib.desk import next_frame, saved_line, visit_with_strip
 
-next_frame = "new Promise(done => requestAnimationFrame(() => setTimeout(done)))"
-
-full_panel = {"lines": [
-    {"id": 1, "text": "Fine words butter no parsnips " * 2, "speaker": ["quince", "bramble"][i % 2],
-     "drawn": {"across": 1100, "down": 600}, "spot": {"x": 1500 + 3000 * (i % 4), "y": 1100 + 2300 * (i // 4)}}
-    for i in range(8)]}
+full_panel = [
+    saved_line("Fine words butter no parsnips " * 2, ["quince", "bramble"][i % 2],
+               1500 + 3000 * (i % 4), 1100 + 2300 * (i // 4), across=1100)
+    for i in range(8)]
 
 
 def type_some(tab):
@@ -32,9 +31,7 @@ def drag_one(tab):
 
 def cost_of(work, tab, address, panel_count):
     """It's the page's own time on the processor, so a busy machine matters little."""
-    tab.ask(f"localStorage.setItem('panel', {json.dumps(json.dumps({'panels': [full_panel] * panel_count}))})")
-    tab.send("Page.navigate", url="about:blank")
-    tab.visit(address)
+    visit_with_strip(tab, address, [full_panel] * panel_count)
     assert tab.ask("document.querySelectorAll('.picture .body').length") == 8 * panel_count
     saved = tab.ask(f"{next_frame}.then(() => localStorage.getItem('panel'))")
     tab.send("Performance.enable", timeDomain="threadTicks")

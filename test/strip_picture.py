@@ -1,9 +1,10 @@
 #!/usr/bin/env python3
 """Looks at the pixels of a strip's PNG, which a page test can't decode."""
-import json, sys
+import sys
 
 sys.dont_write_bytecode = True
 from lib.chromium import open_tab, served_site
+from lib.desk import saved_line, visit_with_strip
 
 compare_pictures = """(async () => {
   const find = (selector, text) => [...document.querySelectorAll(selector)].find(it => it.innerText == text)
@@ -44,25 +45,17 @@ compare_pictures = """(async () => {
 })()"""
 
 
-def line(text, speaker, x, y, across=1000, down=600):
-    return {"id": 1, "text": text, "speaker": speaker,
-            "drawn": {"across": across, "down": down}, "spot": {"x": x, "y": y}}
-
-
 def hemmed_in(number):
     """The same lines have masked tails in every panel, but each panel's masks have other holes."""
-    wall = [line("", None, x, 4300 - 150 * number, across=2820, down=300) for x in [3000, 9000]]
-    return {"lines": wall + [line(f"No {number}", "bramble", 2000 + 900 * number, 2200),
-                             line("нет", "quince", 9000 - 900 * number, 800)]}
+    wall = [saved_line("", None, x, 4300 - 150 * number, across=2820, down=300) for x in [3000, 9000]]
+    return wall + [saved_line(f"No {number}", "bramble", 2000 + 900 * number, 2200),
+                   saved_line("нет", "quince", 9000 - 900 * number, 800)]
 
 
 with served_site() as address, open_tab() as tab:
     tab.send("Page.setDownloadBehavior", behavior="deny")
     tab.visit(address)
-    strip = {"panels": [hemmed_in(number) for number in range(5)]}
-    tab.ask(f"localStorage.setItem('panel', {json.dumps(json.dumps(strip))})")
-    tab.send("Page.navigate", url="about:blank")
-    tab.visit(address)
+    visit_with_strip(tab, address, [hemmed_in(number) for number in range(5)])
     outcome = tab.ask(compare_pictures)
     expected = {"size": [7360, 3280], "differing": [0] * 5, "are_white": [True] * 4, "masks": 10}
     assert outcome == expected, outcome

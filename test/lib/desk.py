@@ -1,7 +1,21 @@
 """Places are in pixels of the 1200 by 800 panel."""
-import math, time
+import json, math, time
 
 next_frame = "new Promise(done => requestAnimationFrame(() => setTimeout(done)))"
+
+
+def saved_line(text, speaker, x, y, across=1000, down=600, temper="speech"):
+    """Its place and size are in dots, as they're saved."""
+    return {"id": 1, "text": text, "speaker": speaker, "temper": temper,
+            "drawn": {"across": across, "down": down}, "spot": {"x": x, "y": y}}
+
+
+def visit_with_strip(tab, address, panels):
+    """Each panel is a list of saved lines. The tab has to be at the page already, to store them."""
+    strip = {"panels": [{"lines": lines} for lines in panels]}
+    tab.ask(f"localStorage.setItem('panel', {json.dumps(json.dumps(strip))})")
+    tab.send("Page.navigate", url="about:blank")
+    tab.visit(address)
 
 
 class Desk:
