@@ -32,7 +32,7 @@ p { margin: 0 0 0.45rem; font-size: 0.875rem }
 
 /* Where a cue is too long, only its voice wraps, so the buttons keep their corner. */
 .cue { display: flex; grid-column: 1 / -1; align-items: start; gap: 0.1rem }
-.cue > button { flex: none }
+.cue > :global(button) { flex: none }
 .voice { display: flex; flex: 1; flex-wrap: wrap; align-self: center; align-items: center; gap: 0.1rem; min-width: 0 }
 
 .read-at {
