@@ -1,5 +1,6 @@
-import test_tabs { BoundingBox, BrowserTab, css, open_tab, role }
-import ./page_helpers { balloon_count, blank_panel, touch_screen }
+import test_tabs { BoundingBox, BrowserTab, becomes_true, css, open_tab, role }
+import ./page_helpers { balloon_count, blank_panel, draw, numbers, script_of, swipe, touch_screen }
+import ./stroke_helpers { Hand }
 import ./temper { Temper }
 
 with test_tabs
@@ -110,4 +111,31 @@ test "a long script scrolls, and no card lies over the next, the tips or the not
 test "no run of clicks and keys breaks the page" {
   set_time_limit(3m)
   open_tab("/").run_random_steps(60)
+}
+
+fn type_on(tab: BrowserTab, text: Str) {
+  for c in text.chars {
+    tab.press(if c == ' ' { "space" } else { "{c}" })
+  }
+}
+
+test "README.md's example goes from an empty strip to a saved picture" {
+  set_time_limit(2m)
+  tab = blank_panel()
+  draw(tab, Hand { x: 3000.0 })
+  swipe(tab, (2800.0, 2850.0), (2500.0, 3900.0))
+  type_on(tab, "Good fences make good neighbors.")
+  draw(tab, Hand { x: 9000.0, edge: :spiky })
+  swipe(tab, (9200.0, 2850.0), (9500.0, 3900.0))
+  type_on(tab, "Then build a higher one!")
+  expect script_of(tab) == [
+    ("Good fences make good neighbors.", "quince", "speech"),
+    ("Then build a higher one!", "bramble", "shout"),
+  ]
+  expect numbers(tab) == ["1", "2"] and tab.texts(css(".note")) == ["No retort is read too soon."]
+  tab.click("Save PNG")
+  expect becomes_true(10s, () => tab.downloads().size == 1)
+  file = tab.downloads()[0]
+  expect file.name == "balloons-with-a-temper.png"
+  expect file.body.be32(16) == 2400 and file.body.be32(20) == 1600
 }
