@@ -69,6 +69,7 @@ pub fn chains_of(panel: Panel) -> List<Chain> {
     chains.push(chain_labeled(label, labels, panel))
   }
 
+  // Sorting only reorders them, so what holds of each chain before it holds after it.
   prove every chain in chains { chain.belongs_in(panel) }
   spec unsorted = chains
   sorted = chains.sorted_by(chain => chain.tail?.is_hemmed_in != true)

@@ -14,8 +14,7 @@ pub type Letters = largest | ranked
 // Before the balloon grows, its letters give way to their temper's least size, or the readable one.
 pub type Floor = temper | readable
 
-// The balloon grows outward, or else just downward where that keeps the stretches whole in less
-// room.
+// The balloon grows outward, or just downward if that keeps the stretches whole in less room.
 pub type Grows = outward | downward
 
 // Someone who types breaks has chosen her rows, so her line is laid out to keep each stretch whole.

@@ -17,7 +17,7 @@ pub fn outline_of(shape: Shape, radii: Radii, temper: Temper) -> List<Point> {
   points.map(Point.near)
 }
 
-// Divides the rim into stretches of about `length`, and has `decorate` redraw each one.
+// Divides the rim into arcs of about `length`, and has `decorate` redraw each one.
 fn along_rim(
   body: [Vector],
   length: F64,
@@ -27,7 +27,7 @@ fn along_rim(
   count = (path_length(rim) / length).to_int_clamped(8, 60)
   marks = spread_along(rim, count * 8)
 
-  // Each stretch starts a little late, by its own amount, so that no two are alike.
+  // Each arc starts a little late, by its own amount, so that no two are alike.
   knots = List.filled_by(count, i => marks[i * 8 + (unevenness(i) * 4.0).to_int_clamped(0, 3)])
   var points = List<Vector>()
   for i, knot in knots {
